@@ -1,0 +1,86 @@
+// Traces each sunbeam from mirror to mirror, and credits those that reach the tower.
+import ./compass { Heading, Point, heading }
+import ./mirror { Notch }
+import ./plant { Plant, Wall }
+import ./ray { Leg, cast, is_true_leg }
+
+// A beam that's still bouncing after this many legs has faded away.
+const most_legs = 24
+
+fn reflected(toward: Heading, notch: Notch) -> Heading {
+  // It leaves at the same angle to the glass as it came in.
+  claim ((result - notch) - (notch - toward)) % 24 == 0
+
+  heading(2 * notch - toward)
+}
+
+pub data Beam { legs: List<Leg> }
+
+pub fn Beam.reaches_tower(self) -> Bool {
+  @legs.last() is some(leg) and leg.lands_on == :prop(:tower)
+}
+
+spec fn bounces_into(before: Leg, after: Leg) -> Bool {
+  before.lands_on is :glass(_, notch)
+    and after.from == before.end()
+    and after.toward == reflected(before.toward, notch)
+}
+
+// The beam starts where the sun comes in, goes through nothing, and only bends at a mirror's glass.
+pub spec fn is_true_beam(beam: Beam, entry: Point, sun: Heading, walls: [Wall]) -> Bool {
+  legs = beam.legs
+  starts_at_entry = if legs.size > 0 { legs[0].from == entry and legs[0].toward == sun }
+  is_unblocked = every leg in legs { is_true_leg(leg, walls) }
+  is_unbroken = every i in 1..legs.size { bounces_into(legs[i - 1], legs[i]) }
+  starts_at_entry and is_unblocked and is_unbroken
+}
+
+fn trace_beam(entry: Point, sun: Heading, walls: [Wall]) -> Beam {
+  claim is_true_beam(result, entry, sun, walls)
+
+  var legs = List<Leg>(), from = entry, toward = sun
+  while legs.size < most_legs {
+    leg = cast(from, toward, walls) else break
+    legs.push(leg)
+    :glass(_, notch) = leg.lands_on else break
+    from = leg.end()
+    toward = reflected(toward, notch)
+  }
+
+  Beam { legs }
+}
+
+// `credited` has the positions in `beams` of those that count.
+pub type Light { pub readonly beams: List<Beam>, pub readonly credited: List<Int> }
+  // No beam is credited twice.
+  claim every later in 0..@credited.size {
+    every earlier in 0..later { @credited[earlier] < @credited[later] }
+  }
+  // A beam is credited if it reaches the tower, and only then.
+  claim every index in @credited { 0 <= index < @beams.size and @beams[index].reaches_tower() }
+  claim every index, beam in @beams {
+    if beam.reaches_tower() { @credited.has(index) }
+  }
+  claim @credited.size == @beams.count(beam => beam.reaches_tower())
+
+pub fn Light.new(plant: Plant) -> Light {
+  claim result.beams.size == plant.sunbeams.size
+  claim every index, beam in result.beams {
+    is_true_beam(beam, plant.sunbeams[index], plant.sun, plant.walls())
+  }
+
+  walls = plant.walls()
+  beams = plant.sunbeams.map(entry => trace_beam(entry, plant.sun, walls))
+  var credited = List<Int>()
+  for index, beam in beams {
+    if beam.reaches_tower() { credited.push(index) }
+  }
+
+  Light { beams, credited }
+}
+
+pub fn Light.is_complete(self) -> Bool {
+  claim result == @beams.all(beam => beam.reaches_tower())
+
+  @credited.size == @beams.size
+}
