@@ -1,0 +1,120 @@
+// The rubber ball: how it rolls, what it runs into, and how hard.
+import ./compass { Point, stride }
+import ./mirror { Blow, Mirror, arm_length, half_thickness }
+import ./plant { Kind, Plant, Prop, field_size }
+import ./vector { Vector }
+
+pub const radius = 12.0
+
+// Time moves in fixed ticks, so a shot goes the same way on every screen. At its fastest, the ball
+// goes less than half its radius in one, and so can't jump through anything.
+pub const ticks_a_second = 240
+const tick = 1.0 / F64(ticks_a_second)
+
+const rolling_friction = 130.0
+const drag = 0.55
+const springiness = 0.82
+
+// The work of turning a mirror comes out of the ball's bounce.
+const spring_lost_per_click = 0.11
+
+pub type Target = fence | prop(Kind) | mirror(index: Size, blow: Blow)
+
+pub data Bump { target: Target, place: Vector, speed: F64 }
+
+pub data Ball { position: Vector, velocity: Vector = Vector {} }
+
+pub fn Ball.is_rolling(self) -> Bool { @velocity != Vector {} }
+
+// Moves the ball on by one tick, and says what it bounced off.
+pub fn Ball.roll(edit self, plant: Plant) -> Bump? {
+  @position += @velocity * tick
+  @slow_down()
+
+  touch = try @deepest_touch(plant)
+  @position += touch.normal * touch.depth
+
+  // A mirror that swings into the ball only shoves it aside.
+  speed = -@velocity.dot(touch.normal)
+  if speed <= 0.0 { return none }
+
+  clicks = if touch.target is :mirror(_, blow) { blow.clicks().abs() } else { 0 }
+  @velocity += touch.normal * (speed * (1.0 + springiness - spring_lost_per_click * F64(clicks)))
+  Bump { target: touch.target, place: @position - touch.normal * radius, speed }
+}
+
+fn Ball.slow_down(edit self) {
+  speed = @velocity.length()
+  slower = speed - (rolling_friction + drag * speed) * tick
+  @velocity = if slower > 0.0 { @velocity * (slower / speed) } else { Vector {} }
+}
+
+// `normal` points from the target to the ball, which has sunk into it by `depth`.
+data Touch { target: Target, normal: Vector, depth: F64 }
+
+fn Ball.deepest_touch(self, plant: Plant) -> Touch? {
+  var deepest = @fence_touch()
+  for prop in plant.props { deepest = deeper(deepest, @prop_touch(prop)) }
+  for index, mirror in plant.mirrors { deepest = deeper(deepest, @mirror_touch(mirror, index)) }
+  deepest
+}
+
+fn deeper(first: Touch?, second: Touch?) -> Touch? {
+  challenger = second else return first
+  if first is some(touch) and touch.depth >= challenger.depth { first } else { second }
+}
+
+fn Ball.fence_touch(self) -> Touch? {
+  far = F64(field_size) - radius
+  across = Vector { x: @position.x.clamp(radius, far) - @position.x }
+  down = Vector { y: @position.y.clamp(radius, far) - @position.y }
+  push = if across.length() > down.length() { across } else { down }
+  depth = push.length()
+  if depth == 0.0 { return none }
+  Touch { target: :fence, normal: push / depth, depth }
+}
+
+fn Ball.prop_touch(self, prop: Prop) -> Touch? {
+  if not @is_within(prop.center, prop.half_width, prop.half_height) { return none }
+
+  corners = prop.corners().map(corner => Vector.from_point(corner))
+  var deepest: Touch? = none
+  for i, corner in corners {
+    away = @position - @position.nearest_on_line(corner, corners[(i + 1) % corners.size])
+    deepest = deeper(deepest, touch_at(away, radius, :prop(prop.kind)))
+  }
+
+  deepest
+}
+
+fn Ball.mirror_touch(self, mirror: Mirror, index: Size) -> Touch? {
+  reach = arm_length + half_thickness
+  if not @is_within(mirror.pivot, reach, reach) { return none }
+
+  axis = Vector.from_point(stride(mirror.notch))
+  from_pivot = @position - Vector.from_point(mirror.pivot)
+  lever = from_pivot.dot(axis).clamp(-F64(arm_length), F64(arm_length))
+  away = from_pivot - axis * lever
+
+  // Only the part of the push that's across the glass can turn it.
+  push = away * (@velocity.dot(away) / away.dot(away))
+  blow = Blow {
+    lever: lever.round().to_int_clamped(-arm_length, arm_length),
+    force: i16(axis.cross(push).round().to_int_clamped(-30_000, 30_000)),
+  }
+
+  touch_at(away, radius + F64(half_thickness), :mirror(index, blow))
+}
+
+// A quick test of whether the ball is near a box, which spares most of the exact ones.
+fn Ball.is_within(self, center: Point, half_width: Int, half_height: Int) -> Bool {
+  away = @position - Vector.from_point(center)
+  away.x.abs() < F64(half_width) + radius and away.y.abs() < F64(half_height) + radius
+}
+
+// `away` runs from the target's nearest point to the middle of the ball.
+fn touch_at(away: Vector, reach: F64, target: Target) -> Touch? {
+  distance = away.length()
+  if distance >= reach or distance == 0.0 { return none }
+  Touch { target, normal: away / distance, depth: reach - distance }
+}
