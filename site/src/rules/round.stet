@@ -1,0 +1,90 @@
+// One attempt at a plant, from the first shot until every beam is on the tower.
+import ./aim { Aim }
+import ./ball { Ball, Bump }
+import ./light { Light }
+import ./mirror { Mirror, notch_after }
+import ./plant { Plant }
+import ./vector { Vector }
+
+const ticks_per_click = 13
+
+// Other files can't write these fields, so only `tick` ever turns a mirror in play.
+pub type Round {
+  pub readonly plant: Plant,
+  pub readonly ball: Ball,
+  pub readonly shots: Int = 0,
+  ticks: Int = 0,
+}
+
+pub fn Round.new(plant: Plant, tee: Vector) -> Round {
+  Round { plant, ball: Ball { position: tee } }
+}
+
+pub fn Round.is_moving(self) -> Bool {
+  @ball.is_rolling() or @plant.mirrors.any(mirror => mirror.is_turning())
+}
+
+// A beam that only sweeps across the tower doesn't win, so everything has to have stopped.
+pub fn Round.is_won(self) -> Bool {
+  claim if result { Light(@plant).beams.all(beam => beam.reaches_tower()) }
+  claim if result { @plant.mirrors.all(mirror => mirror.owed == 0) }
+
+  not @is_moving() and Light(@plant).is_complete()
+}
+
+pub fn Round.can_shoot(self) -> Bool { not @is_moving() and not @is_won() }
+
+// Returns false, and does nothing, if the last shot is still going or the round is won.
+pub fn Round.shoot(edit self, aim: Aim) -> Bool {
+  claim result == old @can_shoot()
+  claim if result { @shots == old @shots + 1 } else { identical(self, old self) }
+  claim identical(@plant, old @plant)
+
+  if not @can_shoot() { return false }
+  @ball.velocity = aim.velocity()
+  @shots += 1
+  @ticks = 0
+  true
+}
+
+spec fn clicks_given(bump: Bump?, index: Int) -> Int {
+  if bump is some(hit) and hit.target is :mirror(struck, blow) and struck == index {
+    blow.clicks()
+  } else {
+    0
+  }
+}
+
+spec fn is_struck_off_pivot(bump: Bump?, index: Int) -> Bool {
+  bump is some(hit)
+    and hit.target is :mirror(struck, blow)
+    and struck == index
+    and not blow.is_on_pivot()
+}
+
+// Moves everything on by one tick, and says what the ball bounced off.
+pub fn Round.tick(edit self) -> Bump? {
+  claim @shots == old @shots and @plant.mirrors.size == old @plant.mirrors.size
+
+  // A mirror turns by just the clicks of the blows that it's given.
+  claim every index, before in old @plant.mirrors {
+    @plant.mirrors[index].final_notch()
+      == notch_after(before.final_notch(), clicks_given(result, index))
+  }
+
+  // A mirror at rest stays just as it is, unless the ball strikes it away from its pivot.
+  claim every index, before in old @plant.mirrors {
+    if before.owed == 0 and not is_struck_off_pivot(result, index) {
+      @plant.mirrors[index] == before
+    }
+  }
+
+  @ticks += 1
+  if @ticks % ticks_per_click == 0 {
+    for edit mirror in @plant.mirrors { mirror.click() }
+  }
+
+  bump = try @ball.roll(@plant)
+  if bump.target is :mirror(index, blow) { @plant.mirrors[index].strike(blow) }
+  bump
+}
