@@ -1,0 +1,30 @@
+// A slow, plain account of the field, in floating point, for tests to compare the rules with. It
+// knows each thing by its solid shape, and shares no geometry with the rules.
+import ./compass { Point }
+import ./mirror { Mirror }
+import ./plant { Plant, Prop }
+
+// Whether a place, in paces, is inside a prop or a mirror, or beyond the fence.
+pub fn is_solid(plant: Plant, x: F64, y: F64) -> Bool {
+  is_outside = x < 0.0 or y < 0.0 or x > 720.0 or y > 720.0
+  is_outside
+    or plant.props.any(prop => is_in_prop(prop, x, y))
+    or plant.mirrors.any(mirror => is_in_mirror(mirror, x, y))
+}
+
+pub fn is_in_prop(prop: Prop, x: F64, y: F64) -> Bool {
+  across = F64(prop.half_width) - (x - paces(prop.center.x)).abs()
+  down = F64(prop.half_height) - (y - paces(prop.center.y)).abs()
+  across > 0.0 and down > 0.0 and across + down > F64(prop.bevel)
+}
+
+// The mirror is a hair smaller here, since the rules round their sines.
+fn is_in_mirror(mirror: Mirror, x: F64, y: F64) -> Bool {
+  angle = (15.0 * F64(mirror.notch)).to_radians()
+  (across, down) = (x - paces(mirror.pivot.x), y - paces(mirror.pivot.y))
+  along = across * angle.sin() - down * angle.cos()
+  out = across * angle.cos() + down * angle.sin()
+  along.abs() < 49.95 and out.abs() < 2.95
+}
+
+pub fn paces(thousandths: Int) -> F64 { F64(thousandths) / 1000.0 }
