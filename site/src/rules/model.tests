@@ -1,6 +1,5 @@
 // A slow, plain account of the field, in floating point, for tests to compare the rules with. It
 // knows each thing by its solid shape, and shares no geometry with the rules.
-import ./compass { Point }
 import ./mirror { Mirror }
 import ./plant { Plant, Prop }
 

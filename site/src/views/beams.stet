@@ -1,0 +1,54 @@
+// The sunbeams, and the receiver on top of the tower.
+import ../rules/compass { stride }
+import ../rules/light { Beam, Light }
+import ../rules/plant { Prop, field_size }
+import ../rules/ray { Leg }
+import ../rules/vector { Vector }
+import ./drawing { moved_to, pair, points }
+import ./scenery { frame_width }
+
+pub fn beam_points(beam: Beam) -> Text {
+  first = beam.legs.first() else return ""
+  points([first.from] + beam.legs.map(leg => leg.end()))
+}
+
+// Back along the first leg, in the middle of the wooden frame.
+fn lens_place(first: Leg) -> Vector {
+  (entry, step) = (Vector.from_point(first.from), Vector.from_point(stride(first.toward)))
+  is_at_side = entry.x < 2.0 or entry.x > F64(field_size) - 2.0
+  inward = if is_at_side { step.x.abs() } else { step.y.abs() }
+  entry - step * ((F64(frame_width) / 2.0 + 2.0) / inward)
+}
+
+pub view Sunbeam(beam: Beam, number: Int, is_credited: Bool) {
+  first = beam.legs.first() else return
+
+  <g class="beam" class.credited={is_credited}>
+    <path class="core" d="M{pair(lens_place(first))} {pair(Vector.from_point(first.from))}"/>
+    <polyline class="haze" points={beam_points(beam)}/>
+    <polyline class="core" points={beam_points(beam)}/>
+    <polyline class="motes" points={beam_points(beam)}/>
+    for i, leg in beam.legs key i {
+      <circle r="20" fill="url(#glow)" transform={moved_to(Vector.from_point(leg.end()))}/>
+    }
+    <g transform={moved_to(lens_place(first))}>
+      <circle class="rays" r="14"/>
+      <circle class="lens" r="10.5"/>
+      <text class="lens-number">"{number}"</text>
+    </g>
+  </g>
+}
+
+pub view Receiver(tower: Prop, light: Light) {
+  live share = F64(light.credited.size) / F64(light.beams.size)
+
+  <g
+    class="receiver"
+    class.hot={@share > 0.0}
+    transform={moved_to(Vector.from_point(tower.center))}
+  >
+    <circle class="halo" r="120" fill="url(#glow)" style.scale="{@share.sqrt()}"/>
+    <circle class="boiler" r="20"/>
+    <text class="tally">"{light.credited.size}/{light.beams.size}"</text>
+  </g>
+}

@@ -1,0 +1,9 @@
+.field {
+  display: block;
+  width: 100%;
+  border-radius: 3.3%;
+  box-shadow: 0 20px 60px #0009;
+  user-select: none;
+}
+
+.field :global(text) { text-anchor: middle; dominant-baseline: central }

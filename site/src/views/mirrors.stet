@@ -1,0 +1,57 @@
+// A mirror, and the dial of numbered notches that it stands on.
+import ../rules/mirror { Mirror, Notch, arm_length, half_thickness, hub_radius, notch_after }
+import ../rules/vector { Vector }
+import ../wording { letter }
+import ./drawing { moved_to, pair }
+
+const numbers_radius = 63.0
+
+fn toward(steps: Int) -> Vector { Vector.from_degrees(15.0 * F64(steps)) }
+
+const ticks = List.filled_by(24, i => "M{pair(toward(i) * 49.0)} {pair(toward(i) * 54.0)}").join("")
+
+// The numbers go round twice, so both ends of the mirror point at its notch.
+pub view Dial(mirror: Mirror) {
+  <g class="dial" transform={moved_to(Vector.from_point(mirror.pivot))}>
+    <circle class="plate" r="73"/>
+    <path class="ticks" d={ticks}/>
+    for steps in 1..=24 {
+      <text class="number" transform={moved_to(toward(steps) * numbers_radius)}>
+        "{notch_after(12, steps)}"
+      </text>
+    }
+  </g>
+}
+
+pub view Glass(mirror: Mirror, index: Int) {
+  <g
+    class="mirror"
+    data-mirror={letter(index)}
+    transform={moved_to(Vector.from_point(mirror.pivot))}
+  >
+    <g class="arms" transform="rotate({15 * mirror.notch})">
+      <rect
+        class="glass"
+        x={-half_thickness}
+        y={-arm_length}
+        width={2 * half_thickness}
+        height={2 * arm_length}
+      />
+      <path class="shine" d="M0-42v84"/>
+      <path class="caps" d="M0-50v4M0 50v-4"/>
+    </g>
+    <circle class="hub" r={hub_radius}/>
+    <text class="letter">{letter(index)}</text>
+    <Tag notch={mirror.notch} class="current"/>
+  </g>
+}
+
+// Picks out a notch's number, on the upper half of the dial.
+view Tag(notch: Notch, ...g) {
+  live steps = if notch <= 6 { notch } else { notch + 12 }
+
+  <g transform={moved_to(toward(@steps) * numbers_radius)} ...>
+    <circle class="tag" r="10"/>
+    <text class="tag-number">"{notch}"</text>
+  </g>
+}
