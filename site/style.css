@@ -12,7 +12,7 @@
   --well: #ffffff0d;
 }
 
-body { background: var(--night); color: var(--cream) }
+body, .game { background: var(--night); color: var(--cream) }
 
 /* The light changes with the sun's heading, from 18 at dawn to 6 at dusk. */
 .game { --felt: #23675a }

@@ -1,9 +1,11 @@
+import ./commands
 import ./play
 import ./rules/day { levels }
+import ./views/controls { Controls }
 import ./views/field { Field }
 
 view Page() {
-  <main class="dark game sun-{play.level.sun}">
+  <main class="dark game sun-{play.level.sun}" on.keydown={commands.press(event)}>
     <header>
       <h1>"Knock the Mirrors Round"</h1>
     </header>
@@ -15,5 +17,6 @@ view Page() {
         </button>
       }
     </nav>
+    <Controls/>
   </main>
 }

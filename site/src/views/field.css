@@ -3,6 +3,8 @@
   width: 100%;
   border-radius: 3.3%;
   box-shadow: 0 20px 60px #0009;
+  cursor: crosshair;
+  touch-action: none;
   user-select: none;
 }
 

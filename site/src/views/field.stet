@@ -1,11 +1,20 @@
 // The whole field, layer by layer.
+import ../aiming
 import ../play
 import ../rules/plant { field_size }
+import ../rules/vector { Vector }
 import ./beams { Receiver, Sunbeam }
+import ./keeper { Elastic, Keeper, Ripple, RubberBall }
 import ./mirrors { Dial, Glass }
 import ./scenery { Building, Ground, Shadows, frame_width }
 
 const picture_size = field_size + 2 * frame_width
+
+// An event gives pixels on the screen, and the field may be drawn at any size.
+fn place_of(event: PointerEvent) -> Vector {
+  corner = Vector { x: F64(frame_width), y: F64(frame_width) }
+  Vector { x: event.x, y: event.y } * (F64(picture_size) / event.width) - corner
+}
 
 pub view Field() {
   <svg
@@ -13,11 +22,17 @@ pub view Field() {
     viewBox="{-frame_width} {-frame_width} {picture_size} {picture_size}"
     role="img"
     aria-label="The field"
+    on.pointerdown={if event.button == 0 { aiming.begin_pull(event.id, place_of(event)) }}
+    on.pointermove={aiming.move_pull(event.id, place_of(event))}
+    on.pointerup={aiming.release_pull(event.id)}
+    on.pointercancel={aiming.cancel_pull()}
+    on.contextmenu={aiming.cancel_pull()}
   >
     <Ground/>
     for i, mirror in play.plant.mirrors key i { <Dial mirror={mirror}/> }
     <Shadows plant={play.plant}/>
     for i, prop in play.plant.props key i { <Building prop={prop}/> }
+    <Keeper ball={play.last_lie} aim={aiming.aim}/>
     for i, beam in play.light.beams key i {
       <Sunbeam beam={beam} number={i + 1} is_credited={play.light.credited.has(i)}/>
     }
@@ -25,5 +40,8 @@ pub view Field() {
       if prop.kind == :tower { <Receiver tower={prop} light={play.light}/> }
     }
     for i, mirror in play.plant.mirrors key i { <Glass mirror={mirror} index={i}/> }
+    for i, bump in play.bumps key i { <Ripple bump={bump}/> }
+    <RubberBall position={play.round.ball.position} is_ready={play.can_shoot}/>
+    if aiming.pull is some(pull) { <Elastic pull={pull} aim={aiming.pulled_aim}/> }
   </svg>
 }

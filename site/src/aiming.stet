@@ -1,0 +1,50 @@
+// The shot that's being lined up, by a pull on the field or with the sliders and keys.
+import ./play
+import ./rules/aim { Aim }
+import ./rules/vector { Vector }
+
+pub data Pull { pointer: Int, from: Vector, to: Vector }
+
+pub var pull: Pull? = none
+var settled_aim = Aim { bearing: 0, power: 35 }
+
+pub live pulled_aim = if @pull is some(pull) { Aim.from_pull(pull.to - pull.from) } else { none }
+pub live aim = @pulled_aim else @settled_aim
+
+// A pull that's too short to shoot shows no aim, so that it's plain that letting go is safe.
+pub live is_aiming = play.can_shoot and (@pull is none or @pulled_aim is not none)
+
+pub fn set_aim(aim: Aim) {
+  @pull = none
+  @settled_aim = aim
+}
+
+pub fn shoot() {
+  set_aim(@aim)
+  play.shoot(@aim)
+}
+
+// A second finger is ignored. The same pointer starts afresh, in case its release was never heard.
+pub fn begin_pull(pointer: Int, place: Vector) {
+  if @pull is some(pull) and pull.pointer != pointer { return }
+  @pull = Pull { pointer, from: place, to: place }
+}
+
+pub fn move_pull(pointer: Int, place: Vector) {
+  if edit @pull is some(pull) and pull.pointer == pointer { pull.to = place }
+}
+
+pub fn release_pull(pointer: Int) {
+  if @pull?.pointer != pointer { return }
+  if @pulled_aim is none { cancel_pull() } else { shoot() }
+}
+
+pub fn cancel_pull() { @pull = none }
+
+// A button that's let go in another window is never reported.
+task cancel_on_blur {
+  loop {
+    await Window.wait_for(["blur"])
+    cancel_pull()
+  }
+}

@@ -1,0 +1,88 @@
+import test_tabs { BrowserTab, css, wait }
+import ./helpers { ball_place, line_up, notches, open_game, take_shot }
+
+with test_tabs
+
+const field = css(".field")
+const tee = "translate(240,570)"
+
+fn readings(tab: BrowserTab) -> List<Text> { tab.texts(css(".reading")) }
+
+fn pull_by(tab: BrowserTab, across: F64, down: F64) {
+  tab.point_at(field, 360.0, 360.0)
+  tab.pointer_down()
+  tab.point_at(field, 360.0 + across, 360.0 + down)
+}
+
+test "a pull aims the opposite way, and letting go shoots" {
+  tab = open_game()
+  pull_by(tab, -20.1, 114.2)
+  expect readings(tab) == ["10.0°", "55%"] and ball_place(tab) == tee
+  tab.pointer_up()
+  wait(4s)
+  expect notches(tab) == ["9"] and tab.texts(css(".tally")) == ["1/1"]
+}
+
+test "a click, a pull that's brought back, and one that's escaped from don't shoot" {
+  tab = open_game()
+  tab.click(field)
+  pull_by(tab, 0.0, 100.0)
+  tab.point_at(field, 363.0, 360.0)
+  tab.pointer_up()
+  pull_by(tab, 100.0, 0.0)
+  expect tab.count(css(".elastic")) == 1
+  tab.press("escape")
+  tab.pointer_up()
+  wait(1s)
+  expect ball_place(tab) == tee and readings(tab) == ["0.0°", "35%"]
+  expect tab.count(css(".elastic")) == 0
+}
+
+test "a second finger doesn't take over a pull, and a touch that's cut off doesn't shoot" {
+  tab = open_game()
+  tab.finger_down(field, 200.0, 200.0)
+  tab.finger_move(field, 100.0, 200.0)
+  tab.finger_down(field, 300.0, 300.0, finger: 2)
+  tab.finger_move(field, 300.0, 400.0, finger: 2)
+  tab.finger_up(finger: 2)
+  expect readings(tab)[0] == "90.0°"
+  tab.cancel_touch()
+  wait(1s)
+  expect ball_place(tab) == tee and tab.count(css(".elastic")) == 0
+}
+
+test "the arrows aim, and Space then shoots, whichever button was used last" {
+  tab = open_game()
+  tab.click("1. First Light")
+  for key in ["left", "shift+left", "shift+left", "shift+right", "up", "up", "down"] {
+    tab.press(key)
+  }
+
+  expect readings(tab) == ["-2.5°", "37%"]
+  tab.press("space")
+  wait(1s)
+  expect ball_place(tab) != tee
+}
+
+test "Space shoots when nothing has the focus, and from a slider" {
+  tab = open_game()
+  if each(false, true) { tab.focus("Power") }
+  tab.press("space")
+  wait(1s)
+  expect ball_place(tab) != tee
+}
+
+test "a shot ends in the same place at any frame rate, and can't be struck again on its way" {
+  tab = open_game()
+  take_shot(tab, "30", "90")
+  (place, turned) = (ball_place(tab), notches(tab))
+
+  tab.click("1. First Light")
+  tab.set_frame_rate(47)
+  tab.click("Shoot")
+  wait(500ms)
+  line_up(tab, "-160", "100")
+  tab.press("space")
+  wait(4s)
+  expect ball_place(tab) == place and notches(tab) == turned
+}

@@ -1,0 +1,40 @@
+// What the keys do. The buttons for the same things run the same commands.
+import widgets/shortcuts { Command }
+import ./aiming
+import ./rules/aim { Aim }
+
+pub type Action = turn(half_degrees: Int) | add_power(Int) | shoot | cancel_pull
+
+pub const commands: List<Command<Action>> = [
+  Command { id: :turn(-4), label: "Aim counterclockwise", keys: "left" },
+  Command { id: :turn(4), label: "Aim clockwise", keys: "right" },
+  Command { id: :turn(-1), label: "A hair counterclockwise", keys: "shift+left" },
+  Command { id: :turn(1), label: "A hair clockwise", keys: "shift+right" },
+  Command { id: :add_power(2), label: "Harder", keys: "up" },
+  Command { id: :add_power(-2), label: "Softer", keys: "down" },
+  Command { id: :shoot, label: "Shoot", keys: "space" },
+  Command { id: :cancel_pull, label: "Let go without shooting", keys: "escape" },
+]
+
+var listener = shortcuts.Listener()
+
+pub fn press(key: KeyEvent) {
+  // Space belongs to the control that has the focus, if one does, and holding it shoots only once.
+  if key.key == " " and (key.repeat or not key.target_is_self) { return }
+  if @listener.press(key, commands) is some(action) { run(action) }
+}
+
+pub fn run(action: Action) {
+  match action {
+    :turn(half_degrees) => adjust(aiming.aim.nudged(half_degrees: half_degrees))
+    :add_power(power) => adjust(aiming.aim.nudged(power: power))
+    :shoot => aiming.shoot()
+    :cancel_pull => aiming.cancel_pull()
+  }
+}
+
+// Someone who aims with the arrows will press Space next, so that mustn't land on another button.
+fn adjust(aim: Aim) {
+  aiming.set_aim(aim)
+  Window.focus("shoot")
+}

@@ -1,0 +1,26 @@
+import test_tabs { BrowserTab, css, open_tab, wait }
+
+// Few frames make a test quick, and don't change where a shot goes.
+pub fn open_game() -> BrowserTab {
+  tab = open_tab("/")
+  tab.set_frame_rate(10)
+  tab
+}
+
+pub fn line_up(tab: BrowserTab, degrees: Str, power: Str) {
+  tab.type("Aim", degrees)
+  tab.type("Power", power)
+}
+
+// Every shot is over in four seconds.
+pub fn take_shot(tab: BrowserTab, degrees: Str, power: Str) {
+  line_up(tab, degrees, power)
+  tab.click("Shoot")
+  wait(4s)
+}
+
+pub fn notches(tab: BrowserTab) -> List<Text> { tab.texts(css(".current")) }
+
+pub fn ball_place(tab: BrowserTab) -> Text {
+  tab.attribute(css(".ball"), "transform") else panic("the ball isn't drawn")
+}
