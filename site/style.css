@@ -9,6 +9,7 @@
   --cream: #f7efdc;
   --faint: #aab4c4;
   --gold: #ffc933;
+  --foresight: #7fe9ff;
   --well: #ffffff0d;
 }
 

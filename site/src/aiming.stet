@@ -1,6 +1,7 @@
 // The shot that's being lined up, by a pull on the field or with the sliders and keys.
 import ./play
 import ./rules/aim { Aim }
+import ./rules/forecast { Forecast }
 import ./rules/vector { Vector }
 
 pub data Pull { pointer: Int, from: Vector, to: Vector }
@@ -12,7 +13,8 @@ pub live pulled_aim = if @pull is some(pull) { Aim.from_pull(pull.to - pull.from
 pub live aim = @pulled_aim else @settled_aim
 
 // A pull that's too short to shoot shows no aim, so that it's plain that letting go is safe.
-pub live is_aiming = play.can_shoot and (@pull is none or @pulled_aim is not none)
+live is_aiming = play.can_shoot and (@pull is none or @pulled_aim is not none)
+pub live forecast: Forecast? = if @is_aiming { Forecast(play.round, @aim) } else { none }
 
 pub fn set_aim(aim: Aim) {
   @pull = none

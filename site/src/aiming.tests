@@ -86,3 +86,22 @@ test "a shot ends in the same place at any frame rate, and can't be struck again
   wait(4s)
   expect ball_place(tab) == place and notches(tab) == turned
 }
+
+test "aiming shows the ball's trail, and where the mirror and its beam would go" {
+  tab = open_game()
+  line_up(tab, "10", "55")
+  expect tab.texts(css(".foreseen")) == ["9"] and notches(tab) == ["7"]
+  expect tab.attribute(css(".ghost-beam.on-target"), "points") == "719,380 325,380 325,175"
+
+  // Going 10° right of straight up, the ball is 15 paces from the mirror's middle line here.
+  expect tab.attribute(css(".stop"), "transform") == "translate(272.9,382.9)"
+
+  line_up(tab, "10", "45")
+  expect tab.texts(css(".foreseen")) == ["8"]
+  expect tab.count(css(".ghost-beam")) == 1 and tab.count(css(".on-target")) == 0
+
+  tab.click("Shoot")
+  expect tab.count(css(".trail")) == 0
+  wait(4s)
+  expect notches(tab) == ["8"] and tab.count(css(".trail")) == 1
+}

@@ -4,6 +4,7 @@ import ../play
 import ../rules/plant { field_size }
 import ../rules/vector { Vector }
 import ./beams { Receiver, Sunbeam }
+import ./foresight { Foresight }
 import ./keeper { Elastic, Keeper, Ripple, RubberBall }
 import ./mirrors { Dial, Glass }
 import ./scenery { Building, Ground, Shadows, frame_width }
@@ -38,6 +39,9 @@ pub view Field() {
     }
     for i, prop in play.plant.props key i {
       if prop.kind == :tower { <Receiver tower={prop} light={play.light}/> }
+    }
+    if aiming.forecast is some(forecast) {
+      <Foresight forecast={forecast} plant={play.plant} light={play.light}/>
     }
     for i, mirror in play.plant.mirrors key i { <Glass mirror={mirror} index={i}/> }
     for i, bump in play.bumps key i { <Ripple bump={bump}/> }

@@ -11,6 +11,10 @@
 .tag-number { font-size: 12px; font-weight: 800 }
 .current .tag { fill: #f7efdc }
 .current .tag-number { fill: #1d2733 }
+.foreseen .tag { fill: var(--foresight) }
+.foreseen .tag-number { fill: #08323f }
+
+.ghost-glass { stroke: var(--foresight); stroke-width: 6; opacity: 0.55 }
 
 /* On a phone the field is drawn at half size, so the notch that matters is enlarged. */
 @media (width < 600px) {

@@ -46,6 +46,18 @@ pub view Glass(mirror: Mirror, index: Int) {
   </g>
 }
 
+// Where the shot that's being aimed would leave a mirror.
+pub view Ghost(mirror: Mirror) {
+  <g class="ghost-mirror" transform={moved_to(Vector.from_point(mirror.pivot))}>
+    <path
+      class="ghost-glass"
+      d="M0 {-arm_length}V{arm_length}"
+      transform="rotate({15 * mirror.notch})"
+    />
+    <Tag notch={mirror.notch} class="foreseen"/>
+  </g>
+}
+
 // Picks out a notch's number, on the upper half of the dial.
 view Tag(notch: Notch, ...g) {
   live steps = if notch <= 6 { notch } else { notch + 12 }
