@@ -26,16 +26,33 @@ body, .game { background: var(--night); color: var(--cream) }
 
 .game {
   --margin: 20px;
-  --side: 350px;
+  --side: 360px;
+  --field: clamp(420px, min(100dvh - 2 * var(--margin), 100vw - var(--side) - 4 * var(--margin)), 980px);
   display: grid;
-  grid-template-columns: min(100dvh - 2 * var(--margin), 100vw - var(--side) - 4 * var(--margin)) var(--side);
-  gap: 0 28px;
+  grid-template: "stage above" auto "stage below" auto / var(--field) var(--side);
+  gap: 12px 28px;
   place-content: center;
   min-height: 100dvh;
   padding: var(--margin);
 }
 
-.stage { position: relative; grid-area: 1 / 1 / span 2 }
+.stage { grid-area: stage; align-self: center; position: relative }
+.above, .below { display: grid; gap: 12px }
+.above { grid-area: above; align-content: start }
+.below { grid-area: below; align-content: end }
+
+.masthead { display: flex; align-items: center; gap: 2px }
+.masthead h1 { flex: 1; margin: 0; font-size: 1.5rem; letter-spacing: 0 }
+
+@media (width < 860px) {
+  .game {
+    --margin: 10px;
+    grid-template: "above" "stage" "below" / minmax(0, min(640px, max(100dvh - 20px, 340px)));
+    align-content: start;
+  }
+
+  .masthead h1 { font-size: 1.3rem }
+}
 
 @media (prefers-reduced-motion: reduce) {
   *, ::before, ::after { animation: none !important; transition: none !important }

@@ -7,7 +7,9 @@ import ./rules/vector { Vector }
 pub data Pull { pointer: Int, from: Vector, to: Vector }
 
 pub var pull: Pull? = none
-var settled_aim = Aim { bearing: 0, power: 35 }
+
+// The page opens on a shot that's nearly right, to show what a forecast looks like.
+var settled_aim = Aim { bearing: 20, power: 45 }
 
 pub live pulled_aim = if @pull is some(pull) { Aim.from_pull(pull.to - pull.from) } else { none }
 pub live aim = @pulled_aim else @settled_aim

@@ -34,7 +34,7 @@ test "a click, a pull that's brought back, and one that's escaped from don't sho
   tab.press("escape")
   tab.pointer_up()
   wait(1s)
-  expect ball_place(tab) == tee and readings(tab) == ["0.0°", "35%"]
+  expect ball_place(tab) == tee and readings(tab) == ["10.0°", "45%"]
   expect tab.count(css(".elastic")) == 0
 }
 
@@ -58,7 +58,7 @@ test "the arrows aim, and Space then shoots, whichever button was used last" {
     tab.press(key)
   }
 
-  expect readings(tab) == ["-2.5°", "37%"]
+  expect readings(tab) == ["7.5°", "47%"]
   tab.press("space")
   wait(1s)
   expect ball_place(tab) != tee

@@ -1,9 +1,17 @@
 // What the keys do. The buttons for the same things run the same commands.
 import widgets/shortcuts { Command }
 import ./aiming
+import ./play
 import ./rules/aim { Aim }
 
-pub type Action = turn(half_degrees: Int) | add_power(Int) | shoot | cancel_pull
+pub type Action =
+  | turn(half_degrees: Int)
+  | add_power(Int)
+  | shoot
+  | cancel_pull
+  | take_back
+  | open_level(Int)
+  | restart
 
 pub const commands: List<Command<Action>> = [
   Command { id: :turn(-4), label: "Aim counterclockwise", keys: "left" },
@@ -14,6 +22,8 @@ pub const commands: List<Command<Action>> = [
   Command { id: :add_power(-2), label: "Softer", keys: "down" },
   Command { id: :shoot, label: "Shoot", keys: "space" },
   Command { id: :cancel_pull, label: "Let go without shooting", keys: "escape" },
+  Command { id: :take_back, label: "Undo a shot", keys: "z" },
+  Command { id: :restart, label: "Restart the level", keys: "r" },
 ]
 
 var listener = shortcuts.Listener()
@@ -30,7 +40,15 @@ pub fn run(action: Action) {
     :add_power(power) => adjust(aiming.aim.nudged(power: power))
     :shoot => aiming.shoot()
     :cancel_pull => aiming.cancel_pull()
+    :take_back => play.take_back()
+    :open_level(index) => open_level(index)
+    :restart => open_level(play.level_index)
   }
+}
+
+fn open_level(index: Int) {
+  aiming.cancel_pull()
+  play.open_level(index)
 }
 
 // Someone who aims with the arrows will press Space next, so that mustn't land on another button.

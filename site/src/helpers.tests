@@ -24,3 +24,6 @@ pub fn notches(tab: BrowserTab) -> List<Text> { tab.texts(css(".current")) }
 pub fn ball_place(tab: BrowserTab) -> Text {
   tab.attribute(css(".ball"), "transform") else panic("the ball isn't drawn")
 }
+
+// The beams on the tower, the shots and the par.
+pub fn score(tab: BrowserTab) -> List<Text> { tab.texts(css(".score dd")) }

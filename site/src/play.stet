@@ -1,9 +1,11 @@
 // The round that's being played, and the clock that moves it.
+import extra/undo
 import ./rules/aim { Aim }
 import ./rules/ball { Bump, ticks_a_second }
 import ./rules/day { levels }
 import ./rules/light { Light }
 import ./rules/round { Round }
+import ./rules/vector { Vector }
 
 // A hidden tab gets no frames, so a long gap between two counts as a short one.
 const longest_frame_ms = 100.0
@@ -11,11 +13,11 @@ const longest_frame_ms = 100.0
 pub var level_index = 0
 pub var round = levels[0].start()
 
-// The round as it stood before each shot so far.
-var history: List<Round> = []
+var history = undo.History<Round>.new()
 
-// What the ball has bounced off since it was last shot.
-pub var bumps: List<Bump> = []
+// The latest shot, unless it was taken back.
+pub data Shot { from: Vector, bumps: List<Bump> = [] }
+pub var shot: Shot? = none
 
 pub live level = levels[@level_index]
 pub live plant = @round.plant
@@ -23,10 +25,11 @@ pub live light = Light(@plant)
 pub live is_moving = @round.is_moving()
 pub live is_won = @round.is_won()
 pub live can_shoot = @round.can_shoot()
+pub live bumps = @shot?.bumps else []
 
 // Where the ball last lay still, which is where the keeper stands.
-pub live last_lie = if @is_moving and @history.last() is some(before) {
-  before.ball.position
+pub live last_lie = if @is_moving and @shot is some(shot) {
+  shot.from
 } else {
   @round.ball.position
 }
@@ -34,15 +37,20 @@ pub live last_lie = if @is_moving and @history.last() is some(before) {
 pub fn open_level(index: Int) {
   @level_index = index
   @round = levels[index].start()
-  @history = []
-  @bumps = []
+  @history.clear()
+  @shot = none
 }
 
 pub fn shoot(aim: Aim) {
   before = @round
   if not @round.shoot(aim) { return }
-  @history.push(before)
-  @bumps = []
+  @history.record(before)
+  @shot = Shot { from: @round.ball.position }
+}
+
+pub fn take_back() {
+  @history.undo(edit @round)
+  @shot = none
 }
 
 task roll {
@@ -62,5 +70,6 @@ task roll {
 }
 
 fn tick() {
-  if @round.tick() is some(bump) { @bumps.push(bump) }
+  bump = @round.tick() else return
+  if edit @shot is some(shot) { shot.bumps.push(bump) }
 }

@@ -6,3 +6,5 @@
 .reading { text-align: right; font-variant-numeric: tabular-nums }
 
 #shoot { height: auto; padding-inline: 18px; font-size: 1rem; font-weight: 700 }
+
+.extras { grid-column: span 2; display: grid; grid-auto-flow: column; grid-auto-columns: 1fr; gap: 8px }

@@ -1,4 +1,5 @@
 // The sliders and buttons for a shot, which do all that a pull on the field does.
+import icons { Icon }
 import ../aiming
 import ../commands { run }
 import ../play
@@ -51,5 +52,13 @@ pub view Controls() {
     <button id="shoot" class="primary" aria-disabled={not play.can_shoot} on.click={run(:shoot)}>
       "Shoot"
     </button>
+    <div class="extras">
+      <button disabled={play.round.shots == 0} on.click={run(:take_back)}>
+        <Icon name={icons.undo_2}/>"Undo"
+      </button>
+      <button disabled={play.round.shots == 0} on.click={run(:restart)}>
+        <Icon name={icons.rotate_ccw}/>"Restart"
+      </button>
+    </div>
   </section>
 }

@@ -1,0 +1,51 @@
+// What the page says in words about the level, its beams and the shots.
+import ../aiming
+import ../play
+import ../wording { outcome, route }
+
+pub view Briefing() {
+  <section class="briefing">
+    <h2>{play.level.name} <small>{play.level.hour}</small></h2>
+    <p>{play.level.story}</p>
+  </section>
+}
+
+pub view Score() {
+  <dl class="score">
+    <div>
+      <dt>"On the tower"</dt>
+      <dd class="beams">"{play.light.credited.size} of {play.light.beams.size}"</dd>
+    </div>
+    <div><dt>"Shots"</dt><dd class="shots">"{play.round.shots}"</dd></div>
+    <div><dt>"Par"</dt><dd class="par">"{play.level.par}"</dd></div>
+  </dl>
+}
+
+pub view Routes() {
+  <ol class="routes" aria-label="Where each beam goes">
+    for i, beam in play.light.beams key i {
+      <li class.home={play.light.credited.has(i)}>
+        <b>"{i + 1}"</b><span class="route">{route(beam)}</span>
+      </li>
+    }
+  </ol>
+}
+
+pub view Commentary() {
+  <dl class="commentary">
+    <dt>"Last shot"</dt>
+    <dd class="last-shot" aria-live="polite">
+      if play.is_moving {
+        "Rolling…"
+      } else if play.shot is some(shot) {
+        {outcome(shot.bumps)}
+      } else {
+        "–"
+      }
+    </dd>
+    <dt>"This aim"</dt>
+    <dd class="this-aim">
+      if aiming.forecast is some(forecast) { {outcome(forecast.bumps)} } else { "–" }
+    </dd>
+  </dl>
+}

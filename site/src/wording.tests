@@ -1,0 +1,16 @@
+import ./rules/mirror { Lever }
+import ./rules/vector { Vector }
+
+fn hit(mirror: Size, lever: Lever, force: i16) -> Bump {
+  Bump { target: :mirror(mirror, Blow { lever, force }), place: Vector {}, speed: 1.0 }
+}
+
+expect outcome([Bump { target: :fence, place: Vector {}, speed: 1.0 }]) == "No mirror is struck."
+expect outcome([hit(0, 4, 900)]) == "A is hit on its pivot, and holds."
+expect outcome([hit(0, 4, 900), hit(0, 40, 20)]) == "A is hit too lightly to turn."
+expect outcome([hit(0, 50, 150), hit(0, -50, 150)]) == "A turns, and is knocked back."
+
+test "a mirror's blows are added up, and mirrors are named in the order that they were struck" {
+  expect outcome([hit(2, 50, 400), hit(1, -50, 150), hit(2, -50, 150)])
+    == "C turns 2 clicks clockwise. B turns 1 click counterclockwise."
+}
