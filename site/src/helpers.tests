@@ -1,4 +1,5 @@
 import test_tabs { BrowserTab, css, open_tab, wait }
+import ./rules/level { Level }
 
 // Few frames make a test quick, and don't change where a shot goes.
 pub fn open_game() -> BrowserTab {
@@ -27,3 +28,11 @@ pub fn ball_place(tab: BrowserTab) -> Text {
 
 // The beams on the tower, the shots and the par.
 pub fn score(tab: BrowserTab) -> List<Text> { tab.texts(css(".score dd")) }
+
+// Plays the keeper's record for the level that's open, through the page's own controls.
+pub fn play_record(tab: BrowserTab, level: Level) {
+  for aim in level.record {
+    degrees = if aim.degrees() > 180.0 { aim.degrees() - 360.0 } else { aim.degrees() }
+    take_shot(tab, "{degrees}", "{aim.power}")
+  }
+}

@@ -6,12 +6,13 @@ import ./rules/day { levels }
 import ./rules/light { Light }
 import ./rules/round { Round }
 import ./rules/vector { Vector }
+import ./saved
 
 // A hidden tab gets no frames, so a long gap between two counts as a short one.
 const longest_frame_ms = 100.0
 
-pub var level_index = 0
-pub var round = levels[0].start()
+pub var level_index = saved.first_unfinished else 0
+pub var round = levels[@level_index].start()
 
 var history = undo.History<Round>.new()
 
@@ -70,6 +71,6 @@ task roll {
 }
 
 fn tick() {
-  bump = @round.tick() else return
-  if edit @shot is some(shot) { shot.bumps.push(bump) }
+  if @round.tick() is some(bump) and edit @shot is some(shot) { shot.bumps.push(bump) }
+  if @round.is_won() { saved.record_win(@level, @round.shots) }
 }

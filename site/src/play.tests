@@ -8,9 +8,13 @@ test "the score, the routes and the commentary follow a round" {
   expect score(tab) == ["0 of 1", "0", "2"] and tab.texts(css(".route")) == ["A → fence"]
   expect tab.texts(css(".commentary dd")) == ["–", "A turns 1 click clockwise."]
 
+  take_shot(tab, "10", "45")
+  expect score(tab) == ["0 of 1", "1", "2"]
+  expect tab.texts(css(".last-shot")) == ["A turns 1 click clockwise."]
+
+  tab.click("Undo")
   take_shot(tab, "10", "55")
   expect score(tab) == ["1 of 1", "1", "2"] and tab.texts(css(".home .route")) == ["A → tower"]
-  expect tab.texts(css(".commentary dd")) == ["A turns 2 clicks clockwise.", "–"]
 }
 
 test "a full-strength shot at the pivot leaves the mirror where it was" {

@@ -43,3 +43,9 @@ fn effect(blows: [Blow]) -> Text {
     "turns, and is knocked back"
   }
 }
+
+pub fn against_par(shots: Int, par: Int) -> Text {
+  taken = "That took {shots.with_noun("shot", "shots")}"
+  if shots == par { return "{taken}, which is par." }
+  "{taken}, {(shots - par).abs()} {if shots < par { "under" } else { "over" }} par."
+}

@@ -14,3 +14,6 @@ test "a mirror's blows are added up, and mirrors are named in the order that the
   expect outcome([hit(2, 50, 400), hit(1, -50, 150), hit(2, -50, 150)])
     == "C turns 2 clicks clockwise. B turns 1 click counterclockwise."
 }
+
+expect against_par(3, 3) == "That took 3 shots, which is par."
+expect against_par(7, 3) == "That took 7 shots, 4 over par."

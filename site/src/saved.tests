@@ -1,0 +1,85 @@
+import test_tabs { BrowserTab, css, wait }
+import ./helpers { line_up, open_game, play_record, score, take_shot }
+
+with test_tabs
+
+fn stars_shown(tab: BrowserTab, index: Int) -> Int { tab.count(css("#stars-{index} .earned")) }
+
+// Each pair of taps leaves the ball where it was.
+fn win_first_level_after_wasting(tab: BrowserTab, pairs: Int) {
+  for _ in 0..pairs {
+    take_shot(tab, "90", "5")
+    take_shot(tab, "-90", "5")
+  }
+
+  take_shot(tab, "10", "55")
+}
+
+test "a win shows its stars, and the next visit opens the next level" {
+  tab = open_game()
+  win_first_level_after_wasting(tab, 0)
+  expect tab.texts(css("#verdict")) == ["That took 1 shot, 1 under par."]
+  expect tab.count(css(".prize .earned")) == 3 and stars_shown(tab, 0) == 3
+  expect tab.is_focused("Next: Two to Turn")
+
+  tab.reload()
+  expect tab.has_text(css(".briefing h2"), "Two to Turn")
+  expect stars_shown(tab, 0) == 3 and stars_shown(tab, 1) == 0
+}
+
+test "a better round replaces the best, and a worse one doesn't" {
+  tab = open_game()
+  win_first_level_after_wasting(tab, 1)
+  expect stars_shown(tab, 0) == 2
+  tab.click("Play again")
+  win_first_level_after_wasting(tab, 0)
+  tab.click("Play again")
+  win_first_level_after_wasting(tab, 2)
+  expect tab.texts(css("#verdict")) == ["That took 5 shots, 3 over par. Your best is 1."]
+  expect tab.count(css(".prize .earned")) == 1 and stars_shown(tab, 0) == 3
+}
+
+test "a winning shot that's taken back before it stops earns nothing" {
+  tab = open_game()
+  line_up(tab, "10", "55")
+  tab.click("Shoot")
+  wait(900ms)
+  expect score(tab)[0] == "1 of 1"
+  tab.click("Undo")
+  wait(4s)
+  expect stars_shown(tab, 0) == 0
+}
+
+test "two tabs that win at the same time keep both wins" {
+  (first, second) = (open_game(), open_game())
+  second.click("2. Two to Turn")
+  take_shot(second, "89", "70")
+  line_up(second, "-65", "90")
+  line_up(first, "10", "55")
+  second.click("Shoot")
+  first.click("Shoot")
+  wait(4s)
+  expect [first, second].all(tab => stars_shown(tab, 0) == 3 and stars_shown(tab, 1) == 3)
+}
+
+test "damaged progress is set aside, and the game opens at the start" {
+  tab = open_game()
+  tab.store(:local, "progress", each("[", `{"best":{"First Light":-4}}`))
+  tab.reload()
+  expect tab.has_text(css(".briefing h2"), "First Light") and stars_shown(tab, 0) == 0
+}
+
+test "the whole day can be played through the page, for all 27 stars" {
+  set_time_limit(120s)
+  tab = open_game()
+  for index, level in levels {
+    if index > 0 { tab.click("Next: {level.name}") }
+    play_record(tab, level)
+    expect score(tab)[0] == "{level.beam_count()} of {level.beam_count()}"
+    expect tab.texts(css(".current")) == level.posts.map(post => "{post.charted}")
+  }
+
+  expect tab.has_text(css(".victory"), "The day is saved!")
+  expect tab.texts(css("#verdict"))
+    == ["That took 4 shots, 3 under par. You have 27 of the day's 27 stars."]
+}

@@ -1,0 +1,28 @@
+// The row of levels, with the stars that have been won at each.
+import ../commands { run }
+import ../play
+import ../rules/day { levels }
+import ../saved
+
+pub view Timetable() {
+  <nav aria-label="Levels">
+    for index, level in levels key index {
+      <button
+        class="plain"
+        aria-label="{index + 1}. {level.name}"
+        aria-describedby="stars-{index}"
+        aria-current={index == play.level_index}
+        on.click={run(:open_level(index))}
+      >
+        <span>"{index + 1}"</span>
+        <Stars id="stars-{index}" count={saved.stars_at(level)}/>
+      </button>
+    }
+  </nav>
+}
+
+pub view Stars(count: Int, ...span) {
+  <span class="stars" role="img" aria-label="{count} of 3 stars" ...>
+    for star in 1..=3 { <span class.earned={star <= count}>"★"</span> }
+  </span>
+}

@@ -1,0 +1,49 @@
+// What takes the place of the controls once a round is won.
+import icons { Icon }
+import ../commands { run }
+import ../play
+import ../rules/day { levels }
+import ../rules/progress { stars }
+import ../saved
+import ../wording { against_par }
+import ./timetable { Stars }
+
+// After the last level, the next is the first one that was skipped.
+live next_level = if play.level_index + 1 < levels.size {
+  some(play.level_index + 1)
+} else {
+  saved.first_unfinished
+}
+
+pub view Victory() {
+  <section class="victory" aria-labelledby="victory-title">
+    <h2 id="victory-title">
+      if @next_level is none { "The day is saved!" } else { "The tower is lit!" }
+      <Stars class="prize" count={stars(play.round.shots, play.level.par)}/>
+    </h2>
+    <p id="verdict">
+      {against_par(play.round.shots, play.level.par)}
+      if saved.best_at(play.level) is some(best) and best < play.round.shots {
+        " Your best is {best}."
+      }
+      if @next_level is none {
+        " You have {saved.total_stars} of the day's {3 * levels.size} stars."
+      }
+    </p>
+    <div class="choices">
+      if @next_level is some(index) {
+        <button
+          class="primary"
+          autofocus
+          aria-describedby="verdict"
+          on.click={run(:open_level(index))}
+        >
+          "Next: {levels[index].name}"<Icon name={icons.arrow_right}/>
+        </button>
+      }
+      <button autofocus={@next_level is none} on.click={run(:restart)}>
+        <Icon name={icons.rotate_ccw}/>"Play again"
+      </button>
+    </div>
+  </section>
+}
