@@ -16,13 +16,13 @@
 body, .game { background: var(--night); color: var(--cream) }
 
 /* The light changes with the sun's heading, from 18 at dawn to 6 at dusk. */
-.game { --felt: #23675a }
-.sun-18 { --felt: #27505f }
-.sun-17 { --felt: #245a60 }
-.sun-15, .sun-14 { --felt: #22625d }
-.sun-9 { --felt: #33614f }
-.sun-8 { --felt: #4a5549 }
-.sun-6 { --felt: #473c5c }
+.game { --felt: #23675a; --zenith: #3d86c4; --horizon: #a5d6e6 }
+.sun-18 { --felt: #27505f; --zenith: #2c3d70; --horizon: #f0a58a }
+.sun-17 { --felt: #245a60; --zenith: #3a62a0; --horizon: #f3cfa4 }
+.sun-15, .sun-14 { --felt: #22625d; --zenith: #3d78b8; --horizon: #c4dfe0 }
+.sun-9 { --felt: #33614f; --zenith: #447cb0; --horizon: #e6dcb0 }
+.sun-8 { --felt: #4a5549; --zenith: #4a5f9a; --horizon: #f4b873 }
+.sun-6 { --felt: #473c5c; --zenith: #2b2350; --horizon: #e8705a }
 
 .game {
   --margin: 20px;

@@ -5,6 +5,7 @@ import ./views/field { Field }
 import ./views/panel { Briefing, Commentary, Routes, Score }
 import ./views/timetable { Timetable }
 import ./views/victory { Victory }
+import ./views/village { Village }
 
 view Page() {
   <main class="dark game sun-{play.level.sun}" on.keydown={commands.press(event)}>
@@ -17,6 +18,7 @@ view Page() {
     </div>
     <div class="stage"><Field/></div>
     <div class="below">
+      <Village sun={play.level.sun} light={play.light}/>
       <Score/>
       <Routes/>
       if play.is_won {

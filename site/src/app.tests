@@ -1,4 +1,6 @@
 import test_tabs { css, open_tab }
+import ./helpers { play_record }
+import ./rules/day { levels }
 
 with test_tabs
 
@@ -17,4 +19,14 @@ test "at noon, only the third beam starts on the tower" {
   tab.click("5. High Noon")
   expect tab.texts(css(".current")) == ["8", "5", "7", "3"]
   expect tab.texts(css(".credited")) == ["3"] and tab.texts(css(".tally")) == ["1/4"]
+}
+
+test "the village is lit in step with the tower, and the fair needs every beam" {
+  tab = open_tab("/")
+  tab.set_frame_rate(10)
+  expect tab.count(css(".lit")) == 0
+  tab.click("5. High Noon")
+  expect tab.count(css(".cottage.lit")) == 1 and tab.count(css(".fair.lit")) == 0
+  play_record(tab, levels[4])
+  expect tab.count(css(".cottage.lit")) == 4 and tab.count(css(".fair.lit")) == 1
 }

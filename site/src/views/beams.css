@@ -18,3 +18,7 @@
 .tally { fill: #f1e6cf; font-size: 16px; font-weight: 800 }
 .hot .boiler { fill: #fff3bd }
 .hot .tally { fill: #6b3a05 }
+
+.sunburst { fill: none; stroke: #ffe58a; stroke-width: 26; stroke-dasharray: 5 16.99; animation: burst 0.7s ease-out, wheel 24s linear infinite }
+@keyframes burst { from { scale: 0.3; opacity: 0 } 60% { scale: 1.5 } }
+@keyframes wheel { to { rotate: 1turn } }

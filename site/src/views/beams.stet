@@ -39,7 +39,7 @@ pub view Sunbeam(beam: Beam, number: Int, is_credited: Bool) {
   </g>
 }
 
-pub view Receiver(tower: Prop, light: Light) {
+pub view Receiver(tower: Prop, light: Light, is_won: Bool) {
   live share = F64(light.credited.size) / F64(light.beams.size)
 
   <g
@@ -48,6 +48,7 @@ pub view Receiver(tower: Prop, light: Light) {
     transform={moved_to(Vector.from_point(tower.center))}
   >
     <circle class="halo" r="120" fill="url(#glow)" style.scale="{@share.sqrt()}"/>
+    if is_won { <circle class="sunburst" r="56"/> }
     <circle class="boiler" r="20"/>
     <text class="tally">"{light.credited.size}/{light.beams.size}"</text>
   </g>

@@ -38,7 +38,9 @@ pub view Field() {
       <Sunbeam beam={beam} number={i + 1} is_credited={play.light.credited.has(i)}/>
     }
     for i, prop in play.plant.props key i {
-      if prop.kind == :tower { <Receiver tower={prop} light={play.light}/> }
+      if prop.kind == :tower {
+        <Receiver tower={prop} light={play.light} is_won={play.is_won}/>
+      }
     }
     if aiming.forecast is some(forecast) {
       <Foresight forecast={forecast} plant={play.plant} light={play.light}/>
