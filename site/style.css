@@ -36,8 +36,8 @@ body, .game { background: var(--night); color: var(--cream) }
   padding: var(--margin);
 }
 
-.stage { grid-area: stage; align-self: center; position: relative }
-.above, .below { display: grid; gap: 12px }
+.stage { grid-area: stage; align-self: start; position: relative }
+.above, .below { position: relative; display: grid; gap: 12px }
 .above { grid-area: above; align-content: start }
 .below { grid-area: below; align-content: end }
 

@@ -1,7 +1,10 @@
+import icons { Icon }
 import ./commands
+import ./hints
 import ./play
 import ./views/controls { Controls }
 import ./views/field { Field }
+import ./views/help { Coach, Help }
 import ./views/panel { Briefing, Commentary, Routes, Score }
 import ./views/timetable { Timetable }
 import ./views/victory { Victory }
@@ -12,11 +15,17 @@ view Page() {
     <div class="above">
       <header class="masthead">
         <h1>"Knock the Mirrors Round"</h1>
+        <button class="ghost icon" aria-label="How to play" on.click={commands.run(:show_help)}>
+          <Icon name={icons.circle_question_mark}/>
+        </button>
       </header>
       <Timetable/>
       <Briefing/>
     </div>
-    <div class="stage"><Field/></div>
+    <div class="stage">
+      <Field/>
+      if hints.is_newcomer { <Coach/> }
+    </div>
     <div class="below">
       <Village sun={play.level.sun} light={play.light}/>
       <Score/>
@@ -28,5 +37,6 @@ view Page() {
         <Controls/>
       }
     </div>
+    if hints.shows_help { <Help on.close={hints.set_help(false)}/> }
   </main>
 }

@@ -1,6 +1,7 @@
 // What the keys do. The buttons for the same things run the same commands.
 import widgets/shortcuts { Command }
 import ./aiming
+import ./hints
 import ./play
 import ./rules/aim { Aim }
 
@@ -12,6 +13,8 @@ pub type Action =
   | take_back
   | open_level(Int)
   | restart
+  | toggle_chart
+  | show_help
 
 pub const commands: List<Command<Action>> = [
   Command { id: :turn(-4), label: "Aim counterclockwise", keys: "left" },
@@ -24,6 +27,8 @@ pub const commands: List<Command<Action>> = [
   Command { id: :cancel_pull, label: "Let go without shooting", keys: "escape" },
   Command { id: :take_back, label: "Undo a shot", keys: "z" },
   Command { id: :restart, label: "Restart the level", keys: "r" },
+  Command { id: :toggle_chart, label: "Show or hide the chart", keys: "c" },
+  Command { id: :show_help, label: "How to play", keys: "?" },
 ]
 
 var listener = shortcuts.Listener()
@@ -43,6 +48,11 @@ pub fn run(action: Action) {
     :take_back => play.take_back()
     :open_level(index) => open_level(index)
     :restart => open_level(play.level_index)
+    :toggle_chart => hints.toggle_chart()
+    :show_help => {
+      aiming.cancel_pull()
+      hints.set_help(true)
+    }
   }
 }
 

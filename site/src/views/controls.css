@@ -8,3 +8,4 @@
 #shoot { height: auto; padding-inline: 18px; font-size: 1rem; font-weight: 700 }
 
 .extras { grid-column: span 2; display: grid; grid-auto-flow: column; grid-auto-columns: 1fr; gap: 8px }
+.extras [aria-pressed="true"] { background: #8df29b26; color: #8df29b }

@@ -2,6 +2,7 @@
 import icons { Icon }
 import ../aiming
 import ../commands { run }
+import ../hints
 import ../play
 import ../rules/aim { Aim, Power, least_power, nearest_bearing }
 
@@ -58,6 +59,9 @@ pub view Controls() {
       </button>
       <button disabled={play.round.shots == 0} on.click={run(:restart)}>
         <Icon name={icons.rotate_ccw}/>"Restart"
+      </button>
+      <button aria-pressed={hints.shows_chart} on.click={run(:toggle_chart)}>
+        <Icon name={icons.map}/>"Chart"
       </button>
     </div>
   </section>

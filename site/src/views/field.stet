@@ -1,12 +1,13 @@
 // The whole field, layer by layer.
 import ../aiming
+import ../hints
 import ../play
 import ../rules/plant { field_size }
 import ../rules/vector { Vector }
 import ./beams { Receiver, Sunbeam }
 import ./foresight { Foresight }
 import ./keeper { Elastic, Keeper, Ripple, RubberBall }
-import ./mirrors { Dial, Glass }
+import ./mirrors { ChartMark, Dial, Glass }
 import ./scenery { Building, Ground, Shadows, frame_width }
 
 const picture_size = field_size + 2 * frame_width
@@ -41,6 +42,9 @@ pub view Field() {
       if prop.kind == :tower {
         <Receiver tower={prop} light={play.light} is_won={play.is_won}/>
       }
+    }
+    if hints.shows_chart {
+      for i, post in play.level.posts key i { <ChartMark post={post}/> }
     }
     if aiming.forecast is some(forecast) {
       <Foresight forecast={forecast} plant={play.plant} light={play.light}/>

@@ -1,4 +1,5 @@
 // A mirror, and the dial of numbered notches that it stands on.
+import ../rules/level { Post }
 import ../rules/mirror { Mirror, Notch, arm_length, half_thickness, hub_radius, notch_after }
 import ../rules/vector { Vector }
 import ../wording { letter }
@@ -58,9 +59,21 @@ pub view Ghost(mirror: Mirror) {
   </g>
 }
 
-// Picks out a notch's number, on the upper half of the dial.
-view Tag(notch: Notch, ...g) {
-  live steps = if notch <= 6 { notch } else { notch + 12 }
+// Where the keeper's chart says that a mirror belongs.
+pub view ChartMark(post: Post) {
+  <g transform="translate({post.x} {post.y})">
+    <path
+      class="chart-line"
+      d="M0 {-arm_length}V{arm_length}"
+      transform="rotate({15 * post.charted})"
+    />
+    <Tag notch={post.charted} class="charted" is_below={true}/>
+  </g>
+}
+
+// Picks out a notch's number, on the upper half of the dial unless it `is_below`.
+view Tag(notch: Notch, is_below: Bool = false, ...g) {
+  live steps = if (notch <= 6) != is_below { notch } else { notch + 12 }
 
   <g transform={moved_to(toward(@steps) * numbers_radius)} ...>
     <circle class="tag" r="10"/>
