@@ -75,3 +75,12 @@ test "Restart puts the level back as it began" {
   tab.click("Restart")
   expect notches(tab) == ["7"] and score(tab)[1] == "0" and tab.is_disabled("Undo")
 }
+
+test "an aim is only said to miss every mirror if it's followed until the ball stops" {
+  tab = open_game()
+  line_up(tab, "90", "10")
+  expect tab.texts(css(".this-aim")) == ["No mirror is struck."]
+  tab.click("3. Over the Hedge")
+  line_up(tab, "0", "100")
+  expect tab.texts(css(".this-aim")) == ["No mirror in three bounces."]
+}

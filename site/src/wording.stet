@@ -1,5 +1,6 @@
 // The words in which the page says what's happening.
 import ./rules/ball { Bump }
+import ./rules/forecast { Forecast }
 import ./rules/light { Beam }
 import ./rules/mirror { Blow }
 import ./rules/plant { Surface }
@@ -27,6 +28,16 @@ pub fn outcome(bumps: [Bump]) -> Text {
 
   if blows.size == 0 { return "No mirror is struck." }
   blows.map((index, given) => "{letter(index)} {effect(given)}.").join(" ")
+}
+
+// A forecast that's cut short can't say that no mirror will be struck later.
+pub fn prospect(forecast: Forecast) -> Text {
+  meets_mirror = forecast.bumps.any(bump => bump.target is :mirror(_, _))
+  if meets_mirror or forecast.comes_to_rest {
+    outcome(forecast.bumps)
+  } else {
+    "No mirror in three bounces."
+  }
 }
 
 fn effect(blows: [Blow]) -> Text {

@@ -1,7 +1,7 @@
 // What the page says in words about the level, its beams and the shots.
 import ../aiming
 import ../play
-import ../wording { outcome, route }
+import ../wording { outcome, prospect, route }
 
 pub view Briefing() {
   <section class="briefing">
@@ -45,7 +45,7 @@ pub view Commentary() {
     </dd>
     <dt>"This aim"</dt>
     <dd class="this-aim">
-      if aiming.forecast is some(forecast) { {outcome(forecast.bumps)} } else { "–" }
+      if aiming.forecast is some(forecast) { {prospect(forecast)} } else { "–" }
     </dd>
   </dl>
 }
