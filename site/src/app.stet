@@ -2,6 +2,7 @@ import icons { Icon }
 import ./commands
 import ./hints
 import ./play
+import ./sound
 import ./views/controls { Controls }
 import ./views/field { Field }
 import ./views/help { Coach, Help }
@@ -15,6 +16,13 @@ view Page() {
     <div class="above">
       <header class="masthead">
         <h1>"Knock the Mirrors Round"</h1>
+        <button
+          class="ghost icon"
+          aria-label={if sound.is_muted { "Turn sound on" } else { "Turn sound off" }}
+          on.click={commands.run(:toggle_sound)}
+        >
+          <Icon name={if sound.is_muted { icons.volume_x } else { icons.volume_2 }}/>
+        </button>
         <button class="ghost icon" aria-label="How to play" on.click={commands.run(:show_help)}>
           <Icon name={icons.circle_question_mark}/>
         </button>

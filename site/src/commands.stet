@@ -4,6 +4,7 @@ import ./aiming
 import ./hints
 import ./play
 import ./rules/aim { Aim }
+import ./sound
 
 pub type Action =
   | turn(half_degrees: Int)
@@ -14,6 +15,7 @@ pub type Action =
   | open_level(Int)
   | restart
   | toggle_chart
+  | toggle_sound
   | show_help
 
 pub const commands: List<Command<Action>> = [
@@ -28,6 +30,7 @@ pub const commands: List<Command<Action>> = [
   Command { id: :take_back, label: "Undo a shot", keys: "z" },
   Command { id: :restart, label: "Restart the level", keys: "r" },
   Command { id: :toggle_chart, label: "Show or hide the chart", keys: "c" },
+  Command { id: :toggle_sound, label: "Sound on or off", keys: "m" },
   Command { id: :show_help, label: "How to play", keys: "?" },
 ]
 
@@ -49,6 +52,7 @@ pub fn run(action: Action) {
     :open_level(index) => open_level(index)
     :restart => open_level(play.level_index)
     :toggle_chart => hints.toggle_chart()
+    :toggle_sound => sound.toggle()
     :show_help => {
       aiming.cancel_pull()
       hints.set_help(true)

@@ -7,6 +7,7 @@ import ./rules/light { Light }
 import ./rules/round { Round }
 import ./rules/vector { Vector }
 import ./saved
+import ./sound
 
 // A hidden tab gets no frames, so a long gap between two counts as a short one.
 const longest_frame_ms = 100.0
@@ -22,6 +23,7 @@ pub var shot: Shot? = none
 
 pub live level = levels[@level_index]
 pub live plant = @round.plant
+live notches = @plant.mirrors.map(mirror => mirror.notch)
 pub live light = Light(@plant)
 pub live is_moving = @round.is_moving()
 pub live is_won = @round.is_won()
@@ -47,6 +49,7 @@ pub fn shoot(aim: Aim) {
   if not @round.shoot(aim) { return }
   @history.record(before)
   @shot = Shot { from: @round.ball.position }
+  sound.kick(aim.power)
 }
 
 pub fn take_back() {
@@ -63,14 +66,24 @@ task roll {
     now = await Window.next_frame()
     ticks_due += min(now - last_frame, longest_frame_ms) / 1000.0 * F64(ticks_a_second)
     last_frame = now
-    while ticks_due >= 1.0 and @round.is_moving() {
-      ticks_due -= 1.0
-      tick()
-    }
+    advance(ticks_due.floor().to_int_clamped())
+    ticks_due -= ticks_due.floor()
   }
 }
 
-fn tick() {
-  if @round.tick() is some(bump) and edit @shot is some(shot) { shot.bumps.push(bump) }
-  if @round.is_won() { saved.record_win(@level, @round.shots) }
+fn advance(ticks: Int) {
+  (notches_before, beams_before) = (@notches, @light.credited.size)
+  for _ in 0..ticks {
+    if not @round.is_moving() { break }
+    bump = @round.tick() else continue
+    if edit @shot is some(shot) { shot.bumps.push(bump) }
+    sound.bounce(bump)
+  }
+
+  if @notches != notches_before { sound.click() }
+  if @light.credited.size > beams_before { sound.chime(@light.credited.size) }
+  if @is_won {
+    saved.record_win(@level, @round.shots)
+    sound.fanfare()
+  }
 }
