@@ -19,18 +19,20 @@ live is_aiming = play.can_shoot and (@pull is none or @pulled_aim is not none)
 pub live forecast: Forecast? = if @is_aiming { Forecast(play.round, @aim) } else { none }
 
 pub fn set_aim(aim: Aim) {
+  if play.is_keepers_round { return }
   @pull = none
   @settled_aim = aim
 }
 
 pub fn shoot() {
+  if play.is_keepers_round { return }
   set_aim(@aim)
   play.shoot(@aim)
 }
 
 // A second finger is ignored. The same pointer starts afresh, in case its release was never heard.
 pub fn begin_pull(pointer: Int, place: Vector) {
-  if @pull is some(pull) and pull.pointer != pointer { return }
+  if play.is_keepers_round or (@pull is some(pull) and pull.pointer != pointer) { return }
   @pull = Pull { pointer, from: place, to: place }
 }
 
@@ -44,6 +46,16 @@ pub fn release_pull(pointer: Int) {
 }
 
 pub fn cancel_pull() { @pull = none }
+
+// The keeper holds each aim for a moment, so that its forecast can be seen.
+task play_keepers_shot {
+  run while play.is_keepers_round and play.can_shoot
+
+  @pull = none
+  @settled_aim = play.level.record.get(play.round.shots) else return
+  await sleep(1500ms)
+  play.shoot(@settled_aim)
+}
 
 // A button that's let go in another window is never reported.
 task cancel_on_blur {

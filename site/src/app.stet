@@ -8,7 +8,7 @@ import ./views/field { Field }
 import ./views/help { Coach, Help }
 import ./views/panel { Briefing, Commentary, Routes, Score }
 import ./views/timetable { Timetable }
-import ./views/victory { Victory }
+import ./views/victory { KeepersRound, Victory }
 import ./views/village { Village }
 
 view Page() {
@@ -38,7 +38,9 @@ view Page() {
       <Village sun={play.level.sun} light={play.light}/>
       <Score/>
       <Routes/>
-      if play.is_won {
+      if play.is_keepers_round {
+        <KeepersRound/>
+      } else if play.is_won {
         <Victory/>
       } else {
         <Commentary/>

@@ -14,6 +14,7 @@ pub type Action =
   | take_back
   | open_level(Int)
   | restart
+  | watch_keeper
   | toggle_chart
   | toggle_sound
   | show_help
@@ -51,6 +52,7 @@ pub fn run(action: Action) {
     :take_back => play.take_back()
     :open_level(index) => open_level(index)
     :restart => open_level(play.level_index)
+    :watch_keeper => play.open_level(play.level_index, for_keeper: true)
     :toggle_chart => hints.toggle_chart()
     :toggle_sound => sound.toggle()
     :show_help => {

@@ -17,6 +17,9 @@ pub var round = levels[@level_index].start()
 
 var history = undo.History<Round>.new()
 
+// While the keeper shows their record, the player only watches, and nothing is saved.
+pub var is_keepers_round = false
+
 // The latest shot, unless it was taken back.
 pub data Shot { from: Vector, bumps: List<Bump> = [] }
 pub var shot: Shot? = none
@@ -37,7 +40,8 @@ pub live last_lie = if @is_moving and @shot is some(shot) {
   @round.ball.position
 }
 
-pub fn open_level(index: Int) {
+pub fn open_level(index: Int, for_keeper: Bool = false) {
+  @is_keepers_round = for_keeper
   @level_index = index
   @round = levels[index].start()
   @history.clear()
@@ -53,6 +57,7 @@ pub fn shoot(aim: Aim) {
 }
 
 pub fn take_back() {
+  if @is_keepers_round { return }
   @history.undo(edit @round)
   @shot = none
 }
@@ -83,7 +88,7 @@ fn advance(ticks: Int) {
   if @notches != notches_before { sound.click() }
   if @light.credited.size > beams_before { sound.chime(@light.credited.size) }
   if @is_won {
-    saved.record_win(@level, @round.shots)
+    if not @is_keepers_round { saved.record_win(@level, @round.shots) }
     sound.fanfare()
   }
 }

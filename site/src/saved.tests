@@ -83,3 +83,37 @@ test "the whole day can be played through the page, for all 27 stars" {
   expect tab.texts(css("#verdict"))
     == ["That took 4 shots, 3 under par. You have 27 of the day's 27 stars."]
 }
+
+test "the keeper's round plays itself, takes no help, and isn't saved as the player's" {
+  tab = open_game()
+  win_first_level_after_wasting(tab, 1)
+  tab.click("Watch the keeper")
+  tab.point_at(css(".field"), 360.0, 360.0)
+  tab.pointer_down()
+  tab.point_at(css(".field"), 460.0, 360.0)
+  tab.pointer_up()
+  for key in ["up", "up", "left", "space"] { tab.press(key) }
+  expect score(tab) == ["0 of 1", "0", "2"]
+  wait(5s)
+  tab.press("z")
+  expect score(tab) == ["1 of 1", "1", "2"] and stars_shown(tab, 0) == 2
+  expect tab.texts(css("#verdict"))
+    == ["The keeper does this one in 1 shot. A turns 2 clicks clockwise."]
+}
+
+test "the keeper plays shot after shot, and stops when the player takes over" {
+  tab = open_game()
+  tab.click("2. Two to Turn")
+  play_record(tab, levels[1])
+  tab.click("Watch the keeper")
+  wait(11s)
+  expect score(tab) == ["2 of 2", "2", "3"]
+
+  tab.click("Try it yourself")
+  play_record(tab, levels[1])
+  tab.click("Watch the keeper")
+  wait(1s)
+  tab.click("Try it yourself")
+  wait(5s)
+  expect score(tab) == ["0 of 2", "0", "3"]
+}

@@ -1,11 +1,11 @@
-// What takes the place of the controls once a round is won.
+// What takes the place of the controls once a round is won, and while the keeper plays.
 import icons { Icon }
 import ../commands { run }
 import ../play
 import ../rules/day { levels }
 import ../rules/progress { stars }
 import ../saved
-import ../wording { against_par }
+import ../wording { against_par, outcome }
 import ./timetable { Stars }
 
 // After the last level, the next is the first one that was skipped.
@@ -31,19 +31,35 @@ pub view Victory() {
       }
     </p>
     <div class="choices">
-      if @next_level is some(index) {
-        <button
-          class="primary"
-          autofocus
-          aria-describedby="verdict"
-          on.click={run(:open_level(index))}
-        >
-          "Next: {levels[index].name}"<Icon name={icons.arrow_right}/>
-        </button>
-      }
+      <NextLevel/>
       <button autofocus={@next_level is none} on.click={run(:restart)}>
         <Icon name={icons.rotate_ccw}/>"Play again"
       </button>
+      <button on.click={run(:watch_keeper)}><Icon name={icons.eye}/>"Watch the keeper"</button>
     </div>
   </section>
+}
+
+pub view KeepersRound() {
+  <section class="victory" aria-labelledby="keeper-title">
+    <h2 id="keeper-title">"The keeper's round"</h2>
+    <p id="verdict" aria-live="polite">
+      "The keeper does this one in {play.level.record.size.with_noun("shot", "shots")}."
+      if not play.is_moving and play.shot is some(shot) { " {outcome(shot.bumps)}" }
+    </p>
+    <div class="choices">
+      <NextLevel/>
+      <button autofocus={@next_level is none} on.click={run(:restart)}>
+        <Icon name={icons.rotate_ccw}/>"Try it yourself"
+      </button>
+    </div>
+  </section>
+}
+
+view NextLevel() {
+  index = @next_level else return
+
+  <button class="primary" autofocus aria-describedby="verdict" on.click={run(:open_level(index))}>
+    "Next: {levels[index].name}"<Icon name={icons.arrow_right}/>
+  </button>
 }
