@@ -14,6 +14,7 @@
 }
 
 body, .game { background: var(--night); color: var(--cream) }
+body { display: grid; align-content: center; min-height: 100dvh }
 
 /* The light changes with the sun's heading, from 18 at dawn to 6 at dusk. */
 .game { --felt: #23675a; --zenith: #3d86c4; --horizon: #a5d6e6 }
@@ -27,30 +28,32 @@ body, .game { background: var(--night); color: var(--cream) }
 .game {
   --margin: 20px;
   --side: 360px;
-  --field: clamp(420px, min(100dvh - 2 * var(--margin), 100vw - var(--side) - 4 * var(--margin)), 980px);
+  --field: clamp(280px, min(100dvh - 2 * var(--margin), 100vw - var(--side) - 4 * var(--margin)), 980px);
   display: grid;
-  grid-template: "stage above" auto "stage below" auto / var(--field) var(--side);
+  grid-template: "stage above" auto "stage below" minmax(min-content, 1fr) / var(--field) var(--side);
   gap: 12px 28px;
-  place-content: center;
-  min-height: 100dvh;
+  justify-content: center;
   padding: var(--margin);
 }
 
-.stage { grid-area: stage; align-self: start; position: relative }
-.above, .below { position: relative; display: grid; gap: 12px }
-.above { grid-area: above; align-content: start }
-.below { grid-area: below; align-content: end }
+.stage { grid-area: stage; align-self: start; position: sticky; top: var(--margin) }
+.above, .below { position: relative; display: flex; flex-direction: column; gap: 12px }
+.above { grid-area: above }
+.below { grid-area: below }
 
 .masthead { display: flex; align-items: center; gap: 2px }
 .masthead h1 { flex: 1; margin: 0; font-size: 1.5rem; letter-spacing: 0 }
 
-@media (width < 860px) {
+/* A window that isn't wide enough for two columns has the field between the panel's halves. */
+@media (width < 700px), (aspect-ratio < 6 / 5) {
+  body { align-content: start }
+
   .game {
     --margin: 10px;
     grid-template: "above" "stage" "below" / minmax(0, min(640px, max(100dvh - 20px, 340px)));
-    align-content: start;
   }
 
+  .stage { position: relative; top: 0 }
   .masthead h1 { font-size: 1.3rem }
 }
 

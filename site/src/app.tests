@@ -30,3 +30,18 @@ test "the village is lit in step with the tower, and the fair needs every beam" 
   play_record(tab, levels[4])
   expect tab.count(css(".cottage.lit")) == 4 and tab.count(css(".fair.lit")) == 1
 }
+
+test "the page fits each kind of screen, and the whole field is in view at the start" {
+  (width, height) = each((340, 700), (844, 390), (820, 1100), (1366, 650))
+  tab = open_tab("/")
+  tab.resize(width, height)
+  field = tab.bounding_box(css(".field"))
+  expect not tab.overflows_horizontally(css("html"))
+  expect field.width >= 320.0 and field.y + field.height <= F64(height)
+}
+
+test "clicking about at random never breaks the page" {
+  tab = open_tab("/")
+  tab.set_frame_rate(10)
+  tab.run_random_steps(80)
+}

@@ -16,6 +16,7 @@
 .halo { opacity: 0.75; transition: scale 0.35s }
 .boiler { fill: #2a2530; stroke: #f1e6cf; stroke-width: 2; transition: fill 0.2s }
 .tally { fill: #f1e6cf; font-size: 16px; font-weight: 800 }
+.caption { fill: #f1e6cfcc; font-size: 12px; font-weight: 700; letter-spacing: 2px }
 .hot .boiler { fill: #fff3bd }
 .hot .tally { fill: #6b3a05 }
 

@@ -49,6 +49,7 @@ pub view Receiver(tower: Prop, light: Light, is_won: Bool) {
   >
     <circle class="halo" r="120" fill="url(#glow)" style.scale="{@share.sqrt()}"/>
     if is_won { <circle class="sunburst" r="56"/> }
+    if @share == 0.0 { <text class="caption" y="-47">"TOWER"</text> }
     <circle class="boiler" r="20"/>
     <text class="tally">"{light.credited.size}/{light.beams.size}"</text>
   </g>

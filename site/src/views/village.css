@@ -1,7 +1,12 @@
-.village { display: block; width: 100%; border-radius: var(--radius) }
+.village { flex: 1 1 0; width: 100%; height: 0; min-height: 112px; border-radius: var(--radius) }
+
+@media (width < 700px), (aspect-ratio < 6 / 5) {
+  .village { order: 1; flex: none; height: auto; aspect-ratio: 36 / 13 }
+}
 
 .zenith { stop-color: var(--zenith) }
 .horizon { stop-color: var(--horizon) }
+.clouds { stroke: #fff; stroke-width: 14; stroke-linecap: round; opacity: 0.2 }
 .sun { fill: #fff3bd }
 .hills { fill: var(--felt) }
 .street { fill: #1b2a36 }
@@ -21,7 +26,3 @@
 .wheel { animation: spin 9s linear infinite paused }
 .lit .wheel { animation-play-state: running }
 @keyframes spin { to { rotate: 1turn } }
-
-/* The postcard gives way to the controls where room is short. */
-@media (width < 860px) { .village { order: 1 } }
-@media (width >= 860px) and (height < 690px) { .village { display: none } }

@@ -21,12 +21,22 @@ fn sun_in_sky(sun: Heading) -> Vector {
 pub view Village(sun: Heading, light: Light) {
   live lit_houses = houses.size * light.credited.size / light.beams.size
 
-  <svg class="village" viewBox="0 0 360 130" aria-hidden="true">
+  // The sky is very tall, and is cropped to whatever room the panel has to spare.
+  <svg
+    class="village"
+    viewBox="0 -370 360 500"
+    preserveAspectRatio="xMidYMax slice"
+    aria-hidden="true"
+  >
     <linearGradient id="sky" x2="0" y2="1">
-      <stop class="zenith" offset="0"/>
-      <stop class="horizon" offset="0.75"/>
+      <stop class="zenith" offset="0.35"/>
+      <stop class="horizon" offset="0.94"/>
     </linearGradient>
-    <rect width="360" height="130" fill="url(#sky)"/>
+    <rect y="-370" width="360" height="500" fill="url(#sky)"/>
+    <path
+      class="clouds"
+      d="M96 22h44m-30-9h18M230-34h62m-44-11h24M44-104h70m-46-12h28M200-200h84m-60-12h34"
+    />
     <g transform={moved_to(sun_in_sky(sun))}>
       <circle r="34" fill="url(#glow)"/>
       <circle class="sun" r="10"/>
