@@ -9,7 +9,7 @@ test "the chart marks each mirror's right notch, and doesn't give the next level
   expect tab.count(css(".charted")) == 0
   tab.click("Chart")
   expect tab.texts(css(".charted")) == ["10", "8"]
-  tab.click("3. Over the Hedge")
+  tab.click("3. Behind the Hedge")
   expect tab.count(css(".charted")) == 0
   tab.press("c")
   expect tab.texts(css(".charted")) == ["8", "5"]

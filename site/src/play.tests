@@ -80,7 +80,7 @@ test "an aim is only said to miss every mirror if it's followed until the ball s
   tab = open_game()
   line_up(tab, "90", "10")
   expect tab.texts(css(".this-aim")) == ["No mirror is struck."]
-  tab.click("3. Over the Hedge")
+  tab.click("3. Behind the Hedge")
   line_up(tab, "0", "100")
   expect tab.texts(css(".this-aim")) == ["No mirror in three bounces."]
 }

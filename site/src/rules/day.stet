@@ -35,7 +35,7 @@ pub const levels: List<Level> = [
     record: shots([(178, 70), (590, 90)]),
   },
   Level {
-    name: "Over the Hedge",
+    name: "Behind the Hedge",
     hour: "9:00",
     story: "There's no straight shot from here. Bank the ball off the fence.",
     par: 3,
@@ -58,7 +58,7 @@ pub const levels: List<Level> = [
       Post { x: 158, y: 360, start: 7, charted: 9 },
       Post { x: 470, y: 180, start: 5, charted: 8, sunlit: false },
     ],
-    props: [tower(470, 550), shed(311, 453), tank(130, 130), hedge(620, 360, 26, 170)],
+    props: [tower(470, 550), shed(311, 453), tank(100, 130), hedge(620, 360, 26, 170)],
     tee: at(350, 300),
     record: shots([(68, 70), (550, 70)]),
   },
