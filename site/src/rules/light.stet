@@ -2,7 +2,7 @@
 import ./compass { Heading, Point, heading }
 import ./mirror { Notch }
 import ./plant { Plant, Wall }
-import ./ray { Leg, cast, is_true_leg }
+import ./ray { Leg, cast, is_true_leg, meets_nothing }
 
 // A beam that's still bouncing after this many legs has faded away.
 const most_legs = 24
@@ -35,8 +35,16 @@ pub spec fn is_true_beam(beam: Beam, entry: Point, sun: Heading, walls: [Wall]) 
   starts_at_entry and is_unblocked and is_unbroken
 }
 
+// The beam isn't given up on while it still has somewhere to go, unless it has faded.
+spec fn is_followed_out(beam: Beam, entry: Point, sun: Heading, walls: [Wall]) -> Bool {
+  last = beam.legs.last() else return meets_nothing(entry, sun, walls)
+  :glass(_, notch) = last.lands_on else return true
+  beam.legs.size == 24 or meets_nothing(last.end(), reflected(last.toward, notch), walls)
+}
+
 fn trace_beam(entry: Point, sun: Heading, walls: [Wall]) -> Beam {
   claim is_true_beam(result, entry, sun, walls)
+  claim is_followed_out(result, entry, sun, walls)
 
   var legs = List<Leg>(), from = entry, toward = sun
   while legs.size < most_legs {
@@ -67,6 +75,7 @@ pub fn Light.new(plant: Plant) -> Light {
   claim result.beams.size == plant.sunbeams.size
   claim every index, beam in result.beams {
     is_true_beam(beam, plant.sunbeams[index], plant.sun, plant.walls())
+      and is_followed_out(beam, plant.sunbeams[index], plant.sun, plant.walls())
   }
 
   walls = plant.walls()

@@ -37,6 +37,12 @@ pub spec fn is_true_leg(leg: Leg, walls: [Wall]) -> Bool {
   leg.paces >= 0 and is_clear and is_landed
 }
 
+pub spec fn meets_nothing(from: Point, toward: Heading, walls: [Wall]) -> Bool {
+  every wall in walls {
+    every paces: Int { paces < 0 or not meets(from, toward, paces, wall) }
+  }
+}
+
 fn cross(a: Point, b: Point) -> Int { a.x * b.y - a.y * b.x }
 
 fn offset(from: Point, to: Point) -> Point { Point { x: to.x - from.x, y: to.y - from.y } }
@@ -67,6 +73,8 @@ pub fn cast(from: Point, toward: Heading, walls: [Wall]) -> Leg? {
   claim if result is some(leg) {
     leg.from == from and leg.toward == toward and is_true_leg(leg, walls)
   }
+
+  claim if result is none { meets_nothing(from, toward, walls) }
 
   var nearest: Leg? = none
   for done, wall in walls {

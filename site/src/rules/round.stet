@@ -26,7 +26,7 @@ pub fn Round.is_moving(self) -> Bool {
 
 // A beam that only sweeps across the tower doesn't win, so everything has to have stopped.
 pub fn Round.is_won(self) -> Bool {
-  claim if result { Light(@plant).beams.all(beam => beam.reaches_tower()) }
+  claim result == (not @is_moving() and Light(@plant).beams.all(beam => beam.reaches_tower()))
   claim if result { @plant.mirrors.all(mirror => mirror.owed == 0) }
 
   not @is_moving() and Light(@plant).is_complete()
