@@ -6,8 +6,9 @@
 .credited .haze { stroke-width: 17; opacity: 0.25 }
 .credited .core { stroke-width: 5; opacity: 1 }
 
-.motes { stroke: #fff; stroke-width: 2.5; stroke-dasharray: 7 41; animation: flow 0.9s linear infinite }
-@keyframes flow { to { stroke-dashoffset: -48 } }
+/* Motes show which way a beam runs. They fade, so that a field at rest isn't painted over and over. */
+.motes { stroke: #fff; stroke-width: 2.5; stroke-dasharray: 7 41; opacity: 0; animation: flow 8s linear }
+@keyframes flow { from, 80% { opacity: 1 } to { stroke-dashoffset: -480 } }
 
 .rays { stroke: var(--light); stroke-width: 4; stroke-dasharray: 2.4 4.93; stroke-linecap: butt }
 .lens { fill: var(--light) }

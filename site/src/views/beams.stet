@@ -27,7 +27,8 @@ pub view Sunbeam(beam: Beam, number: Int, is_credited: Bool) {
     <path class="core" d="M{pair(lens_place(first))} {pair(Vector.from_point(first.from))}"/>
     <polyline class="haze" points={beam_points(beam)}/>
     <polyline class="core" points={beam_points(beam)}/>
-    <polyline class="motes" points={beam_points(beam)}/>
+    // The key starts the motes afresh whenever the beam moves.
+    <polyline key={beam_points(beam)} class="motes" points={beam_points(beam)}/>
     for i, leg in beam.legs key i {
       <circle r="20" fill="url(#glow)" transform={moved_to(Vector.from_point(leg.end()))}/>
     }
