@@ -32,7 +32,8 @@ pub fn shoot() {
 
 // A second finger is ignored. The same pointer starts afresh, in case its release was never heard.
 pub fn begin_pull(pointer: Int, place: Vector) {
-  if play.is_keepers_round or (@pull is some(pull) and pull.pointer != pointer) { return }
+  if play.is_keepers_round or play.is_won { return }
+  if @pull is some(pull) and pull.pointer != pointer { return }
   @pull = Pull { pointer, from: place, to: place }
 }
 

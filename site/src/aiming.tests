@@ -1,5 +1,5 @@
 import test_tabs { BrowserTab, css, wait }
-import ./helpers { ball_place, line_up, notches, open_game, take_shot }
+import ./helpers { ball_place, line_up, notches, open_game, score, take_shot }
 
 with test_tabs
 
@@ -104,4 +104,29 @@ test "aiming shows the ball's trail, and where the mirror and its beam would go"
   expect tab.count(css(".trail")) == 0
   wait(4s)
   expect notches(tab) == ["8"] and tab.count(css(".trail")) == 1
+}
+
+test "a pull that's let go while the ball rolls doesn't shoot, and one that's held until it stops does" {
+  tab = open_game()
+  take_shot(tab, "90", "5")
+  tab.click("Shoot")
+  pull_by(tab, -20.0, 0.0)
+  tab.pointer_up()
+  expect score(tab)[1] == "2"
+  pull_by(tab, -20.0, 0.0)
+  wait(1s)
+  tab.pointer_up()
+  expect score(tab)[1] == "3"
+}
+
+test "restarting drops a pull, and a won field takes none" {
+  tab = open_game()
+  pull_by(tab, 0.0, 100.0)
+  tab.press("r")
+  tab.pointer_up()
+  expect score(tab)[1] == "0"
+
+  take_shot(tab, "10", "55")
+  pull_by(tab, 0.0, 100.0)
+  expect tab.count(css(".elastic")) == 0
 }

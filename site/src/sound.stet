@@ -41,10 +41,19 @@ pub fn fanfare() {
   }
 }
 
+// A phone suspends the page's sound for a call, or when another app is opened.
+action wake(context: AudioContext) {
+  restart if running
+
+  // The game plays just as well in silence, so a refusal isn't worth a notice.
+  await context.resume() catch _ { return }
+}
+
 fn tone(hertz: F64, loudness: F64, seconds: F64, delay: F64 = 0.0) {
   if @is_muted { return }
   if @audio is none and window.supports("AudioContext") { @audio = AudioContext() }
   context = @audio else return
+  if context.state != :running { wake(context) }
   start = context.current_time + delay
   wave = OscillatorNode(context, frequency: hertz, type: :triangle)
   volume = GainNode(context)

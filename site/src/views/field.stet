@@ -28,7 +28,7 @@ pub view Field() {
     on.pointermove={aiming.move_pull(event.id, place_of(event))}
     on.pointerup={aiming.release_pull(event.id)}
     on.pointercancel={aiming.cancel_pull()}
-    on.contextmenu={aiming.cancel_pull()}
+    on.contextmenu={if not event.touch { aiming.cancel_pull() }}
   >
     <Ground/>
     for i, mirror in play.plant.mirrors key i { <Dial mirror={mirror}/> }
