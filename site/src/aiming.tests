@@ -64,6 +64,12 @@ test "the arrows aim, and Space then shoots, whichever button was used last" {
   expect ball_place(tab) != tee
 }
 
+test "a slider that has the focus keeps the arrows" {
+  tab = open_game()
+  tab.press_in("Power", "right")
+  expect readings(tab) == ["10.0°", "46%"] and tab.is_focused("Power")
+}
+
 test "Space shoots when nothing has the focus, and from a slider" {
   tab = open_game()
   if each(false, true) { tab.focus("Power") }
@@ -95,6 +101,7 @@ test "aiming shows the ball's trail, and where the mirror and its beam would go"
 
   // Going 10° right of straight up, the ball is 15 paces from the mirror's middle line here.
   expect tab.attribute(css(".stop"), "transform") == "translate(272.9,382.9)"
+  expect tab.count(css(".trail[points^='240,570 272.9,382.9 ']")) == 1
 
   line_up(tab, "10", "45")
   expect tab.texts(css(".foreseen")) == ["8"]

@@ -14,11 +14,22 @@ test "the first level's mirror is drawn on notch 7, and its beam misses the towe
   expect tab.attribute(css("polyline.core"), "points") == "719,380 332,380 0.3,188.5"
 }
 
+test "the dial's numbers, the notch's tag and the tower are drawn where the rules have them" {
+  tab = open_tab("/")
+  expect tab.texts(css(".dial .number[transform='translate(16.3,-60.9)']")) == ["1"]
+  expect tab.texts(css(".dial .number[transform='translate(-60.9,-16.3)']")) == ["7"]
+  expect tab.attribute(css(".current"), "transform") == "translate(-60.9,-16.3)"
+  expect tab.attribute(css(".mirror"), "transform") == "translate(320,380)"
+  expect tab.attribute(css(".prop-tower .outline"), "points")
+    == "306,106 334,106 354,126 354,154 334,174 306,174 286,154 286,126"
+}
+
 test "at noon, only the third beam starts on the tower" {
   tab = open_tab("/")
   tab.click("5. High Noon")
   expect tab.texts(css(".current")) == ["8", "5", "7", "3"]
   expect tab.texts(css(".credited")) == ["3"] and tab.texts(css(".tally")) == ["1/4"]
+  expect tab.texts(css(".home b")) == ["3"] and tab.texts(css(".home .route")) == ["C → tower"]
 }
 
 test "the village is lit in step with the tower, and the fair needs every beam" {

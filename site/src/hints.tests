@@ -9,6 +9,9 @@ test "the chart marks each mirror's right notch, and doesn't give the next level
   expect tab.count(css(".charted")) == 0
   tab.click("Chart")
   expect tab.texts(css(".charted")) == ["10", "8"]
+  expect ["150", "120"].all(
+    degrees => tab.count(css(".chart-line[transform='rotate({degrees})']")) == 1
+  )
   tab.click("3. Behind the Hedge")
   expect tab.count(css(".charted")) == 0
   tab.press("c")

@@ -69,6 +69,14 @@ test "damaged progress is set aside, and the game opens at the start" {
   expect tab.has_text(css(".briefing h2"), "First Light") and stars_shown(tab, 0) == 0
 }
 
+test "winning the last level leads back to one that was skipped" {
+  tab = open_game()
+  win_first_level_after_wasting(tab, 0)
+  tab.click("9. Last Light")
+  play_record(tab, levels[8])
+  expect tab.is_visible("Next: Two to Turn") and tab.has_text(css(".victory"), "The tower is lit!")
+}
+
 test "the whole day can be played through the page, for all 27 stars" {
   set_time_limit(120s)
   tab = open_game()

@@ -1,4 +1,6 @@
+import ./rules/compass { at }
 import ./rules/mirror { Lever }
+import ./rules/ray { Leg }
 import ./rules/vector { Vector }
 
 fn hit(mirror: Size, lever: Lever, force: i16) -> Bump {
@@ -17,3 +19,9 @@ test "a mirror's blows are added up, and mirrors are named in the order that the
 
 expect against_par(3, 3) == "That took 3 shots, which is par."
 expect against_par(7, 3) == "That took 7 shots, 4 over par."
+
+test "a route tells a mirror's glass from its edge" {
+  surfaces: List<Surface> = [:glass(2, 5), :glass(0, 9), :frame(1)]
+  legs = surfaces.map(lands_on => Leg { from: at(0, 0), toward: 0, paces: 1, lands_on })
+  expect route(Beam { legs }) == "C → A → edge of B"
+}

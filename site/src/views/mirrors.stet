@@ -25,11 +25,7 @@ pub view Dial(mirror: Mirror) {
 }
 
 pub view Glass(mirror: Mirror, index: Int) {
-  <g
-    class="mirror"
-    data-mirror={letter(index)}
-    transform={moved_to(Vector.from_point(mirror.pivot))}
-  >
+  <g class="mirror" transform={moved_to(Vector.from_point(mirror.pivot))}>
     <g class="arms" transform="rotate({15 * mirror.notch})">
       <rect
         class="glass"
