@@ -26,6 +26,45 @@ test "a full-strength shot at the pivot leaves the mirror where it was" {
   expect notches(tab) == ["7"] and tab.texts(css(".last-shot")) == ["Rolling…"]
 }
 
+test "a shot at the pivot of noon's one good mirror leaves its beam on the tower" {
+  tab = open_game()
+  tab.click("5. High Noon")
+  line_up(tab, "-123", "100")
+  expect tab.texts(css(".this-aim")) == ["C is hit on its pivot, and holds."]
+  expect tab.count(css(".ghost-mirror")) == 0 and tab.count(css(".ghost-beam")) == 0
+  take_shot(tab, "-123", "100")
+  expect notches(tab) == ["8", "5", "7", "3"] and score(tab)[0] == "1 of 4"
+}
+
+test "a ball that lands against the brass is foreseen and reported as a blow at the pivot" {
+  (title, degrees, words, held) = each(
+    ("1. First Light", "26.5", "A is hit on its pivot, and holds.", "7"),
+    ("1. First Light", "20", "A is hit on its pivot, and holds.", "7"),
+    ("1. First Light", "23", "A is hit on its pivot, and holds.", "7"),
+    ("2. Two to Turn", "77.5", "B is hit on its pivot, and holds.", "12 11"),
+  )
+  tab = open_game()
+  tab.click(title)
+  line_up(tab, degrees, "100")
+  expect tab.texts(css(".this-aim")) == [words] and tab.count(css(".ghost-mirror")) == 0
+  take_shot(tab, degrees, "100")
+  expect notches(tab).join(" ") == held and tab.texts(css(".last-shot")) == [words]
+}
+
+test "a ball that lands clear of the brass turns the mirror, even if it was heading for the pivot" {
+  (title, degrees, words, notch) = each(
+    ("1. First Light", "29", "A turns 2 clicks counterclockwise.", "5"),
+    ("2. Two to Turn", "-27", "A turns 1 click clockwise.", "1"),
+  )
+  tab = open_game()
+  tab.click(title)
+  line_up(tab, degrees, "100")
+  expect tab.texts(css(".this-aim")) == [words] and tab.texts(css(".foreseen")) == [notch]
+  expect tab.count(css(".ghost-mirror")) == 1
+  take_shot(tab, degrees, "100")
+  expect notches(tab)[0] == notch and tab.texts(css(".last-shot")) == [words]
+}
+
 test "a beam is retraced at every click of a turning mirror" {
   tab = open_game()
   tab.set_frame_rate(60)
