@@ -1,4 +1,4 @@
-import test_tabs { css, open_tab }
+import test_tabs { BrowserTab, css, open_tab }
 import ./helpers { play_record }
 import ./rules/day { levels }
 
@@ -22,6 +22,18 @@ test "the dial's numbers, the notch's tag and the tower are drawn where the rule
   expect tab.attribute(css(".mirror"), "transform") == "translate(320,380)"
   expect tab.attribute(css(".prop-tower .outline"), "points")
     == "306,106 334,106 354,126 354,154 334,174 306,174 286,154 286,126"
+}
+
+fn drawn_radius(tab: BrowserTab, circle: Str) -> F64? {
+  radius = try tab.attribute(css(circle), "r")?.to_float()
+  outline = try tab.attribute(css(circle), "stroke-width")?.to_float()
+  radius + outline / 2.0
+}
+
+test "the brass, the ball and the forecast's ball are drawn at the sizes that the rules go by" {
+  tab = open_tab("/")
+  expect drawn_radius(tab, ".hub") == 10.75
+  expect drawn_radius(tab, ".rubber") == 12.5 and drawn_radius(tab, ".stop") == 12.5
 }
 
 test "at noon, only the third beam starts on the tower" {

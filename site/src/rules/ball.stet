@@ -1,10 +1,13 @@
 // The rubber ball: how it rolls, what it runs into, and how hard.
 import ./compass { Point, stride }
-import ./mirror { Blow, Mirror, arm_length, half_thickness }
+import ./mirror { Blow, Mirror, arm_length, half_thickness, hub_outline, hub_radius }
 import ./plant { Kind, Plant, Prop, field_size }
 import ./vector { Vector }
 
 pub const radius = 12.0
+
+// The width of the line that's drawn round the ball. Half of it lies outside the radius.
+pub const ball_outline = 1.0
 
 // Time moves in fixed ticks, so a shot goes the same way on every screen. At its fastest, the ball
 // goes less than half its radius in one, and so can't jump through anything.
@@ -25,6 +28,14 @@ pub data Bump { target: Target, place: Vector, speed: F64 }
 pub data Ball { position: Vector, velocity: Vector = Vector {} }
 
 pub fn Ball.is_rolling(self) -> Bool { @velocity != Vector {} }
+
+// A player goes by what the page draws, so both outlines count.
+pub fn Ball.touches_brass(self, mirror: Mirror) -> Bool {
+  claim result == ((@position - Vector.from_point(mirror.pivot)).length() <= 23.25)
+
+  reach = radius + ball_outline / 2.0 + F64(hub_radius) + hub_outline / 2.0
+  (@position - Vector.from_point(mirror.pivot)).length() <= reach
+}
 
 // Moves the ball on by one tick, and says what it bounced off.
 pub fn Ball.roll(edit self, plant: Plant) -> Bump? {

@@ -10,6 +10,9 @@ pub const arm_length = 50
 pub const half_thickness = 3
 pub const hub_radius = 10
 
+// The width of the line that's drawn round the brass hub. Half of it lies outside the radius.
+pub const hub_outline = 1.5
+
 pub const most_clicks = 4
 const torque_per_click = 6500
 

@@ -17,13 +17,22 @@ pub fn is_in_prop(prop: Prop, x: F64, y: F64) -> Bool {
   across > 0.0 and down > 0.0 and across + down > F64(prop.bevel)
 }
 
-// The mirror is a hair smaller here, since the rules round their sines.
-fn is_in_mirror(mirror: Mirror, x: F64, y: F64) -> Bool {
+// How far a place is from a mirror's pivot, along the glass and out from it.
+pub fn along_and_out(mirror: Mirror, x: F64, y: F64) -> (F64, F64) {
   angle = (15.0 * F64(mirror.notch)).to_radians()
   (across, down) = (x - paces(mirror.pivot.x), y - paces(mirror.pivot.y))
-  along = across * angle.sin() - down * angle.cos()
-  out = across * angle.cos() + down * angle.sin()
+  (across * angle.sin() - down * angle.cos(), across * angle.cos() + down * angle.sin())
+}
+
+// The mirror is a hair smaller here, since the rules round their sines.
+fn is_in_mirror(mirror: Mirror, x: F64, y: F64) -> Bool {
+  (along, out) = along_and_out(mirror, x, y)
   along.abs() < 49.95 and out.abs() < 2.95
+}
+
+// Whether a ball that's drawn here meets the brass. Their drawn radii are 12.5 and 10.75.
+pub fn is_against_brass(mirror: Mirror, x: F64, y: F64) -> Bool {
+  (x - paces(mirror.pivot.x)).hypot(y - paces(mirror.pivot.y)) <= 12.5 + 10.75
 }
 
 pub fn paces(thousandths: Int) -> F64 { F64(thousandths) / 1000.0 }

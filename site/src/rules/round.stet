@@ -79,6 +79,21 @@ pub fn Round.tick(edit self) -> Bump? {
     }
   }
 
+  // A ball that's seen touching a mirror's brass, before or after this tick, doesn't change where
+  // that mirror will stop, even if it's still turning.
+  claim every index, before in old @plant.mirrors {
+    if (old @ball).touches_brass(before) or @ball.touches_brass(before) {
+      @plant.mirrors[index].final_notch() == before.final_notch()
+    }
+  }
+
+  // Those blows are reported as at the pivot, and no others are.
+  claim if result is some(hit) and hit.target is :mirror(index, blow) {
+    blow.is_on_pivot()
+      == ((old @ball).touches_brass(@plant.mirrors[index])
+        or @ball.touches_brass(@plant.mirrors[index]))
+  }
+
   @ticks += 1
   if @ticks % ticks_per_click == 0 {
     for edit mirror in @plant.mirrors { mirror.click() }

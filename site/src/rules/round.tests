@@ -1,6 +1,7 @@
 import ./aim { Power }
 import ./compass { at }
-import ./mirror { Notch }
+import ./mirror { Blow, Notch }
+import ./model { along_and_out, is_against_brass }
 import ./plant { tower }
 
 // The beam reaches the tower from notch 9. The ball starts 100 paces below the mirror.
@@ -35,6 +36,57 @@ test "how far a mirror turns depends on where it's hit, and how hard" {
 
 test "no shot at the pivot turns the mirror" (power: Power) {
   expect notch_after_shot(200.0, power) == 6
+}
+
+type Clicks = Int where -4 <= it <= 4
+type TicksSinceClick = Int where 0 <= it < ticks_per_click
+
+const pivot = Vector { x: 360.0, y: 360.0 }
+
+// The middle of a shot, on a field that has just one mirror.
+fn in_flight(ball: Ball, notch: Notch, owed: Clicks, ticks: TicksSinceClick) -> Round {
+  var mirror = Mirror(at(360, 360), notch)
+  mirror.strike(Blow { lever: 50, force: i16(130 * owed) })
+  expect mirror.owed == owed
+  Round { plant: Plant { sun: 12, sunbeams: [], mirrors: [mirror], props: [] }, ball, ticks }
+}
+
+test "from any side, a mirror holds if the ball is against its brass, and gives on an outer half" (
+  notch: Notch,
+  owed: Clicks,
+  ticks: TicksSinceClick,
+  aim: Aim,
+) {
+  sideways = Vector.from_degrees(aim.degrees() + 90.0)
+  for offset in -60..=60 {
+    position = pivot - aim.direction() * 66.0 + sideways * F64(offset)
+    var round = in_flight(Ball { position, velocity: aim.velocity() }, notch, owed, ticks)
+    while round.ball.is_rolling() and (round.ball.position - pivot).length() < 90.0 {
+      (from, bound_for) = (round.ball.position, round.plant.mirrors[0].final_notch())
+      bump = round.tick() else continue
+      :mirror(_, blow) = bump.target else panic("there's only a mirror to hit")
+      (mirror, to) = (round.plant.mirrors[0], round.ball.position)
+
+      is_on_brass = is_against_brass(mirror, from.x, from.y) or is_against_brass(mirror, to.x, to.y)
+      expect blow.is_on_pivot() == is_on_brass
+      if is_on_brass { expect mirror.final_notch() == bound_for }
+
+      (along, _) = along_and_out(mirror, to.x, to.y)
+      if 25.0 <= along.abs() <= 50.0 and bump.speed >= 300.0 {
+        expect mirror.final_notch() != bound_for
+      }
+    }
+  }
+}
+
+// The mirror is level, and clicks on the next tick. The ball is 23 paces from its pivot.
+test "a mirror that swings into a ball that's against its brass holds, though it shoves it clear" {
+  ball = Ball { position: pivot + Vector { x: 17.0, y: 15.5 }, velocity: Vector { y: -600.0 } }
+  var round = in_flight(ball, 6, 2, ticks_per_click - 1)
+  expect round.tick()?.target is some(:mirror(0, blow)) and blow.is_on_pivot()
+  expect (round.ball.position - pivot).length() > 24.0
+  while round.is_moving() { _ = round.tick() }
+  expect round.plant.mirrors[0].notch == 8
 }
 
 test "the round is won only once everything has stopped, and then takes no more shots" {

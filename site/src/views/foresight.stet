@@ -1,5 +1,5 @@
 // The drawing of a forecast: the ball's trail, and the mirrors and beams that it would move.
-import ../rules/ball { radius }
+import ../rules/ball { ball_outline, radius }
 import ../rules/forecast { Forecast }
 import ../rules/light { Light }
 import ../rules/plant { Plant }
@@ -26,6 +26,11 @@ pub view Foresight(forecast: Forecast, plant: Plant, light: Light) {
   }
   <polyline class="trail" points={forecast.trail.map(place => pair(place)).join(" ")}/>
   for i in 1..@stops {
-    <circle class="stop" r={radius} transform={moved_to(forecast.trail[i])}/>
+    <circle
+      class="stop"
+      r={radius}
+      stroke-width={ball_outline}
+      transform={moved_to(forecast.trail[i])}
+    />
   }
 }

@@ -1,5 +1,5 @@
 .shade { fill: #04101c59 }
-.rubber { fill: #f0523c; stroke: #a82817; stroke-width: 1 }
+.rubber { fill: #f0523c; stroke: #a82817 }
 .gleam { fill: #ffffffa6 }
 
 .beacon { fill: none; stroke: #fff; stroke-width: 1; opacity: 0; animation: beckon 2s ease-out infinite }

@@ -1,7 +1,7 @@
 // The keeper, the ball, and the marks of a shot.
 import ../aiming { Pull }
 import ../rules/aim { Aim }
-import ../rules/ball { Bump, radius }
+import ../rules/ball { Bump, ball_outline, radius }
 import ../rules/vector { Vector }
 import ./drawing { moved_to, pair }
 
@@ -9,7 +9,7 @@ pub view RubberBall(position: Vector, is_ready: Bool) {
   <g class="ball" transform={moved_to(position)}>
     if is_ready { <circle class="beacon" r={radius}/> }
     <circle class="shade" cx="2" cy="3" r={radius}/>
-    <circle class="rubber" r={radius}/>
+    <circle class="rubber" r={radius} stroke-width={ball_outline}/>
     <ellipse class="gleam" cx="-4" cy="-4.5" rx="4" ry="2.8" transform="rotate(-12)"/>
   </g>
 }

@@ -5,7 +5,7 @@
 .glass { fill: #a9dcf2; stroke: #eaf9ff; stroke-width: 1.4 }
 .shine { stroke: #5b93b5; stroke-width: 1.2 }
 .caps { stroke: #d9a441; stroke-width: 9 }
-.hub { fill: #e8b957; stroke: #8a5f1c; stroke-width: 1.5 }
+.hub { fill: #e8b957; stroke: #8a5f1c }
 .letter { fill: #3c2708; font-size: 13px; font-weight: 800 }
 
 .tag-number { font-size: 12px; font-weight: 800 }

@@ -1,6 +1,8 @@
 // A mirror, and the dial of numbered notches that it stands on.
 import ../rules/level { Post }
-import ../rules/mirror { Mirror, Notch, arm_length, half_thickness, hub_radius, notch_after }
+import ../rules/mirror {
+  Mirror, Notch, arm_length, half_thickness, hub_outline, hub_radius, notch_after,
+}
 import ../rules/vector { Vector }
 import ../wording { letter }
 import ./drawing { moved_to, pair }
@@ -37,7 +39,7 @@ pub view Glass(mirror: Mirror, index: Int) {
       <path class="shine" d="M0-42v84"/>
       <path class="caps" d="M0-50v4M0 50v-4"/>
     </g>
-    <circle class="hub" r={hub_radius}/>
+    <circle class="hub" r={hub_radius} stroke-width={hub_outline}/>
     <text class="letter">{letter(index)}</text>
     <Tag notch={mirror.notch} class="current"/>
   </g>
