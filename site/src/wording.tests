@@ -4,12 +4,14 @@ import ./rules/ray { Leg }
 import ./rules/vector { Vector }
 
 fn hit(mirror: Size, lever: Lever, force: i16) -> Bump {
-  Bump { target: :mirror(mirror, Blow { lever, force }), place: Vector {}, speed: 1.0 }
+  Bump { target: :mirror(mirror, :on_glass(lever, force)), place: Vector {}, speed: 1.0 }
 }
 
+const pivot_hit = Bump { target: :mirror(0, :on_pivot), place: Vector {}, speed: 1.0 }
+
 expect outcome([Bump { target: :fence, place: Vector {}, speed: 1.0 }]) == "No mirror is struck."
-expect outcome([hit(0, 4, 900)]) == "A is hit on its pivot, and holds."
-expect outcome([hit(0, 4, 900), hit(0, 40, 20)]) == "A is hit too lightly to turn."
+expect outcome([pivot_hit]) == "A is hit on its pivot, and holds."
+expect outcome([pivot_hit, hit(0, 40, 20)]) == "A is hit too lightly to turn."
 expect outcome([hit(0, 50, 150), hit(0, -50, 150)]) == "A turns, and is knocked back."
 
 test "a mirror's blows are added up, and mirrors are named in the order that they were struck" {

@@ -39,6 +39,7 @@ pub fn Ball.touches_brass(self, mirror: Mirror) -> Bool {
 
 // Moves the ball on by one tick, and says what it bounced off.
 pub fn Ball.roll(edit self, plant: Plant) -> Bump? {
+  before = self
   @position += @velocity * tick
   @slow_down()
 
@@ -49,9 +50,16 @@ pub fn Ball.roll(edit self, plant: Plant) -> Bump? {
   speed = -@velocity.dot(touch.normal)
   if speed <= 0.0 { return none }
 
-  clicks = if touch.target is :mirror(_, blow) { blow.clicks().abs() } else { 0 }
+  // The ball strikes somewhere within this tick, so brass that it touches at either end counts.
+  var target = touch.target
+  if target is :mirror(index, _) {
+    mirror = plant.mirrors[index]
+    if before.touches_brass(mirror) or @touches_brass(mirror) { target = :mirror(index, :on_pivot) }
+  }
+
+  clicks = if target is :mirror(_, blow) { blow.clicks().abs() } else { 0 }
   @velocity += touch.normal * (speed * (1.0 + springiness - spring_lost_per_click * F64(clicks)))
-  Bump { target: touch.target, place: @position - touch.normal * radius, speed }
+  Bump { target, place: @position - touch.normal * radius, speed }
 }
 
 fn Ball.slow_down(edit self) {
@@ -64,6 +72,9 @@ fn Ball.slow_down(edit self) {
 data Touch { target: Target, normal: Vector, depth: F64 }
 
 fn Ball.deepest_touch(self, plant: Plant) -> Touch? {
+  // The brass isn't a cushion of its own, so the ball passes over it to the glass.
+  claim result?.target is not some(:mirror(_, :on_pivot))
+
   var deepest = @fence_touch()
   for prop in plant.props { deepest = deeper(deepest, @prop_touch(prop)) }
   for index, mirror in plant.mirrors { deepest = deeper(deepest, @mirror_touch(mirror, index)) }
@@ -109,10 +120,10 @@ fn Ball.mirror_touch(self, mirror: Mirror, index: Size) -> Touch? {
 
   // Only the part of the push that's across the glass can turn it.
   push = away * (@velocity.dot(away) / away.dot(away))
-  blow = Blow {
+  blow = Blow.on_glass(
     lever: lever.round().to_int_clamped(-arm_length, arm_length),
     force: i16(axis.cross(push).round().to_int_clamped(-30_000, 30_000)),
-  }
+  )
 
   touch_at(away, radius + F64(half_thickness), :mirror(index, blow))
 }

@@ -26,6 +26,11 @@ fn blow_from(x: F64, y: F64, degrees: F64) -> Blow {
   blow
 }
 
+fn force_from(x: F64, y: F64, degrees: F64) -> i16 {
+  :on_glass(_, force) = blow_from(x, y, degrees) else panic("the ball hit the pivot")
+  force
+}
+
 test "each arm of a mirror swings away from the ball, on either side" {
   expect blow_from(320.0, 400.0, 0.0).clicks() == 2
   expect blow_from(400.0, 400.0, 0.0).clicks() == -2
@@ -34,9 +39,9 @@ test "each arm of a mirror swings away from the ball, on either side" {
 }
 
 test "a glancing blow has less force than a square one, and one on the tip has none" {
-  expect blow_from(400.0, 400.0, 0.0).force.abs() is 475..=485
-  expect blow_from(350.0, 400.0, 60.0).force.abs() is 225..=235
-  expect blow_from(260.0, 360.0, 90.0).force == 0
+  expect force_from(400.0, 400.0, 0.0).abs() is 475..=485
+  expect force_from(350.0, 400.0, 60.0).abs() is 225..=235
+  expect force_from(260.0, 360.0, 90.0) == 0
 }
 
 test "a ball that lands on the hub is on the pivot, from any direction" (notch: Notch) {

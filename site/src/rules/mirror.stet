@@ -18,15 +18,12 @@ const torque_per_click = 6500
 
 pub type Lever = Int where -arm_length <= it <= arm_length
 
-// `lever` is how far along the mirror the ball landed, and `force` is its speed across the glass,
-// in paces a second. When their signs agree, the blow pushes the mirror clockwise.
-pub data Blow { lever: Lever, force: i16 }
+// A blow is on the pivot if the ball touches the brass as it strikes. Otherwise `lever` is how far
+// along the mirror the ball landed, and `force` is its speed across the glass, in paces a second.
+// When their signs agree, the blow pushes the mirror clockwise.
+pub type Blow = on_pivot | on_glass(lever: Lever, force: i16)
 
-pub fn Blow.is_on_pivot(self) -> Bool {
-  claim result == (-10 <= @lever <= 10)
-
-  @lever.abs() <= hub_radius
-}
+pub fn Blow.is_on_pivot(self) -> Bool { self is :on_pivot }
 
 // How many clicks this turns a mirror clockwise. It's negative for the other way.
 pub fn Blow.clicks(self) -> Int {
@@ -34,17 +31,21 @@ pub fn Blow.clicks(self) -> Int {
   claim -4 <= result <= 4
 
   // A mirror never swings against the push, and a firm blow on an outer half always turns it.
-  claim if result > 0 { @lever * @force > 0 }
-  claim if result < 0 { @lever * @force < 0 }
-  claim if @lever.abs() >= 25 and Int(@force).abs() >= 300 { result != 0 }
+  claim if result > 0 { self is :on_glass(lever, force) and lever * force > 0 }
+  claim if result < 0 { self is :on_glass(lever, force) and lever * force < 0 }
+  claim if self is :on_glass(lever, force) and lever.abs() >= 25 and Int(force).abs() >= 300 {
+    result != 0
+  }
 
-  if @is_on_pivot() { return 0 }
-  (@lever * @force / torque_per_click).clamp(-most_clicks, most_clicks)
+  match self {
+    :on_pivot => 0
+    :on_glass(lever, force) => (lever * force / torque_per_click).clamp(-most_clicks, most_clicks)
+  }
 }
 
-pub proof fn harder_or_further_out_never_turns_less(soft: Blow, hard: Blow) {
-  require soft.lever.abs() <= hard.lever.abs(), Int(soft.force).abs() <= Int(hard.force).abs()
-  claim soft.clicks().abs() <= hard.clicks().abs()
+pub proof fn harder_or_further_out_never_turns_less(near: Lever, far: Lever, soft: i16, hard: i16) {
+  require near.abs() <= far.abs(), Int(soft).abs() <= Int(hard).abs()
+  claim Blow.on_glass(near, soft).clicks().abs() <= Blow.on_glass(far, hard).clicks().abs()
 }
 
 pub fn notch_after(notch: Notch, clicks: Int) -> Notch {

@@ -46,7 +46,7 @@ const pivot = Vector { x: 360.0, y: 360.0 }
 // The middle of a shot, on a field that has just one mirror.
 fn in_flight(ball: Ball, notch: Notch, owed: Clicks, ticks: TicksSinceClick) -> Round {
   var mirror = Mirror(at(360, 360), notch)
-  mirror.strike(Blow { lever: 50, force: i16(130 * owed) })
+  mirror.strike(Blow.on_glass(50, i16(130 * owed)))
   expect mirror.owed == owed
   Round { plant: Plant { sun: 12, sunbeams: [], mirrors: [mirror], props: [] }, ball, ticks }
 }
