@@ -1,8 +1,9 @@
 // Traces each sunbeam from mirror to mirror, and credits those that reach the tower.
 import ./compass { Heading, Point, heading }
 import ./mirror { Notch }
-import ./plant { Plant, Wall }
-import ./ray { Leg, cast, is_true_leg, meets_nothing }
+import ./plant { Plant, Wall, walls_seal_everything }
+import ./ray { Leg, cast, is_true_leg, meets, meets_nothing }
+import ./solid { is_in_prop, is_open, spot_along, spot_at }
 
 // A beam that's still bouncing after this many legs has faded away.
 const most_legs = 24
@@ -22,7 +23,7 @@ pub fn Beam.reaches_tower(self) -> Bool {
 
 spec fn bounces_into(before: Leg, after: Leg) -> Bool {
   before.lands_on is :glass(_, notch)
-    and after.from == before.end()
+    and spot_at(after.from) == spot_along(before.from, before.toward, 1000 * before.paces)
     and after.toward == reflected(before.toward, notch)
 }
 
@@ -42,12 +43,61 @@ spec fn is_followed_out(beam: Beam, entry: Point, sun: Heading, walls: [Wall]) -
   beam.legs.size == 24 or meets_nothing(last.end(), reflected(last.toward, notch), walls)
 }
 
+// No part of the leg touches the fence, a prop or a mirror.
+spec fn is_in_the_open(leg: Leg, plant: Plant) -> Bool {
+  every thousandths in 0..=1000 * leg.paces {
+    is_open(spot_along(leg.from, leg.toward, thousandths), plant)
+  }
+}
+
+proof fn true_beam_stays_in_the_open(beam: Beam, entry: Point, plant: Plant, legs: Int) {
+  require is_true_beam(beam, entry, plant.sun, plant.walls()), is_open(spot_at(entry), plant)
+  require 0 <= legs <= beam.legs.size
+  claim every leg in beam.legs[..legs] { is_in_the_open(leg, plant) }
+
+  if legs == 0 { return }
+  true_beam_stays_in_the_open(beam, entry, plant, legs - 1)
+  leg = beam.legs[legs - 1]
+  if legs > 1 {
+    before = beam.legs[legs - 2]
+    prove is_in_the_open(before, plant) and bounces_into(before, leg)
+    prove is_open(spot_along(before.from, before.toward, 1000 * before.paces), plant)
+  }
+
+  prove every thousandths in 0..=1000 * leg.paces {
+    is_open(spot_along(leg.from, leg.toward, thousandths), plant)
+  } by {
+    walls_seal_everything(plant, leg.from, leg.toward, leg.paces, thousandths)
+  }
+}
+
+// One more pace would take the leg across a line between two points of a tower.
+spec fn ends_at_a_tower(leg: Leg, plant: Plant) -> Bool {
+  any wall in plant.walls() {
+    meets(leg.from, leg.toward, leg.paces + 1, wall) and any prop in plant.props {
+      prop.kind == :tower
+        and is_in_prop(spot_at(wall.from), prop)
+        and is_in_prop(spot_at(wall.to), prop)
+    }
+  }
+}
+
 fn trace_beam(entry: Point, sun: Heading, walls: [Wall]) -> Beam {
   claim is_true_beam(result, entry, sun, walls)
   claim is_followed_out(result, entry, sun, walls)
 
   var legs = List<Leg>(), from = entry, toward = sun
   while legs.size < most_legs {
+    // Without these two, the proof takes a long search.
+    invariant is_true_beam(Beam { legs }, entry, sun, walls)
+    invariant if legs.last() is some(last) {
+      last.lands_on is :glass(_, notch)
+        and toward == reflected(last.toward, notch)
+        and spot_at(from) == spot_along(last.from, last.toward, 1000 * last.paces)
+    } else {
+      from == entry and toward == sun
+    }
+
     leg = cast(from, toward, walls) else break
     legs.push(leg)
     :glass(_, notch) = leg.lands_on else break
@@ -76,6 +126,19 @@ pub fn Light.new(plant: Plant) -> Light {
   claim every index, beam in result.beams {
     is_true_beam(beam, plant.sunbeams[index], plant.sun, plant.walls())
       and is_followed_out(beam, plant.sunbeams[index], plant.sun, plant.walls())
+  }
+
+  // A beam that comes in on open ground passes through nothing, and only counts at a real tower.
+  claim every index, beam in result.beams {
+    if is_open(spot_at(plant.sunbeams[index]), plant) {
+      every leg in beam.legs { is_in_the_open(leg, plant) }
+    }
+  } by {
+    true_beam_stays_in_the_open(beam, plant.sunbeams[index], plant, beam.legs.size)
+  }
+
+  claim every index in result.credited {
+    result.beams[index].legs.last() is some(leg) and ends_at_a_tower(leg, plant)
   }
 
   walls = plant.walls()

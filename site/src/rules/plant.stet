@@ -1,6 +1,12 @@
 // The layout of a solar plant, and the outlines of everything in it.
-import ./compass { Heading, Point, at, heading }
+import ./compass { Heading, Point, at, heading, stride }
 import ./mirror { Mirror, Notch, arm_length, half_thickness }
+import ./ray { meets, side }
+import ./solid {
+  is_in_fence, is_in_mirror, is_in_prop, is_open, is_part_of, spans, spot_along, spot_at,
+}
+
+part proofs/plant
 
 // The field is a square, this many paces along each side.
 pub const field_size = 720
@@ -14,6 +20,7 @@ pub table Kind | title: Str {
 
 // Something that stands still. It's a box with its corners cut off, and its sizes are in paces.
 pub data Prop { kind: Kind, center: Point, half_width: Int, half_height: Int, bevel: Int }
+  where 0 < bevel < min(half_width, half_height)
 
 pub fn tower(x: Int, y: Int) -> Prop {
   Prop { kind: :tower, center: at(x, y), half_width: 34, half_height: 34, bevel: 20 }
@@ -66,7 +73,25 @@ pub fn fence() -> List<Wall> {
   outline([at(0, 0), at(field_size, 0), at(field_size, field_size), at(0, field_size)], :fence)
 }
 
+fn prop_walls(prop: Prop) -> List<Wall> {
+  claim every wall in result {
+    wall.surface == :prop(prop.kind)
+      and is_in_prop(spot_at(wall.from), prop)
+      and is_in_prop(spot_at(wall.to), prop)
+  }
+
+  outline(prop.corners(), :prop(prop.kind))
+}
+
+// Like a prop's, these run clockwise.
 fn mirror_walls(mirror: Mirror, index: Size) -> List<Wall> {
+  claim every wall in result {
+    (wall.surface == :frame(index) and spans(wall, mirror, 0, 6))
+      or (wall.surface == :glass(index, mirror.notch) and spans(wall, mirror, 100, 0))
+  } by {
+    cases mirror.notch
+  }
+
   across = heading(mirror.notch + 6)
   head = mirror.pivot.moved(mirror.notch, arm_length)
   foot = mirror.pivot.moved(mirror.notch, -arm_length)
@@ -76,16 +101,55 @@ fn mirror_walls(mirror: Mirror, index: Size) -> List<Wall> {
     (foot.moved(across, -half_thickness), foot.moved(across, half_thickness))
   [
     Wall { from: head_left, to: head_right, surface: :frame(index) },
-    Wall { from: foot_left, to: foot_right, surface: :frame(index) },
-    Wall { from: head_left, to: foot_left, surface: :glass(index, mirror.notch) },
+    Wall { from: foot_right, to: foot_left, surface: :frame(index) },
+    Wall { from: foot_left, to: head_left, surface: :glass(index, mirror.notch) },
     Wall { from: head_right, to: foot_right, surface: :glass(index, mirror.notch) },
   ]
 }
 
 // Everything that light can land on, as the plant stands now.
 pub fn Plant.walls(self) -> List<Wall> {
+  // Nothing is left out, and nothing is made up.
+  claim every wall in fence() { result.has(wall) }
+  claim every prop in @props {
+    every wall in prop_walls(prop) { result.has(wall) }
+  }
+
+  claim every index, mirror in @mirrors {
+    every wall in mirror_walls(mirror, index) { result.has(wall) }
+  }
+
+  claim every wall in result { is_part_of(wall, self) }
+
+  // A proof about the whole list can then use what's known of each thing's walls.
+  claim every prop in @props { prop_walls(prop) returns _ }
+  claim every index, mirror in @mirrors { mirror_walls(mirror, index) returns _ }
+
   var walls = fence()
-  for prop in @props { walls.append(outline(prop.corners(), :prop(prop.kind))) }
+  for prop in @props { walls.append(prop_walls(prop)) }
   for index, mirror in @mirrors { walls.append(mirror_walls(mirror, index)) }
   walls
+}
+
+// Light that starts on open ground, and meets none of the plant's walls, is on open ground still.
+pub proof fn walls_seal_everything(
+  plant: Plant,
+  from: Point,
+  toward: Heading,
+  paces: Int,
+  thousandths: Int,
+) {
+  require 0 <= thousandths <= 1000 * paces, is_open(spot_at(from), plant)
+  require every wall in plant.walls() { not meets(from, toward, paces, wall) }
+  claim is_open(spot_along(from, toward, thousandths), plant)
+
+  spot = spot_along(from, toward, thousandths)
+  if is_in_fence(spot) { fence_is_sealed(from, toward, paces, thousandths) }
+  prove every prop in plant.props { not is_in_prop(spot, prop) } by {
+    prop_is_sealed(prop, from, toward, paces, thousandths)
+  }
+
+  prove every index, mirror in plant.mirrors { not is_in_mirror(spot, mirror) } by {
+    mirror_is_sealed(mirror, index, from, toward, paces, thousandths)
+  }
 }

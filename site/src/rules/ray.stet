@@ -8,7 +8,7 @@ pub data Leg { from: Point, toward: Heading, paces: Int, lands_on: Surface }
 pub fn Leg.end(self) -> Point { @from.moved(@toward, @paces) }
 
 // Positive if the point is on one side of the wall's line, negative on the other, and 0 on it.
-spec fn side(wall: Wall, x: Int, y: Int) -> Int {
+pub spec fn side(wall: Wall, x: Int, y: Int) -> Int {
   (wall.to.x - wall.from.x) * (y - wall.from.y) - (wall.to.y - wall.from.y) * (x - wall.from.x)
 }
 
