@@ -1,12 +1,17 @@
 // The levels, from sunrise on the right of the field to sunset on the left.
 import ./aim { Aim, Bearing, Power }
 import ./compass { at }
-import ./level { Level, Post }
+import ./level { Level, Post, lets_each_beam_in }
 import ./plant { hedge, shed, tank, tower }
 
 fn shots(aims: [(Bearing, Power)]) -> List<Aim> {
   aims.map(((bearing, power)) => Aim { bearing, power })
 }
+
+// The build works these out. What's saved goes by a level's name, so no two may share one.
+const all_let_each_beam_in = levels.all(level => lets_each_beam_in(level.plant()))
+const all_have_their_own_name = Set.of(levels.map(level => level.name)).size == levels.size
+claim all_let_each_beam_in and all_have_their_own_name
 
 pub const levels: List<Level> = [
   Level {

@@ -1,10 +1,11 @@
 // A level is a plant at one hour of the day, with a place for the ball and a par.
 import ./aim { Aim }
-import ./compass { Heading, Point, at, heading }
+import ./compass { Heading, Point, at, heading, pace }
 import ./mirror { Mirror, Notch }
-import ./plant { Plant, Prop, fence }
+import ./plant { Plant, Prop, fence, field_size }
 import ./ray { cast }
 import ./round { Round }
+import ./solid { is_in_fence, is_in_mirror, is_in_prop, spot_at }
 import ./vector { Vector }
 
 // A mirror as a level gives it. `start` is where the motors left it, and `charted` is where the
@@ -42,4 +43,60 @@ pub fn Level.beam_count(self) -> Int { @posts.count(post => post.sunlit) }
 fn entry_toward(point: Point, sun: Heading) -> Point {
   leg = cast(point, heading(sun + 12), fence()) else panic("a mirror is outside the fence")
   leg.end()
+}
+
+// The claims about light are for beams that come in on open ground, and tell beams apart by their
+// place in the list. This says whether a plant gives them that, however its mirrors are turned.
+pub fn lets_each_beam_in(plant: Plant) -> Bool {
+  claim if result {
+    every entry in plant.sunbeams { is_always_open(entry, plant) }
+  }
+
+  claim if result {
+    every later in 0..plant.sunbeams.size {
+      every earlier in 0..later { plant.sunbeams[earlier] != plant.sunbeams[later] }
+    }
+  }
+
+  for index, entry in plant.sunbeams {
+    if plant.sunbeams[..index].has(entry) or not has_room(entry, plant) { return false }
+  }
+
+  true
+}
+
+spec fn is_always_open(point: Point, plant: Plant) -> Bool {
+  not is_in_fence(spot_at(point))
+    and (every prop in plant.props { not is_in_prop(spot_at(point), prop) })
+    and every mirror in plant.mirrors {
+      every notch: Notch {
+        not is_in_mirror(spot_at(point), Mirror(mirror.pivot, notch))
+      }
+    }
+}
+
+// No part of a mirror is this many paces from its pivot.
+const mirror_reach = 51
+
+fn has_room(point: Point, plant: Plant) -> Bool {
+  claim if result { is_always_open(point, plant) }
+
+  0 < point.x < field_size * pace
+    and 0 < point.y < field_size * pace
+    and plant.props.all(prop => is_outside(point, prop.center, prop.half_width, prop.half_height))
+    and plant.mirrors.all(mirror => is_clear_of(point, mirror.pivot))
+}
+
+fn is_clear_of(point: Point, pivot: Point) -> Bool {
+  claim every notch: Notch {
+    if result { not is_in_mirror(spot_at(point), Mirror(pivot, notch)) }
+  } by {
+    cases notch
+  }
+
+  is_outside(point, pivot, mirror_reach, mirror_reach)
+}
+
+fn is_outside(point: Point, center: Point, half_width: Int, half_height: Int) -> Bool {
+  (point.x - center.x).abs() > half_width * pace or (point.y - center.y).abs() > half_height * pace
 }

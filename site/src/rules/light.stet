@@ -1,5 +1,5 @@
 // Traces each sunbeam from mirror to mirror, and credits those that reach the tower.
-import ./compass { Heading, Point, heading }
+import ./compass { Heading, Point, heading, stride }
 import ./mirror { Notch }
 import ./plant { Plant, Wall, walls_seal_everything }
 import ./ray { Leg, cast, is_true_leg, meets, meets_nothing }
@@ -13,6 +13,17 @@ fn reflected(toward: Heading, notch: Notch) -> Heading {
   claim ((result - notch) - (notch - toward)) % 24 == 0
 
   heading(2 * notch - toward)
+}
+
+// Light keeps its pace along the glass, and is turned back across it, to within a thousandth.
+pub proof fn reflection_mirrors_the_stride(toward: Heading, notch: Notch) {
+  spec glass = stride(notch)
+  spec coming = stride(toward)
+  spec going = stride(reflected(toward, notch))
+  claim (glass.x * (going.x - coming.x) + glass.y * (going.y - coming.y)).abs() <= 1000
+      and (glass.x * (going.y + coming.y) - glass.y * (going.x + coming.x)).abs() <= 1000 by {
+    cases notch, toward
+  }
 }
 
 pub data Beam { legs: List<Leg> }

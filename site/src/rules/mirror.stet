@@ -78,6 +78,7 @@ pub fn Mirror.click(edit self) {
   claim @final_notch() == old @final_notch() and @pivot == old @pivot
   claim @owed.abs() == max(old @owed.abs() - 1, 0)
   claim if old @owed == 0 { identical(self, old self) }
+  claim @notch == notch_after(old @notch, (old @owed).clamp(-1, 1))
 
   step = @owed.clamp(-1, 1)
   @notch = notch_after(@notch, step)

@@ -62,14 +62,30 @@ spec fn is_struck_off_pivot(bump: Bump?, index: Int) -> Bool {
     and not blow.is_on_pivot()
 }
 
+// The two differ at most in how their mirrors are turned.
+pub spec fn has_same_layout(plant: Plant, other: Plant) -> Bool {
+  plant.sun == other.sun
+    and plant.sunbeams == other.sunbeams
+    and plant.props == other.props
+    and plant.mirrors.size == other.mirrors.size
+    and every index, mirror in plant.mirrors { mirror.pivot == other.mirrors[index].pivot }
+}
+
 // Moves everything on by one tick, and says what the ball bounced off.
 pub fn Round.tick(edit self) -> Bump? {
   claim @shots == old @shots and @plant.mirrors.size == old @plant.mirrors.size
+  claim has_same_layout(@plant, old @plant)
 
   // A mirror turns by just the clicks of the blows that it's given.
   claim every index, before in old @plant.mirrors {
     @plant.mirrors[index].final_notch()
       == notch_after(before.final_notch(), clicks_given(result, index))
+  }
+
+  // It gets there a notch at a time.
+  claim every index, before in old @plant.mirrors {
+    @plant.mirrors[index].notch == before.notch
+      or @plant.mirrors[index].notch == notch_after(before.notch, before.owed.clamp(-1, 1))
   }
 
   // A mirror at rest stays just as it is, unless the ball strikes it away from its pivot.
