@@ -1,8 +1,14 @@
 // The rubber ball: how it rolls, what it runs into, and how hard.
 import ./compass { Point, stride }
+import ./impact {
+  across, along, axis_of, crossing, is_in_play, is_small, is_true_blow, lands_firmly_on_outer_half,
+  lands_on_outer_half, pivot_of,
+}
 import ./mirror { Blow, Mirror, arm_length, half_thickness, hub_outline, hub_radius }
 import ./plant { Kind, Plant, Prop, field_size }
 import ./vector { Vector }
+
+part proofs/ball
 
 pub const radius = 12.0
 
@@ -39,9 +45,25 @@ pub fn Ball.touches_brass(self, mirror: Mirror) -> Bool {
 
 // Moves the ball on by one tick, and says what it bounced off.
 pub fn Ball.roll(edit self, plant: Plant) -> Bump? {
+  // A blow gives a true account of where this tick took the ball, and of how fast it was going.
+  claim if result is some(bump) and bump.target is :mirror(index, blow) {
+    index < plant.mirrors.size
+      and if blow is :on_glass(lever, force) and is_in_play(old self, plant.mirrors[index]) {
+        is_true_blow(lever, force, (old self).coasted(), plant.mirrors[index])
+      }
+  }
+
+  // A ball that lands on an outer half of the glass is clear of the brass.
+  claim if result is some(bump) and bump.target is :mirror(index, blow) {
+    if lands_on_outer_half(old self, plant.mirrors[index]) { not blow.is_on_pivot() }
+  }
+
+  claim if result is some(bump) and bump.target is :mirror(index, blow) {
+    if lands_firmly_on_outer_half(old self, plant.mirrors[index]) { blow.clicks() != 0 }
+  }
+
   before = self
-  @position += @velocity * tick
-  @slow_down()
+  self = @coasted()
 
   touch = try @deepest_touch(plant)
   @position += touch.normal * touch.depth
@@ -52,8 +74,13 @@ pub fn Ball.roll(edit self, plant: Plant) -> Bump? {
 
   // The ball strikes somewhere within this tick, so brass that it touches at either end counts.
   var target = touch.target
-  if target is :mirror(index, _) {
+  if touch.target is :mirror(index, blow) {
     mirror = plant.mirrors[index]
+    proof if lands_on_outer_half(before, mirror) { outer_half_is_clear(before, mirror) }
+    proof if lands_firmly_on_outer_half(before, mirror) {
+      firm_blow_gives_clicks(blow, before, mirror)
+    }
+
     if before.touches_brass(mirror) or @touches_brass(mirror) { target = :mirror(index, :on_pivot) }
   }
 
@@ -62,10 +89,26 @@ pub fn Ball.roll(edit self, plant: Plant) -> Bump? {
   Bump { target, place: @position - touch.normal * radius, speed }
 }
 
-fn Ball.slow_down(edit self) {
+// The ball a tick later, if nothing were in its way.
+pub fn Ball.coasted(self) -> Ball {
+  claim if is_small(@position, 1000.0) and is_small(@velocity, 1001.0) {
+    is_small(result.position - (@position + @velocity / 240.0), 1e-9)
+  }
+
+  claim if is_small(@velocity, 1001.0) { is_small(result.velocity, 1001.0) }
+  claim if is_small(@velocity, 1001.0) { is_small(result.velocity - @velocity, 4.0) }
+
+  proof if is_small(@velocity, 1001.0) {
+    slowing_is_slight(@velocity.x, @velocity)
+    slowing_is_slight(@velocity.y, @velocity)
+  }
+
   speed = @velocity.length()
   slower = speed - (rolling_friction + drag * speed) * tick
-  @velocity = if slower > 0.0 { @velocity * (slower / speed) } else { Vector {} }
+  Ball {
+    position: @position + @velocity * tick,
+    velocity: if slower > 0.0 { @velocity * (slower / speed) } else { Vector {} },
+  }
 }
 
 // `normal` points from the target to the ball, which has sunk into it by `depth`.
@@ -74,6 +117,9 @@ data Touch { target: Target, normal: Vector, depth: F64 }
 fn Ball.deepest_touch(self, plant: Plant) -> Touch? {
   // The brass isn't a cushion of its own, so the ball passes over it to the glass.
   claim result?.target is not some(:mirror(_, :on_pivot))
+  claim if result is some(touch) and touch.target is :mirror(index, _) {
+    index < plant.mirrors.size and identical(result, @mirror_touch(plant.mirrors[index], index))
+  }
 
   var deepest = @fence_touch()
   for prop in plant.props { deepest = deeper(deepest, @prop_touch(prop)) }
@@ -109,7 +155,17 @@ fn Ball.prop_touch(self, prop: Prop) -> Touch? {
   deepest
 }
 
+spec fn is_closing(velocity: Vector, normal: Vector) -> Bool { not (-velocity.dot(normal) <= 0.0) }
+
 fn Ball.mirror_touch(self, mirror: Mirror, index: Size) -> Touch? {
+  claim if result is some(touch)
+      and is_small(@velocity, 1001.0)
+      and is_closing(@velocity, touch.normal) {
+    touch.target is :mirror(struck, :on_glass(lever, force))
+      and struck == index
+      and is_true_blow(lever, force, self, mirror)
+  }
+
   reach = arm_length + half_thickness
   if not @is_within(mirror.pivot, reach, reach) { return none }
 
@@ -125,6 +181,7 @@ fn Ball.mirror_touch(self, mirror: Mirror, index: Size) -> Touch? {
     force: i16(axis.cross(push).round().to_int_clamped(-30_000, 30_000)),
   )
 
+  proof blow_is_true(self, mirror)
   touch_at(away, radius + F64(half_thickness), :mirror(index, blow))
 }
 

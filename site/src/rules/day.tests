@@ -2,7 +2,7 @@ import ./light { Light }
 import ./mirror { Mirror, Notch }
 import ./model { is_in_prop, is_solid, paces }
 import ./plant { Plant }
-import ./round { Round, play_out }
+import ./round { Round, play_out, tick_beside_model }
 import ./vector { Vector }
 
 type LevelIndex = Int where 0 <= it < 9
@@ -98,5 +98,17 @@ test "any shot stops within four seconds, with the ball on open ground all the w
     }
 
     expect not round.is_moving()
+  }
+}
+
+test "on every level, shot after shot, each blow is as the plain model measures it" (
+  aims: [Aim; 3],
+) {
+  for level in levels {
+    var round = level.start()
+    for aim in level.record[..1] + aims[..] {
+      _ = round.shoot(aim)
+      while round.is_moving() { tick_beside_model(edit round) }
+    }
   }
 }

@@ -1,5 +1,6 @@
 // A slow, plain account of the field, in floating point, for tests to compare the rules with. It
 // knows each thing by its solid shape, and shares no geometry with the rules.
+import ./ball { Ball }
 import ./mirror { Mirror }
 import ./plant { Plant, Prop }
 
@@ -33,6 +34,24 @@ fn is_in_mirror(mirror: Mirror, x: F64, y: F64) -> Bool {
 // Whether a ball that's drawn here meets the brass. Their drawn radii are 12.5 and 10.75.
 pub fn is_against_brass(mirror: Mirror, x: F64, y: F64) -> Bool {
   (x - paces(mirror.pivot.x)).hypot(y - paces(mirror.pivot.y)) <= 12.5 + 10.75
+}
+
+// How far a ball's middle is from a mirror's middle line. It's 15 when they touch.
+pub fn distance_from_glass(mirror: Mirror, ball: Ball) -> F64 {
+  (along, out) = along_and_out(mirror, ball.position.x, ball.position.y)
+  (along - along.clamp(-50.0, 50.0)).hypot(out)
+}
+
+// Where along a mirror the ball is, and how much of its push is across the glass. Beyond a tip,
+// the push is at a slant.
+pub fn lever_and_force(mirror: Mirror, ball: Ball) -> (F64, F64) {
+  (x, y) = (ball.position.x, ball.position.y)
+  (along, out) = along_and_out(mirror, x, y)
+  (later_along, later_out) = along_and_out(mirror, x + ball.velocity.x, y + ball.velocity.y)
+  lever = along.clamp(-50.0, 50.0)
+  slant = out.atan2(along - lever)
+  push = (later_along - along) * slant.cos() + (later_out - out) * slant.sin()
+  (lever, push * slant.sin())
 }
 
 pub fn paces(thousandths: Int) -> F64 { F64(thousandths) / 1000.0 }

@@ -1,6 +1,7 @@
 // One attempt at a plant, from the first shot until every beam is on the tower.
 import ./aim { Aim }
 import ./ball { Ball, Bump }
+import ./impact { is_in_play, is_true_blow, lands_firmly_on_outer_half }
 import ./light { Light }
 import ./mirror { Mirror, notch_after }
 import ./plant { Plant }
@@ -108,6 +109,20 @@ pub fn Round.tick(edit self) -> Bump? {
     blow.is_on_pivot()
       == ((old @ball).touches_brass(@plant.mirrors[index])
         or @ball.touches_brass(@plant.mirrors[index]))
+  }
+
+  // Any other blow is measured truly, against the mirror as it stands.
+  claim if result is some(hit) and hit.target is :mirror(index, :on_glass(lever, force)) {
+    if is_in_play(old @ball, @plant.mirrors[index]) {
+      is_true_blow(lever, force, (old @ball).coasted(), @plant.mirrors[index])
+    }
+  }
+
+  // A ball that strikes an outer half at 300 paces a second, across the glass, always turns it.
+  claim if result is some(hit) and hit.target is :mirror(index, _) {
+    if lands_firmly_on_outer_half(old @ball, @plant.mirrors[index]) {
+      @plant.mirrors[index].final_notch() != (old @plant.mirrors)[index].final_notch()
+    }
   }
 
   @ticks += 1

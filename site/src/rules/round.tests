@@ -1,7 +1,7 @@
 import ./aim { Power }
 import ./compass { at }
 import ./mirror { Blow, Notch }
-import ./model { along_and_out, is_against_brass }
+import ./model { along_and_out, distance_from_glass, is_against_brass, lever_and_force }
 import ./plant { tower }
 
 // The beam reaches the tower from notch 9. The ball starts 100 paces below the mirror.
@@ -75,6 +75,52 @@ test "from any side, a mirror holds if the ball is against its brass, and gives 
       if 25.0 <= along.abs() <= 50.0 and bump.speed >= 300.0 {
         expect mirror.final_notch() != bound_for
       }
+    }
+  }
+}
+
+// Moves the round on by a tick, and checks what happens at each mirror against the plain model.
+pub fn tick_beside_model(edit round: Round) {
+  before = round.ball
+  coasted = before.coasted()
+  bump = round.tick()
+
+  // The claims about blows are for a ball that's no faster than a full shot.
+  expect round.ball.velocity.length() <= before.velocity.length() <= 1000.001
+
+  for index, mirror in round.plant.mirrors {
+    (lever, force) = lever_and_force(mirror, coasted)
+    (_, out) = along_and_out(mirror, coasted.position.x, coasted.position.y)
+
+    // The rules round their sines, which bends a push by more the deeper the ball has sunk.
+    slack = 1.0 + 25.0 / distance_from_glass(mirror, coasted)
+    if bump?.target is some(:mirror(struck, blow)) and struck == index {
+      expect distance_from_glass(mirror, coasted) < 15.1
+      expect blow.is_on_pivot() == [before, round.ball].any(
+        ball => is_against_brass(mirror, ball.position.x, ball.position.y)
+      )
+      if blow is :on_glass(its_lever, its_force) {
+        expect F64(its_lever).is_near(lever, 0.55) and F64(its_force).is_near(force, slack)
+      }
+    } else if distance_from_glass(mirror, coasted) < 14.9 {
+      // The mirror has swung into a ball that was already leaving.
+      expect if out > 0.0 { force > -slack } else { force < slack }
+    }
+  }
+}
+
+test "on any notch, from any side and at the tips, a blow is as the plain model measures it" (
+  notch: Notch,
+  owed: Clicks,
+  ticks: TicksSinceClick,
+  aim: Aim,
+) {
+  sideways = Vector.from_degrees(aim.degrees() + 90.0)
+  for offset in -66..=66 by 3 {
+    position = pivot - aim.direction() * 66.0 + sideways * F64(offset)
+    var round = in_flight(Ball { position, velocity: aim.velocity() }, notch, owed, ticks)
+    while round.ball.is_rolling() and (round.ball.position - pivot).length() < 100.0 {
+      tick_beside_model(edit round)
     }
   }
 }
