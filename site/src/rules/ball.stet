@@ -16,7 +16,7 @@ pub const radius = 12.0
 pub const ball_outline = 1.0
 
 // Time moves in fixed ticks, so a shot goes the same way on every screen. At its fastest, the ball
-// goes less than half its radius in one, and so can't jump through anything.
+// goes less than half its radius in one, and so can't jump through anything that stands still.
 pub const ticks_a_second = 240
 const tick = 1.0 / F64(ticks_a_second)
 
@@ -109,6 +109,13 @@ pub fn Ball.coasted(self) -> Ball {
     position: @position + @velocity * tick,
     velocity: if slower > 0.0 { @velocity * (slower / speed) } else { Vector {} },
   }
+}
+
+// Whether a tick would take the ball's middle to within a pace of the mirror's middle line, or
+// past it. It would then be pushed out on the wrong side.
+pub fn Ball.would_slip_through(self, mirror: Mirror) -> Bool {
+  touch = @mirror_touch(mirror, 0) else return false
+  touch.depth - @velocity.dot(touch.normal) * tick > radius + F64(half_thickness) - 1.0
 }
 
 // `normal` points from the target to the ball, which has sunk into it by `depth`.

@@ -51,7 +51,7 @@ pub proof fn harder_or_further_out_never_turns_less(near: Lever, far: Lever, sof
 pub fn notch_after(notch: Notch, clicks: Int) -> Notch {
   claim (result - notch - clicks) % 12 == 0
 
-  (notch - 1 + clicks).floor_mod(12) + 1
+  (notch - 1 + clicks.floor_mod(12)) % 12 + 1
 }
 
 // A blow winds a mirror up, and it then pays out its clicks one at a time. So it's on a notch even

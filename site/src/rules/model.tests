@@ -42,6 +42,16 @@ pub fn distance_from_glass(mirror: Mirror, ball: Ball) -> F64 {
   (along - along.clamp(-50.0, 50.0)).hypot(out)
 }
 
+// Whether the ball has gone from one face of a mirror to the other, without going round a tip.
+pub fn has_passed_through(was: Mirror, ball_was: Ball, mirror: Mirror, ball: Ball) -> Bool {
+  (along_was, out_was) = along_and_out(was, ball_was.position.x, ball_was.position.y)
+  (along, out) = along_and_out(mirror, ball.position.x, ball.position.y)
+
+  // The faces swap names between notches 12 and 1.
+  is_renamed = (mirror.notch - was.notch).abs() > 1
+  along_was.abs() < 50.0 and along.abs() < 50.0 and (out_was * out < 0.0) != is_renamed
+}
+
 // Where along a mirror the ball is, and how much of its push is across the glass. Beyond a tip,
 // the push is at a slant.
 pub fn lever_and_force(mirror: Mirror, ball: Ball) -> (F64, F64) {

@@ -127,10 +127,20 @@ pub fn Round.tick(edit self) -> Bump? {
 
   @ticks += 1
   if @ticks % ticks_per_click == 0 {
-    for edit mirror in @plant.mirrors { mirror.click() }
+    for edit mirror in @plant.mirrors { click_unless_in_the_way(edit mirror, @ball) }
   }
 
   bump = try @ball.roll(@plant)
   if bump.target is :mirror(index, blow) { @plant.mirrors[index].strike(blow) }
   bump
+}
+
+// A tip sweeps 13 paces in a click, which could put it behind a fast ball that's coming to meet it.
+// Such a click waits for the next beat.
+fn click_unless_in_the_way(edit mirror: Mirror, ball: Ball) {
+  claim mirror.final_notch() == old mirror.final_notch() and mirror.pivot == old mirror.pivot
+
+  var clicked = copy mirror
+  clicked.click()
+  if not ball.would_slip_through(clicked) { mirror = clicked }
 }

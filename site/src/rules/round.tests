@@ -1,7 +1,9 @@
 import ./aim { Power }
 import ./compass { at }
 import ./mirror { Blow, Notch }
-import ./model { along_and_out, distance_from_glass, is_against_brass, lever_and_force }
+import ./model {
+  along_and_out, distance_from_glass, has_passed_through, is_against_brass, lever_and_force,
+}
 import ./plant { tower }
 
 // The beam reaches the tower from notch 9. The ball starts 100 paces below the mirror.
@@ -81,7 +83,7 @@ test "from any side, a mirror holds if the ball is against its brass, and gives 
 
 // Moves the round on by a tick, and checks what happens at each mirror against the plain model.
 pub fn tick_beside_model(edit round: Round) {
-  before = round.ball
+  (before, mirrors_before) = (round.ball, copy round.plant.mirrors)
   coasted = before.coasted()
   bump = round.tick()
 
@@ -89,6 +91,8 @@ pub fn tick_beside_model(edit round: Round) {
   expect round.ball.velocity.length() <= before.velocity.length() <= 1000.001
 
   for index, mirror in round.plant.mirrors {
+    expect distance_from_glass(mirror, round.ball) > 14.9
+    expect not has_passed_through(mirrors_before[index], before, mirror, round.ball)
     (lever, force) = lever_and_force(mirror, coasted)
     (_, out) = along_and_out(mirror, coasted.position.x, coasted.position.y)
 
@@ -109,12 +113,7 @@ pub fn tick_beside_model(edit round: Round) {
   }
 }
 
-test "on any notch, from any side and at the tips, a blow is as the plain model measures it" (
-  notch: Notch,
-  owed: Clicks,
-  ticks: TicksSinceClick,
-  aim: Aim,
-) {
+fn throw_across_mirror(notch: Notch, owed: Clicks, ticks: TicksSinceClick, aim: Aim) {
   sideways = Vector.from_degrees(aim.degrees() + 90.0)
   for offset in -66..=66 by 3 {
     position = pivot - aim.direction() * 66.0 + sideways * F64(offset)
@@ -123,6 +122,29 @@ test "on any notch, from any side and at the tips, a blow is as the plain model 
       tick_beside_model(edit round)
     }
   }
+}
+
+test "on any notch, from any side and at the tips, a blow is as the plain model measures it" (
+  notch: Notch,
+  owed: Clicks,
+  ticks: TicksSinceClick,
+  aim: Aim,
+) {
+  throw_across_mirror(notch, owed, ticks, aim)
+}
+
+// The mirror is level, and its right arm is about to swing down at the ball.
+test "a mirror doesn't swing through a ball that's coming to meet it, and still comes to rest" {
+  position = pivot + Vector { x: F64(each(40..=50)), y: 15.1 }
+  ball = Ball { position, velocity: Vector { y: -each(600.0, 800.0, 1000.0) } }
+  var round = in_flight(ball, 6, 2, ticks_per_click - 1)
+  for _ in 0..4 * 240 { tick_beside_model(edit round) }
+  expect not round.is_moving()
+}
+
+// A generated input found that this left the ball sunk in the glass.
+test "a mirror that clicks as the ball reaches its middle line doesn't swallow the ball" {
+  throw_across_mirror(3, 1, 5, Aim { bearing: 210, power: 100 })
 }
 
 // The mirror is level, and clicks on the next tick. The ball is 23 paces from its pivot.
