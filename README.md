@@ -73,7 +73,8 @@ glass, that's up to about 17.8 paces along it, on either side and either face.
 
 A change to the physics or to a level can spoil the keeper's recorded round, and a test then says so.
 
-It uses Stet's look, icons, dialog, shortcuts and undo. It leaves out extra/gestures and
+It uses Stet's look, icons, dialog and shortcuts. It leaves out extra/undo, since a claim can't name
+the steps that it keeps, and it forgets the oldest. It also leaves out extra/gestures and
 extra/zoomable, since a pull needs its start and end and not a pan or a zoom, and widgets/tabs, since
 choosing a level starts a round, and the arrow keys are needed for aiming. Wins and shots are
 reported in the panel and not by toasts, which would cover the controls.

@@ -25,9 +25,8 @@ pub fn set_aim(aim: Aim) {
 }
 
 pub fn shoot() {
-  if play.is_keepers_round { return }
   set_aim(@aim)
-  play.shoot(@aim)
+  play.shoot(:player, @aim)
 }
 
 // A second finger is ignored. The same pointer starts afresh, in case its release was never heard.
@@ -55,7 +54,7 @@ task play_keepers_shot {
   @pull = none
   @settled_aim = play.level.record.get(play.round.shots) else return
   await sleep(1500ms)
-  play.shoot(@settled_aim)
+  play.shoot(:keeper, @settled_aim)
 }
 
 // A button that's let go in another window is never reported.

@@ -52,7 +52,7 @@ pub fn run(action: Action) {
     :take_back => play.take_back()
     :open_level(index) => open_level(index)
     :restart => open_level(play.level_index)
-    :watch_keeper => play.open_level(play.level_index, for_keeper: true)
+    :watch_keeper => play.open_level(play.level_index, shooter: :keeper)
     :toggle_chart => hints.toggle_chart()
     :toggle_sound => sound.toggle()
     :show_help => {

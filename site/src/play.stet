@@ -1,30 +1,22 @@
 // The round that's being played, and the clock that moves it.
-import extra/undo
 import ./rules/aim { Aim }
-import ./rules/ball { Bump, ticks_a_second }
+import ./rules/ball { ticks_a_second }
 import ./rules/day { levels }
+import ./rules/game { Game, LevelIndex, Shooter }
 import ./rules/light { Light }
-import ./rules/round { Round }
-import ./rules/vector { Vector }
 import ./saved
 import ./sound
 
 // A hidden tab gets no frames, so a long gap between two counts as a short one.
 const longest_frame_ms = 100.0
 
-pub var level_index = saved.first_unfinished else 0
-pub var round = levels[@level_index].start()
+var game = Game(saved.first_unfinished else 0)
 
-var history = undo.History<Round>.new()
-
-// While the keeper shows their record, the player only watches, and nothing is saved.
-pub var is_keepers_round = false
-
-// The latest shot, unless it was taken back.
-pub data Shot { from: Vector, bumps: List<Bump> = [] }
-pub var shot: Shot? = none
-
+pub live level_index = @game.level_index
 pub live level = levels[@level_index]
+pub live is_keepers_round = @game.shooter == :keeper
+pub live round = @game.round
+pub live shot = @game.shot
 pub live plant = @round.plant
 live notches = @plant.mirrors.map(mirror => mirror.notch)
 pub live light = Light(@plant)
@@ -40,27 +32,15 @@ pub live last_lie = if @is_moving and @shot is some(shot) {
   @round.ball.position
 }
 
-pub fn open_level(index: Int, for_keeper: Bool = false) {
-  @is_keepers_round = for_keeper
-  @level_index = index
-  @round = levels[index].start()
-  @history.clear()
-  @shot = none
+pub fn open_level(index: LevelIndex, shooter: Shooter = :player) {
+  @game = Game(index, shooter: shooter)
 }
 
-pub fn shoot(aim: Aim) {
-  before = @round
-  if not @round.shoot(aim) { return }
-  @history.record(before)
-  @shot = Shot { from: @round.ball.position }
-  sound.kick(aim.power)
+pub fn shoot(shooter: Shooter, aim: Aim) {
+  if @game.shoot(shooter, aim) { sound.kick(aim.power) }
 }
 
-pub fn take_back() {
-  if @is_keepers_round { return }
-  @history.undo(edit @round)
-  @shot = none
-}
+pub fn take_back() { @game.take_back() }
 
 task roll {
   run while @is_moving
@@ -79,16 +59,14 @@ task roll {
 fn advance(ticks: Int) {
   (notches_before, beams_before) = (@notches, @light.credited.size)
   for _ in 0..ticks {
-    if not @round.is_moving() { break }
-    bump = @round.tick() else continue
-    if edit @shot is some(shot) { shot.bumps.push(bump) }
-    sound.bounce(bump)
+    if not @game.round.is_moving() { break }
+    if @game.tick() is some(bump) { sound.bounce(bump) }
   }
 
   if @notches != notches_before { sound.click() }
   if @light.credited.size > beams_before { sound.chime(@light.credited.size) }
   if @is_won {
-    if not @is_keepers_round { saved.record_win(@level, @round.shots) }
+    if @game.shooter == :player { saved.record_win(@level, @round.shots) }
     sound.fanfare()
   }
 }

@@ -40,6 +40,9 @@ pub fn Round.shoot(edit self, aim: Aim) -> Bool {
   claim result == old @can_shoot()
   claim if result { @shots == old @shots + 1 } else { identical(self, old self) }
   claim identical(@plant, old @plant)
+  claim if result {
+    identical(@ball, Ball { position: old @ball.position, velocity: aim.velocity() })
+  }
 
   if not @can_shoot() { return false }
   @ball.velocity = aim.velocity()
@@ -133,6 +136,20 @@ pub fn Round.tick(edit self) -> Bump? {
   bump = try @ball.roll(@plant)
   if bump.target is :mirror(index, blow) { @plant.mirrors[index].strike(blow) }
   bump
+}
+
+// These two leave the round as it is, so that claims can say what a shot or a tick would make of
+// it.
+pub fn Round.after_shot(self, aim: Aim) -> Round {
+  var round = copy self
+  _ = round.shoot(aim)
+  round
+}
+
+pub fn Round.after_tick(self) -> (Round, Bump?) {
+  var round = copy self
+  bump = round.tick()
+  (round, bump)
 }
 
 // A tip sweeps 13 paces in a click, which could put it behind a fast ball that's coming to meet it.

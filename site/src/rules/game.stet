@@ -1,0 +1,94 @@
+// A visit to one level: whose round it is, how it stands, and the rounds that Undo goes back to.
+import ./aim { Aim }
+import ./ball { Bump }
+import ./day { levels }
+import ./level { Level }
+import ./round { Round, has_same_layout }
+import ./vector { Vector }
+
+pub type LevelIndex = Int where 0 <= it < levels.size
+
+// While the keeper shows their record, the player only watches, and nothing is saved.
+pub type Shooter = player | keeper
+
+pub data Shot { from: Vector, bumps: List<Bump> = [] }
+
+// `shot` is the latest, unless it was taken back. `earlier` has the round from before each shot.
+pub type Game {
+  pub readonly level_index: LevelIndex,
+  pub readonly shooter: Shooter,
+  pub readonly round: Round,
+  pub readonly shot: Shot? = none,
+  pub readonly earlier: List<Round> = [],
+}
+  // Every shot that's counted can be taken back, and no others.
+  claim @earlier.size == @round.shots
+  claim every count, round in @earlier { round.shots == count }
+  // No round is ever carried over to another level.
+  claim has_same_layout(@round.plant, levels[@level_index].plant())
+  claim every round in @earlier { has_same_layout(round.plant, levels[@level_index].plant()) }
+  // The keeper's round never becomes the player's.
+  claim every method {
+    @shooter == old @shooter and @level_index == old @level_index
+  }
+
+pub fn Game.new(level_index: LevelIndex, shooter: Shooter = :player) -> Game {
+  claim result.level_index == level_index and result.shooter == shooter
+  claim identical(result.round, levels[level_index].start()) and result.round.shots == 0
+
+  Game { level_index, shooter, round: levels[level_index].start() }
+}
+
+pub fn Game.level(self) -> Level { levels[@level_index] }
+
+pub fn Game.is_players_win(self) -> Bool { @shooter == :player and @round.is_won() }
+
+// Returns false, and does nothing, if it isn't their round, or it can't take a shot.
+pub fn Game.shoot(edit self, shooter: Shooter, aim: Aim) -> Bool {
+  claim result == (shooter == @shooter and old @round.can_shoot())
+  claim if result {
+    identical(@earlier, old @earlier + [old @round])
+  } else {
+    identical(self, old self)
+  }
+
+  claim if result { identical(@round, (old @round).after_shot(aim)) }
+
+  before = copy @round
+  if shooter != @shooter or not @round.shoot(aim) { return false }
+  @earlier.push(before)
+  @shot = Shot { from: @round.ball.position }
+  true
+}
+
+pub fn Game.tick(edit self) -> Bump? {
+  claim identical((@round, result), (old @round).after_tick()) and identical(@earlier, old @earlier)
+
+  bump = try @round.tick()
+  if edit @shot is some(shot) { shot.bumps.push(bump) }
+  bump
+}
+
+pub fn Game.take_back(edit self) {
+  claim if @shooter == :player and old @round.shots > 0 {
+    identical(@earlier + [@round], old @earlier)
+  } else {
+    identical(self, old self)
+  }
+
+  if @shooter == :keeper { return }
+  @round = @earlier.pop() else return
+  @shot = none
+}
+
+// However far a shot has got, Undo gives back the very round from before it, and all the earlier
+// ones.
+pub fn undo_gives_back_the_round(before: Game, aim: Aim, ticks: Size) -> ProofOnly<Bool> {
+  claim result
+
+  var game = copy before
+  if not game.shoot(:player, aim) { return proof_only(true) }
+  for _ in 0..ticks { _ = game.tick() }
+  game.take_back()
+  proof_only(identical(game.round, before.round) and identical(game.earlier, before.earlier))
+}
