@@ -2,6 +2,7 @@ import icons { Icon }
 import ./commands
 import ./hints
 import ./play
+import ./saved
 import ./sound
 import ./views/controls { Controls }
 import ./views/field { Field }
@@ -10,6 +11,10 @@ import ./views/panel { Briefing, Commentary, Routes, Score }
 import ./views/timetable { Timetable }
 import ./views/victory { KeepersRound, Victory }
 import ./views/village { Village }
+
+// These cover every handler and task. Only a round that the player has won is ever saved.
+claim before saved.record_win(game) { game.shooter == :player and game.round.is_won() }
+claim never uses Storage.set except [saved.record_win, sound.toggle]
 
 view Page() {
   <main class="dark game sun-{play.level.sun}" on.keydown={commands.press(event)}>

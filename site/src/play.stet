@@ -40,7 +40,13 @@ pub fn shoot(shooter: Shooter, aim: Aim) {
   if @game.shoot(shooter, aim) { sound.kick(aim.power) }
 }
 
-pub fn take_back() { @game.take_back() }
+pub fn take_back() {
+  claim if old @game.shooter == :player and old @game.round.shots > 0 {
+    identical(@game.earlier + [@game.round], old @game.earlier)
+  }
+
+  @game.take_back()
+}
 
 task roll {
   run while @is_moving
@@ -57,6 +63,9 @@ task roll {
 }
 
 fn advance(ticks: Int) {
+  // Play never ends in a win that isn't handed over to be saved.
+  claim if @game.is_players_win() { saved.record_win called }
+
   (notches_before, beams_before) = (@notches, @light.credited.size)
   for _ in 0..ticks {
     if not @game.round.is_moving() { break }
@@ -65,8 +74,6 @@ fn advance(ticks: Int) {
 
   if @notches != notches_before { sound.click() }
   if @light.credited.size > beams_before { sound.chime(@light.credited.size) }
-  if @is_won {
-    if @game.shooter == :player { saved.record_win(@level, @round.shots) }
-    sound.fanfare()
-  }
+  if @is_won { sound.fanfare() }
+  if @game.is_players_win() { saved.record_win(@game) }
 }

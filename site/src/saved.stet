@@ -1,10 +1,11 @@
 // What the browser keeps between visits.
 import storage
 import ./rules/day { levels }
+import ./rules/game { Game }
 import ./rules/level { Level }
 import ./rules/progress { Progress, Shots, stars }
 
-live progress = storage.slot("progress", Progress {})
+live progress = storage.slot("progress", Progress())
 
 pub live total_stars = levels.sum(level => stars_at(level))
 pub live first_unfinished = levels.find_where(level => best_at(level) is none)
@@ -13,7 +14,4 @@ pub fn best_at(level: Level) -> Shots? { @progress.value.best.get(level.name) }
 
 pub fn stars_at(level: Level) -> Int { best_at(level).map(shots => stars(shots, level.par)) else 0 }
 
-pub fn record_win(level: Level, shots: Shots) {
-  name = level.name
-  @progress.change(it => it.record(name, shots))
-}
+pub fn record_win(game: Game) { @progress.change(it => it.record_win(game)) }

@@ -69,6 +69,22 @@ test "damaged progress is set aside, and the game opens at the start" {
   expect tab.has_text(css(".briefing h2"), "First Light") and stars_shown(tab, 0) == 0
 }
 
+test "what an earlier visit saved is read, and a win adds just its own level and shots" {
+  tab = open_game()
+  before = `{"best":{"Siesta":9,"First Light":3}}`
+  tab.store(:local, "progress", before)
+  tab.reload()
+  expect [0, 1, 5].map(index => stars_shown(tab, index)) == [2, 0, 1]
+
+  // The shot that's taken back isn't counted.
+  take_shot(tab, "180", "20")
+  tab.click("Undo")
+  take_shot(tab, "89", "70")
+  expect tab.stored(:local, "progress") == before
+  take_shot(tab, "-65", "90")
+  expect tab.stored(:local, "progress") == `{"best":{"Siesta":9,"First Light":3,"Two to Turn":2}}`
+}
+
 test "winning the last level leads back to one that was skipped" {
   tab = open_game()
   win_first_level_after_wasting(tab, 0)

@@ -1,13 +1,33 @@
 // A player's best round at each level, and the stars that it earns.
 import json { Json }
+import ./day { levels }
+import ./game { Game }
 
 pub type Shots = Int where it >= 1
 
-// Levels are known by name, so that what's saved still fits if they're reordered.
-pub data Progress { best: Map<Text, Shots> = Map() }
+// Levels are known by name, so that what's saved still fits if they're reordered. Other
+// files can only change this by handing over a game.
+pub type Progress { pub readonly best: Map<Text, Shots> = Map() }
 pub Progress is Json
 
-pub fn Progress.record(edit self, level: Str, shots: Shots) {
+pub fn Progress.new() -> Progress { Progress {} }
+
+pub fn Progress.record_win(edit self, game: Game) {
+  spec level = levels[game.level_index].name
+  claim if game.shooter == :player and game.round.is_won() and game.round.shots > 0 {
+    @best.get(level) == min(game.round.shots, (old @best).get(level) else game.round.shots)
+  } else {
+    identical(self, old self)
+  }
+
+  claim every name: Text { name == level or @best.get(name) == (old @best).get(name) }
+
+  if game.is_players_win() and Shots.of(game.round.shots) is some(shots) {
+    @record(game.level().name, shots)
+  }
+}
+
+fn Progress.record(edit self, level: Str, shots: Shots) {
   claim @best.get(level) == min(shots, (old @best).get(level) else shots)
 
   // A win never costs a player anything that they had.
