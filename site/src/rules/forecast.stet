@@ -4,7 +4,7 @@ import ./aim { Aim }
 import ./ball { Bump }
 import ./mirror { Mirror }
 import ./plant { Plant }
-import ./round { Round }
+import ./round { Round, has_same_layout }
 import ./vector { Vector }
 
 const most_banks = 2
@@ -14,13 +14,52 @@ const ticks_after_mirror = 50
 // `plant` has each mirror on the notch that these bumps would leave it on.
 pub data Forecast { trail: List<Vector>, bumps: List<Bump>, plant: Plant, comes_to_rest: Bool }
 
+// Some ticks of play: the round before each one and after the last, and what the ball hit in each.
+spec data Replay { rounds: List<Round>, hits: List<Bump?> }
+
+spec fn is_start_of_shot(replay: Replay, start: Round, aim: Aim) -> Bool {
+  opaque
+
+  replay.rounds.size == replay.hits.size + 1
+    and identical(replay.rounds[0], start.after_shot(aim))
+    and every i, hit in replay.hits {
+      identical(replay.rounds[i].after_tick(), (replay.rounds[i + 1], hit))
+    }
+}
+
+spec fn tells_of(forecast: Forecast, replay: Replay) -> Bool {
+  opaque
+
+  end = replay.rounds.last() else return false
+  identical(forecast.bumps, replay.hits.filter_map(hit => hit))
+    and identical(forecast.trail.last(), some(end.ball.position))
+    and forecast.comes_to_rest == not end.is_moving()
+    and forecast.plant.mirrors.size == end.plant.mirrors.size
+    and every i, mirror in end.plant.mirrors {
+      forecast.plant.mirrors[i].notch == mirror.final_notch()
+    }
+}
+
 pub fn Forecast.new(start: Round, aim: Aim) -> Forecast {
+  claim any replay: Replay {
+    is_start_of_shot(replay, start, aim) and tells_of(result, replay)
+  }
+
+  claim has_same_layout(result.plant, start.plant)
+
   var round = start, trail: List<Vector> = [start.ball.position], bumps = List<Bump>()
   _ = round.shoot(aim)
 
+  spec var replay = Replay { rounds: [round], hits: [] }
   var ticks_left = ticks_after_mirror
   while round.is_moving() and ticks_left > 0 {
-    if round.tick() is some(bump) {
+    invariant is_start_of_shot(replay, start, aim) and identical(replay.rounds.last(), some(round))
+    invariant identical(bumps, replay.hits.filter_map(hit => hit))
+    invariant has_same_layout(round.plant, start.plant)
+
+    hit = round.tick()
+    spec replay = Replay { rounds: replay.rounds + [round], hits: replay.hits + [hit] }
+    if hit is some(bump) {
       trail.push(round.ball.position)
       bumps.push(bump)
     }
@@ -31,10 +70,20 @@ pub fn Forecast.new(start: Round, aim: Aim) -> Forecast {
 
   trail.push(round.ball.position)
   mirrors = round.plant.mirrors.map(mirror => Mirror(mirror.pivot, mirror.final_notch()))
-  Forecast {
+  forecast = Forecast {
     trail,
     bumps,
     plant: Plant { ..round.plant, mirrors },
     comes_to_rest: not round.is_moving(),
+  }
+
+  proof is_witness(replay, forecast, start, aim)
+  forecast
+}
+
+proof fn is_witness(witness: Replay, forecast: Forecast, start: Round, aim: Aim) {
+  require is_start_of_shot(witness, start, aim), tells_of(forecast, witness)
+  claim any replay: Replay {
+    is_start_of_shot(replay, start, aim) and tells_of(forecast, replay)
   }
 }
