@@ -1,4 +1,5 @@
 import test_tabs { BrowserTab, css, open_tab, wait }
+import ./rules/aim { Aim }
 import ./rules/level { Level }
 
 // Few frames make a test quick, and don't change where a shot goes.
@@ -11,6 +12,11 @@ pub fn open_game() -> BrowserTab {
 pub fn line_up(tab: BrowserTab, degrees: Str, power: Str) {
   tab.type("Aim", degrees)
   tab.type("Power", power)
+}
+
+pub fn aim_at(tab: BrowserTab, aim: Aim) {
+  degrees = if aim.degrees() > 180.0 { aim.degrees() - 360.0 } else { aim.degrees() }
+  line_up(tab, "{degrees}", "{aim.power}")
 }
 
 // Every shot is over in four seconds.
@@ -32,7 +38,8 @@ pub fn score(tab: BrowserTab) -> List<Text> { tab.texts(css(".score dd")) }
 // Plays the keeper's record for the level that's open, through the page's own controls.
 pub fn play_record(tab: BrowserTab, level: Level) {
   for aim in level.record {
-    degrees = if aim.degrees() > 180.0 { aim.degrees() - 360.0 } else { aim.degrees() }
-    take_shot(tab, "{degrees}", "{aim.power}")
+    aim_at(tab, aim)
+    tab.click("Shoot")
+    wait(4s)
   }
 }
