@@ -1,3 +1,4 @@
+import sim
 import test_tabs { BrowserTab, css, wait }
 import ./helpers { ball_place, line_up, notches, open_game, score, take_shot }
 
@@ -136,4 +137,35 @@ test "restarting drops a pull, and a won field takes none" {
   take_shot(tab, "10", "55")
   pull_by(tab, 0.0, 100.0)
   expect tab.count(css(".elastic")) == 0
+}
+
+test "holding Space shoots once, and Shoot looks ready only while the ball is still" {
+  tab = open_game()
+  if each(false, true) { tab.focus("Power") }
+  tab.key_down("space")
+  expect tab.attribute(css("#shoot"), "aria-disabled") == "true"
+  wait(4s)
+  expect tab.attribute(css("#shoot"), "aria-disabled") != "true"
+  tab.key_repeat("space")
+  tab.key_up("space")
+  expect score(tab)[1] == "1"
+}
+
+test "a pull is dropped when the window loses the focus" {
+  tab = open_game()
+  pull_by(tab, 0.0, 100.0)
+  expect tab.count(css(".elastic")) == 1
+  tab.hide()
+  tab.show()
+  tab.pointer_up()
+  expect tab.count(css(".elastic")) == 0 and score(tab)[1] == "0"
+}
+
+test "the right button starts no pull, and drops one that's begun" {
+  tab = open_game()
+  sim.always(() => tab.count(css(".elastic")) == 0, () => tab.right_click(field))
+  pull_by(tab, 0.0, 100.0)
+  tab.fire_event(field, "contextmenu")
+  tab.pointer_up()
+  expect score(tab)[1] == "0"
 }

@@ -54,6 +54,25 @@ test "the village is lit in step with the tower, and the fair needs every beam" 
   expect tab.count(css(".cottage.lit")) == 4 and tab.count(css(".fair.lit")) == 1
 }
 
+test "the mast is lit by the first beam that's home" {
+  tab = open_tab("/")
+  expect tab.count(css(".lit > .stone")) == 0
+  tab.click("5. High Noon")
+  expect tab.count(css(".lit > .stone")) == 1
+}
+
+test "the timetable marks the open level, and the village's sun is on the side that the beams come from" {
+  (title, sun) = each(
+    ("1. First Light", "translate(344,76)"),
+    ("5. High Noon", "translate(180,20)"),
+    ("9. Last Light", "translate(16,76)"),
+  )
+  tab = open_tab("/")
+  tab.click(title)
+  expect tab.attribute(css("nav [aria-current='true']"), "aria-label") == title
+  expect tab.attribute(css("g:has(> .sun)"), "transform") == sun
+}
+
 test "the page fits each kind of screen, and the whole field is in view at the start" {
   (width, height) = each((340, 700), (844, 390), (820, 1100), (1366, 650))
   tab = open_tab("/")

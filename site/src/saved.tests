@@ -75,6 +75,7 @@ test "what an earlier visit saved is read, and a win adds just its own level and
   tab.store(:local, "progress", before)
   tab.reload()
   expect [0, 1, 5].map(index => stars_shown(tab, index)) == [2, 0, 1]
+  expect tab.attribute(css("#stars-0"), "aria-label") == "2 of 3 stars"
 
   // The shot that's taken back isn't counted.
   take_shot(tab, "180", "20")
