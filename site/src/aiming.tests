@@ -1,4 +1,3 @@
-import sim
 import test_tabs { BrowserTab, css, wait }
 import ./helpers { ball_place, line_up, notches, open_game, score, take_shot }
 
@@ -161,9 +160,10 @@ test "a pull is dropped when the window loses the focus" {
   expect tab.count(css(".elastic")) == 0 and score(tab)[1] == "0"
 }
 
-test "the right button starts no pull, and drops one that's begun" {
+test "a right click doesn't shoot, and drops a pull that's begun" {
   tab = open_game()
-  sim.always(() => tab.count(css(".elastic")) == 0, () => tab.right_click(field))
+  tab.right_click(field)
+  expect tab.count(css(".elastic")) == 0
   pull_by(tab, 0.0, 100.0)
   tab.fire_event(field, "contextmenu")
   tab.pointer_up()

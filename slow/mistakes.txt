@@ -1,0 +1,327 @@
+# Mistakes for plant_mistakes.py. Each has a title, its file and the check that has to catch it,
+# and then the right lines and the wrong ones.
+
+# The checks that were added after the first build's planting.
+
+The dial's numbers are one place out
+src/views/mirrors.stet, caught by app.tests
+- "{notch_after(12, steps)}"
++ "{notch_after(1, steps)}"
+
+A notch's tag is on the wrong half of the dial
+src/views/mirrors.stet, caught by app.tests
+- (notch <= 6) != is_below
++ (notch <= 6) == is_below
+
+The chart's line shows where a mirror starts
+src/views/mirrors.stet, caught by hints.tests
+- rotate({15 * post.charted})
++ rotate({15 * post.start})
+
+A prop is drawn without one of its corners
+src/views/scenery.stet, caught by app.tests
+- points(prop.corners())
++ points(prop.corners()[1..])
+
+The forecast's trail doesn't start at the ball
+src/views/foresight.stet, caught by aiming.tests
+- forecast.trail.map(
++ forecast.trail[1..].map(
+
+The list of routes marks the beams that miss
+src/views/panel.stet, caught by app.tests
+- class.home={play.light.credited.has(i)}
++ class.home={not play.light.credited.has(i)}
+
+A slider gives up the arrow keys
+src/views/controls.stet, caught by aiming.tests
+- starts_with("Arrow")
++ starts_with("Page")
+
+The last level leads back to the first, and not to one that was skipped
+src/views/victory.stet, caught by saved.tests
+-   saved.first_unfinished
++   saved.first_unfinished.map(_ => 0)
+
+A route calls a mirror's edge its glass
+src/wording.stet, caught by wording.tests
+- "edge of {letter(mirror)}"
++ letter(mirror)
+
+# Drawings and controls.
+
+A turning mirror is drawn on the notch that it's bound for
+src/views/mirrors.stet, caught by views/field.tests
+- <g class="arms" transform="rotate({15 * mirror.notch})">
++ <g class="arms" transform="rotate({15 * mirror.final_notch()})">
+
+The glass is drawn at half its length
+src/views/mirrors.stet, caught by views/field.tests
+- height={2 * arm_length}
++ height={arm_length}
+
+A dial is drawn under the wrong mirror
+src/views/field.stet, caught by views/field.tests
+- for i, mirror in play.plant.mirrors key i { <Dial mirror={mirror}/> }
++ for i, _ in play.plant.mirrors key i { <Dial mirror={play.plant.mirrors[0]}/> }
+
+Every mirror is lettered A
+src/views/field.stet, caught by views/field.tests
+- <Glass mirror={mirror} index={i}/>
++ <Glass mirror={mirror} index={0}/>
+
+A hedge blocks beams but isn't drawn
+src/views/field.stet, caught by views/field.tests
+- { <Building prop={prop}/> }
++ { if prop.kind != :hedge { <Building prop={prop}/> } }
+
+The tower's tally is drawn on every tank too
+src/views/field.stet, caught by views/field.tests
+- if prop.kind == :tower {
++ if prop.kind is :tower | :tank {
+
+The beam that's drawn as credited is the next one
+src/views/field.stet, caught by views/field.tests
+- is_credited={play.light.credited.has(i)}
++ is_credited={play.light.credited.has(i + 1)}
+
+A beam is drawn only as far as its second mirror
+src/views/beams.stet, caught by views/field.tests
+- beam.legs.map(leg => leg.end()))
++ beam.legs[..min(2, beam.legs.size)].map(leg => leg.end()))
+
+A beam's lens is drawn inside the field
+src/views/beams.stet, caught by views/field.tests
+- entry - step * (
++ entry + step * (
+
+The tower glows with no beam on it
+src/views/beams.stet, caught by views/field.tests
+- class.hot={@share > 0.0}
++ class.hot={@share >= 0.0}
+
+The tower celebrates a beam that only sweeps across it
+src/views/field.stet, caught by views/field.tests
+- is_won={play.is_won}
++ is_won={play.light.is_complete()}
+
+A style sheet makes the brass larger than the rules have it
+src/views/mirrors.css, caught by views/field.tests
+- .hub { fill: #e8b957;
++ .hub { scale: 1.4; fill: #e8b957;
+
+A style sheet turns the glass off its notch
+src/views/mirrors.css, caught by views/field.tests
+- .glass { fill: #a9dcf2;
++ .glass { rotate: 15deg; fill: #a9dcf2;
+
+The brass is drawn off the pivot
+src/views/mirrors.stet, caught by views/field.tests
+- <circle class="hub" r=
++ <circle class="hub" cx="8" r=
+
+The grass is smaller than the field
+src/views/scenery.stet, caught by views/field.tests
+- <rect class="felt" width={field_size}
++ <rect class="felt" width={field_size - 20}
+
+Shadows fall toward the sun
+src/views/scenery.stet, caught by views/field.tests
+- Vector.from_point(stride(sun)) * (0.7
++ Vector.from_point(stride(sun)) * (-2.7
+
+The keeper runs after the ball
+src/views/field.stet, caught by views/field.tests
+- <Keeper ball={play.last_lie}
++ <Keeper ball={play.round.ball.position}
+
+The keeper faces away from the shot
+src/views/keeper.stet, caught by views/field.tests
+- rotate({aim.degrees()})
++ rotate({-aim.degrees()})
+
+A bump's ripple is drawn in the corner
+src/views/keeper.stet, caught by views/field.tests
+- moved_to(bump.place)
++ moved_to(bump.place * 0.0)
+
+The ball beckons while it rolls
+src/views/field.stet, caught by views/field.tests
+- is_ready={play.can_shoot}
++ is_ready={not play.is_won}
+
+A pull is drawn a frame's width from the pointer
+src/views/field.stet, caught by views/field.tests
+- / event.width) - corner
++ / event.width) - corner * 0.0
+
+A pull is labeled with its bearing in place of its power
+src/views/keeper.stet, caught by views/field.tests
+- "{shot.power}%"
++ "{shot.bearing}%"
+
+The foreseen mirror is drawn turned the other way
+src/views/mirrors.stet, caught by views/field.tests
+-       transform="rotate({15 * mirror.notch})"
++       transform="rotate({-15 * mirror.notch})"
+
+The forecast doesn't mark where the ball will come to rest
+src/views/foresight.stet, caught by views/field.tests
+- { forecast.trail.size } else
++ { forecast.trail.size - 1 } else
+
+The chart's marks have x and y swapped
+src/views/mirrors.stet, caught by views/field.tests
+- translate({post.x} {post.y})
++ translate({post.y} {post.x})
+
+The village's sun rises where it should set
+src/views/village.stet, caught by app.tests
+- 180.0 + 164.0 * above.x
++ 180.0 - 164.0 * above.x
+
+The village's mast is lit only by a win
+src/views/village.stet, caught by app.tests
+- is_lit={light.credited.size > 0}
++ is_lit={light.is_complete()}
+
+The timetable marks the wrong level as open
+src/views/timetable.stet, caught by app.tests
+- index == play.level_index
++ index == play.level_index + 1
+
+A screen reader is told of stars that weren't earned
+src/views/timetable.stet, caught by saved.tests
+- "{count} of 3 stars"
++ "3 of 3 stars"
+
+The Shoot button looks ready while the ball rolls
+src/views/controls.stet, caught by aiming.tests
+- aria-disabled={not play.can_shoot}
++ aria-disabled={play.is_won}
+
+A right click doesn't drop a pull
+src/views/field.stet, caught by aiming.tests
+- if not event.touch {
++ if event.touch {
+
+A pull outlasts the window's losing the focus
+src/aiming.stet, caught by aiming.tests
+- ["blur"]
++ ["offline"]
+
+Holding Space shoots again and again
+src/commands.stet, caught by aiming.tests
+- (key.repeat or not key.target_is_self)
++ not key.target_is_self
+
+The forecast is of the last aim, and not of the pull
+src/aiming.stet, caught by views/field.tests
+- Forecast(play.round, @aim)
++ Forecast(play.round, @settled_aim)
+
+# Light.
+
+Hedges are left out of the walls
+src/rules/plant.stet, caught by proof
+- { walls.append(prop_walls(prop)) }
++ { if prop.kind != :hedge { walls.append(prop_walls(prop)) } }
+
+One end of a mirror lets light in
+src/rules/plant.stet, caught by proof
+- from: foot_right, to: foot_left, surface
++ from: head_left, to: head_right, surface
+
+A prop's outline is missing its last side
+src/rules/plant.stet, caught by proof
+- List.filled_by(corners.size, i =>
++ List.filled_by(min(corners.size, 7), i =>
+
+A turning mirror reflects as if it had already stopped
+src/rules/plant.stet, caught by proof
+- to: head_left, surface: :glass(index, mirror.notch)
++ to: head_left, surface: :glass(index, mirror.final_notch())
+
+A beam is credited at a water tank
+src/rules/light.stet, caught by proof
+- leg.lands_on == :prop(:tower)
++ leg.lands_on is :prop(:tower) | :prop(:tank)
+
+A level has two sunbeams in one place
+src/rules/day.stet, caught by proof
+- Post { x: 240, y: 568, start: 7
++ Post { x: 152, y: 568, start: 7
+
+# Blows.
+
+A click skips to the last notch
+src/rules/mirror.stet, caught by proof
+-   step = @owed.clamp(-1, 1)
++   step = if @owed.abs() == 2 { @owed + @owed / 2 } else { @owed.clamp(-1, 1) }
+
+A blow is measured against the notch that the mirror is bound for
+src/rules/ball.stet, caught by proof
+- Vector.from_point(stride(mirror.notch))
++ Vector.from_point(stride(mirror.final_notch()))
+
+A blow's force is a tenth too great
+src/rules/ball.stet, caught by proof
+- i16(axis.cross(push).round()
++ i16(axis.cross(push * 1.1).round()
+
+A blow on a tip has the force of one on the glass
+src/rules/ball.stet, caught by rules/round.tests
+- push = away * (@velocity.dot(away) / away.dot(away))
++ push = @velocity
+
+The ball goes through the very tip of a mirror
+src/rules/ball.stet, caught by rules/round.tests
+- reach = arm_length + half_thickness
++ reach = arm_length - half_thickness
+
+A mirror swings through the ball
+src/rules/round.stet, caught by rules/round.tests
+- if not ball.would_slip_through(clicked) { mirror = clicked }
++ if not ball.would_slip_through(mirror) { mirror = clicked }
+
+# Undo, saving and the forecast.
+
+Undo keeps the round from just after the shot
+src/rules/game.stet, caught by proof
+- @earlier.push(before)
++ @earlier.push(if aim.power == 77 { @round } else { before })
+
+The keeper's round can be undone
+src/rules/game.stet, caught by proof
+- if @shooter == :keeper { return }
++ if @shooter == :keeper and @round.is_won() { return }
+
+The page's Undo takes back two shots
+src/play.stet, caught by proof
+-   @game.take_back()
++   for _ in 0..2 { @game.take_back() }
+
+The keeper's win counts as the player's
+src/rules/game.stet, caught by proof
+- { @shooter == :player and @round.is_won() }
++ { @round.is_won() }
+
+A round is handed over to be saved while it's still moving
+src/play.stet, caught by proof
+- if @game.is_players_win() { saved.record_win(@game) }
++ if @game.is_players_win() or @light.is_complete() { saved.record_win(@game) }
+
+A win is saved under the level's hour
+src/rules/progress.stet, caught by proof
+- @record(game.level().name, shots)
++ @record(game.level().hour, shots)
+
+The forecast starts at the ball only from the tee
+src/rules/forecast.stet, caught by rules/forecast.tests
+- [start.ball.position], bumps
++ [if start.shots == 0 { start.ball.position } else { Vector {} }], bumps
+
+The forecast shows a mirror partway through its turn
+src/rules/forecast.stet, caught by proof
+- Mirror(mirror.pivot, mirror.final_notch())
++ Mirror(mirror.pivot, mirror.notch)
