@@ -93,23 +93,31 @@ proof fn force_is_true(from_pivot: Vector, velocity: Vector, axis: Vector) {
   short_is_small(away)
   if axis.cross(from_pivot).abs() >= 1.0 {
     force_never_pulls(away, velocity, axis)
-    rounding_is_near(force_across(away, velocity, axis))
+    rounding_keeps_its_sign(force_across(away, velocity, axis))
   }
 
   if from_pivot.dot(axis).abs() <= 50.0 and axis.cross(from_pivot).abs() >= 10.0 {
     force_is_crossing_speed(away, velocity, axis)
     prove axis.cross(velocity).abs() <= 2003.0
+    rounding_keeps_it_near(force_across(away, velocity, axis), axis.cross(velocity))
   }
 }
 
-proof fn rounding_is_near(force: F64) {
+proof fn rounding_keeps_its_sign(force: F64) {
   spec rounded = force.round().to_int_clamped(-30_000, 30_000)
 
   require force.abs() <= 1e7
 
   claim if force <= 0.01 { rounded <= 0 }
   claim if force >= -0.01 { rounded >= 0 }
-  claim if force.abs() <= 3000.0 { (F64(rounded) - force).abs() <= 0.501 }
+}
+
+proof fn rounding_keeps_it_near(force: F64, speed: F64) {
+  require force.abs() <= 1e7, speed.abs() <= 2003.0, (force - speed).abs() <= 6.4
+  claim (F64(force.round().to_int_clamped(-30_000, 30_000)) - speed).abs() <= 7.0
+
+  prove force.abs() <= 2010.0
+  prove (F64(force.round().to_int_clamped(-30_000, 30_000)) - force).abs() <= 0.501
 }
 
 proof fn blow_is_true(ball: Ball, mirror: Mirror) {
