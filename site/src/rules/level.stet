@@ -90,8 +90,6 @@ fn has_room(point: Point, plant: Plant) -> Bool {
 fn is_clear_of(point: Point, pivot: Point) -> Bool {
   claim every notch: Notch {
     if result { not is_in_mirror(spot_at(point), Mirror(pivot, notch)) }
-  } by {
-    cases notch
   }
 
   is_outside(point, pivot, mirror_reach, mirror_reach)

@@ -21,9 +21,7 @@ pub proof fn reflection_mirrors_the_stride(toward: Heading, notch: Notch) {
   spec coming = stride(toward)
   spec going = stride(reflected(toward, notch))
   claim (glass.x * (going.x - coming.x) + glass.y * (going.y - coming.y)).abs() <= 1000
-      and (glass.x * (going.y + coming.y) - glass.y * (going.x + coming.x)).abs() <= 1000 by {
-    cases notch, toward
-  }
+    and (glass.x * (going.y + coming.y) - glass.y * (going.x + coming.x)).abs() <= 1000
 }
 
 pub data Beam { legs: List<Leg> }
@@ -72,6 +70,8 @@ proof fn true_beam_stays_in_the_open(beam: Beam, entry: Point, plant: Plant, leg
   if legs > 1 {
     before = beam.legs[legs - 2]
     prove is_in_the_open(before, plant) and bounces_into(before, leg)
+
+    // So this leg starts on open ground, where that one ended.
     prove is_open(spot_along(before.from, before.toward, 1000 * before.paces), plant)
   }
 

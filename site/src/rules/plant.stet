@@ -88,8 +88,6 @@ fn mirror_walls(mirror: Mirror, index: Size) -> List<Wall> {
   claim every wall in result {
     (wall.surface == :frame(index) and spans(wall, mirror, 0, 6))
       or (wall.surface == :glass(index, mirror.notch) and spans(wall, mirror, 100, 0))
-  } by {
-    cases mirror.notch
   }
 
   across = heading(mirror.notch + 6)

@@ -5,9 +5,7 @@ spec fn is_unit(axis: Vector) -> Bool {
   is_small(axis, 1.0) and (axis.dot(axis) - 1.0).abs() <= 0.0004
 }
 
-proof fn axis_is_unit(mirror: Mirror) {
-  claim is_unit(axis_of(mirror)) by { cases mirror.notch }
-}
+proof fn axis_is_unit(mirror: Mirror) { claim is_unit(axis_of(mirror)) }
 
 // From the nearest point of the mirror's middle line to the ball.
 spec fn gap(from_pivot: Vector, axis: Vector) -> Vector {
@@ -61,7 +59,6 @@ proof fn force_is_crossing_speed(away: Vector, velocity: Vector, axis: Vector) {
   claim (force_across(away, velocity, axis) - axis.cross(velocity)).abs() <= 6.4
 
   length_splits(away, axis)
-  prove axis.cross(away) * axis.cross(away) >= 99.8
   prove away.dot(away) >= 99.0
   error = axis.dot(away) * away.cross(velocity) / away.dot(away)
   prove (force_across(away, velocity, axis) - axis.cross(velocity) + error).abs() <= 1e-6
@@ -70,10 +67,6 @@ proof fn force_is_crossing_speed(away: Vector, velocity: Vector, axis: Vector) {
 proof fn short_is_small(vector: Vector) {
   require is_small(vector, 116.0), vector.length() < 15.0
   claim is_small(vector, 15.1)
-
-  prove (vector.length() * vector.length() - vector.dot(vector)).abs() <= 1e-6
-  prove vector.dot(vector) <= 225.1
-  prove vector.x * vector.x <= 225.2 and vector.y * vector.y <= 225.2
 }
 
 proof fn force_is_true(from_pivot: Vector, velocity: Vector, axis: Vector) {
@@ -151,9 +144,7 @@ proof fn shove_is_square(away: Vector, axis: Vector) {
   claim is_small(shove(away), 10.0) and axis.dot(shove(away)).abs() <= 0.02
 
   length_splits(away, axis)
-  prove axis.cross(away) * axis.cross(away) >= 99.8
   prove away.dot(away) >= 99.0
-  prove away.length() >= 9.9
   prove (axis.dot(shove(away)) - axis.dot(away) / away.length() * (15.0 - away.length())).abs()
     <= 1e-6
 }
@@ -167,15 +158,6 @@ proof fn is_past_the_brass(from_pivot: Vector, axis: Vector) {
   claim from_pivot.length() > 23.25
 
   length_splits(from_pivot, axis)
-  (along_squared, across_squared) =
-    (axis.dot(from_pivot) * axis.dot(from_pivot), axis.cross(from_pivot) * axis.cross(from_pivot))
-  if lengthwise >= 24.0 {
-    prove along_squared >= 575.0 and across_squared >= 0.0
-  } else {
-    prove along_squared >= 399.0 and across_squared >= 195.0
-  }
-
-  prove from_pivot.dot(from_pivot) >= 560.0
 }
 
 proof fn speed_limits_its_parts(velocity: Vector, axis: Vector) {
@@ -183,10 +165,6 @@ proof fn speed_limits_its_parts(velocity: Vector, axis: Vector) {
   claim axis.dot(velocity).abs() <= 1002.0 and axis.cross(velocity).abs() <= 1002.0
 
   length_splits(velocity, axis)
-  (along_squared, across_squared) =
-    (axis.dot(velocity) * axis.dot(velocity), axis.cross(velocity) * axis.cross(velocity))
-  prove along_squared >= 0.0 and across_squared >= 0.0
-  prove along_squared <= 1_003_000.0 and across_squared <= 1_003_000.0
 }
 
 proof fn a_tick_is_short(ball: Ball, mirror: Mirror) {

@@ -195,9 +195,7 @@ proof fn mirror_is_sealed(
   walls = mirror_walls(mirror, index)
   axis = stride(mirror.notch)
   scale = axis.x * axis.x + axis.y * axis.y
-  prove scale > 0 and stride(heading(mirror.notch + 6)) == Point { x: -axis.y, y: axis.x } by {
-    cases mirror.notch
-  }
+  prove scale > 0 and stride(heading(mirror.notch + 6)) == Point { x: -axis.y, y: axis.x }
 
   course = course_from(mirror.pivot, from, toward, thousandths)
   box_is_entered(course.turned(axis), 50_000 * scale, 3000 * scale)
