@@ -26,20 +26,46 @@ tried in Chromium.
 
 ## The rules that it keeps
 
+A pace is 1/720 of the field's side. The first four rules are the brief's.
+
 | Rule | Proved | Only tested |
 |-|-|-|
-| Each mirror always rests on one of its numbered notches. | A mirror's only angle is a notch from 1 to 12, even while it turns, which it does a click at a time. It's bound for the notch that its blows add up to. | That it's drawn on that notch. |
-| A blow at its pivot never turns it. | A blow is at the pivot just when the ball touches the brass, as set out below. It then doesn't change where the mirror will stop, even if that's still turning. A mirror at rest stays just as it is, unless the ball strikes it clear of the brass. A blow on the glass gives at most four clicks, never against the push, and never fewer for being harder or further out. A firm one on an outer half always gives some. | That the ball and the brass are drawn at those sizes. Measuring where on the glass the ball landed and how hard, and that a ball on an outer half is clear of the brass. |
-| A beam counts only if its traced path reaches the tower unblocked. | A path starts where the sun comes in, crosses no outline, bends only at glass and by the law of reflection, and is followed until something stops it, for up to 24 legs. It's credited just when it ends within a pace of the tower. A round is won just when everything is still and every beam is credited. | That the outlines are those of the things on the field, and the table of sines that gives the 24 directions. |
-| No beam is credited twice. | The list of credited beams has no repeats, and its size is the number of beams on the tower. | That no level has two sunbeams in one place, and that the page shows that number. |
+| Each mirror always rests on one of its numbered notches. | A mirror's only angle is a notch from 1 to 12, even while it turns, which it does a notch at a time. It's bound for the notch that its blows add up to. Play never moves a pivot, a prop or the sun. | That it gets there, and that it's drawn on its notch. |
+| A blow at its pivot never turns it. | A blow is at the pivot just when the ball touches the brass, as set out below. It then doesn't change where the mirror will stop, even if that's still turning. A mirror at rest stays just as it is, unless the ball strikes it clear of the brass. | That the ball and the brass are drawn at those sizes. |
+| A beam counts only if its traced path reaches the tower unblocked. | A path starts where the sun comes in, and passes through no prop, mirror or fence. It bends only at a mirror's glass, on its present notch and by the law of reflection, and is followed until something stops it, for up to 24 legs. It's credited just when what stops it is a tower, within a pace. A round is won just when everything is still and every beam is credited. | The table of sines that gives the 24 directions, and that the page draws those things and beams. |
+| No beam is credited twice. | The list of credited beams has no repeats, and its size is the number of beams on the tower. No level has two sunbeams in one place. | That the page shows that number. |
+| A mirror turns by where and how hard it's hit. | A blow is taken to land where the ball is along the glass, to the nearest pace. Between the tips, its force is the ball's speed across the glass, to within 7 paces a second. It gives at most four clicks, never swings the glass toward the ball, and never gives fewer for being harder or further out. A ball that strikes an outer half is clear of the brass, and at 300 paces a second across the glass it always turns the mirror. | That a ball which reaches the glass does strike it, and never passes through. The size of the force on a tip. How the ball rebounds. |
+| Undo takes back one shot. | It gives back the very round from before the player's last shot, even one that's still rolling, and so on back to the tee. The keeper's round takes no Undo and no shot of the player's. | That the button and the key call it. |
+| Only the player's own wins are saved. | No handler or task saves progress except by handing over a round that the player has won, and every such win is handed over. Recording it keeps the fewer of its shots and that level's best, and changes no other level's. | That what's recorded reaches the browser's storage, and is read back. |
+| A shot goes as its forecast says. | A forecast has just the real shot's bumps up to some tick. It ends where the ball then is, and shows the notches that the mirrors are then bound for. | How far it looks, the rest of its trail, and that it's drawn for the aim that's shot. |
 
-A pace is 1/720 of the field's side. It's also proved that recording a win never worsens a level's
-best, or changes another's.
+### Where the proofs stop
 
-The proofs are about calls that return, and none covers the page's handlers or what it draws. Tests
-cover those, and also that the ball stays on open ground and stops, that a shot begins as its
-forecast says, and that every level can be won within par. One plays the whole day through the page.
-The sounds are only tested to play without an error.
+- They're about calls that return. None says that the page can't panic, or what it draws. Those on
+  the handlers rest on Stet's model of a page, which is experimental.
+- Light is proved against the ground that each thing stands on, at every thousandth of a pace along
+  a beam, and exactly against its outline. The first needs a beam to come in on open ground, which
+  the build works out for each level, however its mirrors are turned.
+- Measuring a blow is proved for a ball that's on the field and no faster than a full shot. That it
+  always is so is only tested.
+- A turning mirror can swing into the ball. The proof about an outer half leaves that case out, as
+  does the one about the size of the force if the ball is then more than 5 paces deep. The one about
+  the way that the glass swings leaves out a ball within a pace of the mirror's middle line.
+
+Nothing in the table relies on a check at run time. A number that's out of its range, such as a
+notch or a level's place in the day, would panic there.
+
+### What the tests do
+
+- They compare beams and blows with a plain model on all nine levels, and the forecast with the real
+  shot from wherever the ball stops. They also see that the ball stays on open ground and stops, and
+  that every level can be won within par.
+- They read back the field on every level, shot after shot, and measure it in Chromium. One plays
+  the whole day through the page.
+- No test looks at colors, ornaments, or a style sheet that changes an outline's width. None can
+  see that only the left button starts a pull. The sounds are only tested to play without an error.
+- `slow/plant_mistakes.py` plants each mistake in slow/mistakes.txt, and fails unless the proofs or
+  the tests that it names catch it. It takes about ten minutes, so the gate doesn't run it.
 
 ## Which blows are at the pivot
 
@@ -60,14 +86,18 @@ glass, that's up to about 17.8 paces along it, on either side and either face.
 
 - Mirrors are silvered on both sides, so their 12 notches of 15° cover half a turn, and each dial is
   numbered round twice. A mirror's two ends block light.
+- A turning mirror holds back a click that would swing it through the ball, until its next beat.
 - Light passes over the ball and the keeper, and beams cross without meeting.
 - Credit isn't kept. A beam that's knocked off the tower stops counting.
 
 ## The code
 
 - site/src/rules/ has the rules and their claims, and knows nothing of the page. Light is traced in
-  whole numbers, so that its proofs are exact. The levels are in day.stet.
-- site/src/ has the state: play.stet for the round, aiming.stet for the next shot, and saved.stet
+  whole numbers, so that its proofs are exact. The levels are in day.stet, and game.stet has a
+  round with its Undo.
+- solid.stet and impact.stet, in that folder, say what the claims mean by a thing's ground and by a
+  true blow. They're apart from the code that they judge on purpose. The lemmas are in its proofs/.
+- site/src/ has the state: play.stet for the game, aiming.stet for the next shot, and saved.stet
   for what's kept.
 - site/src/views/ has the drawings and the panel, each beside its style sheet.
 
@@ -75,6 +105,6 @@ A change to the physics or to a level can spoil the keeper's recorded round, and
 
 It uses Stet's look, icons, dialog and shortcuts. It leaves out extra/undo, since a claim can't name
 the steps that it keeps, and it forgets the oldest. It also leaves out extra/gestures and
-extra/zoomable, since a pull needs its start and end and not a pan or a zoom, and widgets/tabs, since
-choosing a level starts a round, and the arrow keys are needed for aiming. Wins and shots are
+extra/zoomable, since a pull needs its start and end and not a pan or a zoom, and widgets/tabs,
+since choosing a level starts a round, and the arrow keys are needed for aiming. Wins and shots are
 reported in the panel and not by toasts, which would cover the controls.
