@@ -1,5 +1,5 @@
 import test_tabs { BrowserTab, css, open_tab }
-import ./helpers { play_record }
+import ./helpers { open_game, play_record }
 import ./rules/day { levels }
 
 with test_tabs
@@ -80,6 +80,29 @@ test "the page fits each kind of screen, and the whole field is in view at the s
   field = tab.bounding_box(css(".field"))
   expect not tab.overflows_horizontally(css("html"))
   expect field.width >= 320.0 and field.y + field.height <= F64(height)
+}
+
+fn shows_whole_field(tab: BrowserTab, window_height: Int) -> Bool {
+  field = tab.bounding_box(css(".field"))
+
+  // A page scrolls by whole pixels.
+  field.y > -1.0 and field.y + field.height < F64(window_height + 1)
+}
+
+test "in half of a wide screen, an arrow key doesn't scroll the field away" {
+  tab = open_game()
+  tab.resize(960, 940)
+  expect shows_whole_field(tab, 940)
+  tab.press("left")
+  expect shows_whole_field(tab, 940)
+}
+
+test "on a phone, the field is in view for the keeper's round and for the next level" {
+  tab = open_game()
+  tab.resize(390, 664)
+  play_record(tab, levels[0])
+  tab.click(each("Watch the keeper", "Next: Two to Turn"))
+  expect shows_whole_field(tab, 664)
 }
 
 test "clicking about at random never breaks the page" {
