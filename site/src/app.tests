@@ -1,5 +1,5 @@
 import test_tabs { BrowserTab, css, open_tab }
-import ./helpers { open_game, play_record }
+import ./helpers { open_game, play_record, take_shot }
 import ./rules/day { levels }
 
 with test_tabs
@@ -103,6 +103,45 @@ test "on a phone, the field is in view for the keeper's round and for the next l
   play_record(tab, levels[0])
   tab.click(each("Watch the keeper", "Next: Two to Turn"))
   expect shows_whole_field(tab, 664)
+}
+
+fn scroll_to_foot(tab: BrowserTab) { tab.scroll_by(css(".village"), 0.0, 2000.0) }
+
+// Phones, a tablet, half of a wide screen, and a laptop's screen at three zooms.
+const windows = [
+  (375, 553), (390, 664), (844, 390), (820, 1100), (960, 940), (1366, 650), (911, 433), (683, 360),
+]
+
+test "in any window, each key that aims brings the field into view" {
+  set_time_limit(120s)
+  (width, height) = windows[each(0..windows.size)]
+  tab = open_game()
+  tab.resize(width, height)
+  for command in commands.commands {
+    if command.id is not :turn(_) | :add_power(_) { continue }
+    scroll_to_foot(tab)
+    tab.press(command.keys)
+    expect shows_whole_field(tab, height) and tab.is_focused("Shoot")
+  }
+}
+
+test "in any window, a round begins with the field in view, and a new level from its story" {
+  set_time_limit(120s)
+  (width, height) = windows[each(0..windows.size)]
+  tab = open_game()
+  tab.resize(width, height)
+  for button in ["Restart", "Play again", "Watch the keeper", "Try it yourself"] {
+    if button == "Restart" { take_shot(tab, "90", "5") }
+    if not tab.is_visible(button) { play_record(tab, levels[0]) }
+    scroll_to_foot(tab)
+    tab.click(button)
+    expect shows_whole_field(tab, height)
+  }
+
+  play_record(tab, levels[0])
+  scroll_to_foot(tab)
+  tab.click("Next: Two to Turn")
+  expect tab.bounding_box(css(".masthead")).y >= 0.0
 }
 
 test "clicking about at random never breaks the page" {
