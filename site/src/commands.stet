@@ -4,6 +4,7 @@ import ./aiming
 import ./hints
 import ./play
 import ./rules/aim { Aim }
+import ./rules/game { Shooter }
 import ./sound
 
 pub type Action =
@@ -51,8 +52,8 @@ pub fn run(action: Action) {
     :cancel_pull => aiming.cancel_pull()
     :take_back => play.take_back()
     :open_level(index) => open_level(index)
-    :restart => open_level(play.level_index)
-    :watch_keeper => play.open_level(play.level_index, shooter: :keeper)
+    :restart => start_again(:player)
+    :watch_keeper => start_again(:keeper)
     :toggle_chart => hints.toggle_chart()
     :toggle_sound => sound.toggle()
     :show_help => {
@@ -62,13 +63,25 @@ pub fn run(action: Action) {
   }
 }
 
+// A level is shown from the top of the page, where its story is.
 fn open_level(index: Int) {
   aiming.cancel_pull()
   play.open_level(index)
+  Window.scroll("html", 0, 0)
+}
+
+fn start_again(shooter: Shooter) {
+  aiming.cancel_pull()
+  play.open_level(play.level_index, shooter: shooter)
+  show_field()
 }
 
 // Someone who aims with the arrows will press Space next, so that mustn't land on another button.
 fn adjust(aim: Aim) {
   aiming.set_aim(aim)
   Window.focus("shoot")
+  show_field()
 }
+
+// In a window with one column, the page follows the focus to the buttons below the field.
+fn show_field() { Window.scroll_into_view("field") }

@@ -20,6 +20,7 @@ fn place_of(event: PointerEvent) -> Vector {
 
 pub view Field() {
   <svg
+    id="field"
     class="field"
     viewBox="{-frame_width} {-frame_width} {picture_size} {picture_size}"
     role="img"
