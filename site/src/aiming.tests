@@ -150,6 +150,17 @@ test "holding Space shoots once, and Shoot looks ready only while the ball is st
   expect score(tab)[1] == "1"
 }
 
+// A real browser presses a button when Space is let go, even if it went down somewhere else.
+test "Space that's held through a winning shot doesn't skip the stars" {
+  tab = open_game()
+  line_up(tab, "10", "55")
+  tab.key_down("space")
+  wait(4s)
+  tab.key_repeat("space")
+  tab.key_up("space")
+  expect tab.texts(css("#verdict")) == ["That took 1 shot, 1 under par."]
+}
+
 test "a pull is dropped when the window loses the focus" {
   tab = open_game()
   pull_by(tab, 0.0, 100.0)
