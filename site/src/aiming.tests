@@ -1,4 +1,4 @@
-import test_tabs { BrowserTab, css, wait }
+import test_tabs { BrowserTab, css, open_tab, wait }
 import ./helpers { ball_place, line_up, notches, open_game, score, take_shot }
 
 with test_tabs
@@ -159,6 +159,31 @@ test "Space that's held through a winning shot doesn't skip the stars" {
   tab.key_repeat("space")
   tab.key_up("space")
   expect tab.texts(css("#verdict")) == ["That took 1 shot, 1 under par."]
+}
+
+// All that the page says and where the field is, once Space has been down for a whole shot.
+fn after_holding_space(focus: Str?, power: Str, repeats: Bool) -> (Text, F64) {
+  tab = open_tab("/", browser: if repeats { "repeating" } else { "plain" })
+  tab.set_frame_rate(10)
+  tab.resize(683, 650)
+  line_up(tab, "10", power)
+  if focus is some(control) { tab.focus(control) } else { tab.click(field) }
+  tab.key_down("space")
+  for _ in 0..4 {
+    wait(1s)
+    if repeats { tab.key_repeat("space") }
+  }
+
+  tab.key_up("space")
+  wait(4s)
+  (tab.screen(), tab.bounding_box(field).y)
+}
+
+test "wherever the focus is, and whether or not the shot wins, Space's repeats change nothing" {
+  set_time_limit(120s)
+  focus: Str? = each(none, "Power", "Shoot")
+  power = each("45", "55")
+  expect after_holding_space(focus, power, true) == after_holding_space(focus, power, false)
 }
 
 test "a pull is dropped when the window loses the focus" {
