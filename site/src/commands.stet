@@ -39,8 +39,12 @@ pub const commands: List<Command<Action>> = [
 var listener = shortcuts.Listener()
 
 pub fn press(key: KeyEvent) {
-  // Space belongs to the control that has the focus, if one does, and holding it shoots only once.
-  if key.key == " " and (key.repeat or not key.target_is_self) { return }
+  // Holding Space acts only once. Left to the browser, its repeats would scroll the page, or press
+  // a button that has since taken the focus.
+  if key.key == " " and key.repeat { return key.prevent_default() }
+
+  // Space belongs to the control that has the focus, if one does.
+  if key.key == " " and not key.target_is_self { return }
   if @listener.press(key, commands) is some(action) { run(action) }
 }
 
