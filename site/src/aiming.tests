@@ -51,6 +51,15 @@ test "a second finger doesn't take over a pull, and a touch that's cut off doesn
   expect ball_place(tab) == tee and tab.count(css(".elastic")) == 0
 }
 
+test "a hand that brushes the screen, and is rejected, doesn't drop the pull that's being made" {
+  tab = open_game()
+  pull_by(tab, -20.1, 114.2)
+  tab.finger_down(field, 600.0, 600.0)
+  tab.cancel_touch()
+  tab.pointer_up()
+  expect score(tab)[1] == "1"
+}
+
 test "the arrows aim, and Space then shoots, whichever button was used last" {
   tab = open_game()
   tab.click("1. First Light")
