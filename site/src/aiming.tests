@@ -60,6 +60,25 @@ test "a hand that brushes the screen, and is rejected, doesn't drop the pull tha
   expect score(tab)[1] == "1"
 }
 
+type TouchEnding = stays | lifts | is_canceled
+
+test "whatever another pointer does meanwhile, a pull is shot just as it was lined up" {
+  (slides, ending) = (each(false, true), TouchEnding.all[each(0..3)])
+  tab = open_game()
+  pull_by(tab, -20.1, 114.2)
+  tab.finger_down(field, 600.0, 600.0)
+  if slides { tab.finger_move(field, 500.0, 600.0) }
+  match ending {
+    :stays => {}
+    :lifts => tab.finger_up()
+    :is_canceled => tab.cancel_touch()
+  }
+
+  expect readings(tab) == ["10.0°", "55%"] and score(tab)[1] == "0"
+  tab.pointer_up()
+  expect readings(tab) == ["10.0°", "55%"] and score(tab)[1] == "1"
+}
+
 test "the arrows aim, and Space then shoots, whichever button was used last" {
   tab = open_game()
   tab.click("1. First Light")
