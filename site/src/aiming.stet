@@ -45,6 +45,11 @@ pub fn release_pull(pointer: Int) {
   if @pulled_aim is none { cancel_pull() } else { shoot() }
 }
 
+// The browser takes a pointer away for a call, or when it finds that a touch was only a palm.
+pub fn lose_pointer(pointer: Int) {
+  if @pull?.pointer == pointer { cancel_pull() }
+}
+
 pub fn cancel_pull() { @pull = none }
 
 // The keeper holds each aim for a moment, so that its forecast can be seen.

@@ -28,7 +28,7 @@ pub view Field() {
     on.pointerdown={if event.button == 0 { aiming.begin_pull(event.id, place_of(event)) }}
     on.pointermove={aiming.move_pull(event.id, place_of(event))}
     on.pointerup={aiming.release_pull(event.id)}
-    on.pointercancel={aiming.cancel_pull()}
+    on.pointercancel={aiming.lose_pointer(event.id)}
     on.contextmenu={if not event.touch { aiming.cancel_pull() }}
   >
     <Ground/>
