@@ -65,6 +65,15 @@ test "a ball that lands clear of the brass turns the mirror, even if it was head
   expect notches(tab)[0] == notch and tab.texts(css(".last-shot")) == [words]
 }
 
+test "a full-strength shot at a mirror's end isn't said to be too light" {
+  tab = open_game()
+  tab.click("4. Pass It On")
+  line_up(tab, "30", "100")
+  expect tab.texts(css(".this-aim")) == ["B is hit end on, and holds."]
+  take_shot(tab, "30", "100")
+  expect tab.texts(css(".last-shot")) == ["B is hit end on, and holds."]
+}
+
 test "a beam is retraced at every click of a turning mirror" {
   tab = open_game()
   tab.set_frame_rate(60)
