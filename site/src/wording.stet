@@ -21,13 +21,15 @@ fn surface_name(surface: Surface) -> Text {
 
 // What these bumps do to each mirror, in the order that the mirrors are first struck.
 pub fn outcome(bumps: [Bump]) -> Text {
-  var blows = Map<Int, List<Blow>>()
+  var hits = Map<Int, List<Hit>>()
   for bump in bumps {
-    if bump.target is :mirror(index, blow) { blows.get_or_insert(index, []).push(blow) }
+    if bump.target is :mirror(index, blow) {
+      hits.get_or_insert(index, []).push(Hit { blow, speed: bump.speed })
+    }
   }
 
-  if blows.size == 0 { return "No mirror is struck." }
-  blows.map((index, given) => "{letter(index)} {effect(given)}.").join(" ")
+  if hits.size == 0 { return "No mirror is struck." }
+  hits.map((index, given) => "{letter(index)} {effect(given)}.").join(" ")
 }
 
 // A forecast that's cut short can't say that no mirror will be struck later.
@@ -40,19 +42,24 @@ pub fn prospect(forecast: Forecast) -> Text {
   }
 }
 
-fn effect(blows: [Blow]) -> Text {
-  clicks = blows.sum(blow => blow.clicks())
+data Hit { blow: Blow, speed: F64 }
+
+// Less than half of the push is across the glass, even if the force was rounded down.
+fn Hit.is_end_on(self) -> Bool {
+  @blow is :on_glass(_, force) and F64(force).abs() + 1.0 < @speed / 2.0
+}
+
+fn effect(hits: [Hit]) -> Text {
+  clicks = hits.sum(hit => hit.blow.clicks())
   if clicks != 0 {
     way = if clicks > 0 { "clockwise" } else { "counterclockwise" }
     return "turns {clicks.abs().with_noun("click", "clicks")} {way}"
   }
 
-  if blows.all(blow => blow.is_on_pivot()) { return "is hit on its pivot, and holds" }
-  if blows.all(blow => blow.clicks() == 0) {
-    "is hit too lightly to turn"
-  } else {
-    "turns, and is knocked back"
-  }
+  if hits.any(hit => hit.blow.clicks() != 0) { return "turns, and is knocked back" }
+  if hits.all(hit => hit.blow.is_on_pivot()) { return "is hit on its pivot, and holds" }
+  if hits.any(hit => hit.is_end_on()) { return "is hit end on, and holds" }
+  "is hit too lightly to turn"
 }
 
 pub fn against_par(shots: Int, par: Int) -> Text {
