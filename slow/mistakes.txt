@@ -325,3 +325,22 @@ The forecast shows a mirror partway through its turn
 src/rules/forecast.stet, caught by proof
 - Mirror(mirror.pivot, mirror.final_notch())
 + Mirror(mirror.pivot, mirror.notch)
+
+# Slips that the claims once permitted.
+
+A mirror goes the long way round, toward the ball
+src/rules/mirror.stet, caught by proof
+- @owed += blow.clicks()
++ @owed += blow.clicks().floor_mod(12)
+
+A blow is given four times, so four clicks become sixteen
+src/rules/round.stet, caught by proof
+- { @plant.mirrors[index].strike(blow) }
++ {
++     @plant.mirrors[index].strike(blow)
++     if blow.clicks() == 4 {
++       @plant.mirrors[index].strike(blow)
++       @plant.mirrors[index].strike(blow)
++       @plant.mirrors[index].strike(blow)
++     }
++   }

@@ -70,13 +70,16 @@ pub fn Mirror.strike(edit self, blow: Blow) {
   claim @final_notch() == notch_after(old @final_notch(), blow.clicks())
   claim @pivot == old @pivot and @notch == old @notch
 
+  // A notch is the same after twelve more clicks, so it doesn't say which way round, or how far.
+  claim @owed == old @owed + blow.clicks()
+
   @owed += blow.clicks()
 }
 
 // Moves to the next notch, if a click is owed.
 pub fn Mirror.click(edit self) {
   claim @final_notch() == old @final_notch() and @pivot == old @pivot
-  claim @owed.abs() == max(old @owed.abs() - 1, 0)
+  claim @owed == old @owed - (old @owed).clamp(-1, 1)
   claim if old @owed == 0 { identical(self, old self) }
   claim @notch == notch_after(old @notch, (old @owed).clamp(-1, 1))
 

@@ -59,6 +59,11 @@ spec fn clicks_given(bump: Bump?, index: Int) -> Int {
   }
 }
 
+// How far a mirror has turned clockwise in one tick, going by its notch alone.
+spec fn clicks_made(before: Mirror, after: Mirror) -> Int {
+  (after.notch - before.notch + 6).floor_mod(12) - 6
+}
+
 spec fn is_struck_off_pivot(bump: Bump?, index: Int) -> Bool {
   bump is some(hit)
     and hit.target is :mirror(struck, blow)
@@ -90,6 +95,12 @@ pub fn Round.tick(edit self) -> Bump? {
   claim every index, before in old @plant.mirrors {
     @plant.mirrors[index].notch == before.notch
       or @plant.mirrors[index].notch == notch_after(before.notch, before.owed.clamp(-1, 1))
+  }
+
+  // It never goes the long way round: each click that it's given is either made or still owed.
+  claim every index, before in old @plant.mirrors {
+    clicks_made(before, @plant.mirrors[index]) + @plant.mirrors[index].owed
+      == before.owed + clicks_given(result, index)
   }
 
   // A mirror at rest stays just as it is, unless the ball strikes it away from its pivot.
