@@ -344,3 +344,13 @@ src/rules/round.stet, caught by proof
 +       @plant.mirrors[index].strike(blow)
 +     }
 +   }
+
+A round is won while the ball still rolls straight up or down
+src/rules/ball.stet, caught by proof
+- { @velocity != Vector {} }
++ { @velocity.x != 0.0 }
+
+A beam that's relayed to the tower isn't credited
+src/rules/light.stet, caught by proof
+- @legs.last() is some(leg) and leg.lands_on == :prop(:tower)
++ @legs.size <= 2 and @legs.last() is some(leg) and leg.lands_on == :prop(:tower)

@@ -128,7 +128,7 @@ pub type Light { pub readonly beams: List<Beam>, pub readonly credited: List<Int
   // A beam is credited if it reaches the tower, and only then.
   claim every index in @credited { 0 <= index < @beams.size and @beams[index].reaches_tower() }
   claim every index, beam in @beams {
-    if beam.reaches_tower() { @credited.has(index) }
+    @credited.has(index) == (beam.legs.last()?.lands_on is some(:prop(:tower)))
   }
   claim @credited.size == @beams.count(beam => beam.reaches_tower())
 

@@ -22,6 +22,12 @@ pub fn Round.new(plant: Plant, tee: Vector) -> Round {
 }
 
 pub fn Round.is_moving(self) -> Bool {
+  // The claims on a win and on a forecast's end take their meaning of "still" from here.
+  claim result
+    == (@ball.velocity.x != 0.0
+      or @ball.velocity.y != 0.0
+      or any mirror in @plant.mirrors { mirror.owed != 0 })
+
   @ball.is_rolling() or @plant.mirrors.any(mirror => mirror.is_turning())
 }
 
