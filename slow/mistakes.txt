@@ -354,3 +354,19 @@ A beam that's relayed to the tower isn't credited
 src/rules/light.stet, caught by proof
 - @legs.last() is some(leg) and leg.lands_on == :prop(:tower)
 + @legs.size <= 2 and @legs.last() is some(leg) and leg.lands_on == :prop(:tower)
+
+The player's shot is taken as the keeper's
+src/play.stet, caught by proof
+- @game.shoot(shooter, aim)
++ @game.shoot(if shooter == :keeper { shooter } else { @game.shooter }, aim)
+
+Undo works in the keeper's round
+src/play.stet, caught by proof
+-   @game.take_back()
++   if @is_keepers_round { @game = Game(@level_index, shooter: :keeper) }
++   @game.take_back()
+
+The player's controls shoot for the keeper
+src/aiming.stet, caught by proof
+- play.shoot(:player, @aim)
++ play.shoot(if play.is_keepers_round { :keeper } else { :player }, @aim)

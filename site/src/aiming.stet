@@ -25,6 +25,8 @@ pub fn set_aim(aim: Aim) {
 }
 
 pub fn shoot() {
+  claim before play.shoot(shooter, _) { shooter == :player }
+
   set_aim(@aim)
   play.shoot(:player, @aim)
 }

@@ -2,6 +2,7 @@ import icons { Icon }
 import ./commands
 import ./hints
 import ./play
+import ./rules/game { Game }
 import ./saved
 import ./sound
 import ./views/controls { Controls }
@@ -15,6 +16,9 @@ import ./views/village { Village }
 // These cover every handler and task. Only a round that the player has won is ever saved.
 claim before saved.record_win(game) { game.shooter == :player and game.round.is_won() }
 claim never uses Storage.set except [saved.record_win, sound.toggle]
+
+// Only `advance` moves a game on, and it hands over each win.
+claim never uses Game.tick except [play.advance]
 
 view Page() {
   <main class="dark game sun-{play.level.sun}" on.keydown={commands.press(event)}>

@@ -37,12 +37,16 @@ pub fn open_level(index: LevelIndex, shooter: Shooter = :player) {
 }
 
 pub fn shoot(shooter: Shooter, aim: Aim) {
+  claim if shooter != old @game.shooter { identical(@game, old @game) }
+
   if @game.shoot(shooter, aim) { sound.kick(aim.power) }
 }
 
 pub fn take_back() {
   claim if old @game.shooter == :player and old @game.round.shots > 0 {
     identical(@game.earlier + [@game.round], old @game.earlier)
+  } else {
+    identical(@game, old @game)
   }
 
   @game.take_back()
