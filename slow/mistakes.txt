@@ -212,8 +212,34 @@ src/aiming.stet, caught by aiming.tests
 
 Holding Space shoots again and again
 src/commands.stet, caught by aiming.tests
-- (key.repeat or not key.target_is_self)
-+ not key.target_is_self
+- key.key == " " and key.repeat
++ key.key == "Tab" and key.repeat
+
+A held Space is left to the browser
+src/commands.stet, caught by aiming.tests
+- return key.prevent_default()
++ return
+
+Aiming by the keys scrolls the field away
+src/commands.stet, caught by app.tests
+-   Window.focus("shoot")
+-   show_field()
++   Window.focus("shoot")
+
+A new level opens at the foot of the page
+src/commands.stet, caught by app.tests
+-   Window.scroll("html", 0, 0)
++   // It stays where it was.
+
+Any pointer that's canceled drops the pull
+src/views/field.stet, caught by aiming.tests
+- aiming.lose_pointer(event.id)
++ aiming.cancel_pull()
+
+Every blow that gives no click is said to be end on
+src/wording.stet, caught by wording.tests
+- < @speed / 2.0
++ < @speed * 2.0
 
 The forecast is of the last aim, and not of the pull
 src/aiming.stet, caught by views/field.tests
