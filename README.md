@@ -24,19 +24,31 @@ tried in Chromium.
     stet prove          # proves the claims
     stet release        # writes the site to site/dist
 
+## Open questions for the owner
+
+- **Should a half-played round be safer?** A reload, R, Restart or a click on any level, even the
+  open one, ends it without asking, and Undo can't bring it back. Its shots could be kept instead.
+- **Should the ending come with the last level that's won?** "The day is saved!" and the total of
+  stars only follow a win at Last Light. A player who goes back for a skipped level is led on through
+  levels that they've won, and has to win Last Light again to see it.
+- **Should one damaged score cost the rest?** If any saved score can't be read, all the stars are
+  set aside, under the key `progress.unread`. The good ones could be kept instead.
+- **Should a win leave the field in view on a phone?** The page scrolls down to the result, which
+  hides part of the field, or all of it in a very short window. The result could go over the field.
+
 ## The rules that it keeps
 
 A pace is 1/720 of the field's side. The first four rules are the brief's.
 
 | Rule | Proved | Only tested |
 |-|-|-|
-| Each mirror always rests on one of its numbered notches. | A mirror's only angle is a notch from 1 to 12, even while it turns, which it does a notch at a time. It's bound for the notch that its blows add up to. Play never moves a pivot, a prop or the sun. | That it gets there, and that it's drawn on its notch. |
+| Each mirror always rests on one of its numbered notches. | A mirror's only angle is a notch from 1 to 12, even while it turns, which it does a notch at a time. It makes or still owes just the clicks that its blows add up to. Play never moves a pivot, a prop or the sun. | That it gets there, and that it's drawn on its notch. |
 | A blow at its pivot never turns it. | A blow is at the pivot just when the ball touches the brass, as set out below. It then doesn't change where the mirror will stop, even if that's still turning. A mirror at rest stays just as it is, unless the ball strikes it clear of the brass. | That the ball and the brass are drawn at those sizes. |
 | A beam counts only if its traced path reaches the tower unblocked. | A path starts where the sun comes in, and passes through no prop, mirror or fence. It bends only at a mirror's glass, on its present notch and by the law of reflection, and is followed until something stops it, for up to 24 legs. It's credited just when what stops it is a tower, within a pace. A round is won just when everything is still and every beam is credited. | The table of sines that gives the 24 directions, and that the page draws those things and beams. |
 | No beam is credited twice. | The list of credited beams has no repeats, and its size is the number of beams on the tower. No level has two sunbeams in one place. | That the page shows that number. |
 | A mirror turns by where and how hard it's hit. | A blow is taken to land where the ball is along the glass, to the nearest pace. Between the tips, its force is the ball's speed across the glass, to within 7 paces a second. It gives at most four clicks, never swings the glass toward the ball, and never gives fewer for being harder or further out. A ball that strikes an outer half is clear of the brass, and at 300 paces a second across the glass it always turns the mirror. | That a ball which reaches the glass does strike it, and never passes through. The size of the force on a tip. How the ball rebounds. |
 | Undo takes back one shot. | It gives back the very round from before the player's last shot, even one that's still rolling, and so on back to the tee. The keeper's round takes no Undo and no shot of the player's. | That the button and the key call it. |
-| Only the player's own wins are saved. | No handler or task saves progress except by handing over a round that the player has won, and every such win is handed over. Recording it keeps the fewer of its shots and that level's best, and changes no other level's. | That what's recorded reaches the browser's storage, and is read back. |
+| Only the player's own wins are saved. | No handler or task saves progress except by handing over a round that the player has won. Only one function ticks the game, and it hands over every such win. Recording it keeps the fewer of its shots and that level's best, and changes no other level's. | That what's recorded reaches the browser's storage, and is read back. |
 | A shot goes as its forecast says. | A forecast has just the real shot's bumps up to some tick. It ends where the ball then is, and shows the notches that the mirrors are then bound for. | How far it looks, the rest of its trail, and that it's drawn for the aim that's shot. |
 
 ### Where the proofs stop
@@ -61,11 +73,11 @@ notch or a level's place in the day, would panic there.
   shot from wherever the ball stops. They also see that the ball stays on open ground and stops, and
   that every level can be won within par.
 - They read back the field on every level, shot after shot, and measure it in Chromium. One plays
-  the whole day through the page.
+  the whole day through the page. Others see that the field comes into view, in eight windows.
 - No test looks at colors, ornaments, or a style sheet that changes an outline's width. None can
   see that only the left button starts a pull. The sounds are only tested to play without an error.
 - `slow/plant_mistakes.py` plants each mistake in slow/mistakes.txt, and fails unless the proofs or
-  the tests that it names catch it. It takes about ten minutes, so the gate doesn't run it.
+  the tests that it names catch it. It takes a quarter of an hour, so the gate doesn't run it.
 
 ## Which blows are at the pivot
 
@@ -89,6 +101,10 @@ glass, that's up to about 17.8 paces along it, on either side and either face.
 - A turning mirror holds back a click that would swing it through the ball, until its next beat.
 - Light passes over the ball and the keeper, and beams cross without meeting.
 - Credit isn't kept. A beam that's knocked off the tower stops counting.
+- When a mirror holds, the page says why: it was hit on its pivot, end on, or too lightly.
+- Where the page has to scroll, a key that aims, a restart and the keeper's round bring the field
+  into view. A level opens from the top, where its story is.
+- Holding Space acts only once, and a second finger has no effect on a pull.
 
 ## The code
 
