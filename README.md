@@ -12,9 +12,11 @@ are nine levels, from dawn to dusk, each with a par.
   bounce if it meets none. Blue shows where that would leave the mirrors and their beams.
 - **Par earns three stars,** and up to twice par earns two. Undo is free, and so is the chart, which
   marks each mirror's right notch. After a win, you can watch the keeper's own round.
+- **The day is saved once all nine levels are won,** in any order. Every win then says so, with the
+  total of stars, and Next offers the following level, if there is one. Until then, Next offers the
+  first level after this one that hasn't been won, going round from 9 to 1.
 
-The browser keeps each level's best round, and whether the sound is on. It doesn't keep a round
-that's half played.
+The browser keeps each level's best score and its unfinished round, and whether the sound is on.
 
 The page is HTML and SVG, written in Stet. Stet's pages are experimental, and this one has only been
 tried in Chromium.
@@ -24,17 +26,28 @@ tried in Chromium.
     stet prove          # proves the claims
     stet release        # writes the site to site/dist
 
-## Open questions for the owner
+## Half-played rounds
 
-- **Should a half-played round be safer?** A reload, R, Restart or a click on any level, even the
-  open one, ends it without asking, and Undo can't bring it back. Its shots could be kept instead.
-- **Should the ending come with the last level that's won?** "The day is saved!" and the total of
-  stars only follow a win at Last Light. A player who goes back for a skipped level is led on through
-  levels that they've won, and has to win Last Light again to see it.
-- **Should one damaged score cost the rest?** If any saved score can't be read, all the stars are
-  set aside, under the key `progress.unread`. The good ones could be kept instead.
-- **Should a win leave the field in view on a phone?** The page scrolls down to the result, which
-  hides part of the field, or all of it in a very short window. The result could go over the field.
+- Each level keeps the player's unfinished round, through a reload or a visit to other levels. It
+  comes back with the same notches, ball and count of shots, and Undo still goes back to the tee.
+- A shot that's still rolling isn't kept, and nor is a won round or the keeper's.
+- Clicking the open level's number leaves an unfinished round as it is. Restart and R end it.
+- The page opens on the level that was last open if that has a kept round, and otherwise on the
+  first that hasn't been won.
+- A kept round that's damaged is dropped, which costs no stars and no other round.
+- Two tabs on different levels keep both rounds. On one level, the later change stands.
+- Reloading or changing level never earns a star or costs one.
+
+## On a phone
+
+At 375 by 667 and at 390 by 800, the whole field fits in the window with the count of beams, both
+sliders, Shoot and Undo, and at 390 by 800 that takes no scrolling. After a win, the whole field,
+the stars and the main button are in view, and nothing covers the field. At any size, each sun's
+rays are drawn whole, and the first hint covers none of the ground inside the fence.
+
+## Limits
+
+- If any saved score is damaged, all the stars are set aside, under the key `progress.unread`.
 
 ## The rules that it keeps
 
