@@ -1,7 +1,7 @@
 // What the browser keeps between visits.
 import storage
 import ./rules/day { levels }
-import ./rules/game { Game }
+import ./rules/game { Game, LevelIndex }
 import ./rules/level { Level }
 import ./rules/progress { Progress, Shots, stars }
 
@@ -9,6 +9,9 @@ live progress = storage.slot("progress", Progress())
 
 pub live total_stars = levels.sum(level => stars_at(level))
 pub live first_unfinished = levels.find_where(level => best_at(level) is none)
+pub live is_day_saved = @progress.value.is_day_saved()
+
+pub fn level_after(index: LevelIndex) -> LevelIndex? { @progress.value.level_after(index) }
 
 pub fn best_at(level: Level) -> Shots? { @progress.value.best.get(level.name) }
 

@@ -1,3 +1,4 @@
+import json
 import test_tabs { BrowserTab, css, wait }
 import ./helpers { line_up, open_game, play_record, score, take_shot }
 
@@ -94,6 +95,48 @@ test "winning the last level leads back to one that was skipped" {
   expect tab.is_visible("Next: Two to Turn") and tab.has_text(css(".victory"), "The tower is lit!")
 }
 
+// Saves a round of two shots, which is worth three stars anywhere, for each of these levels.
+fn open_game_having_won(names: [Text]) -> BrowserTab {
+  tab = open_game()
+  tab.store(:local, "progress", json.fill(`{"best":?}`, Map.of(names, name => (name, 2))))
+  tab.reload()
+  tab
+}
+
+test "a skipped level that's won last saves the day, and so does every win after it" {
+  tab = open_game_having_won(levels.map(level => level.name).filter(name => name != "Two to Turn"))
+  take_shot(tab, "89", "70")
+  take_shot(tab, "-65", "90")
+  expect tab.has_text(css(".victory h2"), "The day is saved!")
+  expect tab.texts(css("#verdict"))
+    == ["That took 2 shots, 1 under par. You have 27 of the day's 27 stars."]
+  tab.click("Next: Behind the Hedge")
+  play_record(tab, levels[2])
+  expect tab.has_text(css(".victory h2"), "The day is saved!")
+    and tab.is_visible("Next: Pass It On")
+
+  // The keeper's win isn't the player's.
+  tab.click("Watch the keeper")
+  wait(11s)
+  expect score(tab)[0] == "2 of 2" and not tab.has_text(css(".victory"), "The day is saved!")
+}
+
+test "until the day is saved, Next passes over the levels that are won" {
+  tab = open_game_having_won(["Two to Turn"])
+  take_shot(tab, "10", "55")
+  expect tab.has_text(css(".victory h2"), "The tower is lit!")
+  expect tab.texts(css("#verdict")) == ["That took 1 shot, 1 under par."]
+  expect tab.is_visible("Next: Behind the Hedge")
+}
+
+test "eight levels don't save the day, and Next goes round to the one that's left" {
+  tab = open_game_having_won(levels[2..].map(level => level.name))
+  tab.click("2. Two to Turn")
+  play_record(tab, levels[1])
+  expect tab.has_text(css(".victory h2"), "The tower is lit!")
+    and tab.is_visible("Next: First Light")
+}
+
 test "the whole day can be played through the page, for all 27 stars" {
   set_time_limit(120s)
   tab = open_game()
@@ -107,6 +150,7 @@ test "the whole day can be played through the page, for all 27 stars" {
   expect tab.has_text(css(".victory"), "The day is saved!")
   expect tab.texts(css("#verdict"))
     == ["That took 4 shots, 3 under par. You have 27 of the day's 27 stars."]
+  expect tab.texts(css(".choices button")) == ["Play again", "Watch the keeper"]
 }
 
 test "the keeper's round plays itself, takes no help, and isn't saved as the player's" {

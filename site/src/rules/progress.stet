@@ -1,7 +1,7 @@
 // A player's best round at each level, and the stars that it earns.
 import json { Json }
 import ./day { levels }
-import ./game { Game }
+import ./game { Game, LevelIndex }
 
 pub type Shots = Int where it >= 1
 
@@ -36,6 +36,39 @@ fn Progress.record(edit self, level: Str, shots: Shots) {
   }
 
   @best[level] = min(shots, @best.get(level) else shots)
+}
+
+pub fn Progress.is_day_saved(self) -> Bool {
+  claim result == every level in levels { @best.has(level.name) }
+
+  levels.all(level => @best.has(level.name))
+}
+
+// How many levels on `to` is, going round from the last to the first. A level is a whole day on
+// from itself.
+spec fn levels_on(from: Int, to: Int) -> Int {
+  if to > from { to - from } else { to + levels.size - from }
+}
+
+// The level that Next offers.
+pub fn Progress.level_after(self, index: LevelIndex) -> LevelIndex? {
+  claim if @is_day_saved() {
+    if result is some(next) { next == index + 1 } else { index == levels.size - 1 }
+  } else {
+    result is some(next) and not @best.has(levels[next].name) and every other, level in levels {
+      if levels_on(index, other) < levels_on(index, next) { @best.has(level.name) }
+    }
+  }
+
+  for later in index + 1..levels.size {
+    if not @best.has(levels[later].name) { return later }
+  }
+
+  for earlier in 0..=index {
+    if not @best.has(levels[earlier].name) { return earlier }
+  }
+
+  LevelIndex.of(index + 1)
 }
 
 pub fn stars(shots: Int, par: Int) -> Int {

@@ -25,3 +25,23 @@ test "a game is recorded once it's won and still, and only if it's the player's"
   expect json.encode(progress)
     == if shooter == :player { `{"best":{"Two to Turn":2}}` } else { `{"best":{}}` }
 }
+
+test "whichever levels are won, Next is the nearest that isn't, and only all nine save the day" {
+  for won in 0..512 {
+    is_won = List.filled_by(9, index => (won >> index) % 2 == 1)
+
+    // A score for a level that the day doesn't have counts for nothing.
+    var progress = Progress {}
+    progress.record("Midnight", 1)
+    for index, level in levels {
+      if is_won[index] { progress.record(level.name, 30) }
+    }
+
+    expect progress.is_day_saved() == (won == 511)
+    for index in 0..9 {
+      unwon = List.filled_by(9, step => (index + step + 1) % 9).filter(other => not is_won[other])
+      following: Int? = if index < 8 { index + 1 } else { none }
+      expect progress.level_after(index) == if won == 511 { following } else { unwon.first() }
+    }
+  }
+}

@@ -8,17 +8,12 @@ import ../saved
 import ../wording { against_par, outcome }
 import ./timetable { Stars }
 
-// After the last level, the next is the first one that was skipped.
-live next_level = if play.level_index + 1 < levels.size {
-  some(play.level_index + 1)
-} else {
-  saved.first_unfinished
-}
+live next_level = saved.level_after(play.level_index)
 
 pub view Victory() {
   <section class="victory" aria-labelledby="victory-title">
     <h2 id="victory-title">
-      if @next_level is none { "The day is saved!" } else { "The tower is lit!" }
+      if saved.is_day_saved { "The day is saved!" } else { "The tower is lit!" }
       <Stars class="prize" count={stars(play.round.shots, play.level.par)}/>
     </h2>
     <p id="verdict">
@@ -26,7 +21,7 @@ pub view Victory() {
       if saved.best_at(play.level) is some(best) and best < play.round.shots {
         " Your best is {best}."
       }
-      if @next_level is none {
+      if saved.is_day_saved {
         " You have {saved.total_stars} of the day's {3 * levels.size} stars."
       }
     </p>
