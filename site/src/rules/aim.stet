@@ -1,4 +1,5 @@
 // Which way a shot goes, and how hard.
+import json { Json }
 import ./vector { Vector }
 
 // In half degrees, clockwise from straight up.
@@ -12,6 +13,7 @@ const slack = 16.0
 const full_pull = 206.0
 
 pub data Aim { bearing: Bearing, power: Power }
+pub Aim is Json
 
 // The ball goes the opposite way to the pull, as from a catapult.
 pub fn Aim.from_pull(pull: Vector) -> Aim? {

@@ -13,16 +13,18 @@ pub type Shooter = player | keeper
 
 pub data Shot { from: Vector, bumps: List<Bump> = [] }
 
-// `shot` is the latest, unless it was taken back. `earlier` has the round from before each shot.
+// `shot` is the latest, unless it was taken back. `earlier` has the round from before each shot,
+// and `aims` how each was aimed.
 pub type Game {
   pub readonly level_index: LevelIndex,
   pub readonly shooter: Shooter,
   pub readonly round: Round,
   pub readonly shot: Shot? = none,
   pub readonly earlier: List<Round> = [],
+  pub readonly aims: List<Aim> = [],
 }
   // Every shot that's counted can be taken back, and no others.
-  claim @earlier.size == @round.shots
+  claim @earlier.size == @round.shots and @aims.size == @round.shots
   claim every count, round in @earlier { round.shots == count }
   // No round is ever carried over to another level.
   claim has_same_layout(@round.plant, levels[@level_index].plant())
@@ -57,13 +59,21 @@ pub fn Game.shoot(edit self, shooter: Shooter, aim: Aim) -> Bool {
   before = copy @round
   if shooter != @shooter or not @round.shoot(aim) { return false }
   @earlier.push(before)
+  @aims.push(aim)
   @shot = Shot { from: @round.ball.position }
   true
 }
 
+// Time only passes while something moves, so a round depends on nothing but its shots.
 pub fn Game.tick(edit self) -> Bump? {
-  claim identical((@round, result), (old @round).after_tick()) and identical(@earlier, old @earlier)
+  claim identical(@earlier, old @earlier)
+  claim if old @round.is_moving() {
+    identical((@round, result), (old @round).after_tick())
+  } else {
+    identical(self, old self) and result is none
+  }
 
+  if not @round.is_moving() { return none }
   bump = try @round.tick()
   if edit @shot is some(shot) { shot.bumps.push(bump) }
   bump
@@ -78,8 +88,12 @@ pub fn Game.take_back(edit self) {
 
   if @shooter == :keeper { return }
   @round = @earlier.pop() else return
+  _ = @aims.pop()
   @shot = none
 }
+
+// A round that's come back has no shot to report, or to draw ripples for.
+pub fn Game.forget_shot(edit self) { @shot = none }
 
 // However far a shot has got, Undo gives back the very round from before it, and all the earlier
 // ones.

@@ -49,7 +49,7 @@ test "after any shots and Undos, the round is as if only the shots that stand ha
     }
 
     (round, bumps) = replayed(levels[index], aims, ticks)
-    expect game.round == round
+    expect game.round == round and game.aims == aims
     if game.shot is some(shot) { expect shot.bumps == bumps }
   }
 }
