@@ -111,7 +111,7 @@ test "a shot ends in the same place at any frame rate, and can't be struck again
   take_shot(tab, "30", "90")
   (place, turned) = (ball_place(tab), notches(tab))
 
-  tab.click("1. First Light")
+  tab.click("Restart")
   tab.set_frame_rate(47)
   tab.click("Shoot")
   wait(500ms)

@@ -2,23 +2,25 @@ import icons { Icon }
 import ./commands
 import ./hints
 import ./play
+import ./rounds
 import ./rules/game { Game }
+import ./rules/kept { KeptRound }
 import ./saved
 import ./sound
 import ./views/controls { Controls }
 import ./views/field { Field }
 import ./views/help { Coach, Help }
-import ./views/panel { Briefing, Commentary, Routes, Score }
+import ./views/panel { Briefing, Commentary, Routes, Score, Unsaved }
 import ./views/timetable { Timetable }
 import ./views/victory { KeepersRound, Victory }
 import ./views/village { Village }
 
 // These cover every handler and task. Only a round that the player has won is ever saved.
 claim before saved.record_win(game) { game.shooter == :player and game.round.is_won() }
-claim never uses Storage.set except [saved.record_win, sound.toggle]
+claim never uses Storage.set except [saved.record_win, rounds.keep, sound.toggle]
 
-// Only `advance` moves a game on, and it hands over each win.
-claim never uses Game.tick except [play.advance]
+// Only `advance` moves a game on, and it hands over each win. `resume` never gives a won game.
+claim never uses Game.tick except [play.advance, KeptRound.resume]
 
 view Page() {
   <main class="dark game sun-{play.level.sun}" on.keydown={commands.press(event)}>
@@ -54,6 +56,7 @@ view Page() {
       } else {
         <Commentary/>
         <Controls/>
+        if rounds.is_refused(play.level_index) { <Unsaved/> }
       }
     </div>
     if hints.shows_help { <Help on.close={hints.set_help(false)}/> }

@@ -76,7 +76,7 @@ fn open_level(index: Int) {
 
 fn start_again(shooter: Shooter) {
   aiming.cancel_pull()
-  play.open_level(play.level_index, shooter: shooter)
+  play.start_again(shooter)
   show_field()
 }
 

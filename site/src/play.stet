@@ -1,4 +1,5 @@
 // The round that's being played, and the clock that moves it.
+import ./rounds
 import ./rules/aim { Aim }
 import ./rules/ball { ticks_a_second }
 import ./rules/day { levels }
@@ -10,7 +11,7 @@ import ./sound
 // A hidden tab gets no frames, so a long gap between two counts as a short one.
 const longest_frame_ms = 100.0
 
-var game = Game(saved.first_unfinished else 0)
+var game = game_at(saved.first_unfinished else 0)
 
 pub live level_index = @game.level_index
 pub live level = levels[@level_index]
@@ -32,8 +33,17 @@ pub live last_lie = if @is_moving and @shot is some(shot) {
   @round.ball.position
 }
 
-pub fn open_level(index: LevelIndex, shooter: Shooter = :player) {
-  @game = Game(index, shooter: shooter)
+fn game_at(index: LevelIndex) -> Game { rounds.resume(index) else Game(index) }
+
+// A round is kept as it changes, so leaving it writes nothing over another tab's.
+pub fn open_level(index: LevelIndex) {
+  if index == @level_index and not @is_keepers_round and not @is_won { return }
+  @game = game_at(index)
+}
+
+pub fn start_again(shooter: Shooter) {
+  @game = Game(@level_index, shooter: shooter)
+  if shooter == :player { rounds.keep(@game) }
 }
 
 pub fn shoot(shooter: Shooter, aim: Aim) {
@@ -49,7 +59,9 @@ pub fn take_back() {
     identical(@game, old @game)
   }
 
+  if @is_keepers_round or @round.shots == 0 { return }
   @game.take_back()
+  rounds.keep(@game)
 }
 
 task roll {
@@ -79,5 +91,6 @@ fn advance(ticks: Int) {
   if @notches != notches_before { sound.click() }
   if @light.credited.size > beams_before { sound.chime(@light.credited.size) }
   if @is_won { sound.fanfare() }
+  if not @is_keepers_round and not @is_moving { rounds.keep(@game) }
   if @game.is_players_win() { saved.record_win(@game) }
 }

@@ -31,3 +31,5 @@
 .commentary dt { color: var(--faint); font-size: inherit }
 .commentary dd { margin: 0 }
 .this-aim { color: var(--foresight) }
+
+.unsaved { margin: 0; color: var(--gold); font-size: 0.87rem }

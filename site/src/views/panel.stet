@@ -49,3 +49,7 @@ pub view Commentary() {
     </dd>
   </dl>
 }
+
+pub view Unsaved() {
+  <p class="unsaved" role="alert">"This round couldn't be saved, so a reload would end it."</p>
+}

@@ -1,0 +1,31 @@
+// The unfinished rounds that the browser keeps. Each level's has a key of its own, so that neither
+// damage nor another tab can reach from one to the rest.
+import json
+import ./rules/day { levels }
+import ./rules/game { Game, LevelIndex }
+import ./rules/kept { KeptRound }
+
+// What the browser has refused to store still lasts until the page is closed.
+var refused = Map<LevelIndex, Text>()
+
+fn key_of(index: LevelIndex) -> Text { "round/{levels[index].name}" }
+
+pub fn is_refused(index: LevelIndex) -> Bool { @refused.has(index) }
+
+pub fn resume(index: LevelIndex) -> Game? {
+  text = Storage.get(:local, key_of(index)) else try @refused.get(index)
+  (try json.try_decode<KeptRound>(text)).resume(index)
+}
+
+// Puts this in place of its level's round. One that's won, or on the tee, leaves that with none.
+pub fn keep(game: Game) {
+  index = game.level_index
+  text = KeptRound.of(game).map(kept => json.encode(kept))
+  _ = @refused.swap_remove(index)
+  if not Storage.set(:local, key_of(index), text) and text is some(unsaved) {
+    @refused[index] = unsaved
+
+    // An older round mustn't come back in its place.
+    _ = Storage.set(:local, key_of(index), none)
+  }
+}
