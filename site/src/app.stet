@@ -17,7 +17,7 @@ import ./views/village { Village }
 
 // These cover every handler and task. Only a round that the player has won is ever saved.
 claim before saved.record_win(game) { game.shooter == :player and game.round.is_won() }
-claim never uses Storage.set except [saved.record_win, rounds.keep, sound.toggle]
+claim never uses Storage.set except [saved.record_win, rounds.keep, rounds.note_open, sound.toggle]
 
 // Only `advance` moves a game on, and it hands over each win. `resume` never gives a won game.
 claim never uses Game.tick except [play.advance, KeptRound.resume]

@@ -11,7 +11,7 @@ import ./sound
 // A hidden tab gets no frames, so a long gap between two counts as a short one.
 const longest_frame_ms = 100.0
 
-var game = game_at(saved.first_unfinished else 0)
+var game = rounds.resume_last_open() else game_at(saved.first_unfinished else 0)
 
 pub live level_index = @game.level_index
 pub live level = levels[@level_index]
@@ -62,6 +62,13 @@ pub fn take_back() {
   if @is_keepers_round or @round.shots == 0 { return }
   @game.take_back()
   rounds.keep(@game)
+}
+
+// Of several tabs, the last one that was played in counts as the last open.
+task note_open_level {
+  restart on @level_index, @round.shots
+
+  rounds.note_open(@level_index)
 }
 
 task roll {

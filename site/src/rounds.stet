@@ -5,6 +5,8 @@ import ./rules/day { levels }
 import ./rules/game { Game, LevelIndex }
 import ./rules/kept { KeptRound }
 
+const last_open_key = "last-open"
+
 // What the browser has refused to store still lasts until the page is closed.
 var refused = Map<LevelIndex, Text>()
 
@@ -28,4 +30,15 @@ pub fn keep(game: Game) {
     // An older round mustn't come back in its place.
     _ = Storage.set(:local, key_of(index), none)
   }
+}
+
+// A tab has its own note, so that a reload doesn't take it to another tab's level.
+pub fn note_open(index: LevelIndex) {
+  _ = Storage.set(:session, last_open_key, levels[index].name)
+  _ = Storage.set(:local, last_open_key, levels[index].name)
+}
+
+pub fn resume_last_open() -> Game? {
+  name = Storage.get(:session, last_open_key) else try Storage.get(:local, last_open_key)
+  resume(try levels.find_where(level => level.name == name))
 }

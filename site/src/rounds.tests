@@ -10,6 +10,10 @@ fn standing(tab: BrowserTab) -> Text {
 
 fn stars_earned(tab: BrowserTab) -> Int { tab.count(css("nav .earned")) }
 
+fn open_level(tab: BrowserTab) -> Text? {
+  tab.attribute(css("nav [aria-current='true']"), "aria-label")
+}
+
 fn begin_last_light(tab: BrowserTab) {
   tab.click("9. Last Light")
   take_shot(tab, "33", "100")
@@ -36,7 +40,7 @@ test "a round outlasts a reload and a click on its number, and Undo goes back to
   begin_last_light(tab)
   lie = ball_place(tab)
   tab.reload()
-  tab.click("9. Last Light")
+  expect open_level(tab) == "9. Last Light"
   expect standing(tab) == last_light_begun and ball_place(tab) == lie
   expect tab.count(css(".ripple")) == 0
   expect standing_at(tab, "9. Last Light") == last_light_begun and ball_place(tab) == lie
@@ -69,7 +73,7 @@ test "Restart and R end that level's round for good, even while a shot rolls" {
   if each(false, true) { tab.click("Shoot") }
   if each(false, true) { tab.click("Restart") } else { tab.press("r") }
   tab.reload()
-  expect tab.has_text(css(".briefing h2"), "First Light")
+  expect open_level(tab) == "1. First Light"
   expect standing_at(tab, "5. High Noon") == high_noon_tee
   expect standing_at(tab, "9. Last Light") == last_light_begun
 }
@@ -228,4 +232,45 @@ test "a round that can't be stored says so, lasts the visit, and isn't replaced 
   if each(false, true) { tab.reload() } else { tab.click("Restart") }
   tab.click("5. High Noon")
   expect standing_at(tab, "9. Last Light") == last_light_tee and tab.count(css(".unsaved")) == 0
+}
+
+test "the page opens on the last open level if that has a round, or else the first that isn't won" {
+  (last_open, opened, round) = each(
+    ("5. High Noon", "5. High Noon", high_noon_begun),
+    ("6. Siesta", "1. First Light", "8, 0 of 1, 1"),
+  )
+  var tab = open_game()
+  take_shot(tab, "10", "45")
+  begin_high_noon(tab)
+  begin_last_light(tab)
+  tab.click(last_open)
+  if each(false, true) {
+    tab.reload()
+  } else {
+    tab.close()
+    tab = open_game()
+  }
+
+  expect open_level(tab) == opened and standing(tab) == round
+}
+
+test "a damaged round, or a damaged note of the last open level, opens the page as usual" {
+  tab = open_game()
+  play_record(tab, levels[0])
+  begin_high_noon(tab)
+  key = each(key_of(4), last_open_key)
+  tab.store(:local, key, "[")
+  tab.close()
+  expect open_level(open_game()) == "2. Two to Turn"
+}
+
+test "each tab reloads on its own level, and a new one opens where the last shot was taken" {
+  (first, second) = (open_game(), open_game())
+  first.click("9. Last Light")
+  begin_high_noon(second)
+  take_shot(first, "33", "100")
+  expect open_level(open_game()) == "9. Last Light"
+  second.reload()
+  first.reload()
+  expect open_level(first) == "9. Last Light" and open_level(second) == "5. High Noon"
 }
