@@ -1,5 +1,5 @@
-import test_tabs { BrowserTab, css, open_tab }
-import ./helpers { open_game, play_record, take_shot }
+import test_tabs { BoundingBox, BrowserTab, css, open_blank_tab, open_tab, wait }
+import ./helpers { aim_at, open_game, open_game_having_won, play_record, take_shot }
 import ./rules/day { levels }
 
 with test_tabs
@@ -142,6 +142,88 @@ test "in any window, a round begins with the field in view, and a new level from
   scroll_to_foot(tab)
   tab.click("Next: Two to Turn")
   expect tab.bounding_box(css(".masthead")).y >= 0.0
+}
+
+fn overlap(first: BoundingBox, second: BoundingBox) -> Bool {
+  first.x < second.x + second.width
+    and second.x < first.x + first.width
+    and first.y < second.y + second.height
+    and second.y < first.y + first.height
+}
+
+fn expect_in_view_together(tab: BrowserTab, targets: [Text], width: Int, height: Int) {
+  boxes = targets.map(target => tab.bounding_box(target))
+  for index, box in boxes {
+    expect box.x >= 0.0 and box.x + box.width <= F64(width)
+    expect box.y >= 0.0 and box.y + box.height <= F64(height)
+    expect not boxes[..index].any(other => overlap(box, other))
+  }
+}
+
+const phones = [(375, 667), (390, 800)]
+
+test "on a phone, every level's field fits with its count of beams and its controls" {
+  set_time_limit(120s)
+  (width, height) = phones[each(0..2)]
+  tab = open_blank_tab()
+
+  // Stet's look makes controls larger for a finger.
+  if each(false, true) { tab.add_touch_screen() }
+  tab.resize(width, height)
+  tab.visit("/")
+  for index, level in levels {
+    tab.click("{index + 1}. {level.name}")
+
+    // Only the shorter one may be scrolled.
+    if height == 667 { tab.scroll_by(css(".briefing"), 0.0, 150.0) }
+
+    expect tab.bounding_box(css(".field")).width == F64(width - 20)
+    expect_in_view_together(
+      tab,
+      [css(".field"), css(".beams"), "Aim", "Power", "Shoot", "Undo"],
+      width,
+      height,
+    )
+  }
+}
+
+// The page may be scrolled anywhere while the winning shot rolls.
+fn win_scrolled_by(tab: BrowserTab, index: Int, pixels: F64) {
+  tab.click("{index + 1}. {levels[index].name}")
+  for count, aim in levels[index].record {
+    aim_at(tab, aim)
+    tab.click("Shoot")
+    if count == levels[index].record.size - 1 { tab.scroll_by(css("#shoot"), 0.0, pixels) }
+    wait(4s)
+  }
+}
+
+test "on a phone, a win shows the whole field, its stars and the main button" {
+  set_time_limit(120s)
+  (width, height) = phones[each(0..2)]
+  (index, is_day_saved, pixels, button) = each(
+    (8, false, 0.0, "Next: First Light"),
+    (8, true, -2000.0, "Play again"),
+    (0, false, 2000.0, "Next: Two to Turn"),
+    (0, true, -2000.0, "Next: Two to Turn"),
+  )
+  tab = open_game_having_won(levels.filter(_ => is_day_saved).map(level => level.name))
+  tab.resize(width, height)
+  tab.set_reduced_motion(true)
+  win_scrolled_by(tab, index, pixels)
+  expect_in_view_together(tab, [css(".field"), css(".prize"), button], width, height)
+  expect not overlap(tab.bounding_box(css(".field")), tab.bounding_box(css(".below")))
+  expect tab.count(css(".prize .earned")) == 3 and tab.is_focused(button)
+}
+
+test "in any window, a win shows its stars and the main button" {
+  set_time_limit(120s)
+  (width, height) = windows[each(0..windows.size)]
+  tab = open_game()
+  tab.resize(width, height)
+  tab.set_reduced_motion(true)
+  win_scrolled_by(tab, 0, 0.0)
+  expect_in_view_together(tab, [css(".prize"), "Next: Two to Turn"], width, height)
 }
 
 test "clicking about at random never breaks the page" {

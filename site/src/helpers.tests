@@ -1,3 +1,4 @@
+import json
 import test_tabs { BrowserTab, css, open_tab, wait }
 import ./rules/aim { Aim }
 import ./rules/level { Level }
@@ -6,6 +7,14 @@ import ./rules/level { Level }
 pub fn open_game() -> BrowserTab {
   tab = open_tab("/")
   tab.set_frame_rate(10)
+  tab
+}
+
+// Saves a round of two shots, which is worth three stars anywhere, for each of these levels.
+pub fn open_game_having_won(names: [Text]) -> BrowserTab {
+  tab = open_game()
+  tab.store(:local, "progress", json.fill(`{"best":?}`, Map.of(names, name => (name, 2))))
+  tab.reload()
   tab
 }
 

@@ -1,6 +1,5 @@
-import json
 import test_tabs { BrowserTab, css, wait }
-import ./helpers { line_up, open_game, play_record, score, take_shot }
+import ./helpers { line_up, open_game, open_game_having_won, play_record, score, take_shot }
 
 with test_tabs
 
@@ -93,14 +92,6 @@ test "winning the last level leads back to one that was skipped" {
   tab.click("9. Last Light")
   play_record(tab, levels[8])
   expect tab.is_visible("Next: Two to Turn") and tab.has_text(css(".victory"), "The tower is lit!")
-}
-
-// Saves a round of two shots, which is worth three stars anywhere, for each of these levels.
-fn open_game_having_won(names: [Text]) -> BrowserTab {
-  tab = open_game()
-  tab.store(:local, "progress", json.fill(`{"best":?}`, Map.of(names, name => (name, 2))))
-  tab.reload()
-  tab
 }
 
 test "a skipped level that's won last saves the day, and so does every win after it" {

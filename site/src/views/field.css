@@ -3,6 +3,7 @@
   width: 100%;
   border-radius: 3.3%;
   box-shadow: 0 20px 60px #0009;
+  scroll-margin-block: 4px;
   cursor: crosshair;
   touch-action: none;
   user-select: none;

@@ -33,3 +33,9 @@
 .this-aim { color: var(--foresight) }
 
 .unsaved { margin: 0; color: var(--gold); font-size: 0.87rem }
+
+/* On a phone these go below the controls or the result, which have to share the window with the field. */
+@media (width < 700px) {
+  .commentary { order: 1 }
+  .routes { order: 2 }
+}

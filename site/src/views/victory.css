@@ -19,5 +19,5 @@ p { margin: 0 }
 @keyframes pop { from { scale: 0 } }
 
 .choices { display: flex; flex-wrap: wrap; gap: 8px }
-.choices button { flex: 1 }
+.choices button { flex: 1; scroll-margin-block: 4px }
 .choices .primary { flex-basis: 100%; min-height: 40px; font-weight: 700 }

@@ -11,6 +11,15 @@ import ./timetable { Stars }
 live next_level = saved.level_after(play.level_index)
 
 pub view Victory() {
+  // The page follows the focus to the main button, and can go further than it needs to. In a window
+  // that's too short for both, the result comes before the field.
+  task show_field_and_result {
+    await next_draw()
+    Window.scroll_into_view("field")
+    Window.scroll_into_view("victory-title")
+    Window.scroll_into_view(if @next_level is none { "play-again" } else { "next-level" })
+  }
+
   <section class="victory" aria-labelledby="victory-title">
     <h2 id="victory-title">
       if saved.is_day_saved { "The day is saved!" } else { "The tower is lit!" }
@@ -27,7 +36,7 @@ pub view Victory() {
     </p>
     <div class="choices">
       <NextLevel/>
-      <button autofocus={@next_level is none} on.click={run(:restart)}>
+      <button id="play-again" autofocus={@next_level is none} on.click={run(:restart)}>
         <Icon name={icons.rotate_ccw}/>"Play again"
       </button>
       <button on.click={run(:watch_keeper)}><Icon name={icons.eye}/>"Watch the keeper"</button>
@@ -54,7 +63,7 @@ pub view KeepersRound() {
 view NextLevel() {
   index = @next_level else return
 
-  <button class="primary" autofocus aria-describedby="verdict" on.click={run(:open_level(index))}>
+  <button id="next-level" class="primary" autofocus aria-describedby="verdict" on.click={run(:open_level(index))}>
     "Next: {levels[index].name}"<Icon name={icons.arrow_right}/>
   </button>
 }

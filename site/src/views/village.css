@@ -1,7 +1,7 @@
 .village { flex: 1 1 0; width: 100%; height: 0; min-height: 112px; border-radius: var(--radius) }
 
 @media (width < 700px), (aspect-ratio < 6 / 5) {
-  .village { order: 1; flex: none; height: auto; aspect-ratio: 36 / 13 }
+  .village { order: 3; flex: none; height: auto; aspect-ratio: 36 / 13 }
 }
 
 .zenith { stop-color: var(--zenith) }
