@@ -396,3 +396,35 @@ The player's controls shoot for the keeper
 src/aiming.stet, caught by proof
 - play.shoot(:player, @aim)
 + play.shoot(if play.is_keepers_round { :keeper } else { :player }, @aim)
+
+# Outlines, and the page on a phone.
+
+A style sheet thickens the brass's outline
+src/views/mirrors.css, caught by views/field.tests
+- .hub { fill: #e8b957;
++ .hub { stroke-width: 12; fill: #e8b957;
+
+A style sheet thickens the ball's outline
+src/views/keeper.css, caught by views/field.tests
+- .rubber { fill: #f0523c;
++ .rubber { stroke-width: 12; fill: #f0523c;
+
+A sun's rays are cut off by the picture's edge
+src/views/beams.stet, caught by views/field.tests
+- / 2.0 - 1.0)
++ / 2.0 + 2.0)
+
+The first hint covers the ground
+src/views/help.css, caught by app.tests
+- top: 96%;
++ bottom: 0.5%;
+
+On a phone, the commentary pushes the controls out of the window
+src/views/panel.css, caught by app.tests
+- .commentary { order: 1 }
++ .commentary { order: 0 }
+
+A win scrolls the field away
+src/views/victory.stet, caught by app.tests
+- Window.scroll_into_view("field")
++ // It stays where the focus took it.

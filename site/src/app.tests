@@ -226,6 +226,21 @@ test "in any window, a win shows its stars and the main button" {
   expect_in_view_together(tab, [css(".prize"), "Next: Two to Turn"], width, height)
 }
 
+test "in any window, the first hint is clear of the ground and of the panel" {
+  set_time_limit(120s)
+  tab = open_game()
+  for (width, height) in windows[..] + phones + [(320, 568), (1366, 300), (1920, 1080)] {
+    tab.resize(width, height)
+    hint = tab.bounding_box(css(".coach"))
+    expect [".felt", ".above", ".below"].all(part => not overlap(hint, tab.bounding_box(css(part))))
+    expect hint.x >= 0.0 and not tab.overflows_horizontally(css("html"))
+
+    // It needs no scrolling, unless the field's margin does.
+    field = tab.bounding_box(css(".field"))
+    if field.y + field.height + 12.0 <= F64(height) { expect hint.y + hint.height <= F64(height) }
+  }
+}
+
 test "clicking about at random never breaks the page" {
   tab = open_tab("/")
   tab.set_frame_rate(10)

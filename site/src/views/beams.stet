@@ -12,12 +12,13 @@ pub fn beam_points(beam: Beam) -> Text {
   points([first.from] + beam.legs.map(leg => leg.end()))
 }
 
-// Back along the first leg, in the middle of the wooden frame.
+// Back along the first leg, on the wooden frame. Its rays reach 16 paces, and have to stop short of
+// the picture's edge.
 fn lens_place(first: Leg) -> Vector {
   (entry, step) = (Vector.from_point(first.from), Vector.from_point(stride(first.toward)))
   is_at_side = entry.x < 2.0 or entry.x > F64(field_size) - 2.0
   inward = if is_at_side { step.x.abs() } else { step.y.abs() }
-  entry - step * ((F64(frame_width) / 2.0 + 2.0) / inward)
+  entry - step * ((F64(frame_width) / 2.0 - 1.0) / inward)
 }
 
 pub view Sunbeam(beam: Beam, number: Int, is_credited: Bool) {

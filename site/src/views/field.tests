@@ -220,7 +220,57 @@ test "in a real browser, each thing has the place and the size that the rules go
   }))
 
   // The one beam comes in at 45°, and its lens is in the frame behind it.
-  expect_laid_out(tab, ".lens", [square(in_paces(level.plant().sunbeams[0]) - 19.0, 21.0)])
+  expect_laid_out(tab, ".lens", [square(in_paces(level.plant().sunbeams[0]) - 16.0, 21.0)])
+}
+
+// A box leaves out an outline, but the browser counts it when it finds what's under the pointer.
+fn is_drawn_at(tab: BrowserTab, selector: Str, place: Vector) -> Bool {
+  tab.point_at(css(".field"), place.x, place.y)
+  tab.count(css("{selector}:hover")) == 1
+}
+
+test "in a real browser, the brass and the ball reach as far as the rules go by, outlines and all" {
+  set_time_limit(120s)
+  (width, height) = each((1500, 1020), (390, 800))
+  tab = open_game()
+  tab.resize(width, height)
+
+  // The ring that spreads from the ball would sometimes be under the pointer.
+  tab.set_reduced_motion(true)
+
+  // These are mirror A, the tee, and where the forecast has this shot stop.
+  line_up(tab, "90", "10")
+  stop = Forecast(levels[0].start(), Aim { bearing: 180, power: 10 }).trail[1]
+  for (selector, center, radius) in [
+    (".hub", Vector { x: 320.0, y: 380.0 }, 10.75),
+    (".rubber", Vector { x: 240.0, y: 570.0 }, 12.5),
+    (".stop", stop, 12.5),
+  ] {
+    for degrees in [0.0, 90.0, 180.0, 270.0] {
+      way = Vector.from_degrees(degrees)
+      expect is_drawn_at(tab, selector, center + way * (radius - 0.1))
+      expect not is_drawn_at(tab, selector, center + way * (radius + 0.1))
+    }
+  }
+}
+
+test "on every level, each sun's rays are inside the picture, and clear of its round corners" {
+  set_time_limit(120s)
+  (width, height) = each((1500, 1020), (375, 667))
+  tab = open_game()
+  tab.resize(width, height)
+  for index, level in levels {
+    tab.click("{index + 1}. {level.name}")
+    suns = extents(tab, ".rays")
+    expect suns.size == level.beam_count()
+    for sun in suns {
+      // A ray goes 2 paces beyond the box, and has a pace to spare. The picture reaches 394 from
+      // the field's middle, and its corners take 26 of that.
+      (away, reach) = (sun.center - 360.0, sun.size.x / 2.0 + 3.0)
+      expect max(away.x.abs(), away.y.abs()) + reach < 394.0
+      expect min(away.x.abs(), away.y.abs()) + reach < 394.0 - 26.0
+    }
+  }
 }
 
 test "a pull is drawn under the pointer, with its power, and the forecast follows it" {

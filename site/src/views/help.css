@@ -9,20 +9,22 @@ b { color: var(--cream) }
 
 @media (hover: none) { .keys { display: none } }
 
+/* It hangs from the frame, since the ground ends 95.7% of the way down the picture. */
 .coach {
   position: absolute;
-  bottom: 0.5%;
+  top: 96%;
   left: 50%;
   translate: -50%;
   width: max-content;
-  max-width: 90%;
+  max-width: calc(100% + var(--margin));
   margin: 0;
   padding: 0.25em 1em;
   border-radius: 2em;
   background: var(--cream);
   color: #1d2733;
-  font-size: clamp(0.8rem, 1.6vw, 1.05rem);
+  font-size: clamp(0.8rem, var(--field) / 36, 1.05rem);
+  line-height: 1.25;
   font-weight: 700;
-  box-shadow: 0 4px 16px #0007;
+  box-shadow: 0 3px 3px #0007;
   pointer-events: none;
 }

@@ -34,7 +34,7 @@ pub view Help(on.close) {
   </dialog.Dialog>
 }
 
-// It's shown over the field until a new player's first shot.
+// It's shown at the foot of the field until a new player's first shot.
 pub view Coach() {
   <p class="coach">"Pull back anywhere on the field, then let go"</p>
 }

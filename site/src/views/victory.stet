@@ -63,7 +63,13 @@ pub view KeepersRound() {
 view NextLevel() {
   index = @next_level else return
 
-  <button id="next-level" class="primary" autofocus aria-describedby="verdict" on.click={run(:open_level(index))}>
+  <button
+    id="next-level"
+    class="primary"
+    autofocus
+    aria-describedby="verdict"
+    on.click={run(:open_level(index))}
+  >
     "Next: {levels[index].name}"<Icon name={icons.arrow_right}/>
   </button>
 }
