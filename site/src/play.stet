@@ -37,13 +37,24 @@ fn game_at(index: LevelIndex) -> Game { rounds.resume(index) else Game(index) }
 
 // A round is kept as it changes, so leaving it writes nothing over another tab's.
 pub fn open_level(index: LevelIndex) {
+  claim never uses Storage.set
+  claim @game.level_index == index and @game.shooter == :player
+  claim @game.round.shots == 0 or not @game.round.is_won()
+  claim if index == old @game.level_index
+      and old @game.shooter == :player
+      and not old @game.round.is_won() {
+    identical(@game, old @game)
+  }
+
   if index == @level_index and not @is_keepers_round and not @is_won { return }
   @game = game_at(index)
 }
 
 pub fn start_again(shooter: Shooter) {
+  claim @game.level_index == old @game.level_index and @game.round.shots == 0
+
   @game = Game(@level_index, shooter: shooter)
-  if shooter == :player { rounds.keep(@game) }
+  rounds.keep(@game)
 }
 
 pub fn shoot(shooter: Shooter, aim: Aim) {
@@ -59,7 +70,8 @@ pub fn take_back() {
     identical(@game, old @game)
   }
 
-  if @is_keepers_round or @round.shots == 0 { return }
+  // On the tee there's no change to write over another tab's round.
+  if @round.shots == 0 { return }
   @game.take_back()
   rounds.keep(@game)
 }
@@ -98,6 +110,6 @@ fn advance(ticks: Int) {
   if @notches != notches_before { sound.click() }
   if @light.credited.size > beams_before { sound.chime(@light.credited.size) }
   if @is_won { sound.fanfare() }
-  if not @is_keepers_round and not @is_moving { rounds.keep(@game) }
+  rounds.keep(@game)
   if @game.is_players_win() { saved.record_win(@game) }
 }

@@ -29,10 +29,31 @@ pub type Game {
   // No round is ever carried over to another level.
   claim has_same_layout(@round.plant, levels[@level_index].plant())
   claim every round in @earlier { has_same_layout(round.plant, levels[@level_index].plant()) }
+  // Each round is just what the shots that stand have made of the tee.
+  claim identical(round_after(@earlier, @round, 0), levels[@level_index].start())
+  claim @round.shots > 0 or not @round.is_moving()
+  claim every count, round in @earlier {
+    round.can_shoot() and is_made_by(round_after(@earlier, @round, count + 1), round, @aims[count])
+  }
   // The keeper's round never becomes the player's.
   claim every method {
     @shooter == old @shooter and @level_index == old @level_index
   }
+
+pub spec fn round_after(earlier: [Round], latest: Round, shots: Int) -> Round {
+  if 0 <= shots < earlier.size { earlier[shots] } else { latest }
+}
+
+// A round this many ticks into a shot, or as it was when it came to rest.
+pub spec fn rolled(start: Round, aim: Aim, ticks: Int) -> Round {
+  if ticks <= 0 { return start.after_shot(aim) }
+  before = rolled(start, aim, ticks - 1)
+  if before.is_moving() { before.after_tick().0 } else { before }
+}
+
+pub spec fn is_made_by(round: Round, before: Round, aim: Aim) -> Bool {
+  round.ticks >= 0 and identical(round, rolled(before, aim, round.ticks))
+}
 
 pub fn Game.new(level_index: LevelIndex, shooter: Shooter = :player) -> Game {
   claim result.level_index == level_index and result.shooter == shooter
@@ -54,7 +75,9 @@ pub fn Game.shoot(edit self, shooter: Shooter, aim: Aim) -> Bool {
     identical(self, old self)
   }
 
-  claim if result { identical(@round, (old @round).after_shot(aim)) }
+  claim if result {
+    identical(@round, (old @round).after_shot(aim)) and @aims == old @aims + [aim]
+  }
 
   before = copy @round
   if shooter != @shooter or not @round.shoot(aim) { return false }
@@ -66,7 +89,7 @@ pub fn Game.shoot(edit self, shooter: Shooter, aim: Aim) -> Bool {
 
 // Time only passes while something moves, so a round depends on nothing but its shots.
 pub fn Game.tick(edit self) -> Bump? {
-  claim identical(@earlier, old @earlier)
+  claim identical(@earlier, old @earlier) and @aims == old @aims
   claim if old @round.is_moving() {
     identical((@round, result), (old @round).after_tick())
   } else {

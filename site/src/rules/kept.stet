@@ -2,8 +2,12 @@
 import json { Json }
 import ./aim { Aim }
 import ./compass { pace }
-import ./game { Game, LevelIndex }
+import ./day { levels }
+import ./game { Game, LevelIndex, is_made_by, rolled, round_after }
 import ./mirror { Notch }
+import ./round { Round }
+
+part proofs/kept
 
 // The round is made again by playing its `aims` from the tee. The other fields say what that has to
 // lead to, so that damage is noticed even if it leaves shots that could be played. `ball` is in
@@ -13,6 +17,15 @@ pub KeptRound is Json { is_saved = true }
 
 // It's none unless the round is the player's, and is begun, still and not won.
 pub fn KeptRound.of(game: Game) -> KeptRound? {
+  claim (result is not none)
+    == (game.shooter == :player
+      and game.round.shots > 0
+      and not game.round.is_moving()
+      and not game.round.is_won())
+  claim if result is some(kept) {
+    kept.level == levels[game.level_index].name and kept.aims == game.aims
+  }
+
   if game.shooter == :keeper or game.round.shots == 0 or not game.round.can_shoot() { return none }
   ball = game.round.ball.position * F64(pace)
   KeptRound {
@@ -25,12 +38,59 @@ pub fn KeptRound.of(game: Game) -> KeptRound? {
 
 // It's none if this isn't what its own shots would have left to keep on that level.
 pub fn KeptRound.resume(self, index: LevelIndex) -> Game? {
+  // Whatever was stored, what comes back is an unfinished round of the player's, on that level.
+  claim if result is some(back) {
+    back.level_index == index
+      and @level == levels[index].name
+      and back.shooter == :player
+      and back.aims == @aims
+      and not back.round.is_moving()
+      and not back.round.is_won()
+  }
+
+  // A round that was kept does come back, just as it was, with each round that Undo goes back to.
+  claim every left: Game {
+    if left.level_index == index and KeptRound.of(left) == self {
+      result is some(back)
+        and identical(back.round, left.round)
+        and identical(back.earlier, left.earlier)
+    }
+  }
+
   var game = Game(index)
-  for aim in @aims {
+  for count, aim in @aims {
+    invariant game.level_index == index and game.shooter == :player
+    invariant game.aims == @aims[..count] and not game.round.is_moving()
+
+    prove every left: Game {
+      if left.level_index == index and left.aims == @aims { game.round.can_shoot() }
+    } by {
+      if left.level_index == index and left.aims == @aims { same_shots_agree(game, left, count) }
+    }
+
     if not game.shoot(:player, aim) { return none }
-    while game.round.is_moving() { _ = game.tick() }
+    while game.round.is_moving() {
+      invariant game.level_index == index and game.shooter == :player
+      invariant game.aims == @aims[..count + 1]
+
+      _ = game.tick()
+    }
   }
 
   game.forget_shot()
+  prove every left: Game {
+    if left.level_index == index and KeptRound.of(left) == self {
+      identical(game.round, left.round) and identical(game.earlier, left.earlier)
+    }
+  } by {
+    if left.level_index == index and KeptRound.of(left) == self {
+      same_shots_make_one_game(game, left)
+    }
+  }
+
   if KeptRound.of(game) == self { game } else { none }
+}
+
+pub proof fn reads_back(kept: KeptRound) {
+  claim json.try_decode<KeptRound>(json.encode(kept)) == kept
 }

@@ -14,7 +14,7 @@ pub type Round {
   pub readonly plant: Plant,
   pub readonly ball: Ball,
   pub readonly shots: Int = 0,
-  ticks: Int = 0,
+  pub readonly ticks: Int = 0,  // Since the last shot.
 }
 
 pub fn Round.new(plant: Plant, tee: Vector) -> Round {
@@ -88,6 +88,7 @@ pub spec fn has_same_layout(plant: Plant, other: Plant) -> Bool {
 
 // Moves everything on by one tick, and says what the ball bounced off.
 pub fn Round.tick(edit self) -> Bump? {
+  claim @ticks == old @ticks + 1
   claim @shots == old @shots and @plant.mirrors.size == old @plant.mirrors.size
   claim has_same_layout(@plant, old @plant)
 
