@@ -59,7 +59,6 @@ pub fn KeptRound.resume(self, index: LevelIndex) -> Game? {
 
   var game = Game(index)
   for count, aim in @aims {
-    invariant game.level_index == index and game.shooter == :player
     invariant game.aims == @aims[..count] and not game.round.is_moving()
 
     prove every left: Game {
@@ -69,12 +68,7 @@ pub fn KeptRound.resume(self, index: LevelIndex) -> Game? {
     }
 
     if not game.shoot(:player, aim) { return none }
-    while game.round.is_moving() {
-      invariant game.level_index == index and game.shooter == :player
-      invariant game.aims == @aims[..count + 1]
-
-      _ = game.tick()
-    }
+    while game.round.is_moving() { _ = game.tick() }
   }
 
   game.forget_shot()
