@@ -40,8 +40,8 @@ src/views/controls.stet, caught by aiming.tests
 
 The last level leads back to the first, and not to one that was skipped
 src/views/victory.stet, caught by saved.tests
--   saved.first_unfinished
-+   saved.first_unfinished.map(_ => 0)
+- saved.level_after(play.level_index)
++ saved.level_after(play.level_index).map(next => if play.level_index == 8 { 0 } else { next })
 
 A route calls a mirror's edge its glass
 src/wording.stet, caught by wording.tests
@@ -428,3 +428,68 @@ A win scrolls the field away
 src/views/victory.stet, caught by app.tests
 - Window.scroll_into_view("field")
 + // It stays where the focus took it.
+
+# Kept rounds, and the day's end.
+
+Undo forgets the first aim, and not the last
+src/rules/game.stet, caught by proof
+- _ = @aims.pop()
++ _ = @aims.remove(0)
+
+A won round is kept
+src/rules/kept.stet, caught by proof
+- or not game.round.can_shoot()
++ or game.round.is_moving()
+
+A kept round isn't compared with where its shots lead
+src/rules/kept.stet, caught by rules/kept.tests
+- if KeptRound.of(game) == self {
++ if KeptRound.of(game)?.level == @level {
+
+A long round never comes back
+src/rules/kept.stet, caught by proof
+- if not game.shoot(:player, aim) {
++ if count > 5000 or not game.shoot(:player, aim) {
+
+A round is kept in place of the stars
+src/rounds.stet, caught by proof
+- Storage.set(:local, key_of(index), none)
++ Storage.set(:local, "progress", none)
+
+A shot that's rolling wipes out the kept round
+src/rounds.stet, caught by proof
+- or game.round.is_moving() { return }
++ { return }
+
+Leaving a level writes over another tab's round
+src/play.stet, caught by rounds.tests
+-   @game = game_at(index)
++   if not @is_won { rounds.keep(@game) }
++   @game = game_at(index)
+
+An Undo isn't kept
+src/play.stet, caught by rounds.tests
+-   @game.take_back()
+-   rounds.keep(@game)
++   @game.take_back()
+
+A restarted round comes back
+src/play.stet, caught by rounds.tests
+- shooter: shooter)
+-   rounds.keep(@game)
++ shooter: shooter)
+
+A reload takes a tab to another tab's level
+src/rounds.stet, caught by rounds.tests
+- Storage.get(:session, last_open_key)
++ Storage.get(:local, last_open_key)
+
+Nine scores of any name save the day
+src/rules/progress.stet, caught by proof
+- levels.all(level => @best.has(level.name))
++ @best.size >= levels.size
+
+The day is only said to be saved at Last Light
+src/views/victory.stet, caught by saved.tests
+- if saved.is_day_saved { "The day
++ if @next_level is none { "The day
