@@ -38,6 +38,19 @@ tried in Chromium.
 - Two tabs on different levels keep both rounds. On one level, the later change stands.
 - Reloading or changing level never earns a star or costs one.
 
+The ticket left these open:
+
+- A tab that's reloaded goes by its own last level. A new tab goes by the level that was last opened
+  or played in any.
+- A tab doesn't follow another's play on the same level. It gets that round when it next opens it.
+- Play again and Try it yourself are restarts. Undoing a win leaves an unfinished round, which is
+  kept, and so are the stars.
+- A round comes back with nothing under "Last shot", as after Undo. The sliders aren't kept.
+- If the browser won't store a round, the page says so, and keeps it until it's reloaded.
+
+A round is stored as its shots, with the notches and the ball's place that they led to. It's played
+again from the tee, and counts as damaged if it ends anywhere else.
+
 ## On a phone
 
 At 375 by 667 and at 390 by 800, the whole field fits in the window with the count of beams, both
@@ -45,9 +58,15 @@ sliders, Shoot and Undo, and at 390 by 800 that takes no scrolling. After a win,
 the stars and the main button are in view, and nothing covers the field. At any size, each sun's
 rays are drawn whole, and the first hint covers none of the ground inside the fence.
 
+In a window under 700 pixels wide, the commentary and the beams' routes go below the controls. If a
+window is too short for both the field and a win's result, the result is shown. The layout is only
+tested, and not proved.
+
 ## Limits
 
 - If any saved score is damaged, all the stars are set aside, under the key `progress.unread`.
+- A browser that's killed can lose its last minute of saves.
+- A long round takes a moment to come back: about half a second for a thousand hard shots.
 
 ## The rules that it keeps
 
@@ -56,12 +75,15 @@ A pace is 1/720 of the field's side. The first four rules are the brief's.
 | Rule | Proved | Only tested |
 |-|-|-|
 | Each mirror always rests on one of its numbered notches. | A mirror's only angle is a notch from 1 to 12, even while it turns, which it does a notch at a time. It makes or still owes just the clicks that its blows add up to. Play never moves a pivot, a prop or the sun. | That it gets there, and that it's drawn on its notch. |
-| A blow at its pivot never turns it. | A blow is at the pivot just when the ball touches the brass, as set out below. It then doesn't change where the mirror will stop, even if that's still turning. A mirror at rest stays just as it is, unless the ball strikes it clear of the brass. | That the ball and the brass are drawn at those sizes. |
+| A blow at its pivot never turns it. | A blow is at the pivot just when the ball touches the brass, as set out below. It then doesn't change where the mirror will stop, even if that's still turning. A mirror at rest stays just as it is, unless the ball strikes it clear of the brass. | That the ball and the brass are drawn at those sizes, outlines and style sheets included. |
 | A beam counts only if its traced path reaches the tower unblocked. | A path starts where the sun comes in, and passes through no prop, mirror or fence. It bends only at a mirror's glass, on its present notch and by the law of reflection, and is followed until something stops it, for up to 24 legs. It's credited just when what stops it is a tower, within a pace. A round is won just when everything is still and every beam is credited. | The table of sines that gives the 24 directions, and that the page draws those things and beams. |
 | No beam is credited twice. | The list of credited beams has no repeats, and its size is the number of beams on the tower. No level has two sunbeams in one place. | That the page shows that number. |
 | A mirror turns by where and how hard it's hit. | A blow is taken to land where the ball is along the glass, to the nearest pace. Between the tips, its force is the ball's speed across the glass, to within 7 paces a second. It gives at most four clicks, never swings the glass toward the ball, and never gives fewer for being harder or further out. A ball that strikes an outer half is clear of the brass, and at 300 paces a second across the glass it always turns the mirror. | That a ball which reaches the glass does strike it, and never passes through. The size of the force on a tip. How the ball rebounds. |
 | Undo takes back one shot. | It gives back the very round from before the player's last shot, even one that's still rolling, and so on back to the tee. The keeper's round takes no Undo and no shot of the player's. | That the button and the key call it. |
-| Only the player's own wins are saved. | No handler or task saves progress except by handing over a round that the player has won. Only one function ticks the game, and it hands over every such win. Recording it keeps the fewer of its shots and that level's best, and changes no other level's. | That what's recorded reaches the browser's storage, and is read back. |
+| Only the player's own wins are saved. | No handler or task saves progress except by handing over a round that the player has won. Only one function ticks the game in play, and it hands over every such win. Recording it keeps the fewer of its shots and that level's best, and changes no other level's. | That what's recorded reaches the browser's storage, and is read back. |
+| A round that comes back is exactly the one that the player's shots made on that level. | Every round is just what its standing shots make of its level's tee. The player's round can be written down whenever it's begun, still and not won, and what's written gives back that very round, with each one that Undo goes back to. Whatever is stored, only an unfinished round with that level's name comes back. The keeper's round and a rolling shot leave the kept round alone, and a round is stored under no other level's key. | That it's stored after each shot, Undo and restart, and read from the same key. That other damage is noticed. Two tabs, and which level the page opens on. |
+| Reloading or changing level never earns a star or costs one. | The function that opens a level stores nothing, and a round that comes back is never a won one. Neither a round nor the note of the open level is stored under the stars' key. | That the stars are read back. |
+| "The day is saved!" follows a win just when all nine levels have been won. | The day counts as saved just when each level has a score. Next is then the following level, if there is one, and until then the nearest after this one that has no score, going round. | That the page shows those words, the total and that button, and not in the keeper's round. |
 | A shot goes as its forecast says. | A forecast has just the real shot's bumps up to some tick. It ends where the ball then is, and shows the notches that the mirrors are then bound for. | How far it looks, the rest of its trail, and that it's drawn for the aim that's shot. |
 
 ### Where the proofs stop
@@ -77,8 +99,9 @@ A pace is 1/720 of the field's side. The first four rules are the brief's.
   does the one about the size of the force if the ball is then more than 5 paces deep. The one about
   the way that the glass swings leaves out a ball within a pace of the mirror's middle line.
 
-Nothing in the table relies on a check at run time. A number that's out of its range, such as a
-notch or a level's place in the day, would panic there.
+One thing in the table is checked on every call: a round that's been played again is compared with
+what was stored, which is what rules out a won one, or another level's. A number that's out of its
+range, such as a notch or a level's place in the day, would panic there.
 
 ### What the tests do
 
@@ -86,11 +109,14 @@ notch or a level's place in the day, would panic there.
   shot from wherever the ball stops. They also see that the ball stays on open ground and stops, and
   that every level can be won within par.
 - They read back the field on every level, shot after shot, and measure it in Chromium. One plays
-  the whole day through the page. Others see that the field comes into view, in eight windows.
-- No test looks at colors, ornaments, or a style sheet that changes an outline's width. None can
-  see that only the left button starts a pull. The sounds are only tested to play without an error.
+  the whole day through the page. Others see that the field comes into view, in eight windows, and
+  that it fits the two phones with its controls and with a win's result.
+- They find the edges of the brass and the ball with Chromium's pointer, to a tenth of a pace.
+- They keep rounds through reloads, other levels, two tabs, damage and full storage.
+- No test looks at colors, ornaments, or the width of any other outline. None can see that only the
+  left button starts a pull. The sounds are only tested to play without an error.
 - `slow/plant_mistakes.py` plants each mistake in slow/mistakes.txt, and fails unless the proofs or
-  the tests that it names catch it. It takes a quarter of an hour, so the gate doesn't run it.
+  the tests that it names catch it. It takes half an hour, so the gate doesn't run it.
 
 ## Which blows are at the pivot
 
@@ -122,18 +148,19 @@ glass, that's up to about 17.8 paces along it, on either side and either face.
 ## The code
 
 - site/src/rules/ has the rules and their claims, and knows nothing of the page. Light is traced in
-  whole numbers, so that its proofs are exact. The levels are in day.stet, and game.stet has a
-  round with its Undo.
+  whole numbers, so that its proofs are exact. The levels are in day.stet, game.stet has a round
+  with its Undo, and kept.stet writes one down and resumes it.
 - solid.stet and impact.stet, in that folder, say what the claims mean by a thing's ground and by a
   true blow. They're apart from the code that they judge on purpose. The lemmas are in its proofs/.
-- site/src/ has the state: play.stet for the game, aiming.stet for the next shot, and saved.stet
-  for what's kept.
+- site/src/ has the state: play.stet for the game, aiming.stet for the next shot, saved.stet for
+  the stars, and rounds.stet for the half-played rounds.
 - site/src/views/ has the drawings and the panel, each beside its style sheet.
 
 A change to the physics or to a level can spoil the keeper's recorded round, and a test then says so.
+It also drops any kept round whose shots no longer end as they did.
 
 It uses Stet's look, icons, dialog and shortcuts. It leaves out extra/undo, since a claim can't name
 the steps that it keeps, and it forgets the oldest. It also leaves out extra/gestures and
 extra/zoomable, since a pull needs its start and end and not a pan or a zoom, and widgets/tabs,
-since choosing a level starts a round, and the arrow keys are needed for aiming. Wins and shots are
-reported in the panel and not by toasts, which would cover the controls.
+since choosing a level drops a rolling shot, and the arrow keys are needed for aiming. Wins and
+shots are reported in the panel and not by toasts, which would cover the controls.
