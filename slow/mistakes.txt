@@ -461,11 +461,10 @@ src/rounds.stet, caught by proof
 - or game.round.is_moving() { return }
 + { return }
 
-Leaving a level writes over another tab's round
+An Undo on the tee wipes out another tab's round
 src/play.stet, caught by rounds.tests
--   @game = game_at(index)
-+   if not @is_won { rounds.keep(@game) }
-+   @game = game_at(index)
+- if @round.shots == 0 { return }
++ if @is_keepers_round { return }
 
 An Undo isn't kept
 src/play.stet, caught by rounds.tests
