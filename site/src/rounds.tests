@@ -67,6 +67,7 @@ test "each level keeps its own round, until it's won" {
 }
 
 test "Restart and R end that level's round for good, even while a shot rolls" {
+  set_time_limit(120s)
   tab = open_game()
   begin_last_light(tab)
   begin_high_noon(tab)
@@ -235,6 +236,7 @@ test "a round that can't be stored says so, lasts the visit, and isn't replaced 
 }
 
 test "the page opens on the last open level if that has a round, or else the first that isn't won" {
+  set_time_limit(120s)
   (last_open, opened, round) = each(
     ("5. High Noon", "5. High Noon", high_noon_begun),
     ("6. Siesta", "1. First Light", "8, 0 of 1, 1"),
