@@ -51,12 +51,39 @@ The ticket left these open:
 A round is stored as its shots, with the notches and the ball's place that they led to. It's played
 again from the tee, and counts as damaged if it ends anywhere else.
 
+## The workshop
+
+"Copy to the workshop" makes the player's own copy of the open level or field, as it starts. The
+browser keeps up to 20, which "My fields" lists, opens and deletes. Deleting asks first.
+
+- A field has one to six mirrors, a tower, a tee, and up to eight tanks, sheds and hedges. A hedge
+  lies across or down, and is 60 to 420 paces long. A name has 1 to 24 characters.
+- Each mirror has a starting notch, and may have a sunbeam. The sun goes in steps of 15°, from the
+  right, over the top, to the left.
+- Places are whole paces from the top left corner, and are dragged or typed. Undo takes back a
+  change, and restores what that dropped.
+- **A field is sound** when its dials, props and ball are at least 30 paces from each other and from
+  the fence, edge to edge; it has a sunbeam, and no two come in along lines less than 30 paces apart;
+  and it doesn't start with every beam on the tower. An unsound one is kept, but can't be played,
+  and the workshop says and marks what's wrong.
+- **The maker's round** is their shortest win, of 20 shots at most. Its shots are the par, and its
+  last notches are the chart. Until there is one, a field has no par, stars, chart or link. Any
+  change except to the name drops the maker's round and the half-played one.
+- **A link** holds the field, its name and the maker's round, and opens that field to play. It's
+  refused if it's damaged, if its field is unsound or beyond the limits, or if its round doesn't win
+  on its last shot. The page then says so, and opens as usual. Beating a link's par doesn't change
+  it, and opening one never adds to the player's fields or changes them.
+- **Each field keeps its own best score and half-played round,** whatever its name. A win on one
+  offers no Next, and nothing done in the workshop or through a link changes the day's stars or
+  kept rounds. A damaged field costs no other field, and no stars.
+
 ## On a phone
 
 At 375 by 667 and at 390 by 800, the whole field fits in the window with the count of beams, both
 sliders, Shoot and Undo, and at 390 by 800 that takes no scrolling. After a win, the whole field,
 the stars and the main button are in view, and nothing covers the field. At any size, each sun's
-rays are drawn whole, and the first hint covers none of the ground inside the fence.
+rays are drawn whole, and the first hint covers none of the ground inside the fence. A mirror's
+white, blue and green numbers cover neither each other nor the forecast's ball.
 
 In a window under 700 pixels wide, the commentary and the beams' routes go below the controls. If a
 window is too short for both the field and a win's result, the result is shown. The layout is only
