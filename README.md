@@ -83,7 +83,8 @@ At 375 by 667 and at 390 by 800, the whole field fits in the window with the cou
 sliders, Shoot and Undo, and at 390 by 800 that takes no scrolling. After a win, the whole field,
 the stars and the main button are in view, and nothing covers the field. At any size, each sun's
 rays are drawn whole, and the first hint covers none of the ground inside the fence. A mirror's
-white, blue and green numbers cover neither each other nor the forecast's ball.
+white, blue and green numbers keep clear of each other and of the forecast's ball: one that's crowded
+goes to the mirror's other end, or else outside the dial.
 
 In a window under 700 pixels wide, the commentary and the beams' routes go below the controls. If a
 window is too short for both the field and a win's result, the result is shown. The layout is only

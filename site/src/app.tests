@@ -1,5 +1,5 @@
 import test_tabs { BoundingBox, BrowserTab, css, open_blank_tab, open_tab, wait }
-import ./helpers { aim_at, open_game, open_game_having_won, play_record, take_shot }
+import ./helpers { aim_at, line_up, open_game, open_game_having_won, play_record, take_shot }
 import ./rules/day { levels }
 
 with test_tabs
@@ -18,10 +18,14 @@ test "the dial's numbers, the notch's tag and the tower are drawn where the rule
   tab = open_tab("/")
   expect tab.texts(css(".dial .number[transform='translate(16.3,-60.9)']")) == ["1"]
   expect tab.texts(css(".dial .number[transform='translate(-60.9,-16.3)']")) == ["7"]
-  expect tab.attribute(css(".current"), "transform") == "translate(-60.9,-16.3)"
   expect tab.attribute(css(".mirror"), "transform") == "translate(320,380)"
   expect tab.attribute(css(".prop-tower .outline"), "points")
     == "306,106 334,106 354,126 354,154 334,174 306,174 286,154 286,126"
+
+  // The tag is on the dial's upper half, unless the forecast's ball is there.
+  expect tab.attribute(css(".current"), "transform") == "translate(60.9,16.3)"
+  line_up(tab, "90", "10")
+  expect tab.attribute(css(".current"), "transform") == "translate(-60.9,-16.3)"
 }
 
 fn drawn_radius(tab: BrowserTab, circle: Str) -> F64? {

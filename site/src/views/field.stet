@@ -5,10 +5,11 @@ import ../play
 import ../rules/plant { field_size }
 import ../rules/vector { Vector }
 import ./beams { Receiver, Sunbeam }
-import ./foresight { Foresight }
+import ./foresight { Foresight, Stop, stops }
 import ./keeper { Elastic, Keeper, Ripple, RubberBall }
 import ./mirrors { ChartMark, Dial, Glass }
 import ./scenery { Building, Ground, Shadows, frame_width }
+import ./tags { place_tags }
 
 const picture_size = field_size + 2 * frame_width
 
@@ -19,6 +20,18 @@ fn place_of(event: PointerEvent) -> Vector {
 }
 
 pub view Field() {
+  live balls = aiming.forecast.map(forecast => stops(forecast)) else []
+  live foreseen = aiming.forecast?.plant else play.plant
+  live tags = List.filled_by(
+    play.plant.mirrors.size,
+    i => place_tags(
+      play.plant.mirrors[i],
+      @foreseen.mirrors[i].notch,
+      if hints.shows_chart { play.level.posts[i].charted } else { none },
+      @balls,
+    ),
+  )
+
   <svg
     id="field"
     class="field"
@@ -48,9 +61,12 @@ pub view Field() {
       for i, post in play.level.posts key i { <ChartMark post={post}/> }
     }
     if aiming.forecast is some(forecast) {
-      <Foresight forecast={forecast} plant={play.plant} light={play.light}/>
+      <Foresight forecast={forecast} plant={play.plant} light={play.light} tags={@tags}/>
     }
-    for i, mirror in play.plant.mirrors key i { <Glass mirror={mirror} index={i}/> }
+    for i, mirror in play.plant.mirrors key i {
+      <Glass mirror={mirror} index={i} tag_place={@tags[i].current}/>
+    }
+    for i, place in @balls key i { <Stop place={place}/> }
     for i, bump in play.bumps key i { <Ripple bump={bump}/> }
     <RubberBall position={play.round.ball.position} is_ready={play.can_shoot}/>
     if aiming.pull is some(pull) { <Elastic pull={pull} aim={aiming.pulled_aim}/> }

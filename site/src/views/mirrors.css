@@ -8,18 +8,5 @@
 .hub { fill: #e8b957; stroke: #8a5f1c }
 .letter { fill: #3c2708; font-size: 13px; font-weight: 800 }
 
-.tag-number { font-size: 12px; font-weight: 800 }
-.current .tag { fill: #f7efdc }
-.current .tag-number { fill: #1d2733 }
-.foreseen .tag { fill: var(--foresight) }
-.foreseen .tag-number { fill: #08323f }
-.charted .tag { fill: #8df29b }
-.charted .tag-number { fill: #0c3a16 }
-
 .chart-line { stroke: #8df29b; stroke-width: 3; stroke-dasharray: 5 4 }
 .ghost-glass { stroke: var(--foresight); stroke-width: 6; opacity: 0.55 }
-
-/* On a phone the field is drawn at half size, so the notch that matters is enlarged. */
-@media (width < 600px) {
-  .tag, .tag-number { scale: 1.45 }
-}

@@ -1,15 +1,10 @@
 // A mirror, and the dial of numbered notches that it stands on.
 import ../rules/level { Post }
-import ../rules/mirror {
-  Mirror, Notch, arm_length, half_thickness, hub_outline, hub_radius, notch_after,
-}
+import ../rules/mirror { Mirror, arm_length, half_thickness, hub_outline, hub_radius, notch_after }
 import ../rules/vector { Vector }
 import ../wording { letter }
 import ./drawing { moved_to, pair }
-
-const numbers_radius = 63.0
-
-fn toward(steps: Int) -> Vector { Vector.from_degrees(15.0 * F64(steps)) }
+import ./tags { Tag, charted_place, numbers_radius, toward }
 
 const ticks = List.filled_by(24, i => "M{pair(toward(i) * 49.0)} {pair(toward(i) * 54.0)}").join("")
 
@@ -26,7 +21,7 @@ pub view Dial(mirror: Mirror) {
   </g>
 }
 
-pub view Glass(mirror: Mirror, index: Int) {
+pub view Glass(mirror: Mirror, index: Int, tag_place: Vector) {
   <g class="mirror" transform={moved_to(Vector.from_point(mirror.pivot))}>
     <g class="arms" transform="rotate({15 * mirror.notch})">
       <rect
@@ -41,19 +36,19 @@ pub view Glass(mirror: Mirror, index: Int) {
     </g>
     <circle class="hub" r={hub_radius} stroke-width={hub_outline}/>
     <text class="letter">{letter(index)}</text>
-    <Tag notch={mirror.notch} class="current"/>
+    <Tag notch={mirror.notch} place={tag_place} class="current"/>
   </g>
 }
 
 // Where the shot that's being aimed would leave a mirror.
-pub view Ghost(mirror: Mirror) {
+pub view Ghost(mirror: Mirror, tag_place: Vector) {
   <g class="ghost-mirror" transform={moved_to(Vector.from_point(mirror.pivot))}>
     <path
       class="ghost-glass"
       d="M0 {-arm_length}V{arm_length}"
       transform="rotate({15 * mirror.notch})"
     />
-    <Tag notch={mirror.notch} class="foreseen"/>
+    <Tag notch={mirror.notch} place={tag_place} class="foreseen"/>
   </g>
 }
 
@@ -65,16 +60,6 @@ pub view ChartMark(post: Post) {
       d="M0 {-arm_length}V{arm_length}"
       transform="rotate({15 * post.charted})"
     />
-    <Tag notch={post.charted} class="charted" is_below={true}/>
-  </g>
-}
-
-// Picks out a notch's number, on the upper half of the dial unless it `is_below`.
-view Tag(notch: Notch, is_below: Bool = false, ...g) {
-  live steps = if (notch <= 6) != is_below { notch } else { notch + 12 }
-
-  <g transform={moved_to(toward(@steps) * numbers_radius)} ...>
-    <circle class="tag" r="10"/>
-    <text class="tag-number">"{notch}"</text>
+    <Tag notch={post.charted} place={charted_place(post.charted)} class="charted"/>
   </g>
 }
