@@ -150,7 +150,7 @@ fn Ball.fence_touch(self) -> Touch? {
 }
 
 fn Ball.prop_touch(self, prop: Prop) -> Touch? {
-  if not @is_within(prop.center, prop.half_width, prop.half_height) { return none }
+  if not @is_within(prop.center, F64(prop.width) / 2.0, F64(prop.height) / 2.0) { return none }
 
   corners = prop.corners().map(corner => Vector.from_point(corner))
   var deepest: Touch? = none
@@ -173,7 +173,7 @@ fn Ball.mirror_touch(self, mirror: Mirror, index: Size) -> Touch? {
       and is_true_blow(lever, force, self, mirror)
   }
 
-  reach = arm_length + half_thickness
+  reach = F64(arm_length + half_thickness)
   if not @is_within(mirror.pivot, reach, reach) { return none }
 
   axis = Vector.from_point(stride(mirror.notch))
@@ -193,9 +193,9 @@ fn Ball.mirror_touch(self, mirror: Mirror, index: Size) -> Touch? {
 }
 
 // A quick test of whether the ball is near a box, which spares most of the exact ones.
-fn Ball.is_within(self, center: Point, half_width: Int, half_height: Int) -> Bool {
+fn Ball.is_within(self, center: Point, half_width: F64, half_height: F64) -> Bool {
   away = @position - Vector.from_point(center)
-  away.x.abs() < F64(half_width) + radius and away.y.abs() < F64(half_height) + radius
+  away.x.abs() < half_width + radius and away.y.abs() < half_height + radius
 }
 
 // `away` runs from the target's nearest point to the middle of the ball.

@@ -83,7 +83,7 @@ fn has_room(point: Point, plant: Plant) -> Bool {
 
   0 < point.x < field_size * pace
     and 0 < point.y < field_size * pace
-    and plant.props.all(prop => is_outside(point, prop.center, prop.half_width, prop.half_height))
+    and plant.props.all(prop => is_outside(point, prop.center, prop.width, prop.height))
     and plant.mirrors.all(mirror => is_clear_of(point, mirror.pivot))
 }
 
@@ -92,9 +92,9 @@ fn is_clear_of(point: Point, pivot: Point) -> Bool {
     if result { not is_in_mirror(spot_at(point), Mirror(pivot, notch)) }
   }
 
-  is_outside(point, pivot, mirror_reach, mirror_reach)
+  is_outside(point, pivot, 2 * mirror_reach, 2 * mirror_reach)
 }
 
-fn is_outside(point: Point, center: Point, half_width: Int, half_height: Int) -> Bool {
-  (point.x - center.x).abs() > half_width * pace or (point.y - center.y).abs() > half_height * pace
+fn is_outside(point: Point, center: Point, width: Int, height: Int) -> Bool {
+  2 * (point.x - center.x).abs() > width * pace or 2 * (point.y - center.y).abs() > height * pace
 }

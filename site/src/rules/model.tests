@@ -13,8 +13,8 @@ pub fn is_solid(plant: Plant, x: F64, y: F64) -> Bool {
 }
 
 pub fn is_in_prop(prop: Prop, x: F64, y: F64) -> Bool {
-  across = F64(prop.half_width) - (x - paces(prop.center.x)).abs()
-  down = F64(prop.half_height) - (y - paces(prop.center.y)).abs()
+  across = F64(prop.width) / 2.0 - (x - paces(prop.center.x)).abs()
+  down = F64(prop.height) / 2.0 - (y - paces(prop.center.y)).abs()
   across > 0.0 and down > 0.0 and across + down > F64(prop.bevel)
 }
 

@@ -1,5 +1,5 @@
 // The layout of a solar plant, and the outlines of everything in it.
-import ./compass { Heading, Point, at, heading, stride }
+import ./compass { Heading, Point, at, heading, pace, stride }
 import ./mirror { Mirror, Notch, arm_length, half_thickness }
 import ./ray { meets, side }
 import ./solid {
@@ -19,38 +19,38 @@ pub table Kind | title: Str {
 }
 
 // Something that stands still. It's a box with its corners cut off, and its sizes are in paces.
-pub data Prop { kind: Kind, center: Point, half_width: Int, half_height: Int, bevel: Int }
-  where 0 < bevel < min(half_width, half_height)
+pub data Prop { kind: Kind, center: Point, width: Int, height: Int, bevel: Int }
+  where 0 < 2 * bevel < min(width, height)
 
 pub fn tower(x: Int, y: Int) -> Prop {
-  Prop { kind: :tower, center: at(x, y), half_width: 34, half_height: 34, bevel: 20 }
+  Prop { kind: :tower, center: at(x, y), width: 68, height: 68, bevel: 20 }
 }
 
 pub fn tank(x: Int, y: Int) -> Prop {
-  Prop { kind: :tank, center: at(x, y), half_width: 29, half_height: 29, bevel: 17 }
+  Prop { kind: :tank, center: at(x, y), width: 58, height: 58, bevel: 17 }
 }
 
 pub fn shed(x: Int, y: Int) -> Prop {
-  Prop { kind: :shed, center: at(x, y), half_width: 48, half_height: 32, bevel: 2 }
+  Prop { kind: :shed, center: at(x, y), width: 96, height: 64, bevel: 2 }
 }
 
 pub fn hedge(x: Int, y: Int, width: Int, height: Int) -> Prop {
-  Prop { kind: :hedge, center: at(x, y), half_width: width / 2, half_height: height / 2, bevel: 7 }
+  Prop { kind: :hedge, center: at(x, y), width, height, bevel: 7 }
 }
 
 pub fn Prop.corners(self) -> List<Point> {
-  (wide, tall) = (@half_width, @half_height)
+  (wide, tall, cut) = (@width * (pace / 2), @height * (pace / 2), @bevel * pace)
   offsets = [
-    at(@bevel - wide, -tall),
-    at(wide - @bevel, -tall),
-    at(wide, @bevel - tall),
-    at(wide, tall - @bevel),
-    at(wide - @bevel, tall),
-    at(@bevel - wide, tall),
-    at(-wide, tall - @bevel),
-    at(-wide, @bevel - tall),
+    (cut - wide, -tall),
+    (wide - cut, -tall),
+    (wide, cut - tall),
+    (wide, tall - cut),
+    (wide - cut, tall),
+    (cut - wide, tall),
+    (-wide, tall - cut),
+    (-wide, cut - tall),
   ]
-  offsets.map(offset => Point { x: @center.x + offset.x, y: @center.y + offset.y })
+  offsets.map(((x, y)) => Point { x: @center.x + x, y: @center.y + y })
 }
 
 // The sun shines along one heading, and `sunbeams` has the places where it comes through the fence.

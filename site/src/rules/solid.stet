@@ -24,8 +24,8 @@ pub spec fn is_in_fence(spot: Spot) -> Bool {
 }
 
 pub spec fn is_in_prop(spot: Spot, prop: Prop) -> Bool {
-  across = prop.half_width * pace - (spot.x - 1000 * prop.center.x).abs()
-  down = prop.half_height * pace - (spot.y - 1000 * prop.center.y).abs()
+  across = prop.width * (pace / 2) - (spot.x - 1000 * prop.center.x).abs()
+  down = prop.height * (pace / 2) - (spot.y - 1000 * prop.center.y).abs()
   across >= 0 and down >= 0 and across + down >= prop.bevel * pace
 }
 

@@ -216,7 +216,7 @@ test "in a real browser, each thing has the place and the size that the rules go
   expect_laid_out(tab, ".chart-line", pivots.map(((pivot, post)) => bar(pivot, post.charted, 0.0)))
   expect_laid_out(tab, ".outline", level.props.map(prop => Extent {
     center: in_paces(prop.center),
-    size: Vector { x: F64(2 * prop.half_width), y: F64(2 * prop.half_height) },
+    size: Vector { x: F64(prop.width), y: F64(prop.height) },
   }))
 
   // The one beam comes in at 45°, and its lens is in the frame behind it.

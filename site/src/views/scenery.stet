@@ -96,9 +96,9 @@ view Roof() {
 }
 
 view Leaves(prop: Prop) {
-  live bushes = (max(prop.half_width, prop.half_height) - 12) / 15
+  live bushes = (max(prop.width, prop.height) / 2 - 12) / 15
 
-  <g transform="rotate({if prop.half_width > prop.half_height { 0 } else { 90 }})">
+  <g transform="rotate({if prop.width > prop.height { 0 } else { 90 }})">
     for i in -@bushes..=@bushes {
       <circle class="bush" cx={i * 15} cy={i.floor_mod(2) * 4 - 2} r="9"/>
       if i.floor_mod(3) == 0 {

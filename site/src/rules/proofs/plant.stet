@@ -115,16 +115,13 @@ proof fn prop_is_sealed(prop: Prop, from: Point, toward: Heading, paces: Int, th
   claim any wall in prop_walls(prop) { meets(from, toward, paces, wall) }
 
   walls = prop_walls(prop)
-  (top, flank, corner) = (
-    2000 * (prop.half_width - prop.bevel),
-    2000 * (prop.half_height - prop.bevel),
-    1000 * prop.bevel,
-  )
+  (top, flank, corner) =
+    (1000 * (prop.width - 2 * prop.bevel), 1000 * (prop.height - 2 * prop.bevel), 1000 * prop.bevel)
   octagon_is_entered(
     course_from(prop.center, from, toward, thousandths),
     toward,
-    1_000_000 * prop.half_width,
-    1_000_000 * prop.half_height,
+    500_000 * prop.width,
+    500_000 * prop.height,
     1_000_000 * prop.bevel,
   )
   entering_meets(walls[0], prop.center, (1, 0), top, from, toward, paces, thousandths)
