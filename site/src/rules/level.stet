@@ -39,9 +39,10 @@ pub fn Level.start(self) -> Round { Round(@plant(), Vector.from_point(@tee)) }
 
 pub fn Level.beam_count(self) -> Int { @posts.count(post => post.sunlit) }
 
-// Where the sun has to come through the fence to shine on a point.
-fn entry_toward(point: Point, sun: Heading) -> Point {
-  leg = cast(point, heading(sun + 12), fence()) else panic("a mirror is outside the fence")
+// Where the sun has to come through the fence to shine on a point. In the workshop, that point may
+// be on the fence itself.
+pub fn entry_toward(point: Point, sun: Heading) -> Point {
+  leg = cast(point, heading(sun + 12), fence()) else return point
   leg.end()
 }
 
