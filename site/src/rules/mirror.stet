@@ -5,7 +5,8 @@ import ./compass { Point }
 // On notch n it lies along heading n: upright on 12, and level on 6.
 pub type Notch = Int where 1 <= it <= 12
 
-// These three are in paces, from the pivot.
+// These four are in paces, from the pivot.
+pub const dial_radius = 73
 pub const arm_length = 50
 pub const half_thickness = 3
 pub const hub_radius = 10

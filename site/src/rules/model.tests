@@ -1,8 +1,10 @@
 // A slow, plain account of the field, in floating point, for tests to compare the rules with. It
 // knows each thing by its solid shape, and shares no geometry with the rules.
 import ./ball { Ball }
+import ./layout { Layout, Piece }
 import ./mirror { Mirror }
 import ./plant { Plant, Prop }
+import ./vector { Vector }
 
 // Whether a place, in paces, is inside a prop or a mirror, or beyond the fence.
 pub fn is_solid(plant: Plant, x: F64, y: F64) -> Bool {
@@ -65,3 +67,54 @@ pub fn lever_and_force(mirror: Mirror, ball: Ball) -> (F64, F64) {
 }
 
 pub fn paces(thousandths: Int) -> F64 { F64(thousandths) / 1000.0 }
+
+// All that's within `radius` of a convex ring of corners, which may be just one.
+pub data Outline { corners: List<Vector>, radius: F64 = 0.0 }
+
+pub fn outline_of(layout: Layout, piece: Piece) -> Outline {
+  middle = Vector { x: F64(layout.place_of(piece).x), y: F64(layout.place_of(piece).y) }
+  prop = match piece {
+    :tee => return Outline { corners: [middle], radius: 12.0 }
+    :mirror(_) => return Outline { corners: [middle], radius: 73.0 }
+    :tower => layout.plant().props[0]
+    :prop(index) => layout.plant().props[index + 1]
+  }
+
+  Outline { corners: prop.corners().map(corner => Vector { x: paces(corner.x), y: paces(corner.y) }) }
+}
+
+pub fn gap_to_fence(outline: Outline) -> F64 {
+  gaps = outline.corners.flat_map(corner => [corner.x, corner.y, 720.0 - corner.x, 720.0 - corner.y])
+  least(gaps) - outline.radius
+}
+
+fn least(numbers: [F64]) -> F64 { numbers.min() else panic("there are no numbers") }
+
+// It's 0 or less if they overlap.
+pub fn gap_between(first: Outline, second: Outline) -> F64 {
+  if not is_parted(first.corners, second.corners) and not is_parted(second.corners, first.corners) {
+    return 0.0
+  }
+
+  gaps = distances(first.corners, second.corners) + distances(second.corners, first.corners)
+  least(gaps) - first.radius - second.radius
+}
+
+// Whether all of `others` are outside one side of the ring.
+fn is_parted(ring: [Vector], others: [Vector]) -> Bool {
+  if ring.size == 1 { return others.size == 1 }
+  for i, corner in ring {
+    side = ring[(i + 1) % ring.size] - corner
+    if others.all(other => side.cross(other - corner) < 0.0) { return true }
+  }
+
+  false
+}
+
+// From each of `others` to each side of the ring.
+fn distances(ring: [Vector], others: [Vector]) -> List<F64> {
+  others.flat_map(other => List.filled_by(ring.size, i => {
+    if ring.size == 1 { return (other - ring[0]).length() }
+    (other - other.nearest_on_line(ring[i], ring[(i + 1) % ring.size])).length()
+  }))
+}

@@ -1,6 +1,6 @@
 // A mirror, and the dial of numbered notches that it stands on.
 import ../rules/level { Post }
-import ../rules/mirror { Mirror, arm_length, half_thickness, hub_outline, hub_radius, notch_after }
+import ../rules/mirror { Mirror, arm_length, dial_radius, half_thickness, hub_outline, hub_radius, notch_after }
 import ../rules/vector { Vector }
 import ../wording { letter }
 import ./drawing { moved_to, pair }
@@ -11,7 +11,7 @@ const ticks = List.filled_by(24, i => "M{pair(toward(i) * 49.0)} {pair(toward(i)
 // The numbers go round twice, so both ends of the mirror point at its notch.
 pub view Dial(mirror: Mirror) {
   <g class="dial" transform={moved_to(Vector.from_point(mirror.pivot))}>
-    <circle class="plate" r="73"/>
+    <circle class="plate" r={dial_radius}/>
     <path class="ticks" d={ticks}/>
     for steps in 1..=24 {
       <text class="number" transform={moved_to(toward(steps) * numbers_radius)}>

@@ -1,0 +1,57 @@
+// Whether a layout can be played, and what's wrong with it if not.
+import ./compass { stride }
+import ./footprint { footprint }
+import ./layout { Layout, Piece, Stand, Sun }
+import ./light { Light }
+
+pub const least_gap = 30
+
+// Two sunbeams are known by the mirrors that they're aimed at.
+pub type Flaw =
+  | near_fence(Piece)
+  | too_near(Piece, Piece)
+  | no_sunbeam
+  | sunbeams_too_near(Size, Size)
+  | starts_won
+
+pub fn flaws(layout: Layout) -> List<Flaw> {
+  var found = List<Flaw>()
+  pieces = layout.pieces()
+  for index, piece in pieces {
+    ground = footprint(layout, piece)
+    if ground.is_near_fence(least_gap) { found.push(:near_fence(piece)) }
+    for other in pieces[..index] {
+      if ground.is_near(footprint(layout, other), least_gap) { found.push(:too_near(piece, other)) }
+    }
+  }
+
+  for later, stand in layout.mirrors {
+    for earlier, other in layout.mirrors[..later] {
+      if crowds(stand, other, layout.sun) { found.push(:sunbeams_too_near(earlier, later)) }
+    }
+  }
+
+  if not layout.mirrors.any(stand => stand.sunlit) {
+    found.push(:no_sunbeam)
+  } else if Light(layout.plant()).is_complete() {
+    found.push(:starts_won)
+  }
+
+  found
+}
+
+// Whether both have a sunbeam, and the lines that those come in along are too near each other.
+fn crowds(stand: Stand, other: Stand, sun: Sun) -> Bool {
+  step = stride(sun)
+  across = step.x * (stand.place.y - other.place.y) - step.y * (stand.place.x - other.place.x)
+  stand.sunlit
+    and other.sunlit
+    and across * across < least_gap * least_gap * (step.x * step.x + step.y * step.y)
+}
+
+// A layout that has no flaw. Only such a one can be played.
+pub type SoundLayout { pub readonly layout: Layout }
+
+pub fn SoundLayout.of(layout: Layout) -> SoundLayout? {
+  if flaws(layout).is_empty() { SoundLayout { layout } } else { none }
+}
