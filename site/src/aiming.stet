@@ -59,7 +59,7 @@ task play_keepers_shot {
   run while play.is_keepers_round and play.can_shoot
 
   @pull = none
-  @settled_aim = play.level.record.get(play.round.shots) else return
+  @settled_aim = play.record.get(play.round.shots) else return
   await sleep(1500ms)
   play.shoot(:keeper, @settled_aim)
 }

@@ -23,7 +23,7 @@ claim never uses Storage.set except [saved.record_win, rounds.keep, rounds.note_
 claim never uses Game.tick except [play.advance, KeptRound.resume]
 
 view Page() {
-  <main class="dark game sun-{play.level.sun}" on.keydown={commands.press(event)}>
+  <main class="dark game sun-{play.plant.sun}" on.keydown={commands.press(event)}>
     <div class="above">
       <header class="masthead">
         <h1>"Knock the Mirrors Round"</h1>
@@ -46,7 +46,7 @@ view Page() {
       if hints.is_newcomer { <Coach/> }
     </div>
     <div class="below">
-      <Village sun={play.level.sun} light={play.light}/>
+      <Village sun={play.plant.sun} light={play.light}/>
       <Score/>
       <Routes/>
       if play.is_keepers_round {
@@ -56,7 +56,7 @@ view Page() {
       } else {
         <Commentary/>
         <Controls/>
-        if rounds.is_refused(play.level_index) { <Unsaved/> }
+        if rounds.is_refused(play.course) { <Unsaved/> }
       }
     </div>
     if hints.shows_help { <Help on.close={hints.set_help(false)}/> }

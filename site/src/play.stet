@@ -2,8 +2,9 @@
 import ./rounds
 import ./rules/aim { Aim }
 import ./rules/ball { ticks_a_second }
+import ./rules/course { Course, LevelIndex }
 import ./rules/day { levels }
-import ./rules/game { Game, LevelIndex, Shooter }
+import ./rules/game { Game, Shooter }
 import ./rules/light { Light }
 import ./saved
 import ./sound
@@ -11,10 +12,14 @@ import ./sound
 // A hidden tab gets no frames, so a long gap between two counts as a short one.
 const longest_frame_ms = 100.0
 
-var game = rounds.resume_last_open() else game_at(saved.first_unfinished else 0)
+var game = rounds.resume_last_open() else game_at(:level(saved.first_unfinished else 0))
 
-pub live level_index = @game.level_index
-pub live level = levels[@level_index]
+pub live course = @game.course
+pub live level_index: LevelIndex? = if @course is :level(index) { index } else { none }
+pub live level = @level_index.map(index => levels[index])
+pub live par = @level?.par
+pub live chart = @level.map(level => level.posts.map(post => post.charted))
+pub live record = @level?.record else []
 pub live is_keepers_round = @game.shooter == :keeper
 pub live round = @game.round
 pub live shot = @game.shot
@@ -33,27 +38,27 @@ pub live last_lie = if @is_moving and @shot is some(shot) {
   @round.ball.position
 }
 
-fn game_at(index: LevelIndex) -> Game { rounds.resume(index) else Game(index) }
+fn game_at(course: Course) -> Game { rounds.resume(course) else Game(course) }
 
 // A round is kept as it changes, so leaving it writes nothing over another tab's.
 pub fn open_level(index: LevelIndex) {
   claim never uses Storage.set
-  claim @game.level_index == index and @game.shooter == :player
+  claim @game.course == :level(index) and @game.shooter == :player
   claim @game.round.shots == 0 or not @game.round.is_won()
-  claim if index == old @game.level_index
+  claim if old @game.course == :level(index)
       and old @game.shooter == :player
       and not old @game.round.is_won() {
     identical(@game, old @game)
   }
 
   if index == @level_index and not @is_keepers_round and not @is_won { return }
-  @game = game_at(index)
+  @game = game_at(:level(index))
 }
 
 pub fn start_again(shooter: Shooter) {
-  claim @game.level_index == old @game.level_index and @game.round.shots == 0
+  claim @game.course == old @game.course and @game.round.shots == 0
 
-  @game = Game(@level_index, shooter: shooter)
+  @game = Game(@course, shooter: shooter)
   rounds.keep(@game)
 }
 
@@ -78,9 +83,9 @@ pub fn take_back() {
 
 // Of several tabs, the last one that was played in counts as the last open.
 task note_open_level {
-  restart on @level_index, @round.shots
+  restart on @course, @round.shots
 
-  rounds.note_open(@level_index)
+  rounds.note_open(@course)
 }
 
 task roll {

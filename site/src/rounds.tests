@@ -148,7 +148,8 @@ test "a damaged round is dropped, and costs no stars and no other round" {
   play_record(tab, levels[0])
   begin_high_noon(tab)
   begin_last_light(tab)
-  (other, own) = (tab.stored(:local, key_of(4)) else "", tab.stored(:local, key_of(8)) else "")
+  (other, own) =
+    (tab.stored(:local, key_of(:level(4))) else "", tab.stored(:local, key_of(:level(8))) else "")
   for damaged in [
     "",
     "[",
@@ -159,7 +160,7 @@ test "a damaged round is dropped, and costs no stars and no other round" {
     own.replace(`"bearing":66`, `"bearing":67`),
     own.replace(`"power":100`, `"power":101`),
   ] {
-    tab.store(:local, key_of(8), damaged)
+    tab.store(:local, key_of(:level(8)), damaged)
     tab.reload()
     expect standing_at(tab, "9. Last Light") == last_light_tee and stars_earned(tab) == 3
     expect standing_at(tab, "5. High Noon") == high_noon_begun
@@ -260,7 +261,7 @@ test "a damaged round, or a damaged note of the last open level, opens the page 
   tab = open_game()
   play_record(tab, levels[0])
   begin_high_noon(tab)
-  key = each(key_of(4), last_open_key)
+  key = each(key_of(:level(4)), last_open_key)
   tab.store(:local, key, "[")
   tab.close()
   expect open_level(open_game()) == "2. Two to Turn"

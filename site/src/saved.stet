@@ -1,7 +1,8 @@
 // What the browser keeps between visits.
 import storage
+import ./rules/course { LevelIndex }
 import ./rules/day { levels }
-import ./rules/game { Game, LevelIndex }
+import ./rules/game { Game }
 import ./rules/level { Level }
 import ./rules/progress { Progress, Shots, stars }
 

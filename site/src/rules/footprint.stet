@@ -38,10 +38,7 @@ pub fn Footprint.is_near(self, other: Footprint, paces: Int) -> Bool {
 
   // Two such boxes are as far apart as one's middle is from a box with the sizes of both. That
   // middle is `out` beyond its side, and `up` beyond its top.
-  (out, up) = (
-    (@x - other.x).abs() - @wide - other.wide,
-    (@y - other.y).abs() - @tall - other.tall,
-  )
+  (out, up) = ((@x - other.x).abs() - @wide - other.wide, (@y - other.y).abs() - @tall - other.tall)
   (bevel, reach) = (@bevel + other.bevel, 2 * paces + @rim + other.rim)
   if out - up >= bevel { return is_shorter(max(out, 0), max(up + bevel, 0), reach) }
   if up - out >= bevel { return is_shorter(max(out + bevel, 0), max(up, 0), reach) }

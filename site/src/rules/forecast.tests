@@ -80,7 +80,7 @@ test "on every level, and from wherever the ball has stopped, a shot goes as it 
   aims: [Aim; 4],
 ) {
   for index in 0..levels.size {
-    var game = Game(index)
+    var game = Game(:level(index))
     for aim in aims {
       if game.round.can_shoot() { shoot_as_forecast(edit game, aim) }
     }
@@ -88,8 +88,9 @@ test "on every level, and from wherever the ball has stopped, a shot goes as it 
 }
 
 test "each shot of the keeper's goes as it was forecast, and so does any other from the same lie" {
-  var game = Game(each(0..9))
-  for aim in copy game.level().record {
+  index = each(0..9)
+  var game = Game(:level(index))
+  for aim in levels[index].record {
     for bearing in 0..720 by 30 {
       shoot_as_forecast(edit game, Aim { bearing, power: aim.power })
       game.take_back()

@@ -1,14 +1,12 @@
-// A visit to one level: whose round it is, how it stands, and the rounds that Undo goes back to.
+// A visit to one course: whose round it is, how it stands, and the rounds that Undo goes back to.
 import ./aim { Aim }
 import ./ball { Bump }
-import ./day { levels }
-import ./level { Level }
+import ./course { Course }
 import ./round { Round, has_same_layout }
 import ./vector { Vector }
 
-pub type LevelIndex = Int where 0 <= it < levels.size
-
-// While the keeper shows their record, the player only watches, and nothing is saved.
+// While the keeper shows their record, or a field's maker's, the player only watches, and nothing
+// is saved.
 pub type Shooter = player | keeper
 
 pub data Shot { from: Vector, bumps: List<Bump> = [] }
@@ -16,7 +14,7 @@ pub data Shot { from: Vector, bumps: List<Bump> = [] }
 // `shot` is the latest, unless it was taken back. `earlier` has the round from before each shot,
 // and `aims` how each was aimed.
 pub type Game {
-  pub readonly level_index: LevelIndex,
+  pub readonly course: Course,
   pub readonly shooter: Shooter,
   pub readonly round: Round,
   pub readonly shot: Shot? = none,
@@ -26,19 +24,17 @@ pub type Game {
   // Every shot that's counted can be taken back, and no others.
   claim @earlier.size == @round.shots and @aims.size == @round.shots
   claim every count, round in @earlier { round.shots == count }
-  // No round is ever carried over to another level.
-  claim has_same_layout(@round.plant, levels[@level_index].plant())
-  claim every round in @earlier { has_same_layout(round.plant, levels[@level_index].plant()) }
+  // No round is ever carried over to another level or field.
+  claim has_same_layout(@round.plant, @course.start().plant)
+  claim every round in @earlier { has_same_layout(round.plant, @course.start().plant) }
   // Each round is just what the shots that stand have made of the tee.
-  claim identical(round_after(@earlier, @round, 0), levels[@level_index].start())
+  claim identical(round_after(@earlier, @round, 0), @course.start())
   claim @round.shots > 0 or not @round.is_moving()
   claim every count, round in @earlier {
     round.can_shoot() and is_made_by(round_after(@earlier, @round, count + 1), round, @aims[count])
   }
   // The keeper's round never becomes the player's.
-  claim every method {
-    @shooter == old @shooter and @level_index == old @level_index
-  }
+  claim every method { @shooter == old @shooter and @course == old @course }
 
 pub spec fn round_after(earlier: [Round], latest: Round, shots: Int) -> Round {
   if 0 <= shots < earlier.size { earlier[shots] } else { latest }
@@ -55,14 +51,12 @@ pub spec fn is_made_by(round: Round, before: Round, aim: Aim) -> Bool {
   round.ticks >= 0 and identical(round, rolled(before, aim, round.ticks))
 }
 
-pub fn Game.new(level_index: LevelIndex, shooter: Shooter = :player) -> Game {
-  claim result.level_index == level_index and result.shooter == shooter
-  claim identical(result.round, levels[level_index].start()) and result.round.shots == 0
+pub fn Game.new(course: Course, shooter: Shooter = :player) -> Game {
+  claim result.course == course and result.shooter == shooter
+  claim identical(result.round, course.start()) and result.round.shots == 0
 
-  Game { level_index, shooter, round: levels[level_index].start() }
+  Game { course, shooter, round: course.start() }
 }
-
-pub fn Game.level(self) -> Level { levels[@level_index] }
 
 pub fn Game.is_players_win(self) -> Bool { @shooter == :player and @round.is_won() }
 

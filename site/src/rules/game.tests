@@ -1,3 +1,7 @@
+import ./course { LevelIndex }
+import ./day { levels }
+import ./level { Level }
+
 type Step = shoot(Shooter, Aim) | wait(ticks: u8) | settle | take_back
 type Steps = List<Step> where it.size <= 12
 
@@ -25,7 +29,7 @@ test "after any shots and Undos, the round is as if only the shots that stand ha
   index: LevelIndex,
   steps: Steps,
 ) {
-  var game = Game(index), aims = List<Aim>(), ticks = 0
+  var game = Game(:level(index)), aims = List<Aim>(), ticks = 0
   for step in steps {
     match step {
       :shoot(shooter, aim) => if game.shoot(shooter, aim) {
@@ -55,7 +59,7 @@ test "after any shots and Undos, the round is as if only the shots that stand ha
 }
 
 test "Undo goes all the way back to the tee, after more than a thousand shots" {
-  var game = Game(0)
+  var game = Game(:level(0))
   for count in 0..1002 {
     expect game.shoot(:player, Aim { bearing: 180 + 360 * (count % 2), power: 5 })
     wait(edit game, 240)
@@ -67,8 +71,8 @@ test "Undo goes all the way back to the tee, after more than a thousand shots" {
 
 test "a record wins for whoever plays it, but only the player's win is the player's" {
   (index, shooter) = (each(0..9), each(Shooter.player, Shooter.keeper))
-  var game = Game(index, shooter: shooter)
-  for aim in game.level().record {
+  var game = Game(:level(index), shooter: shooter)
+  for aim in levels[index].record {
     expect not game.is_players_win() and game.shoot(shooter, aim)
     wait(edit game, 4 * 240)
   }

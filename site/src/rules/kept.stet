@@ -2,8 +2,8 @@
 import json { Json }
 import ./aim { Aim }
 import ./compass { pace }
-import ./day { levels }
-import ./game { Game, LevelIndex, is_made_by, rolled, round_after }
+import ./course { Course }
+import ./game { Game, is_made_by, rolled, round_after }
 import ./mirror { Notch }
 import ./round { Round }
 
@@ -22,26 +22,24 @@ pub fn KeptRound.of(game: Game) -> KeptRound? {
       and game.round.shots > 0
       and not game.round.is_moving()
       and not game.round.is_won())
-  claim if result is some(kept) {
-    kept.level == levels[game.level_index].name and kept.aims == game.aims
-  }
+  claim if result is some(kept) { kept.level == game.course.label() and kept.aims == game.aims }
 
   if game.shooter == :keeper or game.round.shots == 0 or not game.round.can_shoot() { return none }
   ball = game.round.ball.position * F64(pace)
   KeptRound {
-    level: game.level().name,
+    level: game.course.label(),
     aims: game.aims,
     notches: game.round.plant.mirrors.map(mirror => mirror.notch),
     ball: (ball.x.round().to_int_clamped(), ball.y.round().to_int_clamped()),
   }
 }
 
-// It's none if this isn't what its own shots would have left to keep on that level.
-pub fn KeptRound.resume(self, index: LevelIndex) -> Game? {
-  // Whatever was stored, what comes back is an unfinished round of the player's, on that level.
+// It's none if this isn't what its own shots would have left to keep on that course.
+pub fn KeptRound.resume(self, course: Course) -> Game? {
+  // Whatever was stored, what comes back is an unfinished round of the player's, on that course.
   claim if result is some(back) {
-    back.level_index == index
-      and @level == levels[index].name
+    back.course == course
+      and @level == course.label()
       and back.shooter == :player
       and back.aims == @aims
       and not back.round.is_moving()
@@ -50,21 +48,21 @@ pub fn KeptRound.resume(self, index: LevelIndex) -> Game? {
 
   // A round that was kept does come back, just as it was, with each round that Undo goes back to.
   claim every left: Game {
-    if left.level_index == index and KeptRound.of(left) == self {
+    if left.course == course and KeptRound.of(left) == self {
       result is some(back)
         and identical(back.round, left.round)
         and identical(back.earlier, left.earlier)
     }
   }
 
-  var game = Game(index)
+  var game = Game(course)
   for count, aim in @aims {
     invariant game.aims == @aims[..count] and not game.round.is_moving()
 
     prove every left: Game {
-      if left.level_index == index and left.aims == @aims { game.round.can_shoot() }
+      if left.course == course and left.aims == @aims { game.round.can_shoot() }
     } by {
-      if left.level_index == index and left.aims == @aims { same_shots_agree(game, left, count) }
+      if left.course == course and left.aims == @aims { same_shots_agree(game, left, count) }
     }
 
     if not game.shoot(:player, aim) { return none }
@@ -73,13 +71,11 @@ pub fn KeptRound.resume(self, index: LevelIndex) -> Game? {
 
   game.forget_shot()
   prove every left: Game {
-    if left.level_index == index and KeptRound.of(left) == self {
+    if left.course == course and KeptRound.of(left) == self {
       identical(game.round, left.round) and identical(game.earlier, left.earlier)
     }
   } by {
-    if left.level_index == index and KeptRound.of(left) == self {
-      same_shots_make_one_game(game, left)
-    }
+    if left.course == course and KeptRound.of(left) == self { same_shots_make_one_game(game, left) }
   }
 
   if KeptRound.of(game) == self { game } else { none }

@@ -1,12 +1,14 @@
+import ./course { LevelIndex, course_of, long_win }
 import ./day { levels }
 import ./game { Shooter }
+import ./layout { dogleg }
 
 fn settle(edit game: Game) {
   while game.round.is_moving() { _ = game.tick() }
 }
 
 fn after_shots(index: LevelIndex, aims: [Aim], shooter: Shooter = :player) -> Game {
-  var game = Game(index, shooter: shooter)
+  var game = Game(:level(index), shooter: shooter)
   for aim in aims {
     expect game.shoot(shooter, aim)
     settle(edit game)
@@ -16,7 +18,7 @@ fn after_shots(index: LevelIndex, aims: [Aim], shooter: Shooter = :player) -> Ga
 }
 
 fn read_back(text: Str, index: LevelIndex) -> Game? {
-  (try json.try_decode<KeptRound>(text)).resume(index)
+  (try json.try_decode<KeptRound>(text)).resume(:level(index))
 }
 
 fn written(game: Game) -> Text { json.encode(KeptRound.of(game) else panic("it isn't kept")) }
@@ -28,7 +30,7 @@ test "after any shots and Undos, the very round comes back, and on no other leve
   index: LevelIndex,
   steps: Steps,
 ) {
-  var game = Game(index)
+  var game = Game(:level(index))
   for step in steps {
     match step {
       :shoot(aim) => if game.shoot(:player, aim) { settle(edit game) }
@@ -48,7 +50,7 @@ test "after any shots and Undos, the very round comes back, and on no other leve
 
   back = read_back(written(game), index) else panic("it didn't come back")
   expect back.round == game.round and back.earlier == game.earlier and back.aims == game.aims
-  expect back.level_index == index and back.shooter == :player
+  expect back.course == :level(index) and back.shooter == :player
   expect read_back(written(game), (index + 1) % 9) is none
 }
 
@@ -71,7 +73,7 @@ test "shots that win, or go on after a win, don't come back, even with their tru
     ball: (ball.x.round().to_int_clamped(), ball.y.round().to_int_clamped()),
   }
 
-  expect kept.resume(0) is none
+  expect kept.resume(:level(0)) is none
 }
 
 test "a round is dropped if any digit of it is changed, or if it's cut short" {
@@ -91,4 +93,13 @@ test "a round of more than a thousand shots comes back whole" {
   aims = List.filled_by(1002, count => Aim { bearing: 180 + 360 * (count % 2), power: 5 })
   game = after_shots(0, aims)
   expect read_back(written(game), 0)?.earlier == game.earlier
+}
+
+test "a field's round comes back on that field, and on no other that's laid out alike" {
+  var game = Game(course_of(dogleg()))
+  expect game.shoot(:player, long_win[0])
+  settle(edit game)
+  kept = KeptRound.of(game) else panic("it isn't kept")
+  expect kept.resume(game.course)?.round == game.round
+  expect kept.resume(course_of(dogleg(), id: each(:own("2"), :sent("1")))) is none
 }

@@ -80,11 +80,14 @@ pub fn outline_of(layout: Layout, piece: Piece) -> Outline {
     :prop(index) => layout.plant().props[index + 1]
   }
 
-  Outline { corners: prop.corners().map(corner => Vector { x: paces(corner.x), y: paces(corner.y) }) }
+  Outline {
+    corners: prop.corners().map(corner => Vector { x: paces(corner.x), y: paces(corner.y) }),
+  }
 }
 
 pub fn gap_to_fence(outline: Outline) -> F64 {
-  gaps = outline.corners.flat_map(corner => [corner.x, corner.y, 720.0 - corner.x, 720.0 - corner.y])
+  gaps =
+    outline.corners.flat_map(corner => [corner.x, corner.y, 720.0 - corner.x, 720.0 - corner.y])
   least(gaps) - outline.radius
 }
 

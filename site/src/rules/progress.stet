@@ -1,7 +1,8 @@
 // A player's best round at each level, and the stars that it earns.
 import json { Json }
+import ./course { LevelIndex }
 import ./day { levels }
-import ./game { Game, LevelIndex }
+import ./game { Game }
 
 pub type Shots = Int where it >= 1
 
@@ -13,17 +14,20 @@ pub Progress is Json
 pub fn Progress.new() -> Progress { Progress {} }
 
 pub fn Progress.record_win(edit self, game: Game) {
-  spec level = levels[game.level_index].name
-  claim if game.shooter == :player and game.round.is_won() and game.round.shots > 0 {
+  claim if game.course is :level(index)
+      and game.shooter == :player
+      and game.round.is_won()
+      and game.round.shots > 0 {
+    level = levels[index].name
     @best.get(level) == min(game.round.shots, (old @best).get(level) else game.round.shots)
+      and every name: Text { name == level or @best.get(name) == (old @best).get(name) }
   } else {
     identical(self, old self)
   }
 
-  claim every name: Text { name == level or @best.get(name) == (old @best).get(name) }
-
+  :level(index) = game.course else return
   if game.is_players_win() and Shots.of(game.round.shots) is some(shots) {
-    @record(game.level().name, shots)
+    @record(levels[index].name, shots)
   }
 }
 

@@ -1,4 +1,6 @@
+import ./course { course_of }
 import ./game { Shooter }
+import ./layout { first_light }
 
 expect [2, 3, 4, 6, 7, 50].map(shots => stars(shots, 3)) == [3, 3, 2, 2, 1, 1]
 
@@ -11,8 +13,8 @@ test "only a better round replaces a level's best" {
 
 test "a game is recorded once it's won and still, and only if it's the player's" {
   shooter = each(Shooter.player, Shooter.keeper)
-  var progress = Progress(), game = Game(1, shooter: shooter)
-  for aim in game.level().record {
+  var progress = Progress(), game = Game(:level(1), shooter: shooter)
+  for aim in levels[1].record {
     expect game.shoot(shooter, aim)
     while game.round.is_moving() {
       progress.record_win(game)
@@ -44,4 +46,12 @@ test "whichever levels are won, Next is the nearest that isn't, and only all nin
       expect progress.level_after(index) == if won == 511 { following } else { unwon.first() }
     }
   }
+}
+
+test "a win on a field isn't recorded, even if that's laid out as a level is" {
+  var progress = Progress(), game = Game(course_of(first_light(), id: :own("First Light")))
+  expect game.shoot(:player, levels[0].record[0])
+  while game.round.is_moving() { _ = game.tick() }
+  progress.record_win(game)
+  expect game.is_players_win() and progress.best.is_empty()
 }

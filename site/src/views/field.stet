@@ -27,7 +27,7 @@ pub view Field() {
     i => place_tags(
       play.plant.mirrors[i],
       @foreseen.mirrors[i].notch,
-      if hints.shows_chart { play.level.posts[i].charted } else { none },
+      hints.chart.map(chart => chart[i]),
       @balls,
     ),
   )
@@ -57,8 +57,10 @@ pub view Field() {
         <Receiver tower={prop} light={play.light} is_won={play.is_won}/>
       }
     }
-    if hints.shows_chart {
-      for i, post in play.level.posts key i { <ChartMark post={post}/> }
+    if hints.chart is some(chart) {
+      for i, notch in chart key i {
+        <ChartMark pivot={play.plant.mirrors[i].pivot} notch={notch}/>
+      }
     }
     if aiming.forecast is some(forecast) {
       <Foresight forecast={forecast} plant={play.plant} light={play.light} tags={@tags}/>

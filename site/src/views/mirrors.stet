@@ -1,6 +1,8 @@
 // A mirror, and the dial of numbered notches that it stands on.
-import ../rules/level { Post }
-import ../rules/mirror { Mirror, arm_length, dial_radius, half_thickness, hub_outline, hub_radius, notch_after }
+import ../rules/compass { Point }
+import ../rules/mirror {
+  Mirror, Notch, arm_length, dial_radius, half_thickness, hub_outline, hub_radius, notch_after,
+}
 import ../rules/vector { Vector }
 import ../wording { letter }
 import ./drawing { moved_to, pair }
@@ -53,13 +55,9 @@ pub view Ghost(mirror: Mirror, tag_place: Vector) {
 }
 
 // Where the keeper's chart says that a mirror belongs.
-pub view ChartMark(post: Post) {
-  <g transform="translate({post.x} {post.y})">
-    <path
-      class="chart-line"
-      d="M0 {-arm_length}V{arm_length}"
-      transform="rotate({15 * post.charted})"
-    />
-    <Tag notch={post.charted} place={charted_place(post.charted)} class="charted"/>
+pub view ChartMark(pivot: Point, notch: Notch) {
+  <g transform={moved_to(Vector.from_point(pivot))}>
+    <path class="chart-line" d="M0 {-arm_length}V{arm_length}" transform="rotate({15 * notch})"/>
+    <Tag notch={notch} place={charted_place(notch)} class="charted"/>
   </g>
 }

@@ -4,9 +4,11 @@ import ../play
 import ../wording { outcome, prospect, route }
 
 pub view Briefing() {
+  level = play.level else return
+
   <section class="briefing">
-    <h2>{play.level.name} <small>{play.level.hour}</small></h2>
-    <p>{play.level.story}</p>
+    <h2>{level.name} <small>{level.hour}</small></h2>
+    <p>{level.story}</p>
   </section>
 }
 
@@ -17,7 +19,7 @@ pub view Score() {
       <dd class="beams">"{play.light.credited.size} of {play.light.beams.size}"</dd>
     </div>
     <div><dt>"Shots"</dt><dd class="shots">"{play.round.shots}"</dd></div>
-    <div><dt>"Par"</dt><dd class="par">"{play.level.par}"</dd></div>
+    <div><dt>"Par"</dt><dd class="par">{play.par.map(par => "{par}") else "–"}</dd></div>
   </dl>
 }
 

@@ -8,7 +8,7 @@ import ../saved
 import ../wording { against_par, outcome }
 import ./timetable { Stars }
 
-live next_level = saved.level_after(play.level_index)
+live next_level = if play.level_index is some(index) { saved.level_after(index) } else { none }
 
 pub view Victory() {
   // The page follows the focus to the main button, and can go further than it needs to. In a window
@@ -20,16 +20,16 @@ pub view Victory() {
     Window.scroll_into_view(if @next_level is none { "play-again" } else { "next-level" })
   }
 
+  level = play.level else return
+
   <section class="victory" aria-labelledby="victory-title">
     <h2 id="victory-title">
       if saved.is_day_saved { "The day is saved!" } else { "The tower is lit!" }
-      <Stars class="prize" count={stars(play.round.shots, play.level.par)}/>
+      <Stars class="prize" count={stars(play.round.shots, level.par)}/>
     </h2>
     <p id="verdict">
-      {against_par(play.round.shots, play.level.par)}
-      if saved.best_at(play.level) is some(best) and best < play.round.shots {
-        " Your best is {best}."
-      }
+      {against_par(play.round.shots, level.par)}
+      if saved.best_at(level) is some(best) and best < play.round.shots { " Your best is {best}." }
       if saved.is_day_saved {
         " You have {saved.total_stars} of the day's {3 * levels.size} stars."
       }
@@ -48,7 +48,7 @@ pub view KeepersRound() {
   <section class="victory" aria-labelledby="keeper-title">
     <h2 id="keeper-title">"The keeper's round"</h2>
     <p id="verdict" aria-live="polite">
-      "The keeper does this one in {play.level.record.size.with_noun("shot", "shots")}."
+      "The keeper does this one in {play.record.size.with_noun("shot", "shots")}."
       if not play.is_moving and play.shot is some(shot) { " {outcome(shot.bumps)}" }
     </p>
     <div class="choices">
