@@ -3,6 +3,7 @@ import ./commands
 import ./hints
 import ./play
 import ./rounds
+import ./rules/field as field_rules
 import ./rules/game { Game }
 import ./rules/kept { KeptRound }
 import ./saved
@@ -19,8 +20,9 @@ import ./views/village { Village }
 claim before saved.record_win(game) { game.shooter == :player and game.round.is_won() }
 claim never uses Storage.set except [saved.record_win, rounds.keep, rounds.note_open, sound.toggle]
 
-// Only `advance` moves a game on, and it hands over each win. `resume` never gives a won game.
-claim never uses Game.tick except [play.advance, KeptRound.resume]
+// Only `advance` moves a game on, and it hands over each win. `resume` never gives a won game,
+// and a new Field only keeps one as its maker's round.
+claim never uses Game.tick except [play.advance, KeptRound.resume, field_rules.Field.new]
 
 view Page() {
   <main class="dark game sun-{play.plant.sun}" on.keydown={commands.press(event)}>

@@ -3,11 +3,9 @@ import json { Json }
 import ./aim { Aim }
 import ./compass { pace }
 import ./course { Course }
-import ./game { Game, is_made_by, rolled, round_after }
+import ./game { Game }
 import ./mirror { Notch }
-import ./round { Round }
-
-part proofs/kept
+import ./replay { replay }
 
 // The round is made again by playing its `aims` from the tee. The other fields say what that has to
 // lead to, so that damage is noticed even if it leaves shots that could be played. `ball` is in
@@ -55,29 +53,7 @@ pub fn KeptRound.resume(self, course: Course) -> Game? {
     }
   }
 
-  var game = Game(course)
-  for count, aim in @aims {
-    invariant game.aims == @aims[..count] and not game.round.is_moving()
-
-    prove every left: Game {
-      if left.course == course and left.aims == @aims { game.round.can_shoot() }
-    } by {
-      if left.course == course and left.aims == @aims { same_shots_agree(game, left, count) }
-    }
-
-    if not game.shoot(:player, aim) { return none }
-    while game.round.is_moving() { _ = game.tick() }
-  }
-
-  game.forget_shot()
-  prove every left: Game {
-    if left.course == course and KeptRound.of(left) == self {
-      identical(game.round, left.round) and identical(game.earlier, left.earlier)
-    }
-  } by {
-    if left.course == course and KeptRound.of(left) == self { same_shots_make_one_game(game, left) }
-  }
-
+  game = try replay(course, @aims)
   if KeptRound.of(game) == self { game } else { none }
 }
 

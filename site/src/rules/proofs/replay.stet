@@ -1,5 +1,5 @@
-// The same shots, on the same course, always make the same round.
-part of kept
+// The same shots, from the same start, always make the same round.
+part of replay
 
 proof fn rest_lasts(start: Round, aim: Aim, ticks: Int, more: Int) {
   require 0 <= ticks <= more, not rolled(start, aim, ticks).is_moving()
@@ -18,7 +18,7 @@ proof fn a_shot_ends_one_way(first: Round, second: Round, before: Round, aim: Ai
 }
 
 proof fn same_shots_agree(first: Game, second: Game, shots: Int) {
-  require first.course == second.course
+  require starts_alike(first, second.course)
   require 0 <= shots <= first.aims.size, shots <= second.aims.size
   require every count in 0..shots { first.aims[count] == second.aims[count] }
   require not round_after(first.earlier, first.round, shots).is_moving()
@@ -41,7 +41,7 @@ proof fn same_shots_agree(first: Game, second: Game, shots: Int) {
 }
 
 proof fn same_shots_make_one_game(first: Game, second: Game) {
-  require first.course == second.course, first.aims == second.aims
+  require starts_alike(first, second.course), first.aims == second.aims
   require not first.round.is_moving(), not second.round.is_moving()
   claim identical(first.round, second.round) and identical(first.earlier, second.earlier)
 

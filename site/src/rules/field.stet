@@ -1,0 +1,114 @@
+// A field from a workshop, the player's own or one that was sent, with what's been won on it.
+import ./aim { Aim }
+import ./course { Course, FieldId }
+import ./game { Game }
+import ./layout { Layout }
+import ./mirror { Notch }
+import ./progress { Shots }
+import ./replay { replay }
+import ./soundness { SoundLayout }
+
+pub const longest_par = 20
+
+pub type Name = Text where 1 <= it.char_count() <= 24, "A name has 1 to 24 characters."
+
+// `makers_win` is the maker's round, as it ended.
+pub type Field {
+  pub readonly id: FieldId,
+  pub readonly name: Name,
+  pub readonly layout: Layout,
+  pub readonly makers_win: Game? = none,
+  pub readonly best: Shots? = none,
+}
+  // A par is always a real win, on this field as it's now laid out.
+  claim if @makers_win is some(win) { is_win_on(win, @id, @layout) and win.round.shots <= 20 }
+  claim every method { @id == old @id }
+
+pub spec fn is_win_on(game: Game, id: FieldId, layout: Layout) -> Bool {
+  game.course is :field(its_id, sound)
+    and its_id == id
+    and sound.layout == layout
+    and game.shooter == :player
+    and game.round.is_won()
+    and game.round.shots > 0
+}
+
+// It has no par unless `aims` win it on their last shot, and are few enough.
+pub fn Field.new(id: FieldId, name: Name, layout: Layout, aims: [Aim] = []) -> Field {
+  claim result.id == id and result.name == name and result.layout == layout and result.best is none
+  claim if result.makers_win is some(win) { win.aims == aims }
+
+  var field = Field { id, name, layout }
+  if not 1 <= aims.size <= longest_par { return field }
+  course = field.course() else return field
+  if replay(course, aims) is some(game) and game.round.is_won() { field.makers_win = game }
+  field
+}
+
+// It's none if the field is unsound.
+pub fn Field.course(self) -> Course? { :field(@id, try SoundLayout.of(@layout)) }
+
+pub fn Field.is_own(self) -> Bool { @id is :own(_) }
+
+pub fn Field.par(self) -> Int? { @makers_win?.round.shots }
+
+pub fn Field.chart(self) -> List<Notch>? {
+  @makers_win.map(win => win.round.plant.mirrors.map(mirror => mirror.notch))
+}
+
+pub fn Field.makers_round(self) -> List<Aim> { @makers_win?.aims else [] }
+
+// Of two wins that are as short, the first stands, so that the link stays the same.
+pub fn Field.record_win(edit self, game: Game) {
+  spec shots = game.round.shots
+  spec is_win = is_win_on(game, old @id, old @layout)
+  claim @name == old @name and @layout == old @layout
+  claim if is_win { @best == min(shots, old @best else shots) } else { identical(self, old self) }
+  claim if is_win and @id is :own(_) and shots <= 20 and shots < (old @par() else 21) {
+    identical(@makers_win, some(game))
+  } else {
+    identical(@makers_win, old @makers_win)
+  }
+
+  :field(id, sound) = game.course else return
+  if id != @id or sound.layout != @layout or not game.is_players_win() { return }
+  taken = Shots.of(game.round.shots) else return
+  @note_score(taken)
+  if @is_own() and taken < (@par() else longest_par + 1) { @makers_win = game }
+}
+
+pub fn Field.note_score(edit self, shots: Shots) {
+  claim identical(self, Field { ..old self, best: min(shots, old @best else shots) })
+
+  @best = min(shots, @best else shots)
+}
+
+pub fn Field.rename(edit self, name: Name) {
+  claim identical(self, Field { ..old self, name })
+
+  @name = name
+}
+
+pub fn Field.lay_out(edit self, layout: Layout) {
+  claim @name == old @name and @layout == layout
+  claim if layout == old @layout {
+    identical(self, old self)
+  } else {
+    @makers_win is none and @best is none
+  }
+
+  if layout != @layout { self = Field { id: @id, name: @name, layout } }
+}
+
+// Goes back to how it was before its last change. A new name dropped nothing, so taking one back
+// leaves whatever has been won since.
+pub fn Field.take_back(edit self, before: Field) {
+  require before.id == @id
+  claim if before.layout == old @layout {
+    identical(self, Field { ..old self, name: before.name })
+  } else {
+    identical(self, before)
+  }
+
+  if before.layout == @layout { @name = before.name } else { self = before }
+}
