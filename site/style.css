@@ -19,10 +19,10 @@ body { display: grid; align-content: center; min-height: 100dvh }
 /* The light changes with the sun's heading, from 18 at dawn to 6 at dusk. */
 .game { --felt: #23675a; --zenith: #3d86c4; --horizon: #a5d6e6 }
 .sun-18 { --felt: #27505f; --zenith: #2c3d70; --horizon: #f0a58a }
-.sun-17 { --felt: #245a60; --zenith: #3a62a0; --horizon: #f3cfa4 }
+.sun-17, .sun-16 { --felt: #245a60; --zenith: #3a62a0; --horizon: #f3cfa4 }
 .sun-15, .sun-14 { --felt: #22625d; --zenith: #3d78b8; --horizon: #c4dfe0 }
-.sun-9 { --felt: #33614f; --zenith: #447cb0; --horizon: #e6dcb0 }
-.sun-8 { --felt: #4a5549; --zenith: #4a5f9a; --horizon: #f4b873 }
+.sun-10, .sun-9 { --felt: #33614f; --zenith: #447cb0; --horizon: #e6dcb0 }
+.sun-8, .sun-7 { --felt: #4a5549; --zenith: #4a5f9a; --horizon: #f4b873 }
 .sun-6 { --felt: #473c5c; --zenith: #2b2350; --horizon: #e8705a }
 
 .game {
@@ -40,6 +40,9 @@ body { display: grid; align-content: center; min-height: 100dvh }
 .above, .below { position: relative; display: flex; flex-direction: column; gap: 12px }
 .above { grid-area: above }
 .below { grid-area: below }
+
+/* At the foot of the window, a toast would cover the controls. */
+.toasts { --toasts-inset: 12px 12px auto auto }
 
 .masthead { display: flex; align-items: center; gap: 2px }
 .masthead h1 { flex: 1; margin: 0; font-size: 1.5rem; letter-spacing: 0 }

@@ -1,5 +1,8 @@
 import icons { Icon }
+import widgets/dialog
+import widgets/toasts
 import ./commands
+import ./fields
 import ./hints
 import ./play
 import ./rounds
@@ -8,24 +11,38 @@ import ./rules/game { Game }
 import ./rules/kept { KeptRound }
 import ./saved
 import ./sound
+import ./views/bench { Bench }
 import ./views/controls { Controls }
 import ./views/field { Field }
 import ./views/help { Coach, Help }
 import ./views/panel { Briefing, Commentary, Routes, Score, Unsaved }
+import ./views/shelf { Shelf, WorkshopDoor }
 import ./views/timetable { Timetable }
+import ./views/tools { Nameplate, Tools }
 import ./views/victory { KeepersRound, Victory }
 import ./views/village { Village }
+import ./workshop
 
 // These cover every handler and task. Only a round that the player has won is ever saved.
 claim before saved.record_win(game) { game.shooter == :player and game.round.is_won() }
-claim never uses Storage.set except [saved.record_win, rounds.keep, rounds.note_open, sound.toggle]
+
+claim never uses Storage.set except [
+  saved.record_win,
+  rounds.keep,
+  rounds.set_on_field,
+  rounds.note_open,
+  fields.store,
+  sound.toggle,
+]
+
+claim before fields.delete(_) { dialog.confirm returned true }
 
 // Only `advance` moves a game on, and it hands over each win. `resume` never gives a won game,
 // and a new Field only keeps one as its maker's round.
 claim never uses Game.tick except [play.advance, KeptRound.resume, field_rules.Field.new]
 
 view Page() {
-  <main class="dark game sun-{play.plant.sun}" on.keydown={commands.press(event)}>
+  <main class="dark game sun-{workshop.layout.sun}" on.keydown={commands.press(event)}>
     <div class="above">
       <header class="masthead">
         <h1>"Knock the Mirrors Round"</h1>
@@ -41,26 +58,38 @@ view Page() {
         </button>
       </header>
       <Timetable/>
-      <Briefing/>
+      if play.is_building { <Nameplate/> } else { <Briefing/> }
     </div>
     <div class="stage">
-      <Field/>
-      if hints.is_newcomer { <Coach/> }
-    </div>
-    <div class="below">
-      <Village sun={play.plant.sun} light={play.light}/>
-      <Score/>
-      <Routes/>
-      if play.is_keepers_round {
-        <KeepersRound/>
-      } else if play.is_won {
-        <Victory/>
+      if play.is_building {
+        <Bench/>
       } else {
-        <Commentary/>
-        <Controls/>
-        if rounds.is_refused(play.course) { <Unsaved/> }
+        <Field/>
+        if hints.is_newcomer { <Coach/> }
       }
     </div>
+    <div class="below">
+      if play.is_building { <Tools/> } else { <RoundPanel/> }
+      <WorkshopDoor/>
+    </div>
     if hints.shows_help { <Help on.close={hints.set_help(false)}/> }
+    if workshop.shows_list { <Shelf/> }
+    <dialog.ConfirmDialog/>
+    <toasts.ToastList/>
   </main>
+}
+
+view RoundPanel() {
+  <Village sun={play.plant.sun} light={play.light}/>
+  <Score/>
+  <Routes light={play.light}/>
+  if play.is_keepers_round {
+    <KeepersRound/>
+  } else if play.is_won {
+    <Victory/>
+  } else {
+    <Commentary/>
+    <Controls/>
+    if rounds.is_refused(play.course) { <Unsaved/> }
+  }
 }

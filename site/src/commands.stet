@@ -4,7 +4,9 @@ import ./aiming
 import ./hints
 import ./play
 import ./rules/aim { Aim }
+import ./rules/field { Field }
 import ./rules/game { Shooter }
+import ./saved
 import ./sound
 
 pub type Action =
@@ -36,9 +38,16 @@ pub const commands: List<Command<Action>> = [
   Command { id: :show_help, label: "How to play", keys: "?" },
 ]
 
+const workshop_commands = commands.filter(command => command.id is :toggle_sound | :show_help)
+
 var listener = shortcuts.Listener()
 
 pub fn press(key: KeyEvent) {
+  if play.is_building {
+    if @listener.press(key, workshop_commands) is some(action) { run(action) }
+    return
+  }
+
   // Holding Space acts only once. Left to the browser, its repeats would scroll the page, or press
   // a button that has since taken the focus.
   if key.key == " " and key.repeat { return key.prevent_default() }
@@ -71,6 +80,14 @@ pub fn run(action: Action) {
 fn open_level(index: Int) {
   aiming.cancel_pull()
   play.open_level(index)
+  Window.scroll("html", 0, 0)
+}
+
+pub fn open_day() { open_level(saved.first_unfinished else 0) }
+
+pub fn build(field: Field) {
+  aiming.cancel_pull()
+  play.build(field)
   Window.scroll("html", 0, 0)
 }
 

@@ -52,3 +52,23 @@ pub fn play_record(tab: BrowserTab, level: Level) {
     wait(4s)
   }
 }
+
+pub fn copy_level(tab: BrowserTab, title: Str) {
+  tab.click(title)
+  tab.click("Copy to the workshop")
+}
+
+// Each of the player's fields, with its par or why it has none.
+pub fn my_fields(tab: BrowserTab) -> List<Text> {
+  tab.click("My fields")
+  (names, standings) = (tab.texts(css(".shelf .name")), tab.texts(css(".shelf .standing")))
+  tab.click("Close")
+  List.filled_by(names.size, row => "{names[row]}: {standings[row]}")
+}
+
+pub fn stars_in_day(tab: BrowserTab) -> Int { tab.count(css("nav .earned")) }
+
+// The level that the timetable marks as open.
+pub fn marked_level(tab: BrowserTab) -> List<Text> {
+  tab.texts(css("nav [aria-current='true'] > span:first-child"))
+}

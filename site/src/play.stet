@@ -1,9 +1,11 @@
 // The round that's being played, and the clock that moves it.
+import ./fields
 import ./rounds
 import ./rules/aim { Aim }
 import ./rules/ball { ticks_a_second }
 import ./rules/course { Course, LevelIndex }
 import ./rules/day { levels }
+import ./rules/field { Field }
 import ./rules/game { Game, Shooter }
 import ./rules/light { Light }
 import ./saved
@@ -12,11 +14,21 @@ import ./sound
 // A hidden tab gets no frames, so a long gap between two counts as a short one.
 const longest_frame_ms = 100.0
 
-var game = rounds.resume_last_open() else game_at(:level(saved.first_unfinished else 0))
+var game = rounds.resume_last_level() else game_at(:level(saved.first_unfinished else 0))
+
+// In the workshop, the game waits unseen on its tee, and takes no shot or restart.
+pub var is_building = rounds.was_building() and fields.open is not none
 
 pub live course = @game.course
-pub live level_index: LevelIndex? = if @course is :level(index) { index } else { none }
+
+pub live level_index: LevelIndex? = if @course is :level(index) and not @is_building {
+  index
+} else {
+  none
+}
+
 pub live level = @level_index.map(index => levels[index])
+live label = fields.open?.id.text() else @course.label()
 pub live par = @level?.par
 pub live chart = @level.map(level => level.posts.map(post => post.charted))
 pub live record = @level?.record else []
@@ -46,6 +58,7 @@ pub fn open_level(index: LevelIndex) {
   claim @game.course == :level(index) and @game.shooter == :player
   claim @game.round.shots == 0 or not @game.round.is_won()
   claim if old @game.course == :level(index)
+      and not old @is_building
       and old @game.shooter == :player
       and not old @game.round.is_won() {
     identical(@game, old @game)
@@ -53,19 +66,33 @@ pub fn open_level(index: LevelIndex) {
 
   if index == @level_index and not @is_keepers_round and not @is_won { return }
   @game = game_at(:level(index))
+  @is_building = false
+  fields.show(none)
+}
+
+// As when a level is left, a shot that's still rolling is dropped.
+pub fn build(take field: Field) {
+  claim never uses Storage.set
+  claim @is_building and @game.round.shots == 0 and @game.shooter == :player
+
+  @game = Game(@course)
+  @is_building = true
+  fields.show(field)
 }
 
 pub fn start_again(shooter: Shooter) {
-  claim @game.course == old @game.course and @game.round.shots == 0
+  claim @game.course == old @game.course and (@is_building or @game.round.shots == 0)
+  claim if @is_building { Storage.set never called }
 
+  if @is_building { return }
   @game = Game(@course, shooter: shooter)
   rounds.keep(@game)
 }
 
 pub fn shoot(shooter: Shooter, aim: Aim) {
-  claim if shooter != old @game.shooter { identical(@game, old @game) }
+  claim if shooter != old @game.shooter or @is_building { identical(@game, old @game) }
 
-  if @game.shoot(shooter, aim) { sound.kick(aim.power) }
+  if not @is_building and @game.shoot(shooter, aim) { sound.kick(aim.power) }
 }
 
 pub fn take_back() {
@@ -83,9 +110,9 @@ pub fn take_back() {
 
 // Of several tabs, the last one that was played in counts as the last open.
 task note_open_level {
-  restart on @course, @round.shots
+  restart on @label, @is_building, @round.shots
 
-  rounds.note_open(@course)
+  rounds.note_open(@label, @is_building)
 }
 
 task roll {

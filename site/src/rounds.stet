@@ -1,19 +1,22 @@
 // The unfinished rounds that the browser keeps. Each level's or field's has a key of its own, so
 // that neither damage nor another tab can reach from one to the rest.
 import json
-import ./rules/course { Course }
+import ./rules/course { Course, FieldId }
 import ./rules/day { levels }
 import ./rules/game { Game }
 import ./rules/kept { KeptRound }
 
 const last_open_key = "last-open"
+const building_key = "building"
 
 // What the browser has refused to store still lasts until the page is closed.
 var refused = Map<Text, Text>()
 
 fn key_of(course: Course) -> Text {
-  if course is :level(_) { "round/{course.label()}" } else { "field-round/{course.label()}" }
+  if course is :field(id, _) { field_key(id) } else { "round/{course.label()}" }
 }
+
+fn field_key(id: FieldId) -> Text { "field-round/{id.text()}" }
 
 pub spec fn is_players_turn(game: Game) -> Bool {
   game.shooter == :player and not game.round.is_moving() and not game.round.is_won()
@@ -46,8 +49,18 @@ pub fn keep(game: Game) {
   }
 
   if game.shooter == :keeper or game.round.is_moving() { return }
-  key = key_of(game.course)
-  text = KeptRound.of(game).map(kept => json.encode(kept))
+  store(key_of(game.course), KeptRound.of(game))
+}
+
+// Drops a field's round, or puts one back.
+pub fn set_on_field(id: FieldId, round: KeptRound?) {
+  claim before Storage.set(_, key, _) { key == "field-round/{id.text()}" }
+
+  store(field_key(id), round)
+}
+
+fn store(key: Text, round: KeptRound?) {
+  text = round.map(kept => json.encode(kept))
   _ = @refused.swap_remove(key)
   if not Storage.set(:local, key, text) and text is some(unsaved) {
     @refused[key] = unsaved
@@ -58,16 +71,23 @@ pub fn keep(game: Game) {
 }
 
 // A tab has its own note, so that a reload doesn't take it to another tab's level.
-pub fn note_open(course: Course) {
-  claim before Storage.set(_, key, _) { key == "last-open" }
+pub fn note_open(label: Str, is_building: Bool) {
+  claim before Storage.set(_, key, _) { key == "last-open" or key == "building" }
 
-  _ = Storage.set(:session, last_open_key, course.label())
-  _ = Storage.set(:local, last_open_key, course.label())
+  _ = Storage.set(:session, last_open_key, label)
+  _ = Storage.set(:local, last_open_key, label)
+  _ = Storage.set(:session, building_key, if is_building { "yes" } else { none })
 }
 
-pub fn resume_last_open() -> Game? {
+pub fn last_open() -> Text? {
+  Storage.get(:session, last_open_key) else try Storage.get(:local, last_open_key)
+}
+
+pub fn was_building() -> Bool { Storage.get(:session, building_key) is not none }
+
+pub fn resume_last_level() -> Game? {
   claim if result is some(game) { is_players_turn(game) }
 
-  name = Storage.get(:session, last_open_key) else try Storage.get(:local, last_open_key)
+  name = try last_open()
   resume(:level(try levels.find_where(level => level.name == name)))
 }

@@ -1,9 +1,11 @@
 // The words in which the page says what's happening.
 import ./rules/ball { Bump }
 import ./rules/forecast { Forecast }
+import ./rules/layout { Layout, Piece }
 import ./rules/light { Beam }
 import ./rules/mirror { Blow }
 import ./rules/plant { Surface }
+import ./rules/soundness { Flaw, least_gap }
 
 pub fn letter(mirror: Int) -> Text { "{Char(u8(65 + mirror))}" }
 
@@ -66,4 +68,34 @@ pub fn against_par(shots: Int, par: Int) -> Text {
   taken = "That took {shots.with_noun("shot", "shots")}"
   if shots == par { return "{taken}, which is par." }
   "{taken}, {(shots - par).abs()} {if shots < par { "under" } else { "over" }} par."
+}
+
+// A prop is numbered among those of its kind, if there are several.
+pub fn piece_name(piece: Piece, layout: Layout) -> Text {
+  match piece {
+    :tee => "the tee"
+    :tower => "the tower"
+    :mirror(index) => "mirror {letter(index)}"
+    :prop(index) => {
+      kinds = layout.props.map(fixture => fixture.prop().kind)
+      kind = kinds[index]
+      if kinds.count(other => other == kind) == 1 { return "the {kind.title}" }
+      "{kind.title} {kinds[..=index].count(other => other == kind)}"
+    }
+  }
+}
+
+pub fn capitalized(words: Str) -> Text { words[..1].upper_ascii() + words[1..] }
+
+pub fn complaint(flaw: Flaw, layout: Layout) -> Text {
+  gap = "Leave {least_gap} paces."
+  capitalized(match flaw {
+    :near_fence(piece) => "{piece_name(piece, layout)} is too near the fence. {gap}"
+    :too_near(piece, other) =>
+      "{piece_name(piece, layout)} is too near {piece_name(other, layout)}. {gap}"
+    :no_sunbeam => "no mirror has a sunbeam."
+    :sunbeams_too_near(first, second) =>
+      "the sunbeams to {letter(first)} and {letter(second)} are too near each other. {gap}"
+    :starts_won => "it starts won, with every beam on the tower."
+  })
 }

@@ -15,6 +15,11 @@ pub fn FieldId.text(self) -> Text {
   }
 }
 
+pub fn FieldId.parse(text: Str) -> FieldId? {
+  if text.strip_prefix("own/") is some(serial) { return :own(serial) }
+  :sent(try text.strip_prefix("sent/"))
+}
+
 pub type Course = level(LevelIndex) | field(FieldId, SoundLayout)
 
 pub fn Course.start(self) -> Round {

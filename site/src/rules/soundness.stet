@@ -14,6 +14,23 @@ pub type Flaw =
   | sunbeams_too_near(Size, Size)
   | starts_won
 
+// These two say what the workshop marks for a flaw.
+pub fn Flaw.blames(self, piece: Piece) -> Bool {
+  match self {
+    :near_fence(near) => near == piece
+    :too_near(first, second) => first == piece or second == piece
+    :no_sunbeam => piece is :mirror(_)
+    :sunbeams_too_near(_, _) => false
+    :starts_won => piece == :tower
+  }
+}
+
+// Beams are counted over just the mirrors that have one.
+pub fn Flaw.blames_beam(self, layout: Layout, beam: Int) -> Bool {
+  self is :sunbeams_too_near(first, second)
+    and [first, second].any(mirror => layout.mirrors[..mirror].count(stand => stand.sunlit) == beam)
+}
+
 pub fn flaws(layout: Layout) -> List<Flaw> {
   var found = List<Flaw>()
   pieces = layout.pieces()

@@ -42,7 +42,8 @@ pub view Sunbeam(beam: Beam, number: Int, is_credited: Bool) {
 }
 
 pub view Receiver(tower: Prop, light: Light, is_won: Bool) {
-  live share = F64(light.credited.size) / F64(light.beams.size)
+  // In the workshop, there may be no beams.
+  live share = F64(light.credited.size) / F64(max(light.beams.size, 1))
 
   <g
     class="receiver"

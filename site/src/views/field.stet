@@ -14,9 +14,23 @@ import ./tags { place_tags }
 const picture_size = field_size + 2 * frame_width
 
 // An event gives pixels on the screen, and the field may be drawn at any size.
-fn place_of(event: PointerEvent) -> Vector {
+pub fn place_of(event: PointerEvent) -> Vector {
   corner = Vector { x: F64(frame_width), y: F64(frame_width) }
   Vector { x: event.x, y: event.y } * (F64(picture_size) / event.width) - corner
+}
+
+pub view Picture(children: view(), ...svg) {
+  <svg
+    id="field"
+    class="field"
+    viewBox="{-frame_width} {-frame_width} {picture_size} {picture_size}"
+    role="img"
+    aria-label="The field"
+    ...
+  >
+    <Ground/>
+    children()
+  </svg>
 }
 
 pub view Field() {
@@ -32,19 +46,13 @@ pub view Field() {
     ),
   )
 
-  <svg
-    id="field"
-    class="field"
-    viewBox="{-frame_width} {-frame_width} {picture_size} {picture_size}"
-    role="img"
-    aria-label="The field"
+  <Picture
     on.pointerdown={if event.button == 0 { aiming.begin_pull(event.id, place_of(event)) }}
     on.pointermove={aiming.move_pull(event.id, place_of(event))}
     on.pointerup={aiming.release_pull(event.id)}
     on.pointercancel={aiming.lose_pointer(event.id)}
     on.contextmenu={if not event.touch { aiming.cancel_pull() }}
   >
-    <Ground/>
     for i, mirror in play.plant.mirrors key i { <Dial mirror={mirror}/> }
     <Shadows plant={play.plant}/>
     for i, prop in play.plant.props key i { <Building prop={prop}/> }
@@ -72,5 +80,5 @@ pub view Field() {
     for i, bump in play.bumps key i { <Ripple bump={bump}/> }
     <RubberBall position={play.round.ball.position} is_ready={play.can_shoot}/>
     if aiming.pull is some(pull) { <Elastic pull={pull} aim={aiming.pulled_aim}/> }
-  </svg>
+  </Picture>
 }

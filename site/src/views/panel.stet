@@ -1,6 +1,7 @@
 // What the page says in words about the level, its beams and the shots.
 import ../aiming
 import ../play
+import ../rules/light { Light }
 import ../wording { outcome, prospect, route }
 
 pub view Briefing() {
@@ -23,10 +24,10 @@ pub view Score() {
   </dl>
 }
 
-pub view Routes() {
+pub view Routes(light: Light) {
   <ol class="routes" aria-label="Where each beam goes">
-    for i, beam in play.light.beams key i {
-      <li class.home={play.light.credited.has(i)}>
+    for i, beam in light.beams key i {
+      <li class.home={light.credited.has(i)}>
         <b>"{i + 1}"</b><span class="route">{route(beam)}</span>
       </li>
     }

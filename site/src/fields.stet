@@ -1,0 +1,70 @@
+// The fields that the browser keeps, and the one that's open. Each has a key of its own, so that
+// neither damage nor another tab can reach from one to the rest.
+import json { Json }
+import uuid
+import ./rounds
+import ./rules/aim { Aim }
+import ./rules/course { FieldId }
+import ./rules/field { Field, Name }
+import ./rules/layout { Layout }
+import ./rules/progress { Shots }
+
+pub const most_fields = 20
+
+data OwnField { name: Name, layout: Layout, round: List<Aim>, best: Shots? }
+OwnField is Json { is_saved = true }
+
+pub type Refusal = too_many | not_stored
+
+// It's none while a level is open.
+pub var open: Field? = last_built()
+
+fn last_built() -> Field? {
+  if not rounds.was_building() { return none }
+  find(try FieldId.parse(try rounds.last_open()))
+}
+
+fn key_of(id: FieldId) -> Text { "field/{id.text()}" }
+
+// The maker's round is played again, so one that's damaged costs the field only its par.
+pub fn find(id: FieldId) -> Field? {
+  stored = try json.try_decode<OwnField>(try Storage.get(:local, key_of(id)))
+  var field = Field(id, stored.name, stored.layout, aims: stored.round)
+  best = if stored.round.is_empty() { stored.best } else { field.par() }
+  if best is some(shots) { field.note_score(shots) }
+  field
+}
+
+fn serials() -> List<Text> {
+  Storage.keys(:local).filter_map(key => key.strip_prefix(key_of(:own(""))))
+}
+
+// The oldest comes first, and any that's damaged is left out.
+pub fn all_own() -> List<Field> { serials().filter_map(serial => find(:own(serial))) }
+
+// Stores the field, or removes it if that's none. Returns false if the browser refuses.
+fn store(id: FieldId, field: Field?) -> Bool {
+  text = field.map(own => json.encode(OwnField {
+    name: own.name,
+    layout: own.layout,
+    round: own.makers_round(),
+    best: own.best,
+  }))
+
+  Storage.set(:local, key_of(id), text)
+}
+
+pub fn add(name: Name, layout: Layout) -> Field {
+  if all_own().size >= most_fields { fail Refusal.too_many }
+  newest = serials().filter_map(serial => uuid.parse(serial)).last()
+  field = Field(:own("{uuid.v7_after(newest, Clock.now(), Random.bytes(16))}"), name, layout)
+  if not store(field.id, field) { fail Refusal.not_stored }
+  field
+}
+
+pub fn delete(id: FieldId) {
+  _ = store(id, none)
+  rounds.set_on_field(id, none)
+}
+
+pub fn show(take field: Field?) { @open = field }

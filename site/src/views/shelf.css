@@ -1,0 +1,13 @@
+.door { order: 2; display: flex; flex-wrap: wrap; gap: 4px }
+.door button { flex: auto; background: var(--well) }
+
+.shelf { width: min(440px, 100vw - 24px); background: #1a2434; color: var(--cream) }
+h2 { display: flex; justify-content: space-between; align-items: baseline; margin: 0; font: 700 1.5rem var(--font-heading); outline: none }
+small, p { color: var(--faint); font: 400 0.87rem var(--font-sans) }
+
+ul { display: grid; gap: 6px; margin: 14px 0; padding: 0; list-style: none; outline: none }
+li { display: flex; align-items: center; gap: 6px; margin: 0 }
+.open { flex: 1; display: flex; justify-content: space-between; align-items: baseline; gap: 12px; padding: 10px 12px; border-radius: 8px; background: var(--well) }
+.open:hover { background: #ffffff1f }
+.name { font-weight: 700; text-align: left; white-space: normal; overflow-wrap: anywhere }
+.standing { flex: none }

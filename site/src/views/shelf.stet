@@ -1,0 +1,59 @@
+// The way into the workshop, and the list of the player's own fields.
+import icons { Icon }
+import widgets/dialog
+import ../fields { most_fields }
+import ../rules/field { Field }
+import ../workshop
+
+pub view WorkshopDoor() {
+  <div class="door">
+    <button class="ghost" on.click={workshop.copy_open()}>
+      <Icon name={icons.hammer}/>"Copy to the workshop"
+    </button>
+    <button class="ghost" on.click={workshop.set_list(true)}>
+      <Icon name={icons.list}/>"My fields"
+    </button>
+  </div>
+}
+
+fn standing(field: Field) -> Text {
+  if field.par() is some(par) { return "Par {par}" }
+  if field.course() is none { "Can't be played" } else { "No par yet" }
+}
+
+pub view Shelf() {
+  var own = fields.all_own()
+
+  <dialog.Dialog
+    class="shelf dark"
+    aria-labelledby="shelf-title"
+    on.close={workshop.set_list(false)}
+  >
+    <h2 id="shelf-title" tabindex="-1" autofocus>
+      "My fields"<small>"{@own.size} of {most_fields}"</small>
+    </h2>
+    if @own.is_empty() {
+      <p>"You have none yet. Copy a level to the workshop to begin one."</p>
+    }
+    <ul tabindex="-1">
+      for field in @own key field.id.text() {
+        <li>
+          <button class="plain open" aria-label="Open {field.name}" on.click={workshop.open(field)}>
+            <span class="name">{field.name}</span><small class="standing">{standing(field)}</small>
+          </button>
+          <button
+            class="ghost icon"
+            aria-label="Delete {field.name}"
+            on.click={
+              await workshop.ask_to_delete(field)
+              @own = fields.all_own()
+            }
+          >
+            <Icon name={icons.trash_2}/>
+          </button>
+        </li>
+      }
+    </ul>
+    <button on.click={workshop.set_list(false)}>"Close"</button>
+  </dialog.Dialog>
+}
