@@ -8,6 +8,7 @@ import ./rules/field { Field }
 import ./rules/game { Shooter }
 import ./saved
 import ./sound
+import ./workshop
 
 pub type Action =
   | turn(half_degrees: Int)
@@ -38,7 +39,7 @@ pub const commands: List<Command<Action>> = [
   Command { id: :show_help, label: "How to play", keys: "?" },
 ]
 
-const workshop_commands = commands.filter(command => command.id is :toggle_sound | :show_help)
+const workshop_commands = commands.filter(command => command.id is :take_back | :toggle_sound | :show_help)
 
 var listener = shortcuts.Listener()
 
@@ -63,7 +64,7 @@ pub fn run(action: Action) {
     :add_power(power) => adjust(aiming.aim.nudged(power: power))
     :shoot => aiming.shoot()
     :cancel_pull => aiming.cancel_pull()
-    :take_back => play.take_back()
+    :take_back => if play.is_building { workshop.take_back() } else { play.take_back() }
     :open_level(index) => open_level(index)
     :restart => start_again(:player)
     :watch_keeper => start_again(:keeper)

@@ -19,6 +19,9 @@ pub type Refusal = too_many | not_stored
 // It's none while a level is open.
 pub var open: Field? = last_built()
 
+// What the browser has refused to store still lasts for as long as the field is open.
+pub var is_unsaved = false
+
 fn last_built() -> Field? {
   if not rounds.was_building() { return none }
   find(try FieldId.parse(try rounds.last_open()))
@@ -67,4 +70,14 @@ pub fn delete(id: FieldId) {
   rounds.set_on_field(id, none)
 }
 
-pub fn show(take field: Field?) { @open = field }
+pub fn show(take field: Field?) {
+  @open = field
+  @is_unsaved = false
+}
+
+pub fn change_open(change: fn(edit Field)) {
+  if edit @open is some(field) {
+    change(edit field)
+    @is_unsaved = not store(field.id, field)
+  }
+}

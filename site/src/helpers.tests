@@ -72,3 +72,34 @@ pub fn stars_in_day(tab: BrowserTab) -> Int { tab.count(css("nav .earned")) }
 pub fn marked_level(tab: BrowserTab) -> List<Text> {
   tab.texts(css("nav [aria-current='true'] > span:first-child"))
 }
+
+// A field takes what's typed at Enter, or when it's left.
+pub fn enter(tab: BrowserTab, label: Str, text: Str) {
+  tab.type(label, text)
+  tab.press_in(label, "enter")
+}
+
+pub fn move_piece(tab: BrowserTab, piece: Str, across: Int, down: Int) {
+  tab.type("Piece", piece)
+  enter(tab, "Across", "{across}")
+  enter(tab, "Down", "{down}")
+}
+
+pub fn place_of(tab: BrowserTab, piece: Str) -> Text {
+  tab.type("Piece", piece)
+  "{tab.value("Across")}, {tab.value("Down")}"
+}
+
+// The ticket's field: First Light, with a second mirror.
+pub fn build_dogleg(tab: BrowserTab) {
+  copy_level(tab, "1. First Light")
+  enter(tab, "Name", "Dogleg")
+  tab.click("Add a mirror")
+  move_piece(tab, "Mirror B", 110, 504)
+}
+
+pub fn open_dogleg() -> BrowserTab {
+  tab = open_game()
+  build_dogleg(tab)
+  tab
+}

@@ -1,19 +1,35 @@
 // The field that's being built.
+import unicode
+import extra/undo
 import widgets/dialog
 import widgets/toasts
 import ./commands
 import ./fields { most_fields }
 import ./play
-import ./rules/field { Field }
-import ./rules/layout { Layout }
+import ./rounds
+import ./rules/field { Field, Name }
+import ./rules/kept { KeptRound }
+import ./rules/layout { Fixture, Layout, Piece, Place, Shape, Stand }
 import ./rules/light { Light }
 import ./rules/soundness
+
+const middle = Place { x: 360, y: 360 }
+
+// How things stood before a change, with the half-played round if the change dropped one.
+data Step { field: Field, round: KeptRound? = none }
+
+var history = undo.History<Step>.new(max_steps: Size.max_items())
+var chosen = Piece.mirror(0)
 
 // This is the open level's too, as it starts, for a copy to be made of.
 pub live layout = fields.open?.layout else Layout.of_level(play.level else panic("nothing is open"))
 pub live plant = @layout.plant()
 pub live light = Light(@plant)
 pub live flaws = soundness.flaws(@layout)
+pub live can_undo = @history.can_undo()
+
+// Undo can take the chosen piece away.
+pub live piece = if @layout.pieces().has(@chosen) { @chosen } else { Piece.mirror(0) }
 
 pub var shows_list = false
 
@@ -35,6 +51,8 @@ pub fn copy_open() {
 
 pub fn open(field: Field) {
   @shows_list = false
+  @history.clear()
+  @chosen = :mirror(0)
   commands.build(field)
 }
 
@@ -50,4 +68,63 @@ pub fn ask_to_delete(field: Field) {
     fields.delete(field.id)
     if fields.open?.id == field.id { commands.open_day() }
   }
+}
+
+pub fn choose(piece: Piece) { @chosen = piece }
+
+pub fn rename(typed: Str) {
+  field = fields.open else return
+  name = Name.of(unicode.trim(typed)) else return tell("A name has 1 to 24 characters.")
+  if name == field.name { return }
+  @history.record(Step { field })
+  fields.change_open(it => it.rename(name))
+}
+
+pub fn change(make_change: fn(edit Layout)) {
+  field = fields.open else return
+  var changed = copy field.layout
+  make_change(edit changed)
+  if changed == field.layout { return }
+  @history.record(Step { field, round: half_played(field) })
+  rounds.set_on_field(field.id, none)
+  fields.change_open(it => it.lay_out(changed))
+}
+
+fn half_played(field: Field) -> KeptRound? { KeptRound.of(try rounds.resume(try field.course())) }
+
+pub fn take_back() {
+  field = fields.open else return
+  var step = Step { field }
+  if not @history.undo(edit step) { return }
+  if step.field.layout != field.layout { rounds.set_on_field(field.id, step.round) }
+  fields.change_open(it => it.take_back(step.field))
+}
+
+pub fn move(place: Place) { change(it => it.move(@piece, place)) }
+
+pub fn remove() {
+  change(it => it.remove(@piece))
+  @chosen = :mirror(0)
+}
+
+pub fn add_mirror() {
+  add(:mirror(@layout.mirrors.size), it => it.mirrors.push(Stand {
+    place: middle,
+    start: 12,
+    sunlit: true,
+  }))
+}
+
+pub fn add_prop(shape: Shape) {
+  add(:prop(@layout.props.size), it => it.props.push(Fixture { place: middle, shape }))
+}
+
+// A new piece goes where there's room for it, if there is any.
+fn add(piece: Piece, push: fn(edit Layout)) {
+  change(it => {
+    push(edit it)
+    if soundness.free_place(it, piece) is some(place) { it.move(piece, place) }
+  })
+
+  @chosen = piece
 }

@@ -18,6 +18,10 @@ fn octagon(place: Place, prop: Prop) -> Footprint {
   Footprint { ..circle(place, 0), wide: prop.width, tall: prop.height, bevel: 2 * prop.bevel }
 }
 
+pub fn Footprint.moved_to(self, place: Place) -> Footprint {
+  Footprint { ..self, x: 2 * place.x, y: 2 * place.y }
+}
+
 pub fn footprint(layout: Layout, piece: Piece) -> Footprint {
   match piece {
     :tee => circle(layout.tee, ball_radius)

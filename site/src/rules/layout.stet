@@ -116,6 +116,9 @@ pub fn Layout.move(edit self, piece: Piece, place: Place) {
   }
 }
 
+pub fn Layout.has_room_for_mirror(self) -> Bool { @mirrors.size < most_mirrors }
+pub fn Layout.has_room_for_prop(self) -> Bool { @props.size < most_props }
+
 pub fn Layout.can_remove(self, piece: Piece) -> Bool {
   piece is :prop(_) or (piece is :mirror(_) and @mirrors.size > 1)
 }

@@ -1,7 +1,7 @@
 // Whether a layout can be played, and what's wrong with it if not.
 import ./compass { stride }
 import ./footprint { footprint }
-import ./layout { Layout, Piece, Stand, Sun }
+import ./layout { Layout, Piece, Place, Stand, Sun }
 import ./light { Light }
 
 pub const least_gap = 30
@@ -64,6 +64,18 @@ fn crowds(stand: Stand, other: Stand, sun: Sun) -> Bool {
   stand.sunlit
     and other.sunlit
     and across * across < least_gap * least_gap * (step.x * step.x + step.y * step.y)
+}
+
+// The place nearest the middle, on a grid, where a piece is near nothing. It's none if there's none.
+pub fn free_place(layout: Layout, piece: Piece) -> Place? {
+  others = layout.pieces().filter(other => other != piece).map(other => footprint(layout, other))
+  shape = footprint(layout, piece)
+  List.filled_by(37 * 37, cell => Place { x: 20 * (cell % 37), y: 20 * (cell / 37) })
+    .filter(place => {
+      ground = shape.moved_to(place)
+      not ground.is_near_fence(least_gap) and not others.any(other => ground.is_near(other, least_gap))
+    })
+    .min_by(place => (place.x - 360).pow(2) + (place.y - 360).pow(2))
 }
 
 // A layout that has no flaw. Only such a one can be played.

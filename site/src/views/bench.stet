@@ -42,6 +42,7 @@ pub view Bench() {
         <polyline class="flawed-beam" points={beam_points(beam)}/>
       }
     }
+    <Mark layout={@layout} piece={workshop.piece} class="chosen"/>
   </Picture>
 }
 

@@ -13,3 +13,19 @@
 
 .findings p, .findings li { margin: 0 }
 .findings ul { margin: 0; padding-left: 1em; color: #ff9d92 }
+
+.nameplate input { flex: 1; min-width: 0; font-weight: 700 }
+
+.pair, .additions { display: grid; grid-auto-flow: column; grid-auto-columns: minmax(0, 1fr); gap: 8px }
+.additions button { gap: 2px; padding-inline: 4px }
+
+/* Every piece has two rows, so that choosing one doesn't move the controls below. */
+.settings { display: grid; grid-template: auto minmax(64px, auto) / minmax(0, 1.5fr) repeat(2, minmax(0, 1fr)); gap: 6px 8px; align-items: end }
+.settings input:not([type="checkbox"]), select { width: 100%; min-width: 0 }
+label { gap: 2px; color: var(--faint); font-weight: 400 }
+.tick { gap: 8px; align-items: center; min-height: 36px; color: var(--cream) }
+.remove { grid-area: 2 / 3; padding-inline: 4px }
+
+.sun { display: flex; align-items: center; gap: 12px }
+
+.unsaved-field { margin: 0; color: var(--gold); font-size: 0.87rem }

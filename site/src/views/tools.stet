@@ -1,6 +1,9 @@
 // The workshop's panel.
+import icons { Icon }
+import ../commands { run }
 import ../fields
-import ../wording { complaint }
+import ../rules/layout { Length, Lie, Place, Shape, Stand, Sun }
+import ../wording { capitalized, complaint, piece_name }
 import ../workshop
 import ./panel { Routes }
 
@@ -9,13 +12,34 @@ pub view Nameplate() {
 
   <section class="nameplate">
     <h2>"Workshop"</h2>
-    {field.name}
+    <input
+      key={field.id.text()}
+      aria-label="Name"
+      autocomplete="off"
+      value="{field.name}"
+      on.change={workshop.rename(value)}
+    />
   </section>
 }
 
 pub view Tools() {
+  <div class="pair">
+    <button disabled={not workshop.can_undo} on.click={run(:take_back)}>
+      <Icon name={icons.undo_2}/>"Undo"
+    </button>
+  </div>
   <Findings/>
+  <PieceSettings/>
+  <Additions/>
+  <SunSetting/>
+  if fields.is_unsaved { <UnsavedField/> }
   <Routes light={workshop.light}/>
+}
+
+pub view UnsavedField() {
+  <p class="unsaved-field" role="alert">
+    "This field couldn't be saved, so what's changed since will be lost when you leave it."
+  </p>
 }
 
 // It keeps its height, so that a change doesn't move the controls from under the pointer.
@@ -31,4 +55,125 @@ view Findings() {
       </ul>
     }
   </div>
+}
+
+view PieceSettings() {
+  live pieces = workshop.layout.pieces()
+  live position = @pieces.find(workshop.piece) else panic("the chosen piece is gone")
+  live place = workshop.layout.place_of(workshop.piece)
+
+  <section class="settings" aria-label="The chosen piece">
+    <label>
+      "Piece"
+      <select value={@position} on.change={workshop.choose(@pieces[value])}>
+        for index, piece in @pieces key index {
+          <option value={index}>{capitalized(piece_name(piece, workshop.layout))}</option>
+        }
+      </select>
+    </label>
+    <label>
+      "Across"
+      <input
+        inputmode="numeric"
+        value={@place.x}
+        on.change={workshop.move(Place { ..@place, x: value })}
+      />
+    </label>
+    <label>
+      "Down"
+      <input
+        inputmode="numeric"
+        value={@place.y}
+        on.change={workshop.move(Place { ..@place, y: value })}
+      />
+    </label>
+    if workshop.piece is :mirror(index) {
+      <MirrorSettings index={index} stand={workshop.layout.mirrors[index]}/>
+    }
+    if workshop.piece is :prop(index) and workshop.layout.props[index].shape is :hedge(lie, length) {
+      <HedgeSettings index={index} lie={lie} length={length}/>
+    }
+    <button
+      class="remove"
+      disabled={not workshop.layout.can_remove(workshop.piece)}
+      on.click={workshop.remove()}
+    >
+      "Remove"
+    </button>
+  </section>
+}
+
+view MirrorSettings(index: Size, stand: Stand) {
+  <label class="tick">
+    <input
+      type="checkbox"
+      checked={stand.sunlit}
+      on.change={workshop.change(it => it.mirrors[index].sunlit = checked)}
+    />
+    "Sunbeam"
+  </label>
+  <label>
+    "Notch"
+    <select value={stand.start} on.change={workshop.change(it => it.mirrors[index].start = value)}>
+      for notch in 1..=12 { <option value={notch}>"{notch}"</option> }
+    </select>
+  </label>
+}
+
+view HedgeSettings(index: Size, lie: Lie, length: Length) {
+  fn reshape(shape: Shape) { workshop.change(it => it.props[index].shape = shape) }
+
+  <label>
+    "Lies"
+    <select value={lie} on.change={reshape(:hedge(value, length))}>
+      for way in Lie.all { <option value={way.name}>{way.name}</option> }
+    </select>
+  </label>
+  <label>
+    "Length"
+    <input inputmode="numeric" value={length} on.change={reshape(:hedge(lie, value))}/>
+  </label>
+}
+
+view Additions() {
+  <div class="additions">
+    <button
+      aria-label="Add a mirror"
+      disabled={not workshop.layout.has_room_for_mirror()}
+      on.click={workshop.add_mirror()}
+    >
+      <Icon name={icons.plus}/>"Mirror"
+    </button>
+    <AddProp title="Tank" shape={:tank}/>
+    <AddProp title="Shed" shape={:shed}/>
+    <AddProp title="Hedge" shape={:hedge(:across, 130)}/>
+  </div>
+}
+
+view AddProp(title: Str, shape: Shape) {
+  <button
+    aria-label="Add a {title.lower_ascii()}"
+    disabled={not workshop.layout.has_room_for_prop()}
+    on.click={workshop.add_prop(shape)}
+  >
+    <Icon name={icons.plus}/>{title}
+  </button>
+}
+
+fn sun_title(sun: Sun) -> Text {
+  match sun {
+    18 => "0°, on the right"
+    12 => "90°, at the top"
+    6 => "180°, on the left"
+    else => "{15 * (18 - sun)}°"
+  }
+}
+
+view SunSetting() {
+  <label class="sun">
+    "Sun"
+    <select value={workshop.layout.sun} on.change={workshop.change(it => it.sun = value)}>
+      for sun in reverse 6..=18 { <option value={sun}>{sun_title(sun)}</option> }
+    </select>
+  </label>
 }
