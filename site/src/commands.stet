@@ -1,6 +1,7 @@
 // What the keys do. The buttons for the same things run the same commands.
 import widgets/shortcuts { Command }
 import ./aiming
+import ./dragging
 import ./hints
 import ./play
 import ./rules/aim { Aim }
@@ -39,7 +40,7 @@ pub const commands: List<Command<Action>> = [
   Command { id: :show_help, label: "How to play", keys: "?" },
 ]
 
-const workshop_commands = commands.filter(command => command.id is :take_back | :toggle_sound | :show_help)
+const workshop_commands = commands.filter(command => command.id is :cancel_pull | :take_back | :toggle_sound | :show_help)
 
 var listener = shortcuts.Listener()
 
@@ -63,7 +64,7 @@ pub fn run(action: Action) {
     :turn(half_degrees) => adjust(aiming.aim.nudged(half_degrees: half_degrees))
     :add_power(power) => adjust(aiming.aim.nudged(power: power))
     :shoot => aiming.shoot()
-    :cancel_pull => aiming.cancel_pull()
+    :cancel_pull => let_go()
     :take_back => if play.is_building { workshop.take_back() } else { play.take_back() }
     :open_level(index) => open_level(index)
     :restart => start_again(:player)
@@ -71,15 +72,20 @@ pub fn run(action: Action) {
     :toggle_chart => hints.toggle_chart()
     :toggle_sound => sound.toggle()
     :show_help => {
-      aiming.cancel_pull()
+      let_go()
       hints.set_help(true)
     }
   }
 }
 
+fn let_go() {
+  aiming.cancel_pull()
+  dragging.cancel()
+}
+
 // A level is shown from the top of the page, where its story is.
 fn open_level(index: Int) {
-  aiming.cancel_pull()
+  let_go()
   play.open_level(index)
   Window.scroll("html", 0, 0)
 }
@@ -87,13 +93,13 @@ fn open_level(index: Int) {
 pub fn open_day() { open_level(saved.first_unfinished else 0) }
 
 pub fn build(field: Field) {
-  aiming.cancel_pull()
+  let_go()
   play.build(field)
   Window.scroll("html", 0, 0)
 }
 
 fn start_again(shooter: Shooter) {
-  aiming.cancel_pull()
+  let_go()
   play.start_again(shooter)
   show_field()
 }

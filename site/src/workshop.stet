@@ -4,6 +4,7 @@ import extra/undo
 import widgets/dialog
 import widgets/toasts
 import ./commands
+import ./dragging
 import ./fields { most_fields }
 import ./play
 import ./rounds
@@ -21,8 +22,13 @@ data Step { field: Field, round: KeptRound? = none }
 var history = undo.History<Step>.new(max_steps: Size.max_items())
 var chosen = Piece.mirror(0)
 
-// This is the open level's too, as it starts, for a copy to be made of.
-pub live layout = fields.open?.layout else Layout.of_level(play.level else panic("nothing is open"))
+// While a level is open, this is its layout, for a copy to be made of.
+pub live layout = {
+  var shown = fields.open?.layout else Layout.of_level(play.level else panic("nothing is open"))
+  dragging.apply(edit shown)
+  shown
+}
+
 pub live plant = @layout.plant()
 pub live light = Light(@plant)
 pub live flaws = soundness.flaws(@layout)
@@ -95,6 +101,7 @@ fn half_played(field: Field) -> KeptRound? { KeptRound.of(try rounds.resume(try 
 pub fn take_back() {
   field = fields.open else return
   var step = Step { field }
+  dragging.cancel()
   if not @history.undo(edit step) { return }
   if step.field.layout != field.layout { rounds.set_on_field(field.id, step.round) }
   fields.change_open(it => it.take_back(step.field))
@@ -103,6 +110,7 @@ pub fn take_back() {
 pub fn move(place: Place) { change(it => it.move(@piece, place)) }
 
 pub fn remove() {
+  dragging.cancel()
   change(it => it.remove(@piece))
   @chosen = :mirror(0)
 }

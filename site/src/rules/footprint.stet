@@ -10,7 +10,7 @@ const ball_radius = 12
 pub data Footprint { x: Int, y: Int, wide: Int = 0, tall: Int = 0, bevel: Int = 0, rim: Int = 0 }
   where 0 <= bevel <= min(wide, tall) and rim >= 0
 
-pub fn circle(place: Place, radius: Size) -> Footprint {
+fn circle(place: Place, radius: Size) -> Footprint {
   Footprint { x: 2 * place.x, y: 2 * place.y, rim: 2 * radius }
 }
 
@@ -53,3 +53,18 @@ pub fn Footprint.is_near(self, other: Footprint, paces: Int) -> Bool {
 fn is_shorter(across: Int, down: Int, length: Int) -> Bool {
   across * across + down * down < length * length
 }
+
+// The piece that a press takes hold of. It's the smallest that's under the pointer, so that none is
+// hidden by another, or else the smallest that's within a finger's reach.
+pub fn piece_at(layout: Layout, place: Place) -> Piece? {
+  smallest_near(layout, place, 1) else try smallest_near(layout, place, 30)
+}
+
+fn smallest_near(layout: Layout, place: Place, paces: Int) -> Piece? {
+  layout
+    .pieces()
+    .filter(piece => footprint(layout, piece).is_near(circle(place, 0), paces))
+    .min_by(piece => footprint(layout, piece).bulk())
+}
+
+fn Footprint.bulk(self) -> Int { (@wide + @rim) * (@tall + @rim) }

@@ -1,13 +1,14 @@
 // The picture of a field that's being built, with a mark on whatever is wrong.
+import ../dragging
+import ../rules/ball { radius }
 import ../rules/layout { Layout, Piece }
 import ../rules/mirror { dial_radius }
 import ../rules/soundness { Flaw }
 import ../rules/vector { Vector }
-import ../rules/ball { radius }
 import ../workshop
 import ./beams { Receiver, Sunbeam, beam_points }
 import ./drawing { moved_to, points }
-import ./field { Picture }
+import ./field { Picture, place_of }
 import ./keeper { RubberBall }
 import ./mirrors { Dial, Glass }
 import ./scenery { Building, Shadows }
@@ -16,7 +17,17 @@ import ./tags { place_tags }
 pub view Bench() {
   live layout = workshop.layout
 
-  <Picture class="bench">
+  <Picture
+    class="bench"
+    tabindex="-1"
+    on.pointerdown={
+      if event.button == 0 { dragging.begin(event.id, place_of(event), not event.touch and not event.pen) }
+    }
+    on.pointermove={dragging.move(event.id, place_of(event))}
+    on.pointerup={dragging.release(event.id)}
+    on.pointercancel={dragging.lose_pointer(event.id)}
+    on.contextmenu={if not event.touch { dragging.cancel() }}
+  >
     for i, mirror in workshop.plant.mirrors key i { <Dial mirror={mirror}/> }
     <Shadows plant={workshop.plant}/>
     for i, prop in workshop.plant.props key i { <Building prop={prop}/> }

@@ -12,6 +12,7 @@
 }
 
 .findings p, .findings li { margin: 0 }
+.advice { color: var(--faint) }
 .findings ul { margin: 0; padding-left: 1em; color: #ff9d92 }
 
 .nameplate input { flex: 1; min-width: 0; font-weight: 700 }

@@ -47,6 +47,7 @@ view Findings() {
   <div class="findings" role="status" tabindex="0">
     if workshop.flaws.is_empty() {
       <p>"This field is sound."</p>
+      <p class="advice">"Drag a piece to move it, or type its place."</p>
     } else {
       <ul aria-label="Why it can't be played">
         for i, flaw in workshop.flaws key i {

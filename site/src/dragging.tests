@@ -1,0 +1,117 @@
+import test_tabs { BrowserTab, css, open_blank_tab }
+import ./helpers { move_piece, open_game, place_of }
+
+with test_tabs
+
+const field = css(".field")
+
+fn open_copy() -> BrowserTab {
+  tab = open_game()
+  tab.resize(1400, 828)
+  tab.click("Copy to the workshop")
+  tab
+}
+
+fn hold(tab: BrowserTab, from: (F64, F64), to: (F64, F64)) {
+  tab.point_at(field, from.0, from.1)
+  tab.pointer_down()
+  tab.point_at(field, to.0, to.1)
+}
+
+fn chosen_place(tab: BrowserTab) -> Text { "{tab.value("Across")}, {tab.value("Down")}" }
+
+test "each kind of piece is dragged by as much as the pointer moves, and no further than the fence" {
+  tab = open_copy()
+  for (piece, from, to, place) in [
+    ("Mirror A", (360.0, 400.0), (400.0, 380.0), "360, 360"),
+    ("The tee", (260.0, 570.0), (250.0, 600.0), "230, 600"),
+    ("The tower", (320.0, 140.0), (330.0, 100.0), "330, 100"),
+    ("The hedge", (640.0, 590.0), (600.0, 640.0), "550, 640"),
+    ("The water tank", (110.0, 150.0), (-30.0, 160.0), "0, 160"),
+  ] {
+    hold(tab, from, to)
+    tab.pointer_up()
+    expect chosen_place(tab) == place and place_of(tab, piece) == place
+  }
+
+  tab.reload()
+  expect place_of(tab, "The hedge") == "550, 640"
+}
+
+test "beams and flaws follow a drag, which is one step for Undo" {
+  tab = open_copy()
+  hold(tab, (320.0, 140.0), (560.0, 380.0))
+  expect tab.texts(css(".route")) == ["tower"] and tab.count(css(".flaw")) == 1
+  tab.point_at(field, 560.0, 280.0)
+  expect tab.texts(css(".route")) == ["A → fence"] and tab.count(css(".flaw")) == 0
+  tab.pointer_up()
+  tab.click("Undo")
+  expect chosen_place(tab) == "320, 140" and tab.is_disabled("Undo")
+}
+
+test "a click, a drag that's brought back or escaped from, and one on bare ground change nothing" {
+  tab = open_copy()
+  hold(tab, (570.0, 140.0), (572.0, 141.0))
+  tab.pointer_up()
+  expect chosen_place(tab) == "570, 140"
+  hold(tab, (570.0, 140.0), (600.0, 200.0))
+  tab.point_at(field, 570.0, 140.0)
+  tab.pointer_up()
+  hold(tab, (570.0, 140.0), (600.0, 200.0))
+  tab.press("escape")
+  tab.pointer_up()
+  hold(tab, (100.0, 400.0), (100.0, 500.0))
+  tab.pointer_up()
+  expect chosen_place(tab) == "570, 140" and tab.is_disabled("Undo")
+}
+
+test "a small piece can be taken off a large one, and Undo can take away the piece that's held" {
+  tab = open_copy()
+  move_piece(tab, "The tee", 340, 400)
+  hold(tab, (340.0, 400.0), (100.0, 400.0))
+  tab.pointer_up()
+  expect place_of(tab, "The tee") == "100, 400" and place_of(tab, "Mirror A") == "320, 380"
+
+  tab.click("Add a mirror")
+  (x, y) = (tab.value("Across").to_float() else 0.0, tab.value("Down").to_float() else 0.0)
+  hold(tab, (x, y), (x + 20.0, y))
+  tab.press("z")
+  tab.pointer_up()
+  expect tab.count(css(".mirror")) == 1 and chosen_place(tab) == "320, 380"
+}
+
+fn open_on_phone() -> BrowserTab {
+  tab = open_blank_tab()
+  tab.add_touch_screen()
+  tab.resize(375, 667)
+  tab.visit("/")
+  tab.tap("Copy to the workshop")
+  tab
+}
+
+test "on a phone a finger drags, and an unsteady tap, a second finger or a lost touch doesn't" {
+  tab = open_on_phone()
+  tab.finger_down(field, 570.0, 140.0)
+  tab.finger_move(field, 576.0, 146.0)
+  tab.finger_up()
+  tab.finger_down(field, 570.0, 140.0)
+  tab.finger_move(field, 500.0, 250.0)
+  tab.cancel_touch()
+  expect chosen_place(tab) == "570, 140" and tab.is_disabled("Undo")
+
+  tab.finger_down(field, 570.0, 140.0)
+  tab.finger_move(field, 500.0, 250.0)
+  tab.finger_down(field, 110.0, 150.0, finger: 2)
+  tab.finger_move(field, 110.0, 300.0, finger: 2)
+  tab.finger_up(finger: 2)
+  tab.finger_up()
+  expect chosen_place(tab) == "500, 250" and place_of(tab, "The water tank") == "110, 150"
+}
+
+test "a place that's half typed goes to its own piece, when a finger then takes another" {
+  tab = open_on_phone()
+  tab.type("Across", "300")
+  tab.finger_down(field, 570.0, 140.0)
+  tab.finger_up()
+  expect chosen_place(tab) == "570, 140" and place_of(tab, "Mirror A") == "300, 380"
+}
