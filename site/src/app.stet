@@ -16,7 +16,7 @@ import ./views/controls { Controls }
 import ./views/field { Field }
 import ./views/help { Coach, Help }
 import ./views/panel { Briefing, Commentary, Routes, Score, Unsaved }
-import ./views/shelf { Shelf, WorkshopDoor }
+import ./views/shelf { FieldActions, Shelf, WorkshopDoor }
 import ./views/timetable { Timetable }
 import ./views/tools { Nameplate, Tools }
 import ./views/victory { KeepersRound, Victory }
@@ -24,7 +24,10 @@ import ./views/village { Village }
 import ./workshop
 
 // These cover every handler and task. Only a round that the player has won is ever saved.
-claim before saved.record_win(game) { game.shooter == :player and game.round.is_won() }
+claim before saved.record_win(game) {
+  game.course is :level(_) and game.shooter == :player and game.round.is_won()
+}
+
 
 claim never uses Storage.set except [
   saved.record_win,
@@ -70,6 +73,7 @@ view Page() {
     </div>
     <div class="below">
       if play.is_building { <Tools/> } else { <RoundPanel/> }
+      if fields.open is some(field) { <FieldActions field={field}/> }
       <WorkshopDoor/>
     </div>
     if hints.shows_help { <Help on.close={hints.set_help(false)}/> }

@@ -92,6 +92,12 @@ fn open_level(index: Int) {
 
 pub fn open_day() { open_level(saved.first_unfinished else 0) }
 
+pub fn open_field(field: Field) {
+  let_go()
+  play.open_field(field)
+  Window.scroll("html", 0, 0)
+}
+
 pub fn build(field: Field) {
   let_go()
   play.build(field)

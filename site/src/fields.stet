@@ -6,6 +6,7 @@ import ./rounds
 import ./rules/aim { Aim }
 import ./rules/course { FieldId }
 import ./rules/field { Field, Name }
+import ./rules/game { Game }
 import ./rules/layout { Layout }
 import ./rules/progress { Shots }
 
@@ -17,14 +18,16 @@ OwnField is Json { is_saved = true }
 pub type Refusal = too_many | not_stored
 
 // It's none while a level is open.
-pub var open: Field? = last_built()
+pub var open: Field? = first_open()
 
 // What the browser has refused to store still lasts for as long as the field is open.
 pub var is_unsaved = false
 
-fn last_built() -> Field? {
-  if not rounds.was_building() { return none }
-  find(try FieldId.parse(try rounds.last_open()))
+// As with a level, the page goes back to a field that has a kept round. A reload also goes back to
+// the workshop.
+fn first_open() -> Field? {
+  field = try find(try FieldId.parse(try rounds.last_open()))
+  if rounds.was_building() or rounds.resume(try field.course()) is not none { field } else { none }
 }
 
 fn key_of(id: FieldId) -> Text { "field/{id.text()}" }
@@ -71,8 +74,8 @@ pub fn delete(id: FieldId) {
 }
 
 pub fn show(take field: Field?) {
+  if field != @open { @is_unsaved = false }
   @open = field
-  @is_unsaved = false
 }
 
 pub fn change_open(change: fn(edit Field)) {
@@ -80,4 +83,13 @@ pub fn change_open(change: fn(edit Field)) {
     change(edit field)
     @is_unsaved = not store(field.id, field)
   }
+}
+
+// What's stored is read afresh, so that a win undoes nothing that another tab has done.
+pub fn record_win(game: Game) {
+  if edit @open is some(field) { field.record_win(game) }
+  :field(id, _) = game.course else return
+  var stored = find(id) else return
+  stored.record_win(game)
+  if not store(id, stored) { @is_unsaved = true }
 }

@@ -1,7 +1,10 @@
 import test_tabs { BrowserTab, css, wait }
 import ./helpers {
-  copy_level, line_up, marked_level, my_fields, notches, open_game, score, stars_in_day, take_shot,
+  copy_level, enter, line_up, marked_level, move_piece, my_fields, notches, open_dogleg,
+  open_dogleg_with_par, open_game, open_game_having_won, play_long_win, play_short_win, score,
+  stars_in_day, take_shot,
 }
+import ./rules/day { levels }
 
 with test_tabs
 
@@ -124,4 +127,178 @@ test "in the workshop, no key reaches the level that was left" {
   wait(4s)
   expect kept is not none and tab.stored(:local, "round/High Noon") == kept
   expect tab.stored_keys(:local).filter(key => key.starts_with("round/")).size == 1
+}
+
+fn prize(tab: BrowserTab) -> Int { tab.count(css(".prize .earned")) }
+
+test "Dogleg's par and chart come from its maker's shortest win" {
+  set_time_limit(120s)
+  tab = open_dogleg()
+  tab.click("Play")
+  tab.press("c")
+  expect score(tab) == ["0 of 2", "0", "–"] and tab.count(css(".field-stars")) == 0
+  expect tab.is_disabled("Chart") and tab.count(css(".charted")) == 0
+  for (degrees, power, turned) in [
+    ("10", "55", "9 12"), ("-75", "40", "9 11"), ("-104", "40", "9 10"),
+  ] {
+    take_shot(tab, degrees, power)
+    expect notches(tab).join(" ") == turned
+  }
+
+  expect score(tab) == ["2 of 2", "3", "3"] and prize(tab) == 3
+  tab.click("Play again")
+  play_short_win(tab)
+  tab.click("Play again")
+  tab.click("Chart")
+  expect score(tab)[2] == "2" and tab.texts(css(".charted")) == ["9", "10"]
+  play_long_win(tab)
+  expect score(tab) == ["2 of 2", "3", "2"] and prize(tab) == 2
+  expect tab.texts(css("#verdict")) == ["That took 3 shots, 1 over par. Your best is 2."]
+  expect tab.count(css(".field-stars .earned")) == 3
+
+  tab.reload()
+  expect my_fields(tab) == ["Dogleg: Par 2"]
+  expect marked_level(tab) == ["1"] and notches(tab) == ["7"] and stars_in_day(tab) == 0
+}
+
+test "an unsound field can't be played, until it's mended" {
+  tab = open_game()
+  tab.click("Copy to the workshop")
+  if each(false, true) { tab.type("Notch", "9") } else { tab.click("Sunbeam") }
+  expect tab.is_disabled("Play")
+  tab.press_in("Play", "enter")
+  expect tab.count(css(".bench")) == 1
+  tab.click("Undo")
+  tab.click("Play")
+  expect tab.count(css(".bench")) == 0 and tab.is_visible("Shoot")
+}
+
+test "a win of 21 shots is kept as the best, but gives no par, stars or maker's round" {
+  set_time_limit(120s)
+  tab = open_game()
+  tab.click("Copy to the workshop")
+  tab.click("Play")
+  for count in 0..20 {
+    line_up(tab, if count % 2 == 0 { "90" } else { "-90" }, "5")
+    tab.click("Shoot")
+    wait(1s)
+  }
+
+  take_shot(tab, "10", "55")
+  expect tab.texts(css("#verdict")) == ["That took 21 shots, and a par needs 20 or fewer."]
+  expect tab.count(css(".prize")) == 0 and tab.texts(css(".choices button")) == ["Play again"]
+  tab.click("Back to building")
+  tab.reload()
+  tab.click("Play")
+  expect score(tab)[2] == "–" and tab.has_text(css(".briefing"), "Your best is 21.")
+}
+
+// The notches, the shots and the par that Play leads to. It then goes back to building.
+fn when_played(tab: BrowserTab) -> Text {
+  tab.click("Play")
+  found = "{notches(tab).join(" ")}, {score(tab)[1]}, {score(tab)[2]}"
+  tab.click("Back to building")
+  found
+}
+
+fn open_half_played_dogleg() -> BrowserTab {
+  tab = open_dogleg_with_par()
+  tab.click("Play again")
+  take_shot(tab, "10", "55")
+  tab.click("Back to building")
+  tab
+}
+
+test "each change but a new name drops the par and the half-played round, and Undo restores both" {
+  set_time_limit(120s)
+  tab = open_half_played_dogleg()
+  enter(tab, "Name", "Elbow")
+  move_piece(tab, "The shed", 570, 140)
+  expect when_played(tab) == "9 12, 1, 2"
+  for change in 0..7 {
+    tab.type("Piece", ["The shed", "The tee", "The hedge", "The hedge", "Mirror B"][min(change, 4)])
+    match change {
+      0 => enter(tab, "Across", "571")
+      1 => enter(tab, "Down", "571")
+      2 => enter(tab, "Length", "131")
+      3 => tab.click("Remove")
+      4 => tab.click("Sunbeam")
+      5 => tab.click("Add a tank")
+      else => tab.type("Sun", "15°")
+    }
+
+    expect when_played(tab) == "7 12, 0, –" and my_fields(tab) == ["Elbow: No par yet"]
+    tab.click("Undo")
+    expect when_played(tab) == "9 12, 1, 2"
+  }
+
+  tab.reload()
+  expect when_played(tab) == "9 12, 1, 2"
+}
+
+test "Undo drops what was played since a change, but not what was played since a new name" {
+  set_time_limit(120s)
+  tab = open_dogleg()
+  enter(tab, "Name", "Elbow")
+  tab.click("Play")
+  play_long_win(tab)
+  tab.click("Back to building")
+  move_piece(tab, "The shed", 571, 140)
+  tab.click("Play")
+  play_short_win(tab)
+  tab.press("z")
+  tab.click("Back to building")
+  expect when_played(tab) == "9 12, 1, 2"
+  tab.click("Undo")
+  expect when_played(tab) == "7 12, 0, 3"
+
+  tab.click("Play")
+  take_shot(tab, "10", "55")
+  tab.click("Back to building")
+  tab.click("Undo")
+  expect tab.value("Name") == "Dogleg" and when_played(tab) == "9 12, 1, 3"
+}
+
+test "a field's round outlasts a reload, and isn't shared with a copy, or kept once it's deleted" {
+  tab = open_half_played_dogleg()
+  tab.click("Play")
+  tab.reload()
+  expect tab.texts(css(".briefing .name")) == ["Dogleg"] and score(tab) == ["1 of 2", "1", "2"]
+  tab.click("Copy to the workshop")
+  expect when_played(tab) == "7 12, 0, –"
+  enter(tab, "Name", "Copy")
+  tab.click("My fields")
+  tab.click("Delete Dogleg")
+  tab.click("Delete")
+  expect field_keys(tab).size == 1
+}
+
+test "a win on a field counts for nothing in the day, even under a level's name" {
+  set_time_limit(120s)
+  is_day_saved = each(false, true)
+  tab = open_game_having_won(levels[if is_day_saved { 0 } else { 1 }..].map(level => level.name))
+  progress = tab.stored(:local, "progress")
+  tab.click("5. High Noon")
+  take_shot(tab, "61", "95")
+  tab.click("Copy to the workshop")
+  expect notches(tab) == ["8", "5", "7", "3"]
+  copy_level(tab, "1. First Light")
+  enter(tab, "Name", "First Light")
+  tab.click("Play")
+  take_shot(tab, "10", "55")
+  expect tab.has_text(css(".victory h2"), "The tower is lit!") and score(tab)[2] == "1"
+  expect tab.texts(css("#verdict")) == ["That took 1 shot, which is par."]
+  expect tab.texts(css(".choices button")) == ["Play again", "Watch the maker"]
+  expect tab.stored(:local, "progress") == progress
+  expect tab.count(css("#stars-0 .earned")) == if is_day_saved { 3 } else { 0 }
+  tab.click("5. High Noon")
+  expect notches(tab) == ["8", "2", "7", "3"] and score(tab)[1] == "1"
+}
+
+test "a maker's round that no longer wins costs the field its par, and nothing more" {
+  tab = open_dogleg_with_par()
+  key = field_keys(tab)[0]
+  tab.store(:local, key, tab.stored(:local, key)?.replace("584", "100"), is_heard: false)
+  tab.reload()
+  expect my_fields(tab) == ["Dogleg: No par yet"]
 }

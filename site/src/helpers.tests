@@ -103,3 +103,22 @@ pub fn open_dogleg() -> BrowserTab {
   build_dogleg(tab)
   tab
 }
+
+pub fn play_long_win(tab: BrowserTab) {
+  for (degrees, power) in [("10", "55"), ("-75", "40"), ("-104", "40")] {
+    take_shot(tab, degrees, power)
+  }
+}
+
+pub fn play_short_win(tab: BrowserTab) {
+  take_shot(tab, "10", "55")
+  take_shot(tab, "-68", "50")
+}
+
+// Dogleg, just after its short win.
+pub fn open_dogleg_with_par() -> BrowserTab {
+  tab = open_dogleg()
+  tab.click("Play")
+  play_short_win(tab)
+  tab
+}

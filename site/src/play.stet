@@ -8,16 +8,17 @@ import ./rules/day { levels }
 import ./rules/field { Field }
 import ./rules/game { Game, Shooter }
 import ./rules/light { Light }
+import ./rules/mirror { Notch }
 import ./saved
 import ./sound
 
 // A hidden tab gets no frames, so a long gap between two counts as a short one.
 const longest_frame_ms = 100.0
 
-var game = rounds.resume_last_level() else game_at(:level(saved.first_unfinished else 0))
-
-// In the workshop, the game waits unseen on its tee, and takes no shot or restart.
+// In the workshop, the game waits unseen on its tee, and takes no shot, Undo or restart.
 pub var is_building = rounds.was_building() and fields.open is not none
+
+var game = first_game()
 
 pub live course = @game.course
 
@@ -29,9 +30,11 @@ pub live level_index: LevelIndex? = if @course is :level(index) and not @is_buil
 
 pub live level = @level_index.map(index => levels[index])
 live label = fields.open?.id.text() else @course.label()
-pub live par = @level?.par
-pub live chart = @level.map(level => level.posts.map(post => post.charted))
-pub live record = @level?.record else []
+pub live par: Int? = if @level is some(level) { level.par } else { fields.open?.par() }
+pub live best = if @level is some(level) { saved.best_at(level) } else { fields.open?.best }
+pub live record = @level?.record else fields.open?.makers_round() else []
+pub live chart: List<Notch>? =
+  if @level is some(level) { level.posts.map(post => post.charted) } else { fields.open?.chart() }
 pub live is_keepers_round = @game.shooter == :keeper
 pub live round = @game.round
 pub live shot = @game.shot
@@ -52,6 +55,12 @@ pub live last_lie = if @is_moving and @shot is some(shot) {
 
 fn game_at(course: Course) -> Game { rounds.resume(course) else Game(course) }
 
+fn first_game() -> Game {
+  if @is_building { return Game(:level(0)) }
+  if fields.open?.course() is some(course) { return game_at(course) }
+  rounds.resume_last_level() else game_at(:level(saved.first_unfinished else 0))
+}
+
 // A round is kept as it changes, so leaving it writes nothing over another tab's.
 pub fn open_level(index: LevelIndex) {
   claim never uses Storage.set
@@ -68,6 +77,15 @@ pub fn open_level(index: LevelIndex) {
   @game = game_at(:level(index))
   @is_building = false
   fields.show(none)
+}
+
+// An unsound field doesn't open.
+pub fn open_field(take field: Field) {
+  claim never uses Storage.set
+
+  @game = game_at(field.course() else return)
+  @is_building = false
+  fields.show(field)
 }
 
 // As when a level is left, a shot that's still rolling is dropped.
@@ -96,14 +114,15 @@ pub fn shoot(shooter: Shooter, aim: Aim) {
 }
 
 pub fn take_back() {
-  claim if old @game.shooter == :player and old @game.round.shots > 0 {
+  claim if @is_building { Storage.set never called }
+  claim if old @game.shooter == :player and old @game.round.shots > 0 and not @is_building {
     identical(@game.earlier + [@game.round], old @game.earlier)
   } else {
     identical(@game, old @game)
   }
 
   // On the tee there's no change to write over another tab's round.
-  if @round.shots == 0 { return }
+  if @round.shots == 0 or @is_building { return }
   @game.take_back()
   rounds.keep(@game)
 }
@@ -131,7 +150,9 @@ task roll {
 
 fn advance(ticks: Int) {
   // Play never ends in a win that isn't handed over to be saved.
-  claim if @game.is_players_win() { saved.record_win called }
+  claim if @game.is_players_win() {
+    if @game.course is :level(_) { saved.record_win called } else { fields.record_win called }
+  }
 
   (notches_before, beams_before) = (@notches, @light.credited.size)
   for _ in 0..ticks {
@@ -143,5 +164,6 @@ fn advance(ticks: Int) {
   if @light.credited.size > beams_before { sound.chime(@light.credited.size) }
   if @is_won { sound.fanfare() }
   rounds.keep(@game)
-  if @game.is_players_win() { saved.record_win(@game) }
+  if not @game.is_players_win() { return }
+  if @game.course is :level(_) { saved.record_win(@game) } else { fields.record_win(@game) }
 }

@@ -1,5 +1,6 @@
 .briefing h2 { display: flex; justify-content: space-between; align-items: baseline; margin: 0; font-size: 1.25rem }
 .briefing small { color: var(--gold); font: 600 0.9rem var(--font-sans) }
+.briefing .name { min-width: 0; overflow-wrap: anywhere }
 .briefing p { margin: 2px 0 0; color: var(--faint); line-height: 1.4 }
 
 .score { display: grid; grid-template-columns: 1.5fr 1fr 1fr; margin: 0 }

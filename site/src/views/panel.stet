@@ -1,15 +1,31 @@
 // What the page says in words about the level, its beams and the shots.
 import ../aiming
+import ../fields
 import ../play
+import ../rules/field { longest_par }
 import ../rules/light { Light }
+import ../rules/progress { stars }
 import ../wording { outcome, prospect, route }
+import ./timetable { Stars }
 
 pub view Briefing() {
-  level = play.level else return
-
   <section class="briefing">
-    <h2>{level.name} <small>{level.hour}</small></h2>
-    <p>{level.story}</p>
+    if play.level is some(level) {
+      <h2>{level.name} <small>{level.hour}</small></h2>
+      <p>{level.story}</p>
+    } else if fields.open is some(field) {
+      <h2>
+        <span class="name">{field.name}</span>
+        if field.par() is some(par) {
+          <Stars class="field-stars" count={field.best.map(best => stars(best, par)) else 0}/>
+        }
+      </h2>
+      <p>
+        if field.is_own() { "This is your own field." } else { "This field was sent to you." }
+        if field.par() is none { " Win it in {longest_par} shots or fewer to set its par." }
+        if field.best is some(best) { " Your best is {best}." }
+      </p>
+    }
   </section>
 }
 

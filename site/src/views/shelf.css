@@ -1,5 +1,9 @@
-.door { order: 2; display: flex; flex-wrap: wrap; gap: 4px }
-.door button { flex: auto; background: var(--well) }
+.door, .actions { display: flex; flex-wrap: wrap; gap: 8px }
+.door { order: 2 }
+.actions:empty { display: none }
+.door button, .actions button { flex: auto }
+.door button { background: var(--well) }
+.unsaved-field { margin: 0; color: var(--gold) }
 
 .shelf { width: min(440px, 100vw - 24px); background: #1a2434; color: var(--cream) }
 h2 { display: flex; justify-content: space-between; align-items: baseline; margin: 0; font: 700 1.5rem var(--font-heading); outline: none }

@@ -1,9 +1,24 @@
 // The way into the workshop, and the list of the player's own fields.
 import icons { Icon }
 import widgets/dialog
+import ../commands
 import ../fields { most_fields }
+import ../play
 import ../rules/field { Field }
 import ../workshop
+
+pub view FieldActions(field: Field) {
+  if fields.is_unsaved {
+    <p class="unsaved-field" role="alert">
+      "This field couldn't be saved, so its latest changes and wins will be lost when you leave it."
+    </p>
+  }
+  <div class="actions">
+    if field.is_own() and not play.is_building {
+      <button on.click={commands.build(field)}><Icon name={icons.pencil}/>"Back to building"</button>
+    }
+  </div>
+}
 
 pub view WorkshopDoor() {
   <div class="door">

@@ -28,5 +28,3 @@ label { gap: 2px; color: var(--faint); font-weight: 400 }
 .remove { grid-area: 2 / 3; padding-inline: 4px }
 
 .sun { display: flex; align-items: center; gap: 12px }
-
-.unsaved-field { margin: 0; color: var(--gold); font-size: 0.87rem }

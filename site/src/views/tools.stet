@@ -1,7 +1,8 @@
 // The workshop's panel.
 import icons { Icon }
-import ../commands { run }
+import ../commands { open_field, run }
 import ../fields
+import ../play
 import ../rules/layout { Length, Lie, Place, Shape, Stand, Sun }
 import ../wording { capitalized, complaint, piece_name }
 import ../workshop
@@ -27,19 +28,20 @@ pub view Tools() {
     <button disabled={not workshop.can_undo} on.click={run(:take_back)}>
       <Icon name={icons.undo_2}/>"Undo"
     </button>
+    // It isn't `disabled`, so that a press takes in what's half typed, which may mend the field.
+    <button
+      class="primary"
+      aria-disabled={not workshop.flaws.is_empty()}
+      on.click={if fields.open is some(field) and field.course() is not none { open_field(field) }}
+    >
+      <Icon name={icons.play}/>"Play"
+    </button>
   </div>
   <Findings/>
   <PieceSettings/>
   <Additions/>
   <SunSetting/>
-  if fields.is_unsaved { <UnsavedField/> }
   <Routes light={workshop.light}/>
-}
-
-pub view UnsavedField() {
-  <p class="unsaved-field" role="alert">
-    "This field couldn't be saved, so what's changed since will be lost when you leave it."
-  </p>
 }
 
 // It keeps its height, so that a change doesn't move the controls from under the pointer.
@@ -47,7 +49,13 @@ view Findings() {
   <div class="findings" role="status" tabindex="0">
     if workshop.flaws.is_empty() {
       <p>"This field is sound."</p>
-      <p class="advice">"Drag a piece to move it, or type its place."</p>
+      <p class="advice">
+        if play.par is some(par) {
+          "Its par is {par}, which any change but a new name will drop."
+        } else {
+          "Drag a piece to move it, or type its place. Then play, and win it, to set its par."
+        }
+      </p>
     } else {
       <ul aria-label="Why it can't be played">
         for i, flaw in workshop.flaws key i {

@@ -3,12 +3,17 @@ import icons { Icon }
 import ../commands { run }
 import ../play
 import ../rules/day { levels }
+import ../rules/field { longest_par }
 import ../rules/progress { stars }
 import ../saved
 import ../wording { against_par, outcome }
 import ./timetable { Stars }
 
 live next_level = if play.level_index is some(index) { saved.level_after(index) } else { none }
+live saves_day = play.level is not none and saved.is_day_saved
+
+// Whose round there is to watch.
+live champion = if play.level is none { "maker" } else { "keeper" }
 
 pub view Victory() {
   // The page follows the focus to the main button, and can go further than it needs to. In a window
@@ -20,17 +25,19 @@ pub view Victory() {
     Window.scroll_into_view(if @next_level is none { "play-again" } else { "next-level" })
   }
 
-  level = play.level else return
-
   <section class="victory" aria-labelledby="victory-title">
     <h2 id="victory-title">
-      if saved.is_day_saved { "The day is saved!" } else { "The tower is lit!" }
-      <Stars class="prize" count={stars(play.round.shots, level.par)}/>
+      if @saves_day { "The day is saved!" } else { "The tower is lit!" }
+      if play.par is some(par) { <Stars class="prize" count={stars(play.round.shots, par)}/> }
     </h2>
     <p id="verdict">
-      {against_par(play.round.shots, level.par)}
-      if saved.best_at(level) is some(best) and best < play.round.shots { " Your best is {best}." }
-      if saved.is_day_saved {
+      if play.par is some(par) {
+        {against_par(play.round.shots, par)}
+      } else {
+        "That took {play.round.shots} shots, and a par needs {longest_par} or fewer."
+      }
+      if play.best is some(best) and best < play.round.shots { " Your best is {best}." }
+      if @saves_day {
         " You have {saved.total_stars} of the day's {3 * levels.size} stars."
       }
     </p>
@@ -39,16 +46,18 @@ pub view Victory() {
       <button id="play-again" autofocus={@next_level is none} on.click={run(:restart)}>
         <Icon name={icons.rotate_ccw}/>"Play again"
       </button>
-      <button on.click={run(:watch_keeper)}><Icon name={icons.eye}/>"Watch the keeper"</button>
+      if not play.record.is_empty() {
+        <button on.click={run(:watch_keeper)}><Icon name={icons.eye}/>"Watch the {@champion}"</button>
+      }
     </div>
   </section>
 }
 
 pub view KeepersRound() {
   <section class="victory" aria-labelledby="keeper-title">
-    <h2 id="keeper-title">"The keeper's round"</h2>
+    <h2 id="keeper-title">"The {@champion}'s round"</h2>
     <p id="verdict" aria-live="polite">
-      "The keeper does this one in {play.record.size.with_noun("shot", "shots")}."
+      "The {@champion} does this one in {play.record.size.with_noun("shot", "shots")}."
       if not play.is_moving and play.shot is some(shot) { " {outcome(shot.bumps)}" }
     </p>
     <div class="choices">
