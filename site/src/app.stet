@@ -34,7 +34,7 @@ claim never uses Storage.set except [
   rounds.keep,
   rounds.set_on_field,
   rounds.note_open,
-  fields.store,
+  fields.store, fields.delete,
   sound.toggle,
 ]
 

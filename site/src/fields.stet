@@ -8,7 +8,9 @@ import ./rules/course { FieldId }
 import ./rules/field { Field, Name }
 import ./rules/game { Game }
 import ./rules/layout { Layout }
+import ./rules/link
 import ./rules/progress { Shots }
+import ./sending
 
 pub const most_fields = 20
 
@@ -23,17 +25,28 @@ pub var open: Field? = first_open()
 // What the browser has refused to store still lasts for as long as the field is open.
 pub var is_unsaved = false
 
-// As with a level, the page goes back to a field that has a kept round. A reload also goes back to
-// the workshop.
+// A link comes first. As with a level, the page otherwise goes back to a field that has a kept
+// round, and a reload also goes back to the workshop.
 fn first_open() -> Field? {
+  if sending.linked_field() is some(field) { return field }
   field = try find(try FieldId.parse(try rounds.last_open()))
   if rounds.was_building() or rounds.resume(try field.course()) is not none { field } else { none }
 }
 
 fn key_of(id: FieldId) -> Text { "field/{id.text()}" }
 
+pub fn find(id: FieldId) -> Field? { if id is :sent(code) { find_sent(code) } else { find_own(id) } }
+
+// All that's stored of a sent field is the best score, since its link has the rest.
+fn find_sent(code: Str) -> Field? {
+  var field = try link.field_in(code)
+  text = Storage.get(:local, key_of(field.id)) else return field
+  if json.try_decode<Shots>(text) is some(shots) { field.note_score(shots) }
+  field
+}
+
 // The maker's round is played again, so one that's damaged costs the field only its par.
-pub fn find(id: FieldId) -> Field? {
+fn find_own(id: FieldId) -> Field? {
   stored = try json.try_decode<OwnField>(try Storage.get(:local, key_of(id)))
   var field = Field(id, stored.name, stored.layout, aims: stored.round)
   best = if stored.round.is_empty() { stored.best } else { field.par() }
@@ -48,28 +61,37 @@ fn serials() -> List<Text> {
 // The oldest comes first, and any that's damaged is left out.
 pub fn all_own() -> List<Field> { serials().filter_map(serial => find(:own(serial))) }
 
-// Stores the field, or removes it if that's none. Returns false if the browser refuses.
-fn store(id: FieldId, field: Field?) -> Bool {
-  text = field.map(own => json.encode(OwnField {
-    name: own.name,
-    layout: own.layout,
-    round: own.makers_round(),
-    best: own.best,
-  }))
+fn text_of(field: Field) -> Text? {
+  if not field.is_own() { return field.best.map(shots => json.encode(shots)) }
+  json.encode(OwnField {
+    name: field.name,
+    layout: field.layout,
+    round: field.makers_round(),
+    best: field.best,
+  })
+}
 
-  Storage.set(:local, key_of(id), text)
+// Returns false if the browser refuses.
+fn store(field: Field) -> Bool {
+  claim before Storage.set(_, key, _) { key == "field/{field.id.text()}" }
+
+  Storage.set(:local, key_of(field.id), text_of(field))
 }
 
 pub fn add(name: Name, layout: Layout) -> Field {
   if all_own().size >= most_fields { fail Refusal.too_many }
   newest = serials().filter_map(serial => uuid.parse(serial)).last()
   field = Field(:own("{uuid.v7_after(newest, Clock.now(), Random.bytes(16))}"), name, layout)
-  if not store(field.id, field) { fail Refusal.not_stored }
+  if not store(field) { fail Refusal.not_stored }
   field
 }
 
 pub fn delete(id: FieldId) {
-  _ = store(id, none)
+  claim before Storage.set(_, key, _) {
+    key == "field/{id.text()}" or key == "field-round/{id.text()}"
+  }
+
+  _ = Storage.set(:local, key_of(id), none)
   rounds.set_on_field(id, none)
 }
 
@@ -81,7 +103,7 @@ pub fn show(take field: Field?) {
 pub fn change_open(change: fn(edit Field)) {
   if edit @open is some(field) {
     change(edit field)
-    @is_unsaved = not store(field.id, field)
+    @is_unsaved = not store(field)
   }
 }
 
@@ -91,5 +113,5 @@ pub fn record_win(game: Game) {
   :field(id, _) = game.course else return
   var stored = find(id) else return
   stored.record_win(game)
-  if not store(id, stored) { @is_unsaved = true }
+  if not store(stored) { @is_unsaved = true }
 }

@@ -4,8 +4,8 @@ import ./rules/aim { Aim }
 import ./rules/level { Level }
 
 // Few frames make a test quick, and don't change where a shot goes.
-pub fn open_game() -> BrowserTab {
-  tab = open_tab("/")
+pub fn open_game(address: Str = "/", browser: Str = "tab") -> BrowserTab {
+  tab = open_tab(address, browser: browser)
   tab.set_frame_rate(10)
   tab
 }

@@ -16,7 +16,7 @@ import ./sound
 const longest_frame_ms = 100.0
 
 // In the workshop, the game waits unseen on its tee, and takes no shot, Undo or restart.
-pub var is_building = rounds.was_building() and fields.open is not none
+pub var is_building = rounds.was_building() and fields.open?.is_own() == true
 
 var game = first_game()
 

@@ -5,6 +5,7 @@ import ../commands
 import ../fields { most_fields }
 import ../play
 import ../rules/field { Field }
+import ../sending
 import ../workshop
 
 pub view FieldActions(field: Field) {
@@ -17,7 +18,18 @@ pub view FieldActions(field: Field) {
     if field.is_own() and not play.is_building {
       <button on.click={commands.build(field)}><Icon name={icons.pencil}/>"Back to building"</button>
     }
+    if field.par() is not none {
+      <button on.click={sending.copy_link()}><Icon name={icons.link}/>"Copy link"</button>
+    }
   </div>
+  if sending.shown is some(shown) {
+    <div id="link" class="sent">
+      <p role="status">
+        if shown.is_copied { "The link is copied." } else { "This browser wouldn't copy the link. Here it is." }
+      </p>
+      <p class="address" tabindex="0">{shown.address}</p>
+    </div>
+  }
 }
 
 pub view WorkshopDoor() {
