@@ -35,7 +35,9 @@ fn first_open() -> Field? {
 
 fn key_of(id: FieldId) -> Text { "field/{id.text()}" }
 
-pub fn find(id: FieldId) -> Field? { if id is :sent(code) { find_sent(code) } else { find_own(id) } }
+pub fn find(id: FieldId) -> Field? {
+  if id is :sent(code) { find_sent(code) } else { find_own(id) }
+}
 
 // All that's stored of a sent field is the best score, since its link has the rest.
 fn find_sent(code: Str) -> Field? {

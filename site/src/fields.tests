@@ -302,3 +302,73 @@ test "a maker's round that no longer wins costs the field its par, and nothing m
   tab.reload()
   expect my_fields(tab) == ["Dogleg: No par yet"]
 }
+
+fn open_in_another_tab(name: Str) -> BrowserTab {
+  tab = open_game()
+  tab.click("My fields")
+  tab.click("Open {name}")
+  tab
+}
+
+test "two tabs that build different fields keep both, and share the room for 20" {
+  (first, second) = (open_dogleg(), open_game())
+  copy_level(second, "6. Siesta")
+  first.type("Notch", "3")
+  second.type("Notch", "5")
+  first.click("My fields")
+  for _ in 0..18 { second.click("Copy to the workshop") }
+  expect first.count(css(".shelf .name")) == 20
+  first.click("Close")
+  first.click("Copy to the workshop")
+  expect first.has_text(css(".toast"), "You have 20 fields already.")
+  expect first.is_enabled("Undo") and notches(open_in_another_tab("Dogleg")) == ["7", "3"]
+}
+
+test "of two tabs that win one field at the same time, the shorter win stands" {
+  set_time_limit(120s)
+  first = open_dogleg()
+  second = open_in_another_tab("Dogleg")
+  for tab in [first, second] { tab.click("Play") }
+  for tab in [first, second] { take_shot(tab, "10", "55") }
+  take_shot(second, "-75", "40")
+  line_up(first, "-68", "50")
+  line_up(second, "-104", "40")
+  (early, late) = each((first, second), (second, first))
+  early.click("Shoot")
+  wait(each(0s, 1s))
+  late.click("Shoot")
+  wait(4s)
+  expect score(first) == ["2 of 2", "2", "2"] and score(second) == ["2 of 2", "3", "2"]
+}
+
+test "a field that another tab changes or deletes is left, and a shot that's rolling earns nothing" {
+  builder = open_dogleg()
+  player = open_in_another_tab("Dogleg")
+  player.type("Piece", "The tee")
+  enter(player, "Name", "Elbow")
+  player.click("Play")
+  take_shot(player, "10", "55")
+  expect builder.value("Name") == "Elbow" and builder.is_disabled("Undo")
+  line_up(player, "-68", "50")
+  player.click("Shoot")
+  move_piece(builder, "The shed", 571, 140)
+  wait(4s)
+  expect player.has_text(css(".toasts"), "Elbow was changed in another tab.")
+  expect player.is_disabled("Undo") and when_played(player) == "7 12, 0, –"
+
+  builder.click("My fields")
+  builder.click("Delete Elbow")
+  builder.click("Delete")
+  expect player.has_text(css(".toasts"), "Elbow was deleted in another tab.")
+  expect marked_level(player) == ["1"] and field_keys(player) == []
+}
+
+test "a win gives no par to a field that was changed unheard, and doesn't bring back a deleted one" {
+  tab = open_dogleg()
+  tab.click("Play")
+  key = field_keys(tab)[0]
+  changed: Text? = each(tab.stored(:local, key)?.replace(`"x":570`, `"x":571`), none)
+  tab.store(:local, key, changed, is_heard: false)
+  play_short_win(tab)
+  expect tab.stored(:local, key) == changed
+}

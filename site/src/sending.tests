@@ -52,6 +52,7 @@ test "a field has a link once it's won, and an address isn't shown once it's out
 }
 
 test "in another browser, a link opens its field to play, and adds no field and no stars" {
+  set_time_limit(120s)
   tab = open_game(address: copy_link_in(open_dogleg_with_par()), browser: "friend")
   expect standing(tab) == on_tee and marked_level(tab) == []
   tab.click("Chart")

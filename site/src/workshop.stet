@@ -1,4 +1,5 @@
 // The field that's being built.
+import storage
 import unicode
 import extra/undo
 import widgets/dialog
@@ -74,6 +75,23 @@ pub fn ask_to_delete(field: Field) {
     fields.delete(field.id)
     if fields.open?.id == field.id { commands.open_day() }
   }
+}
+
+live other_tabs = storage.watch("field/", on.outside_change: catch_up())
+
+// Follows what another tab has done to the open field. Undo would now take back that tab's work.
+fn catch_up() {
+  before = fields.open else return
+  if fields.is_unsaved { return }
+  now = fields.find(before.id) else {
+    tell("{before.name} was deleted in another tab.")
+    return commands.open_day()
+  }
+
+  if now.layout != before.layout or now.name != before.name { @history.clear() }
+  if now.layout == before.layout { return fields.show(now) }
+  if not play.is_building { tell("{now.name} was changed in another tab.") }
+  commands.build(now)
 }
 
 pub fn choose(piece: Piece) { @chosen = piece }

@@ -1,5 +1,6 @@
 // The way into the workshop, and the list of the player's own fields.
 import icons { Icon }
+import storage
 import widgets/dialog
 import ../commands
 import ../fields { most_fields }
@@ -50,6 +51,7 @@ fn standing(field: Field) -> Text {
 
 pub view Shelf() {
   var own = fields.all_own()
+  live other_tabs = storage.watch("field/", on.outside_change: @own = fields.all_own())
 
   <dialog.Dialog
     class="shelf dark"
