@@ -13,12 +13,19 @@ pub fn beam_points(beam: Beam) -> Text {
 }
 
 // Back along the first leg, on the wooden frame. Its rays reach 16 paces, and have to stop short of
-// the picture's edge.
+// the picture's edge, which comes nearer at its round corners.
 fn lens_place(first: Leg) -> Vector {
   (entry, step) = (Vector.from_point(first.from), Vector.from_point(stride(first.toward)))
-  is_at_side = entry.x < 2.0 or entry.x > F64(field_size) - 2.0
-  inward = if is_at_side { step.x.abs() } else { step.y.abs() }
-  entry - step * ((F64(frame_width) / 2.0 - 1.0) / inward)
+  place = entry - step * min(paces_to_frame(entry.x, step.x), paces_to_frame(entry.y, step.y))
+  from_middle = place - F64(field_size) / 2.0
+  is_in_corner = min(from_middle.x.abs(), from_middle.y.abs()) > F64(field_size) / 2.0 + 8.0
+  if is_in_corner { place + step * 4.0 } else { place }
+}
+
+// How far back a beam is when it's midway across the frame, going by just one of x and y.
+fn paces_to_frame(entry: F64, step: F64) -> F64 {
+  to_fence = if step > 0.0 { entry } else { F64(field_size) - entry }
+  ((if to_fence < 2.0 { 0.0 } else { to_fence }) + F64(frame_width) / 2.0 - 1.0) / step.abs()
 }
 
 pub view Sunbeam(beam: Beam, number: Int, is_credited: Bool) {
