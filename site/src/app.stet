@@ -28,13 +28,13 @@ claim before saved.record_win(game) {
   game.course is :level(_) and game.shooter == :player and game.round.is_won()
 }
 
-
 claim never uses Storage.set except [
   saved.record_win,
   rounds.keep,
   rounds.set_on_field,
   rounds.note_open,
-  fields.store, fields.delete,
+  fields.store,
+  fields.delete,
   sound.toggle,
 ]
 

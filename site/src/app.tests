@@ -1,5 +1,8 @@
 import test_tabs { BoundingBox, BrowserTab, css, open_blank_tab, open_tab, wait }
-import ./helpers { aim_at, line_up, open_game, open_game_having_won, play_record, take_shot }
+import ./helpers {
+  aim_at, build_dogleg, enter, line_up, play_short_win, open_game, open_game_having_won,
+  play_record, take_shot,
+}
 import ./rules/day { levels }
 
 with test_tabs
@@ -243,6 +246,49 @@ test "in any window, the first hint is clear of the ground and of the panel" {
     field = tab.bounding_box(css(".field"))
     if field.y + field.height + 12.0 <= F64(height) { expect hint.y + hint.height <= F64(height) }
   }
+}
+
+test "on a phone, a field is built, played and sent with the picture in view, whatever its name" {
+  set_time_limit(120s)
+  (width, height) = phones[each(0..2)]
+  tab = open_blank_tab()
+  tab.add_touch_screen()
+  tab.resize(width, height)
+  tab.visit("/")
+  tab.set_frame_rate(10)
+  tab.set_reduced_motion(true)
+  build_dogleg(tab)
+  enter(tab, "Name", "W".repeat(24))
+  tab.scroll_by(css(".nameplate"), 0.0, -2000.0)
+  tab.scroll_by(css(".nameplate"), 0.0, 150.0)
+  expect_in_view_together(
+    tab,
+    [css(".field"), "Undo", "Play", css(".findings"), "Piece", "Across", "Down"],
+    width,
+    height,
+  )
+  expect not tab.overflows_horizontally(css("html"))
+
+  tab.tap("Play")
+  if height == 667 { tab.scroll_by(css(".briefing"), 0.0, 150.0) }
+  expect_in_view_together(tab, [css(".field"), "Aim", "Power", "Shoot", "Undo"], width, height)
+  play_short_win(tab)
+  expect_in_view_together(tab, [css(".field"), css(".prize"), "Play again"], width, height)
+  tab.tap("Copy link")
+  expect_in_view_together(tab, ["Copy link", css(".address")], width, height)
+  expect not tab.overflows_horizontally(css("html"))
+
+  // The page has scrolled, and a tap at once in the same spot would count as a double press.
+  wait(1s)
+  tab.tap("My fields")
+  expect_in_view_together(tab, [css(".shelf .name"), css(".standing"), "Close"], width, height)
+}
+
+test "clicking about at random in the workshop never breaks the page" {
+  set_time_limit(120s)
+  tab = open_game()
+  build_dogleg(tab)
+  tab.run_random_steps(120)
 }
 
 test "clicking about at random never breaks the page" {

@@ -40,7 +40,8 @@ pub const commands: List<Command<Action>> = [
   Command { id: :show_help, label: "How to play", keys: "?" },
 ]
 
-const workshop_commands = commands.filter(command => command.id is :cancel_pull | :take_back | :toggle_sound | :show_help)
+const workshop_commands =
+  commands.filter(command => command.id is :cancel_pull | :take_back | :toggle_sound | :show_help)
 
 var listener = shortcuts.Listener()
 

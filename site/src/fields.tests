@@ -70,7 +70,9 @@ test "a 21st field is refused with a message, and leaves the 20 as they were" {
   tab = open_game()
   for _ in 0..20 { tab.click("Copy to the workshop") }
   before = all_stored(tab)
-  expect before.size == 20 and tab.count(css(".toast")) == 0
+  expect before.size == 20 and tab.has_text(css(".toasts"), "now building a copy of First Light")
+  wait(2m)
+  expect tab.count(css(".toast")) == 0
   copy_level(tab, "6. Siesta")
   expect tab.has_text(css(".toast"), "You have 20 fields already.")
   expect all_stored(tab) == before and marked_level(tab) == ["6"]
@@ -320,7 +322,7 @@ test "two tabs that build different fields keep both, and share the room for 20"
   expect first.count(css(".shelf .name")) == 20
   first.click("Close")
   first.click("Copy to the workshop")
-  expect first.has_text(css(".toast"), "You have 20 fields already.")
+  expect first.has_text(css(".toasts"), "You have 20 fields already.")
   expect first.is_enabled("Undo") and notches(open_in_another_tab("Dogleg")) == ["7", "3"]
 }
 

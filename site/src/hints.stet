@@ -11,9 +11,9 @@ var charted: Course? = none
 
 pub live chart = if @charted == play.course { play.chart } else { none }
 pub live shows_chart = @chart is not none
-pub live is_newcomer = play.round.shots == 0
-  and play.best is none
-  and levels.all(level => saved.best_at(level) is none)
+
+pub live is_newcomer =
+  play.round.shots == 0 and play.best is none and levels.all(level => saved.best_at(level) is none)
 
 pub fn toggle_chart() {
   @charted = if @shows_chart or play.chart is none { none } else { play.course }

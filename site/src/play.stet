@@ -33,8 +33,13 @@ live label = fields.open?.id.text() else @course.label()
 pub live par: Int? = if @level is some(level) { level.par } else { fields.open?.par() }
 pub live best = if @level is some(level) { saved.best_at(level) } else { fields.open?.best }
 pub live record = @level?.record else fields.open?.makers_round() else []
-pub live chart: List<Notch>? =
-  if @level is some(level) { level.posts.map(post => post.charted) } else { fields.open?.chart() }
+
+pub live chart: List<Notch>? = if @level is some(level) {
+  level.posts.map(post => post.charted)
+} else {
+  fields.open?.chart()
+}
+
 pub live is_keepers_round = @game.shooter == :keeper
 pub live round = @game.round
 pub live shot = @game.shot

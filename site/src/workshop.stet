@@ -53,6 +53,8 @@ pub fn copy_open() {
     })
   }
 
+  // A copy of the field that's being built looks just like it.
+  if play.is_building { toasts.show("You're now building a copy of {name}.") }
   open(made)
 }
 

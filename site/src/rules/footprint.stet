@@ -61,8 +61,7 @@ pub fn piece_at(layout: Layout, place: Place) -> Piece? {
 }
 
 fn smallest_near(layout: Layout, place: Place, paces: Int) -> Piece? {
-  layout
-    .pieces()
+  layout.pieces()
     .filter(piece => footprint(layout, piece).is_near(circle(place, 0), paces))
     .min_by(piece => footprint(layout, piece).bulk())
 }

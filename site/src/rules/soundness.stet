@@ -66,14 +66,17 @@ fn crowds(stand: Stand, other: Stand, sun: Sun) -> Bool {
     and across * across < least_gap * least_gap * (step.x * step.x + step.y * step.y)
 }
 
-// The place nearest the middle, on a grid, where a piece is near nothing. It's none if there's none.
+// The place nearest the middle, on a grid, where a piece is near nothing. It's none if there's
+// none.
 pub fn free_place(layout: Layout, piece: Piece) -> Place? {
   others = layout.pieces().filter(other => other != piece).map(other => footprint(layout, other))
   shape = footprint(layout, piece)
-  List.filled_by(37 * 37, cell => Place { x: 20 * (cell % 37), y: 20 * (cell / 37) })
+  List
+    .filled_by(37 * 37, cell => Place { x: 20 * (cell % 37), y: 20 * (cell / 37) })
     .filter(place => {
       ground = shape.moved_to(place)
-      not ground.is_near_fence(least_gap) and not others.any(other => ground.is_near(other, least_gap))
+      not ground.is_near_fence(least_gap)
+        and not others.any(other => ground.is_near(other, least_gap))
     })
     .min_by(place => (place.x - 360).pow(2) + (place.y - 360).pow(2))
 }

@@ -21,7 +21,9 @@ pub view Bench() {
     class="bench"
     tabindex="-1"
     on.pointerdown={
-      if event.button == 0 { dragging.begin(event.id, place_of(event), not event.touch and not event.pen) }
+      if event.button == 0 {
+        dragging.begin(event.id, place_of(event), not event.touch and not event.pen)
+      }
     }
     on.pointermove={dragging.move(event.id, place_of(event))}
     on.pointerup={dragging.release(event.id)}

@@ -60,7 +60,11 @@ pub view Controls() {
       <button disabled={play.round.shots == 0} on.click={run(:restart)}>
         <Icon name={icons.rotate_ccw}/>"Restart"
       </button>
-      <button disabled={play.chart is none} aria-pressed={hints.shows_chart} on.click={run(:toggle_chart)}>
+      <button
+        disabled={play.chart is none}
+        aria-pressed={hints.shows_chart}
+        on.click={run(:toggle_chart)}
+      >
         <Icon name={icons.map}/>"Chart"
       </button>
     </div>

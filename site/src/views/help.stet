@@ -27,6 +27,10 @@ pub view Help(on.close) {
           <b>"Par earns three stars,"</b>
           " and up to twice par earns two. Undo is free, and so is the chart, which marks each mirror's right notch in green."
         </li>
+        <li>
+          <b>"Copy a level to the workshop"</b>
+          " to build a field of your own. Win it to set its par, and then send its link to anyone."
+        </li>
       </ul>
       <shortcuts.Sheet class="keys" commands={commands}/>
     </div>

@@ -3,6 +3,7 @@
 .actions:empty { display: none }
 .door button, .actions button { flex: auto }
 .door button { background: var(--well) }
+.sent { scroll-margin-block: 8px }
 .sent p { margin: 0 }
 .address { max-height: 4.2em; overflow-y: auto; padding: 4px 8px; border-radius: 8px; background: var(--well); font: 0.75rem/1.4 monospace; word-break: break-all; user-select: all }
 .unsaved-field { margin: 0; color: var(--gold) }

@@ -17,7 +17,9 @@ pub view FieldActions(field: Field) {
   }
   <div class="actions">
     if field.is_own() and not play.is_building {
-      <button on.click={commands.build(field)}><Icon name={icons.pencil}/>"Back to building"</button>
+      <button on.click={commands.build(field)}>
+        <Icon name={icons.pencil}/>"Back to building"
+      </button>
     }
     if field.par() is not none {
       <button on.click={sending.copy_link()}><Icon name={icons.link}/>"Copy link"</button>
@@ -26,7 +28,11 @@ pub view FieldActions(field: Field) {
   if sending.shown is some(shown) {
     <div id="link" class="sent">
       <p role="status">
-        if shown.is_copied { "The link is copied." } else { "This browser wouldn't copy the link. Here it is." }
+        if shown.is_copied {
+          "The link is copied."
+        } else {
+          "This browser wouldn't copy the link. Here it is."
+        }
       </p>
       <p class="address" tabindex="0">{shown.address}</p>
     </div>

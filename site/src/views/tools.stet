@@ -99,7 +99,8 @@ view PieceSettings() {
     if workshop.piece is :mirror(index) {
       <MirrorSettings index={index} stand={workshop.layout.mirrors[index]}/>
     }
-    if workshop.piece is :prop(index) and workshop.layout.props[index].shape is :hedge(lie, length) {
+    if workshop.piece is :prop(index)
+        and workshop.layout.props[index].shape is :hedge(lie, length) {
       <HedgeSettings index={index} lie={lie} length={length}/>
     }
     <button

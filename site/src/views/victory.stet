@@ -28,7 +28,9 @@ pub view Victory() {
   <section class="victory" aria-labelledby="victory-title">
     <h2 id="victory-title">
       if @saves_day { "The day is saved!" } else { "The tower is lit!" }
-      if play.par is some(par) { <Stars class="prize" count={stars(play.round.shots, par)}/> }
+      if play.par is some(par) {
+        <Stars class="prize" count={stars(play.round.shots, par)}/>
+      }
     </h2>
     <p id="verdict">
       if play.par is some(par) {
@@ -47,7 +49,9 @@ pub view Victory() {
         <Icon name={icons.rotate_ccw}/>"Play again"
       </button>
       if not play.record.is_empty() {
-        <button on.click={run(:watch_keeper)}><Icon name={icons.eye}/>"Watch the {@champion}"</button>
+        <button on.click={run(:watch_keeper)}>
+          <Icon name={icons.eye}/>"Watch the {@champion}"
+        </button>
       }
     </div>
   </section>
