@@ -38,6 +38,11 @@ claim never uses Storage.set except [
   sound.toggle,
 ]
 
+// Only play changes a level's kept round, and it does nothing in the workshop.
+claim never uses rounds.keep except [play.start_again, play.take_back, play.advance]
+
+// A field is only added by copying, and only deleted after a yes.
+claim never uses fields.add except [workshop.copy_open]
 claim before fields.delete(_) { dialog.confirm returned true }
 
 // Only `advance` moves a game on, and it hands over each win. `resume` never gives a won game,

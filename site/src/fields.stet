@@ -81,6 +81,8 @@ fn store(field: Field) -> Bool {
 }
 
 pub fn add(name: Name, layout: Layout) -> Field {
+  claim before store(_) { last all_own returned own and own.size < 20 }
+
   if all_own().size >= most_fields { fail Refusal.too_many }
   newest = serials().filter_map(serial => uuid.parse(serial)).last()
   field = Field(:own("{uuid.v7_after(newest, Clock.now(), Random.bytes(16))}"), name, layout)
@@ -111,6 +113,9 @@ pub fn change_open(change: fn(edit Field)) {
 
 // What's stored is read afresh, so that a win undoes nothing that another tab has done.
 pub fn record_win(game: Game) {
+  // A win on a sent field can't reach one of the player's own.
+  claim before store(field) { game.course is :field(id, _) and field.id == id }
+
   if edit @open is some(field) { field.record_win(game) }
   :field(id, _) = game.course else return
   var stored = find(id) else return

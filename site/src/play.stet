@@ -104,8 +104,8 @@ pub fn build(take field: Field) {
 }
 
 pub fn start_again(shooter: Shooter) {
-  claim @game.course == old @game.course and (@is_building or @game.round.shots == 0)
-  claim if @is_building { Storage.set never called }
+  claim @game.course == old @game.course and (old @is_building or @game.round.shots == 0)
+  claim if old @is_building { Storage.set never called }
 
   if @is_building { return }
   @game = Game(@course, shooter: shooter)
@@ -113,14 +113,15 @@ pub fn start_again(shooter: Shooter) {
 }
 
 pub fn shoot(shooter: Shooter, aim: Aim) {
-  claim if shooter != old @game.shooter or @is_building { identical(@game, old @game) }
+  claim if shooter != old @game.shooter or old @is_building { identical(@game, old @game) }
 
-  if not @is_building and @game.shoot(shooter, aim) { sound.kick(aim.power) }
+  if @is_building { return }
+  if @game.shoot(shooter, aim) { sound.kick(aim.power) }
 }
 
 pub fn take_back() {
-  claim if @is_building { Storage.set never called }
-  claim if old @game.shooter == :player and old @game.round.shots > 0 and not @is_building {
+  claim if old @is_building { Storage.set never called }
+  claim if old @game.shooter == :player and old @game.round.shots > 0 and not old @is_building {
     identical(@game.earlier + [@game.round], old @game.earlier)
   } else {
     identical(@game, old @game)
@@ -155,9 +156,7 @@ task roll {
 
 fn advance(ticks: Int) {
   // Play never ends in a win that isn't handed over to be saved.
-  claim if @game.is_players_win() {
-    if @game.course is :level(_) { saved.record_win called } else { fields.record_win called }
-  }
+  claim if @game.is_players_win() { record_win called }
 
   (notches_before, beams_before) = (@notches, @light.credited.size)
   for _ in 0..ticks {
@@ -169,6 +168,11 @@ fn advance(ticks: Int) {
   if @light.credited.size > beams_before { sound.chime(@light.credited.size) }
   if @is_won { sound.fanfare() }
   rounds.keep(@game)
-  if not @game.is_players_win() { return }
-  if @game.course is :level(_) { saved.record_win(@game) } else { fields.record_win(@game) }
+  if @game.is_players_win() { record_win(@game) }
+}
+
+fn record_win(game: Game) {
+  claim if game.course is :level(_) { saved.record_win called } else { fields.record_win called }
+
+  if game.course is :level(_) { saved.record_win(game) } else { fields.record_win(game) }
 }

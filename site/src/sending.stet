@@ -54,6 +54,8 @@ task keep_address {
 }
 
 fn follow_address() {
+  claim never uses Storage.set
+
   // Back has left the link.
   if router.fragment() == "" { return commands.open_day() }
 

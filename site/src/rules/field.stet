@@ -37,6 +37,14 @@ pub spec fn is_win_on(game: Game, id: FieldId, layout: Layout) -> Bool {
 pub fn Field.new(id: FieldId, name: Name, layout: Layout, aims: [Aim] = []) -> Field {
   claim result.id == id and result.name == name and result.layout == layout and result.best is none
   claim if result.makers_win is some(win) { win.aims == aims }
+  claim every win: Game {
+    if win.course is :field(its_id, _)
+        and is_win_on(win, its_id, layout)
+        and win.aims == aims
+        and aims.size <= 20 {
+      result.makers_win is not none
+    }
+  }
 
   var field = Field { id, name, layout }
   if not 1 <= aims.size <= longest_par { return field }

@@ -3,6 +3,8 @@ import ./layout { Layout, Piece, Place }
 import ./mirror { dial_radius }
 import ./plant { Prop, field_size }
 
+part proofs/footprint
+
 const ball_radius = 12
 
 // A box with its corners cut off, and then a `rim` all round. A circle is nothing but rim. These

@@ -1,8 +1,8 @@
 // A level is a plant at one hour of the day, with a place for the ball and a par.
 import ./aim { Aim }
-import ./compass { Heading, Point, at, heading, pace }
+import ./compass { Heading, Point, at, heading, pace, stride }
 import ./mirror { Mirror, Notch }
-import ./plant { Plant, Prop, fence, field_size }
+import ./plant { Plant, Prop, fence, fence_is_sealed, field_size }
 import ./ray { cast }
 import ./round { Round }
 import ./solid { is_in_fence, is_in_mirror, is_in_prop, spot_at }
@@ -42,7 +42,22 @@ pub fn Level.beam_count(self) -> Int { @posts.count(post => post.sunlit) }
 // Where the sun has to come through the fence to shine on a point. In the workshop, that point may
 // be on the fence itself.
 pub fn entry_toward(point: Point, sun: Heading) -> Point {
+  // It's on the line through the point, and within a pace of the fence.
+  claim stride(sun).x * (result.y - point.y) == stride(sun).y * (result.x - point.x)
+  claim if not is_in_fence(spot_at(point)) {
+    not is_in_fence(spot_at(result))
+      and (min(result.x, result.y) <= 1000 or max(result.x, result.y) >= 719_000)
+  }
+
+  proof if not is_in_fence(spot_at(point)) {
+    fence_is_sealed(point, heading(sun + 12), 2000, 2_000_000)
+  }
+
   leg = cast(point, heading(sun + 12), fence()) else return point
+  proof if not is_in_fence(spot_at(point)) and is_in_fence(spot_at(leg.end())) {
+    fence_is_sealed(point, leg.toward, leg.paces, 1000 * leg.paces)
+  }
+
   leg.end()
 }
 
@@ -66,7 +81,7 @@ pub fn lets_each_beam_in(plant: Plant) -> Bool {
   true
 }
 
-spec fn is_always_open(point: Point, plant: Plant) -> Bool {
+pub spec fn is_always_open(point: Point, plant: Plant) -> Bool {
   not is_in_fence(spot_at(point))
     and (every prop in plant.props { not is_in_prop(spot_at(point), prop) })
     and every mirror in plant.mirrors {

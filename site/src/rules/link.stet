@@ -32,6 +32,16 @@ pub fn field_in(code: Str) -> Field? {
   if field.par() is none { none } else { field }
 }
 
+// A link that's been copied opens, with the same name, layout and maker's round.
+pub proof fn opens_as_it_was_sent(mine: Field) {
+  claim if code_of(mine) is some(code) {
+    field_in(code) is some(sent)
+      and sent.name == mine.name
+      and sent.layout == mine.layout
+      and sent.makers_round() == mine.makers_round()
+  }
+}
+
 // A checksum goes first, since damage could leave another field that's just as sound.
 fn sealed(contents: [u8]) -> Text {
   codec.base64_url(concat([crc.crc32(0, contents).be_bytes(), contents]))

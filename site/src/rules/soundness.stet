@@ -1,8 +1,11 @@
 // Whether a layout can be played, and what's wrong with it if not.
 import ./compass { stride }
-import ./footprint { footprint }
+import ./footprint { footprint, keeps_every_spot_apart }
 import ./layout { Layout, Piece, Place, Stand, Sun }
+import ./level { entry_toward, is_always_open }
 import ./light { Light }
+
+part proofs/soundness
 
 pub const least_gap = 30
 
@@ -32,26 +35,54 @@ pub fn Flaw.blames_beam(self, layout: Layout, beam: Int) -> Bool {
 }
 
 pub fn flaws(layout: Layout) -> List<Flaw> {
-  var found = List<Flaw>()
-  pieces = layout.pieces()
-  for index, piece in pieces {
-    ground = footprint(layout, piece)
-    if ground.is_near_fence(least_gap) { found.push(:near_fence(piece)) }
-    for other in pieces[..index] {
-      if ground.is_near(footprint(layout, other), least_gap) { found.push(:too_near(piece, other)) }
-    }
-  }
+  claim result.is_empty() == is_sound(layout)
 
-  for later, stand in layout.mirrors {
-    for earlier, other in layout.mirrors[..later] {
-      if crowds(stand, other, layout.sun) { found.push(:sunbeams_too_near(earlier, later)) }
-    }
-  }
-
+  var found = crowding(layout) + crowded_sunbeams(layout)
   if not layout.mirrors.any(stand => stand.sunlit) {
     found.push(:no_sunbeam)
   } else if Light(layout.plant()).is_complete() {
     found.push(:starts_won)
+  }
+
+  found
+}
+
+fn crowding(layout: Layout) -> List<Flaw> {
+  claim result.is_empty() == has_room(layout)
+
+  var found = List<Flaw>()
+  pieces = layout.pieces()
+  for index, piece in pieces {
+    invariant found.is_empty() == every done in 0..index { has_room_at(layout, done, done) }
+
+    ground = footprint(layout, piece)
+    if ground.is_near_fence(least_gap) { found.push(:near_fence(piece)) }
+    for passed, other in pieces[..index] {
+      invariant found.is_empty()
+        == ((every done in 0..index { has_room_at(layout, done, done) })
+          and has_room_at(layout, index, passed))
+
+      if ground.is_near(footprint(layout, other), least_gap) { found.push(:too_near(piece, other)) }
+    }
+  }
+
+  found
+}
+
+fn crowded_sunbeams(layout: Layout) -> List<Flaw> {
+  claim result.is_empty() == has_parted_sunbeams(layout)
+
+  var found = List<Flaw>()
+  for later, stand in layout.mirrors {
+    invariant found.is_empty() == every done in 0..later { is_parted_at(layout, done, done) }
+
+    for earlier, other in layout.mirrors[..later] {
+      invariant found.is_empty()
+        == ((every done in 0..later { is_parted_at(layout, done, done) })
+          and is_parted_at(layout, later, earlier))
+
+      if crowds(stand, other, layout.sun) { found.push(:sunbeams_too_near(earlier, later)) }
+    }
   }
 
   found
@@ -83,7 +114,39 @@ pub fn free_place(layout: Layout, piece: Piece) -> Place? {
 
 // A layout that has no flaw. Only such a one can be played.
 pub type SoundLayout { pub readonly layout: Layout }
+  claim is_sound(@layout)
+
+// The ticket's three rules.
+pub spec fn is_sound(layout: Layout) -> Bool {
+  has_room(layout)
+    and has_parted_sunbeams(layout)
+    and (any stand in layout.mirrors { stand.sunlit })
+    and not Light(layout.plant()).is_complete()
+}
+
+spec fn has_room(layout: Layout) -> Bool {
+  every index in 0..layout.pieces().size { has_room_at(layout, index, index) }
+}
+
+// This piece keeps clear of the fence, and of the first few.
+spec fn has_room_at(layout: Layout, index: Int, few: Int) -> Bool {
+  ground = footprint(layout, layout.pieces()[index])
+  not ground.is_near_fence(30)
+    and every other in layout.pieces()[..few] { not ground.is_near(footprint(layout, other), 30) }
+}
+
+spec fn has_parted_sunbeams(layout: Layout) -> Bool {
+  every index in 0..layout.mirrors.size { is_parted_at(layout, index, index) }
+}
+
+// The sunbeam at this mirror keeps clear of those at the first few.
+spec fn is_parted_at(layout: Layout, index: Int, few: Int) -> Bool {
+  every other in layout.mirrors[..few] { not crowds(layout.mirrors[index], other, layout.sun) }
+}
 
 pub fn SoundLayout.of(layout: Layout) -> SoundLayout? {
+  claim (result is not none) == is_sound(layout)
+  claim if result is some(sound) { sound.layout == layout }
+
   if flaws(layout).is_empty() { SoundLayout { layout } } else { none }
 }

@@ -65,7 +65,7 @@ proof fn entering_meets(
   prove if before < 0 <= after { side(wall, from.x, from.y) < 0 <= side(wall, x, y) }
 }
 
-proof fn fence_is_sealed(from: Point, toward: Heading, paces: Int, thousandths: Int) {
+pub proof fn fence_is_sealed(from: Point, toward: Heading, paces: Int, thousandths: Int) {
   require 0 <= thousandths <= 1000 * paces
   require not is_in_fence(spot_at(from)), is_in_fence(spot_along(from, toward, thousandths))
   claim any wall in fence() { meets(from, toward, paces, wall) }
