@@ -34,7 +34,6 @@ pub proof fn keeps_every_spot_apart(
   } else {
     slant = max(out + up + bevel, 0)
     prove slant * slant <= (across + down) * (across + down)
-    prove (across + down) * (across + down) <= 2 * (across * across + down * down)
   }
 }
 

@@ -28,7 +28,6 @@ pub proof fn sunbeams_come_in_apart(layout: Layout, earlier: Int, later: Int) {
   claim entry_toward(layout.mirrors[earlier].place.point(), layout.sun)
     != entry_toward(layout.mirrors[later].place.point(), layout.sun)
 
-  prove is_parted_at(layout, later, later)
   prove not crowds(layout.mirrors[later], layout.mirrors[earlier], layout.sun)
 }
 
