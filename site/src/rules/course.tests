@@ -6,7 +6,7 @@ import ./light { Light }
 import ./mirror { Mirror, Notch }
 import ./model { is_in_prop, is_solid, paces }
 import ./round { tick_beside_model }
-import ./soundness { made_sound }
+import ./soundness { scattered }
 
 // These are 10° 55%, -75° 40% and -104° 40%, and then 10° 55% and -68° 50%.
 pub const long_win: List<Aim> = [
@@ -69,10 +69,10 @@ fn expect_true_shots(layout: Layout, aims: [Aim]) {
 }
 
 test "on any sound field, a shot stops on open ground, with each blow as the model measures it" (
-  heap: Layout,
+  seed: u64,
   aims: [Aim; 4],
 ) {
-  if made_sound(heap) is some(sound) { expect_true_shots(sound.layout, aims) }
+  expect_true_shots(scattered(seed), aims)
 }
 
 test "that holds on a crowded field too, from among its mirrors or its props" (aims: [Aim; 4]) {
@@ -82,10 +82,10 @@ test "that holds on a crowded field too, from among its mirrors or its props" (a
 }
 
 test "on any sound field and notches, a beam crosses open ground, and counts just at the tower" (
-  heap: Layout,
+  seed: u64,
   notches: [Notch; 6],
 ) {
-  var plant = (made_sound(heap)?.layout else crowded()).plant()
+  var plant = scattered(seed).plant()
   for index in 0..plant.mirrors.size {
     plant.mirrors[index] = Mirror(plant.mirrors[index].pivot, notches[index])
   }

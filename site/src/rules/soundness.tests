@@ -1,5 +1,6 @@
+import random
 import ./day { levels }
-import ./layout { Fixture, Paces, Place, dogleg, first_light, place }
+import ./layout { Fixture, Lie, Paces, Shape, dogleg, first_light, place }
 import ./level { lets_each_beam_in }
 import ./model { gap_between, gap_to_fence, outline_of }
 
@@ -90,35 +91,39 @@ test "under any sun, two sunbeams are too near just when their lines are" (sun: 
   }
 }
 
-// Takes pieces away until the rest have room, which few generated layouts give them.
-pub fn made_sound(heap: Layout) -> SoundLayout? {
-  var layout = Layout {
-    ..heap,
-    tee: inside(heap.tee, 42),
-    tower: inside(heap.tower, 64),
-    mirrors: heap.mirrors.map(stand => Stand { ..stand, place: inside(stand.place, 103) }),
-  }
-
-  layout.mirrors[0].sunlit = true
-  while flaws(layout).first() is some(flaw) {
-    piece = match flaw {
-      :near_fence(piece) | :too_near(piece, _) if layout.can_remove(piece) => piece
-      :too_near(_, other) if layout.can_remove(other) => other
-      :sunbeams_too_near(_, later) => Piece.mirror(later)
-      else => return none
+// Few generated layouts are sound, so this changes one at random, and keeps what leaves it sound.
+pub fn scattered(seed: u64) -> Layout {
+  var rng = random.new(seed), layout = first_light()
+  for _ in 0..200 {
+    var tried = copy layout
+    spot = place(rng.below(721), rng.below(721))
+    pieces = layout.pieces()
+    shapes: List<Shape> = [:tank, :shed, :hedge(Lie.all[rng.below(2)], 60 + rng.below(361))]
+    match rng.below(8) {
+      0 => tried.sun = 6 + rng.below(13)
+      1 | 2 | 3 if layout.has_room_for_mirror() => tried.mirrors.push(Stand {
+        place: spot,
+        start: 1 + rng.below(12),
+        sunlit: rng.below(4) > 0,
+      })
+      4 if layout.has_room_for_prop() =>
+        tried.props.push(Fixture { place: spot, shape: shapes[rng.below(3)] })
+      else => tried.move(pieces[rng.below(pieces.size)], spot)
     }
 
-    layout.remove(piece)
+    if flaws(tried).is_empty() { layout = tried }
   }
 
-  SoundLayout.of(layout)
+  layout
 }
 
-fn inside(spot: Place, margin: Int) -> Place {
-  place(spot.x.clamp(margin, 720 - margin), spot.y.clamp(margin, 720 - margin))
+test "those fields come to have many mirrors and props" {
+  layouts = List.filled_by(20, seed => scattered(u64(seed)))
+  expect layouts.any(layout => layout.mirrors.size >= 4)
+  expect layouts.any(layout => layout.props.size == 8)
 }
 
-test "a sound field lets each beam in, and takes a shot" (heap: Layout) {
-  layout = made_sound(heap)?.layout else return
+test "a sound field lets each beam in, and takes a shot" (seed: u64) {
+  layout = scattered(seed)
   expect lets_each_beam_in(layout.plant()) and layout.start().can_shoot()
 }
