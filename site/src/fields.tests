@@ -1,10 +1,13 @@
 import test_tabs { BrowserTab, css, wait }
 import ./helpers {
-  copy_level, enter, line_up, marked_level, move_piece, my_fields, notches, open_dogleg,
+  aim_at, copy_level, enter, line_up, marked_level, move_piece, my_fields, notches, open_dogleg,
   open_dogleg_with_par, open_game, open_game_having_won, play_long_win, play_short_win, score,
   stars_in_day, take_shot,
 }
+import ./rules/course { crowded }
 import ./rules/day { levels }
+import ./rules/field { after_taps }
+import ./rules/layout { Fixture, place }
 
 with test_tabs
 
@@ -373,4 +376,38 @@ test "a win gives no par to a field that was changed unheard, and doesn't bring 
   tab.store(:local, key, changed, is_heard: false)
   play_short_win(tab)
   expect tab.stored(:local, key) == changed
+}
+
+// It has every piece that it can, the longest name, and a par of 20.
+fn largest(serial: Int) -> Field {
+  var layout = Layout { ..crowded(), sun: 12, tee: place(367, 191), tower: place(643, 340) }
+  for index in 0..6 { layout.mirrors[index].sunlit = index == 1 }
+  layout.mirrors[1].start = 9
+  layout.props[0] = Fixture { place: place(360, 660), shape: :hedge(:across, 419) }
+  round = after_taps(9, [Aim { bearing: 180, power: 5 }, Aim { bearing: 640, power: 60 }])
+  Field(:own("{serial}"), "{"🌞".repeat(22)}{serial}", layout, aims: round)
+}
+
+test "twenty of the largest fields are listed, and one is sent and played in another browser" {
+  set_time_limit(120s)
+  tab = open_game()
+  own = List.filled_by(20, count => largest(10 + count))
+  for field in own {
+    tab.store(:local, key_of(field.id), text_of(field), is_heard: false)
+  }
+
+  expect my_fields(tab) == own.map(field => "{field.name}: Par 20")
+  tab.click("My fields")
+  tab.click("Open {own[19].name}")
+  tab.click("Copy link")
+
+  friend = open_game(address: "/#{tab.copied()?.cut('#').1 else ""}", browser: "friend")
+  expect friend.texts(css(".briefing .name")) == [own[19].name]
+  for aim in own[19].makers_round() {
+    aim_at(friend, aim)
+    friend.click("Shoot")
+    wait(if aim.power == 5 { 1s } else { 4s })
+  }
+
+  expect score(friend) == ["1 of 1", "20", "20"] and prize(friend) == 3
 }
