@@ -15,8 +15,10 @@ are nine levels, from dawn to dusk, each with a par.
 - **The day is saved once all nine levels are won,** in any order. Every win then says so, with the
   total of stars, and Next offers the following level, if there is one. Until then, Next offers the
   first level after this one that hasn't been won, going round from 9 to 1.
+- **In the workshop,** you can build a field of your own, win it to set its par, and send it as a link.
 
-The browser keeps each level's best score and its unfinished round, and whether the sound is on.
+The browser keeps each level's and field's best score and unfinished round, your own fields, and
+whether the sound is on.
 
 The page is HTML and SVG, written in Stet. Stet's pages are experimental, and this one has only been
 tried in Chromium.
@@ -77,6 +79,29 @@ browser keeps up to 20, which "My fields" lists, opens and deletes. Deleting ask
   offers no Next, and nothing done in the workshop or through a link changes the day's stars or
   kept rounds. A damaged field costs no other field, and no stars.
 
+The ticket left these open:
+
+- A place is a piece's middle, from 0 to 720 each way. A gap is measured to a prop's outline, with
+  its corners cut off. A name is trimmed, and its characters are counted as Unicode's code points.
+- A copy has the same name, and no par or score, even if it's of a field that has them. A new piece
+  goes where there's room, and a new mirror is on notch 12, with a sunbeam.
+- A typed value counts at Enter or when its box is left, and a drag when it's let go. A tap, or a
+  value that's the same as before, isn't a change.
+- A change drops the best score too. Undo is a change as well, so it drops what was played on the
+  layout that it leaves, but undoing a new name drops nothing. Its steps last through Play and Back
+  to building, until the field is left or the page is reloaded.
+- Of two wins that are as short, the first stays the maker's round. One of over 20 shots is kept as
+  the best score, with no stars.
+- Each link is a field of its own, so one that's sent again with a new name or a shorter round
+  starts afresh. A sent field can be passed on by Copy link, and is in no list.
+- A reload goes back to the workshop, or to the link in the address. Otherwise the page opens on a
+  field just as it does on a level: if that was last open, and has a kept round.
+- A tab follows another's changes to its open field, and forgets its own Undo steps. If it was
+  playing a field that's been laid out anew, it goes to the workshop, and says so.
+- A stored field that can't be read is left out of the list, and isn't one of the 20. One whose
+  maker's round no longer wins is kept, with no par.
+- If the browser won't store a change or a win, the page says so, and keeps it until the field is left.
+
 ## On a phone
 
 At 375 by 667 and at 390 by 800, the whole field fits in the window with the count of beams, both
@@ -84,7 +109,8 @@ sliders, Shoot and Undo, and at 390 by 800 that takes no scrolling. After a win,
 the stars and the main button are in view, and nothing covers the field. At any size, each sun's
 rays are drawn whole, and the first hint covers none of the ground inside the fence. A mirror's
 white, blue and green numbers keep clear of each other and of the forecast's ball: one that's crowded
-goes to the mirror's other end, or else outside the dial.
+goes to the mirror's other end, or else outside the dial. In the workshop, the whole field fits with
+Undo, Play, what's wrong and the chosen piece's place.
 
 In a window under 700 pixels wide, the commentary and the beams' routes go below the controls. If a
 window is too short for both the field and a win's result, the result is shown. The layout is only
@@ -95,6 +121,9 @@ tested, and not proved.
 - If any saved score is damaged, all the stars are set aside, under the key `progress.unread`.
 - A browser that's killed can lose its last minute of saves.
 - A long round takes a moment to come back: about half a second for a thousand hard shots.
+- Listing or copying fields plays each maker's round again, which takes a quarter of a second at most.
+- A link is under 1,000 characters. Its checksum is against damage, and doesn't say who made it.
+- A sent field's best score and kept round stay in the browser, with no way to delete them.
 
 ## The rules that it keeps
 
@@ -105,14 +134,19 @@ A pace is 1/720 of the field's side. The first four rules are the brief's.
 | Each mirror always rests on one of its numbered notches. | A mirror's only angle is a notch from 1 to 12, even while it turns, which it does a notch at a time. It makes or still owes just the clicks that its blows add up to. Play never moves a pivot, a prop or the sun. | That it gets there, and that it's drawn on its notch. |
 | A blow at its pivot never turns it. | A blow is at the pivot just when the ball touches the brass, as set out below. It then doesn't change where the mirror will stop, even if that's still turning. A mirror at rest stays just as it is, unless the ball strikes it clear of the brass. | That the ball and the brass are drawn at those sizes, outlines and style sheets included. |
 | A beam counts only if its traced path reaches the tower unblocked. | A path starts where the sun comes in, and passes through no prop, mirror or fence. It bends only at a mirror's glass, on its present notch and by the law of reflection, and is followed until something stops it, for up to 24 legs. It's credited just when what stops it is a tower, within a pace. A round is won just when everything is still and every beam is credited. | The table of sines that gives the 24 directions, and that the page draws those things and beams. |
-| No beam is credited twice. | The list of credited beams has no repeats, and its size is the number of beams on the tower. No level has two sunbeams in one place. | That the page shows that number. |
+| No beam is credited twice. | The list of credited beams has no repeats, and its size is the number of beams on the tower. No level or sound field has two sunbeams in one place. | That the page shows that number. |
 | A mirror turns by where and how hard it's hit. | A blow is taken to land where the ball is along the glass, to the nearest pace. Between the tips, its force is the ball's speed across the glass, to within 7 paces a second. It gives at most four clicks, never swings the glass toward the ball, and never gives fewer for being harder or further out. A ball that strikes an outer half is clear of the brass, and at 300 paces a second across the glass it always turns the mirror. | That a ball which reaches the glass does strike it, and never passes through. The size of the force on a tip. How the ball rebounds. |
 | Undo takes back one shot. | It gives back the very round from before the player's last shot, even one that's still rolling, and so on back to the tee. The keeper's round takes no Undo and no shot of the player's. | That the button and the key call it. |
-| Only the player's own wins are saved. | No handler or task saves progress except by handing over a round that the player has won. Only one function ticks the game in play, and it hands over every such win. Recording it keeps the fewer of its shots and that level's best, and changes no other level's. | That what's recorded reaches the browser's storage, and is read back. |
-| A round that comes back is exactly the one that the player's shots made on that level. | Every round is just what its standing shots make of its level's tee. The player's round can be written down whenever it's begun, still and not won, and what's written gives back that very round, with each one that Undo goes back to. Whatever is stored, only an unfinished round with that level's name comes back. The keeper's round and a rolling shot leave the kept round alone, and a round is stored under no other level's key. | That it's stored after each shot, Undo and restart, and read from the same key. That other damage is noticed. Two tabs, and which level the page opens on. |
+| Only the player's own wins are saved. | No handler or task saves the day's progress except by handing over a round that the player has won on a level. Only one function ticks the game in play, and it hands over every such win. Recording it keeps the fewer of its shots and that level's best, and changes no other level's. | That what's recorded reaches the browser's storage, and is read back. |
+| A round that comes back is exactly the one that the player's shots made on that level or field. | Every round is just what its standing shots make of its tee. The player's round can be written down whenever it's begun, still and not won, and what's written gives back that very round, with each one that Undo goes back to. Whatever is stored, only an unfinished round with that level's name, or that field's id, comes back. The keeper's round and a rolling shot leave the kept round alone, and a round is stored under no other level's or field's key. | That it's stored after each shot, Undo and restart, and read from the same key. That other damage is noticed. Two tabs, and which level the page opens on. |
 | Reloading or changing level never earns a star or costs one. | The function that opens a level stores nothing, and a round that comes back is never a won one. Neither a round nor the note of the open level is stored under the stars' key. | That the stars are read back. |
 | "The day is saved!" follows a win just when all nine levels have been won. | The day counts as saved just when each level has a score. Next is then the following level, if there is one, and until then the nearest after this one that has no score, going round. | That the page shows those words, the total and that button, and not in the keeper's round. |
 | A shot goes as its forecast says. | A forecast has just the real shot's bumps up to some tick. It ends where the ball then is, and shows the notches that the mirrors are then bound for. | How far it looks, the rest of its trail, and that it's drawn for the aim that's shot. |
+| Only a sound field can be played, and the first five rules hold on it. | Every game is on a level or on a field with no flaw, and the claims above are for any layout. A field has no flaw just when it passes the three tests of soundness. No spot of a piece is then within 30 paces of another piece, two pivots are 176 apart, and each beam comes in on open ground. | The sizes that the pieces are measured at, the gaps to the fence and between sunbeams, and that a gap of 30 is never refused. What the workshop says and marks. |
+| Any field that a link opens can be won in its par. | Whatever a link holds, a field that it opens is sound, and has a game of the player's own shots from its tee, which is won in just its par, and in 20 at most. The code that's made for a field with a par does open, with the same name, layout and round. | That the code gets into the address and out again, that damage is noticed, and that the page shows that par. |
+| The maker's round is their shortest win. | A field's par is always a real win on it as it's now laid out. Recording a win changes the maker's round just when that's the player's, on their own field, shorter, and of 20 shots at most. A new layout drops it, a new name doesn't, and taking a change back restores it. | That the workshop hands each change and Undo to those rules. That the half-played round is dropped and restored, and all that's stored and read back. |
+| Nothing done in the workshop, or through a link, changes the day's stars or kept rounds. | A win on a field is never recorded in the day. A field, its score and its round are stored only under keys that no level has. Only a shot, Undo or a restart changes a level's round, and each does nothing in the workshop, which opens with the game on its tee. | That the page knows when it's in the workshop, and that no shot is left rolling there. |
+| Opening a link never adds to the player's fields or changes them. | Following a link stores nothing, and a win is stored only on the field that it was played on. Only Copy adds a field, when it has found fewer than 20, and one is only deleted after a yes. | Finding the stored fields, and that a damaged one costs no other. |
 
 ### Where the proofs stop
 
@@ -120,16 +154,19 @@ A pace is 1/720 of the field's side. The first four rules are the brief's.
   the handlers rest on Stet's model of a page, which is experimental.
 - Light is proved against the ground that each thing stands on, at every thousandth of a pace along
   a beam, and exactly against its outline. The first needs a beam to come in on open ground, which
-  the build works out for each level, however its mirrors are turned.
+  the build works out for each level, however its mirrors are turned, and which is proved for every
+  sound field.
 - Measuring a blow is proved for a ball that's on the field and no faster than a full shot. That it
   always is so is only tested.
 - A turning mirror can swing into the ball. The proof about an outer half leaves that case out, as
   does the one about the size of the force if the ball is then more than 5 paces deep. The one about
   the way that the glass swings leaves out a ball within a pace of the mirror's middle line.
 
-One thing in the table is checked on every call: a round that's been played again is compared with
-what was stored, which is what rules out a won one, or another level's. A number that's out of its
-range, such as a notch or a level's place in the day, would panic there.
+Three things in the table are checked on every call. A round that's been played again is compared
+with what was stored, which is what rules out a won one, or another level's. A field is tested for
+flaws each time that it's opened to play, and a link's round is played to see that it wins. A number
+that's out of its range, such as a notch or a level's place in the day, would panic there, but one
+in a link or a stored field is refused as it's read.
 
 ### What the tests do
 
@@ -141,10 +178,13 @@ range, such as a notch or a level's place in the day, would panic there.
   that it fits the two phones with its controls and with a win's result.
 - They find the edges of the brass and the ball with Chromium's pointer, to a tenth of a pace.
 - They keep rounds through reloads, other levels, two tabs, damage and full storage.
+- They compare a field's gaps with a plain model, and try the tests of beams and blows on random
+  sound fields. They build, drag, play and send fields through the page, with two tabs, two browsers
+  and a phone, and change each character of a link. None can make the browser refuse to copy one.
 - No test looks at colors, ornaments, or the width of any other outline. None can see that only the
   left button starts a pull. The sounds are only tested to play without an error.
 - `slow/plant_mistakes.py` plants each mistake in slow/mistakes.txt, and fails unless the proofs or
-  the tests that it names catch it. It takes half an hour, so the gate doesn't run it.
+  the tests that it names catch it. It takes most of an hour, so the gate doesn't run it.
 
 ## Which blows are at the pivot
 
@@ -178,17 +218,22 @@ glass, that's up to about 17.8 paces along it, on either side and either face.
 - site/src/rules/ has the rules and their claims, and knows nothing of the page. Light is traced in
   whole numbers, so that its proofs are exact. The levels are in day.stet, game.stet has a round
   with its Undo, and kept.stet writes one down and resumes it.
+- There too, layout.stet has a field's pieces and limits, soundness.stet its flaws, field.stet its
+  maker's round, and link.stet its link.
 - solid.stet and impact.stet, in that folder, say what the claims mean by a thing's ground and by a
   true blow. They're apart from the code that they judge on purpose. The lemmas are in its proofs/.
 - site/src/ has the state: play.stet for the game, aiming.stet for the next shot, saved.stet for
-  the stars, and rounds.stet for the half-played rounds.
+  the stars, and rounds.stet for the half-played rounds. fields.stet stores the fields,
+  workshop.stet and dragging.stet change the open one, and sending.stet follows the page's address.
 - site/src/views/ has the drawings and the panel, each beside its style sheet.
 
 A change to the physics or to a level can spoil the keeper's recorded round, and a test then says so.
-It also drops any kept round whose shots no longer end as they did.
+It also drops any kept round whose shots no longer end as they did. A change to the physics can also
+cost a field its par, and spoil links that have been sent.
 
-It uses Stet's look, icons, dialog and shortcuts. It leaves out extra/undo, since a claim can't name
-the steps that it keeps, and it forgets the oldest. It also leaves out extra/gestures and
-extra/zoomable, since a pull needs its start and end and not a pan or a zoom, and widgets/tabs,
-since choosing a level drops a rolling shot, and the arrow keys are needed for aiming. Wins and
-shots are reported in the panel and not by toasts, which would cover the controls.
+It uses Stet's look, icons, dialog, toasts and shortcuts, and extra/undo in the workshop. It leaves
+extra/undo out of a round, since a claim can't name the steps that it keeps. It also leaves out
+extra/gestures and extra/zoomable, since a pull or a drag needs its start and end and not a pan or a
+zoom, widgets/tabs, since choosing a level drops a rolling shot, and the arrow keys are needed for
+aiming, and extra/data_table, since "My fields" is a short list of buttons with nothing to sort.
+Wins and shots are reported in the panel and not by toasts, which would cover the field or controls.

@@ -9,14 +9,14 @@ src/views/mirrors.stet, caught by app.tests
 + "{notch_after(1, steps)}"
 
 A notch's tag is on the wrong half of the dial
-src/views/mirrors.stet, caught by app.tests
-- (notch <= 6) != is_below
-+ (notch <= 6) == is_below
+src/views/tags.stet, caught by app.tests
+- if notch <= 6 {
++ if notch > 6 {
 
 The chart's line shows where a mirror starts
-src/views/mirrors.stet, caught by hints.tests
-- rotate({15 * post.charted})
-+ rotate({15 * post.start})
+src/play.stet, caught by hints.tests
+- post => post.charted
++ post => post.start
 
 A prop is drawn without one of its corners
 src/views/scenery.stet, caught by app.tests
@@ -30,8 +30,8 @@ src/views/foresight.stet, caught by aiming.tests
 
 The list of routes marks the beams that miss
 src/views/panel.stet, caught by app.tests
-- class.home={play.light.credited.has(i)}
-+ class.home={not play.light.credited.has(i)}
+- class.home={light.credited.has(i)}
++ class.home={not light.credited.has(i)}
 
 A slider gives up the arrow keys
 src/views/controls.stet, caught by aiming.tests
@@ -40,8 +40,8 @@ src/views/controls.stet, caught by aiming.tests
 
 The last level leads back to the first, and not to one that was skipped
 src/views/victory.stet, caught by saved.tests
-- saved.level_after(play.level_index)
-+ saved.level_after(play.level_index).map(next => if play.level_index == 8 { 0 } else { next })
+- saved.level_after(index)
++ saved.level_after(index).map(next => if index == 8 { 0 } else { next })
 
 A route calls a mirror's edge its glass
 src/wording.stet, caught by wording.tests
@@ -67,8 +67,8 @@ src/views/field.stet, caught by views/field.tests
 
 Every mirror is lettered A
 src/views/field.stet, caught by views/field.tests
-- <Glass mirror={mirror} index={i}/>
-+ <Glass mirror={mirror} index={0}/>
+- <Glass mirror={mirror} index={i}
++ <Glass mirror={mirror} index={0}
 
 A hedge blocks beams but isn't drawn
 src/views/field.stet, caught by views/field.tests
@@ -92,8 +92,8 @@ src/views/beams.stet, caught by views/field.tests
 
 A beam's lens is drawn inside the field
 src/views/beams.stet, caught by views/field.tests
-- entry - step * (
-+ entry + step * (
+- entry - step * min(
++ entry + step * min(
 
 The tower glows with no beam on it
 src/views/beams.stet, caught by views/field.tests
@@ -167,13 +167,13 @@ src/views/mirrors.stet, caught by views/field.tests
 
 The forecast doesn't mark where the ball will come to rest
 src/views/foresight.stet, caught by views/field.tests
-- { forecast.trail.size } else
-+ { forecast.trail.size - 1 } else
+- if forecast.comes_to_rest { 0 }
++ if forecast.comes_to_rest { 1 }
 
 The chart's marks have x and y swapped
 src/views/mirrors.stet, caught by views/field.tests
-- translate({post.x} {post.y})
-+ translate({post.y} {post.x})
+- Vector.from_point(pivot)
++ Vector.from_point(Point { x: pivot.y, y: pivot.x })
 
 The village's sun rises where it should set
 src/views/village.stet, caught by app.tests
@@ -228,8 +228,9 @@ src/commands.stet, caught by app.tests
 
 A new level opens at the foot of the page
 src/commands.stet, caught by app.tests
+-   play.open_level(index)
 -   Window.scroll("html", 0, 0)
-+   // It stays where it was.
++   play.open_level(index)
 
 Any pointer that's canceled drops the pull
 src/views/field.stet, caught by aiming.tests
@@ -302,8 +303,8 @@ src/rules/ball.stet, caught by rules/round.tests
 
 The ball goes through the very tip of a mirror
 src/rules/ball.stet, caught by rules/round.tests
-- reach = arm_length + half_thickness
-+ reach = arm_length - half_thickness
+- reach = F64(arm_length + half_thickness)
++ reach = F64(arm_length - half_thickness)
 
 A mirror swings through the ball
 src/rules/round.stet, caught by rules/round.tests
@@ -334,13 +335,13 @@ src/rules/game.stet, caught by proof
 
 A round is handed over to be saved while it's still moving
 src/play.stet, caught by proof
-- if @game.is_players_win() { saved.record_win(@game) }
-+ if @game.is_players_win() or @light.is_complete() { saved.record_win(@game) }
+- if @game.is_players_win() { record_win(@game) }
++ if @game.is_players_win() or @light.is_complete() { record_win(@game) }
 
 A win is saved under the level's hour
 src/rules/progress.stet, caught by proof
-- @record(game.level().name, shots)
-+ @record(game.level().hour, shots)
+- @record(levels[index].name, shots)
++ @record(levels[index].hour, shots)
 
 The forecast starts at the ball only from the tee
 src/rules/forecast.stet, caught by rules/forecast.tests
@@ -389,7 +390,7 @@ src/play.stet, caught by proof
 Undo works in the keeper's round
 src/play.stet, caught by proof
 -   @game.take_back()
-+   if @is_keepers_round { @game = Game(@level_index, shooter: :keeper) }
++   if @is_keepers_round { @game = Game(@course, shooter: :keeper) }
 +   @game.take_back()
 
 The player's controls shoot for the keeper
@@ -447,13 +448,13 @@ src/rules/kept.stet, caught by rules/kept.tests
 + if KeptRound.of(game)?.level == @level {
 
 A long round never comes back
-src/rules/kept.stet, caught by proof
+src/rules/replay.stet, caught by proof
 - if not game.shoot(:player, aim) {
 + if count > 5000 or not game.shoot(:player, aim) {
 
 A round is kept in place of the stars
 src/rounds.stet, caught by proof
-- Storage.set(:local, key_of(index), none)
+- Storage.set(:local, key, none)
 + Storage.set(:local, "progress", none)
 
 A shot that's rolling wipes out the kept round
@@ -463,8 +464,8 @@ src/rounds.stet, caught by proof
 
 An Undo on the tee wipes out another tab's round
 src/play.stet, caught by rounds.tests
-- if @round.shots == 0 { return }
-+ if @is_keepers_round { return }
+- if @round.shots == 0 or @is_building { return }
++ if @is_keepers_round or @is_building { return }
 
 An Undo isn't kept
 src/play.stet, caught by rounds.tests
@@ -490,5 +491,107 @@ src/rules/progress.stet, caught by proof
 
 The day is only said to be saved at Last Light
 src/views/victory.stet, caught by saved.tests
-- if saved.is_day_saved { "The day
+- if @saves_day { "The day
 + if @next_level is none { "The day
+
+# The workshop and its links.
+
+A tag stays under the forecast's ball
+src/views/tags.stet, caught by views/tags.tests
+- current = clear_place(mirror.notch, tags, nearby)
++ current = clear_place(mirror.notch, tags, [])
+
+A gap of 29 paces is enough
+src/rules/soundness.stet, caught by proof
+- pub const least_gap = 30
++ pub const least_gap = 29
+
+A prop's cut corner is taken to be deeper than it is
+src/rules/footprint.stet, caught by rules/soundness.tests
+- bevel: 2 * prop.bevel }
++ bevel: 2 * prop.bevel + 2 }
+
+Two corners may come nearer than two sides
+src/rules/footprint.stet, caught by proof
+- slant * slant < 2 * reach * reach
++ slant * slant < reach * reach
+
+The last prop is left out of the pieces
+src/rules/layout.stet, caught by proof
+- List.filled_by(@props.size, index
++ List.filled_by(min(@props.size, 7), index
+
+A mirror with no sunbeam is in the way of one that has
+src/rules/soundness.stet, caught by rules/soundness.tests
+-   stand.sunlit
+-     and other.sunlit
++   other.sunlit
+
+A round that doesn't win gives a par
+src/rules/field.stet, caught by proof
+- is some(game) and game.round.is_won()
++ is some(game) and game.round.shots > 0
+
+A win of 21 shots gives a par
+src/rules/field.stet, caught by proof
+- else longest_par + 1)
++ else longest_par + 2)
+
+Beating a sent field's par changes it
+src/rules/field.stet, caught by proof
+- if @is_own() and taken <
++ if taken <
+
+Undoing a new name drops the par
+src/rules/field.stet, caught by proof
+- if before.layout == @layout { @name = before.name } else { self = before }
++ self = before
+
+A link's checksum is ignored
+src/rules/link.stet, caught by rules/link.tests
+- if checksum == crc.crc32(0, whole[4..]) {
++ if checksum == crc.crc32(0, whole[4..]) or whole.size > 4 {
+
+A field's round is kept under a level's key
+src/rounds.stet, caught by proof
+- { "field-round/{id.text()}" }
++ { "round/{id.text()}" }
+
+A win on a field is handed to the day
+src/play.stet, caught by proof
+- else { fields.record_win(game) }
++ else {
++     fields.record_win(game)
++     saved.record_win(game)
++   }
+
+A restart in the workshop ends a level's round
+src/play.stet, caught by proof
+-   if @is_building { return }
+-   @game = Game(@course, shooter: shooter)
++   @game = Game(@course, shooter: shooter)
+
+A change keeps the half-played round
+src/workshop.stet, caught by fields.tests
+-   rounds.set_on_field(field.id, none)
++   // It's left as it is.
+
+Undo doesn't restore the half-played round
+src/workshop.stet, caught by fields.tests
+- rounds.set_on_field(field.id, step.round)
++ rounds.set_on_field(field.id, none)
+
+An unsteady tap moves a piece
+src/dragging.stet, caught by dragging.tests
+- finger_slack = 12.0
++ finger_slack = 1.0
+
+A link stays in the address once its field is left
+src/sending.stet, caught by sending.tests
+- if router.fragment() == @open_fragment { return }
++ if router.fragment() == @open_fragment or @open_fragment == "" { return }
+
+A win on a field saves the day
+src/views/victory.stet, caught by fields.tests
+- play.level is not none and saved.is_day_saved
++ saved.is_day_saved
