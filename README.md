@@ -142,7 +142,7 @@ A pace is 1/720 of the field's side. The first four rules are the brief's.
 | Reloading or changing level never earns a star or costs one. | The function that opens a level stores nothing, and a round that comes back is never a won one. Neither a round nor the note of the open level is stored under the stars' key. | That the stars are read back. |
 | "The day is saved!" follows a win just when all nine levels have been won. | The day counts as saved just when each level has a score. Next is then the following level, if there is one, and until then the nearest after this one that has no score, going round. | That the page shows those words, the total and that button, and not in the keeper's round. |
 | A shot goes as its forecast says. | A forecast has just the real shot's bumps up to some tick. It ends where the ball then is, and shows the notches that the mirrors are then bound for. | How far it looks, the rest of its trail, and that it's drawn for the aim that's shot. |
-| Only a sound field can be played, and the first five rules hold on it. | Every game is on a level or on a field with no flaw, and the claims above are for any layout. A field has no flaw just when it passes the three tests of soundness. No spot of a piece is then within 30 paces of another piece, two pivots are 176 apart, and each beam comes in on open ground. | The sizes that the pieces are measured at, the gaps to the fence and between sunbeams, and that a gap of 30 is never refused. What the workshop says and marks. |
+| Only a sound field can be played, and the first five rules hold on it. | Every game is on a level or on a field with no flaw, and the claims above are for any layout. A field has no flaw just when it passes the three tests of soundness. No spot of a piece, taken every half pace, is then nearer than 30 paces to another, two pivots are at least 176 apart, and each beam comes in on open ground. | The sizes that the pieces are measured at, the gaps to the fence and between sunbeams, and that a gap of 30 is never refused. What the workshop says and marks. |
 | Any field that a link opens can be won in its par. | Whatever a link holds, a field that it opens is sound, and has a game of the player's own shots from its tee, which is won in just its par, and in 20 at most. The code that's made for a field with a par does open, with the same name, layout and round. | That the code gets into the address and out again, that damage is noticed, and that the page shows that par. |
 | The maker's round is their shortest win. | A field's par is always a real win on it as it's now laid out. Recording a win changes the maker's round just when that's the player's, on their own field, shorter, and of 20 shots at most. A new layout drops it, a new name doesn't, and taking a change back restores it. | That the workshop hands each change and Undo to those rules. That the half-played round is dropped and restored, and all that's stored and read back. |
 | Nothing done in the workshop, or through a link, changes the day's stars or kept rounds. | A win on a field is never recorded in the day. A field, its score and its round are stored only under keys that no level has. Only a shot, Undo or a restart changes a level's round, and each does nothing in the workshop, which opens with the game on its tee. | That the page knows when it's in the workshop, and that no shot is left rolling there. |
