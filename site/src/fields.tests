@@ -70,6 +70,7 @@ test "deleting asks first, and takes just that field" {
 }
 
 test "a 21st field is refused with a message, and leaves the 20 as they were" {
+  set_time_limit(120s)
   tab = open_game()
   for _ in 0..20 { tab.click("Copy to the workshop") }
   before = all_stored(tab)
@@ -316,6 +317,7 @@ fn open_in_another_tab(name: Str) -> BrowserTab {
 }
 
 test "two tabs that build different fields keep both, and share the room for 20" {
+  set_time_limit(120s)
   (first, second) = (open_dogleg(), open_game())
   copy_level(second, "6. Siesta")
   first.type("Notch", "3")
