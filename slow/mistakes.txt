@@ -188,7 +188,7 @@ src/views/village.stet, caught by app.tests
 The timetable marks the wrong level as open
 src/views/timetable.stet, caught by app.tests
 - index == play.level_index
-+ index == play.level_index + 1
++ index - 1 == play.level_index
 
 A screen reader is told of stars that weren't earned
 src/views/timetable.stet, caught by saved.tests
