@@ -62,15 +62,18 @@ browser keeps up to 20, which "My fields" lists, opens and deletes. Deleting ask
   lies across or down, and is 60 to 420 paces long. A name has 1 to 24 characters.
 - Each mirror has a starting notch, and may have a sunbeam. The sun goes in steps of 15°, from the
   right, over the top, to the left.
-- Places are whole paces from the top left corner, and are dragged or typed. Undo takes back a
-  change, and restores what that dropped.
+- Places are whole paces from the top left corner, and are dragged or typed. A place or a length
+  that's refused gets a message with what's allowed. Undo takes back a change, and restores what
+  that dropped.
 - **A field is sound** when its dials, props and ball are at least 30 paces from each other and from
   the fence, edge to edge; it has a sunbeam, and no two come in along lines less than 30 paces apart;
   and it doesn't start with every beam on the tower. An unsound one is kept, but can't be played,
   and the workshop says and marks what's wrong.
 - **The maker's round** is their shortest win, of 20 shots at most. Its shots are the par, and its
-  last notches are the chart. Until there is one, a field has no par, stars, chart or link. Any
-  change except to the name drops the maker's round and the half-played one.
+  last notches are the chart. Until there is one, a field has no par, stars, chart or link. A change
+  to a mirror, a sunbeam, the sun, the tee or the tower drops the maker's round, the best score and
+  the half-played round. A new name drops nothing, and nor does tidying the scenery, as set out below.
+- Whenever a change or an Undo costs a field its par, the workshop says so.
 - **A link** holds the field, its name and the maker's round, and opens that field to play. It's
   refused if it's damaged, if its field is unsound or beyond the limits, or if its round doesn't win
   on its last shot. The page then says so, and opens as usual. Beating a link's par doesn't change
@@ -87,9 +90,9 @@ The ticket left these open:
   goes where there's room, and a new mirror is on notch 12, with a sunbeam.
 - A typed value counts at Enter or when its box is left, and a drag when it's let go. A tap, or a
   value that's the same as before, isn't a change.
-- A change drops the best score too. Undo is a change as well, so it drops what was played on the
-  layout that it leaves, but undoing a new name drops nothing. Its steps last through Play and Back
-  to building, until the field is left or the page is reloaded.
+- Undoing a change to a mirror, a sunbeam, the sun, the tee or the tower drops what was played
+  since, but undoing a new name drops nothing. Undo's steps last through Play and Back to building,
+  until the field is left or the page is reloaded.
 - Of two wins that are as short, the first stays the maker's round. One of over 20 shots is kept as
   the best score, with no stars.
 - Each link is a field of its own, so one that's sent again with a new name or a shorter round
@@ -101,6 +104,33 @@ The ticket left these open:
 - A stored field that can't be read is left out of the list, and isn't one of the 20. One whose
   maker's round no longer wins is kept, with no par.
 - If the browser won't store a change or a win, the page says so, and keeps it until the field is left.
+
+### Tidying the scenery
+
+Tanks, sheds and hedges are scenery. Adding, moving, removing or reshaping one keeps the maker's
+round, with its par, chart and link, the best score and the half-played round. Copy link then gives
+the field as it now looks. Undoing such a change keeps what's been won since.
+
+**The exception is scenery that spoils a round.** The ticket asks for no exception, but scenery
+stops the ball and the beams, and any field that a link opens has to be won in its par. So the
+rounds are played again after each change.
+
+- The maker's round stands if the field is sound and its shots still win on the last one. The chart
+  is where they now leave the mirrors.
+- Otherwise it's set aside, with the par, chart, link and best score. They come back as soon as the
+  scenery lets those shots win again, even after a reload. A new par takes their place.
+- The half-played round stands if its shots lead to the same notches and the same place. Otherwise
+  the field opens on its tee, and that round is set aside until the next shot or restart.
+
+The ticket left these open:
+
+- New scenery goes clear of both rounds' ball and of the winning beams, if there's room.
+- Undo keeps the shorter of the round from before the change and the one won since, of those that
+  win on the layout that it goes back to. Of two that are as short, it keeps the earlier.
+- Undo brings back a half-played round that the change spoiled, in place of any begun since.
+- A best score of over 20 shots has no round to play again, so no scenery spoils it.
+- A par counts as lost if the field is left with none, or with a longer one. The workshop says so
+  until the next change or Play, and so does another tab that has the field open.
 
 ## On a phone
 
