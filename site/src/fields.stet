@@ -50,10 +50,7 @@ fn find_sent(code: Str) -> Field? {
 // The maker's round is played again, so one that's damaged costs the field only its par.
 fn find_own(id: FieldId) -> Field? {
   stored = try json.try_decode<OwnField>(try Storage.get(:local, key_of(id)))
-  var field = Field(id, stored.name, stored.layout, aims: stored.round)
-  best = if stored.round.is_empty() { stored.best } else { field.par() }
-  if best is some(shots) { field.note_score(shots) }
-  field
+  Field.earned(id, stored.name, stored.layout, stored.round, stored.best)
 }
 
 fn serials() -> List<Text> {
@@ -68,7 +65,7 @@ fn text_of(field: Field) -> Text? {
   json.encode(OwnField {
     name: field.name,
     layout: field.layout,
-    round: field.makers_round(),
+    round: field.aims,
     best: field.best,
   })
 }

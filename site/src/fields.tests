@@ -2,7 +2,7 @@ import test_tabs { BrowserTab, css, wait }
 import ./helpers {
   aim_at, copy_level, enter, line_up, marked_level, move_piece, my_fields, notches, open_dogleg,
   open_dogleg_with_par, open_game, open_game_having_won, play_long_win, play_short_win, score,
-  stars_in_day, take_shot,
+  stars_in_day, take_shot, when_played, open_half_played_dogleg, open_in_another_tab,
 }
 import ./rules/course { crowded }
 import ./rules/day { levels }
@@ -199,41 +199,26 @@ test "a win of 21 shots is kept as the best, but gives no par, stars or maker's 
   expect score(tab)[2] == "–" and tab.has_text(css(".briefing"), "Your best is 21.")
 }
 
-// The notches, the shots and the par that Play leads to. It then goes back to building.
-fn when_played(tab: BrowserTab) -> Text {
-  tab.click("Play")
-  found = "{notches(tab).join(" ")}, {score(tab)[1]}, {score(tab)[2]}"
-  tab.click("Back to building")
-  found
-}
-
-fn open_half_played_dogleg() -> BrowserTab {
-  tab = open_dogleg_with_par()
-  tab.click("Play again")
-  take_shot(tab, "10", "55")
-  tab.click("Back to building")
-  tab
-}
-
-test "each change but a new name drops the par and the half-played round, and Undo restores both" {
+test "a change to more than scenery drops the par and the half-played round, and Undo restores both" {
   set_time_limit(120s)
   tab = open_half_played_dogleg()
   enter(tab, "Name", "Elbow")
   move_piece(tab, "The shed", 570, 140)
   expect when_played(tab) == "9 12, 1, 2"
   for change in 0..7 {
-    tab.type("Piece", ["The shed", "The tee", "The hedge", "The hedge", "Mirror B"][min(change, 4)])
+    tab.type("Piece", ["The tower", "The tee", "Mirror B"][min(change, 2)])
     match change {
-      0 => enter(tab, "Across", "571")
+      0 => enter(tab, "Across", "321")
       1 => enter(tab, "Down", "571")
-      2 => enter(tab, "Length", "131")
+      2 => tab.type("Notch", "11")
       3 => tab.click("Remove")
       4 => tab.click("Sunbeam")
-      5 => tab.click("Add a tank")
+      5 => tab.click("Add a mirror")
       else => tab.type("Sun", "15°")
     }
 
-    expect when_played(tab) == "7 12, 0, –" and my_fields(tab) == ["Elbow: No par yet"]
+    starts = ["7 12", "7 12", "7 11", "7", "7 12", "7 12 12", "7 12"][change]
+    expect when_played(tab) == "{starts}, 0, –" and my_fields(tab) == ["Elbow: No par yet"]
     tab.click("Undo")
     expect when_played(tab) == "9 12, 1, 2"
   }
@@ -242,14 +227,14 @@ test "each change but a new name drops the par and the half-played round, and Un
   expect when_played(tab) == "9 12, 1, 2"
 }
 
-test "Undo drops what was played since a change, but not what was played since a new name" {
+test "Undo drops what was played since the tower moved, but not what was played since a new name" {
   set_time_limit(120s)
   tab = open_dogleg()
   enter(tab, "Name", "Elbow")
   tab.click("Play")
   play_long_win(tab)
   tab.click("Back to building")
-  move_piece(tab, "The shed", 571, 140)
+  move_piece(tab, "The tower", 321, 140)
   tab.click("Play")
   play_short_win(tab)
   tab.press("z")
@@ -309,13 +294,6 @@ test "a maker's round that no longer wins costs the field its par, and nothing m
   expect my_fields(tab) == ["Dogleg: No par yet"]
 }
 
-fn open_in_another_tab(name: Str) -> BrowserTab {
-  tab = open_game()
-  tab.click("My fields")
-  tab.click("Open {name}")
-  tab
-}
-
 test "two tabs that build different fields keep both, and share the room for 20" {
   set_time_limit(120s)
   (first, second) = (open_dogleg(), open_game())
@@ -358,7 +336,7 @@ test "a field that another tab changes or deletes is left, and a shot that's rol
   expect builder.value("Name") == "Elbow" and builder.is_disabled("Undo")
   line_up(player, "-68", "50")
   player.click("Shoot")
-  move_piece(builder, "The shed", 571, 140)
+  move_piece(builder, "The tower", 321, 140)
   wait(4s)
   expect player.has_text(css(".toasts"), "Elbow was changed in another tab.")
   expect player.is_disabled("Undo") and when_played(player) == "7 12, 0, –"

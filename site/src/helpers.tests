@@ -122,3 +122,34 @@ pub fn open_dogleg_with_par() -> BrowserTab {
   play_short_win(tab)
   tab
 }
+
+// The notches, the shots and the par that Play leads to. It then goes back to building.
+pub fn when_played(tab: BrowserTab) -> Text {
+  tab.click("Play")
+  found = "{notches(tab).join(" ")}, {score(tab)[1]}, {score(tab)[2]}"
+  tab.click("Back to building")
+  found
+}
+
+pub fn open_half_played_dogleg() -> BrowserTab {
+  tab = open_dogleg_with_par()
+  tab.click("Play again")
+  take_shot(tab, "10", "55")
+  tab.click("Back to building")
+  tab
+}
+
+pub fn open_in_another_tab(name: Str) -> BrowserTab {
+  tab = open_game()
+  tab.click("My fields")
+  tab.click("Open {name}")
+  tab
+}
+
+// From the site's top, as a test visits it.
+pub fn copy_link_in(tab: BrowserTab) -> Text {
+  tab.click("Copy link")
+  address = tab.copied() else panic("nothing was copied")
+  expect tab.texts(css(".address")) == [address] and address.starts_with("http")
+  "/#{address.cut_text("/#").1 else panic("it has no fragment")}"
+}

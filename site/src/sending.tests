@@ -1,21 +1,14 @@
 import test_tabs { BrowserTab, css, wait }
 import ./helpers {
-  enter, marked_level, move_piece, my_fields, notches, open_dogleg, open_dogleg_with_par, open_game,
-  place_of, play_long_win, play_short_win, score, stars_in_day, take_shot,
+  copy_link_in, enter, marked_level, move_piece, my_fields, notches, open_dogleg,
+  open_dogleg_with_par, open_game, place_of, play_long_win, play_short_win, score, stars_in_day,
+  take_shot,
 }
 import ./rules/course { long_win, short_win }
 import ./rules/layout { Layout, dogleg, place }
 import ./rules/link { forged }
 
 with test_tabs
-
-// From the site's top, as a test visits it.
-fn copy_link_in(tab: BrowserTab) -> Text {
-  tab.click("Copy link")
-  address = tab.copied() else panic("nothing was copied")
-  expect tab.texts(css(".address")) == [address] and address.starts_with("http")
-  "/#{address.cut_text("/#").1 else panic("it has no fragment")}"
-}
 
 fn address_of(code: Str) -> Text { "/#field={code}" }
 
@@ -89,11 +82,12 @@ test "later changes don't alter a link, and opening it leaves the maker's own fi
   tab.click("Back to building")
   enter(tab, "Name", "Elbow")
   expect my_fields(tab) == ["Elbow: Par 2"]
-  move_piece(tab, "The shed", 571, 140)
+  move_piece(tab, "The tower", 321, 140)
   expect my_fields(tab) == ["Elbow: No par yet"] and not tab.is_visible("Copy link")
   tab.click("Undo")
   expect my_fields(tab) == ["Elbow: Par 2"] and tab.is_visible("Copy link")
   move_piece(tab, "The shed", 571, 140)
+  move_piece(tab, "The tower", 321, 140)
 
   tab.visit(address)
   expect standing(tab) == on_tee and has_shed_at_570(tab)

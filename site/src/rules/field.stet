@@ -12,16 +12,19 @@ pub const longest_par = 20
 
 pub type Name = Text where 1 <= it.char_count() <= 24, "A name has 1 to 24 characters."
 
-// `makers_win` is the maker's round, as it ended.
+// `aims` are the maker's shots, and `makers_win` is their round, as it ended. While scenery spoils
+// that, there's no win, and the shots are kept for when it's out of the way.
 pub type Field {
   pub readonly id: FieldId,
   pub readonly name: Name,
   pub readonly layout: Layout,
+  pub readonly aims: List<Aim> = [],
   pub readonly makers_win: Game? = none,
   pub readonly best: Shots? = none,
 }
   // A par is always a real win, on this field as it's now laid out.
   claim if @makers_win is some(win) { is_win_on(win, @id, @layout) and win.round.shots <= 20 }
+  claim if @makers_win is some(win) { win.aims == @aims }
   claim every method { @id == old @id }
 
 pub spec fn is_win_on(game: Game, id: FieldId, layout: Layout) -> Bool {
@@ -36,7 +39,7 @@ pub spec fn is_win_on(game: Game, id: FieldId, layout: Layout) -> Bool {
 // It has no par unless `aims` win it on their last shot, and are few enough.
 pub fn Field.new(id: FieldId, name: Name, layout: Layout, aims: [Aim] = []) -> Field {
   claim result.id == id and result.name == name and result.layout == layout and result.best is none
-  claim if result.makers_win is some(win) { win.aims == aims }
+  claim result.aims == aims
   claim every win: Game {
     if win.course is :field(its_id, _)
         and is_win_on(win, its_id, layout)
@@ -46,10 +49,23 @@ pub fn Field.new(id: FieldId, name: Name, layout: Layout, aims: [Aim] = []) -> F
     }
   }
 
-  var field = Field { id, name, layout }
+  var field = Field { id, name, layout, aims }
   if not 1 <= aims.size <= longest_par { return field }
   course = field.course() else return field
   if replay(course, aims) is some(game) and game.round.is_won() { field.makers_win = game }
+  field
+}
+
+// The player's own field, with what they've earned on it. A best score that was the maker's round's
+// stands or falls with that round.
+pub fn Field.earned(id: FieldId, name: Name, layout: Layout, aims: [Aim], best: Shots?) -> Field {
+  var field = Field(id, name, layout, aims: aims)
+  if field.par() is some(par) {
+    field.best = par
+  } else if best is some(shots) and (aims.is_empty() or shots > longest_par) {
+    field.best = shots
+  }
+
   field
 }
 
@@ -75,14 +91,17 @@ pub fn Field.record_win(edit self, game: Game) {
   claim if is_win and @id is :own(_) and shots <= 20 and shots < (old @par() else 21) {
     identical(@makers_win, some(game))
   } else {
-    identical(@makers_win, old @makers_win)
+    identical(@makers_win, old @makers_win) and @aims == old @aims
   }
 
   :field(id, sound) = game.course else return
   if id != @id or sound.layout != @layout or not game.is_players_win() { return }
   taken = Shots.of(game.round.shots) else return
   @note_score(taken)
-  if @is_own() and taken < (@par() else longest_par + 1) { @makers_win = game }
+  if @is_own() and taken < (@par() else longest_par + 1) {
+    @aims = game.aims
+    @makers_win = game
+  }
 }
 
 pub fn Field.note_score(edit self, shots: Shots) {
@@ -97,26 +116,37 @@ pub fn Field.rename(edit self, name: Name) {
   @name = name
 }
 
+// Scenery stops the ball and the beams, so the maker's shots have to win again among it.
 pub fn Field.lay_out(edit self, layout: Layout) {
   claim @name == old @name and @layout == layout
-  claim if layout == old @layout {
-    identical(self, old self)
-  } else {
-    @makers_win is none and @best is none
+  claim if layout == old @layout { identical(self, old self) }
+  claim if not layout.is_same_but_for_scenery(old @layout) {
+    @aims.is_empty() and @makers_win is none and @best is none
   }
 
-  if layout != @layout { self = Field { id: @id, name: @name, layout } }
+  if layout == @layout { return }
+  self = if layout.is_same_but_for_scenery(@layout) {
+    Field.earned(@id, @name, layout, @aims, @best)
+  } else {
+    Field(@id, @name, layout)
+  }
 }
 
-// Goes back to how it was before its last change. A new name dropped nothing, so taking one back
-// leaves whatever has been won since.
+// Goes back to how it was before its last change. Taking back a new name or a change of scenery
+// leaves whatever has been won since, unless the field then had as short a par.
 pub fn Field.take_back(edit self, before: Field) {
   require before.id == @id
-  claim if before.layout == old @layout {
-    identical(self, Field { ..old self, name: before.name })
-  } else {
-    identical(self, before)
+  claim if before.layout == old @layout { identical(self, Field { ..old self, name: before.name }) }
+  claim if not before.layout.is_same_but_for_scenery(old @layout) { identical(self, before) }
+
+  @name = before.name
+  if before.layout == @layout { return }
+  if not before.layout.is_same_but_for_scenery(@layout) {
+    self = before
+    return
   }
 
-  if before.layout == @layout { @name = before.name } else { self = before }
+  @lay_out(before.layout)
+  if before.par() is some(par) and par <= (@par() else par) { self = before }
+  if before.best is some(shots) { @note_score(shots) }
 }

@@ -74,6 +74,14 @@ fn fixture_of(prop: Prop) -> Fixture? {
   Fixture { place: place_at(prop.center), shape }
 }
 
+// Tanks, sheds and hedges are scenery.
+pub fn Layout.is_same_but_for_scenery(self, other: Layout) -> Bool {
+  claim result
+    == (@sun == other.sun and @tee == other.tee and @tower == other.tower and @mirrors == other.mirrors)
+
+  Layout { ..self, props: other.props } == other
+}
+
 pub fn Layout.tower_prop(self) -> Prop { tower(@tower.x, @tower.y) }
 
 pub fn Layout.plant(self) -> Plant {

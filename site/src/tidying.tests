@@ -1,0 +1,119 @@
+// Changes to the scenery, through the page.
+import test_tabs { BrowserTab, css, wait }
+import ./helpers {
+  copy_link_in, enter, move_piece, my_fields, open_dogleg, open_dogleg_with_par, open_game,
+  place_of, play_long_win, play_short_win, score, when_played,
+}
+
+with test_tabs
+
+fn build_dogleg_with_par() -> BrowserTab {
+  tab = open_dogleg_with_par()
+  tab.click("Back to building")
+  tab
+}
+
+fn expect_par(tab: BrowserTab, par: Int) {
+  expect my_fields(tab) == ["Dogleg: Par {par}"] and tab.is_visible("Copy link")
+}
+
+fn expect_no_par(tab: BrowserTab) {
+  expect my_fields(tab) == ["Dogleg: No par yet"] and not tab.is_visible("Copy link")
+  tab.click("Play")
+  expect score(tab)[2] == "–" and tab.is_disabled("Chart")
+  expect not tab.has_text(css(".briefing"), "Your best")
+  tab.click("Back to building")
+}
+
+test "a nudged shed keeps the par, the link, the chart and the best score, through a reload" {
+  tab = build_dogleg_with_par()
+  move_piece(tab, "The shed", 571, 140)
+  expect_par(tab, 2)
+  tab.reload()
+  expect_par(tab, 2)
+  tab.click("Play")
+  tab.click("Chart")
+  expect tab.texts(css(".charted")) == ["9", "10"]
+  expect tab.has_text(css(".briefing"), "Your best is 2.")
+}
+
+test "scenery is removed, moved, shortened and laid down, and the maker's round still plays" {
+  set_time_limit(120s)
+  tab = build_dogleg_with_par()
+  for change in 0..4 {
+    tab.type("Piece", ["The shed", "The water tank", "The hedge", "The hedge"][change])
+    match change {
+      0 => tab.click("Remove")
+      1 => enter(tab, "Down", "90")
+      2 => enter(tab, "Length", "60")
+      else => tab.type("Lies", "down")
+    }
+
+    expect_par(tab, 2)
+  }
+
+  tab.click("Play")
+  play_long_win(tab)
+  expect tab.count(css(".prize .earned")) == 2
+  tab.click("Watch the maker")
+  wait(11s)
+  expect score(tab) == ["2 of 2", "2", "2"] and tab.is_visible("The maker's round")
+}
+
+test "a link has a dragged shed where it now is, and one that was sent before has it where it was" {
+  set_time_limit(120s)
+  tab = build_dogleg_with_par()
+  first = copy_link_in(tab)
+  tab.point_at(css(".field"), 570.0, 140.0)
+  tab.pointer_down()
+  tab.point_at(css(".field"), 600.0, 140.0)
+  tab.pointer_up()
+  expect tab.count(css(".address")) == 0
+  for (address, across) in [(first, 570), (copy_link_in(tab), 600)] {
+    friend = open_game(address: address, browser: "friend")
+    expect friend.count(css(".prop-shed > [transform='translate({across},140)']")) == 1
+    play_short_win(friend)
+    expect score(friend) == ["2 of 2", "2", "2"]
+    friend.close()
+  }
+}
+
+test "undoing a change to the scenery keeps a shorter win that was made since" {
+  set_time_limit(120s)
+  tab = open_dogleg()
+  tab.click("Play")
+  play_long_win(tab)
+  tab.click("Back to building")
+  move_piece(tab, "The shed", 600, 140)
+  expect_par(tab, 3)
+  tab.click("Play")
+  play_short_win(tab)
+  tab.click("Back to building")
+  tab.click("Undo")
+  expect place_of(tab, "The shed") == "570, 140"
+  expect_par(tab, 2)
+}
+
+test "a shed in a beam's way leaves no par or link, until it's undone or moved on" {
+  set_time_limit(120s)
+  tab = build_dogleg_with_par()
+  move_piece(tab, "The shed", 570, 380)
+  expect_no_par(tab)
+  tab.click("Undo")
+  expect_par(tab, 2)
+
+  move_piece(tab, "The shed", 570, 380)
+  tab.reload()
+  expect_no_par(tab)
+  move_piece(tab, "The shed", 570, 300)
+  expect_par(tab, 2)
+}
+
+test "a place that's typed keeps the par, though the field is unsound between Across and Down" {
+  tab = build_dogleg_with_par()
+  tab.type("Piece", "The shed")
+  enter(tab, "Across", "400")
+  expect my_fields(tab) == ["Dogleg: Can't be played"] and not tab.is_visible("Copy link")
+  enter(tab, "Down", "600")
+  expect_par(tab, 2)
+}
