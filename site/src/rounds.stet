@@ -27,8 +27,14 @@ pub fn is_refused(course: Course) -> Bool { @refused.has(key_of(course)) }
 pub fn resume(course: Course) -> Game? {
   claim if result is some(game) { game.course == course and is_players_turn(game) }
 
-  text = Storage.get(:local, key_of(course)) else try @refused.get(key_of(course))
-  (try json.try_decode<KeptRound>(text)).resume(course)
+  (try kept_at(key_of(course))).resume(course)
+}
+
+// It's there even while scenery keeps it from being resumed.
+pub fn on_field(id: FieldId) -> KeptRound? { kept_at(field_key(id)) }
+
+fn kept_at(key: Text) -> KeptRound? {
+  json.try_decode<KeptRound>(Storage.get(:local, key) else try @refused.get(key))
 }
 
 // Puts this in place of its course's round. One that's won, or on the tee, leaves that with none.

@@ -2,7 +2,8 @@
 import test_tabs { BrowserTab, css, wait }
 import ./helpers {
   copy_link_in, enter, move_piece, my_fields, open_dogleg, open_dogleg_with_par, open_game,
-  place_of, play_long_win, play_short_win, score, when_played,
+  place_of, play_long_win, play_short_win, score, when_played, ball_place, notches, take_shot,
+  open_half_played_dogleg,
 }
 
 with test_tabs
@@ -116,4 +117,73 @@ test "a place that's typed keeps the par, though the field is unsound between Ac
   expect my_fields(tab) == ["Dogleg: Can't be played"] and not tab.is_visible("Copy link")
   enter(tab, "Down", "600")
   expect_par(tab, 2)
+}
+
+test "a half-played round outlasts a moved shed and a reload, and still goes back to the tee" {
+  tab = open_dogleg()
+  tab.click("Play")
+  take_shot(tab, "10", "55")
+  lie = ball_place(tab)
+  tab.click("Back to building")
+  move_piece(tab, "The shed", 600, 140)
+  if each(false, true) { tab.reload() }
+  tab.click("Play")
+  expect notches(tab) == ["9", "12"] and score(tab) == ["1 of 2", "1", "–"]
+  expect ball_place(tab) == lie and tab.is_disabled("Chart") and not tab.is_visible("Copy link")
+  tab.click("Undo")
+  expect notches(tab) == ["7", "12"] and ball_place(tab) == "translate(240,570)"
+}
+
+fn play_shots(tab: BrowserTab, shots: [(Str, Str)]) {
+  tab.click("Play")
+  for (degrees, power) in shots { take_shot(tab, degrees, power) }
+  tab.click("Back to building")
+}
+
+test "a shed in the ball's way sets a half-played round aside, until it's moved on" {
+  set_time_limit(120s)
+  tab = open_dogleg()
+  play_shots(tab, [("90", "30")])
+  move_piece(tab, "The shed", 340, 570)
+  expect when_played(tab) == "7 12, 0, –"
+
+  // A change that drops even a round that's set aside is undone whole.
+  tab.type("Sun", "15°")
+  tab.click("Undo")
+  move_piece(tab, "The shed", 570, 140)
+  expect when_played(tab) == "7 12, 1, –"
+}
+
+test "Undo brings back a half-played round that a shed spoiled, in place of one begun since" {
+  set_time_limit(120s)
+  tab = open_dogleg()
+  move_piece(tab, "The shed", 340, 650)
+  play_shots(tab, [("90", "30")])
+  enter(tab, "Down", "570")
+  play_shots(tab, [("10", "55")])
+  expect when_played(tab) == "9 12, 1, –"
+  tab.click("Undo")
+  expect when_played(tab) == "7 12, 1, –"
+}
+
+test "undoing a change to the scenery leaves a round as it's been played on or won since" {
+  set_time_limit(120s)
+  (shot, standing) = each((("-75", "40"), "9 11, 2, 2"), (("-68", "50"), "7 12, 0, 2"))
+  tab = open_half_played_dogleg()
+  move_piece(tab, "The shed", 600, 140)
+  play_shots(tab, [shot])
+  tab.click("Undo")
+  expect when_played(tab) == standing
+}
+
+test "an Undo that spoils the shots played since a change goes back to the round from before it" {
+  set_time_limit(120s)
+  tab = open_dogleg()
+  move_piece(tab, "The shed", 340, 650)
+  play_shots(tab, [("0", "5")])
+  enter(tab, "Down", "570")
+  play_shots(tab, [("90", "30")])
+  expect when_played(tab) == "7 12, 2, –"
+  tab.click("Undo")
+  expect when_played(tab) == "7 12, 1, –"
 }

@@ -10,6 +10,7 @@ import ./fields { most_fields }
 import ./play
 import ./rounds
 import ./rules/field { Field, Name }
+import ./rules/game { Game }
 import ./rules/kept { KeptRound }
 import ./rules/layout { Fixture, Layout, Piece, Place, Shape, Stand }
 import ./rules/light { Light }
@@ -17,7 +18,7 @@ import ./rules/soundness
 
 const middle = Place { x: 360, y: 360 }
 
-// How things stood before a change, with the half-played round if the change dropped one.
+// How things stood before a change, with the half-played round unless that was only a new name.
 data Step { field: Field, round: KeptRound? = none }
 
 var history = undo.History<Step>.new(max_steps: Size.max_items())
@@ -111,19 +112,30 @@ pub fn change(make_change: fn(edit Layout)) {
   var changed = copy field.layout
   make_change(edit changed)
   if changed == field.layout { return }
-  @history.record(Step { field, round: half_played(field) })
-  rounds.set_on_field(field.id, none)
+  @history.record(Step { field, round: rounds.on_field(field.id) })
+
+  // A round that scenery spoils can stay, since it only comes back if its shots end as they did.
+  if not changed.is_same_but_for_scenery(field.layout) { rounds.set_on_field(field.id, none) }
   fields.change_open(it => it.lay_out(changed))
 }
 
-fn half_played(field: Field) -> KeptRound? { KeptRound.of(try rounds.resume(try field.course())) }
+fn resumed(round: KeptRound?, field: Field) -> Game? { (try round).resume(try field.course()) }
+
+// Undoing a change of scenery leaves what's been played since, unless the change spoiled the round
+// from before it, or the Undo would spoil the present one.
+fn Step.restores_round(self, now: Field) -> Bool {
+  if not @field.layout.is_same_but_for_scenery(now.layout) { return true }
+  if resumed(@round, @field) is none { return false }
+  present = rounds.on_field(now.id)
+  resumed(@round, now) is none or (present is not none and resumed(present, @field) is none)
+}
 
 pub fn take_back() {
   field = fields.open else return
   var step = Step { field }
   dragging.cancel()
   if not @history.undo(edit step) { return }
-  if step.field.layout != field.layout { rounds.set_on_field(field.id, step.round) }
+  if step.restores_round(field) { rounds.set_on_field(field.id, step.round) }
   fields.change_open(it => it.take_back(step.field))
 }
 
