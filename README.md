@@ -129,8 +129,8 @@ The ticket left these open:
   win on the layout that it goes back to. Of two that are as short, it keeps the earlier.
 - Undo brings back a half-played round that the change spoiled, in place of any begun since.
 - A best score of over 20 shots has no round to play again, so no scenery spoils it.
-- A par counts as lost if the field is left with none, or with a longer one. The workshop says so
-  until the next change or Play, and so does another tab that has the field open.
+- A par counts as lost if the field is left with none, or with a longer one. The page says so until
+  the next change or win, and so does another tab that has the field open.
 
 ## On a phone
 

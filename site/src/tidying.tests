@@ -2,8 +2,8 @@
 import test_tabs { BrowserTab, css, wait }
 import ./helpers {
   copy_link_in, enter, move_piece, my_fields, open_dogleg, open_dogleg_with_par, open_game,
-  place_of, play_long_win, play_short_win, score, when_played, ball_place, notches, take_shot,
-  open_half_played_dogleg,
+  place_of, play_long_win, play_short_win, score, when_played, open_in_another_tab, ball_place,
+  notches, take_shot, open_half_played_dogleg,
 }
 
 with test_tabs
@@ -14,7 +14,12 @@ fn build_dogleg_with_par() -> BrowserTab {
   tab
 }
 
+fn losses(tab: BrowserTab) -> List<Text> { tab.texts(css(".loss")) }
+
+const loss_of_two: List<Text> = ["The par of 2 is lost."]
+
 fn expect_par(tab: BrowserTab, par: Int) {
+  expect losses(tab) == [] and tab.has_text(css(".advice"), "Its par is {par}. Only a new name, or")
   expect my_fields(tab) == ["Dogleg: Par {par}"] and tab.is_visible("Copy link")
 }
 
@@ -99,6 +104,7 @@ test "a shed in a beam's way leaves no par or link, until it's undone or moved o
   set_time_limit(120s)
   tab = build_dogleg_with_par()
   move_piece(tab, "The shed", 570, 380)
+  expect losses(tab) == loss_of_two and tab.has_text(css(".advice"), "This scenery spoils")
   expect_no_par(tab)
   tab.click("Undo")
   expect_par(tab, 2)
@@ -115,6 +121,7 @@ test "a place that's typed keeps the par, though the field is unsound between Ac
   tab.type("Piece", "The shed")
   enter(tab, "Across", "400")
   expect my_fields(tab) == ["Dogleg: Can't be played"] and not tab.is_visible("Copy link")
+  expect losses(tab) == loss_of_two and tab.count(css(".flaw")) == 1
   enter(tab, "Down", "600")
   expect_par(tab, 2)
 }
@@ -126,6 +133,7 @@ test "a half-played round outlasts a moved shed and a reload, and still goes bac
   lie = ball_place(tab)
   tab.click("Back to building")
   move_piece(tab, "The shed", 600, 140)
+  expect losses(tab) == []
   if each(false, true) { tab.reload() }
   tab.click("Play")
   expect notches(tab) == ["9", "12"] and score(tab) == ["1 of 2", "1", "–"]
@@ -186,4 +194,104 @@ test "an Undo that spoils the shots played since a change goes back to the round
   expect when_played(tab) == "7 12, 2, –"
   tab.click("Undo")
   expect when_played(tab) == "7 12, 1, –"
+}
+
+test "a change to a mirror, the tee, the tower or the sun is said to cost the par, until its Undo" {
+  set_time_limit(120s)
+  tab = build_dogleg_with_par()
+  move_piece(tab, "The shed", 571, 140)
+  for change in 0..4 {
+    match change {
+      0 => move_piece(tab, "Mirror B", 111, 504)
+      1 => move_piece(tab, "The tee", 241, 570)
+      2 => move_piece(tab, "The tower", 321, 140)
+      else => tab.type("Sun", "15°")
+    }
+
+    expect losses(tab) == loss_of_two and tab.has_text(css(".advice"), "win it, to set its par")
+    expect_no_par(tab)
+    tab.click("Undo")
+    expect_par(tab, 2)
+    expect place_of(tab, "The shed") == "571, 140"
+  }
+}
+
+test "a lost par is no longer told of after another change, an Undo or a win, or on another field" {
+  set_time_limit(120s)
+  tab = build_dogleg_with_par()
+  for next in 0..4 {
+    move_piece(tab, "The tower", 321, 140)
+    expect losses(tab) == loss_of_two
+    match next {
+      0 => tab.click("Undo")
+      1 => enter(tab, "Across", "322")
+      2 => play_shots(tab, [("10", "55"), ("-75", "40"), ("-104", "40")])
+      else => tab.click("Copy to the workshop")
+    }
+
+    expect losses(tab) == []
+    for _ in 0..[0, 2, 1, 0][next] { tab.click("Undo") }
+  }
+}
+
+test "a par that's lost to a half-typed place is told of, though Play was what took it in" {
+  tab = build_dogleg_with_par()
+  tab.type("Piece", "Mirror B")
+  tab.type("Across", "111")
+  tab.click("Play")
+  expect losses(tab) == loss_of_two and score(tab)[2] == "–"
+  tab.click("Back to building")
+  expect losses(tab) == loss_of_two
+}
+
+test "an Undo is said to cost the par if it leaves none or a longer one" {
+  set_time_limit(120s)
+  had_par = each(false, true)
+  tab = open_dogleg()
+  if had_par {
+    play_shots(tab, [("10", "55"), ("-75", "40"), ("-104", "40")])
+  }
+
+  move_piece(tab, "The tower", 321, 140)
+  play_shots(tab, [("10", "55"), ("-68", "50")])
+  tab.click("Undo")
+  expect losses(tab) == loss_of_two
+  expect my_fields(tab) == [if had_par { "Dogleg: Par 3" } else { "Dogleg: No par yet" }]
+}
+
+test "undoing a change to the scenery is said to cost a par that needed it" {
+  tab = open_game()
+  tab.click("Copy to the workshop")
+  move_piece(tab, "The shed", 340, 650)
+  enter(tab, "Down", "570")
+  play_shots(tab, [("90", "30"), ("30", "55")])
+  tab.click("Undo")
+  expect losses(tab) == loss_of_two and not tab.is_visible("Copy link")
+}
+
+test "another tab follows the scenery, keeps the half-played round, and is told of a lost par" {
+  set_time_limit(120s)
+  builder = open_half_played_dogleg()
+  other = open_in_another_tab("Dogleg")
+  other.click("Play")
+  move_piece(builder, "The shed", 571, 140)
+  expect_par(other, 2)
+  expect when_played(other) == "9 12, 1, 2" and place_of(other, "The shed") == "571, 140"
+  enter(other, "Down", "380")
+  expect losses(builder) == loss_of_two and losses(other) == loss_of_two
+  enter(builder, "Down", "300")
+  expect_par(other, 2)
+}
+
+test "on a phone, the advice is in view whole, beside the news of a lost par" {
+  tab = build_dogleg_with_par()
+  tab.resize(375, 667)
+  for (piece, across, down) in [
+    ("The shed", 570, 140), ("The shed", 570, 380), ("The tee", 241, 570),
+  ] {
+    if across == 241 { tab.click("Undo") }
+    move_piece(tab, piece, across, down)
+    (advice, findings) = (tab.bounding_box(css(".advice")), tab.bounding_box(css(".findings")))
+    expect advice.y + advice.height <= findings.y + findings.height
+  }
 }

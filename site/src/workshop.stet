@@ -24,6 +24,14 @@ data Step { field: Field, round: KeptRound? = none }
 var history = undo.History<Step>.new(max_steps: Size.max_items())
 var chosen = Piece.mirror(0)
 
+// The par that the last change or Undo cost, and the field as that left it.
+data Loss { par: Int?, field: Field? }
+
+var loss: Loss? = none
+
+// It lasts through Play, since pressing that can take in a half-typed change.
+pub live lost_par = if @loss is some(loss) and loss.field == fields.open { loss.par } else { none }
+
 // While a level is open, this is its layout, for a copy to be made of.
 pub live layout = {
   var shown = fields.open?.layout else Layout.of_level(play.level else panic("nothing is open"))
@@ -63,6 +71,7 @@ pub fn open(field: Field) {
   @shows_list = false
   @history.clear()
   @chosen = :mirror(0)
+  @loss = none
   commands.build(field)
 }
 
@@ -91,6 +100,7 @@ fn catch_up() {
     return commands.open_day()
   }
 
+  if now != before { @loss = Loss { par: now.par_lost_since(before), field: now } }
   if now.layout != before.layout or now.name != before.name { @history.clear() }
   if now.layout == before.layout { return fields.show(now) }
   if not play.is_building { tell("{now.name} was changed in another tab.") }
@@ -99,12 +109,18 @@ fn catch_up() {
 
 pub fn choose(piece: Piece) { @chosen = piece }
 
+fn change_field(make_change: fn(edit Field)) {
+  before = fields.open else return
+  fields.change_open(make_change)
+  @loss = Loss { par: fields.open?.par_lost_since(before), field: fields.open }
+}
+
 pub fn rename(typed: Str) {
   field = fields.open else return
   name = Name.of(unicode.trim(typed)) else return tell("A name has 1 to 24 characters.")
   if name == field.name { return }
   @history.record(Step { field })
-  fields.change_open(it => it.rename(name))
+  change_field(it => it.rename(name))
 }
 
 pub fn change(make_change: fn(edit Layout)) {
@@ -116,7 +132,7 @@ pub fn change(make_change: fn(edit Layout)) {
 
   // A round that scenery spoils can stay, since it only comes back if its shots end as they did.
   if not changed.is_same_but_for_scenery(field.layout) { rounds.set_on_field(field.id, none) }
-  fields.change_open(it => it.lay_out(changed))
+  change_field(it => it.lay_out(changed))
 }
 
 fn resumed(round: KeptRound?, field: Field) -> Game? { (try round).resume(try field.course()) }
@@ -136,7 +152,7 @@ pub fn take_back() {
   dragging.cancel()
   if not @history.undo(edit step) { return }
   if step.restores_round(field) { rounds.set_on_field(field.id, step.round) }
-  fields.change_open(it => it.take_back(step.field))
+  change_field(it => it.take_back(step.field))
 }
 
 pub fn move(place: Place) { change(it => it.move(@piece, place)) }

@@ -76,6 +76,12 @@ pub fn Field.is_own(self) -> Bool { @id is :own(_) }
 
 pub fn Field.par(self) -> Int? { @makers_win?.round.shots }
 
+// The par that it had before, if it now has none or a longer one.
+pub fn Field.par_lost_since(self, before: Field) -> Int? {
+  had = try before.par()
+  if @par() is some(par) and par <= had { none } else { had }
+}
+
 pub fn Field.chart(self) -> List<Notch>? {
   @makers_win.map(win => win.round.plant.mirrors.map(mirror => mirror.notch))
 }

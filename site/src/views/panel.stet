@@ -6,6 +6,7 @@ import ../rules/field { longest_par }
 import ../rules/light { Light }
 import ../rules/progress { stars }
 import ../wording { outcome, prospect, route }
+import ../workshop
 import ./timetable { Stars }
 
 pub view Briefing() {
@@ -21,12 +22,19 @@ pub view Briefing() {
         }
       </h2>
       <p>
+        <LostPar/>
         if field.is_own() { "This is your own field." } else { "This field was sent to you." }
         if field.par() is none { " Win it in {longest_par} shots or fewer to set its par." }
         if field.best is some(best) { " Your best is {best}." }
       </p>
     }
   </section>
+}
+
+pub view LostPar() {
+  par = workshop.lost_par else return
+
+  <strong class="loss">"The par of {par} is lost. "</strong>
 }
 
 pub view Score() {

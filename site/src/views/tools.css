@@ -12,6 +12,8 @@
 }
 
 .findings p, .findings li { margin: 0 }
+/* A lost par shares the first line, which leaves room for the advice. */
+.findings p:not(.advice) { display: inline }
 .advice { color: var(--faint) }
 .findings ul { margin: 0; padding-left: 1em; color: #ff9d92 }
 

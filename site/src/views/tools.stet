@@ -6,7 +6,7 @@ import ../play
 import ../rules/layout { Length, Lie, Place, Shape, Stand, Sun }
 import ../wording { capitalized, complaint, piece_name }
 import ../workshop
-import ./panel { Routes }
+import ./panel { LostPar, Routes }
 
 pub view Nameplate() {
   field = fields.open else return
@@ -47,11 +47,14 @@ pub view Tools() {
 // It keeps its height, so that a change doesn't move the controls from under the pointer.
 view Findings() {
   <div class="findings" role="status" tabindex="0">
+    <LostPar/>
     if workshop.flaws.is_empty() {
       <p>"This field is sound."</p>
       <p class="advice">
         if play.par is some(par) {
-          "Its par is {par}, which any change but a new name will drop."
+          "Its par is {par}. Only a new name, or scenery that doesn't spoil your winning round, will keep it."
+        } else if fields.open?.aims.is_empty() == false {
+          "This scenery spoils your winning round. Change the scenery, or win the field again."
         } else {
           "Drag a piece to move it, or type its place. Then play, and win it, to set its par."
         }
