@@ -138,6 +138,39 @@ test "a place, a length or a name that's beyond the limits changes nothing" {
   expect my_fields(tab) == ["{"é".repeat(24)}: No par yet"]
 }
 
+test "a place or a length that's refused gets a message with what's allowed" {
+  (place, length) = ("from 0 to 720.", "from 60 to 420.")
+  (label, text, allowed) = each(
+    ("Across", "900", place),
+    ("Down", "-1", place),
+    ("Down", "1.5", place),
+    ("Across", "9".repeat(30), place),
+    ("Length", "59", length),
+    ("Length", "421", length),
+    ("Length", "long", length),
+  )
+  tab = open_dogleg()
+  tab.type("Piece", "The hedge")
+  enter(tab, label, text)
+  tab.focus("Piece")
+  expect tab.has_text(css(".toast"), allowed) and not tab.screen().contains("isn't valid")
+  expect ["Across", "Down", "Length"].map(box => tab.value(box)) == ["590", "590", "130"]
+}
+
+test "a place and a length are taken at their limits, with spaces, and in another script's digits" {
+  tab = open_copy()
+  tab.type("Piece", "The hedge")
+  for (label, text, taken) in [
+    ("Across", "0", "0"),
+    ("Down", " 720 ", "720"),
+    ("Length", "420", "420"),
+    ("Length", "٦٠", "60"),
+  ] {
+    enter(tab, label, text)
+    expect tab.value(label) == taken and tab.count(css(".toast")) == 0
+  }
+}
+
 test "Undo and Z take back each change in turn, and what's saved follows" {
   tab = open_dogleg()
   tab.type("Piece", "Mirror A")

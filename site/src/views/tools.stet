@@ -1,9 +1,10 @@
 // The workshop's panel.
 import icons { Icon }
+import unicode
 import ../commands { open_field, run }
 import ../fields
 import ../play
-import ../rules/layout { Length, Lie, Place, Shape, Stand, Sun }
+import ../rules/layout { Length, Lie, Paces, Place, Shape, Stand, Sun }
 import ../wording { capitalized, complaint, piece_name }
 import ../workshop
 import ./panel { LostPar, Routes }
@@ -69,6 +70,29 @@ view Findings() {
   </div>
 }
 
+// The boxes hold text, since one that holds a number refuses an entry without saying what's allowed.
+fn typed_paces(text: Str) -> Paces? {
+  if whole_number(text) is some(number) and Paces.of(number) is some(paces) { return paces }
+  workshop.tell("A place is a whole number of paces, from 0 to 720.")
+  none
+}
+
+fn typed_length(text: Str) -> Length? {
+  if whole_number(text) is some(number) and Length.of(number) is some(length) { return length }
+  workshop.tell("A hedge's length is a whole number of paces, from 60 to 420.")
+  none
+}
+
+// A phone's number pad may have the digits of any script.
+fn whole_number(text: Str) -> Int? {
+  var plain = ""
+  for char in unicode.trim(text).chars {
+    if unicode.digit_value(char) is some(digit) { plain.add("{digit}") } else { plain.push_char(char) }
+  }
+
+  plain.to_int()
+}
+
 view PieceSettings() {
   live pieces = workshop.layout.pieces()
   live position = @pieces.find(workshop.piece) else panic("the chosen piece is gone")
@@ -87,16 +111,16 @@ view PieceSettings() {
       "Across"
       <input
         inputmode="numeric"
-        value={@place.x}
-        on.change={workshop.move(Place { ..@place, x: value })}
+        value="{@place.x}"
+        on.change={if typed_paces(value) is some(x) { workshop.move(Place { ..@place, x }) }}
       />
     </label>
     <label>
       "Down"
       <input
         inputmode="numeric"
-        value={@place.y}
-        on.change={workshop.move(Place { ..@place, y: value })}
+        value="{@place.y}"
+        on.change={if typed_paces(value) is some(y) { workshop.move(Place { ..@place, y }) }}
       />
     </label>
     if workshop.piece is :mirror(index) {
@@ -144,7 +168,11 @@ view HedgeSettings(index: Size, lie: Lie, length: Length) {
   </label>
   <label>
     "Length"
-    <input inputmode="numeric" value={length} on.change={reshape(:hedge(lie, value))}/>
+    <input
+      inputmode="numeric"
+      value="{length}"
+      on.change={if typed_length(value) is some(typed) { reshape(:hedge(lie, typed)) }}
+    />
   </label>
 }
 
