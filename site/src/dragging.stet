@@ -1,7 +1,6 @@
 // The piece that's being dragged in the workshop. The field only changes when it's let go.
 import ./rules/footprint { piece_at }
-import ./rules/layout { Layout, Piece, Place }
-import ./rules/plant { field_size }
+import ./rules/layout { Layout, Piece, nearest_place }
 import ./rules/vector { Vector }
 import ./workshop
 
@@ -13,13 +12,6 @@ const finger_slack = 12.0
 data Drag { pointer: Int, piece: Piece, from: Vector, slack: F64, offset: Vector? = none }
 
 var drag: Drag? = none
-
-fn nearest_place(spot: Vector) -> Place {
-  Place {
-    x: spot.x.round().to_int_clamped(0, field_size),
-    y: spot.y.round().to_int_clamped(0, field_size),
-  }
-}
 
 // Moves the held piece to where it would be let go.
 pub fn apply(edit layout: Layout) {

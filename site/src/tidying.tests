@@ -66,6 +66,18 @@ test "scenery is removed, moved, shortened and laid down, and the maker's round 
   expect score(tab) == ["2 of 2", "2", "2"] and tab.is_visible("The maker's round")
 }
 
+test "scenery that's added keeps the par and the half-played round" {
+  set_time_limit(120s)
+  tab = build_dogleg_with_par()
+  play_shots(tab, [("90", "100")])
+  for button in ["Add a tank", "Add a shed", "Add a hedge", "Add a tank", "Add a shed"] {
+    tab.click(button)
+    expect_par(tab, 2)
+  }
+
+  expect when_played(tab) == "7 12, 1, 2"
+}
+
 test "a link has a dragged shed where it now is, and one that was sent before has it where it was" {
   set_time_limit(120s)
   tab = build_dogleg_with_par()

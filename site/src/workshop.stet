@@ -15,6 +15,7 @@ import ./rules/kept { KeptRound }
 import ./rules/layout { Fixture, Layout, Piece, Place, Shape, Stand }
 import ./rules/light { Light }
 import ./rules/soundness
+import ./rules/trail { trail }
 
 const middle = Place { x: 360, y: 360 }
 
@@ -164,7 +165,7 @@ pub fn remove() {
 }
 
 pub fn add_mirror() {
-  add(:mirror(@layout.mirrors.size), it => it.mirrors.push(Stand {
+  add(:mirror(@layout.mirrors.size), [], it => it.mirrors.push(Stand {
     place: middle,
     start: 12,
     sunlit: true,
@@ -172,14 +173,16 @@ pub fn add_mirror() {
 }
 
 pub fn add_prop(shape: Shape) {
-  add(:prop(@layout.props.size), it => it.props.push(Fixture { place: middle, shape }))
+  field = fields.open else return
+  games = [field.makers_win, resumed(rounds.on_field(field.id), field)].filter_map(game => game)
+  add(:prop(@layout.props.size), games.flat_map(trail), it => it.props.push(Fixture { place: middle, shape }))
 }
 
-// A new piece goes where there's room for it, if there is any.
-fn add(piece: Piece, push: fn(edit Layout)) {
+// A new piece goes where there's room for it, if there is any, and off the trails if it can.
+fn add(piece: Piece, trails: [Place], push: fn(edit Layout)) {
   change(it => {
     push(edit it)
-    if soundness.free_place(it, piece) is some(place) { it.move(piece, place) }
+    if soundness.free_place(it, piece, trail: trails) is some(place) { it.move(piece, place) }
   })
 
   @chosen = piece

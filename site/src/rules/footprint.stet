@@ -52,6 +52,10 @@ pub fn Footprint.is_near(self, other: Footprint, paces: Int) -> Bool {
   slant * slant < 2 * reach * reach
 }
 
+pub fn Footprint.is_near_place(self, place: Place, paces: Int) -> Bool {
+  @is_near(circle(place, 0), paces)
+}
+
 fn is_shorter(across: Int, down: Int, length: Int) -> Bool {
   across * across + down * down < length * length
 }
@@ -64,7 +68,7 @@ pub fn piece_at(layout: Layout, place: Place) -> Piece? {
 
 fn smallest_near(layout: Layout, place: Place, paces: Int) -> Piece? {
   layout.pieces()
-    .filter(piece => footprint(layout, piece).is_near(circle(place, 0), paces))
+    .filter(piece => footprint(layout, piece).is_near_place(place, paces))
     .min_by(piece => footprint(layout, piece).bulk())
 }
 

@@ -17,6 +17,13 @@ pub data Place { x: Paces, y: Paces }
 
 pub fn Place.point(self) -> Point { at(@x, @y) }
 
+pub fn nearest_place(spot: Vector) -> Place {
+  Place {
+    x: spot.x.round().to_int_clamped(0, field_size),
+    y: spot.y.round().to_int_clamped(0, field_size),
+  }
+}
+
 // The heading of its light: 18 when it's on the right, 12 at the top, and 6 on the left.
 pub type Sun = Int where 6 <= it <= 18
 

@@ -4,6 +4,7 @@ import ./footprint { footprint, keeps_every_spot_apart }
 import ./layout { Layout, Piece, Place, Stand, Sun }
 import ./level { entry_toward, is_always_open }
 import ./light { Light }
+import ./trail { trail_margin }
 
 part proofs/soundness
 
@@ -97,19 +98,26 @@ fn crowds(stand: Stand, other: Stand, sun: Sun) -> Bool {
     and across * across < least_gap * least_gap * (step.x * step.x + step.y * step.y)
 }
 
-// The place nearest the middle, on a grid, where a piece is near nothing. It's none if there's
-// none.
-pub fn free_place(layout: Layout, piece: Piece) -> Place? {
+// The place nearest the middle, on a grid, where a piece is near nothing, and if it can be, clear
+// of the trail too. It's none if there's none.
+pub fn free_place(layout: Layout, piece: Piece, trail: [Place] = []) -> Place? {
   others = layout.pieces().filter(other => other != piece).map(other => footprint(layout, other))
   shape = footprint(layout, piece)
-  List
+  free = List
     .filled_by(37 * 37, cell => Place { x: 20 * (cell % 37), y: 20 * (cell / 37) })
     .filter(place => {
       ground = shape.moved_to(place)
       not ground.is_near_fence(least_gap)
         and not others.any(other => ground.is_near(other, least_gap))
     })
-    .min_by(place => (place.x - 360).pow(2) + (place.y - 360).pow(2))
+    .sorted_by(place => (place.x - 360).pow(2) + (place.y - 360).pow(2))
+
+  clear = free.first_where(place => {
+    ground = shape.moved_to(place)
+    not trail.any(spot => ground.is_near_place(spot, trail_margin))
+  })
+
+  clear else try free.first()
 }
 
 // A layout that has no flaw. Only such a one can be played.
