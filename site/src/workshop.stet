@@ -175,7 +175,10 @@ pub fn add_mirror() {
 pub fn add_prop(shape: Shape) {
   field = fields.open else return
   games = [field.makers_win, resumed(rounds.on_field(field.id), field)].filter_map(game => game)
-  add(:prop(@layout.props.size), games.flat_map(trail), it => it.props.push(Fixture { place: middle, shape }))
+  add(:prop(@layout.props.size), games.flat_map(trail), it => it.props.push(Fixture {
+    place: middle,
+    shape,
+  }))
 }
 
 // A new piece goes where there's room for it, if there is any, and off the trails if it can.

@@ -36,6 +36,11 @@ pub spec fn is_win_on(game: Game, id: FieldId, layout: Layout) -> Bool {
     and game.round.shots > 0
 }
 
+// These shots win the field on the last one, and are few enough for a par.
+pub spec fn wins(aims: [Aim], id: FieldId, layout: Layout) -> Bool {
+  aims.size <= 20 and any win: Game { is_win_on(win, id, layout) and win.aims == aims }
+}
+
 // It has no par unless `aims` win it on their last shot, and are few enough.
 pub fn Field.new(id: FieldId, name: Name, layout: Layout, aims: [Aim] = []) -> Field {
   claim result.id == id and result.name == name and result.layout == layout and result.best is none
@@ -59,6 +64,16 @@ pub fn Field.new(id: FieldId, name: Name, layout: Layout, aims: [Aim] = []) -> F
 // The player's own field, with what they've earned on it. A best score that was the maker's round's
 // stands or falls with that round.
 pub fn Field.earned(id: FieldId, name: Name, layout: Layout, aims: [Aim], best: Shots?) -> Field {
+  claim result.id == id and result.name == name and result.layout == layout and result.aims == aims
+  claim if wins(aims, id, layout) { result.par() == aims.size }
+  claim if result.par() is some(par) {
+    result.best == par
+  } else if aims.is_empty() or (best else 0) > 20 {
+    result.best == best
+  } else {
+    result.best is none
+  }
+
   var field = Field(id, name, layout, aims: aims)
   if field.par() is some(par) {
     field.best = par
@@ -78,6 +93,9 @@ pub fn Field.par(self) -> Int? { @makers_win?.round.shots }
 
 // The par that it had before, if it now has none or a longer one.
 pub fn Field.par_lost_since(self, before: Field) -> Int? {
+  claim (result is not none) == ((@par() else 21) > (before.par() else 21))
+  claim result is none or result == before.par()
+
   had = try before.par()
   if @par() is some(par) and par <= had { none } else { had }
 }
@@ -130,6 +148,13 @@ pub fn Field.lay_out(edit self, layout: Layout) {
     @aims.is_empty() and @makers_win is none and @best is none
   }
 
+  // No scenery costs the par or the best score, unless the maker's shots can't win among it.
+  claim if layout != old @layout and layout.is_same_but_for_scenery(old @layout) {
+    @aims == old @aims
+      and (if wins(@aims, @id, layout) { @par() == @aims.size and @best == @aims.size })
+      and if @aims.is_empty() { @best == old @best }
+  }
+
   if layout == @layout { return }
   self = if layout.is_same_but_for_scenery(@layout) {
     Field.earned(@id, @name, layout, @aims, @best)
@@ -145,6 +170,22 @@ pub fn Field.take_back(edit self, before: Field) {
   claim if before.layout == old @layout { identical(self, Field { ..old self, name: before.name }) }
   claim if not before.layout.is_same_but_for_scenery(old @layout) { identical(self, before) }
 
+  claim @name == before.name and @layout == before.layout
+
+  // Whatever the change was, the par and the best score are at least as good as before it.
+  claim if before.layout != old @layout {
+    (@par() else 21) <= (before.par() else 21)
+      and if before.best is some(had) { @best is some(best) and best <= had }
+  }
+
+  // A round that's been won since a change of scenery stays, if it wins there too and is shorter.
+  claim if before.layout != old @layout
+      and before.layout.is_same_but_for_scenery(old @layout)
+      and wins(old @aims, @id, before.layout)
+      and (old @aims).size < (before.par() else 21) {
+    @aims == old @aims and @par() == @aims.size
+  }
+
   @name = before.name
   if before.layout == @layout { return }
   if not before.layout.is_same_but_for_scenery(@layout) {
@@ -155,4 +196,14 @@ pub fn Field.take_back(edit self, before: Field) {
   @lay_out(before.layout)
   if before.par() is some(par) and par <= (@par() else par) { self = before }
   if before.best is some(shots) { @note_score(shots) }
+}
+
+// Whatever the change was, Undo gives back the maker's very shots, with any par that they had.
+pub fn undo_restores_the_round(before: Field, layout: Layout) -> ProofOnly<Bool> {
+  claim result
+
+  var field = copy before
+  field.lay_out(layout)
+  field.take_back(before)
+  proof_only(field.aims == before.aims and (before.par() is none or field.par() == before.par()))
 }

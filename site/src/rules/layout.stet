@@ -84,7 +84,10 @@ fn fixture_of(prop: Prop) -> Fixture? {
 // Tanks, sheds and hedges are scenery.
 pub fn Layout.is_same_but_for_scenery(self, other: Layout) -> Bool {
   claim result
-    == (@sun == other.sun and @tee == other.tee and @tower == other.tower and @mirrors == other.mirrors)
+    == (@sun == other.sun
+      and @tee == other.tee
+      and @tower == other.tower
+      and @mirrors == other.mirrors)
 
   Layout { ..self, props: other.props } == other
 }

@@ -70,7 +70,8 @@ view Findings() {
   </div>
 }
 
-// The boxes hold text, since one that holds a number refuses an entry without saying what's allowed.
+// The boxes hold text, since one that holds a number refuses an entry without saying what's
+// allowed.
 fn typed_paces(text: Str) -> Paces? {
   if whole_number(text) is some(number) and Paces.of(number) is some(paces) { return paces }
   workshop.tell("A place is a whole number of paces, from 0 to 720.")
@@ -87,7 +88,11 @@ fn typed_length(text: Str) -> Length? {
 fn whole_number(text: Str) -> Int? {
   var plain = ""
   for char in unicode.trim(text).chars {
-    if unicode.digit_value(char) is some(digit) { plain.add("{digit}") } else { plain.push_char(char) }
+    if unicode.digit_value(char) is some(digit) {
+      plain.add("{digit}")
+    } else {
+      plain.push_char(char)
+    }
   }
 
   plain.to_int()
