@@ -1,5 +1,6 @@
 import ./course { course_of, long_win, short_win }
 import ./game { Shooter }
+import ./link { code_of, field_in }
 import ./layout { Fixture, Paces, Stand, dogleg, first_light, place }
 
 pub fn won(field: Field, aims: [Aim]) -> Game {
@@ -215,6 +216,63 @@ test "of two wins that are as short, taking back a change of scenery keeps the e
   since.record_win(won(since, [Aim { bearing: 40, power: 5 }, Aim { bearing: 20, power: 55 }]))
   since.take_back(before)
   expect since == before
+}
+
+type ShedPlace = at_home | nudged | in_a_beam | by_the_tee | on_the_fence
+type Attempt = straight | banked | roundabout | overlong
+type Move = shed(ShedPlace) | nudge_tower | rename | play(Attempt) | undo
+
+table spot_for(shed: ShedPlace) -> (Paces, Paces) {
+  :at_home      => (570, 140)
+  :nudged       => (571, 140)
+  :in_a_beam    => (570, 380)
+  :by_the_tee   => (340, 570)
+  :on_the_fence => (720, 140)
+}
+
+fn shots_for(attempt: Attempt) -> List<Aim> {
+  match attempt {
+    :straight => after_taps(2, short_win[..1])
+    :banked => off_the_shed
+    :roundabout => there_and_back
+    :overlong => after_taps(10, short_win[..1])
+  }
+}
+
+test "however a field is tidied, won and undone, it reloads as it was, and its link can be won" (
+  moves: [Move; 16],
+) {
+  var field = Field(:own("1"), "Copy", first_light()), history = List<Field>()
+  for move in moves {
+    before = copy field
+    var layout = copy field.layout
+    match move {
+      :shed(at) => layout.move(:prop(0), place(spot_for(at).0, spot_for(at).1))
+      :nudge_tower => layout.tower.x += 1
+      :rename => field.rename("{history.size}")
+      :play(attempt) => {
+        if replay(field.course() else continue, shots_for(attempt)) is some(game) {
+          field.record_win(game)
+        }
+      }
+      :undo => {
+        earlier = history.pop() else continue
+        field.take_back(earlier)
+        expect field.layout == earlier.layout and field.par_lost_since(earlier) is none
+      }
+    }
+
+    if move is :shed(_) | :nudge_tower { field.lay_out(layout) }
+    if move is not :undo and (field.name, field.layout) != (before.name, before.layout) {
+      history.push(before)
+    }
+
+    expect Field.earned(field.id, field.name, field.layout, field.aims, field.best) == field
+    if code_of(field) is some(code) {
+      sent = field_in(code) else panic("its link is refused")
+      expect sent.layout == field.layout and won(sent, field.aims).round.shots == field.par()
+    }
+  }
 }
 
 expect Name.of("") is none and Name.of("a".repeat(25)) is none
