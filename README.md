@@ -15,7 +15,8 @@ are nine levels, from dawn to dusk, each with a par.
 - **The day is saved once all nine levels are won,** in any order. Every win then says so, with the
   total of stars, and Next offers the following level, if there is one. Until then, Next offers the
   first level after this one that hasn't been won, going round from 9 to 1.
-- **In the workshop,** you can build a field of your own, win it to set its par, and send it as a link.
+- **In the workshop,** you can build a field of your own, win it to set its par, tidy its scenery, and
+  send it as a link.
 
 The browser keeps each level's and field's best score and unfinished round, your own fields, and
 whether the sound is on.
@@ -102,7 +103,7 @@ The ticket left these open:
 - A tab follows another's changes to its open field, and forgets its own Undo steps. If it was
   playing a field that's been laid out anew, it goes to the workshop, and says so.
 - A stored field that can't be read is left out of the list, and isn't one of the 20. One whose
-  maker's round no longer wins is kept, with no par.
+  maker's round no longer wins is kept, with no par, as if scenery had spoiled it.
 - If the browser won't store a change or a win, the page says so, and keeps it until the field is left.
 
 ### Tidying the scenery
@@ -152,6 +153,8 @@ tested, and not proved.
 - A browser that's killed can lose its last minute of saves.
 - A long round takes a moment to come back: about half a second for a thousand hard shots.
 - Listing or copying fields plays each maker's round again, which takes a quarter of a second at most.
+- A change of scenery plays the maker's round again. Adding scenery, or undoing a change to it, plays
+  the half-played one up to three times, which for a thousand hard shots takes a second or so.
 - A link is under 1,000 characters. Its checksum is against damage, and doesn't say who made it.
 - A sent field's best score and kept round stay in the browser, with no way to delete them.
 
@@ -174,7 +177,10 @@ A pace is 1/720 of the field's side. The first four rules are the brief's.
 | A shot goes as its forecast says. | A forecast has just the real shot's bumps up to some tick. It ends where the ball then is, and shows the notches that the mirrors are then bound for. | How far it looks, the rest of its trail, and that it's drawn for the aim that's shot. |
 | Only a sound field can be played, and the first five rules hold on it. | Every game is on a level or on a field with no flaw, and the claims above are for any layout. A field has no flaw just when it passes the three tests of soundness. No spot of a piece, taken every half pace, is then nearer than 30 paces to another, two pivots are at least 176 apart, and each beam comes in on open ground. | The sizes that the pieces are measured at, the gaps to the fence and between sunbeams, and that a gap of 30 is never refused. What the workshop says and marks. |
 | Any field that a link opens can be won in its par. | Whatever a link holds, a field that it opens is sound, and has a game of the player's own shots from its tee, which is won in just its par, and in 20 at most. The code that's made for a field with a par does open, with the same name, layout and round. | That the code gets into the address and out again, that damage is noticed, and that the page shows that par. |
-| The maker's round is their shortest win. | A field's par is always a real win on it as it's now laid out. Recording a win changes the maker's round just when that's the player's, on their own field, shorter, and of 20 shots at most. A new layout drops it, a new name doesn't, and taking a change back restores it. | That the workshop hands each change and Undo to those rules. That the half-played round is dropped and restored, and all that's stored and read back. |
+| The maker's round is their shortest win. | A field's par is always a real win on it as it's now laid out. Recording a win changes the maker's round just when that's the player's, on their own field, shorter, and of 20 shots at most. A change to a mirror, a sunbeam, the sun, the tee or the tower drops it, and a new name doesn't. | That the workshop hands each change and Undo to those rules. That the half-played round is dropped and restored, and all that's stored and read back. |
+| Scenery costs a par only if it spoils the maker's round. | A change of scenery keeps the maker's shots. If they can win the field as it then is, on the last one, they're its par and its best score. A par counts as lost just when there's now none, or a longer one. | That the workshop says so. What becomes of the half-played round, and of a best score of over 20 while a round is set aside. Where new scenery goes. |
+| Undo restores all that a change dropped. | Undoing a change at once gives back the maker's very shots, and their par. Whatever has been won in between, undoing a new layout leaves a par and a best score that are at least as good as before it. If that was only scenery, a shorter round that's been won since stays, provided that it wins there too. If it was more than scenery, the field is just as it was. | The half-played round, which of two rounds that are as short stays, and the list of Undo's steps. |
+| A later change never alters a link that's been sent. | The code that's made for a field opens with that name, layout and round, by a function that's given only the code. | That the page opens it so once the maker's field has changed. |
 | Nothing done in the workshop, or through a link, changes the day's stars or kept rounds. | A win on a field is never recorded in the day. A field, its score and its round are stored only under keys that no level has. Only a shot, Undo or a restart changes a level's round, and each does nothing in the workshop, which opens with the game on its tee. | That the page knows when it's in the workshop, and that no shot is left rolling there. |
 | Opening a link never adds to the player's fields or changes them. | Following a link stores nothing, and a win is stored only on the field that it was played on. Only Copy adds a field, when it has found fewer than 20, and one is only deleted after a yes. | Finding the stored fields, and that a damaged one costs no other. |
 
@@ -194,7 +200,8 @@ A pace is 1/720 of the field's side. The first four rules are the brief's.
 
 Three things in the table are checked on every call. A round that's been played again is compared
 with what was stored, which is what rules out a won one, or another level's. A field is tested for
-flaws each time that it's opened to play, and a link's round is played to see that it wins. A number
+flaws each time that it's opened to play, and a maker's round is played to see that it wins, from a
+link or after a change of scenery. A number
 that's out of its range, such as a notch or a level's place in the day, would panic there, but one
 in a link or a stored field is refused as it's read.
 
@@ -211,6 +218,8 @@ in a link or a stored field is refused as it's read.
 - They compare a field's gaps with a plain model, and try the tests of beams and blows on random
   sound fields. They build, drag, play and send fields through the page, with two tabs, two browsers
   and a phone, and change each character of a link. None can make the browser refuse to copy one.
+- They put scenery in the way of the ball and of the beams, and just clear of them, and mix changes,
+  wins and Undo at random, to see that each link can be won and each field is read back as it was.
 - No test looks at colors, ornaments, or the width of any other outline. None can see that only the
   left button starts a pull. The sounds are only tested to play without an error.
 - `slow/plant_mistakes.py` plants each mistake in slow/mistakes.txt, and fails unless the proofs or
@@ -249,7 +258,7 @@ glass, that's up to about 17.8 paces along it, on either side and either face.
   whole numbers, so that its proofs are exact. The levels are in day.stet, game.stet has a round
   with its Undo, and kept.stet writes one down and resumes it.
 - There too, layout.stet has a field's pieces and limits, soundness.stet its flaws, field.stet its
-  maker's round, and link.stet its link.
+  maker's round, link.stet its link, and trail.stet the ground that new scenery keeps off.
 - solid.stet and impact.stet, in that folder, say what the claims mean by a thing's ground and by a
   true blow. They're apart from the code that they judge on purpose. The lemmas are in its proofs/.
 - site/src/ has the state: play.stet for the game, aiming.stet for the next shot, saved.stet for

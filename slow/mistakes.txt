@@ -544,8 +544,8 @@ src/rules/field.stet, caught by proof
 
 Undoing a new name drops the par
 src/rules/field.stet, caught by proof
-- if before.layout == @layout { @name = before.name } else { self = before }
-+ self = before
+- if before.layout == @layout { return }
++ if before.layout == @layout { self = before }
 
 A link's checksum is ignored
 src/rules/link.stet, caught by rules/link.tests
@@ -573,8 +573,8 @@ src/play.stet, caught by proof
 
 A change keeps the half-played round
 src/workshop.stet, caught by fields.tests
--   rounds.set_on_field(field.id, none)
-+   // It's left as it is.
+- { rounds.set_on_field(field.id, none) }
++ { _ = rounds.on_field(field.id) }
 
 Undo doesn't restore the half-played round
 src/workshop.stet, caught by fields.tests
@@ -595,3 +595,55 @@ A win on a field saves the day
 src/views/victory.stet, caught by fields.tests
 - play.level is not none and saved.is_day_saved
 + saved.is_day_saved
+
+# Tidying the scenery.
+
+Tidying: the tower counts as scenery
+src/rules/layout.stet, caught by proof
+- Layout { ..self, props: other.props }
++ Layout { ..self, props: other.props, tower: other.tower }
+
+Tidying: a shed keeps the par, whether or not the round still wins
+src/rules/field.stet, caught by proof
+-     Field.earned(@id, @name, layout, @aims, @best)
++     Field { ..self, layout }
+
+Tidying: a round that's set aside is forgotten
+src/rules/field.stet, caught by proof
+- layout, @aims, @best)
++ layout, @makers_round(), @best)
+
+Tidying: Undo drops a shorter win
+src/rules/field.stet, caught by proof
+- par <= (@par() else par) { self = before }
++ par <= 20 { self = before }
+
+Tidying: a longer par isn't a lost one
+src/rules/field.stet, caught by proof
+- and par <= had { none }
++ and par <= had + 1 { none }
+
+Tidying: a round that's set aside isn't stored
+src/fields.stet, caught by tidying.tests
+- round: field.aims,
++ round: field.makers_round(),
+
+Tidying: Undo leaves a half-played round spoiled
+src/workshop.stet, caught by tidying.tests
+- resumed(@round, now) is none or (present
++ (present
+
+Tidying: Undo brings back a half-played round that was won since
+src/workshop.stet, caught by tidying.tests
+- (present is not none and resumed(present, @field) is none)
++ resumed(present, @field) is none
+
+Tidying: new scenery may graze the ball
+src/rules/trail.stet, caught by rules/trail.tests
+- trail_margin = 18
++ trail_margin = 11
+
+Tidying: new scenery goes in a winning beam's way
+src/rules/trail.stet, caught by rules/trail.tests
+- if game.round.is_won() {
++ if not game.round.is_won() {
