@@ -162,48 +162,59 @@ tested, and not proved.
 
 A pace is 1/720 of the field's side. The first four rules are the brief's.
 
-| Rule | Proved | Only tested |
+Three jobs are only tested, whatever the rule:
+
+- **What the page shows:** its drawings, numbers, buttons and messages.
+- **Saving and reading back.** The proofs limit what can be saved, and where. They don't show that
+  anything is saved, that damage is noticed, or what two tabs do.
+- **The workshop's use of the rules.** Its rules are proved for one change or one Undo, on the field
+  that they're given. It isn't proved that the workshop gives them the field as it was last saved,
+  or the right step to undo. So the proofs don't rule out losing a par.
+
+| Rule | Proved | Also only tested |
 |-|-|-|
-| Each mirror always rests on one of its numbered notches. | A mirror's only angle is a notch from 1 to 12, even while it turns, which it does a notch at a time. It makes or still owes just the clicks that its blows add up to. Play never moves a pivot, a prop or the sun. | That it gets there, and that it's drawn on its notch. |
-| A blow at its pivot never turns it. | A blow is at the pivot just when the ball touches the brass, as set out below. It then doesn't change where the mirror will stop, even if that's still turning. A mirror at rest stays just as it is, unless the ball strikes it clear of the brass. | That the ball and the brass are drawn at those sizes, outlines and style sheets included. |
-| A beam counts only if its traced path reaches the tower unblocked. | A path starts where the sun comes in, and passes through no prop, mirror or fence. It bends only at a mirror's glass, on its present notch and by the law of reflection, and is followed until something stops it, for up to 24 legs. It's credited just when what stops it is a tower, within a pace. A round is won just when everything is still and every beam is credited. | The table of sines that gives the 24 directions, and that the page draws those things and beams. |
-| No beam is credited twice. | The list of credited beams has no repeats, and its size is the number of beams on the tower. No level or sound field has two sunbeams in one place. | That the page shows that number. |
-| A mirror turns by where and how hard it's hit. | A blow is taken to land where the ball is along the glass, to the nearest pace. Between the tips, its force is the ball's speed across the glass, to within 7 paces a second. It gives at most four clicks, never swings the glass toward the ball, and never gives fewer for being harder or further out. A ball that strikes an outer half is clear of the brass, and at 300 paces a second across the glass it always turns the mirror. | That a ball which reaches the glass does strike it, and never passes through. The size of the force on a tip. How the ball rebounds. |
-| Undo takes back one shot. | It gives back the very round from before the player's last shot, even one that's still rolling, and so on back to the tee. The keeper's round takes no Undo and no shot of the player's. | That the button and the key call it. |
-| Only the player's own wins are saved. | No handler or task saves the day's progress except by handing over a round that the player has won on a level. Only one function ticks the game in play, and it hands over every such win. Recording it keeps the fewer of its shots and that level's best, and changes no other level's. | That what's recorded reaches the browser's storage, and is read back. |
-| A round that comes back is exactly the one that the player's shots made on that level or field. | Every round is just what its standing shots make of its tee. The player's round can be written down whenever it's begun, still and not won, and what's written gives back that very round, with each one that Undo goes back to. Whatever is stored, only an unfinished round with that level's name, or that field's id, comes back. The keeper's round and a rolling shot leave the kept round alone, and a round is stored under no other level's or field's key. | That it's stored after each shot, Undo and restart, and read from the same key. That other damage is noticed. Two tabs, and which level the page opens on. |
-| Reloading or changing level never earns a star or costs one. | The function that opens a level stores nothing, and a round that comes back is never a won one. Neither a round nor the note of the open level is stored under the stars' key. | That the stars are read back. |
-| "The day is saved!" follows a win just when all nine levels have been won. | The day counts as saved just when each level has a score. Next is then the following level, if there is one, and until then the nearest after this one that has no score, going round. | That the page shows those words, the total and that button, and not in the keeper's round. |
-| A shot goes as its forecast says. | A forecast has just the real shot's bumps up to some tick. It ends where the ball then is, and shows the notches that the mirrors are then bound for. | How far it looks, the rest of its trail, and that it's drawn for the aim that's shot. |
-| Only a sound field can be played, and the first five rules hold on it. | Every game is on a level or on a field with no flaw, and the claims above are for any layout. A field has no flaw just when it passes the three tests of soundness. No spot of a piece, taken every half pace, is then nearer than 30 paces to another, two pivots are at least 176 apart, and each beam comes in on open ground. | The sizes that the pieces are measured at, the gaps to the fence and between sunbeams, and that a gap of 30 is never refused. What the workshop says and marks. |
-| Any field that a link opens can be won in its par. | Whatever a link holds, a field that it opens is sound, and has a game of the player's own shots from its tee, which is won in just its par, and in 20 at most. The code that's made for a field with a par does open, with the same name, layout and round. | That the code gets into the address and out again, that damage is noticed, and that the page shows that par. |
-| The maker's round is their shortest win. | A field's par is always a real win on it as it's now laid out. Recording a win changes the maker's round just when that's the player's, on their own field, shorter, and of 20 shots at most. A change to a mirror, a sunbeam, the sun, the tee or the tower drops it, and a new name doesn't. | That the workshop hands each change and Undo to those rules. That the half-played round is dropped and restored, and all that's stored and read back. |
-| Scenery costs a par only if it spoils the maker's round. | A change of scenery keeps the maker's shots. If they can win the field as it then is, on the last one, they're its par and its best score. A par counts as lost just when there's now none, or a longer one. | That the workshop says so. What becomes of the half-played round, and of a best score of over 20 while a round is set aside. Where new scenery goes. |
-| Undo restores all that a change dropped. | Undoing a change at once gives back the maker's very shots, and their par. Whatever has been won in between, undoing a new layout leaves a par and a best score that are at least as good as before it. If that was only scenery, a shorter round that's been won since stays, provided that it wins there too. If it was more than scenery, the field is just as it was. | The half-played round, which of two rounds that are as short stays, and the list of Undo's steps. |
-| A later change never alters a link that's been sent. | The code that's made for a field opens with that name, layout and round, by a function that's given only the code. | That the page opens it so once the maker's field has changed. |
-| Nothing done in the workshop, or through a link, changes the day's stars or kept rounds. | A win on a field is never recorded in the day. A field, its score and its round are stored only under keys that no level has. Only a shot, Undo or a restart changes a level's round, and each does nothing in the workshop, which opens with the game on its tee. | That the page knows when it's in the workshop, and that no shot is left rolling there. |
-| Opening a link never adds to the player's fields or changes them. | Following a link stores nothing, and a win is stored only on the field that it was played on. Only Copy adds a field, when it has found fewer than 20, and one is only deleted after a yes. | Finding the stored fields, and that a damaged one costs no other. |
+| Each mirror always rests on one of its numbered notches. | A mirror is always on a notch from 1 to 12, and turns a notch at a time. The clicks that it has made, and has still to make, are just those that its blows gave it. Play never moves a pivot, a prop or the sun. | That it finishes turning. |
+| A blow at its pivot never turns it. | A blow is at the pivot just when the ball touches the brass, as set out below. It then doesn't change where the mirror will stop, even if that's still turning. A mirror at rest stays as it is, unless the ball strikes it clear of the brass. | That the ball and the brass are drawn at the sizes that the rule uses. |
+| A beam counts only if its traced path reaches the tower unblocked. | A beam starts where the sun comes in, and passes through no prop, mirror or fence. It bends only at a mirror's glass, by the law of reflection. It's followed until something stops it, for up to 24 straight stretches, and counts just when that's the tower, within a pace. A round is won just when everything is still and every beam counts. | The table of sines that gives the 24 directions. |
+| No beam is credited twice. | Each beam on the tower is counted once. No level or sound field has two sunbeams in one place. | |
+| A mirror turns by where and how hard it's hit. | A blow lands where the ball is along the glass, to the nearest pace. Between the tips, its force is the ball's speed across the glass, to within 7 paces a second. It gives at most four clicks, never swings the glass toward the ball, and never gives fewer for being harder or further out. A ball that strikes an outer half is clear of the brass, and at 300 paces a second across the glass it always turns the mirror. | That a ball which reaches the glass strikes it, and never passes through. The force on a tip. How the ball rebounds. |
+| Undo takes back one shot. | It gives back the round exactly as it was before the player's last shot, even one that's still rolling, and so on back to the tee. The player can't undo or shoot in the keeper's round. | That the button and the key do this. |
+| Only the player's own wins are saved. | Only a round that the player has won on a level can change the day's scores, and every such win is passed on to be saved. The level keeps the fewer of its shots and the old best, and no other level's score changes. | |
+| A round that comes back is exactly the one that the player's shots made on that level or field. | On the same layout, a kept round comes back exactly, with all that Undo goes back to. Whatever is stored, only an unfinished round of that level or field comes back. The keeper's round, a rolling shot and a round on another level or field don't replace it. | That it's kept after each shot, Undo and restart. Which level the page opens on. |
+| Reloading or changing level never earns a star or costs one. | A round that comes back is never a won one. Opening a level or keeping a round never writes over the stars. | |
+| "The day is saved!" follows a win just when all nine levels have been won. | The day counts as saved just when each level has a score. Next is then the following level, if there is one. Until then, it's the first after this one that has no score, going round. | The total of stars. |
+| A shot goes as its forecast says. | A forecast is the start of the real shot, with the same bounces. It ends where the ball then is, and has the notches that the mirrors are then turning to. | How far it looks, the rest of its trail, and that it's for the aim that's shot. |
+| Only a sound field can be played, and the first five rules hold on it. | Every game is on a level or a sound field, and those five rules are proved for any such layout. A field is refused just when it fails a test of soundness. On a sound one, pieces are at least 30 paces apart, measured at every half pace, and each beam comes in on open ground. | That play starts with each piece where its maker put it. The pieces' sizes, the gaps to the fence and between sunbeams, and that a gap of 30 is never refused. |
+| Any field that a link opens can be won in its par. | Whatever a link holds, a field that it opens is sound, and a player can win it from the tee in just its par, which is 20 at most. | |
+| A later change never alters a link that's been sent. | A link opens with the name, layout and maker's round that it was made from, and needs nothing but itself to do so. | That every field with a par gets a link, and that the page's address carries it whole. |
+| The maker's round is their shortest win. | A par is always a real win on the field as it's now laid out. A win replaces the maker's round just when it's the player's, on their own field, shorter, and of 20 shots at most. A change to a mirror, a sunbeam, the sun, the tee or the tower drops it, and a new name doesn't. | That the chart has that round's last notches. |
+| Scenery costs a par only if it spoils the maker's round. | A change of scenery keeps the maker's shots. If the field is then sound, and they win it on the last one, they're its par and its best score. A par counts as lost just when there's now none, or a longer one. | What becomes of the half-played round, and of a best score of over 20 while a round is set aside. Where new scenery goes. |
+| Undo restores all that a change dropped. | Undoing a change at once gives back the maker's shots and their par. After more play, it leaves a par and a best score at least as good as before the change. Undoing a change of scenery keeps a shorter win made since, if that wins on the layout that this one Undo goes back to. Undoing any other new layout puts the field back just as it was. | The half-played round, and which of two equally short rounds stays. |
+| Nothing done in the workshop, or through a link, changes the day's stars or kept rounds. | A win on a field never counts in the day. A field, its score and its round are never stored in a level's place. In the workshop, a level's round takes no shot, Undo or restart. | That the page knows when it's in the workshop, and that no shot is left rolling there. |
+| Opening a link never adds to the player's fields or changes them. | Following a link saves no field, and a win is stored only on the field that it was played on. Only Copy makes a new field, when it has found fewer than 20, and Delete acts only after a yes. | That saving a change never adds a field or removes one. Finding the stored fields. |
 
 ### Where the proofs stop
 
-- They're about calls that return. None says that the page can't panic, or what it draws. Those on
-  the handlers rest on Stet's model of a page, which is experimental.
-- Light is proved against the ground that each thing stands on, at every thousandth of a pace along
-  a beam, and exactly against its outline. The first needs a beam to come in on open ground, which
-  the build works out for each level, however its mirrors are turned, and which is proved for every
-  sound field.
+- None says that the page can't crash or hang. Those about what a click or a key can do rest on
+  Stet's model of a page, which is experimental.
+- A win isn't proved to last through several Undos, and it may not. A move that's typed as Across
+  and then Down takes two, and the place between them can spoil the win.
+- A beam is proved clear of each thing's outline exactly, and of the ground inside it at every
+  thousandth of a pace.
 - Measuring a blow is proved for a ball that's on the field and no faster than a full shot. That it
   always is so is only tested.
-- A turning mirror can swing into the ball. The proof about an outer half leaves that case out, as
-  does the one about the size of the force if the ball is then more than 5 paces deep. The one about
-  the way that the glass swings leaves out a ball within a pace of the mirror's middle line.
+- A turning mirror can swing into the ball, and the proof about an outer half leaves that out. The
+  proof of a blow's force leaves out a ball that's more than 5 paces into the glass. The proof of
+  which way the glass swings leaves out one within a pace of the mirror's middle line.
 
-Three things in the table are checked on every call. A round that's been played again is compared
-with what was stored, which is what rules out a won one, or another level's. A field is tested for
-flaws each time that it's opened to play, and a maker's round is played to see that it wins, from a
-link or after a change of scenery. A number
-that's out of its range, such as a notch or a level's place in the day, would panic there, but one
-in a link or a stored field is refused as it's read.
+Three rules hold because they're checked on every call:
+
+- A kept round is played again, and is dropped unless it ends as it was stored.
+- A field is tested for soundness each time that it's opened to play.
+- A maker's round is played again, from a link or after a change of scenery, to see that it wins.
+
+A number that's out of its range, such as a notch, is refused as a link or a stored field is read.
+Anywhere else, it would stop the action with an error.
 
 ### What the tests do
 
