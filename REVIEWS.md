@@ -69,3 +69,67 @@ something.
   and the par with it. The workshop says so, but putting B back doesn't restore the par.
 - **Should one damaged score hide every star?** With a 0 stored for Two to Turn, First Light's three
   stars are gone too, with no message. A damaged field also leaves the list with no message.
+
+## 2027-01-09, a second look, of f524fa6
+
+The code is the same as above, so I looked elsewhere, in the released page in Chromium. I tried
+drags on a scrolled page, scenery that's taken out of a beam's way, double clicks, keys with
+modifiers and in boxes, odd names through a link, odd addresses, blocked storage, small windows, and
+a round of 100 hard shots. On the nine levels I mixed 225 shots, Undos, reloads and changes of level,
+and each round came back as it was. I then won a copy of each level, sent it, won it again in a
+fresh profile, and watched its maker. I found no fault in SPEC.md's rules.
+
+I also ran the rules' tests as JavaScript, by `stet test --js site/src/rules`. Of 125, the one at
+ball.tests:59 fails, by a fault of the toolchain: there, `some(Target.fence) == some(Target.fence)`
+is false. I found no such comparison in the page's own code.
+
+### Bugs, worst first
+
+Each case starts with nothing saved.
+
+1. **When the field's top is scrolled out of the window, a piece that's pressed jumps up the field.**
+   - Input: at 390 by 800 with touch, play Dogleg's short win, and go back to building. Scroll down
+     just far enough to show "Copy link". Tap mirror B, with a finger that slips by one pixel.
+   - Right: B is chosen, and stays at 110, 504, with par 2. README.md says that a tap isn't a change.
+   - Seen: the page scrolls under the finger, B goes to 112, 438, and the par and the link are lost.
+     The workshop says so, and Undo restores them.
+   - Real drags go wrong too. At 375 by 667, scrolled in the same way, drag the hedge 20 pixels to
+     the left. It should land at 546, 590, and lands at 546, 259. With a mouse, at 960 by 1000, a
+     click on B that slips by a pixel sends it to 111, 423.
+
+2. **Moving scenery out of a beam's way throws away the round that it was blocking.**
+   - Input: copy First Light, and put the shed at 320, 240. Play 10° 55%, which leaves A on 9 and its
+     beam on the shed. Go back to building, drag the shed to 570, 140, and play.
+   - Right: the shot isn't lost. The ticket keeps the half-played round, and README.md says that it
+     "stands if its shots lead to the same notches and the same place", which they do. They now light
+     the tower as well, and neither says whether that should set the par.
+   - Seen: the field opens on its tee, with A on 7, no shots, no par and no message.
+
+3. **Leaving a link panics if its address has a doubled slash.**
+   - Input: open the page at `//` in place of `/`, on a server that allows it, as Python's
+     http.server does. Win Dogleg, and copy its link, which keeps the `//`. Open that in another
+     browser, click level 5, shoot 61° 95%, and reload.
+   - Right: High Noon opens with no error, and is still open after the reload.
+   - Seen: the click gives an uncaught error and "Something went wrong." The link stays in the
+     address, so the reload opens Dogleg. A backslash in the query gives the same error.
+
+4. **A new mirror is put on top of other pieces, though there's room for it.**
+   - Input: copy Last Light, and click "+ Mirror".
+   - Right: README.md says that a new piece goes where there's room. With F at 617, 353 the field is
+     sound, though that's a tight fit.
+   - Seen: F is put at 360, 360, over the tower and the tank, and the field can't be played.
+
+### For the owner to decide
+
+- **Should removing scenery cost a par because the maker's shots now win sooner?** Copy First Light,
+  remove the tank, and put the tower at 320, 120 and the shed at 320, 240. Add B at 170, 120, on
+  notch 2, with no sunbeam. Win with 10° 55% and 48° 40%, and remove the shed. The par and the link
+  are lost, and "This scenery spoils your winning round", though its first shot now wins.
+- **Should opening the field that's already open clear Undo?** Win Dogleg, and move B to 111, 504.
+  Open Dogleg from "My fields". Undo is now disabled, so the par is gone for good. README.md keeps
+  Undo's steps "until the field is left".
+- **Should a double click on Remove take a mirror too?** Win Dogleg, choose the shed, and double-click
+  Remove. The shed and mirror A both go, and so does the par. Undo brings them back.
+- **Should Restart be where Next was?** Shoot 89° 70% on Two to Turn, and win First Light. At 390 by
+  800, tap the middle of Next twice, half a second apart. The second tap ends Two to Turn's kept
+  round, which no Undo brings back. At 0.3 seconds or less, it's ignored.
