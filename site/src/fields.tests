@@ -391,3 +391,44 @@ test "twenty of the largest fields are listed, and one is sent and played in ano
 
   expect score(friend) == ["1 of 1", "20", "20"] and prize(friend) == 3
 }
+
+// The winning shot is still rolling when this returns.
+fn start_short_win(tab: BrowserTab) {
+  take_shot(tab, "10", "55")
+  line_up(tab, "-68", "50")
+  tab.click("Shoot")
+}
+
+test "a win that lands while My fields is open is listed, and outlasts a nudged shed and a reload" {
+  tab = open_dogleg()
+  tab.click("Play")
+  start_short_win(tab)
+  tab.click("My fields")
+  expect tab.texts(css(".shelf .standing")) == ["No par yet"]
+  wait(4s)
+  expect tab.texts(css(".shelf .standing")) == ["Par 2"]
+  tab.click("Open Dogleg")
+  move_piece(tab, "The shed", 571, 140)
+  tab.reload()
+  tab.click("Play")
+  tab.click("Chart")
+  expect score(tab)[2] == "2" and tab.texts(css(".charted")) == ["9", "10"]
+  expect tab.is_visible("Copy link") and tab.has_text(css(".briefing"), "Your best is 2.")
+}
+
+test "a shorter win that lands while My fields is open outlasts a new name and a reload" {
+  set_time_limit(120s)
+  tab = open_dogleg()
+  tab.click("Play")
+  play_long_win(tab)
+  tab.click("Play again")
+  start_short_win(tab)
+  tab.click("My fields")
+  expect tab.texts(css(".shelf .standing")) == ["Par 3"]
+  wait(4s)
+  expect tab.texts(css(".shelf .standing")) == ["Par 2"]
+  tab.click("Open Dogleg")
+  enter(tab, "Name", "Elbow")
+  tab.reload()
+  expect my_fields(tab) == ["Elbow: Par 2"]
+}
