@@ -432,3 +432,27 @@ test "a shorter win that lands while My fields is open outlasts a new name and a
   tab.reload()
   expect my_fields(tab) == ["Elbow: Par 2"]
 }
+
+test "whoever wins it, and whenever, the list and the field that it opens have the best win so far" {
+  set_time_limit(120s)
+  (is_won_here, is_full) = each((true, false), (true, true), (false, false))
+  tab = open_dogleg()
+  winner = if is_won_here { tab } else { open_in_another_tab("Dogleg") }
+  winner.click("Play")
+  tab.set_storage_full(is_full)
+  start_short_win(winner)
+  wait(each(0s, 4s))
+  tab.click("My fields")
+  is_asked_to_delete = each(false, true)
+  if is_asked_to_delete { tab.click("Delete Dogleg") }
+  wait(4s)
+  expect tab.texts(css(".shelf .standing")) == ["Par 2"]
+  if is_asked_to_delete { tab.click("Cancel") }
+
+  tab.click("Open Dogleg")
+  expect tab.count(css(".unsaved-field")) == if is_full { 1 } else { 0 }
+  tab.set_storage_full(false)
+  enter(tab, "Name", "Elbow")
+  tab.reload()
+  expect my_fields(tab) == ["Elbow: Par 2"]
+}
