@@ -102,6 +102,8 @@ The ticket left these open:
   field just as it does on a level: if that was last open, and has a kept round.
 - A tab follows another's changes to its open field, and forgets its own Undo steps. If it was
   playing a field that's been laid out anew, it goes to the workshop, and says so.
+- A shot goes on rolling behind "My fields". If it wins, the list and the field that opens from it
+  have that win, even if the browser won't store it.
 - A stored field that can't be read is left out of the list, and isn't one of the 20. One whose
   maker's round no longer wins is kept, with no par, as if scenery had spoiled it.
 - If the browser won't store a change or a win, the page says so, and keeps it until the field is left.

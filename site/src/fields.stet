@@ -57,8 +57,13 @@ fn serials() -> List<Text> {
   Storage.keys(:local).filter_map(key => key.strip_prefix(key_of(:own(""))))
 }
 
+// A field as it now is, with whatever the browser has refused to store.
+pub fn latest(id: FieldId) -> Field? {
+  if @is_unsaved and @open?.id == id { @open } else { find(id) }
+}
+
 // The oldest comes first, and any that's damaged is left out.
-pub fn all_own() -> List<Field> { serials().filter_map(serial => find(:own(serial))) }
+pub fn all_own() -> List<Field> { serials().filter_map(serial => latest(:own(serial))) }
 
 fn text_of(field: Field) -> Text? {
   if not field.is_own() { return field.best.map(shots => json.encode(shots)) }

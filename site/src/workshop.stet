@@ -9,6 +9,7 @@ import ./dragging
 import ./fields { most_fields }
 import ./play
 import ./rounds
+import ./rules/course { FieldId }
 import ./rules/field { Field, Name }
 import ./rules/game { Game }
 import ./rules/kept { KeptRound }
@@ -65,10 +66,12 @@ pub fn copy_open() {
 
   // A copy of the field that's being built looks just like it.
   if play.is_building { toasts.show("You're now building a copy of {name}.") }
-  open(made)
+  open(made.id)
 }
 
-pub fn open(field: Field) {
+// It's read afresh, since the next change would save an older copy over any win made since.
+pub fn open(id: FieldId) {
+  field = fields.latest(id) else return tell("That field is no longer in this browser.")
   @shows_list = false
   @history.clear()
   @chosen = :mirror(0)

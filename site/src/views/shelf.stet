@@ -59,6 +59,14 @@ pub view Shelf() {
   var own = fields.all_own()
   live other_tabs = storage.watch("field/", on.outside_change: @own = fields.all_own())
 
+  // A shot goes on rolling behind the list, and may win.
+  task follow_open_field {
+    restart on fields.open
+
+    open = fields.open else return
+    if @own.find_where(field => field.id == open.id) is some(row) { @own[row] = open }
+  }
+
   <dialog.Dialog
     class="shelf dark"
     aria-labelledby="shelf-title"
@@ -73,7 +81,7 @@ pub view Shelf() {
     <ul tabindex="-1">
       for field in @own key field.id.text() {
         <li>
-          <button class="plain open" aria-label="Open {field.name}" on.click={workshop.open(field)}>
+          <button class="plain open" aria-label="Open {field.name}" on.click={workshop.open(field.id)}>
             <span class="name">{field.name}</span><small class="standing">{standing(field)}</small>
           </button>
           <button
