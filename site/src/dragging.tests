@@ -1,5 +1,9 @@
-import test_tabs { BrowserTab, css, open_blank_tab }
+import test_tabs { BrowserTab, css, open_blank_tab, wait }
+import ./fields { open_stored }
 import ./helpers { move_piece, open_game, place_of }
+import ./rules/course { short_win }
+import ./rules/field as field_rules
+import ./rules/layout { dogleg }
 
 with test_tabs
 
@@ -114,4 +118,64 @@ test "a place that's half typed goes to its own piece, when a finger then takes 
   tab.finger_down(field, 570.0, 140.0)
   tab.finger_up()
   expect chosen_place(tab) == "570, 140" and place_of(tab, "Mirror A") == "300, 380"
+}
+
+data Device { width: Int, height: Int, has_touch: Bool }
+
+// Dogleg with its par of 2, on a page that's scrolled until "Copy link" shows, and then by `more`.
+fn open_scrolled(device: Device, more: F64 = 0.0) -> BrowserTab {
+  tab = open_blank_tab()
+  if device.has_touch { tab.add_touch_screen() }
+  tab.resize(device.width, device.height)
+  tab.visit("/")
+  open_stored(tab, field_rules.Field(:own("1"), "Dogleg", dogleg(), aims: short_win))
+  link = tab.bounding_box("Copy link")
+  tab.scroll_by(css(".nameplate"), 0.0, link.y + link.height - F64(device.height) + more)
+  wait(1s)
+  tab
+}
+
+// The picture is 788 paces wide, with its frame of 34.
+fn paces_per_pixel(tab: BrowserTab) -> F64 { 788.0 / tab.bounding_box(field).width }
+
+// Presses a place, moves by some pixels across the window and lets go. Returns how far the page
+// moved under the pointer. It points at the page, since pointing at the field would scroll to that.
+fn slide(tab: BrowserTab, has_touch: Bool, from: (F64, F64), pixels: (F64, F64)) -> F64 {
+  (page, box, scale) = (css("html"), tab.bounding_box(field), paces_per_pixel(tab))
+  (x, y) = (box.x + (from.0 + 34.0) / scale, box.y + (from.1 + 34.0) / scale)
+  top = tab.bounding_box(page).y
+  if has_touch {
+    tab.finger_down(page, x, y - top)
+  } else {
+    tab.point_at(page, x, y - top)
+    tab.pointer_down()
+  }
+
+  new_top = tab.bounding_box(page).y
+  if has_touch {
+    tab.finger_move(page, x + pixels.0, y + pixels.1 - new_top)
+    tab.finger_up()
+  } else {
+    tab.point_at(page, x + pixels.0, y + pixels.1 - new_top)
+    tab.pointer_up()
+  }
+
+  tab.bounding_box(field).y - box.y
+}
+
+test "on a scrolled page, a tap or a click that slips by a pixel only chooses the mirror" {
+  device = each(
+    Device { width: 390, height: 800, has_touch: true },
+    Device { width: 960, height: 1000, has_touch: false },
+  )
+  tab = open_scrolled(device)
+  expect tab.bounding_box(field).y < 0.0
+  expect slide(tab, device.has_touch, (110.0, 504.0), (1.0, 0.0)) == 0.0
+  expect chosen_place(tab) == "110, 504" and tab.has_text(css(".advice"), "Its par is 2.")
+}
+
+test "on a scrolled phone, a hedge that's dragged to the left goes straight there" {
+  tab = open_scrolled(Device { width: 375, height: 667, has_touch: true })
+  _ = slide(tab, true, (590.0, 590.0), (-40.0 / paces_per_pixel(tab), 0.0))
+  expect chosen_place(tab) == "550, 590"
 }

@@ -456,3 +456,10 @@ test "whoever wins it, and whenever, the list and the field that it opens have t
   tab.reload()
   expect my_fields(tab) == ["Elbow: Par 2"]
 }
+
+// Opens a field in the workshop without the wait for building and winning it.
+pub fn open_stored(tab: BrowserTab, field: Field) {
+  tab.store(:local, key_of(field.id), text_of(field), is_heard: false)
+  tab.click("My fields")
+  tab.click("Open {field.name}")
+}
