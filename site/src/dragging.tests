@@ -179,3 +179,40 @@ test "on a scrolled phone, a hedge that's dragged to the left goes straight ther
   _ = slide(tab, true, (590.0, 590.0), (-40.0 / paces_per_pixel(tab), 0.0))
   expect chosen_place(tab) == "550, 590"
 }
+
+test "however the page is scrolled, a press leaves it there, and a piece moves as the pointer does" {
+  set_time_limit(120s)
+  (width, height, more) =
+    each((375, 667, 0.0), (390, 800, 2000.0), (960, 1000, 2000.0), (1280, 500, 0.0))
+  device = Device { width, height, has_touch: each(false, true) }
+  tab = open_scrolled(device, more: more)
+  for slip in [(1.0, 1.0), (0.0, -1.0)] {
+    expect slide(tab, device.has_touch, (590.0, 590.0), slip) == 0.0
+    expect chosen_place(tab) == "590, 590" and tab.is_disabled("Undo")
+  }
+
+  scale = paces_per_pixel(tab)
+  expect slide(tab, device.has_touch, (590.0, 590.0), (-40.0 / scale, 30.0 / scale)) == 0.0
+  expect chosen_place(tab) == "550, 620"
+}
+
+test "a press that takes in a half-typed place, and so costs the par, leaves the page there too" {
+  set_time_limit(120s)
+  device = Device { width: 390, height: 800, has_touch: each(false, true) }
+  tab = open_scrolled(device, more: 2000.0)
+  tab.type("Across", "321")
+  expect slide(tab, device.has_touch, (590.0, 590.0), (-40.0 / paces_per_pixel(tab), 0.0)) == 0.0
+  expect chosen_place(tab) == "550, 590" and place_of(tab, "Mirror A") == "321, 380"
+}
+
+// The copied address goes with the par, and a page that's at its foot can't stay there.
+test "a piece moves only as the finger does, even if the page has to move under that" {
+  (paces, place) = each((2.0, "590, 590"), (-40.0, "550, 590"))
+  tab = open_scrolled(Device { width: 390, height: 800, has_touch: true })
+  tab.tap("Copy link")
+  tab.scroll_by(css(".routes"), 0.0, 2000.0)
+  wait(1s)
+  tab.type("Across", "321")
+  expect slide(tab, true, (590.0, 590.0), (paces / paces_per_pixel(tab), 0.0)) > 0.0
+  expect chosen_place(tab) == place
+}
