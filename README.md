@@ -90,7 +90,8 @@ The ticket left these open:
 - A copy has the same name, and no par or score, even if it's of a field that has them. A new piece
   goes where there's room, and a new mirror is on notch 12, with a sunbeam.
 - A typed value counts at Enter or when its box is left, and a drag when it's let go. A tap, or a
-  value that's the same as before, isn't a change.
+  value that's the same as before, isn't a change. A press doesn't scroll the page, and a drag moves
+  a piece just as far as the finger or the mouse moves, even if the page is scrolled meanwhile.
 - Undoing a change to a mirror, a sunbeam, the sun, the tee or the tower drops what was played
   since, but undoing a new name drops nothing. Undo's steps last through Play and Back to building,
   until the field is left or the page is reloaded.

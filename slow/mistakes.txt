@@ -152,8 +152,8 @@ src/views/field.stet, caught by views/field.tests
 
 A pull is drawn a frame's width from the pointer
 src/views/field.stet, caught by views/field.tests
-- / event.width) - corner
-+ / event.width) - corner * 0.0
+- paces_a_pixel(event) - corner
++ paces_a_pixel(event) - corner * 0.0
 
 A pull is labeled with its bearing in place of its power
 src/views/keeper.stet, caught by views/field.tests

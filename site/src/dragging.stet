@@ -1,4 +1,5 @@
 // The piece that's being dragged in the workshop. The field only changes when it's let go.
+import browser
 import ./rules/footprint { piece_at }
 import ./rules/layout { Layout, Piece, nearest_place }
 import ./rules/vector { Vector }
@@ -8,8 +9,19 @@ import ./workshop
 const mouse_slack = 3.0
 const finger_slack = 12.0
 
-// `offset` is none for as long as this may be only a tap.
-data Drag { pointer: Int, piece: Piece, from: Vector, slack: F64, offset: Vector? = none }
+// On a small field, a slip of a pixel each way is more paces than that.
+const slack_in_pixels = 1.5
+
+// `from` is in the window's pixels, since the page may move under the pointer. `offset` is in
+// paces, and is none for as long as this may be only a tap.
+data Drag {
+  pointer: Int,
+  piece: Piece,
+  from: Vector,
+  paces_a_pixel: F64,
+  slack: F64,
+  offset: Vector? = none,
+}
 
 var drag: Drag? = none
 
@@ -22,20 +34,28 @@ pub fn apply(edit layout: Layout) {
 }
 
 // A second finger is ignored. The same pointer starts afresh, in case its release was never heard.
-pub fn begin(pointer: Int, from: Vector, is_mouse: Bool) {
-  if @drag is some(held) and held.pointer != pointer { return }
-  slack = if is_mouse { mouse_slack } else { finger_slack }
-  @drag = piece_at(workshop.layout, nearest_place(from))
-    .map(piece => Drag { pointer, piece, from, slack })
+pub fn begin(event: PointerEvent, place: Vector, paces_a_pixel: F64) {
+  if @drag is some(held) and held.pointer != event.id { return }
+  slack = if event.touch or event.pen { finger_slack } else { mouse_slack }
+  @drag = piece_at(workshop.layout, nearest_place(place)).map(piece => Drag {
+    pointer: event.id,
+    piece,
+    from: in_window(event),
+    paces_a_pixel,
+    slack: max(slack, slack_in_pixels * paces_a_pixel),
+  })
 
   // A touch leaves the focus where it is, and what's half typed is for the piece that was chosen.
-  Window.focus("field")
+  if document.query_selector("#field") is some(field) { field.focus(prevent_scroll: true) }
 }
 
-pub fn move(pointer: Int, to: Vector) {
-  if edit @drag is some(held) and held.pointer == pointer {
-    if held.offset is none and (to - held.from).length() < held.slack { return }
-    held.offset = to - held.from
+fn in_window(event: PointerEvent) -> Vector { Vector { x: event.client_x, y: event.client_y } }
+
+pub fn move(event: PointerEvent) {
+  if edit @drag is some(held) and held.pointer == event.id {
+    offset = (in_window(event) - held.from) * held.paces_a_pixel
+    if held.offset is none and offset.length() < held.slack { return }
+    held.offset = offset
     workshop.choose(held.piece)
   }
 }

@@ -8,7 +8,7 @@ import ../rules/vector { Vector }
 import ../workshop
 import ./beams { Receiver, Sunbeam, beam_points }
 import ./drawing { moved_to, points }
-import ./field { Picture, place_of }
+import ./field { Picture, paces_a_pixel, place_of }
 import ./keeper { RubberBall }
 import ./mirrors { Dial, Glass }
 import ./scenery { Building, Shadows }
@@ -20,12 +20,8 @@ pub view Bench() {
   <Picture
     class="bench"
     tabindex="-1"
-    on.pointerdown={
-      if event.button == 0 {
-        dragging.begin(event.id, place_of(event), not event.touch and not event.pen)
-      }
-    }
-    on.pointermove={dragging.move(event.id, place_of(event))}
+    on.pointerdown={if event.button == 0 { dragging.begin(event, place_of(event), paces_a_pixel(event)) }}
+    on.pointermove={dragging.move(event)}
     on.pointerup={dragging.release(event.id)}
     on.pointercancel={dragging.lose_pointer(event.id)}
     on.contextmenu={if not event.touch { dragging.cancel() }}

@@ -14,9 +14,11 @@ import ./tags { place_tags }
 const picture_size = field_size + 2 * frame_width
 
 // An event gives pixels on the screen, and the field may be drawn at any size.
+pub fn paces_a_pixel(event: PointerEvent) -> F64 { F64(picture_size) / event.width }
+
 pub fn place_of(event: PointerEvent) -> Vector {
   corner = Vector { x: F64(frame_width), y: F64(frame_width) }
-  Vector { x: event.x, y: event.y } * (F64(picture_size) / event.width) - corner
+  Vector { x: event.x, y: event.y } * paces_a_pixel(event) - corner
 }
 
 pub view Picture(children: view(), ...svg) {

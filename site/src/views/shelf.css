@@ -1,6 +1,9 @@
 .door, .actions { display: flex; flex-wrap: wrap; gap: 8px }
 .door { order: 2 }
-.actions:empty { display: none }
+.actions:empty:not(.building) { display: none }
+/* The link's row stays when a par goes, so that the press which costs it doesn't move the page. */
+.actions { min-height: 2rem }
+@media (pointer: coarse) { .actions { min-height: 2.75rem } }
 .door button, .actions button { flex: auto }
 .door button { background: var(--well) }
 .sent { scroll-margin-block: 8px }

@@ -15,7 +15,7 @@ pub view FieldActions(field: Field) {
       "This field couldn't be saved, so its latest changes and wins will be lost when you leave it."
     </p>
   }
-  <div class="actions">
+  <div class="actions" class.building={play.is_building}>
     if field.is_own() and not play.is_building {
       <button on.click={commands.build(field)}>
         <Icon name={icons.pencil}/>"Back to building"
