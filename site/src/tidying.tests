@@ -307,3 +307,30 @@ test "on a phone, the advice is in view whole, beside the news of a lost par" {
     expect advice.y + advice.height <= findings.y + findings.height
   }
 }
+
+test "undoing a typed move of the hedge keeps a shorter win that's good before and after it" {
+  set_time_limit(120s)
+  tab = open_game()
+  tab.click("Copy to the workshop")
+  play_shots(tab, [("90", "5"), ("-90", "5"), ("10", "55")])
+  move_piece(tab, "The hedge", 120, 280)
+  play_shots(tab, [("-135", "100")])
+  for _ in 0..2 { tab.click("Undo") }
+  for _ in 0..2 {
+    expect place_of(tab, "The hedge") == "590, 590" and losses(tab) == []
+    tab.click("Play")
+    expect score(tab)[2] == "1" and tab.has_text(css(".briefing"), "Your best is 1.")
+    tab.click("Back to building")
+    tab.reload()
+  }
+}
+
+test "undoing a typed move of the shed keeps the shots that were played since" {
+  set_time_limit(120s)
+  tab = open_dogleg()
+  play_shots(tab, [("10", "55")])
+  move_piece(tab, "The shed", 400, 600)
+  play_shots(tab, [("-75", "40")])
+  for _ in 0..2 { tab.click("Undo") }
+  expect place_of(tab, "The shed") == "570, 140" and when_played(tab) == "9 11, 2, –"
+}
