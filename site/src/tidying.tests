@@ -1,10 +1,14 @@
 // Changes to the scenery, through the page.
 import test_tabs { BrowserTab, css, wait }
+import ./fields { open_stored }
 import ./helpers {
   copy_link_in, enter, move_piece, my_fields, open_dogleg, open_dogleg_with_par, open_game,
   place_of, play_long_win, play_short_win, score, when_played, open_in_another_tab, ball_place,
   notches, take_shot, open_half_played_dogleg,
 }
+import ./rules/course { long_win }
+import ./rules/field { Field }
+import ./rules/layout { dogleg }
 
 with test_tabs
 
@@ -333,4 +337,33 @@ test "undoing a typed move of the shed keeps the shots that were played since" {
   play_shots(tab, [("-75", "40")])
   for _ in 0..2 { tab.click("Undo") }
   expect place_of(tab, "The shed") == "570, 140" and when_played(tab) == "9 11, 2, –"
+}
+
+// The shed goes straight there, or by a beam, or by the fence, a new name and the ball's way.
+const detours: List<List<(Text, Text)>> = [
+  [],
+  [("Down", "380"), ("Down", "140")],
+  [
+    ("Across", "720"),
+    ("Name", "Elbow"),
+    ("Down", "480"),
+    ("Across", "200"),
+    ("Across", "720"),
+    ("Down", "140"),
+  ],
+]
+
+test "whatever way the shed went, undoing all its moves keeps what undoing one move would" {
+  set_time_limit(120s)
+  (shot, standing) = each((("-75", "40"), "9 11, 2, 3"), (("-68", "50"), "7 12, 0, 2"))
+  tab = open_game()
+  open_stored(tab, Field(:own("1"), "Dogleg", dogleg(), aims: long_win))
+  play_shots(tab, [("10", "55")])
+  tab.type("Piece", "The shed")
+  for (box, text) in detours[each(0..detours.size)] { enter(tab, box, text) }
+  enter(tab, "Across", "600")
+  play_shots(tab, [shot])
+  while tab.is_enabled("Undo") { tab.click("Undo") }
+  expect place_of(tab, "The shed") == "570, 140" and when_played(tab) == standing
+  expect losses(tab) == []
 }
