@@ -113,7 +113,8 @@ The ticket left these open:
 
 Tanks, sheds and hedges are scenery. Adding, moving, removing or reshaping one keeps the maker's
 round, with its par, chart and link, the best score and the half-played round. Copy link then gives
-the field as it now looks. Undoing such a change keeps what's been won since.
+the field as it now looks. Undoing such a change keeps what's been won since. Undoing several in a
+row keeps what undoing them as one would, whatever the places in between.
 
 **The exception is scenery that spoils a round.** The ticket asks for no exception, but scenery
 stops the ball and the beams, and any field that a link opens has to be won in its par. So the
@@ -129,8 +130,9 @@ rounds are played again after each change.
 The ticket left these open:
 
 - New scenery goes clear of both rounds' ball and of the winning beams, if there's room.
-- Undo keeps the shorter of the round from before the change and the one won since, of those that
-  win on the layout that it goes back to. Of two that are as short, it keeps the earlier.
+- Undo keeps the shortest of the round from before the change and all those won since, of those that
+  win on the layout that it goes back to. Of two that are as short, it keeps the earlier. If none
+  wins there, the shortest that was won since is set aside.
 - Undo brings back a half-played round that the change spoiled, in place of any begun since.
 - A best score of over 20 shots has no round to play again, so no scenery spoils it.
 - A par counts as lost if the field is left with none, or with a longer one. The page says so until
@@ -200,8 +202,6 @@ Three jobs are only tested, whatever the rule:
 
 - None says that the page can't crash or hang. Those about what a click or a key can do rest on
   Stet's model of a page, which is experimental.
-- A win isn't proved to last through several Undos, and it may not. A move that's typed as Across
-  and then Down takes two, and the place between them can spoil the win.
 - A beam is proved clear of each thing's outline exactly, and of the ground inside it at every
   thousandth of a pace.
 - Measuring a blow is proved for a ball that's on the field and no faster than a full shot. That it

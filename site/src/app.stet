@@ -46,8 +46,13 @@ claim never uses fields.add except [workshop.copy_open]
 claim before fields.delete(_) { dialog.confirm returned true }
 
 // Only `advance` moves a game on, and it hands over each win. `resume` never gives a won game,
-// and a new Field only keeps one as its maker's round.
-claim never uses Game.tick except [play.advance, KeptRound.resume, field_rules.Field.new]
+// and a Field only keeps one as its maker's round.
+claim never uses Game.tick except [
+  play.advance,
+  KeptRound.resume,
+  field_rules.Field.new,
+  field_rules.Field.take_back,
+]
 
 view Page() {
   <main class="dark game sun-{workshop.layout.sun}" on.keydown={commands.press(event)}>

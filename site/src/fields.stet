@@ -106,11 +106,9 @@ pub fn show(take field: Field?) {
   @open = field
 }
 
-pub fn change_open(change: fn(edit Field)) {
-  if edit @open is some(field) {
-    change(edit field)
-    @is_unsaved = not store(field)
-  }
+pub fn save_open(field: Field) {
+  @open = field
+  @is_unsaved = not store(field)
 }
 
 // What's stored is read afresh, so that a win undoes nothing that another tab has done.

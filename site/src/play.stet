@@ -5,12 +5,13 @@ import ./rules/aim { Aim }
 import ./rules/ball { ticks_a_second }
 import ./rules/course { Course, LevelIndex }
 import ./rules/day { levels }
-import ./rules/field { Field }
+import ./rules/field { Field, Win }
 import ./rules/game { Game, Shooter }
 import ./rules/light { Light }
 import ./rules/mirror { Notch }
 import ./saved
 import ./sound
+import ./workshop
 
 // A hidden tab gets no frames, so a long gap between two counts as a short one.
 const longest_frame_ms = 100.0
@@ -174,5 +175,7 @@ fn advance(ticks: Int) {
 fn record_win(game: Game) {
   claim if game.course is :level(_) { saved.record_win called } else { fields.record_win called }
 
-  if game.course is :level(_) { saved.record_win(game) } else { fields.record_win(game) }
+  if game.course is :level(_) { return saved.record_win(game) }
+  fields.record_win(game)
+  workshop.note_win(Win { shots: game.round.shots, aims: game.aims })
 }

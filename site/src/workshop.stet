@@ -1,7 +1,6 @@
 // The field that's being built.
 import storage
 import unicode
-import extra/undo
 import widgets/dialog
 import widgets/toasts
 import ./commands
@@ -10,9 +9,8 @@ import ./fields { most_fields }
 import ./play
 import ./rounds
 import ./rules/course { FieldId }
-import ./rules/field { Field, Name }
-import ./rules/game { Game }
-import ./rules/kept { KeptRound }
+import ./rules/draft { Changes, Draft }
+import ./rules/field { Field, Name, Win }
 import ./rules/layout { Fixture, Layout, Piece, Place, Shape, Stand }
 import ./rules/light { Light }
 import ./rules/soundness
@@ -20,10 +18,7 @@ import ./rules/trail { trail }
 
 const middle = Place { x: 360, y: 360 }
 
-// How things stood before a change, with the half-played round unless that was only a new name.
-data Step { field: Field, round: KeptRound? = none }
-
-var history = undo.History<Step>.new(max_steps: Size.max_items())
+var changes = Changes()
 var chosen = Piece.mirror(0)
 
 // The par that the last change or Undo cost, and the field as that left it.
@@ -44,7 +39,7 @@ pub live layout = {
 pub live plant = @layout.plant()
 pub live light = Light(@plant)
 pub live flaws = soundness.flaws(@layout)
-pub live can_undo = @history.can_undo()
+pub live can_undo = @changes.can_undo()
 
 // Undo can take the chosen piece away.
 pub live piece = if @layout.pieces().has(@chosen) { @chosen } else { Piece.mirror(0) }
@@ -73,7 +68,7 @@ pub fn copy_open() {
 pub fn open(id: FieldId) {
   field = fields.latest(id) else return tell("That field is no longer in this browser.")
   @shows_list = false
-  @history.clear()
+  @changes = Changes()
   @chosen = :mirror(0)
   @loss = none
   commands.build(field)
@@ -105,59 +100,63 @@ fn catch_up() {
   }
 
   if now != before { @loss = Loss { par: now.par_lost_since(before), field: now } }
-  if now.layout != before.layout or now.name != before.name { @history.clear() }
-  if now.layout == before.layout { return fields.show(now) }
+  if now.layout != before.layout or now.name != before.name { @changes = Changes() }
+  if now.layout == before.layout {
+    if now.best is some(shots) and shots < (before.best else shots + 1) {
+      note_win(Win { shots, aims: now.makers_round() })
+    }
+
+    return fields.show(now)
+  }
+
   if not play.is_building { tell("{now.name} was changed in another tab.") }
   commands.build(now)
 }
 
 pub fn choose(piece: Piece) { @chosen = piece }
 
-fn change_field(make_change: fn(edit Field)) {
-  before = fields.open else return
-  fields.change_open(make_change)
-  @loss = Loss { par: fields.open?.par_lost_since(before), field: fields.open }
+fn open_draft() -> Draft? {
+  field = try fields.open
+  Draft { field, round: rounds.on_field(field.id) }
+}
+
+fn save(before: Draft, after: Draft) {
+  if after.round != before.round { rounds.set_on_field(before.field.id, after.round) }
+  fields.save_open(after.field)
+  @loss = Loss { par: after.field.par_lost_since(before.field), field: after.field }
 }
 
 pub fn rename(typed: Str) {
-  field = fields.open else return
+  before = open_draft() else return
   name = Name.of(unicode.trim(typed)) else return tell("A name has 1 to 24 characters.")
-  if name == field.name { return }
-  @history.record(Step { field })
-  change_field(it => it.rename(name))
+  if name == before.field.name { return }
+  var after = copy before
+  after.field.rename(name)
+  @changes.record(before, after)
+  save(before, after)
 }
 
 pub fn change(make_change: fn(edit Layout)) {
-  field = fields.open else return
-  var changed = copy field.layout
+  before = open_draft() else return
+  var changed = copy before.field.layout
   make_change(edit changed)
-  if changed == field.layout { return }
-  @history.record(Step { field, round: rounds.on_field(field.id) })
-
-  // A round that scenery spoils can stay, since it only comes back if its shots end as they did.
-  if not changed.is_same_but_for_scenery(field.layout) { rounds.set_on_field(field.id, none) }
-  change_field(it => it.lay_out(changed))
-}
-
-fn resumed(round: KeptRound?, field: Field) -> Game? { (try round).resume(try field.course()) }
-
-// Undoing a change of scenery leaves what's been played since, unless the change spoiled the round
-// from before it, or the Undo would spoil the present one.
-fn Step.restores_round(self, now: Field) -> Bool {
-  if not @field.layout.is_same_but_for_scenery(now.layout) { return true }
-  if resumed(@round, @field) is none { return false }
-  present = rounds.on_field(now.id)
-  resumed(@round, now) is none or (present is not none and resumed(present, @field) is none)
+  if changed == before.field.layout { return }
+  var after = copy before
+  after.lay_out(changed)
+  @changes.record(before, after)
+  save(before, after)
 }
 
 pub fn take_back() {
-  field = fields.open else return
-  var step = Step { field }
+  before = open_draft() else return
   dragging.cancel()
-  if not @history.undo(edit step) { return }
-  if step.restores_round(field) { rounds.set_on_field(field.id, step.round) }
-  change_field(it => it.take_back(step.field))
+  if not @can_undo { return }
+  var after = copy before
+  @changes.undo(edit after)
+  save(before, after)
 }
+
+pub fn note_win(win: Win) { @changes.note_win(win) }
 
 pub fn move(place: Place) { change(it => it.move(@piece, place)) }
 
@@ -176,8 +175,8 @@ pub fn add_mirror() {
 }
 
 pub fn add_prop(shape: Shape) {
-  field = fields.open else return
-  games = [field.makers_win, resumed(rounds.on_field(field.id), field)].filter_map(game => game)
+  draft = open_draft() else return
+  games = [draft.field.makers_win, draft.resumed()].filter_map(game => game)
   add(:prop(@layout.props.size), games.flat_map(trail), it => it.props.push(Fixture {
     place: middle,
     shape,

@@ -163,9 +163,12 @@ pub fn Field.lay_out(edit self, layout: Layout) {
   }
 }
 
-// Goes back to how it was before its last change. Taking back a new name or a change of scenery
-// leaves whatever has been won since, unless the field then had as short a par.
-pub fn Field.take_back(edit self, before: Field) {
+// A win that Undo may keep. One of over 20 shots counts only as a score, and needs no `aims`.
+pub data Win { shots: Shots, aims: List<Aim> }
+
+// Goes back to how it was before a change, with the wins made `since`. They're played again if the
+// change was of scenery, and the shortest is set aside if that leaves no par.
+pub fn Field.take_back(edit self, before: Field, since: [Win]) {
   require before.id == @id
   claim if before.layout == old @layout { identical(self, Field { ..old self, name: before.name }) }
   claim if not before.layout.is_same_but_for_scenery(old @layout) { identical(self, before) }
@@ -178,24 +181,33 @@ pub fn Field.take_back(edit self, before: Field) {
       and if before.best is some(had) { @best is some(best) and best <= had }
   }
 
-  // A round that's been won since a change of scenery stays, if it wins there too and is shorter.
+  // No round that's been won since a change of scenery, and that wins here too, beats the par.
   claim if before.layout != old @layout
       and before.layout.is_same_but_for_scenery(old @layout)
-      and wins(old @aims, @id, before.layout)
-      and (old @aims).size < (before.par() else 21) {
-    @aims == old @aims and @par() == @aims.size
+      and @is_own() {
+    every win in since {
+      if win.shots <= 20 and wins(win.aims, @id, @layout) { (@par() else 21) <= win.aims.size }
+    }
   }
 
   @name = before.name
   if before.layout == @layout { return }
-  if not before.layout.is_same_but_for_scenery(@layout) {
-    self = before
-    return
+  is_scenery = before.layout.is_same_but_for_scenery(@layout)
+  self = before
+  if not is_scenery { return }
+  for win in since {
+    if win.shots > longest_par { @note_score(win.shots) } else { @play_again(win.aims) }
   }
 
-  @lay_out(before.layout)
-  if before.par() is some(par) and par <= (@par() else par) { self = before }
-  if before.best is some(shots) { @note_score(shots) }
+  if @par() is none
+      and since.min_by(win => win.shots) is some(shortest)
+      and shortest.shots <= longest_par {
+    @aims = shortest.aims
+  }
+}
+
+fn Field.play_again(edit self, aims: [Aim]) {
+  if replay(@course() else return, aims) is some(game) { @record_win(game) }
 }
 
 // Whatever the change was, Undo gives back the maker's very shots, with any par that they had.
@@ -204,6 +216,6 @@ pub fn undo_restores_the_round(before: Field, layout: Layout) -> ProofOnly<Bool>
 
   var field = copy before
   field.lay_out(layout)
-  field.take_back(before)
-  proof_only(field.aims == before.aims and (before.par() is none or field.par() == before.par()))
+  field.take_back(before, [])
+  proof_only(identical(field, before))
 }

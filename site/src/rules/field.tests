@@ -1,6 +1,5 @@
 import ./course { course_of, long_win, short_win }
 import ./game { Shooter }
-import ./link { code_of, field_in }
 import ./layout { Fixture, Paces, Stand, dogleg, first_light, place }
 
 pub fn won(field: Field, aims: [Aim]) -> Game {
@@ -13,6 +12,8 @@ pub fn won(field: Field, aims: [Aim]) -> Game {
 pub fn after_taps(pairs: Int, aims: [Aim]) -> List<Aim> {
   List.filled_by(2 * pairs, count => Aim { bearing: 180 + 360 * (count % 2), power: 5 }) + aims
 }
+
+fn wins_of(aims: [Aim]) -> List<Win> { [Win { shots: aims.size, aims }] }
 
 fn own_dogleg() -> Field { Field(:own("1"), "Dogleg", dogleg()) }
 
@@ -93,7 +94,7 @@ test "only a real change to more than scenery drops the par, and taking it back 
 
   field.lay_out(layout)
   expect field == Field(:own("1"), "Elbow", layout)
-  field.take_back(before)
+  field.take_back(before, [])
   expect field == before
 }
 
@@ -101,7 +102,7 @@ test "taking back a new name keeps a par that was earned since" {
   var field = own_dogleg()
   field.rename("Elbow")
   field.record_win(won(field, short_win))
-  field.take_back(own_dogleg())
+  field.take_back(own_dogleg(), wins_of(short_win))
   expect field.name == "Dogleg" and field.par() == 2
 }
 
@@ -153,7 +154,7 @@ test "a best score of 21 shots outlasts any scenery, and its Undo" {
   before = copy field
   field.lay_out(each(with_shed_at(571, 140), with_shed_at(570, 380)))
   expect field.best == 21 and field.par() is none
-  field.take_back(before)
+  field.take_back(before, [])
   expect field == before
 }
 
@@ -163,7 +164,7 @@ test "taking back a change of scenery keeps the shorter of the wins from before 
   before = copy field
   field.lay_out(with_shed_at(600, 140))
   field.record_win(won(field, second))
-  field.take_back(before)
+  field.take_back(before, wins_of(second))
   expect field == dogleg_won_by(short_win)
 }
 
@@ -193,7 +194,7 @@ test "scenery in the ball's way sets the par aside, and Undo prefers it to a win
   expect field.course() is not none and field.par() is none
   field.record_win(won(field, off_the_shed))
   expect field.par() == 2
-  field.take_back(before)
+  field.take_back(before, wins_of(off_the_shed))
   expect field == before
 }
 
@@ -202,7 +203,7 @@ test "Undo sets aside a win that needs the scenery that it takes away" {
   var field = copy before
   field.lay_out(with_shed_by_the_tee())
   field.record_win(won(field, off_the_shed))
-  field.take_back(before)
+  field.take_back(before, wins_of(off_the_shed))
   expect field.par() is none and field.best is none
   field.lay_out(with_shed_by_the_tee())
   expect field.par() == 2 and field.best == 2
@@ -214,65 +215,8 @@ test "of two wins that are as short, taking back a change of scenery keeps the e
   before = copy field
   var since = Field(:own("1"), "Copy", with_shed_by_the_tee())
   since.record_win(won(since, [Aim { bearing: 40, power: 5 }, Aim { bearing: 20, power: 55 }]))
-  since.take_back(before)
+  since.take_back(before, wins_of(since.aims))
   expect since == before
-}
-
-type ShedPlace = at_home | nudged | in_a_beam | by_the_tee | on_the_fence
-type Attempt = straight | banked | roundabout | overlong
-type Move = shed(ShedPlace) | nudge_tower | rename | play(Attempt) | undo
-
-table spot_for(shed: ShedPlace) -> (Paces, Paces) {
-  :at_home      => (570, 140)
-  :nudged       => (571, 140)
-  :in_a_beam    => (570, 380)
-  :by_the_tee   => (340, 570)
-  :on_the_fence => (720, 140)
-}
-
-fn shots_for(attempt: Attempt) -> List<Aim> {
-  match attempt {
-    :straight => after_taps(2, short_win[..1])
-    :banked => off_the_shed
-    :roundabout => there_and_back
-    :overlong => after_taps(10, short_win[..1])
-  }
-}
-
-test "however a field is tidied, won and undone, it reloads as it was, and its link can be won" (
-  moves: [Move; 16],
-) {
-  var field = Field(:own("1"), "Copy", first_light()), history = List<Field>()
-  for move in moves {
-    before = copy field
-    var layout = copy field.layout
-    match move {
-      :shed(at) => layout.move(:prop(0), place(spot_for(at).0, spot_for(at).1))
-      :nudge_tower => layout.tower.x += 1
-      :rename => field.rename("{history.size}")
-      :play(attempt) => {
-        if replay(field.course() else continue, shots_for(attempt)) is some(game) {
-          field.record_win(game)
-        }
-      }
-      :undo => {
-        earlier = history.pop() else continue
-        field.take_back(earlier)
-        expect field.layout == earlier.layout and field.par_lost_since(earlier) is none
-      }
-    }
-
-    if move is :shed(_) | :nudge_tower { field.lay_out(layout) }
-    if move is not :undo and (field.name, field.layout) != (before.name, before.layout) {
-      history.push(before)
-    }
-
-    expect Field.earned(field.id, field.name, field.layout, field.aims, field.best) == field
-    if code_of(field) is some(code) {
-      sent = field_in(code) else panic("its link is refused")
-      expect sent.layout == field.layout and won(sent, field.aims).round.shots == field.par()
-    }
-  }
 }
 
 expect Name.of("") is none and Name.of("a".repeat(25)) is none

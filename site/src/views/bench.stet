@@ -20,7 +20,9 @@ pub view Bench() {
   <Picture
     class="bench"
     tabindex="-1"
-    on.pointerdown={if event.button == 0 { dragging.begin(event, place_of(event), paces_a_pixel(event)) }}
+    on.pointerdown={
+      if event.button == 0 { dragging.begin(event, place_of(event), paces_a_pixel(event)) }
+    }
     on.pointermove={dragging.move(event)}
     on.pointerup={dragging.release(event.id)}
     on.pointercancel={dragging.lose_pointer(event.id)}

@@ -81,7 +81,11 @@ pub view Shelf() {
     <ul tabindex="-1">
       for field in @own key field.id.text() {
         <li>
-          <button class="plain open" aria-label="Open {field.name}" on.click={workshop.open(field.id)}>
+          <button
+            class="plain open"
+            aria-label="Open {field.name}"
+            on.click={workshop.open(field.id)}
+          >
             <span class="name">{field.name}</span><small class="standing">{standing(field)}</small>
           </button>
           <button

@@ -1,0 +1,158 @@
+import ./aim { Aim }
+import ./course { short_win }
+import ./field { after_taps, off_the_shed, there_and_back, won }
+import ./layout { Paces, first_light, place }
+import ./link { code_of, field_in }
+
+// Does to a copy of First Light what the workshop does.
+data Bench { draft: Draft, changes: Changes }
+
+fn Bench.new() -> Bench {
+  Bench { draft: Draft { field: Field(:own("1"), "Copy", first_light()) }, changes: Changes() }
+}
+
+fn Bench.change(edit self, make_change: fn(edit Layout)) {
+  var layout = copy @draft.field.layout
+  make_change(edit layout)
+  if layout == @draft.field.layout { return }
+  before = copy @draft
+  @draft.lay_out(layout)
+  @changes.record(before, @draft)
+}
+
+fn Bench.rename(edit self) {
+  before = copy @draft
+  @draft.field.rename(if @draft.field.name == "Copy" { "Elbow" } else { "Copy" })
+  @changes.record(before, @draft)
+}
+
+fn Bench.undo(edit self) { @changes.undo(edit @draft) }
+
+type ShedPlace = at_home | nudged | in_a_beam | by_the_tee | on_the_fence
+
+table spot_for(shed: ShedPlace) -> (Paces, Paces) {
+  :at_home      => (570, 140)
+  :nudged       => (571, 140)
+  :in_a_beam    => (570, 380)
+  :by_the_tee   => (340, 570)
+  :on_the_fence => (720, 140)
+}
+
+fn Bench.move_shed(edit self, to: ShedPlace) {
+  @change(it => it.move(:prop(0), place(spot_for(to).0, spot_for(to).1)))
+}
+
+type Attempt = straight | banked | roundabout | overlong | tap | push | restart
+
+fn shots_for(attempt: Attempt) -> List<Aim> {
+  match attempt {
+    :straight => after_taps(2, short_win[..1])
+    :banked => off_the_shed
+    :roundabout => there_and_back
+    :overlong => after_taps(10, short_win[..1])
+    :tap => after_taps(1, [])
+    :push => there_and_back[..1]
+    :restart => []
+  }
+}
+
+// Plays from the tee, if the field is sound, until it's won or the shots run out.
+fn Bench.play(edit self, attempt: Attempt) {
+  var game = Game(@draft.field.course() else return)
+  for aim in shots_for(attempt) {
+    _ = game.shoot(:player, aim)
+    while game.round.is_moving() { _ = game.tick() }
+  }
+
+  game.forget_shot()
+  @draft.round = KeptRound.of(game)
+  if game.round.is_won() {
+    @draft.field.record_win(game)
+    @changes.note_win(Win { shots: game.round.shots, aims: game.aims })
+  }
+}
+
+test "undoing several changes of scenery keeps just what undoing them as one would" (
+  first: [Attempt; 2],
+  ends: (ShedPlace, ShedPlace),
+  between: [ShedPlace; 3],
+  since: [Attempt; 2],
+) {
+  if ends.0 == ends.1 { return }
+  var direct = Bench()
+  direct.play(first[0])
+  direct.move_shed(ends.0)
+  direct.play(first[1])
+  layout = copy direct.draft.field.layout
+  direct.changes = Changes()
+
+  var roundabout = copy direct
+  for at in between { roundabout.move_shed(at) }
+  roundabout.rename()
+  var ends_as = List<Draft>()
+  for bench in [direct, roundabout] {
+    var undone = copy bench
+    undone.move_shed(ends.1)
+    for attempt in since { undone.play(attempt) }
+    while undone.changes.can_undo() { undone.undo() }
+    ends_as.push(undone.draft)
+  }
+
+  expect ends_as[0].field.layout == layout and ends_as[0] == ends_as[1]
+}
+
+test "a win that's made between two changes outlasts both Undos, though another replaced it" {
+  var bench = Bench()
+  bench.move_shed(:nudged)
+  bench.play(:roundabout)
+  bench.move_shed(:by_the_tee)
+  bench.play(:banked)
+  for _ in 0..2 {
+    bench.undo()
+    expect bench.draft.field.makers_round() == there_and_back
+  }
+}
+
+test "a shot between two Undos doesn't lose a win that the first of them couldn't keep" {
+  var bench = Bench()
+  bench.play(:straight)
+  for at in [ShedPlace.by_the_tee, ShedPlace.nudged] { bench.move_shed(at) }
+  bench.play(:roundabout)
+  bench.undo()
+  expect bench.draft.field.par() == 5
+  bench.play(:tap)
+  bench.undo()
+  expect bench.draft.field.par() == 3 and bench.draft.resumed()?.aims == shots_for(:tap)
+}
+
+type Move = shed(ShedPlace) | nudge_tower | rename | play(Attempt) | undo
+
+test "however a field is tidied, won and undone, it reloads as it was, and its link can be won" (
+  moves: [Move; 16],
+) {
+  var bench = Bench(), history = List<Field>()
+  for move in moves {
+    before = copy bench.draft.field
+    match move {
+      :shed(at) => bench.move_shed(at)
+      :nudge_tower => bench.change(it => it.tower.x += 1)
+      :rename => bench.rename()
+      :play(attempt) => bench.play(attempt)
+      :undo => bench.undo()
+    }
+
+    field = copy bench.draft.field
+    if move is :undo {
+      earlier = history.pop() else before
+      expect field.layout == earlier.layout and field.par_lost_since(earlier) is none
+    } else if (field.name, field.layout) != (before.name, before.layout) {
+      history.push(before)
+    }
+
+    expect Field.earned(field.id, field.name, field.layout, field.aims, field.best) == field
+    if code_of(field) is some(code) {
+      sent = field_in(code) else panic("its link is refused")
+      expect sent.layout == field.layout and won(sent, field.aims).round.shots == field.par()
+    }
+  }
+}
