@@ -1,10 +1,10 @@
 // What the workshop tells the player, through the page.
 import test_tabs { BrowserTab, css, open_blank_tab, wait }
 import ./fields { open_stored }
-import ./helpers { enter, marked_level }
-import ./rules/course { short_win }
+import ./helpers { enter, marked_level, move_piece, open_game, play_long_win, play_short_win }
+import ./rules/course { long_win, short_win }
 import ./rules/field { Field }
-import ./rules/layout { dogleg }
+import ./rules/layout { dogleg, first_light }
 
 with test_tabs
 
@@ -55,4 +55,61 @@ test "a par that's lost by the click that leaves the field is told of on the lev
   tab.type("Across", "111")
   press(tab, on_phone, "5. High Noon")
   expect marked_level(tab) == ["5"] and tab.screen().contains("Dogleg's par of 2 is lost.")
+}
+
+test "whatever is clicked to take in a half-typed place, the page then says that the par is lost" {
+  set_time_limit(120s)
+  clicks: List<Text> = each(
+    ["Sunbeam"],
+    ["Remove"],
+    ["Add a mirror"],
+    ["Play"],
+    ["Copy to the workshop"],
+    ["My fields", "Open Dogleg"],
+    ["My fields", "Open First Light"],
+  )
+  tab = open_dogleg()
+  open_stored(tab, Field(:own("2"), "First Light", first_light()))
+  tab.click("My fields")
+  tab.click("Open Dogleg")
+  tab.type("Across", "321")
+  for target in clicks { press(tab, false, target) }
+  expect tab.screen().contains("par of 2 is lost.")
+}
+
+test "the news goes when the field is won or left, and once it's been seen, isn't told elsewhere" {
+  set_time_limit(120s)
+  tab = open_dogleg()
+  move_piece(tab, "The tower", 321, 140)
+  enter(tab, "Name", "Elbow")
+  expect losses(tab) == loss_of_two
+  match each(0..4) {
+    0 => {
+      tab.click("Play")
+      play_long_win(tab)
+    }
+    1 => tab.click("Copy to the workshop")
+    2 => tab.press_in("5. High Noon", "enter")
+    else => tab.click("5. High Noon")
+  }
+
+  expect not tab.screen().contains("is lost")
+  open_stored(tab, Field(:own("1"), "Dogleg", dogleg()))
+  expect losses(tab) == []
+}
+
+test "each par that's lost is told of, until that one or a better is back" {
+  set_time_limit(120s)
+  tab = open_game()
+  open_stored(tab, Field(:own("1"), "Dogleg", dogleg(), aims: long_win))
+  move_piece(tab, "The tower", 321, 140)
+  tab.click("Play")
+  play_short_win(tab)
+  tab.click("Back to building")
+  tab.click("Undo")
+  expect losses(tab) == loss_of_two
+  tab.type("Sun", "15°")
+  expect losses(tab) == loss_of_two + ["The par of 3 is lost."]
+  tab.click("Undo")
+  expect losses(tab) == loss_of_two
 }
