@@ -74,7 +74,9 @@ browser keeps up to 20, which "My fields" lists, opens and deletes. Deleting ask
   last notches are the chart. Until there is one, a field has no par, stars, chart or link. A change
   to a mirror, a sunbeam, the sun, the tee or the tower drops the maker's round, the best score and
   the half-played round. A new name drops nothing, and nor does tidying the scenery, as set out below.
-- Whenever a change or an Undo costs a field its par, the workshop says so.
+- Whenever a change or an Undo costs a field its par, the workshop says so. The news lasts through
+  later changes, until that par or a better one is back, or the field is won or left. If the click
+  that costs the par also leaves the field, the page says so where the player arrives.
 - **A link** holds the field, its name and the maker's round, and opens that field to play. It's
   refused if it's damaged, if its field is unsound or beyond the limits, or if its round doesn't win
   on its last shot. The page then says so, and opens as usual. Beating a link's par doesn't change
@@ -135,8 +137,9 @@ The ticket left these open:
   wins there, the shortest that was won since is set aside.
 - Undo brings back a half-played round that the change spoiled, in place of any begun since.
 - A best score of over 20 shots has no round to play again, so no scenery spoils it.
-- A par counts as lost if the field is left with none, or with a longer one. The page says so until
-  the next change or win, and so does another tab that has the field open.
+- A par counts as lost if the field is left with none, or with a longer one. Each one that's lost is
+  told of, and another tab that has the field open says so too. A reload ends the news, as leaving
+  does. Going by "My fields" straight to another field counts as one click.
 
 ## On a phone
 

@@ -55,7 +55,14 @@ claim never uses Game.tick except [
 ]
 
 view Page() {
-  <main class="dark game sun-{workshop.layout.sun}" on.keydown={commands.press(event)}>
+  <main
+    class="dark game sun-{workshop.layout.sun}"
+    on.pointerdown={workshop.note_press()}
+    on.keydown={
+      workshop.note_press()
+      commands.press(event)
+    }
+  >
     <div class="above">
       <header class="masthead">
         <h1>"Knock the Mirrors Round"</h1>

@@ -1,7 +1,9 @@
 // What the workshop tells the player, through the page.
 import test_tabs { BrowserTab, css, open_blank_tab, wait }
 import ./fields { open_stored }
-import ./helpers { enter, marked_level, move_piece, open_game, play_long_win, play_short_win }
+import ./helpers {
+  enter, marked_level, move_piece, open_game, place_of, play_long_win, play_short_win,
+}
 import ./rules/course { long_win, short_win }
 import ./rules/field { Field }
 import ./rules/layout { dogleg, first_light }
@@ -94,8 +96,9 @@ test "the news goes when the field is won or left, and once it's been seen, isn'
   }
 
   expect not tab.screen().contains("is lost")
-  open_stored(tab, Field(:own("1"), "Dogleg", dogleg()))
-  expect losses(tab) == []
+  tab.click("My fields")
+  tab.click(css(".shelf li:last-child .open"))
+  expect place_of(tab, "The tower") == "321, 140" and losses(tab) == []
 }
 
 test "each par that's lost is told of, until that one or a better is back" {

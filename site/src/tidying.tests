@@ -232,7 +232,7 @@ test "a change to a mirror, the tee, the tower or the sun is said to cost the pa
   }
 }
 
-test "a lost par is no longer told of after another change, an Undo or a win, or on another field" {
+test "a lost par is no longer told of after its Undo or a win, or on another field" {
   set_time_limit(120s)
   tab = build_dogleg_with_par()
   for next in 0..4 {
@@ -245,7 +245,7 @@ test "a lost par is no longer told of after another change, an Undo or a win, or
       else => tab.click("Copy to the workshop")
     }
 
-    expect losses(tab) == []
+    expect losses(tab) == if next == 1 { loss_of_two } else { [] }
     for _ in 0..[0, 2, 1, 0][next] { tab.click("Undo") }
   }
 }

@@ -6,6 +6,7 @@ import widgets/toasts
 import ./commands
 import ./dragging
 import ./fields { most_fields }
+import ./news
 import ./play
 import ./rounds
 import ./rules/course { FieldId }
@@ -20,14 +21,6 @@ const middle = Place { x: 360, y: 360 }
 
 var changes = Changes()
 var chosen = Piece.mirror(0)
-
-// The par that the last change or Undo cost, and the field as that left it.
-data Loss { par: Int?, field: Field? }
-
-var loss: Loss? = none
-
-// It lasts through Play, since pressing that can take in a half-typed change.
-pub live lost_par = if @loss is some(loss) and loss.field == fields.open { loss.par } else { none }
 
 // While a level is open, this is its layout, for a copy to be made of.
 pub live layout = {
@@ -48,7 +41,7 @@ pub var shows_list = false
 
 pub fn set_list(is_shown: Bool) { @shows_list = is_shown }
 
-pub fn tell(news: Str) { toasts.show(news, kind: :warning, duration: 20s) }
+pub fn tell(words: Str) { toasts.show(words, kind: :warning, duration: 20s) }
 
 pub fn copy_open() {
   name = fields.open?.name else play.level?.name else return
@@ -70,7 +63,6 @@ pub fn open(id: FieldId) {
   @shows_list = false
   @changes = Changes()
   @chosen = :mirror(0)
-  @loss = none
   commands.build(field)
 }
 
@@ -99,7 +91,7 @@ fn catch_up() {
     return commands.open_day()
   }
 
-  if now != before { @loss = Loss { par: now.par_lost_since(before), field: now } }
+  news.note_change(before, now)
   if now.layout != before.layout or now.name != before.name { @changes = Changes() }
   if now.layout == before.layout {
     if now.best is some(shots) and shots < (before.best else shots + 1) {
@@ -123,7 +115,7 @@ fn open_draft() -> Draft? {
 fn save(before: Draft, after: Draft) {
   if after.round != before.round { rounds.set_on_field(before.field.id, after.round) }
   fields.save_open(after.field)
-  @loss = Loss { par: after.field.par_lost_since(before.field), field: after.field }
+  news.note_change(before.field, after.field)
 }
 
 pub fn rename(typed: Str) {
@@ -156,7 +148,15 @@ pub fn take_back() {
   save(before, after)
 }
 
-pub fn note_win(win: Win) { @changes.note_win(win) }
+pub fn note_win(win: Win) {
+  @changes.note_win(win)
+  news.note_win()
+}
+
+// The list covers the news, so a press in it doesn't count.
+pub fn note_press() {
+  if not @shows_list { news.note_press() }
+}
 
 pub fn move(place: Place) { change(it => it.move(@piece, place)) }
 

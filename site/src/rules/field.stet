@@ -100,6 +100,18 @@ pub fn Field.par_lost_since(self, before: Field) -> Int? {
   if @par() is some(par) and par <= had { none } else { had }
 }
 
+// Of the pars that were `lost` already, and the one from before a change, those that it's now
+// without, and has none better than.
+pub fn Field.pars_still_lost(self, before: Field, lost: [Int]) -> List<Int> {
+  claim every par in 1..=20 {
+    result.has(par) == ((lost.has(par) or before.par() == par) and (@par() else 21) > par)
+  }
+
+  var pars = lost.filter(had => had < (@par() else longest_par + 1))
+  if @par_lost_since(before) is some(par) and not pars.has(par) { pars.push(par) }
+  pars
+}
+
 pub fn Field.chart(self) -> List<Notch>? {
   @makers_win.map(win => win.round.plant.mirrors.map(mirror => mirror.notch))
 }

@@ -1,12 +1,12 @@
 // What the page says in words about the level, its beams and the shots.
 import ../aiming
 import ../fields
+import ../news
 import ../play
 import ../rules/field { longest_par }
 import ../rules/light { Light }
 import ../rules/progress { stars }
 import ../wording { outcome, prospect, route }
-import ../workshop
 import ./timetable { Stars }
 
 pub view Briefing() {
@@ -22,7 +22,7 @@ pub view Briefing() {
         }
       </h2>
       <p>
-        <LostPar/>
+        <News/>
         if field.is_own() { "This is your own field." } else { "This field was sent to you." }
         if field.par() is none { " Win it in {longest_par} shots or fewer to set its par." }
         if field.best is some(best) { " Your best is {best}." }
@@ -31,10 +31,8 @@ pub view Briefing() {
   </section>
 }
 
-pub view LostPar() {
-  par = workshop.lost_par else return
-
-  <strong class="loss">"The par of {par} is lost. "</strong>
+pub view News() {
+  for par in news.lost_pars { <strong class="loss">"The par of {par} is lost. "</strong> }
 }
 
 pub view Score() {

@@ -7,7 +7,7 @@ import ../play
 import ../rules/layout { Length, Lie, Paces, Place, Shape, Stand, Sun }
 import ../wording { capitalized, complaint, piece_name }
 import ../workshop
-import ./panel { LostPar, Routes }
+import ./panel { News, Routes }
 
 pub view Nameplate() {
   field = fields.open else return
@@ -48,7 +48,7 @@ pub view Tools() {
 // It keeps its height, so that a change doesn't move the controls from under the pointer.
 view Findings() {
   <div class="findings" role="status" tabindex="0">
-    <LostPar/>
+    <News/>
     if workshop.flaws.is_empty() {
       <p>"This field is sound."</p>
       <p class="advice">

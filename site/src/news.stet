@@ -1,0 +1,30 @@
+// What the page has to tell the player about the open field.
+import widgets/toasts
+import ./rules/field { Field }
+
+pub var lost_pars: List<Int> = []
+
+// Those that were lost by the latest press, which may go on to leave the field.
+var just_lost: List<Int> = []
+
+pub fn note_change(before: Field, now: Field) {
+  @lost_pars = now.pars_still_lost(before, @lost_pars)
+  @just_lost = now.pars_still_lost(before, @just_lost)
+}
+
+pub fn note_win() {
+  @lost_pars = []
+  @just_lost = []
+}
+
+// By the time of a new press, the player has been shown what the last one did.
+pub fn note_press() { @just_lost = [] }
+
+pub fn leave(field: Field) {
+  for par in @just_lost {
+    toasts.show("{field.name}'s par of {par} is lost.", kind: :warning, duration: 20s)
+  }
+
+  @lost_pars = []
+  @just_lost = []
+}
