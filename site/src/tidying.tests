@@ -8,7 +8,7 @@ import ./helpers {
 }
 import ./rules/course { long_win }
 import ./rules/field { Field }
-import ./rules/layout { dogleg }
+import ./rules/layout { Stand, dogleg, first_light, place }
 
 with test_tabs
 
@@ -366,4 +366,64 @@ test "whatever way the shed went, undoing all its moves keeps what undoing one m
   while tab.is_enabled("Undo") { tab.click("Undo") }
   expect place_of(tab, "The shed") == "570, 140" and when_played(tab) == standing
   expect losses(tab) == []
+}
+
+fn gains(tab: BrowserTab) -> List<Text> { tab.texts(css(".gain")) }
+
+const par_of_one: List<Text> = ["This scenery lets your round win, so the par is now 1."]
+
+// One shot has left A on 9, with its beam on the shed.
+fn open_with_beam_on_shed() -> BrowserTab {
+  tab = open_game()
+  tab.click("Copy to the workshop")
+  move_piece(tab, "The shed", 320, 240)
+  play_shots(tab, [("10", "55")])
+  tab
+}
+
+test "a shed that's dragged out of a beam's way lets the half-played round win, until its Undo" {
+  set_time_limit(120s)
+  tab = open_with_beam_on_shed()
+  tab.point_at(css(".field"), 320.0, 240.0)
+  tab.pointer_down()
+  tab.point_at(css(".field"), 570.0, 140.0)
+  tab.pointer_up()
+  expect my_fields(tab) == ["First Light: Par 1"] and gains(tab) == par_of_one
+  friend = open_game(address: copy_link_in(tab), browser: "friend")
+  expect score(friend)[2] == "1"
+  tab.click("Play")
+  tab.click("Chart")
+  expect tab.texts(css(".charted")) == ["9"] and tab.has_text(css(".briefing"), "Your best is 1.")
+  tab.click("Back to building")
+
+  tab.click("Undo")
+  expect place_of(tab, "The shed") == "320, 240" and when_played(tab) == "9, 1, –"
+  expect gains(tab) == [] and tab.has_text(css(".advice"), "win it, to set its par")
+}
+
+test "removing a shed shortens a maker's round that then wins sooner, until its Undo" {
+  set_time_limit(120s)
+  var layout = first_light()
+  layout.remove(:prop(1))
+  layout.move(:tower, place(320, 120))
+  layout.move(:prop(0), place(320, 240))
+  layout.mirrors.push(Stand { place: place(170, 120), start: 2, sunlit: false })
+  tab = open_game()
+  open_stored(tab, Field(:own("1"), "Copy", layout))
+  play_shots(tab, [("10", "55"), ("48", "40")])
+  expect my_fields(tab) == ["Copy: Par 2"]
+  tab.type("Piece", "The shed")
+  tab.click("Remove")
+  expect my_fields(tab) == ["Copy: Par 1"] and gains(tab) == par_of_one and losses(tab) == []
+
+  tab.click("Play")
+  tab.click("Chart")
+  expect tab.texts(css(".charted")) == ["9", "2"]
+  take_shot(tab, "10", "55")
+  tab.click("Watch the maker")
+  wait(6s)
+  expect score(tab) == ["1 of 1", "1", "1"] and tab.is_visible("The maker's round")
+  tab.click("Back to building")
+  tab.click("Undo")
+  expect my_fields(tab) == ["Copy: Par 2"] and losses(tab) == ["The par of 1 is lost."]
 }
