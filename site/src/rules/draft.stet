@@ -1,6 +1,6 @@
 // A field that's being built, with its half-played round, and the changes that Undo takes back.
 import extra/undo
-import ./field { Field, Win }
+import ./field { Field, Win, has_any_win_by }
 import ./game { Game }
 import ./kept { KeptRound }
 import ./layout { Layout }
@@ -11,6 +11,15 @@ pub fn Draft.resumed(self) -> Game? { (try @round).resume(try @field.course()) }
 
 // A round that scenery spoils can stay, since it only comes back if its shots end as they did.
 pub fn Draft.lay_out(edit self, layout: Layout) {
+  spec is_tidying =
+    layout != old @field.layout and layout.is_same_but_for_scenery(old @field.layout)
+
+  // No scenery throws away a win that it lets the maker's shots or the half-played ones make.
+  claim if is_tidying and @field.is_own() { has_any_win_by(@field, old @field.aims) }
+  claim if is_tidying and @field.is_own() and old @round is some(round) {
+    has_any_win_by(@field, round.aims)
+  }
+
   if not layout.is_same_but_for_scenery(@field.layout) { @round = none }
   @field.lay_out(layout)
 }

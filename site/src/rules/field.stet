@@ -41,6 +41,17 @@ pub spec fn wins(aims: [Aim], id: FieldId, layout: Layout) -> Bool {
   aims.size <= 20 and any win: Game { is_win_on(win, id, layout) and win.aims == aims }
 }
 
+// If these shots win the field, on the last one or sooner, its best score and par are as good.
+pub spec fn has_any_win_by(field: Field, aims: [Aim]) -> Bool {
+  every win: Game {
+    if is_win_on(win, field.id, field.layout) and aims.starts_with(win.aims) {
+      field.best is some(best)
+        and best <= win.round.shots
+        and (win.round.shots > 20 or (field.par() else 21) <= win.round.shots)
+    }
+  }
+}
+
 // It has no par unless `aims` win it on their last shot, and are few enough.
 pub fn Field.new(id: FieldId, name: Name, layout: Layout, aims: [Aim] = []) -> Field {
   claim result.id == id and result.name == name and result.layout == layout and result.best is none

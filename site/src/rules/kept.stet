@@ -10,7 +10,13 @@ import ./replay { replay }
 // The round is made again by playing its `aims` from the tee. The other fields say what that has to
 // lead to, so that damage is noticed even if it leaves shots that could be played. `ball` is in
 // thousandths of a pace.
-pub type KeptRound { level: Text, aims: List<Aim>, notches: List<Notch>, ball: (Int, Int) }
+pub type KeptRound {
+  level: Text,
+  pub readonly aims: List<Aim>,
+  notches: List<Notch>,
+  ball: (Int, Int),
+}
+
 pub KeptRound is Json { is_saved = true }
 
 // It's none unless the round is the player's, and is begun, still and not won.
