@@ -2,7 +2,6 @@
 // neither damage nor another tab can reach from one to the rest.
 import json { Json }
 import uuid
-import ./news
 import ./rounds
 import ./rules/aim { Aim }
 import ./rules/course { FieldId }
@@ -103,7 +102,6 @@ pub fn delete(id: FieldId) {
 }
 
 pub fn show(take field: Field?) {
-  if @open is some(open) and open.id != field?.id { news.leave(open) }
   if field != @open { @is_unsaved = false }
   @open = field
 }

@@ -1,18 +1,21 @@
 // What the page has to tell the player about the open field.
 import widgets/toasts
+import ./fields
 import ./rules/field { Field }
 
 pub var lost_pars: List<Int> = []
 
 // Those that were lost by the latest press, which may go on to leave the field.
 var just_lost: List<Int> = []
+var field_name = ""
 
 pub fn note_change(before: Field, now: Field) {
   @lost_pars = now.pars_still_lost(before, @lost_pars)
   @just_lost = now.pars_still_lost(before, @just_lost)
+  @field_name = now.name
 }
 
-pub fn note_win() {
+pub fn clear() {
   @lost_pars = []
   @just_lost = []
 }
@@ -20,11 +23,12 @@ pub fn note_win() {
 // By the time of a new press, the player has been shown what the last one did.
 pub fn note_press() { @just_lost = [] }
 
-pub fn leave(field: Field) {
+task leave_field {
+  restart on fields.open?.id
+
   for par in @just_lost {
-    toasts.show("{field.name}'s par of {par} is lost.", kind: :warning, duration: 20s)
+    toasts.show("{@field_name}'s par of {par} is lost.", kind: :warning, duration: 20s)
   }
 
-  @lost_pars = []
-  @just_lost = []
+  clear()
 }

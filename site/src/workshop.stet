@@ -150,7 +150,7 @@ pub fn take_back() {
 
 pub fn note_win(win: Win) {
   @changes.note_win(win)
-  news.note_win()
+  news.clear()
 }
 
 // The list covers the news, so a press in it doesn't count.
