@@ -122,15 +122,28 @@ row keeps what undoing them as one would, whatever the places in between.
 stops the ball and the beams, and any field that a link opens has to be won in its par. So the
 rounds are played again after each change.
 
-- The maker's round stands if the field is sound and its shots still win on the last one. The chart
-  is where they now leave the mirrors.
+- The maker's round stands if the field is sound and its shots still win. The chart is where they
+  now leave the mirrors.
 - Otherwise it's set aside, with the par, chart, link and best score. They come back as soon as the
   scenery lets those shots win again, even after a reload. A new par takes their place.
 - The half-played round stands if its shots lead to the same notches and the same place. Otherwise
   the field opens on its tee, and that round is set aside until the next shot or restart.
 
-The ticket left these open:
+**Scenery can also let a round win.** If the half-played round now wins, or the maker's wins sooner,
+that's the player's win, on the first shot that wins. The shortest win, of 20 shots at most, is still
+the maker's round, and the workshop says when scenery has given the field a new par. Undo takes such
+a par back with the change, and gives back the rounds from before it.
 
+The tickets left these open:
+
+- A round that's set aside can win in this way too, and so can one whose ball now goes another way.
+  An Undo of scenery counts as a change of it. Opening or reloading a field never gives a win.
+- A half-played round that wins is over, and the workshop says so even if the par stays as it was.
+  That news lasts until the par changes, or there's an Undo, a win or a change to more than scenery,
+  or the field is left. Such a win ends the news of a lost par, unless the same click cost that.
+- An Undo that takes back a par that scenery gave says that the par is lost.
+- Across and Down are two changes, so the place between them can let a round win. Undo gives that
+  round back, in place of any begun since.
 - New scenery goes clear of both rounds' ball and of the winning beams, if there's room.
 - Undo keeps the shortest of the round from before the change and all those won since, of those that
   win on the layout that it goes back to. Of two that are as short, it keeps the earlier. If none

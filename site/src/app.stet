@@ -9,6 +9,7 @@ import ./rounds
 import ./rules/field as field_rules
 import ./rules/game { Game }
 import ./rules/kept { KeptRound }
+import ./rules/replay
 import ./saved
 import ./sound
 import ./views/bench { Bench }
@@ -46,12 +47,12 @@ claim never uses fields.add except [workshop.copy_open]
 claim before fields.delete(_) { dialog.confirm returned true }
 
 // Only `advance` moves a game on, and it hands over each win. `resume` never gives a won game,
-// and a Field only keeps one as its maker's round.
+// and a Field only keeps one as a win on that field.
 claim never uses Game.tick except [
   play.advance,
   KeptRound.resume,
   field_rules.Field.new,
-  field_rules.Field.take_back,
+  replay.first_win,
 ]
 
 view Page() {

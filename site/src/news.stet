@@ -9,13 +9,31 @@ pub var lost_pars: List<Int> = []
 var just_lost: List<Int> = []
 var field_name = ""
 
+// A win that scenery has let a round make.
+pub data Gain { shots: Int, is_new_par: Bool }
+
+pub var gain: Gain? = none
+
 pub fn note_change(before: Field, now: Field) {
+  if now.par() != before.par() or not now.layout.is_same_but_for_scenery(before.layout) {
+    forget_gain()
+  }
+
   @lost_pars = now.pars_still_lost(before, @lost_pars)
   @just_lost = now.pars_still_lost(before, @just_lost)
   @field_name = now.name
 }
 
+// Like any win, it ends the news of a lost par, but not before that's been shown.
+pub fn note_gain(shots: Int, before: Field, now: Field) {
+  @gain = Gain { shots, is_new_par: now.par() == shots and before.par() != shots }
+  @lost_pars = @just_lost
+}
+
+pub fn forget_gain() { @gain = none }
+
 pub fn clear() {
+  forget_gain()
   @lost_pars = []
   @just_lost = []
 }

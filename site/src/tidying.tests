@@ -7,7 +7,7 @@ import ./helpers {
   notches, take_shot, open_half_played_dogleg,
 }
 import ./rules/course { long_win }
-import ./rules/field { Field }
+import ./rules/field { Field, off_the_shed, there_and_back }
 import ./rules/layout { Stand, dogleg, first_light, place }
 
 with test_tabs
@@ -426,4 +426,55 @@ test "removing a shed shortens a maker's round that then wins sooner, until its 
   tab.click("Back to building")
   tab.click("Undo")
   expect my_fields(tab) == ["Copy: Par 2"] and losses(tab) == ["The par of 1 is lost."]
+}
+
+test "a new par is told of through a later change, even by the click that took the place in" {
+  tab = open_with_beam_on_shed()
+  tab.type("Across", "570")
+  tab.click("Add a tank")
+  expect gains(tab) == par_of_one
+  tab.type("Sun", "15°")
+  expect gains(tab) == [] and losses(tab) == ["The par of 1 is lost."]
+}
+
+test "a win that scenery lets a longer round make is told of, whether or not it sets the par" {
+  set_time_limit(120s)
+  tab = open_game()
+  open_stored(tab, Field(:own("1"), "Copy", first_light(), aims: there_and_back))
+  move_piece(tab, "The shed", 320, 240)
+  play_shots(tab, [("0", "5"), ("180", "5"), ("0", "5"), ("180", "5"), ("10", "55")])
+  enter(tab, "Across", "570")
+  expect gains(tab) == ["This scenery lets your round win, in 5 shots."]
+  expect losses(tab) == [] and when_played(tab) == "7, 0, 3"
+
+  tab.click("Undo")
+  expect gains(tab) == [] and losses(tab) == ["The par of 3 is lost."]
+  move_piece(tab, "The hedge", 380, 570)
+  move_piece(tab, "The shed", 570, 240)
+  expect gains(tab) == ["This scenery lets your round win, so the par is now 5."]
+  expect losses(tab) == []
+}
+
+test "Undo keeps a win that another tab made since the change" {
+  set_time_limit(120s)
+  builder = open_dogleg()
+  move_piece(builder, "The shed", 400, 600)
+  player = open_in_another_tab("Dogleg")
+  play_shots(player, [("10", "55"), ("-68", "50")])
+  for _ in 0..2 { builder.click("Undo") }
+  expect place_of(builder, "The shed") == "570, 140"
+  expect_par(builder, 2)
+  expect_par(player, 2)
+}
+
+test "scenery that spoils the maker's round and lets a longer one win is said to do both" {
+  tab = open_game()
+  var layout = first_light()
+  layout.move(:prop(0), place(340, 570))
+  open_stored(tab, Field(:own("1"), "Copy", layout, aims: off_the_shed))
+  play_shots(tab, [("90", "30"), ("-90", "30"), ("10", "55")])
+  tab.type("Piece", "The shed")
+  tab.click("Remove")
+  expect gains(tab) == ["This scenery lets your round win, so the par is now 3."]
+  expect losses(tab) == loss_of_two
 }

@@ -112,10 +112,11 @@ fn open_draft() -> Draft? {
   Draft { field, round: rounds.on_field(field.id) }
 }
 
-fn save(before: Draft, after: Draft) {
+fn save(before: Draft, after: Draft, new_win: Int? = none) {
   if after.round != before.round { rounds.set_on_field(before.field.id, after.round) }
   fields.save_open(after.field)
   news.note_change(before.field, after.field)
+  if new_win is some(shots) { news.note_gain(shots, before.field, after.field) }
 }
 
 pub fn rename(typed: Str) {
@@ -134,9 +135,9 @@ pub fn change(make_change: fn(edit Layout)) {
   make_change(edit changed)
   if changed == before.field.layout { return }
   var after = copy before
-  after.lay_out(changed)
+  new_win = after.lay_out(changed)
   @changes.record(before, after)
-  save(before, after)
+  save(before, after, new_win: new_win)
 }
 
 pub fn take_back() {
@@ -144,8 +145,9 @@ pub fn take_back() {
   dragging.cancel()
   if not @can_undo { return }
   var after = copy before
-  @changes.undo(edit after)
-  save(before, after)
+  new_win = @changes.undo(edit after)
+  news.forget_gain()
+  save(before, after, new_win: new_win)
 }
 
 pub fn note_win(win: Win) {

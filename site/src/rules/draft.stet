@@ -4,13 +4,24 @@ import ./field { Field, Win, has_any_win_by }
 import ./game { Game }
 import ./kept { KeptRound }
 import ./layout { Layout }
+import ./replay { first_win }
 
 pub data Draft { field: Field, round: KeptRound? = none }
 
 pub fn Draft.resumed(self) -> Game? { (try @round).resume(try @field.course()) }
 
+// If the half-played round now wins, it counts and is over, and this returns its shots.
+fn Draft.finish_round(edit self) -> Int? {
+  shots = try @field.play_again((try @round).aims)
+  @round = none
+  shots
+}
+
+fn fewest(shots: [Int?]) -> Int? { shots.filter_map(count => count).min() }
+
 // A round that scenery spoils can stay, since it only comes back if its shots end as they did.
-pub fn Draft.lay_out(edit self, layout: Layout) {
+// Returns the shots of the shortest new win that the scenery has let a round make.
+pub fn Draft.lay_out(edit self, layout: Layout) -> Int? {
   spec is_tidying =
     layout != old @field.layout and layout.is_same_but_for_scenery(old @field.layout)
 
@@ -20,12 +31,21 @@ pub fn Draft.lay_out(edit self, layout: Layout) {
     has_any_win_by(@field, round.aims)
   }
 
+  // The half-played round only ends by winning.
+  claim if is_tidying {
+    @round == old @round or (@round is none and result is not none)
+  }
+
   if not layout.is_same_but_for_scenery(@field.layout) { @round = none }
+  had = @field.aims.size
   @field.lay_out(layout)
+  sooner = if @field.aims.size < had { @field.par() } else { none }
+  fewest([sooner, @finish_round()])
 }
 
-// The half-played round as the player left it, and the layout that they played it on.
-data Sitting { layout: Layout, round: KeptRound? }
+// The half-played round as the player left it, and the layout that they played it on. It's
+// `is_displaced` once Undo has given back a round that scenery had ended before it.
+data Sitting { layout: Layout, round: KeptRound?, is_displaced: Bool = false }
 
 // What the player has played since a change, oldest first.
 data Played { wins: List<Win> = [], sittings: List<Sitting> = [] }
@@ -34,30 +54,54 @@ fn Draft.stands_on(self, layout: Layout) -> Bool {
   Draft { field: Field(@field.id, @field.name, layout), round: @round }.resumed() is not none
 }
 
+fn Draft.is_spoiled(self) -> Bool {
+  round = @round else return false
+  course = @field.course() else return true
+  round.resume(course) is none and first_win(course, round.aims) is none
+}
+
 // A later round takes this one's place, unless scenery had spoiled this one when that was played,
 // or would spoil that one here.
 fn Draft.outlasts(self, sitting: Sitting) -> Bool {
-  if @resumed() is none { return false }
-  later = Draft { field: @field, round: sitting.round }
-  not @stands_on(sitting.layout) or (later.round is not none and later.resumed() is none)
+  if sitting.is_displaced { return true }
+  if @round is none or @is_spoiled() { return false }
+  not @stands_on(sitting.layout) or Draft { field: @field, round: sitting.round }.is_spoiled()
 }
 
 // Goes back to how it was before a change, with what's been played since. What scenery has done to
-// the rounds meanwhile plays no part, so neither do the places that it has been in.
-fn Draft.take_back(edit self, before: Draft, since: Played) {
+// the rounds meanwhile plays no part, so neither do the places that it has been in. This changes
+// the scenery too, so it returns what `lay_out` does.
+fn Draft.take_back(edit self, before: Draft, since: Played) -> Int? {
   require before.field.id == @field.id
+  claim if before.field.layout != old @field.layout
+      and since.wins.is_empty()
+      and since.sittings.is_empty() {
+    identical(self, before)
+  }
 
   is_new_name = before.field.layout == @field.layout
   @field.take_back(before.field, since.wins)
-  if is_new_name { return }
+  if is_new_name { return none }
+  is_as_played = @field.aims == before.field.aims or since.wins.any(win => win.aims == @field.aims)
+  sooner = if is_as_played { none } else { @field.par() }
+
   @round = before.round
   for sitting in since.sittings {
     if not @outlasts(sitting) { @round = sitting.round }
   }
+
+  // The latest round's win counts even if an earlier round comes back in its place.
+  latest = if since.sittings.last()?.round is some(round) and round != @round {
+    @field.play_again(round.aims)
+  } else {
+    none
+  }
+
+  fewest([sooner, latest, if @round == before.round { none } else { @finish_round() }])
 }
 
 // How things stood before a change, and what had been played since the change before that.
-data Step { before: Draft, played: Played = Played {} }
+data Step { before: Draft, ends_round: Bool = false, played: Played = Played {} }
 
 // `played` is since the last change. `round` is as that change or the last Undo left it, so any
 // other is one that the player has played, in this tab or another.
@@ -78,13 +122,15 @@ fn Changes.note_round(edit self, draft: Draft) {
 
 pub fn Changes.record(edit self, before: Draft, after: Draft) {
   @note_round(before)
-  @steps.record(Step { before, played: replace(edit @played, Played {}) })
+  ends_round = after.round != before.round
+  @steps.record(Step { before, ends_round, played: replace(edit @played, Played {}) })
   @round = after.round
 }
 
-pub fn Changes.undo(edit self, edit draft: Draft) {
+// Returns the shots of any new win, as `Draft.lay_out` does.
+pub fn Changes.undo(edit self, edit draft: Draft) -> Int? {
   var step = Step { before: draft }
-  if not @steps.undo(edit step) { return }
+  if not @steps.undo(edit step) { return none }
   @note_round(draft)
 
   // What was played since a change to more than scenery goes with that change.
@@ -92,11 +138,16 @@ pub fn Changes.undo(edit self, edit draft: Draft) {
     @played = Played {}
   }
 
-  draft.take_back(step.before, @played)
+  if step.ends_round {
+    for edit sitting in @played.sittings { sitting.is_displaced = true }
+  }
+
+  new_win = draft.take_back(step.before, @played)
   @played = Played {
     wins: step.played.wins + @played.wins,
     sittings: step.played.sittings + @played.sittings,
   }
 
   @round = draft.round
+  new_win
 }

@@ -16,7 +16,7 @@ fn Bench.change(edit self, make_change: fn(edit Layout)) {
   make_change(edit layout)
   if layout == @draft.field.layout { return }
   before = copy @draft
-  @draft.lay_out(layout)
+  _ = @draft.lay_out(layout)
   @changes.record(before, @draft)
 }
 
@@ -26,14 +26,15 @@ fn Bench.rename(edit self) {
   @changes.record(before, @draft)
 }
 
-fn Bench.undo(edit self) { @changes.undo(edit @draft) }
+fn Bench.undo(edit self) { _ = @changes.undo(edit @draft) }
 
-type ShedPlace = at_home | nudged | in_a_beam | by_the_tee | on_the_fence
+type ShedPlace = at_home | nudged | in_a_beam | by_the_tower | by_the_tee | on_the_fence
 
 table spot_for(shed: ShedPlace) -> (Paces, Paces) {
   :at_home      => (570, 140)
   :nudged       => (571, 140)
   :in_a_beam    => (570, 380)
+  :by_the_tower => (320, 240)
   :by_the_tee   => (340, 570)
   :on_the_fence => (720, 140)
 }
@@ -42,7 +43,7 @@ fn Bench.move_shed(edit self, to: ShedPlace) {
   @change(it => it.move(:prop(0), place(spot_for(to).0, spot_for(to).1)))
 }
 
-type Attempt = straight | banked | roundabout | overlong | tap | push | restart
+type Attempt = straight | banked | roundabout | overlong | overshot | tap | push | pull | restart
 
 fn shots_for(attempt: Attempt) -> List<Aim> {
   match attempt {
@@ -50,8 +51,10 @@ fn shots_for(attempt: Attempt) -> List<Aim> {
     :banked => off_the_shed
     :roundabout => there_and_back
     :overlong => after_taps(10, short_win[..1])
+    :overshot => short_win[..1] + after_taps(1, [])
     :tap => after_taps(1, [])
     :push => there_and_back[..1]
+    :pull => [Aim { bearing: 540, power: 30 }]
     :restart => []
   }
 }
@@ -98,7 +101,11 @@ test "undoing several changes of scenery keeps just what undoing them as one wou
     ends_as.push(undone.draft)
   }
 
-  expect ends_as[0].field.layout == layout and ends_as[0] == ends_as[1]
+  expect ends_as[0].field.layout == layout and ends_as[0].field == ends_as[1].field
+
+  // A round that a place in between let win was ended by that change, so Undo has to give it back.
+  was_ended = roundabout.draft.round != direct.draft.round
+  expect ends_as[1].round == if was_ended { direct.draft.round } else { ends_as[0].round }
 }
 
 test "a win that's made between two changes outlasts both Undos, though another replaced it" {
@@ -155,4 +162,77 @@ test "however a field is tidied, won and undone, it reloads as it was, and its l
       expect sent.layout == field.layout and won(sent, field.aims).round.shots == field.par()
     }
   }
+}
+
+// The shed is in the winning beam's way, so these shots are left half played.
+fn blocked(attempt: Attempt) -> Bench {
+  var bench = Bench()
+  bench.move_shed(:by_the_tower)
+  bench.play(attempt)
+  expect bench.draft.resumed() is not none
+  bench
+}
+
+test "scenery lets a half-played round win on its first winning shot, and Undo takes that back" {
+  (attempt, par, best) = each<(Attempt, Int?, Int)>(
+    (Attempt.roundabout, some(3), 3),
+    (Attempt.overshot, some(1), 1),
+    (Attempt.overlong, none, 21),
+  )
+  var bench = blocked(attempt)
+  before = copy bench.draft
+  if each(false, true) { bench.move_shed(:on_the_fence) }
+  bench.move_shed(:nudged)
+  expect bench.draft.field.par() == par and bench.draft.field.best == best
+  expect bench.draft.round is none
+  while bench.draft.field.layout != before.field.layout { bench.undo() }
+  expect bench.draft == before
+}
+
+test "a round that scenery lets win is over, even if it's longer than the par, which stays" {
+  var bench = Bench()
+  bench.play(:roundabout)
+  bench.move_shed(:by_the_tower)
+  bench.play(:straight)
+  var draft = copy bench.draft
+  expect draft.lay_out(first_light()) == 5
+  expect draft.field.makers_round() == there_and_back and draft.round is none
+}
+
+test "Undo gives back a round that scenery finished, in place of one begun since" {
+  var bench = blocked(:roundabout)
+  before = copy bench.draft
+  bench.move_shed(:nudged)
+  bench.move_shed(:by_the_tower)
+  bench.play(:tap)
+  for _ in 0..2 { bench.undo() }
+  expect bench.draft == before
+}
+
+test "an Undo that takes the shed out of the beam's way lets the round win too" {
+  var bench = blocked(:roundabout)
+  expect bench.changes.undo(edit bench.draft) == 3
+  expect bench.draft.field.makers_round() == there_and_back and bench.draft.round is none
+}
+
+test "a round's win counts at an Undo that also brings back the round from before it" {
+  var bench = Bench()
+  bench.play(:pull)
+  before = copy bench.draft
+  bench.move_shed(:by_the_tower)
+  bench.change(it => it.props[1].place = place(120, 570))
+  bench.play(:overshot)
+  for _ in 0..2 { bench.undo() }
+  expect bench.draft.field.par() == 1 and bench.draft.round == before.round
+}
+
+test "Undo takes back a par that scenery gave, but keeps a longer win that was played since" {
+  var bench = Bench()
+  bench.play(:banked)
+  before = copy bench.draft
+  bench.move_shed(:by_the_tee)
+  bench.play(:straight)
+  expect bench.draft.field.makers_round() == off_the_shed
+  bench.undo()
+  expect bench.draft.field.par() == 5 and bench.draft.round == before.round
 }

@@ -5,7 +5,7 @@ import ./game { Game }
 import ./layout { Layout }
 import ./mirror { Notch }
 import ./progress { Shots }
-import ./replay { replay }
+import ./replay { first_win, replay }
 import ./soundness { SoundLayout }
 
 pub const longest_par = 20
@@ -151,6 +151,14 @@ pub fn Field.record_win(edit self, game: Game) {
   }
 }
 
+// Plays shots that the player made among other scenery. If one of them wins here, that counts as
+// their win, and this returns how many it took.
+pub fn Field.play_again(edit self, aims: [Aim]) -> Int? {
+  win = try first_win(try @course(), aims)
+  @record_win(win)
+  win.round.shots
+}
+
 pub fn Field.note_score(edit self, shots: Shots) {
   claim identical(self, Field { ..old self, best: min(shots, old @best else shots) })
 
@@ -173,9 +181,11 @@ pub fn Field.lay_out(edit self, layout: Layout) {
 
   // No scenery costs the par or the best score, unless the maker's shots can't win among it.
   claim if layout != old @layout and layout.is_same_but_for_scenery(old @layout) {
-    @aims == old @aims
-      and (if wins(@aims, @id, layout) { @par() == @aims.size and @best == @aims.size })
-      and if @aims.is_empty() { @best == old @best }
+    (@aims == old @aims or ((old @aims).starts_with(@aims) and @par() == @aims.size))
+      and (if wins(old @aims, @id, layout) {
+        @aims == old @aims and @par() == @aims.size and @best == @aims.size
+      })
+      and if (old @aims).is_empty() { @best == old @best }
   }
 
   if layout == @layout { return }
@@ -184,6 +194,9 @@ pub fn Field.lay_out(edit self, layout: Layout) {
   } else {
     Field(@id, @name, layout)
   }
+
+  // They may now win sooner.
+  if @par() is none { _ = @play_again(copy @aims) }
 }
 
 // A win that Undo may keep. One of over 20 shots counts only as a score, and needs no `aims`.
@@ -219,7 +232,7 @@ pub fn Field.take_back(edit self, before: Field, since: [Win]) {
   self = before
   if not is_scenery { return }
   for win in since {
-    if win.shots > longest_par { @note_score(win.shots) } else { @play_again(win.aims) }
+    if win.shots > longest_par { @note_score(win.shots) } else { _ = @play_again(win.aims) }
   }
 
   if @par() is none
@@ -227,10 +240,6 @@ pub fn Field.take_back(edit self, before: Field, since: [Win]) {
       and shortest.shots <= longest_par {
     @aims = shortest.aims
   }
-}
-
-fn Field.play_again(edit self, aims: [Aim]) {
-  if replay(@course() else return, aims) is some(game) { @record_win(game) }
 }
 
 // Whatever the change was, Undo gives back the maker's very shots, with any par that they had.

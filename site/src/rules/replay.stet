@@ -55,3 +55,28 @@ pub fn replay(course: Course, aims: [Aim]) -> Game? {
 
   game
 }
+
+// The round as the first of these shots to win leaves it. It's none if none of them does.
+pub fn first_win(course: Course, aims: [Aim]) -> Game? {
+  claim if result is some(win) {
+    win.course == course
+      and win.shooter == :player
+      and win.round.is_won()
+      and aims.starts_with(win.aims)
+  }
+
+  claim every left: Game {
+    if starts_alike(left, course) and aims.starts_with(left.aims) and left.round.is_won() {
+      result is some(win) and win.aims == left.aims
+    }
+  }
+
+  var game = Game(course)
+  for aim in aims {
+    if not game.shoot(:player, aim) { break }
+    while game.round.is_moving() { _ = game.tick() }
+  }
+
+  game.forget_shot()
+  if game.round.is_won() { game } else { none }
+}

@@ -33,7 +33,7 @@
 .commentary dd { margin: 0 }
 .this-aim { color: var(--foresight) }
 
-.loss { color: var(--gold) }
+.loss, .gain { color: var(--gold) }
 .unsaved { margin: 0; color: var(--gold); font-size: 0.87rem }
 
 /* On a phone these go below the controls or the result, which have to share the window with the field. */

@@ -33,6 +33,16 @@ pub view Briefing() {
 
 pub view News() {
   for par in news.lost_pars { <strong class="loss">"The par of {par} is lost. "</strong> }
+  if news.gain is some(gain) {
+    <strong class="gain">
+      "This scenery lets your round win, "
+      if gain.is_new_par {
+        "so the par is now {gain.shots}. "
+      } else {
+        "in {gain.shots.with_noun("shot", "shots")}. "
+      }
+    </strong>
+  }
 }
 
 pub view Score() {
