@@ -2,7 +2,7 @@
 import test_tabs { BrowserTab, css, open_blank_tab, wait }
 import ./fields { open_stored }
 import ./helpers {
-  enter, marked_level, move_piece, open_game, place_of, play_long_win, play_short_win,
+  copy_level, enter, marked_level, move_piece, open_game, place_of, play_long_win, play_short_win,
 }
 import ./rules/course { long_win, short_win }
 import ./rules/field { Field }
@@ -115,4 +115,33 @@ test "each par that's lost is told of, until that one or a better is back" {
   expect losses(tab) == loss_of_two + ["The par of 3 is lost."]
   tab.click("Undo")
   expect losses(tab) == loss_of_two
+}
+
+fn open_hedge(width: Int, height: Int) -> BrowserTab {
+  tab = open_game()
+  tab.resize(width, height)
+  copy_level(tab, "1. First Light")
+  tab.type("Piece", "The hedge")
+  tab
+}
+
+// What each refusal on the page says is allowed.
+fn refusals(tab: BrowserTab) -> List<Text> {
+  ["0 to 720", "60 to 420", "1 to 24"].flat_map(allowed => {
+    List.filled(tab.screen().split_text(allowed).list().size - 1, allowed.text())
+  })
+}
+
+test "a length that's refused nine times leaves one message, until an entry is accepted" {
+  set_time_limit(120s)
+  tab = open_hedge(each(1280, 390), 800)
+  for _ in 0..9 { enter(tab, "Length", "500") }
+  expect refusals(tab) == ["60 to 420"]
+
+  // Pointing fails if anything covers the control.
+  for control in ["Undo", "Play", "Length"] { tab.point_at(control, 20.0, 15.0) }
+  enter(tab, "Across", "900")
+  expect refusals(tab) == ["0 to 720"]
+  enter(tab, "Length", "100")
+  expect refusals(tab) == []
 }
