@@ -145,3 +145,70 @@ test "a length that's refused nine times leaves one message, until an entry is a
   enter(tab, "Length", "100")
   expect refusals(tab) == []
 }
+
+const controls = css("main button, main input, main select, .field")
+
+test "in any window, only the latest entry's refusal shows, and it moves and covers no control" {
+  set_time_limit(120s)
+  (width, height) = each((1280, 800), (390, 800), (375, 667))
+  tab = open_hedge(width, height)
+  for (box, text, allowed) in [
+    ("Length", "500", "60 to 420"),
+    ("Name", " ", "1 to 24"),
+    ("Down", "-1", "0 to 720"),
+    ("Across", "far", "0 to 720"),
+  ] {
+    tab.type(box, text)
+    tops = tab.bounding_boxes(controls).map(control => control.y)
+    tab.press("enter")
+    expect refusals(tab) == [allowed]
+    expect tab.bounding_boxes(controls).map(control => control.y) == tops
+    message = tab.bounding_box(css(".refusal"))
+    expect message.y >= 0.0 and message.y + message.height <= F64(height)
+    expect not tab.bounding_boxes(controls).any(control => control.overlaps(message))
+  }
+}
+
+test "a refusal goes with any entry that's accepted, even one that changes nothing" {
+  set_time_limit(120s)
+  tab = open_hedge(1280, 800)
+  for (box, text) in [
+    ("Length", "130"),
+    ("Across", " 590"),
+    ("Down", "590"),
+    ("Name", "First Light"),
+    ("Down", "600"),
+    ("Name", "Elbow"),
+  ] {
+    for (refused, nonsense) in [("Length", "500"), ("Name", " ")] {
+      enter(tab, refused, nonsense)
+      expect refusals(tab).size == 1
+      enter(tab, box, text)
+      expect refusals(tab) == []
+    }
+  }
+}
+
+test "a refusal goes with any other change, and with leaving, unless Play itself took the entry in" {
+  set_time_limit(120s)
+  tab = open_hedge(1280, 800)
+  for button in ["Add a tank", "Undo", "Copy to the workshop", "Play"] {
+    enter(tab, "Across", "900")
+    expect refusals(tab) == ["0 to 720"]
+    tab.click(button)
+    expect refusals(tab) == []
+  }
+
+  tab.click("Back to building")
+  tab.type("Across", "900")
+  tab.click("Play")
+  expect tab.is_visible("Shoot") and refusals(tab) == ["0 to 720"]
+}
+
+test "no other message piles up either, however often its button is clicked" {
+  tab = open_hedge(1280, 800)
+  tab.set_storage_full(each(false, true))
+  for _ in 0..4 { tab.click("Copy to the workshop") }
+  expect tab.count(css(".toast")) == 1
+  tab.point_at("Name", 20.0, 15.0)
+}
