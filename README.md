@@ -66,6 +66,8 @@ browser keeps up to 20, which "My fields" lists, opens and deletes. Deleting ask
 - Places are whole paces from the top left corner, and are dragged or typed. A place or a length
   that's refused gets a message with what's allowed. Undo takes back a change, and restores what
   that dropped.
+- There's one refusal at most, for the latest entry. It covers no control, and goes once an entry is
+  accepted.
 - **A field is sound** when its dials, props and ball are at least 30 paces from each other and from
   the fence, edge to edge; it has a sunbeam, and no two come in along lines less than 30 paces apart;
   and it doesn't start with every beam on the tower. An unsound one is kept, but can't be played,
@@ -94,6 +96,9 @@ The ticket left these open:
 - A typed value counts at Enter or when its box is left, and a drag when it's let go. A tap, or a
   value that's the same as before, isn't a change. A press doesn't scroll the page, and a drag moves
   a piece just as far as the finger or the mouse moves, even if the page is scrolled meanwhile.
+- A refusal is shown under Undo and Play, or for a name, beside its box. It also goes with any other
+  change, an Undo or Play, unless that same click took the entry in, and it goes when the field is
+  left. Each toast takes the place of the one before, apart from one about a lost par.
 - Undoing a change to a mirror, a sunbeam, the sun, the tee or the tower drops what was played
   since, but undoing a new name drops nothing. Undo's steps last through Play and Back to building,
   until the field is left or the page is reloaded.
@@ -305,4 +310,5 @@ extra/undo out of a round, since a claim can't name the steps that it keeps. It 
 extra/gestures and extra/zoomable, since a pull or a drag needs its start and end and not a pan or a
 zoom, widgets/tabs, since choosing a level drops a rolling shot, and the arrow keys are needed for
 aiming, and extra/data_table, since "My fields" is a short list of buttons with nothing to sort.
-Wins and shots are reported in the panel and not by toasts, which would cover the field or controls.
+Wins, shots and refusals are reported in the panel and not by toasts, which would cover the field or
+controls.

@@ -1,4 +1,4 @@
-// What the page has to tell the player about the open field.
+// What the page has to tell the player about their fields.
 import widgets/toasts
 import ./fields
 import ./rules/field { Field }
@@ -13,6 +13,28 @@ var field_name = ""
 pub data Gain { shots: Int, is_new_par: Bool }
 
 pub var gain: Gain? = none
+
+pub table Refusal | words: Str {
+  place           | "A place is a whole number of paces, from 0 to 720."
+  length          | "A hedge's length is a whole number of paces, from 60 to 420."
+  title           | "A name has 1 to 24 characters."
+}
+
+// It's for the latest entry.
+pub var refusal: Refusal? = none
+var is_just_refused = false
+
+pub fn refuse(why: Refusal) {
+  @refusal = why
+  @is_just_refused = true
+}
+
+pub fn forget_refusal() { @refusal = none }
+
+// The press that goes on to something else may be the one that took the entry in.
+pub fn move_on() {
+  if not @is_just_refused { @refusal = none }
+}
 
 pub fn note_change(before: Field, now: Field) {
   if now.par() != before.par() or not now.layout.is_same_but_for_scenery(before.layout) {
@@ -39,7 +61,10 @@ pub fn clear() {
 }
 
 // By the time of a new press, the player has been shown what the last one did.
-pub fn note_press() { @just_lost = [] }
+pub fn note_press() {
+  @just_lost = []
+  @is_just_refused = false
+}
 
 task leave_field {
   restart on fields.open?.id
@@ -49,4 +74,13 @@ task leave_field {
   }
 
   clear()
+  forget_refusal()
+}
+
+// Each takes the place of the one before, so that they never pile up over the controls.
+pub action tell(words: Text, kind: toasts.Kind = :warning) {
+  restart if running
+
+  duration = if kind == :warning { 20s } else { 5s }
+  _ = await toasts.show_with_button(words, "OK", kind: kind, duration: duration)
 }

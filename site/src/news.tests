@@ -135,6 +135,7 @@ fn refusals(tab: BrowserTab) -> List<Text> {
 test "a length that's refused nine times leaves one message, until an entry is accepted" {
   set_time_limit(120s)
   tab = open_hedge(each(1280, 390), 800)
+  enter(tab, "Down", "591")
   for _ in 0..9 { enter(tab, "Length", "500") }
   expect refusals(tab) == ["60 to 420"]
 
@@ -171,6 +172,7 @@ test "in any window, only the latest entry's refusal shows, and it moves and cov
 
 test "a refusal goes with any entry that's accepted, even one that changes nothing" {
   set_time_limit(120s)
+  key = each("enter", "tab")
   tab = open_hedge(1280, 800)
   for (box, text) in [
     ("Length", "130"),
@@ -183,7 +185,8 @@ test "a refusal goes with any entry that's accepted, even one that changes nothi
     for (refused, nonsense) in [("Length", "500"), ("Name", " ")] {
       enter(tab, refused, nonsense)
       expect refusals(tab).size == 1
-      enter(tab, box, text)
+      tab.type(box, text)
+      tab.press(key)
       expect refusals(tab) == []
     }
   }

@@ -3,9 +3,9 @@ import browser
 import router
 import ./commands
 import ./fields
+import ./news
 import ./rules/field { Field }
 import ./rules/link
-import ./workshop
 
 const prefix = "field="
 
@@ -62,7 +62,7 @@ fn follow_address() {
   if linked_field() is some(field) {
     commands.open_field(field)
   } else {
-    workshop.tell(
+    news.tell(
       "That link was refused. It's damaged, or its field can't be played and won as it says."
     )
   }

@@ -2,7 +2,6 @@
 import storage
 import unicode
 import widgets/dialog
-import widgets/toasts
 import ./commands
 import ./dragging
 import ./fields { most_fields }
@@ -41,25 +40,26 @@ pub var shows_list = false
 
 pub fn set_list(is_shown: Bool) { @shows_list = is_shown }
 
-pub fn tell(words: Str) { toasts.show(words, kind: :warning, duration: 20s) }
-
 pub fn copy_open() {
   name = fields.open?.name else play.level?.name else return
   made = fields.add(name, @layout) catch refusal {
-    return tell(match refusal {
+    return news.tell(match refusal {
       :too_many => "You have {most_fields} fields already. Delete one to make room for another."
       :not_stored => "This browser wouldn't save a new field."
     })
   }
 
   // A copy of the field that's being built looks just like it.
-  if play.is_building { toasts.show("You're now building a copy of {name}.") }
+  if play.is_building {
+    news.tell("You're now building a copy of {name}.", kind: :info)
+  }
+
   open(made.id)
 }
 
 // It's read afresh, since the next change would save an older copy over any win made since.
 pub fn open(id: FieldId) {
-  field = fields.latest(id) else return tell("That field is no longer in this browser.")
+  field = fields.latest(id) else return news.tell("That field is no longer in this browser.")
   @shows_list = false
   @changes = Changes()
   @chosen = :mirror(0)
@@ -87,7 +87,7 @@ fn catch_up() {
   before = fields.open else return
   if fields.is_unsaved { return }
   now = fields.find(before.id) else {
-    tell("{before.name} was deleted in another tab.")
+    news.tell("{before.name} was deleted in another tab.")
     return commands.open_day()
   }
 
@@ -101,7 +101,7 @@ fn catch_up() {
     return fields.show(now)
   }
 
-  if not play.is_building { tell("{now.name} was changed in another tab.") }
+  if not play.is_building { news.tell("{now.name} was changed in another tab.") }
   commands.build(now)
 }
 
@@ -115,13 +115,14 @@ fn open_draft() -> Draft? {
 fn save(before: Draft, after: Draft, new_win: Int? = none) {
   if after.round != before.round { rounds.set_on_field(before.field.id, after.round) }
   fields.save_open(after.field)
+  news.move_on()
   news.note_change(before.field, after.field)
   if new_win is some(shots) { news.note_gain(shots, before.field, after.field) }
 }
 
 pub fn rename(typed: Str) {
   before = open_draft() else return
-  name = Name.of(unicode.trim(typed)) else return tell("A name has 1 to 24 characters.")
+  name = Name.of(unicode.trim(typed)) else return news.refuse(:title)
   if name == before.field.name { return }
   var after = copy before
   after.field.rename(name)

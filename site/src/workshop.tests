@@ -131,7 +131,7 @@ test "a place, a length or a name that's beyond the limits changes nothing" {
     expect tab.is_disabled("Undo")
   }
 
-  expect tab.has_text(css(".toasts"), "A name has 1 to 24 characters.")
+  expect tab.has_text(css(".refusal"), "A name has 1 to 24 characters.")
   expect ["Across", "Down", "Length", "Name"].map(label => tab.value(label))
     == ["590", "590", "130", "First Light"]
   enter(tab, "Name", "é".repeat(24))
@@ -153,7 +153,7 @@ test "a place or a length that's refused gets a message with what's allowed" {
   tab.type("Piece", "The hedge")
   enter(tab, label, text)
   tab.focus("Piece")
-  expect tab.has_text(css(".toast"), allowed) and not tab.screen().contains("isn't valid")
+  expect tab.has_text(css(".refusal"), allowed) and not tab.screen().contains("isn't valid")
   expect ["Across", "Down", "Length"].map(box => tab.value(box)) == ["590", "590", "130"]
 }
 
@@ -167,7 +167,7 @@ test "a place and a length are taken at their limits, with spaces, and in anothe
     ("Length", "٦٠", "60"),
   ] {
     enter(tab, label, text)
-    expect tab.value(label) == taken and tab.count(css(".toast")) == 0
+    expect tab.value(label) == taken and tab.count(css(".toast, .refusal")) == 0
   }
 }
 

@@ -34,6 +34,7 @@
 .this-aim { color: var(--foresight) }
 
 .loss, .gain { color: var(--gold) }
+.refusal { color: #ff9d92 }
 .unsaved { margin: 0; color: var(--gold); font-size: 0.87rem }
 
 /* On a phone these go below the controls or the result, which have to share the window with the field. */

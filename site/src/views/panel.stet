@@ -22,6 +22,7 @@ pub view Briefing() {
         }
       </h2>
       <p>
+        <Refusal/>
         <News/>
         if field.is_own() { "This is your own field." } else { "This field was sent to you." }
         if field.par() is none { " Win it in {longest_par} shots or fewer to set its par." }
@@ -29,6 +30,12 @@ pub view Briefing() {
       </p>
     }
   </section>
+}
+
+pub view Refusal() {
+  why = news.refusal else return
+
+  <strong class="refusal">"{why.words} "</strong>
 }
 
 pub view News() {

@@ -17,7 +17,12 @@
 .advice { color: var(--faint) }
 .findings ul { margin: 0; padding-left: 1em; color: #ff9d92 }
 
-.nameplate input { flex: 1; min-width: 0; font-weight: 700 }
+.nameplate label { flex: 1; min-width: 0 }
+.nameplate input { width: 100%; min-width: 0; font-weight: 700 }
+/* A name's refusal is no taller than its box, so that nothing below it moves. */
+.nameplate div { font-size: 0.75rem; line-height: 1.2 }
+.nameplate div:not(:empty) { width: 8.5em }
+.nameplate div:empty { margin-left: -12px }
 
 .pair, .additions { display: grid; grid-auto-flow: column; grid-auto-columns: minmax(0, 1fr); gap: 8px }
 .additions button { gap: 2px; padding-inline: 4px }

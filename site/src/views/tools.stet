@@ -3,24 +3,52 @@ import icons { Icon }
 import unicode
 import ../commands { open_field, run }
 import ../fields
+import ../news
 import ../play
 import ../rules/layout { Length, Lie, Paces, Place, Shape, Stand, Sun }
 import ../wording { capitalized, complaint, piece_name }
 import ../workshop
-import ./panel { News, Routes }
+import ./panel { News, Refusal, Routes }
+
+// A box goes back to what it showed when an entry is refused. The browser reports no change if
+// that's then typed again, though it's a good entry.
+view EntryBox(title: Str = "", shown: Str, on.enter: Text, ...input) {
+  var is_typed_in = false
+
+  fn end_entry() {
+    if @is_typed_in { news.forget_refusal() }
+    @is_typed_in = false
+  }
+
+  // With an `on.input` of its own, the box would go back to `shown` at each key.
+  <label on.input={@is_typed_in = true}>
+    {title}
+    <input
+      value="{shown}"
+      on.keydown.enter={end_entry()}
+      on.blur={end_entry()}
+      on.change={
+        end_entry()
+        on.enter(value)
+      }
+      ...
+    />
+  </label>
+}
 
 pub view Nameplate() {
   field = fields.open else return
 
   <section class="nameplate">
     <h2>"Workshop"</h2>
-    <input
+    <EntryBox
       key={field.id.text()}
       aria-label="Name"
       autocomplete="off"
-      value="{field.name}"
-      on.change={workshop.rename(value)}
+      shown="{field.name}"
+      on.enter={workshop.rename(value)}
     />
+    <div role="status">if news.refusal == :title { <Refusal/> }</div>
   </section>
 }
 
@@ -33,7 +61,12 @@ pub view Tools() {
     <button
       class="primary"
       aria-disabled={not workshop.flaws.is_empty()}
-      on.click={if fields.open is some(field) and field.course() is not none { open_field(field) }}
+      on.click={
+        field = fields.open else return
+        if field.course() is none { return }
+        news.move_on()
+        open_field(field)
+      }
     >
       <Icon name={icons.play}/>"Play"
     </button>
@@ -47,7 +80,14 @@ pub view Tools() {
 
 // It keeps its height, so that a change doesn't move the controls from under the pointer.
 view Findings() {
-  <div class="findings" role="status" tabindex="0">
+  task show_news {
+    restart on news.refusal, news.lost_pars, news.gain
+
+    Window.scroll("findings", 0, 0)
+  }
+
+  <div id="findings" class="findings" role="status" tabindex="0">
+    if news.refusal != :title { <Refusal/> }
     <News/>
     if workshop.flaws.is_empty() {
       <p>"This field is sound."</p>
@@ -74,13 +114,13 @@ view Findings() {
 // allowed.
 fn typed_paces(text: Str) -> Paces? {
   if whole_number(text) is some(number) and Paces.of(number) is some(paces) { return paces }
-  workshop.tell("A place is a whole number of paces, from 0 to 720.")
+  news.refuse(:place)
   none
 }
 
 fn typed_length(text: Str) -> Length? {
   if whole_number(text) is some(number) and Length.of(number) is some(length) { return length }
-  workshop.tell("A hedge's length is a whole number of paces, from 60 to 420.")
+  news.refuse(:length)
   none
 }
 
@@ -112,22 +152,18 @@ view PieceSettings() {
         }
       </select>
     </label>
-    <label>
-      "Across"
-      <input
-        inputmode="numeric"
-        value="{@place.x}"
-        on.change={if typed_paces(value) is some(x) { workshop.move(Place { ..@place, x }) }}
-      />
-    </label>
-    <label>
-      "Down"
-      <input
-        inputmode="numeric"
-        value="{@place.y}"
-        on.change={if typed_paces(value) is some(y) { workshop.move(Place { ..@place, y }) }}
-      />
-    </label>
+    <EntryBox
+      title="Across"
+      inputmode="numeric"
+      shown="{@place.x}"
+      on.enter={if typed_paces(value) is some(x) { workshop.move(Place { ..@place, x }) }}
+    />
+    <EntryBox
+      title="Down"
+      inputmode="numeric"
+      shown="{@place.y}"
+      on.enter={if typed_paces(value) is some(y) { workshop.move(Place { ..@place, y }) }}
+    />
     if workshop.piece is :mirror(index) {
       <MirrorSettings index={index} stand={workshop.layout.mirrors[index]}/>
     }
@@ -171,14 +207,12 @@ view HedgeSettings(index: Size, lie: Lie, length: Length) {
       for way in Lie.all { <option value={way.name}>{way.name}</option> }
     </select>
   </label>
-  <label>
-    "Length"
-    <input
-      inputmode="numeric"
-      value="{length}"
-      on.change={if typed_length(value) is some(typed) { reshape(:hedge(lie, typed)) }}
-    />
-  </label>
+  <EntryBox
+    title="Length"
+    inputmode="numeric"
+    shown="{length}"
+    on.enter={if typed_length(value) is some(typed) { reshape(:hedge(lie, typed)) }}
+  />
 }
 
 view Additions() {
