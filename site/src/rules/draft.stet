@@ -1,6 +1,6 @@
 // A field that's being built, with its half-played round, and the changes that Undo takes back.
 import extra/undo
-import ./field { Field, Win, has_any_win_by }
+import ./field { Field, Win, has_any_win_by, is_win_on }
 import ./game { Game }
 import ./kept { KeptRound }
 import ./layout { Layout }
@@ -31,9 +31,15 @@ pub fn Draft.lay_out(edit self, layout: Layout) -> Int? {
     has_any_win_by(@field, round.aims)
   }
 
+  // A par is never made of shots that the player didn't take.
+  claim (old @field.aims).starts_with(@field.aims)
+    or (old @round is some(round) and round.aims.starts_with(@field.aims))
+
   // The half-played round only ends by winning.
-  claim if is_tidying {
-    @round == old @round or (@round is none and result is not none)
+  claim if is_tidying and @round != old @round {
+    @round is none and old @round is some(round) and any win: Game {
+      is_win_on(win, @field.id, layout) and round.aims.starts_with(win.aims)
+    }
   }
 
   if not layout.is_same_but_for_scenery(@field.layout) { @round = none }

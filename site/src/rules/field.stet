@@ -5,7 +5,7 @@ import ./game { Game }
 import ./layout { Layout }
 import ./mirror { Notch }
 import ./progress { Shots }
-import ./replay { first_win, replay }
+import ./replay { first_win, replay, wins_on_the_same_shot }
 import ./soundness { SoundLayout }
 
 pub const longest_par = 20
@@ -39,6 +39,11 @@ pub spec fn is_win_on(game: Game, id: FieldId, layout: Layout) -> Bool {
 // These shots win the field on the last one, and are few enough for a par.
 pub spec fn wins(aims: [Aim], id: FieldId, layout: Layout) -> Bool {
   aims.size <= 20 and any win: Game { is_win_on(win, id, layout) and win.aims == aims }
+}
+
+pub spec fn is_as_good_as(field: Field, other: Field) -> Bool {
+  (field.par() else 21) <= (other.par() else 21)
+    and if other.best is some(had) { field.best is some(best) and best <= had }
 }
 
 // If these shots win the field, on the last one or sooner, its best score and par are as good.
@@ -154,6 +159,22 @@ pub fn Field.record_win(edit self, game: Game) {
 // Plays shots that the player made among other scenery. If one of them wins here, that counts as
 // their win, and this returns how many it took.
 pub fn Field.play_again(edit self, aims: [Aim]) -> Int? {
+  claim @name == old @name and @layout == old @layout
+  claim if @is_own() { has_any_win_by(self, aims) }
+  claim if result is some(shots) {
+    any win: Game {
+      is_win_on(win, @id, @layout) and aims.starts_with(win.aims) and win.round.shots == shots
+    }
+  } else {
+    identical(self, old self)
+  }
+
+  claim is_as_good_as(self, old self)
+
+  // Only a shorter win by these very shots takes the place of the maker's round.
+  claim (@aims == old @aims and @par() == old @par())
+    or (aims.starts_with(@aims) and @par() == @aims.size and @aims.size < (old @par() else 21))
+
   win = try first_win(try @course(), aims)
   @record_win(win)
   win.round.shots
@@ -188,6 +209,10 @@ pub fn Field.lay_out(edit self, layout: Layout) {
       and if (old @aims).is_empty() { @best == old @best }
   }
 
+  claim if layout != old @layout and layout.is_same_but_for_scenery(old @layout) and @is_own() {
+    has_any_win_by(self, old @aims)
+  }
+
   if layout == @layout { return }
   self = if layout.is_same_but_for_scenery(@layout) {
     Field.earned(@id, @name, layout, @aims, @best)
@@ -196,7 +221,17 @@ pub fn Field.lay_out(edit self, layout: Layout) {
   }
 
   // They may now win sooner.
-  if @par() is none { _ = @play_again(copy @aims) }
+  if @makers_win is some(whole) {
+    prove every win: Game {
+      if is_win_on(win, @id, @layout) and @aims.starts_with(win.aims) { win.aims == @aims }
+    } by {
+      if is_win_on(win, @id, @layout) and @aims.starts_with(win.aims) {
+        wins_on_the_same_shot(win, whole)
+      }
+    }
+  } else {
+    _ = @play_again(copy @aims)
+  }
 }
 
 // A win that Undo may keep. One of over 20 shots counts only as a score, and needs no `aims`.
@@ -212,9 +247,11 @@ pub fn Field.take_back(edit self, before: Field, since: [Win]) {
   claim @name == before.name and @layout == before.layout
 
   // Whatever the change was, the par and the best score are at least as good as before it.
-  claim if before.layout != old @layout {
-    (@par() else 21) <= (before.par() else 21)
-      and if before.best is some(had) { @best is some(best) and best <= had }
+  claim if before.layout != old @layout { is_as_good_as(self, before) }
+
+  // A par that's no shorter than the one before is that very one, so the link stays the same.
+  claim if before.layout != old @layout and before.par() is some(par) and @par() == par {
+    @aims == before.aims
   }
 
   // No round that's been won since a change of scenery, and that wins here too, beats the par.
@@ -222,7 +259,7 @@ pub fn Field.take_back(edit self, before: Field, since: [Win]) {
       and before.layout.is_same_but_for_scenery(old @layout)
       and @is_own() {
     every win in since {
-      if win.shots <= 20 and wins(win.aims, @id, @layout) { (@par() else 21) <= win.aims.size }
+      if win.shots <= 20 { has_any_win_by(self, win.aims) }
     }
   }
 

@@ -56,6 +56,10 @@ pub fn replay(course: Course, aims: [Aim]) -> Game? {
   game
 }
 
+pub spec fn is_won_along(left: Game, course: Course, aims: [Aim]) -> Bool {
+  starts_alike(left, course) and aims.starts_with(left.aims) and left.round.is_won()
+}
+
 // The round as the first of these shots to win leaves it. It's none if none of them does.
 pub fn first_win(course: Course, aims: [Aim]) -> Game? {
   claim if result is some(win) {
@@ -66,15 +70,34 @@ pub fn first_win(course: Course, aims: [Aim]) -> Game? {
   }
 
   claim every left: Game {
-    if starts_alike(left, course) and aims.starts_with(left.aims) and left.round.is_won() {
-      result is some(win) and win.aims == left.aims
-    }
+    if is_won_along(left, course, aims) { result is some(win) and win.aims == left.aims }
   }
 
   var game = Game(course)
-  for aim in aims {
+  for count, aim in aims {
+    invariant game.aims == aims[..count] and not game.round.is_moving()
+    invariant every left: Game {
+      if is_won_along(left, course, aims) { count <= left.aims.size }
+    }
+
+    prove every left: Game {
+      if is_won_along(left, course, aims) {
+        identical(game.round, round_after(left.earlier, left.round, count))
+      }
+    } by {
+      if is_won_along(left, course, aims) { same_shots_agree(left, game, count) }
+    }
+
     if not game.shoot(:player, aim) { break }
     while game.round.is_moving() { _ = game.tick() }
+  }
+
+  prove every left: Game {
+    if is_won_along(left, course, aims) {
+      identical(game.round, left.round) and game.aims == left.aims
+    }
+  } by {
+    if is_won_along(left, course, aims) { wins_on_the_same_shot(game, left) }
   }
 
   game.forget_shot()

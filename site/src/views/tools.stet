@@ -48,7 +48,9 @@ pub view Nameplate() {
       shown="{field.name}"
       on.enter={workshop.rename(value)}
     />
-    <div role="status">if news.refusal == :title { <Refusal/> }</div>
+    <div role="status">
+      if news.refusal == :title { <Refusal/> }
+    </div>
   </section>
 }
 

@@ -52,3 +52,16 @@ proof fn same_shots_make_one_game(first: Game, second: Game) {
     same_shots_agree(first, second, shots)
   }
 }
+
+// A game that's on its way along a winner's shots is won just when it has played them all.
+pub proof fn wins_on_the_same_shot(game: Game, winner: Game) {
+  require starts_alike(winner, game.course), winner.aims.starts_with(game.aims)
+  require winner.round.is_won(), not game.round.is_moving()
+  claim if game.aims.size == winner.aims.size {
+    identical(game.round, winner.round)
+  } else {
+    game.round.can_shoot()
+  }
+
+  same_shots_agree(winner, game, game.aims.size)
+}
