@@ -179,10 +179,24 @@ tested, and not proved.
 - A browser that's killed can lose its last minute of saves.
 - A long round takes a moment to come back: about half a second for a thousand hard shots.
 - Listing or copying fields plays each maker's round again, which takes a quarter of a second at most.
-- A change of scenery plays the maker's round again. Adding scenery, or undoing a change to it, plays
-  the half-played one up to three times, which for a thousand hard shots takes a second or so.
+- A change of scenery plays the maker's round and the half-played one again, which for a thousand
+  hard shots takes a quarter of a second, and adding scenery a second or so. Its Undo plays each win
+  since again, and takes about half a second for each time that so long a round was played on since.
+- A win that an Undo couldn't keep can come back at a later Undo, but not after a reload or once the
+  field is left, since those end Undo's steps.
+- A damaged half-played round can't be told from one that's set aside, so scenery can let it win.
 - A link is under 1,000 characters. Its checksum is against damage, and doesn't say who made it.
 - A sent field's best score and kept round stay in the browser, with no way to delete them.
+
+Three bugs from REVIEWS.md remain:
+
+- A tap or a click that takes in a half-typed place can do nothing else, if that moves the page. It
+  does when the page is scrolled to its foot, and the change takes away a copied link's address or
+  shortens the beams' routes. The place is taken in, and a second tap works.
+- If the page's address has a doubled slash, or a backslash in its query, leaving a link gives
+  "Something went wrong", and a reload goes back to the link.
+- A new piece can be put on top of others though there's just room for it, since places are only
+  tried every 20 paces. That happens to a new mirror on a copy of Last Light.
 
 ## The rules that it keeps
 
@@ -195,7 +209,8 @@ Three jobs are only tested, whatever the rule:
   anything is saved, that damage is noticed, or what two tabs do.
 - **The workshop's use of the rules.** Its rules are proved for one change or one Undo, on the field
   that they're given. It isn't proved that the workshop gives them the field as it was last saved,
-  or the right step to undo. So the proofs don't rule out losing a par.
+  or the right step to undo and all that's been played since. So the proofs don't rule out losing a
+  par, or not being told.
 
 | Rule | Proved | Also only tested |
 |-|-|-|
@@ -214,8 +229,9 @@ Three jobs are only tested, whatever the rule:
 | Any field that a link opens can be won in its par. | Whatever a link holds, a field that it opens is sound, and a player can win it from the tee in just its par, which is 20 at most. | |
 | A later change never alters a link that's been sent. | A link opens with the name, layout and maker's round that it was made from, and needs nothing but itself to do so. | That every field with a par gets a link, and that the page's address carries it whole. |
 | The maker's round is their shortest win. | A par is always a real win on the field as it's now laid out. A win replaces the maker's round just when it's the player's, on their own field, shorter, and of 20 shots at most. A change to a mirror, a sunbeam, the sun, the tee or the tower drops it, and a new name doesn't. | That the chart has that round's last notches. |
-| Scenery costs a par only if it spoils the maker's round. | A change of scenery keeps the maker's shots. If the field is then sound, and they win it on the last one, they're its par and its best score. A par counts as lost just when there's now none, or a longer one. | What becomes of the half-played round, and of a best score of over 20 while a round is set aside. Where new scenery goes. |
-| Undo restores all that a change dropped. | Undoing a change at once gives back the maker's shots and their par. After more play, it leaves a par and a best score at least as good as before the change. Undoing a change of scenery keeps a shorter win made since, if that wins on the layout that this one Undo goes back to. Undoing any other new layout puts the field back just as it was. | The half-played round, and which of two equally short rounds stays. |
+| Scenery costs a par only if it spoils the maker's round. | A change of scenery keeps the maker's shots, unless it lets a round win as set out next. If the field is then sound, and they win it on the last one, its par and best score are at least as good. A par counts as lost just when there's now none, or a longer one, and through each later change until it or a better one is back. | What becomes of a best score of over 20 while a round is set aside. Where new scenery goes. That a win or leaving ends the news of a lost par. |
+| A round that scenery lets win is the player's win. | If the maker's shots or the half-played ones win after a change of scenery, on any shot, the best score is at least as good as that win, and so is the par if it took 20 or fewer. The maker's round is only ever made of the first shots of one of those two. The change leaves the half-played round's shots as they are, unless they win. | That a half-played round which wins is then over. That an Undo lets one win in the same way. |
+| Undo restores all that a change dropped. | Undoing a new layout, with nothing played since, gives back the field and the half-played round exactly. After more play, it leaves a par and a best score at least as good as before the change, and the same maker's round if the par is the same. Undoing a change of scenery leaves a par at least as good as each win since, of 20 shots or fewer, that wins on the layout that it goes back to, whatever the places in between. Undoing any other new layout puts the field back just as it was. | The half-played round, and a best score of over 20, after more play. That several Undos keep just what one would. |
 | Nothing done in the workshop, or through a link, changes the day's stars or kept rounds. | A win on a field never counts in the day. A field, its score and its round are never stored in a level's place. In the workshop, a level's round takes no shot, Undo or restart. | That the page knows when it's in the workshop, and that no shot is left rolling there. |
 | Opening a link never adds to the player's fields or changes them. | Following a link saves no field, and a win is stored only on the field that it was played on. Only Copy makes a new field, when it has found fewer than 20, and Delete acts only after a yes. | That saving a change never adds a field or removes one. Finding the stored fields. |
 
@@ -235,7 +251,8 @@ Three rules hold because they're checked on every call:
 
 - A kept round is played again, and is dropped unless it ends as it was stored.
 - A field is tested for soundness each time that it's opened to play.
-- A maker's round is played again, from a link or after a change of scenery, to see that it wins.
+- A maker's round is played again, from a link or after a change of scenery or its Undo, to see
+  that it wins.
 
 A number that's out of its range, such as a notch, is refused as a link or a stored field is read.
 Anywhere else, it would stop the action with an error.
@@ -255,6 +272,9 @@ Anywhere else, it would stop the action with an error.
   and a phone, and change each character of a link. None can make the browser refuse to copy one.
 - They put scenery in the way of the ball and of the beams, and just clear of them, and mix changes,
   wins and Undo at random, to see that each link can be won and each field is read back as it was.
+  They compare undoing several random changes of scenery with undoing one.
+- They win behind "My fields", press pieces on scrolled pages with a finger and a mouse, take in a
+  half-typed place by each kind of click, and see that a refusal moves and covers no control.
 - No test looks at colors, ornaments, or the width of any other outline. None can see that only the
   left button starts a pull. The sounds are only tested to play without an error.
 - `slow/plant_mistakes.py` plants each mistake in slow/mistakes.txt, and fails unless the proofs or
@@ -294,11 +314,13 @@ glass, that's up to about 17.8 paces along it, on either side and either face.
   with its Undo, and kept.stet writes one down and resumes it.
 - There too, layout.stet has a field's pieces and limits, soundness.stet its flaws, field.stet its
   maker's round, link.stet its link, and trail.stet the ground that new scenery keeps off.
+  draft.stet puts a field together with its half-played round, and has the workshop's Undo.
 - solid.stet and impact.stet, in that folder, say what the claims mean by a thing's ground and by a
   true blow. They're apart from the code that they judge on purpose. The lemmas are in its proofs/.
 - site/src/ has the state: play.stet for the game, aiming.stet for the next shot, saved.stet for
   the stars, and rounds.stet for the half-played rounds. fields.stet stores the fields,
-  workshop.stet and dragging.stet change the open one, and sending.stet follows the page's address.
+  workshop.stet and dragging.stet change the open one, news.stet has what the player is told of it,
+  and sending.stet follows the page's address.
 - site/src/views/ has the drawings and the panel, each beside its style sheet.
 
 A change to the physics or to a level can spoil the keeper's recorded round, and a test then says so.

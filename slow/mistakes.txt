@@ -449,8 +449,8 @@ src/rules/kept.stet, caught by rules/kept.tests
 
 A long round never comes back
 src/rules/replay.stet, caught by proof
-- if not game.shoot(:player, aim) {
-+ if count > 5000 or not game.shoot(:player, aim) {
+- if not game.shoot(:player, aim) { return
++ if count > 5000 or not game.shoot(:player, aim) { return
 
 A round is kept in place of the stars
 src/rounds.stet, caught by proof
@@ -534,8 +534,8 @@ src/rules/field.stet, caught by proof
 
 A win of 21 shots gives a par
 src/rules/field.stet, caught by proof
-- else longest_par + 1)
-+ else longest_par + 2)
+- taken < (@par() else longest_par + 1)
++ taken < (@par() else longest_par + 2)
 
 Beating a sent field's par changes it
 src/rules/field.stet, caught by proof
@@ -559,8 +559,8 @@ src/rounds.stet, caught by proof
 
 A win on a field is handed to the day
 src/play.stet, caught by proof
-- else { fields.record_win(game) }
-+ else {
+- fields.record_win(game)
++ saved.record_win(game)
 +     fields.record_win(game)
 +     saved.record_win(game)
 +   }
@@ -572,14 +572,14 @@ src/play.stet, caught by proof
 +   @game = Game(@course, shooter: shooter)
 
 A change keeps the half-played round
-src/workshop.stet, caught by fields.tests
-- { rounds.set_on_field(field.id, none) }
-+ { _ = rounds.on_field(field.id) }
+src/rules/draft.stet, caught by fields.tests
+- (@field.layout) { @round = none }
++ (@field.layout) { @round = copy @round }
 
 Undo doesn't restore the half-played round
 src/workshop.stet, caught by fields.tests
-- rounds.set_on_field(field.id, step.round)
-+ rounds.set_on_field(field.id, none)
+- rounds.set_on_field(before.field.id, after.round)
++ rounds.set_on_field(before.field.id, none)
 
 An unsteady tap moves a piece
 src/dragging.stet, caught by dragging.tests
@@ -615,8 +615,8 @@ src/rules/field.stet, caught by proof
 
 Tidying: Undo drops a shorter win
 src/rules/field.stet, caught by proof
-- par <= (@par() else par) { self = before }
-+ par <= 20 { self = before }
+- else { _ = @play_again(win.aims) }
++ else if @par() is none { _ = @play_again(win.aims) }
 
 Tidying: a longer par isn't a lost one
 src/rules/field.stet, caught by proof
@@ -629,14 +629,14 @@ src/fields.stet, caught by tidying.tests
 + round: field.makers_round(),
 
 Tidying: Undo leaves a half-played round spoiled
-src/workshop.stet, caught by tidying.tests
-- resumed(@round, now) is none or (present
-+ (present
+src/rules/draft.stet, caught by tidying.tests
+- not @stands_on(sitting.layout) or Draft
++ not @stands_on(sitting.layout) and Draft
 
 Tidying: Undo brings back a half-played round that was won since
-src/workshop.stet, caught by tidying.tests
-- (present is not none and resumed(present, @field) is none)
-+ resumed(present, @field) is none
+src/rules/draft.stet, caught by tidying.tests
+- round = @round else return false
++ round = @round else return true
 
 Tidying: new scenery may graze the ball
 src/rules/trail.stet, caught by rules/trail.tests
@@ -647,3 +647,40 @@ Tidying: new scenery goes in a winning beam's way
 src/rules/trail.stet, caught by rules/trail.tests
 - if game.round.is_won() {
 + if not game.round.is_won() {
+
+# Keeping wins, and telling the player.
+
+Wins: the list doesn't follow a win
+src/views/shelf.stet, caught by fields.tests
+- if @own.find_where(field => field.id == open.id)
++ if @own.find_where(field => field == open)
+
+Wins: a press scrolls to the field
+src/dragging.stet, caught by dragging.tests
+- prevent_scroll: true
++ prevent_scroll: false
+
+Wins: an Undo forgets what was won since
+src/rules/draft.stet, caught by rules/draft.tests
+- wins: step.played.wins + @played.wins,
++ wins: step.played.wins,
+
+Wins: a maker's round that wins sooner isn't tried
+src/rules/field.stet, caught by proof
+- _ = @play_again(copy @aims)
++ _ = @play_again([])
+
+Wins: a round that scenery finished isn't given back
+src/rules/draft.stet, caught by rules/draft.tests
+- sitting.is_displaced = true
++ sitting.is_displaced = false
+
+Wins: a lost par is forgotten at the next change
+src/news.stet, caught by news.tests
+- now.pars_still_lost(before, @lost_pars)
++ now.pars_still_lost(before, [])
+
+Wins: a lost par that's been seen is told of again on leaving
+src/news.stet, caught by news.tests
+- for par in @just_lost {
++ for par in @lost_pars {
