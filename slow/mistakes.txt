@@ -559,11 +559,9 @@ src/rounds.stet, caught by proof
 
 A win on a field is handed to the day
 src/play.stet, caught by proof
-- fields.record_win(game)
-+ saved.record_win(game)
-+     fields.record_win(game)
-+     saved.record_win(game)
-+   }
+-   fields.record_win(game)
++   fields.record_win(game)
++   saved.record_win(game)
 
 A restart in the workshop ends a level's round
 src/play.stet, caught by proof
