@@ -1,6 +1,6 @@
 // The levels' rules, tried on fields that anyone might build.
 import ./aim { Aim }
-import ./game { Game }
+import ./game { Game, settle }
 import ./layout { Fixture, Layout, Stand, dogleg, place }
 import ./light { Light }
 import ./mirror { Mirror, Notch }
@@ -49,7 +49,7 @@ test "Dogleg's long win turns its mirrors as the ticket says" {
   var game = Game(course_of(dogleg())), seen = List<List<Notch>>()
   for aim in long_win {
     expect game.shoot(:player, aim)
-    while game.round.is_moving() { _ = game.tick() }
+    settle(edit game)
     seen.push(game.round.plant.mirrors.map(mirror => mirror.notch))
   }
 

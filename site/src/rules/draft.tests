@@ -1,6 +1,7 @@
 import ./aim { Aim }
 import ./course { short_win }
 import ./field { after_taps, off_the_shed, there_and_back, won }
+import ./game { settle }
 import ./layout { Paces, first_light, place }
 import ./link { code_of, field_in }
 
@@ -64,7 +65,7 @@ fn Bench.play(edit self, attempt: Attempt) {
   var game = Game(@draft.field.course() else return)
   for aim in shots_for(attempt) {
     _ = game.shoot(:player, aim)
-    while game.round.is_moving() { _ = game.tick() }
+    settle(edit game)
   }
 
   game.forget_shot()

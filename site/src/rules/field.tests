@@ -1,5 +1,5 @@
 import ./course { course_of, long_win, short_win }
-import ./game { Shooter }
+import ./game { Shooter, settle }
 import ./layout { Fixture, Paces, Stand, dogleg, first_light, place }
 
 pub fn won(field: Field, aims: [Aim]) -> Game {
@@ -63,7 +63,7 @@ test "only the player's finished win counts, and only on that very field" {
   var keepers = Game(course_of(dogleg()), shooter: :keeper)
   for aim in short_win {
     expect keepers.shoot(:keeper, aim)
-    while keepers.round.is_moving() { _ = keepers.tick() }
+    settle(edit keepers)
   }
 
   field.record_win(keepers)

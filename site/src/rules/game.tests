@@ -2,6 +2,11 @@ import ./course { LevelIndex }
 import ./day { levels }
 import ./level { Level }
 
+// Lets the shot run until everything is still.
+pub fn settle(edit game: Game) {
+  while game.round.is_moving() { _ = game.tick() }
+}
+
 type Step = shoot(Shooter, Aim) | wait(ticks: u8) | settle | take_back
 type Steps = List<Step> where it.size <= 12
 

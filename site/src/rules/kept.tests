@@ -1,11 +1,7 @@
 import ./course { LevelIndex, course_of, long_win }
 import ./day { levels }
-import ./game { Shooter }
+import ./game { Shooter, settle }
 import ./layout { dogleg }
-
-fn settle(edit game: Game) {
-  while game.round.is_moving() { _ = game.tick() }
-}
 
 fn after_shots(index: LevelIndex, aims: [Aim], shooter: Shooter = :player) -> Game {
   var game = Game(:level(index), shooter: shooter)

@@ -1,5 +1,5 @@
 import ./course { course_of }
-import ./game { Shooter }
+import ./game { Shooter, settle }
 import ./layout { first_light }
 
 expect [2, 3, 4, 6, 7, 50].map(shots => stars(shots, 3)) == [3, 3, 2, 2, 1, 1]
@@ -51,7 +51,7 @@ test "whichever levels are won, Next is the nearest that isn't, and only all nin
 test "a win on a field isn't recorded, even if that's laid out as a level is" {
   var progress = Progress(), game = Game(course_of(first_light(), id: :own("First Light")))
   expect game.shoot(:player, levels[0].record[0])
-  while game.round.is_moving() { _ = game.tick() }
+  settle(edit game)
   progress.record_win(game)
   expect game.is_players_win() and progress.best.is_empty()
 }

@@ -18,9 +18,13 @@ fn yard(notch: Notch, ball_x: F64) -> Round {
   Round(plant, Vector { x: ball_x, y: 400.0 })
 }
 
+fn settle_round(edit round: Round) {
+  while round.is_moving() { _ = round.tick() }
+}
+
 pub fn play_out(edit round: Round, aim: Aim) {
   expect round.shoot(aim)
-  while round.is_moving() { _ = round.tick() }
+  settle_round(edit round)
 }
 
 fn notch_after_shot(ball_x: F64, power: Power) -> Notch {
@@ -153,7 +157,7 @@ test "a mirror that swings into a ball that's against its brass holds, though it
   var round = in_flight(ball, 6, 2, ticks_per_click - 1)
   expect round.tick()?.target is some(:mirror(0, blow)) and blow.is_on_pivot()
   expect (round.ball.position - pivot).length() > 24.0
-  while round.is_moving() { _ = round.tick() }
+  settle_round(edit round)
   expect round.plant.mirrors[0].notch == 8
 }
 
@@ -164,7 +168,7 @@ test "the round is won only once everything has stopped, and then takes no more 
   expect Light(round.plant).is_complete() and not round.is_won()
   expect not round.shoot(Aim { bearing: 0, power: 60 })
 
-  while round.is_moving() { _ = round.tick() }
+  settle_round(edit round)
   expect round.is_won() and round.shots == 1
   expect not round.shoot(Aim { bearing: 0, power: 60 })
 }
