@@ -1,7 +1,7 @@
-import test_tabs { BoundingBox, BrowserTab, css, open_blank_tab, open_tab, wait }
+import test_tabs { BoundingBox, BrowserTab, css, open_tab, wait }
 import ./helpers {
-  aim_at, build_dogleg, enter, line_up, play_short_win, open_game, open_game_having_won,
-  play_record, take_shot,
+  Device, aim_at, build_dogleg, enter, line_up, open_game, open_game_having_won, open_on,
+  play_record, play_short_win, take_shot,
 }
 import ./rules/day { levels }
 
@@ -172,12 +172,9 @@ const phones = [(375, 667), (390, 800)]
 test "on a phone, every level's field fits with its count of beams and its controls" {
   set_time_limit(120s)
   (width, height) = phones[each(0..2)]
-  tab = open_blank_tab()
 
   // Stet's look makes controls larger for a finger.
-  if each(false, true) { tab.add_touch_screen() }
-  tab.resize(width, height)
-  tab.visit("/")
+  tab = open_on(Device { width, height, has_touch: each(false, true) })
   for index, level in levels {
     tab.click("{index + 1}. {level.name}")
 
@@ -251,10 +248,7 @@ test "in any window, the first hint is clear of the ground and of the panel" {
 test "on a phone, a field is built, played and sent with the picture in view, whatever its name" {
   set_time_limit(120s)
   (width, height) = phones[each(0..2)]
-  tab = open_blank_tab()
-  tab.add_touch_screen()
-  tab.resize(width, height)
-  tab.visit("/")
+  tab = open_on(Device { width, height })
   tab.set_frame_rate(10)
   tab.set_reduced_motion(true)
   build_dogleg(tab)

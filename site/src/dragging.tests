@@ -1,6 +1,6 @@
-import test_tabs { BrowserTab, css, open_blank_tab, wait }
+import test_tabs { BrowserTab, css, wait }
 import ./fields { open_stored }
-import ./helpers { move_piece, open_game, place_of }
+import ./helpers { Device, move_piece, open_copy, open_on, place_of }
 import ./rules/course { short_win }
 import ./rules/field as field_rules
 import ./rules/layout { dogleg }
@@ -9,10 +9,10 @@ with test_tabs
 
 const field = css(".field")
 
-fn open_copy() -> BrowserTab {
-  tab = open_game()
+// In this window a pace is a pixel.
+fn open_at_full_size() -> BrowserTab {
+  tab = open_copy()
   tab.resize(1400, 828)
-  tab.click("Copy to the workshop")
   tab
 }
 
@@ -25,7 +25,7 @@ fn hold(tab: BrowserTab, from: (F64, F64), to: (F64, F64)) {
 fn chosen_place(tab: BrowserTab) -> Text { "{tab.value("Across")}, {tab.value("Down")}" }
 
 test "each kind of piece is dragged by as much as the pointer moves, and no further than the fence" {
-  tab = open_copy()
+  tab = open_at_full_size()
   for (piece, from, to, place) in [
     ("Mirror A", (360.0, 400.0), (400.0, 380.0), "360, 360"),
     ("The tee", (260.0, 570.0), (250.0, 600.0), "230, 600"),
@@ -43,7 +43,7 @@ test "each kind of piece is dragged by as much as the pointer moves, and no furt
 }
 
 test "beams and flaws follow a drag, which is one step for Undo" {
-  tab = open_copy()
+  tab = open_at_full_size()
   hold(tab, (320.0, 140.0), (560.0, 380.0))
   expect tab.texts(css(".route")) == ["tower"] and tab.count(css(".flaw")) == 1
   tab.point_at(field, 560.0, 280.0)
@@ -54,7 +54,7 @@ test "beams and flaws follow a drag, which is one step for Undo" {
 }
 
 test "a click, a drag that's brought back or escaped from, and one on bare ground change nothing" {
-  tab = open_copy()
+  tab = open_at_full_size()
   hold(tab, (570.0, 140.0), (572.0, 141.0))
   tab.pointer_up()
   expect chosen_place(tab) == "570, 140"
@@ -70,7 +70,7 @@ test "a click, a drag that's brought back or escaped from, and one on bare groun
 }
 
 test "a small piece can be taken off a large one, and Undo can take away the piece that's held" {
-  tab = open_copy()
+  tab = open_at_full_size()
   move_piece(tab, "The tee", 340, 400)
   hold(tab, (340.0, 400.0), (100.0, 400.0))
   tab.pointer_up()
@@ -85,10 +85,7 @@ test "a small piece can be taken off a large one, and Undo can take away the pie
 }
 
 fn open_on_phone() -> BrowserTab {
-  tab = open_blank_tab()
-  tab.add_touch_screen()
-  tab.resize(375, 667)
-  tab.visit("/")
+  tab = open_on(Device { width: 375, height: 667 })
   tab.tap("Copy to the workshop")
   tab
 }
@@ -120,14 +117,9 @@ test "a place that's half typed goes to its own piece, when a finger then takes 
   expect chosen_place(tab) == "570, 140" and place_of(tab, "Mirror A") == "300, 380"
 }
 
-data Device { width: Int, height: Int, has_touch: Bool }
-
 // Dogleg with its par of 2, on a page that's scrolled until "Copy link" shows, and then by `more`.
 fn open_scrolled(device: Device, more: F64 = 0.0) -> BrowserTab {
-  tab = open_blank_tab()
-  if device.has_touch { tab.add_touch_screen() }
-  tab.resize(device.width, device.height)
-  tab.visit("/")
+  tab = open_on(device)
   open_stored(tab, field_rules.Field(:own("1"), "Dogleg", dogleg(), aims: short_win))
   link = tab.bounding_box("Copy link")
   tab.scroll_by(css(".nameplate"), 0.0, link.y + link.height - F64(device.height) + more)
@@ -164,10 +156,8 @@ fn slide(tab: BrowserTab, has_touch: Bool, from: (F64, F64), pixels: (F64, F64))
 }
 
 test "on a scrolled page, a tap or a click that slips by a pixel only chooses the mirror" {
-  device = each(
-    Device { width: 390, height: 800, has_touch: true },
-    Device { width: 960, height: 1000, has_touch: false },
-  )
+  device =
+    each(Device { width: 390, height: 800 }, Device { width: 960, height: 1000, has_touch: false })
   tab = open_scrolled(device)
   expect tab.bounding_box(field).y < 0.0
   expect slide(tab, device.has_touch, (110.0, 504.0), (1.0, 0.0)) == 0.0
@@ -175,7 +165,7 @@ test "on a scrolled page, a tap or a click that slips by a pixel only chooses th
 }
 
 test "on a scrolled phone, a hedge that's dragged to the left goes straight there" {
-  tab = open_scrolled(Device { width: 375, height: 667, has_touch: true })
+  tab = open_scrolled(Device { width: 375, height: 667 })
   _ = slide(tab, true, (590.0, 590.0), (-40.0 / paces_per_pixel(tab), 0.0))
   expect chosen_place(tab) == "550, 590"
 }
@@ -208,7 +198,7 @@ test "a press that takes in a half-typed place, and so costs the par, leaves the
 // The copied address goes with the par, and a page that's at its foot can't stay there.
 test "a piece moves only as the finger does, even if the page has to move under that" {
   (paces, place) = each((2.0, "590, 590"), (-40.0, "550, 590"))
-  tab = open_scrolled(Device { width: 390, height: 800, has_touch: true })
+  tab = open_scrolled(Device { width: 390, height: 800 })
   tab.tap("Copy link")
   tab.scroll_by(css(".routes"), 0.0, 2000.0)
   wait(1s)

@@ -1,8 +1,8 @@
 import test_tabs { BrowserTab, css, wait }
 import ./helpers {
-  aim_at, copy_level, enter, line_up, marked_level, move_piece, my_fields, notches, open_dogleg,
-  open_dogleg_with_par, open_game, open_game_having_won, play_long_win, play_short_win, score,
-  stars_in_day, take_shot, when_played, open_half_played_dogleg, open_in_another_tab,
+  aim_at, copy_level, enter, line_up, marked_level, move_piece, my_fields, notches, open_copy,
+  open_dogleg, open_dogleg_with_par, open_game, open_game_having_won, open_half_played_dogleg,
+  open_in_another_tab, play_long_win, play_short_win, score, stars_in_day, take_shot, when_played,
 }
 import ./rules/course { crowded }
 import ./rules/day { levels }
@@ -168,8 +168,7 @@ test "Dogleg's par and chart come from its maker's shortest win" {
 }
 
 test "an unsound field can't be played, until it's mended" {
-  tab = open_game()
-  tab.click("Copy to the workshop")
+  tab = open_copy()
   if each(false, true) { tab.type("Notch", "9") } else { tab.click("Sunbeam") }
   expect tab.is_disabled("Play")
   tab.press_in("Play", "enter")
@@ -181,8 +180,7 @@ test "an unsound field can't be played, until it's mended" {
 
 test "a win of 21 shots is kept as the best, but gives no par, stars or maker's round" {
   set_time_limit(120s)
-  tab = open_game()
-  tab.click("Copy to the workshop")
+  tab = open_copy()
   tab.click("Play")
   for count in 0..20 {
     line_up(tab, if count % 2 == 0 { "90" } else { "-90" }, "5")

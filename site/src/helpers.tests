@@ -1,12 +1,24 @@
 import json
-import test_tabs { BrowserTab, css, open_tab, wait }
+import test_tabs { BrowserTab, css, open_blank_tab, open_tab, wait }
 import ./rules/aim { Aim }
+import ./rules/course { long_win, short_win }
 import ./rules/level { Level }
 
 // Few frames make a test quick, and don't change where a shot goes.
 pub fn open_game(address: Str = "/", browser: Str = "tab") -> BrowserTab {
   tab = open_tab(address, browser: browser)
   tab.set_frame_rate(10)
+  tab
+}
+
+pub data Device { width: Int, height: Int, has_touch: Bool = true }
+
+// A touch screen has to be there before the page loads.
+pub fn open_on(device: Device) -> BrowserTab {
+  tab = open_blank_tab()
+  if device.has_touch { tab.add_touch_screen() }
+  tab.resize(device.width, device.height)
+  tab.visit("/")
   tab
 }
 
@@ -44,13 +56,22 @@ pub fn ball_place(tab: BrowserTab) -> Text {
 // The beams on the tower, the shots and the par.
 pub fn score(tab: BrowserTab) -> List<Text> { tab.texts(css(".score dd")) }
 
-// Plays the keeper's record for the level that's open, through the page's own controls.
-pub fn play_record(tab: BrowserTab, level: Level) {
-  for aim in level.record {
+pub fn take_shots(tab: BrowserTab, aims: [Aim]) {
+  for aim in aims {
     aim_at(tab, aim)
     tab.click("Shoot")
     wait(4s)
   }
+}
+
+// Plays the keeper's record for the level that's open, through the page's own controls.
+pub fn play_record(tab: BrowserTab, level: Level) { take_shots(tab, level.record) }
+
+// A copy of First Light, in the workshop.
+pub fn open_copy() -> BrowserTab {
+  tab = open_game()
+  tab.click("Copy to the workshop")
+  tab
 }
 
 pub fn copy_level(tab: BrowserTab, title: Str) {
@@ -90,7 +111,7 @@ pub fn place_of(tab: BrowserTab, piece: Str) -> Text {
   "{tab.value("Across")}, {tab.value("Down")}"
 }
 
-// The ticket's field: First Light, with a second mirror.
+// Dogleg is First Light with a second mirror. This leaves it open in the workshop.
 pub fn build_dogleg(tab: BrowserTab) {
   copy_level(tab, "1. First Light")
   enter(tab, "Name", "Dogleg")
@@ -104,16 +125,8 @@ pub fn open_dogleg() -> BrowserTab {
   tab
 }
 
-pub fn play_long_win(tab: BrowserTab) {
-  for (degrees, power) in [("10", "55"), ("-75", "40"), ("-104", "40")] {
-    take_shot(tab, degrees, power)
-  }
-}
-
-pub fn play_short_win(tab: BrowserTab) {
-  take_shot(tab, "10", "55")
-  take_shot(tab, "-68", "50")
-}
+pub fn play_long_win(tab: BrowserTab) { take_shots(tab, long_win) }
+pub fn play_short_win(tab: BrowserTab) { take_shots(tab, short_win) }
 
 // Dogleg, just after its short win.
 pub fn open_dogleg_with_par() -> BrowserTab {
@@ -121,6 +134,13 @@ pub fn open_dogleg_with_par() -> BrowserTab {
   tab.click("Play")
   play_short_win(tab)
   tab
+}
+
+// Goes from the workshop to take these shots, and then back to building.
+pub fn play_shots(tab: BrowserTab, aims: [Aim]) {
+  tab.click("Play")
+  take_shots(tab, aims)
+  tab.click("Back to building")
 }
 
 // The notches, the shots and the par that Play leads to. It then goes back to building.
@@ -153,3 +173,10 @@ pub fn copy_link_in(tab: BrowserTab) -> Text {
   expect tab.texts(css(".address")) == [address] and address.starts_with("http")
   "/#{address.cut_text("/#").1 else panic("it has no fragment")}"
 }
+
+// The news of lost pars, and of a win that scenery has given.
+pub fn losses(tab: BrowserTab) -> List<Text> { tab.texts(css(".loss")) }
+pub fn gains(tab: BrowserTab) -> List<Text> { tab.texts(css(".gain")) }
+
+pub const loss_of_two: List<Text> = ["The par of 2 is lost."]
+pub const par_of_one: List<Text> = ["This scenery lets your round win, so the par is now 1."]

@@ -1,8 +1,9 @@
 // What the workshop tells the player, through the page.
-import test_tabs { BrowserTab, css, open_blank_tab, wait }
+import test_tabs { BrowserTab, css, wait }
 import ./fields { open_stored }
 import ./helpers {
-  copy_level, enter, marked_level, move_piece, open_game, place_of, play_long_win, play_short_win,
+  Device, copy_level, enter, loss_of_two, losses, marked_level, move_piece, open_game, open_on,
+  place_of, play_long_win, play_short_win,
 }
 import ./rules/course { long_win, short_win }
 import ./rules/field { Field }
@@ -11,15 +12,8 @@ import ./rules/layout { dogleg, first_light }
 with test_tabs
 
 // Dogleg with its par of 2, and mirror B chosen.
-fn open_dogleg(on_phone: Bool = false) -> BrowserTab {
-  tab = open_blank_tab()
-  if on_phone {
-    tab.add_touch_screen()
-    tab.resize(390, 800)
-  }
-
-  tab.visit("/")
-  tab.set_frame_rate(10)
+fn open_with_par_of_two(on_phone: Bool = false) -> BrowserTab {
+  tab = if on_phone { open_on(Device { width: 390, height: 800 }) } else { open_game() }
   open_stored(tab, Field(:own("1"), "Dogleg", dogleg(), aims: short_win))
   tab.type("Piece", "Mirror B")
   tab
@@ -31,13 +25,9 @@ fn press(tab: BrowserTab, on_phone: Bool, target: Str) {
   if on_phone { tab.tap(target) } else { tab.click(target) }
 }
 
-fn losses(tab: BrowserTab) -> List<Text> { tab.texts(css(".loss")) }
-
-const loss_of_two: List<Text> = ["The par of 2 is lost."]
-
 test "a par that's lost to a half-typed place is told of through later changes, until it's back" {
   on_phone = each(false, true)
-  tab = open_dogleg(on_phone: on_phone)
+  tab = open_with_par_of_two(on_phone: on_phone)
   tab.type("Across", "111")
   press(tab, on_phone, "Add a tank")
   expect tab.count(css(".prop-tank")) == 2 and losses(tab) == loss_of_two
@@ -53,7 +43,7 @@ test "a par that's lost to a half-typed place is told of through later changes, 
 
 test "a par that's lost by the click that leaves the field is told of on the level that opens" {
   on_phone = each(false, true)
-  tab = open_dogleg(on_phone: on_phone)
+  tab = open_with_par_of_two(on_phone: on_phone)
   tab.type("Across", "111")
   press(tab, on_phone, "5. High Noon")
   expect marked_level(tab) == ["5"] and tab.screen().contains("Dogleg's par of 2 is lost.")
@@ -70,7 +60,7 @@ test "whatever is clicked to take in a half-typed place, the page then says that
     ["My fields", "Open Dogleg"],
     ["My fields", "Open First Light"],
   )
-  tab = open_dogleg()
+  tab = open_with_par_of_two()
   open_stored(tab, Field(:own("2"), "First Light", first_light()))
   tab.click("My fields")
   tab.click("Open Dogleg")
@@ -81,7 +71,7 @@ test "whatever is clicked to take in a half-typed place, the page then says that
 
 test "the news goes when the field is won or left, and once it's been seen, isn't told elsewhere" {
   set_time_limit(120s)
-  tab = open_dogleg()
+  tab = open_with_par_of_two()
   move_piece(tab, "The tower", 321, 140)
   enter(tab, "Name", "Elbow")
   expect losses(tab) == loss_of_two

@@ -1,5 +1,7 @@
 import test_tabs { BrowserTab, becomes_true, css, wait }
-import ./helpers { ball_place, line_up, notches, open_game, play_record, score, take_shot }
+import ./helpers {
+  ball_place, line_up, notches, open_game, play_record, score, stars_in_day, take_shot,
+}
 
 with test_tabs
 
@@ -8,9 +10,7 @@ fn standing(tab: BrowserTab) -> Text {
   "{notches(tab).join(" ")}, {score(tab)[0]}, {score(tab)[1]}"
 }
 
-fn stars_earned(tab: BrowserTab) -> Int { tab.count(css("nav .earned")) }
-
-fn open_level(tab: BrowserTab) -> Text? {
+fn marked_title(tab: BrowserTab) -> Text? {
   tab.attribute(css("nav [aria-current='true']"), "aria-label")
 }
 
@@ -40,7 +40,7 @@ test "a round outlasts a reload and a click on its number, and Undo goes back to
   begin_last_light(tab)
   lie = ball_place(tab)
   tab.reload()
-  expect open_level(tab) == "9. Last Light"
+  expect marked_title(tab) == "9. Last Light"
   expect standing(tab) == last_light_begun and ball_place(tab) == lie
   expect tab.count(css(".ripple")) == 0
   expect standing_at(tab, "9. Last Light") == last_light_begun and ball_place(tab) == lie
@@ -63,7 +63,7 @@ test "each level keeps its own round, until it's won" {
   expect tab.texts(css("#verdict")) == ["That took 4 shots, 3 under par."]
   expect standing_at(tab, "5. High Noon") == high_noon_begun
   expect standing_at(tab, "9. Last Light") == last_light_tee
-  expect tab.count(css("#stars-8 .earned")) == 3 and stars_earned(tab) == 3
+  expect tab.count(css("#stars-8 .earned")) == 3 and stars_in_day(tab) == 3
 }
 
 test "Restart and R end that level's round for good, even while a shot rolls" {
@@ -74,7 +74,7 @@ test "Restart and R end that level's round for good, even while a shot rolls" {
   if each(false, true) { tab.click("Shoot") }
   if each(false, true) { tab.click("Restart") } else { tab.press("r") }
   tab.reload()
-  expect open_level(tab) == "1. First Light"
+  expect marked_title(tab) == "1. First Light"
   expect standing_at(tab, "5. High Noon") == high_noon_tee
   expect standing_at(tab, "9. Last Light") == last_light_begun
 }
@@ -94,7 +94,7 @@ test "a winning shot that's still rolling isn't kept, and earns nothing" {
 
   wait(4s)
   expect standing(tab) == "7, 0 of 1, 0" and ball_place(tab) == "translate(240,570)"
-  expect stars_earned(tab) == 0
+  expect stars_in_day(tab) == 0
 }
 
 test "a round that's left in the middle of a shot comes back as it was before that shot" {
@@ -115,7 +115,7 @@ test "a click on the open level's number lets a shot roll on, and starts a won l
   wait(300ms)
   tab.click("1. First Light")
   wait(4s)
-  expect standing(tab) == "9, 1 of 1, 1" and stars_earned(tab) == 3
+  expect standing(tab) == "9, 1 of 1, 1" and stars_in_day(tab) == 3
   expect standing_at(tab, "1. First Light") == "7, 0 of 1, 0"
 }
 
@@ -127,7 +127,7 @@ test "a win that's taken back leaves a round to keep, and its stars" {
   before = standing(tab)
   tab.reload()
   expect standing_at(tab, "2. Two to Turn") == before and score(tab)[1] == "1"
-  expect stars_earned(tab) == 3
+  expect stars_in_day(tab) == 3
 }
 
 test "the keeper's round isn't kept" {
@@ -162,7 +162,7 @@ test "a damaged round is dropped, and costs no stars and no other round" {
   ] {
     tab.store(:local, key_of(:level(8)), damaged)
     tab.reload()
-    expect standing_at(tab, "9. Last Light") == last_light_tee and stars_earned(tab) == 3
+    expect standing_at(tab, "9. Last Light") == last_light_tee and stars_in_day(tab) == 3
     expect standing_at(tab, "5. High Noon") == high_noon_begun
   }
 }
@@ -254,7 +254,7 @@ test "the page opens on the last open level if that has a round, or else the fir
     tab = open_game()
   }
 
-  expect open_level(tab) == opened and standing(tab) == round
+  expect marked_title(tab) == opened and standing(tab) == round
 }
 
 test "a damaged round, or a damaged note of the last open level, opens the page as usual" {
@@ -264,7 +264,7 @@ test "a damaged round, or a damaged note of the last open level, opens the page 
   key = each(key_of(:level(4)), last_open_key)
   tab.store(:local, key, "[")
   tab.close()
-  expect open_level(open_game()) == "2. Two to Turn"
+  expect marked_title(open_game()) == "2. Two to Turn"
 }
 
 test "each tab reloads on its own level, and a new one opens where the last shot was taken" {
@@ -272,8 +272,8 @@ test "each tab reloads on its own level, and a new one opens where the last shot
   first.click("9. Last Light")
   begin_high_noon(second)
   take_shot(first, "33", "100")
-  expect open_level(open_game()) == "9. Last Light"
+  expect marked_title(open_game()) == "9. Last Light"
   second.reload()
   first.reload()
-  expect open_level(first) == "9. Last Light" and open_level(second) == "5. High Noon"
+  expect marked_title(first) == "9. Last Light" and marked_title(second) == "5. High Noon"
 }

@@ -2,11 +2,12 @@
 import test_tabs { BrowserTab, css, wait }
 import ./fields { open_stored }
 import ./helpers {
-  copy_link_in, enter, move_piece, my_fields, open_dogleg, open_dogleg_with_par, open_game,
-  place_of, play_long_win, play_short_win, score, when_played, open_in_another_tab, ball_place,
-  notches, take_shot, open_half_played_dogleg,
+  ball_place, copy_link_in, enter, gains, loss_of_two, losses, move_piece, my_fields, notches,
+  open_copy, open_dogleg, open_dogleg_with_par, open_game, open_half_played_dogleg,
+  open_in_another_tab, par_of_one, place_of, play_long_win, play_short_win, play_shots, score,
+  take_shot, when_played,
 }
-import ./rules/course { long_win }
+import ./rules/course { long_win, short_win, shot }
 import ./rules/field { Field, off_the_shed, there_and_back }
 import ./rules/layout { Stand, dogleg, first_light, place }
 
@@ -17,10 +18,6 @@ fn build_dogleg_with_par() -> BrowserTab {
   tab.click("Back to building")
   tab
 }
-
-fn losses(tab: BrowserTab) -> List<Text> { tab.texts(css(".loss")) }
-
-const loss_of_two: List<Text> = ["The par of 2 is lost."]
 
 fn expect_par(tab: BrowserTab, par: Int) {
   expect losses(tab) == [] and tab.has_text(css(".advice"), "Its par is {par}. Only a new name, or")
@@ -73,7 +70,7 @@ test "scenery is removed, moved, shortened and laid down, and the maker's round 
 test "scenery that's added keeps the par and the half-played round" {
   set_time_limit(120s)
   tab = build_dogleg_with_par()
-  play_shots(tab, [("90", "100")])
+  play_shots(tab, [shot(90, 100)])
   for button in ["Add a tank", "Add a shed", "Add a hedge", "Add a tank", "Add a shed"] {
     tab.click(button)
     expect_par(tab, 2)
@@ -103,14 +100,10 @@ test "a link has a dragged shed where it now is, and one that was sent before ha
 test "undoing a change to the scenery keeps a shorter win that was made since" {
   set_time_limit(120s)
   tab = open_dogleg()
-  tab.click("Play")
-  play_long_win(tab)
-  tab.click("Back to building")
+  play_shots(tab, long_win)
   move_piece(tab, "The shed", 600, 140)
   expect_par(tab, 3)
-  tab.click("Play")
-  play_short_win(tab)
-  tab.click("Back to building")
+  play_shots(tab, short_win)
   tab.click("Undo")
   expect place_of(tab, "The shed") == "570, 140"
   expect_par(tab, 2)
@@ -158,16 +151,10 @@ test "a half-played round outlasts a moved shed and a reload, and still goes bac
   expect notches(tab) == ["7", "12"] and ball_place(tab) == "translate(240,570)"
 }
 
-fn play_shots(tab: BrowserTab, shots: [(Str, Str)]) {
-  tab.click("Play")
-  for (degrees, power) in shots { take_shot(tab, degrees, power) }
-  tab.click("Back to building")
-}
-
 test "a shed in the ball's way sets a half-played round aside, until it's moved on" {
   set_time_limit(120s)
   tab = open_dogleg()
-  play_shots(tab, [("90", "30")])
+  play_shots(tab, [shot(90, 30)])
   move_piece(tab, "The shed", 340, 570)
   expect when_played(tab) == "7 12, 0, –"
 
@@ -182,9 +169,9 @@ test "Undo brings back a half-played round that a shed spoiled, in place of one 
   set_time_limit(120s)
   tab = open_dogleg()
   move_piece(tab, "The shed", 340, 650)
-  play_shots(tab, [("90", "30")])
+  play_shots(tab, [shot(90, 30)])
   enter(tab, "Down", "570")
-  play_shots(tab, [("10", "55")])
+  play_shots(tab, [shot(10, 55)])
   expect when_played(tab) == "9 12, 1, –"
   tab.click("Undo")
   expect when_played(tab) == "7 12, 1, –"
@@ -192,10 +179,10 @@ test "Undo brings back a half-played round that a shed spoiled, in place of one 
 
 test "undoing a change to the scenery leaves a round as it's been played on or won since" {
   set_time_limit(120s)
-  (shot, standing) = each((("-75", "40"), "9 11, 2, 2"), (("-68", "50"), "7 12, 0, 2"))
+  (aim, standing) = each((long_win[1], "9 11, 2, 2"), (short_win[1], "7 12, 0, 2"))
   tab = open_half_played_dogleg()
   move_piece(tab, "The shed", 600, 140)
-  play_shots(tab, [shot])
+  play_shots(tab, [aim])
   tab.click("Undo")
   expect when_played(tab) == standing
 }
@@ -204,9 +191,9 @@ test "an Undo that spoils the shots played since a change goes back to the round
   set_time_limit(120s)
   tab = open_dogleg()
   move_piece(tab, "The shed", 340, 650)
-  play_shots(tab, [("0", "5")])
+  play_shots(tab, [shot(0, 5)])
   enter(tab, "Down", "570")
-  play_shots(tab, [("90", "30")])
+  play_shots(tab, [shot(90, 30)])
   expect when_played(tab) == "7 12, 2, –"
   tab.click("Undo")
   expect when_played(tab) == "7 12, 1, –"
@@ -241,7 +228,7 @@ test "a lost par is no longer told of after its Undo or a win, or on another fie
     match next {
       0 => tab.click("Undo")
       1 => enter(tab, "Across", "322")
-      2 => play_shots(tab, [("10", "55"), ("-75", "40"), ("-104", "40")])
+      2 => play_shots(tab, long_win)
       else => tab.click("Copy to the workshop")
     }
 
@@ -264,23 +251,19 @@ test "an Undo is said to cost the par if it leaves none or a longer one" {
   set_time_limit(120s)
   had_par = each(false, true)
   tab = open_dogleg()
-  if had_par {
-    play_shots(tab, [("10", "55"), ("-75", "40"), ("-104", "40")])
-  }
-
+  if had_par { play_shots(tab, long_win) }
   move_piece(tab, "The tower", 321, 140)
-  play_shots(tab, [("10", "55"), ("-68", "50")])
+  play_shots(tab, short_win)
   tab.click("Undo")
   expect losses(tab) == loss_of_two
   expect my_fields(tab) == [if had_par { "Dogleg: Par 3" } else { "Dogleg: No par yet" }]
 }
 
 test "undoing a change to the scenery is said to cost a par that needed it" {
-  tab = open_game()
-  tab.click("Copy to the workshop")
+  tab = open_copy()
   move_piece(tab, "The shed", 340, 650)
   enter(tab, "Down", "570")
-  play_shots(tab, [("90", "30"), ("30", "55")])
+  play_shots(tab, off_the_shed)
   tab.click("Undo")
   expect losses(tab) == loss_of_two and not tab.is_visible("Copy link")
 }
@@ -314,11 +297,10 @@ test "on a phone, the advice is in view whole, beside the news of a lost par" {
 
 test "undoing a typed move of the hedge keeps a shorter win that's good before and after it" {
   set_time_limit(120s)
-  tab = open_game()
-  tab.click("Copy to the workshop")
-  play_shots(tab, [("90", "5"), ("-90", "5"), ("10", "55")])
+  tab = open_copy()
+  play_shots(tab, [shot(90, 5), shot(-90, 5), shot(10, 55)])
   move_piece(tab, "The hedge", 120, 280)
-  play_shots(tab, [("-135", "100")])
+  play_shots(tab, [shot(-135, 100)])
   for _ in 0..2 { tab.click("Undo") }
   for _ in 0..2 {
     expect place_of(tab, "The hedge") == "590, 590" and losses(tab) == []
@@ -332,9 +314,9 @@ test "undoing a typed move of the hedge keeps a shorter win that's good before a
 test "undoing a typed move of the shed keeps the shots that were played since" {
   set_time_limit(120s)
   tab = open_dogleg()
-  play_shots(tab, [("10", "55")])
+  play_shots(tab, [shot(10, 55)])
   move_piece(tab, "The shed", 400, 600)
-  play_shots(tab, [("-75", "40")])
+  play_shots(tab, [shot(-75, 40)])
   for _ in 0..2 { tab.click("Undo") }
   expect place_of(tab, "The shed") == "570, 140" and when_played(tab) == "9 11, 2, –"
 }
@@ -355,29 +337,24 @@ const detours: List<List<(Text, Text)>> = [
 
 test "whatever way the shed went, undoing all its moves keeps what undoing one move would" {
   set_time_limit(120s)
-  (shot, standing) = each((("-75", "40"), "9 11, 2, 3"), (("-68", "50"), "7 12, 0, 2"))
+  (aim, standing) = each((long_win[1], "9 11, 2, 3"), (short_win[1], "7 12, 0, 2"))
   tab = open_game()
   open_stored(tab, Field(:own("1"), "Dogleg", dogleg(), aims: long_win))
-  play_shots(tab, [("10", "55")])
+  play_shots(tab, [shot(10, 55)])
   tab.type("Piece", "The shed")
   for (box, text) in detours[each(0..detours.size)] { enter(tab, box, text) }
   enter(tab, "Across", "600")
-  play_shots(tab, [shot])
+  play_shots(tab, [aim])
   while tab.is_enabled("Undo") { tab.click("Undo") }
   expect place_of(tab, "The shed") == "570, 140" and when_played(tab) == standing
   expect losses(tab) == []
 }
 
-fn gains(tab: BrowserTab) -> List<Text> { tab.texts(css(".gain")) }
-
-const par_of_one: List<Text> = ["This scenery lets your round win, so the par is now 1."]
-
 // One shot has left A on 9, with its beam on the shed.
 fn open_with_beam_on_shed() -> BrowserTab {
-  tab = open_game()
-  tab.click("Copy to the workshop")
+  tab = open_copy()
   move_piece(tab, "The shed", 320, 240)
-  play_shots(tab, [("10", "55")])
+  play_shots(tab, [shot(10, 55)])
   tab
 }
 
@@ -410,7 +387,7 @@ test "removing a shed shortens a maker's round that then wins sooner, until its 
   layout.mirrors.push(Stand { place: place(170, 120), start: 2, sunlit: false })
   tab = open_game()
   open_stored(tab, Field(:own("1"), "Copy", layout))
-  play_shots(tab, [("10", "55"), ("48", "40")])
+  play_shots(tab, [shot(10, 55), shot(48, 40)])
   expect my_fields(tab) == ["Copy: Par 2"]
   tab.type("Piece", "The shed")
   tab.click("Remove")
@@ -442,7 +419,7 @@ test "a win that scenery lets a longer round make is told of, whether or not it 
   tab = open_game()
   open_stored(tab, Field(:own("1"), "Copy", first_light(), aims: there_and_back))
   move_piece(tab, "The shed", 320, 240)
-  play_shots(tab, [("0", "5"), ("180", "5"), ("0", "5"), ("180", "5"), ("10", "55")])
+  play_shots(tab, [shot(0, 5), shot(180, 5), shot(0, 5), shot(180, 5), shot(10, 55)])
   enter(tab, "Across", "570")
   expect gains(tab) == ["This scenery lets your round win, in 5 shots."]
   expect losses(tab) == [] and when_played(tab) == "7, 0, 3"
@@ -460,7 +437,7 @@ test "Undo keeps a win that another tab made since the change" {
   builder = open_dogleg()
   move_piece(builder, "The shed", 400, 600)
   player = open_in_another_tab("Dogleg")
-  play_shots(player, [("10", "55"), ("-68", "50")])
+  play_shots(player, short_win)
   for _ in 0..2 { builder.click("Undo") }
   expect place_of(builder, "The shed") == "570, 140"
   expect_par(builder, 2)
@@ -472,7 +449,7 @@ test "scenery that spoils the maker's round and lets a longer one win is said to
   var layout = first_light()
   layout.move(:prop(0), place(340, 570))
   open_stored(tab, Field(:own("1"), "Copy", layout, aims: off_the_shed))
-  play_shots(tab, [("90", "30"), ("-90", "30"), ("10", "55")])
+  play_shots(tab, there_and_back)
   tab.type("Piece", "The shed")
   tab.click("Remove")
   expect gains(tab) == ["This scenery lets your round win, so the par is now 3."]

@@ -1,6 +1,6 @@
 import test_tabs { BrowserTab, css }
 import ./helpers {
-  copy_level, enter, move_piece, my_fields, notches, open_dogleg, open_game, place_of,
+  copy_level, enter, move_piece, my_fields, notches, open_copy, open_dogleg, open_game, place_of,
 }
 
 with test_tabs
@@ -15,12 +15,6 @@ fn with_b_at(tab: BrowserTab, across: Int, down: Int) -> List<Text> {
 
 fn is_dial_marked(tab: BrowserTab, place: Str) -> Bool {
   tab.count(css(".flawed circle[r='73'][transform='translate({place})']")) == 1
-}
-
-fn open_copy() -> BrowserTab {
-  tab = open_game()
-  tab.click("Copy to the workshop")
-  tab
 }
 
 test "the workshop says and marks what's wrong with B's place, and keeps an unsound field" {

@@ -1,5 +1,5 @@
 // The levels' rules, tried on fields that anyone might build.
-import ./aim { Aim }
+import ./aim { Aim, Power }
 import ./game { Game, settle }
 import ./layout { Fixture, Layout, Stand, dogleg, place }
 import ./light { Light }
@@ -8,14 +8,14 @@ import ./model { is_in_prop, is_solid, paces }
 import ./round { tick_beside_model }
 import ./soundness { scattered }
 
-// These are 10° 55%, -75° 40% and -104° 40%, and then 10° 55% and -68° 50%.
-pub const long_win: List<Aim> = [
-  Aim { bearing: 20, power: 55 },
-  Aim { bearing: 570, power: 40 },
-  Aim { bearing: 512, power: 40 },
-]
+// A shot as the page's sliders give it.
+pub fn shot(degrees: Int, power: Power) -> Aim {
+  Aim { bearing: (2 * degrees).floor_mod(720), power }
+}
 
-pub const short_win: List<Aim> = [Aim { bearing: 20, power: 55 }, Aim { bearing: 584, power: 50 }]
+// Two ways to win Dogleg.
+pub const long_win: List<Aim> = [shot(10, 55), shot(-75, 40), shot(-104, 40)]
+pub const short_win: List<Aim> = [shot(10, 55), shot(-68, 50)]
 
 pub fn course_of(layout: Layout, id: FieldId = :own("1")) -> Course {
   :field(id, SoundLayout.of(layout) else panic("it isn't sound"))
@@ -45,7 +45,7 @@ pub fn crowded() -> Layout {
   }
 }
 
-test "Dogleg's long win turns its mirrors as the ticket says" {
+test "Dogleg's long win turns A to 9, and then B a notch at a time to 10" {
   var game = Game(course_of(dogleg())), seen = List<List<Notch>>()
   for aim in long_win {
     expect game.shoot(:player, aim)

@@ -5,7 +5,7 @@ pub fn place(x: Paces, y: Paces) -> Place { Place { x, y } }
 
 pub fn first_light() -> Layout { Layout.of_level(levels[0]) }
 
-// The ticket's field.
+// First Light with a second mirror, which can be won in two shots or in three.
 pub fn dogleg() -> Layout {
   var layout = first_light()
   layout.mirrors.push(Stand { place: place(110, 504), start: 12, sunlit: true })
