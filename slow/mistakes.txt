@@ -627,12 +627,12 @@ src/fields.stet, caught by tidying.tests
 + round: field.makers_round(),
 
 Tidying: Undo leaves a half-played round spoiled
-src/rules/draft.stet, caught by tidying.tests
+src/rules/draft.stet, caught by undoing.tests
 - not @stands_on(sitting.layout) or Draft
 + not @stands_on(sitting.layout) and Draft
 
 Tidying: Undo brings back a half-played round that was won since
-src/rules/draft.stet, caught by tidying.tests
+src/rules/draft.stet, caught by undoing.tests
 - round = @round else return false
 + round = @round else return true
 

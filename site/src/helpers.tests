@@ -1,7 +1,7 @@
 import json
 import test_tabs { BrowserTab, css, open_blank_tab, open_tab, wait }
 import ./rules/aim { Aim }
-import ./rules/course { long_win, short_win }
+import ./rules/course { long_win, short_win, shot }
 import ./rules/level { Level }
 
 // Few frames make a test quick, and don't change where a shot goes.
@@ -136,6 +136,13 @@ pub fn open_dogleg_with_par() -> BrowserTab {
   tab
 }
 
+// The same, back in the workshop.
+pub fn open_dogleg_to_tidy() -> BrowserTab {
+  tab = open_dogleg_with_par()
+  tab.click("Back to building")
+  tab
+}
+
 // Goes from the workshop to take these shots, and then back to building.
 pub fn play_shots(tab: BrowserTab, aims: [Aim]) {
   tab.click("Play")
@@ -156,6 +163,14 @@ pub fn open_half_played_dogleg() -> BrowserTab {
   tab.click("Play again")
   take_shot(tab, "10", "55")
   tab.click("Back to building")
+  tab
+}
+
+// One shot has left A on 9, with its beam on the shed.
+pub fn open_with_beam_on_shed() -> BrowserTab {
+  tab = open_copy()
+  move_piece(tab, "The shed", 320, 240)
+  play_shots(tab, [shot(10, 55)])
   tab
 }
 
@@ -180,3 +195,17 @@ pub fn gains(tab: BrowserTab) -> List<Text> { tab.texts(css(".gain")) }
 
 pub const loss_of_two: List<Text> = ["The par of 2 is lost."]
 pub const par_of_one: List<Text> = ["This scenery lets your round win, so the par is now 1."]
+
+// These two are for Dogleg, in the workshop.
+pub fn expect_par(tab: BrowserTab, par: Int) {
+  expect losses(tab) == [] and tab.has_text(css(".advice"), "Its par is {par}. Only a new name, or")
+  expect my_fields(tab) == ["Dogleg: Par {par}"] and tab.is_visible("Copy link")
+}
+
+pub fn expect_no_par(tab: BrowserTab) {
+  expect my_fields(tab) == ["Dogleg: No par yet"] and not tab.is_visible("Copy link")
+  tab.click("Play")
+  expect score(tab)[2] == "–" and tab.is_disabled("Chart")
+  expect not tab.has_text(css(".briefing"), "Your best")
+  tab.click("Back to building")
+}

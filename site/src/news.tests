@@ -2,12 +2,14 @@
 import test_tabs { BrowserTab, css, wait }
 import ./fields { open_stored }
 import ./helpers {
-  Device, copy_level, enter, loss_of_two, losses, marked_level, move_piece, open_game, open_on,
-  place_of, play_long_win, play_short_win,
+  Device, copy_level, enter, expect_no_par, expect_par, gains, loss_of_two, losses, marked_level,
+  move_piece, my_fields, open_copy, open_dogleg, open_dogleg_to_tidy, open_game, open_on,
+  open_with_beam_on_shed, par_of_one, place_of, play_long_win, play_short_win, play_shots, score,
+  when_played,
 }
-import ./rules/course { long_win, short_win }
-import ./rules/field { Field }
-import ./rules/layout { dogleg, first_light }
+import ./rules/course { long_win, short_win, shot }
+import ./rules/field { Field, off_the_shed, there_and_back }
+import ./rules/layout { dogleg, first_light, place }
 
 with test_tabs
 
@@ -23,6 +25,85 @@ fn press(tab: BrowserTab, on_phone: Bool, target: Str) {
   // A tap that comes at once after the page has changed would count as a double press.
   wait(1s)
   if on_phone { tab.tap(target) } else { tab.click(target) }
+}
+
+// Lost pars.
+
+test "a change to a mirror, the tee, the tower or the sun is said to cost the par, until its Undo" {
+  set_time_limit(120s)
+  tab = open_dogleg_to_tidy()
+  move_piece(tab, "The shed", 571, 140)
+  for change in 0..4 {
+    match change {
+      0 => move_piece(tab, "Mirror B", 111, 504)
+      1 => move_piece(tab, "The tee", 241, 570)
+      2 => move_piece(tab, "The tower", 321, 140)
+      else => tab.type("Sun", "15°")
+    }
+
+    expect losses(tab) == loss_of_two and tab.has_text(css(".advice"), "win it, to set its par")
+    expect_no_par(tab)
+    tab.click("Undo")
+    expect_par(tab, 2)
+    expect place_of(tab, "The shed") == "571, 140"
+  }
+}
+
+test "an Undo is said to cost the par if it leaves none or a longer one" {
+  set_time_limit(120s)
+  had_par = each(false, true)
+  tab = open_dogleg()
+  if had_par { play_shots(tab, long_win) }
+  move_piece(tab, "The tower", 321, 140)
+  play_shots(tab, short_win)
+  tab.click("Undo")
+  expect losses(tab) == loss_of_two
+  expect my_fields(tab) == [if had_par { "Dogleg: Par 3" } else { "Dogleg: No par yet" }]
+}
+
+test "undoing a change to the scenery is said to cost a par that needed it" {
+  tab = open_copy()
+  move_piece(tab, "The shed", 340, 650)
+  enter(tab, "Down", "570")
+  play_shots(tab, off_the_shed)
+  tab.click("Undo")
+  expect losses(tab) == loss_of_two and not tab.is_visible("Copy link")
+}
+
+test "a lost par is no longer told of after its Undo or a win, or on another field" {
+  set_time_limit(120s)
+  tab = open_dogleg_to_tidy()
+  for next in 0..3 {
+    move_piece(tab, "The tower", 321, 140)
+    expect losses(tab) == loss_of_two
+    match next {
+      0 => tab.click("Undo")
+      1 => play_shots(tab, long_win)
+      else => tab.click("Copy to the workshop")
+    }
+
+    expect losses(tab) == []
+    if next == 1 { tab.click("Undo") }
+  }
+}
+
+test "a lost par is still told of after another move, until both are undone" {
+  tab = open_dogleg_to_tidy()
+  move_piece(tab, "The tower", 321, 140)
+  enter(tab, "Across", "322")
+  expect losses(tab) == loss_of_two
+  for _ in 0..2 { tab.click("Undo") }
+  expect_par(tab, 2)
+}
+
+test "a par that's lost to a half-typed place is told of, though Play was what took it in" {
+  tab = open_dogleg_to_tidy()
+  tab.type("Piece", "Mirror B")
+  tab.type("Across", "111")
+  tab.click("Play")
+  expect losses(tab) == loss_of_two and score(tab)[2] == "–"
+  tab.click("Back to building")
+  expect losses(tab) == loss_of_two
 }
 
 test "a par that's lost to a half-typed place is told of through later changes, until it's back" {
@@ -106,6 +187,62 @@ test "each par that's lost is told of, until that one or a better is back" {
   tab.click("Undo")
   expect losses(tab) == loss_of_two
 }
+
+test "on a phone, the advice is in view whole, beside the news of a lost par" {
+  tab = open_dogleg_to_tidy()
+  tab.resize(375, 667)
+  for (piece, across, down) in [
+    ("The shed", 570, 140), ("The shed", 570, 380), ("The tee", 241, 570),
+  ] {
+    if across == 241 { tab.click("Undo") }
+    move_piece(tab, piece, across, down)
+    (advice, findings) = (tab.bounding_box(css(".advice")), tab.bounding_box(css(".findings")))
+    expect advice.y + advice.height <= findings.y + findings.height
+  }
+}
+
+// Wins that scenery gives.
+
+test "a new par is told of through a later change, even by the click that took the place in" {
+  tab = open_with_beam_on_shed()
+  tab.type("Across", "570")
+  tab.click("Add a tank")
+  expect gains(tab) == par_of_one
+  tab.type("Sun", "15°")
+  expect gains(tab) == [] and losses(tab) == ["The par of 1 is lost."]
+}
+
+test "a win that scenery lets a longer round make is told of, whether or not it sets the par" {
+  set_time_limit(120s)
+  tab = open_game()
+  open_stored(tab, Field(:own("1"), "Copy", first_light(), aims: there_and_back))
+  move_piece(tab, "The shed", 320, 240)
+  play_shots(tab, [shot(0, 5), shot(180, 5), shot(0, 5), shot(180, 5), shot(10, 55)])
+  enter(tab, "Across", "570")
+  expect gains(tab) == ["This scenery lets your round win, in 5 shots."]
+  expect losses(tab) == [] and when_played(tab) == "7, 0, 3"
+
+  tab.click("Undo")
+  expect gains(tab) == [] and losses(tab) == ["The par of 3 is lost."]
+  move_piece(tab, "The hedge", 380, 570)
+  move_piece(tab, "The shed", 570, 240)
+  expect gains(tab) == ["This scenery lets your round win, so the par is now 5."]
+  expect losses(tab) == []
+}
+
+test "scenery that spoils the maker's round and lets a longer one win is said to do both" {
+  tab = open_game()
+  var layout = first_light()
+  layout.move(:prop(0), place(340, 570))
+  open_stored(tab, Field(:own("1"), "Copy", layout, aims: off_the_shed))
+  play_shots(tab, there_and_back)
+  tab.type("Piece", "The shed")
+  tab.click("Remove")
+  expect gains(tab) == ["This scenery lets your round win, so the par is now 3."]
+  expect losses(tab) == loss_of_two
+}
+
+// Refusals and other messages.
 
 fn open_hedge(width: Int, height: Int) -> BrowserTab {
   tab = open_game()
