@@ -3,9 +3,9 @@ import test_tabs { BrowserTab, css, wait }
 import ./fields { open_stored }
 import ./helpers {
   Device, copy_level, enter, expect_no_par, expect_par, gains, loss_of_two, losses, marked_level,
-  move_piece, my_fields, open_copy, open_dogleg, open_dogleg_to_tidy, open_game, open_on,
-  open_with_beam_on_shed, par_of_one, place_of, play_long_win, play_short_win, play_shots, score,
-  when_played,
+  move_piece, my_fields, open_copy, open_dogleg, open_dogleg_to_tidy, open_game,
+  open_in_another_tab, open_on, open_with_beam_on_shed, par_of_one, place_of, play_long_win,
+  play_short_win, play_shots, score, when_played,
 }
 import ./rules/course { long_win, short_win, shot }
 import ./rules/field { Field, off_the_shed, there_and_back }
@@ -188,6 +188,18 @@ test "each par that's lost is told of, until that one or a better is back" {
   expect losses(tab) == loss_of_two
 }
 
+test "a reload ends the news of a lost par and Undo's steps, but the round stays set aside" {
+  tab = open_dogleg_to_tidy()
+  move_piece(tab, "The shed", 570, 380)
+  expect losses(tab) == loss_of_two
+  tab.reload()
+  expect losses(tab) == [] and tab.is_disabled("Undo")
+  expect tab.has_text(css(".advice"), "This scenery spoils your winning round.")
+  move_piece(tab, "The shed", 570, 140)
+  expect gains(tab) == []
+  expect_par(tab, 2)
+}
+
 test "on a phone, the advice is in view whole, beside the news of a lost par" {
   tab = open_dogleg_to_tidy()
   tab.resize(375, 667)
@@ -240,6 +252,16 @@ test "scenery that spoils the maker's round and lets a longer one win is said to
   tab.click("Remove")
   expect gains(tab) == ["This scenery lets your round win, so the par is now 3."]
   expect losses(tab) == loss_of_two
+}
+
+test "another tab follows a par that scenery gives, and is told when Undo takes it back" {
+  set_time_limit(120s)
+  builder = open_with_beam_on_shed()
+  other = open_in_another_tab("First Light")
+  builder.click("Remove")
+  expect other.has_text(css(".advice"), "Its par is 1.") and other.is_visible("Copy link")
+  builder.click("Undo")
+  expect losses(other) == ["The par of 1 is lost."] and when_played(other) == "9, 1, –"
 }
 
 // Refusals and other messages.
@@ -333,6 +355,20 @@ test "a refusal goes with any other change, and with leaving, unless Play itself
   tab.type("Across", "900")
   tab.click("Play")
   expect tab.is_visible("Shoot") and refusals(tab) == ["0 to 720"]
+}
+
+test "a refusal is shown before a lost par, and a new name ends only the refusal" {
+  tab = open_dogleg_to_tidy()
+  move_piece(tab, "The tower", 321, 140)
+  enter(tab, "Across", "900")
+  expect tab.texts(css(".findings strong"))
+    == ["A place is a whole number of paces, from 0 to 720.", "The par of 2 is lost."]
+  enter(tab, "Name", "  Elbow  ")
+  expect tab.value("Name") == "Elbow" and refusals(tab) == [] and losses(tab) == loss_of_two
+  tab.click("Undo")
+  expect tab.value("Name") == "Dogleg" and losses(tab) == loss_of_two
+  tab.click("Undo")
+  expect_par(tab, 2)
 }
 
 test "no other message piles up either, however often its button is clicked" {

@@ -98,6 +98,18 @@ test "later changes don't alter a link, and opening it leaves the maker's own fi
   expect place_of(tab, "The shed") == "571, 140" and tab.address() == "/"
 }
 
+test "a link outlives its maker's field, and is passed on unchanged after a longer win" {
+  set_time_limit(120s)
+  tab = open_dogleg_with_par()
+  address = copy_link_in(tab)
+  for button in ["My fields", "Delete Dogleg", "Delete", "Close"] { tab.click(button) }
+  tab.visit(address)
+  expect standing(tab) == on_tee
+  play_long_win(tab)
+  expect score(tab) == ["2 of 2", "3", "2"] and copy_link_in(tab) == address
+  expect my_fields(tab) == [] and stars_in_day(tab) == 0
+}
+
 test "each sent field keeps its own round and best, though another has its name" {
   set_time_limit(120s)
   tab = open_game(address: the_link())

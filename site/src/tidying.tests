@@ -3,12 +3,12 @@ import test_tabs { css, wait }
 import ./fields { open_stored }
 import ./helpers {
   ball_place, copy_link_in, enter, expect_no_par, expect_par, gains, loss_of_two, losses,
-  move_piece, my_fields, notches, open_dogleg, open_dogleg_to_tidy, open_game,
+  move_piece, my_fields, notches, open_copy, open_dogleg, open_dogleg_to_tidy, open_game,
   open_half_played_dogleg, open_in_another_tab, open_with_beam_on_shed, par_of_one, place_of,
   play_long_win, play_short_win, play_shots, score, take_shot, when_played,
 }
 import ./rules/course { shot }
-import ./rules/field { Field }
+import ./rules/field { Field, after_taps }
 import ./rules/layout { Stand, first_light, place }
 
 with test_tabs
@@ -134,6 +134,18 @@ test "a shed in the ball's way sets a half-played round aside, until it's moved 
   expect when_played(tab) == "7 12, 1, –"
 }
 
+test "a half-played round that's set aside doesn't come back once another has been begun" {
+  set_time_limit(120s)
+  tab = open_dogleg()
+  play_shots(tab, [shot(90, 30)])
+  move_piece(tab, "The shed", 340, 570)
+  expect when_played(tab) == "7 12, 0, –"
+  play_shots(tab, [shot(0, 5)])
+  move_piece(tab, "The shed", 570, 140)
+  tab.click("Play")
+  expect score(tab)[1] == "1" and ball_place(tab) == "translate(240,561.5)"
+}
+
 test "another tab follows the scenery, keeps the half-played round, and is told of a lost par" {
   set_time_limit(120s)
   builder = open_half_played_dogleg()
@@ -193,4 +205,22 @@ test "removing a shed shortens a maker's round that then wins sooner, until its 
   tab.click("Back to building")
   tab.click("Undo")
   expect my_fields(tab) == ["Copy: Par 2"] and losses(tab) == ["The par of 1 is lost."]
+}
+
+test "a round of 21 shots that scenery lets win is a best score but no par, until its Undo" {
+  set_time_limit(120s)
+  tab = open_copy()
+  move_piece(tab, "The shed", 320, 240)
+  play_shots(tab, after_taps(10, [shot(10, 55)]))
+  tab.click("Remove")
+  expect gains(tab) == ["This scenery lets your round win, in 21 shots."]
+  expect not tab.is_visible("Copy link") and when_played(tab) == "7, 0, –"
+  tab.click("Play")
+  expect tab.has_text(css(".briefing"), "Your best is 21.")
+  tab.click("Back to building")
+
+  tab.click("Undo")
+  expect losses(tab) == [] and gains(tab) == [] and when_played(tab) == "9, 21, –"
+  tab.click("Play")
+  expect not tab.has_text(css(".briefing"), "Your best")
 }

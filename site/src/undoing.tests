@@ -2,8 +2,9 @@
 import test_tabs { css }
 import ./fields { open_stored }
 import ./helpers {
-  enter, expect_par, losses, move_piece, open_copy, open_dogleg, open_game, open_half_played_dogleg,
-  open_in_another_tab, place_of, play_shots, score, when_played,
+  enter, expect_par, gains, losses, move_piece, open_copy, open_dogleg, open_game,
+  open_half_played_dogleg, open_in_another_tab, par_of_one, place_of, play_shots, score,
+  when_played,
 }
 import ./rules/course { long_win, short_win, shot }
 import ./rules/field { Field }
@@ -122,4 +123,18 @@ test "whatever way the shed went, undoing all its moves keeps what undoing one m
   while tab.is_enabled("Undo") { tab.click("Undo") }
   expect place_of(tab, "The shed") == "570, 140" and when_played(tab) == standing
   expect losses(tab) == []
+}
+
+test "an Undo that takes the shed out of the beam's way gives the par, and says so" {
+  tab = open_copy()
+  tab.type("Piece", "The shed")
+  enter(tab, "Down", "240")
+  enter(tab, "Across", "320")
+  play_shots(tab, [shot(10, 55)])
+  tab.click("Undo")
+  expect place_of(tab, "The shed") == "570, 240" and gains(tab) == par_of_one
+  expect when_played(tab) == "7, 0, 1"
+  tab.click("Play")
+  tab.click("Chart")
+  expect tab.texts(css(".charted")) == ["9"] and tab.has_text(css(".briefing"), "Your best is 1.")
 }
