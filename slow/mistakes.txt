@@ -449,8 +449,8 @@ src/rules/kept.stet, caught by rules/kept.tests
 
 A long round never comes back
 src/rules/replay.stet, caught by proof
-- if not game.shoot(:player, aim) { return
-+ if count > 5000 or not game.shoot(:player, aim) { return
+- if not game.shoot(:player, aim) { break }
++ if count > 5000 or not game.shoot(:player, aim) { break }
 
 A round is kept in place of the stars
 src/rounds.stet, caught by proof

@@ -10,7 +10,24 @@ pub spec fn starts_alike(game: Game, course: Course) -> Bool {
   identical(game.course.start(), course.start())
 }
 
-// It's none if the round is won before its last shot.
+// Takes these shots from the tee, and stops early only if one of them wins.
+fn play_until_won(course: Course, aims: [Aim]) -> Game {
+  claim result.course == course and result.shooter == :player and not result.round.is_moving()
+  claim aims.starts_with(result.aims) and (result.aims == aims or result.round.is_won())
+
+  var game = Game(course)
+  for count, aim in aims {
+    invariant game.aims == aims[..count] and not game.round.is_moving()
+
+    if not game.shoot(:player, aim) { break }
+    while game.round.is_moving() { _ = game.tick() }
+  }
+
+  game.forget_shot()
+  game
+}
+
+// The round as all of these shots leave it. It's none if it's won before the last of them.
 pub fn replay(course: Course, aims: [Aim]) -> Game? {
   claim if result is some(back) {
     back.course == course
@@ -28,32 +45,21 @@ pub fn replay(course: Course, aims: [Aim]) -> Game? {
     }
   }
 
-  var game = Game(course)
-  for count, aim in aims {
-    invariant game.aims == aims[..count] and not game.round.is_moving()
-
-    prove every left: Game {
-      if starts_alike(left, course) and left.aims == aims { game.round.can_shoot() }
-    } by {
-      if starts_alike(left, course) and left.aims == aims { same_shots_agree(game, left, count) }
-    }
-
-    if not game.shoot(:player, aim) { return none }
-    while game.round.is_moving() { _ = game.tick() }
-  }
-
-  game.forget_shot()
+  game = play_until_won(course, aims)
   prove every left: Game {
     if starts_alike(left, course) and left.aims == aims and not left.round.is_moving() {
-      identical(game.round, left.round) and identical(game.earlier, left.earlier)
+      game.aims == aims
+        and identical(game.round, left.round)
+        and identical(game.earlier, left.earlier)
     }
   } by {
     if starts_alike(left, course) and left.aims == aims and not left.round.is_moving() {
-      same_shots_make_one_game(game, left)
+      same_shots_agree(left, game, game.aims.size)
+      same_shots_make_one_game(left, game)
     }
   }
 
-  game
+  if game.aims.size == aims.size { game } else { none }
 }
 
 pub spec fn is_won_along(left: Game, course: Course, aims: [Aim]) -> Bool {
@@ -73,33 +79,17 @@ pub fn first_win(course: Course, aims: [Aim]) -> Game? {
     if is_won_along(left, course, aims) { result is some(win) and win.aims == left.aims }
   }
 
-  var game = Game(course)
-  for count, aim in aims {
-    invariant game.aims == aims[..count] and not game.round.is_moving()
-    invariant every left: Game {
-      if is_won_along(left, course, aims) { count <= left.aims.size }
-    }
-
-    prove every left: Game {
-      if is_won_along(left, course, aims) {
-        identical(game.round, round_after(left.earlier, left.round, count))
-      }
-    } by {
-      if is_won_along(left, course, aims) { same_shots_agree(left, game, count) }
-    }
-
-    if not game.shoot(:player, aim) { break }
-    while game.round.is_moving() { _ = game.tick() }
-  }
-
+  game = play_until_won(course, aims)
   prove every left: Game {
     if is_won_along(left, course, aims) {
       identical(game.round, left.round) and game.aims == left.aims
     }
   } by {
-    if is_won_along(left, course, aims) { wins_on_the_same_shot(game, left) }
+    if is_won_along(left, course, aims) {
+      same_shots_agree(left, game, min(left.aims.size, game.aims.size))
+      wins_on_the_same_shot(game, left)
+    }
   }
 
-  game.forget_shot()
   if game.round.is_won() { game } else { none }
 }
