@@ -534,8 +534,8 @@ src/rules/field.stet, caught by proof
 
 A win of 21 shots gives a par
 src/rules/field.stet, caught by proof
-- taken < (@par() else longest_par + 1)
-+ taken < (@par() else longest_par + 2)
+- taken <= longest_par and
++ taken <= longest_par + 1 and
 
 Beating a sent field's par changes it
 src/rules/field.stet, caught by proof
@@ -603,7 +603,7 @@ src/rules/layout.stet, caught by proof
 
 Tidying: a shed keeps the par, whether or not the round still wins
 src/rules/field.stet, caught by proof
--     Field.earned(@id, @name, layout, @aims, @best)
+-     Field.with_round_and_best(@id, @name, layout, @aims, @best)
 +     Field { ..self, layout }
 
 Tidying: a round that's set aside is forgotten
@@ -613,13 +613,13 @@ src/rules/field.stet, caught by proof
 
 Tidying: Undo drops a shorter win
 src/rules/field.stet, caught by proof
-- else { _ = @play_again(win.aims) }
-+ else if @par() is none { _ = @play_again(win.aims) }
+- else { _ = @record_first_win(win.aims) }
++ else if @par() is none { _ = @record_first_win(win.aims) }
 
 Tidying: a longer par isn't a lost one
 src/rules/field.stet, caught by proof
-- and par <= had { none }
-+ and par <= had + 1 { none }
+- if @has_par_within(had) { none }
++ if @has_par_within(had + 1) { none }
 
 Tidying: a round that's set aside isn't stored
 src/fields.stet, caught by tidying.tests
@@ -665,8 +665,8 @@ src/rules/draft.stet, caught by rules/draft.tests
 
 Wins: a maker's round that wins sooner isn't tried
 src/rules/field.stet, caught by proof
-- _ = @play_again(copy @aims)
-+ _ = @play_again([])
+- _ = @record_first_win(copy @aims)
++ _ = @record_first_win([])
 
 Wins: a round that scenery finished isn't given back
 src/rules/draft.stet, caught by rules/draft.tests

@@ -51,7 +51,7 @@ claim before fields.delete(_) { dialog.confirm returned true }
 claim never uses Game.tick except [
   play.advance,
   KeptRound.resume,
-  field_rules.Field.new,
+  field_rules.Field.with_round,
   replay.first_win,
 ]
 

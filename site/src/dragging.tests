@@ -120,7 +120,7 @@ test "a place that's half typed goes to its own piece, when a finger then takes 
 // Dogleg with its par of 2, on a page that's scrolled until "Copy link" shows, and then by `more`.
 fn open_scrolled(device: Device, more: F64 = 0.0) -> BrowserTab {
   tab = open_on(device)
-  open_stored(tab, field_rules.Field(:own("1"), "Dogleg", dogleg(), aims: short_win))
+  open_stored(tab, field_rules.Field.with_round(:own("1"), "Dogleg", dogleg(), short_win))
   link = tab.bounding_box("Copy link")
   tab.scroll_by(css(".nameplate"), 0.0, link.y + link.height - F64(device.height) + more)
   wait(1s)

@@ -50,7 +50,7 @@ fn find_sent(code: Str) -> Field? {
 // The maker's round is played again, so one that's damaged costs the field only its par.
 fn find_own(id: FieldId) -> Field? {
   stored = try json.try_decode<OwnField>(try Storage.get(:local, key_of(id)))
-  Field.earned(id, stored.name, stored.layout, stored.round, stored.best)
+  Field.with_round_and_best(id, stored.name, stored.layout, stored.round, stored.best)
 }
 
 fn serials() -> List<Text> {

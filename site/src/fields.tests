@@ -363,7 +363,7 @@ fn largest(serial: Int) -> Field {
   layout.mirrors[1].start = 9
   layout.props[0] = Fixture { place: place(360, 660), shape: :hedge(:across, 419) }
   round = after_taps(9, [Aim { bearing: 180, power: 5 }, Aim { bearing: 640, power: 60 }])
-  Field(:own("{serial}"), "{"🌞".repeat(22)}{serial}", layout, aims: round)
+  Field.with_round(:own("{serial}"), "{"🌞".repeat(22)}{serial}", layout, round)
 }
 
 test "twenty of the largest fields are listed, and one is sent and played in another browser" {

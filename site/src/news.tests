@@ -16,7 +16,7 @@ with test_tabs
 // Dogleg with its par of 2, and mirror B chosen.
 fn open_with_par_of_two(on_phone: Bool = false) -> BrowserTab {
   tab = if on_phone { open_on(Device { width: 390, height: 800 }) } else { open_game() }
-  open_stored(tab, Field(:own("1"), "Dogleg", dogleg(), aims: short_win))
+  open_stored(tab, Field.with_round(:own("1"), "Dogleg", dogleg(), short_win))
   tab.type("Piece", "Mirror B")
   tab
 }
@@ -175,7 +175,7 @@ test "the news goes when the field is won or left, and once it's been seen, isn'
 test "each par that's lost is told of, until that one or a better is back" {
   set_time_limit(120s)
   tab = open_game()
-  open_stored(tab, Field(:own("1"), "Dogleg", dogleg(), aims: long_win))
+  open_stored(tab, Field.with_round(:own("1"), "Dogleg", dogleg(), long_win))
   move_piece(tab, "The tower", 321, 140)
   tab.click("Play")
   play_short_win(tab)
@@ -227,7 +227,7 @@ test "a new par is told of through a later change, even by the click that took t
 test "a win that scenery lets a longer round make is told of, whether or not it sets the par" {
   set_time_limit(120s)
   tab = open_game()
-  open_stored(tab, Field(:own("1"), "Copy", first_light(), aims: there_and_back))
+  open_stored(tab, Field.with_round(:own("1"), "Copy", first_light(), there_and_back))
   move_piece(tab, "The shed", 320, 240)
   play_shots(tab, [shot(0, 5), shot(180, 5), shot(0, 5), shot(180, 5), shot(10, 55)])
   enter(tab, "Across", "570")
@@ -246,7 +246,7 @@ test "scenery that spoils the maker's round and lets a longer one win is said to
   tab = open_game()
   var layout = first_light()
   layout.move(:prop(0), place(340, 570))
-  open_stored(tab, Field(:own("1"), "Copy", layout, aims: off_the_shed))
+  open_stored(tab, Field.with_round(:own("1"), "Copy", layout, off_the_shed))
   play_shots(tab, there_and_back)
   tab.type("Piece", "The shed")
   tab.click("Remove")

@@ -114,7 +114,7 @@ test "whatever way the shed went, undoing all its moves keeps what undoing one m
   set_time_limit(120s)
   (aim, standing) = each((long_win[1], "9 11, 2, 3"), (short_win[1], "7 12, 0, 2"))
   tab = open_game()
-  open_stored(tab, Field(:own("1"), "Dogleg", dogleg(), aims: long_win))
+  open_stored(tab, Field.with_round(:own("1"), "Dogleg", dogleg(), long_win))
   play_shots(tab, [shot(10, 55)])
   tab.type("Piece", "The shed")
   for (box, text) in detours[each(0..detours.size)] { enter(tab, box, text) }

@@ -12,7 +12,7 @@ pub fn Draft.resumed(self) -> Game? { (try @round).resume(try @field.course()) }
 
 // If the half-played round now wins, it counts and is over, and this returns its shots.
 fn Draft.finish_round(edit self) -> Int? {
-  shots = try @field.play_again((try @round).aims)
+  shots = try @field.record_first_win((try @round).aims)
   @round = none
   shots
 }
@@ -98,7 +98,7 @@ fn Draft.take_back(edit self, before: Draft, since: Played) -> Int? {
 
   // The latest round's win counts even if an earlier round comes back in its place.
   latest = if since.sittings.last()?.round is some(round) and round != @round {
-    @field.play_again(round.aims)
+    @field.record_first_win(round.aims)
   } else {
     none
   }

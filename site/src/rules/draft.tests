@@ -157,7 +157,8 @@ test "however a field is tidied, won and undone, it reloads as it was, and its l
       history.push(before)
     }
 
-    expect Field.earned(field.id, field.name, field.layout, field.aims, field.best) == field
+    expect Field.with_round_and_best(field.id, field.name, field.layout, field.aims, field.best)
+      == field
     if code_of(field) is some(code) {
       sent = field_in(code) else panic("its link is refused")
       expect sent.layout == field.layout and won(sent, field.aims).round.shots == field.par()

@@ -13,7 +13,7 @@ pub const longest_par = 20
 pub type Name = Text where 1 <= it.char_count() <= 24, "A name has 1 to 24 characters."
 
 // `aims` are the maker's shots, and `makers_win` is their round, as it ended. While scenery spoils
-// that, there's no win, and the shots are kept for when it's out of the way.
+// that round it's set aside: there's no win, and the shots are kept until they can win again.
 pub type Field {
   pub readonly id: FieldId,
   pub readonly name: Name,
@@ -41,8 +41,11 @@ pub spec fn wins(aims: [Aim], id: FieldId, layout: Layout) -> Bool {
   aims.size <= 20 and any win: Game { is_win_on(win, id, layout) and win.aims == aims }
 }
 
+// A par is 20 at most, so counting no par as 21 makes it worse than any.
+pub spec fn par_or_worst(field: Field) -> Int { field.par() else 21 }
+
 pub spec fn is_as_good_as(field: Field, other: Field) -> Bool {
-  (field.par() else 21) <= (other.par() else 21)
+  par_or_worst(field) <= par_or_worst(other)
     and if other.best is some(had) { field.best is some(best) and best <= had }
 }
 
@@ -52,13 +55,17 @@ pub spec fn has_any_win_by(field: Field, aims: [Aim]) -> Bool {
     if is_win_on(win, field.id, field.layout) and aims.starts_with(win.aims) {
       field.best is some(best)
         and best <= win.round.shots
-        and (win.round.shots > 20 or (field.par() else 21) <= win.round.shots)
+        and (win.round.shots > 20 or par_or_worst(field) <= win.round.shots)
     }
   }
 }
 
-// It has no par unless `aims` win it on their last shot, and are few enough.
-pub fn Field.new(id: FieldId, name: Name, layout: Layout, aims: [Aim] = []) -> Field {
+// Nothing has been won on it.
+pub fn Field.new(id: FieldId, name: Name, layout: Layout) -> Field { Field { id, name, layout } }
+
+// These shots are taken whole as the maker's round. It's set aside unless they win on their last
+// shot, and are few enough.
+pub fn Field.with_round(id: FieldId, name: Name, layout: Layout, aims: [Aim]) -> Field {
   claim result.id == id and result.name == name and result.layout == layout and result.best is none
   claim result.aims == aims
   claim every win: Game {
@@ -77,9 +84,15 @@ pub fn Field.new(id: FieldId, name: Name, layout: Layout, aims: [Aim] = []) -> F
   field
 }
 
-// The player's own field, with what they've earned on it. A best score that was the maker's round's
-// stands or falls with that round.
-pub fn Field.earned(id: FieldId, name: Name, layout: Layout, aims: [Aim], best: Shots?) -> Field {
+// The same, for the player's own field. A best score that was the maker's round's stands or falls
+// with that round.
+pub fn Field.with_round_and_best(
+  id: FieldId,
+  name: Name,
+  layout: Layout,
+  aims: [Aim],
+  best: Shots?,
+) -> Field {
   claim result.id == id and result.name == name and result.layout == layout and result.aims == aims
   claim if wins(aims, id, layout) { result.par() == aims.size }
   claim if result.par() is some(par) {
@@ -90,7 +103,7 @@ pub fn Field.earned(id: FieldId, name: Name, layout: Layout, aims: [Aim], best: 
     result.best is none
   }
 
-  var field = Field(id, name, layout, aims: aims)
+  var field = Field.with_round(id, name, layout, aims)
   if field.par() is some(par) {
     field.best = par
   } else if best is some(shots) and (aims.is_empty() or shots > longest_par) {
@@ -107,23 +120,28 @@ pub fn Field.is_own(self) -> Bool { @id is :own(_) }
 
 pub fn Field.par(self) -> Int? { @makers_win?.round.shots }
 
+// Whether it has a par of this many shots or fewer.
+fn Field.has_par_within(self, shots: Int) -> Bool { @par() is some(par) and par <= shots }
+
+pub fn Field.has_round_set_aside(self) -> Bool { @makers_win is none and not @aims.is_empty() }
+
 // The par that it had before, if it now has none or a longer one.
 pub fn Field.par_lost_since(self, before: Field) -> Int? {
-  claim (result is not none) == ((@par() else 21) > (before.par() else 21))
+  claim (result is not none) == (par_or_worst(self) > par_or_worst(before))
   claim result is none or result == before.par()
 
   had = try before.par()
-  if @par() is some(par) and par <= had { none } else { had }
+  if @has_par_within(had) { none } else { had }
 }
 
 // Of the pars that were `lost` already, and the one from before a change, those that it's now
 // without, and has none better than.
 pub fn Field.pars_still_lost(self, before: Field, lost: [Int]) -> List<Int> {
   claim every par in 1..=20 {
-    result.has(par) == ((lost.has(par) or before.par() == par) and (@par() else 21) > par)
+    result.has(par) == ((lost.has(par) or before.par() == par) and par_or_worst(self) > par)
   }
 
-  var pars = lost.filter(had => had < (@par() else longest_par + 1))
+  var pars = lost.filter(had => not @has_par_within(had))
   if @par_lost_since(before) is some(par) and not pars.has(par) { pars.push(par) }
   pars
 }
@@ -140,7 +158,7 @@ pub fn Field.record_win(edit self, game: Game) {
   spec is_win = is_win_on(game, old @id, old @layout)
   claim @name == old @name and @layout == old @layout
   claim if is_win { @best == min(shots, old @best else shots) } else { identical(self, old self) }
-  claim if is_win and @id is :own(_) and shots <= 20 and shots < (old @par() else 21) {
+  claim if is_win and @id is :own(_) and shots <= 20 and shots < par_or_worst(old self) {
     identical(@makers_win, some(game))
   } else {
     identical(@makers_win, old @makers_win) and @aims == old @aims
@@ -150,15 +168,15 @@ pub fn Field.record_win(edit self, game: Game) {
   if id != @id or sound.layout != @layout or not game.is_players_win() { return }
   taken = Shots.of(game.round.shots) else return
   @note_score(taken)
-  if @is_own() and taken < (@par() else longest_par + 1) {
+  if @is_own() and taken <= longest_par and not @has_par_within(taken) {
     @aims = game.aims
     @makers_win = game
   }
 }
 
-// Plays shots that the player made among other scenery. If one of them wins here, that counts as
-// their win, and this returns how many it took.
-pub fn Field.play_again(edit self, aims: [Aim]) -> Int? {
+// Replays shots that the player made among other scenery. The first of them to win here is
+// recorded as their win, and this returns how many it took.
+pub fn Field.record_first_win(edit self, aims: [Aim]) -> Int? {
   claim @name == old @name and @layout == old @layout
   claim if @is_own() { has_any_win_by(self, aims) }
   claim if result is some(shots) {
@@ -173,7 +191,7 @@ pub fn Field.play_again(edit self, aims: [Aim]) -> Int? {
 
   // Only a shorter win by these very shots takes the place of the maker's round.
   claim (@aims == old @aims and @par() == old @par())
-    or (aims.starts_with(@aims) and @par() == @aims.size and @aims.size < (old @par() else 21))
+    or (aims.starts_with(@aims) and @par() == @aims.size and @aims.size < par_or_worst(old self))
 
   win = try first_win(try @course(), aims)
   @record_win(win)
@@ -215,7 +233,7 @@ pub fn Field.lay_out(edit self, layout: Layout) {
 
   if layout == @layout { return }
   self = if layout.is_same_but_for_scenery(@layout) {
-    Field.earned(@id, @name, layout, @aims, @best)
+    Field.with_round_and_best(@id, @name, layout, @aims, @best)
   } else {
     Field(@id, @name, layout)
   }
@@ -230,7 +248,7 @@ pub fn Field.lay_out(edit self, layout: Layout) {
       }
     }
   } else {
-    _ = @play_again(copy @aims)
+    _ = @record_first_win(copy @aims)
   }
 }
 
@@ -269,7 +287,7 @@ pub fn Field.take_back(edit self, before: Field, since: [Win]) {
   self = before
   if not is_scenery { return }
   for win in since {
-    if win.shots > longest_par { @note_score(win.shots) } else { _ = @play_again(win.aims) }
+    if win.shots > longest_par { @note_score(win.shots) } else { _ = @record_first_win(win.aims) }
   }
 
   if @par() is none

@@ -42,7 +42,7 @@ test "a win of 21 shots is a score but no par, and one of 20 is both" {
   expect field.par() == 20 and field.best == 20
 }
 
-fn par_of(aims: [Aim]) -> Int? { Field(:sent("a"), "Dogleg", dogleg(), aims: aims).par() }
+fn par_of(aims: [Aim]) -> Int? { Field.with_round(:sent("a"), "Dogleg", dogleg(), aims).par() }
 
 test "shots give a par only if they win on the last, and are 20 at most" {
   expect par_of(short_win) == 2 and par_of(after_taps(9, short_win)) == 20
@@ -51,7 +51,7 @@ test "shots give a par only if they win on the last, and are 20 at most" {
 }
 
 test "beating a sent field's par doesn't change it" {
-  var field = Field(:sent("a"), "Dogleg", dogleg(), aims: long_win)
+  var field = Field.with_round(:sent("a"), "Dogleg", dogleg(), long_win)
   field.record_win(won(field, short_win))
   expect field.par() == 3 and field.best == 2
 }
@@ -136,8 +136,10 @@ test "scenery in a beam's way, or too near the fence, sets the par aside until i
   var field = dogleg_won_by(short_win)
   field.lay_out(each(with_shed_at(570, 380), with_shed_at(643, 140)))
   expect field.par() is none and field.best is none and field.chart() is none
+  expect field.has_round_set_aside()
   field.lay_out(with_shed_at(570, 300))
   expect field.par() == 2 and field.best == 2 and field.chart() == some([9, 10])
+  expect not field.has_round_set_aside() and not own_dogleg().has_round_set_aside()
 }
 
 test "a round that's set aside goes with a change to a mirror, even one that's put back" {

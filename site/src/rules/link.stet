@@ -28,7 +28,7 @@ pub fn field_in(code: Str) -> Field? {
   }
 
   parcel = try bytes.try_decode<Parcel>(try unsealed(code))
-  field = Field(:sent(code), parcel.name, parcel.layout, aims: parcel.round)
+  field = Field.with_round(:sent(code), parcel.name, parcel.layout, parcel.round)
   if field.par() is none { none } else { field }
 }
 

@@ -9,7 +9,7 @@ pub fn forged(layout: Layout, round: [Aim], name: Name = "Dogleg") -> Text {
 
 test "a link opens the field, the name and the round that were put in it" (name: Name) {
   for aims in [short_win, after_taps(9, short_win)] {
-    mine = Field(:own("1"), name, dogleg(), aims: aims)
+    mine = Field.with_round(:own("1"), name, dogleg(), aims)
     code = code_of(mine) else panic("it has no link")
     sent = field_in(code) else panic("it's refused")
     expect sent.name == name and sent.layout == dogleg() and sent.makers_round() == aims

@@ -23,7 +23,7 @@ test "new scenery goes where the maker's round still wins, though the middle is 
   for aims in [short_win, long_win] {
     at = free_place(with_prop(shape, place(360, 360)), :prop(3), trail: trail(played(aims)))
     layout = with_prop(shape, at else panic("there's no room"))
-    expect Field(:own("1"), "Dogleg", layout, aims: aims).par() == aims.size
+    expect Field.with_round(:own("1"), "Dogleg", layout, aims).par() == aims.size
   }
 }
 

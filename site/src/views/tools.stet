@@ -96,7 +96,7 @@ view Findings() {
       <p class="advice">
         if play.par is some(par) {
           "Its par is {par}. Only a new name, or scenery that doesn't spoil your winning round, will keep it."
-        } else if fields.open?.aims.is_empty() == false {
+        } else if fields.open is some(field) and field.has_round_set_aside() {
           "This scenery spoils your winning round. Change the scenery, or win the field again."
         } else {
           "Drag a piece to move it, or type its place. Then play, and win it, to set its par."
