@@ -544,8 +544,8 @@ src/rules/field.stet, caught by proof
 
 Undoing a new name drops the par
 src/rules/field.stet, caught by proof
-- if before.layout == @layout { return }
-+ if before.layout == @layout { self = before }
+- :name_only => @name = before.name
++ :name_only => self = before
 
 A link's checksum is ignored
 src/rules/link.stet, caught by rules/link.tests
@@ -571,8 +571,8 @@ src/play.stet, caught by proof
 
 A change keeps the half-played round
 src/rules/draft.stet, caught by fields.tests
-- (@field.layout) { @round = none }
-+ (@field.layout) { @round = copy @round }
+- :more_than_scenery { @round = none }
++ :more_than_scenery { @round = copy @round }
 
 Undo doesn't restore the half-played round
 src/workshop.stet, caught by fields.tests
@@ -603,8 +603,8 @@ src/rules/layout.stet, caught by proof
 
 Tidying: a shed keeps the par, whether or not the round still wins
 src/rules/field.stet, caught by proof
--     Field.with_round_and_best(@id, @name, layout, @aims, @best)
-+     Field { ..self, layout }
+- Field.with_round_and_best(@id, @name, layout, @aims, @best)
++ Field { ..self, layout }
 
 Tidying: a round that's set aside is forgotten
 src/rules/field.stet, caught by proof

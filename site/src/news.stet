@@ -1,6 +1,7 @@
 // What the page has to tell the player about their fields.
 import widgets/toasts
 import ./fields
+import ./rules/draft { SceneryWin }
 import ./rules/field { Field }
 
 pub var lost_pars: List<Int> = []
@@ -9,10 +10,7 @@ pub var lost_pars: List<Int> = []
 var just_lost: List<Int> = []
 var field_name = ""
 
-// A win that scenery has let a round make.
-pub data Gain { shots: Int, is_new_par: Bool }
-
-pub var gain: Gain? = none
+pub var gain: SceneryWin? = none
 
 pub table Refusal | words: Str {
   place           | "A place is a whole number of paces, from 0 to 720."
@@ -37,7 +35,7 @@ pub fn move_on() {
 }
 
 pub fn note_change(before: Field, now: Field) {
-  if now.par() != before.par() or not now.layout.is_same_but_for_scenery(before.layout) {
+  if now.par() != before.par() or before.layout.change_to(now.layout) == :more_than_scenery {
     forget_gain()
   }
 
@@ -47,8 +45,8 @@ pub fn note_change(before: Field, now: Field) {
 }
 
 // Like any win, it ends the news of a lost par, but not before that's been shown.
-pub fn note_gain(shots: Int, before: Field, now: Field) {
-  @gain = Gain { shots, is_new_par: now.par() == shots and before.par() != shots }
+pub fn note_gain(win: SceneryWin) {
+  @gain = win
   @lost_pars = @just_lost
 }
 

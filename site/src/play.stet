@@ -177,5 +177,5 @@ fn record_win(game: Game) {
 
   if game.course is :level(_) { return saved.record_win(game) }
   fields.record_win(game)
-  workshop.note_win(Win { shots: game.round.shots, aims: game.aims })
+  workshop.note_win(Win.of(game))
 }

@@ -9,7 +9,7 @@ import ./news
 import ./play
 import ./rounds
 import ./rules/course { FieldId }
-import ./rules/draft { Changes, Draft }
+import ./rules/draft { Changes, Draft, SceneryWin }
 import ./rules/field { Field, Name, Win }
 import ./rules/layout { Fixture, Layout, Piece, Place, Shape, Stand }
 import ./rules/light { Light }
@@ -112,12 +112,12 @@ fn open_draft() -> Draft? {
   Draft { field, round: rounds.on_field(field.id) }
 }
 
-fn save(before: Draft, after: Draft, new_win: Int? = none) {
+fn save(before: Draft, after: Draft, new_win: SceneryWin? = none) {
   if after.round != before.round { rounds.set_on_field(before.field.id, after.round) }
   fields.save_open(after.field)
   news.move_on()
   news.note_change(before.field, after.field)
-  if new_win is some(shots) { news.note_gain(shots, before.field, after.field) }
+  if new_win is some(win) { news.note_gain(win) }
 }
 
 pub fn rename(typed: Str) {

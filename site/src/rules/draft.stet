@@ -4,24 +4,31 @@ import ./field { Field, Win, has_any_win_by, is_win_on }
 import ./game { Game }
 import ./kept { KeptRound }
 import ./layout { Layout }
+import ./progress { Shots }
 import ./replay { first_win }
 
 pub data Draft { field: Field, round: KeptRound? = none }
 
 pub fn Draft.resumed(self) -> Game? { (try @round).resume(try @field.course()) }
 
-// If the half-played round now wins, it counts and is over, and this returns its shots.
-fn Draft.finish_round(edit self) -> Int? {
-  shots = try @field.record_first_win((try @round).aims)
+// If the half-played round now wins, it counts and is over.
+fn Draft.finish_round(edit self) -> Win? {
+  win = try @field.record_first_win((try @round).aims)
   @round = none
-  shots
+  win
 }
 
-fn fewest(shots: [Int?]) -> Int? { shots.filter_map(count => count).min() }
+// A win that a change of scenery, or its Undo, has let a round make.
+pub data SceneryWin { shots: Shots, is_new_par: Bool }
+
+// Several rounds may win at once, and the shortest stands for them all.
+fn SceneryWin.shortest(wins: [Win?], par_before: Int?, par_now: Int?) -> SceneryWin? {
+  shots = try wins.filter_map(win => win?.shots).min()
+  SceneryWin { shots, is_new_par: par_now == shots and par_before != shots }
+}
 
 // A round that scenery spoils can stay, since it only comes back if its shots end as they did.
-// Returns the shots of the shortest new win that the scenery has let a round make.
-pub fn Draft.lay_out(edit self, layout: Layout) -> Int? {
+pub fn Draft.lay_out(edit self, layout: Layout) -> SceneryWin? {
   spec is_tidying =
     layout != old @field.layout and layout.is_same_but_for_scenery(old @field.layout)
 
@@ -42,11 +49,12 @@ pub fn Draft.lay_out(edit self, layout: Layout) -> Int? {
     }
   }
 
-  if not layout.is_same_but_for_scenery(@field.layout) { @round = none }
-  had = @field.aims.size
+  if @field.layout.change_to(layout) == :more_than_scenery { @round = none }
+  (par_before, shots_before) = (@field.par(), @field.aims.size)
   @field.lay_out(layout)
-  sooner = if @field.aims.size < had { @field.par() } else { none }
-  fewest([sooner, @finish_round()])
+  sooner = if @field.aims.size < shots_before { @field.makers_win.map(Win.of) } else { none }
+  finished = @finish_round()
+  SceneryWin.shortest([sooner, finished], par_before, @field.par())
 }
 
 // The half-played round as the player left it, and the layout that they played it on. It's
@@ -77,7 +85,7 @@ fn Draft.outlasts(self, sitting: Sitting) -> Bool {
 // Goes back to how it was before a change, with what's been played since. What scenery has done to
 // the rounds meanwhile plays no part, so neither do the places that it has been in. This changes
 // the scenery too, so it returns what `lay_out` does.
-fn Draft.take_back(edit self, before: Draft, since: Played) -> Int? {
+fn Draft.take_back(edit self, before: Draft, since: Played) -> SceneryWin? {
   require before.field.id == @field.id
   claim if before.field.layout != old @field.layout
       and since.wins.is_empty()
@@ -85,11 +93,11 @@ fn Draft.take_back(edit self, before: Draft, since: Played) -> Int? {
     identical(self, before)
   }
 
-  is_new_name = before.field.layout == @field.layout
+  (change, par_before) = (@field.layout.change_to(before.field.layout), @field.par())
   @field.take_back(before.field, since.wins)
-  if is_new_name { return none }
+  if change == :name_only { return none }
   is_as_played = @field.aims == before.field.aims or since.wins.any(win => win.aims == @field.aims)
-  sooner = if is_as_played { none } else { @field.par() }
+  sooner = if is_as_played { none } else { @field.makers_win.map(Win.of) }
 
   @round = before.round
   for sitting in since.sittings {
@@ -103,7 +111,8 @@ fn Draft.take_back(edit self, before: Draft, since: Played) -> Int? {
     none
   }
 
-  fewest([sooner, latest, if @round == before.round { none } else { @finish_round() }])
+  finished = if @round == before.round { none } else { @finish_round() }
+  SceneryWin.shortest([sooner, latest, finished], par_before, @field.par())
 }
 
 // How things stood before a change, and what had been played since the change before that.
@@ -133,14 +142,13 @@ pub fn Changes.record(edit self, before: Draft, after: Draft) {
   @round = after.round
 }
 
-// Returns the shots of any new win, as `Draft.lay_out` does.
-pub fn Changes.undo(edit self, edit draft: Draft) -> Int? {
+pub fn Changes.undo(edit self, edit draft: Draft) -> SceneryWin? {
   var step = Step { before: draft }
   if not @steps.undo(edit step) { return none }
   @note_round(draft)
 
   // What was played since a change to more than scenery goes with that change.
-  if not step.before.field.layout.is_same_but_for_scenery(draft.field.layout) {
+  if draft.field.layout.change_to(step.before.field.layout) == :more_than_scenery {
     @played = Played {}
   }
 

@@ -72,7 +72,7 @@ fn Bench.play(edit self, attempt: Attempt) {
   @draft.round = KeptRound.of(game)
   if game.round.is_won() {
     @draft.field.record_win(game)
-    @changes.note_win(Win { shots: game.round.shots, aims: game.aims })
+    @changes.note_win(Win.of(game))
   }
 }
 
@@ -197,7 +197,7 @@ test "a round that scenery lets win is over, even if it's longer than the par, w
   bench.move_shed(:by_the_tower)
   bench.play(:straight)
   var draft = copy bench.draft
-  expect draft.lay_out(first_light()) == 5
+  expect draft.lay_out(first_light()) == SceneryWin { shots: 5, is_new_par: false }
   expect draft.field.makers_round() == there_and_back and draft.round is none
 }
 
@@ -213,7 +213,7 @@ test "Undo gives back a round that scenery finished, in place of one begun since
 
 test "an Undo that takes the shed out of the beam's way lets the round win too" {
   var bench = blocked(:roundabout)
-  expect bench.changes.undo(edit bench.draft) == 3
+  expect bench.changes.undo(edit bench.draft) == SceneryWin { shots: 3, is_new_par: true }
   expect bench.draft.field.makers_round() == there_and_back and bench.draft.round is none
 }
 

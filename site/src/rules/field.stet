@@ -12,6 +12,11 @@ pub const longest_par = 20
 
 pub type Name = Text where 1 <= it.char_count() <= 24, "A name has 1 to 24 characters."
 
+// A win, as Undo keeps it. One of over 20 shots counts only as a score, and needs no `aims`.
+pub data Win { shots: Shots, aims: List<Aim> }
+
+pub fn Win.of(game: Game) -> Win { Win { shots: game.round.shots, aims: game.aims } }
+
 // `aims` are the maker's shots, and `makers_win` is their round, as it ended. While scenery spoils
 // that round it's set aside: there's no win, and the shots are kept until they can win again.
 pub type Field {
@@ -174,14 +179,14 @@ pub fn Field.record_win(edit self, game: Game) {
   }
 }
 
-// Replays shots that the player made among other scenery. The first of them to win here is
-// recorded as their win, and this returns how many it took.
-pub fn Field.record_first_win(edit self, aims: [Aim]) -> Int? {
+// Replays shots that the player made among other scenery. If one of them wins here, the round
+// up to that shot is recorded as their win, and returned.
+pub fn Field.record_first_win(edit self, aims: [Aim]) -> Win? {
   claim @name == old @name and @layout == old @layout
   claim if @is_own() { has_any_win_by(self, aims) }
-  claim if result is some(shots) {
+  claim if result is some(first) {
     any win: Game {
-      is_win_on(win, @id, @layout) and aims.starts_with(win.aims) and win.round.shots == shots
+      is_win_on(win, @id, @layout) and aims.starts_with(win.aims) and win.round.shots == first.shots
     }
   } else {
     identical(self, old self)
@@ -195,7 +200,7 @@ pub fn Field.record_first_win(edit self, aims: [Aim]) -> Int? {
 
   win = try first_win(try @course(), aims)
   @record_win(win)
-  win.round.shots
+  Win.of(win)
 }
 
 pub fn Field.note_score(edit self, shots: Shots) {
@@ -231,14 +236,13 @@ pub fn Field.lay_out(edit self, layout: Layout) {
     has_any_win_by(self, old @aims)
   }
 
-  if layout == @layout { return }
-  self = if layout.is_same_but_for_scenery(@layout) {
-    Field.with_round_and_best(@id, @name, layout, @aims, @best)
-  } else {
-    Field(@id, @name, layout)
+  match @layout.change_to(layout) {
+    :name_only => return
+    :scenery => self = Field.with_round_and_best(@id, @name, layout, @aims, @best)
+    :more_than_scenery => self = Field(@id, @name, layout)
   }
 
-  // They may now win sooner.
+  // The maker's shots may now win sooner.
   if @makers_win is some(whole) {
     prove every win: Game {
       if is_win_on(win, @id, @layout) and @aims.starts_with(win.aims) { win.aims == @aims }
@@ -252,11 +256,8 @@ pub fn Field.lay_out(edit self, layout: Layout) {
   }
 }
 
-// A win that Undo may keep. One of over 20 shots counts only as a score, and needs no `aims`.
-pub data Win { shots: Shots, aims: List<Aim> }
-
-// Goes back to how it was before a change, with the wins made `since`. They're played again if the
-// change was of scenery, and the shortest is set aside if that leaves no par.
+// Goes back to how it was before a change. Only a change of scenery keeps the wins made `since`,
+// and a new name leaves all that's been won as it is.
 pub fn Field.take_back(edit self, before: Field, since: [Win]) {
   require before.id == @id
   claim if before.layout == old @layout { identical(self, Field { ..old self, name: before.name }) }
@@ -281,17 +282,25 @@ pub fn Field.take_back(edit self, before: Field, since: [Win]) {
     }
   }
 
-  @name = before.name
-  if before.layout == @layout { return }
-  is_scenery = before.layout.is_same_but_for_scenery(@layout)
-  self = before
-  if not is_scenery { return }
-  for win in since {
+  match @layout.change_to(before.layout) {
+    :name_only => @name = before.name
+    :more_than_scenery => self = before
+    :scenery => {
+      self = before
+      @keep_wins(since)
+    }
+  }
+}
+
+// These were won among other scenery, so each has to win again. If that leaves no par, the shortest
+// is set aside.
+fn Field.keep_wins(edit self, made: [Win]) {
+  for win in made {
     if win.shots > longest_par { @note_score(win.shots) } else { _ = @record_first_win(win.aims) }
   }
 
   if @par() is none
-      and since.min_by(win => win.shots) is some(shortest)
+      and made.min_by(win => win.shots) is some(shortest)
       and shortest.shots <= longest_par {
     @aims = shortest.aims
   }

@@ -81,15 +81,20 @@ fn fixture_of(prop: Prop) -> Fixture? {
   Fixture { place: place_at(prop.center), shape }
 }
 
-// Tanks, sheds and hedges are scenery.
-pub fn Layout.is_same_but_for_scenery(self, other: Layout) -> Bool {
-  claim result
-    == (@sun == other.sun
-      and @tee == other.tee
-      and @tower == other.tower
-      and @mirrors == other.mirrors)
+// What a change does to a field. Tanks, sheds and hedges are scenery.
+pub type Change = name_only | scenery | more_than_scenery
 
-  Layout { ..self, props: other.props } == other
+// If a field's layout stays the same, only its name can have changed.
+pub fn Layout.change_to(self, other: Layout) -> Change {
+  claim (result == :name_only) == (self == other)
+  claim (result != :more_than_scenery) == @is_same_but_for_scenery(other)
+
+  if self == other { return :name_only }
+  if (Layout { ..self, props: other.props }) == other { :scenery } else { :more_than_scenery }
+}
+
+pub spec fn Layout.is_same_but_for_scenery(self, other: Layout) -> Bool {
+  @sun == other.sun and @tee == other.tee and @tower == other.tower and @mirrors == other.mirrors
 }
 
 pub fn Layout.tower_prop(self) -> Prop { tower(@tower.x, @tower.y) }

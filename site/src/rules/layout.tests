@@ -52,3 +52,12 @@ test "a sunbeam can be aimed at a mirror that stands on the fence" {
     expect Light(layout.plant()).beams.size == 1
   }
 }
+
+test "a change is of the name only, of scenery, or of more, whatever else goes with it" {
+  var layout = dogleg()
+  expect dogleg().change_to(layout) == :name_only
+  layout.move(:prop(0), place(571, 140))
+  expect dogleg().change_to(layout) == :scenery
+  layout.move(each(Piece.tee, Piece.tower, Piece.mirror(1)), place(1, 1))
+  expect dogleg().change_to(layout) == :more_than_scenery
+}
