@@ -627,14 +627,14 @@ src/fields.stet, caught by tidying.tests
 + round: field.makers_round(),
 
 Tidying: Undo leaves a half-played round spoiled
-src/rules/draft.stet, caught by undoing.tests
-- not @stands_on(sitting.layout) or Draft
-+ not @stands_on(sitting.layout) and Draft
+src/rules/history.stet, caught by undoing.tests
+- if was_set_aside or (
++ if was_set_aside and (
 
 Tidying: Undo brings back a half-played round that was won since
-src/rules/draft.stet, caught by undoing.tests
-- round = @round else return false
-+ round = @round else return true
+src/rules/history.stet, caught by undoing.tests
+- (sitting.round is some(later) and later.is_spoiled_on(restored))
++ (sitting.round.map(later => later.is_spoiled_on(restored)) else true)
 
 Tidying: new scenery may graze the ball
 src/rules/trail.stet, caught by rules/trail.tests
@@ -659,9 +659,9 @@ src/dragging.stet, caught by dragging.tests
 + prevent_scroll: false
 
 Wins: an Undo forgets what was won since
-src/rules/draft.stet, caught by rules/draft.tests
-- wins: step.played.wins + @played.wins,
-+ wins: step.played.wins,
+src/rules/history.stet, caught by rules/history.tests
+- @wins = earlier.wins + @wins
++ @wins = earlier.wins
 
 Wins: a maker's round that wins sooner isn't tried
 src/rules/field.stet, caught by proof
@@ -669,9 +669,9 @@ src/rules/field.stet, caught by proof
 + _ = @record_first_win([])
 
 Wins: a round that scenery finished isn't given back
-src/rules/draft.stet, caught by rules/draft.tests
-- sitting.is_displaced = true
-+ sitting.is_displaced = false
+src/rules/history.stet, caught by rules/history.tests
+- if @ended_round { since.sittings.clear() }
++ if @ended_round { since.sittings.retain(_ => true) }
 
 Wins: a lost par is forgotten at the next change
 src/news.stet, caught by news.tests

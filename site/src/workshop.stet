@@ -9,8 +9,9 @@ import ./news
 import ./play
 import ./rounds
 import ./rules/course { FieldId }
-import ./rules/draft { Changes, Draft, SceneryWin }
+import ./rules/draft { Draft }
 import ./rules/field { Field, Name, Win }
+import ./rules/history { History, Revision }
 import ./rules/layout { Fixture, Layout, Piece, Place, Shape, Stand }
 import ./rules/light { Light }
 import ./rules/soundness
@@ -18,7 +19,7 @@ import ./rules/trail { trail }
 
 const middle = Place { x: 360, y: 360 }
 
-var changes = Changes()
+var history = History()
 var chosen = Piece.mirror(0)
 
 // While a level is open, this is its layout, for a copy to be made of.
@@ -31,7 +32,7 @@ pub live layout = {
 pub live plant = @layout.plant()
 pub live light = Light(@plant)
 pub live flaws = soundness.flaws(@layout)
-pub live can_undo = @changes.can_undo()
+pub live can_undo = @history.can_undo()
 
 // Undo can take the chosen piece away.
 pub live piece = if @layout.pieces().has(@chosen) { @chosen } else { Piece.mirror(0) }
@@ -61,7 +62,7 @@ pub fn copy_open() {
 pub fn open(id: FieldId) {
   field = fields.latest(id) else return news.tell("That field is no longer in this browser.")
   @shows_list = false
-  @changes = Changes()
+  @history = History()
   @chosen = :mirror(0)
   commands.build(field)
 }
@@ -92,7 +93,7 @@ fn catch_up() {
   }
 
   news.note_change(before, now)
-  if now.layout != before.layout or now.name != before.name { @changes = Changes() }
+  if now.layout != before.layout or now.name != before.name { @history = History() }
   if now.layout == before.layout {
     if now.best is some(shots) and shots < (before.best else shots + 1) {
       note_win(Win { shots, aims: now.makers_round() })
@@ -112,47 +113,38 @@ fn open_draft() -> Draft? {
   Draft { field, round: rounds.on_field(field.id) }
 }
 
-fn save(before: Draft, after: Draft, new_win: SceneryWin? = none) {
+// Every change to the open field comes through here, to be saved and told of.
+fn revise(revision: Revision) {
+  before = open_draft() else return
+  if not @history.is_change(before, revision) { return }
+  var after = copy before
+  new_win = @history.revise(edit after, revision)
   if after.round != before.round { rounds.set_on_field(before.field.id, after.round) }
   fields.save_open(after.field)
+  if revision == :undo { news.forget_gain() }
   news.move_on()
   news.note_change(before.field, after.field)
   if new_win is some(win) { news.note_gain(win) }
 }
 
 pub fn rename(typed: Str) {
-  before = open_draft() else return
-  name = Name.of(unicode.trim(typed)) else return news.refuse(:title)
-  if name == before.field.name { return }
-  var after = copy before
-  after.field.rename(name)
-  @changes.record(before, after)
-  save(before, after)
+  revise(:rename(Name.of(unicode.trim(typed)) else return news.refuse(:title)))
 }
 
 pub fn change(make_change: fn(edit Layout)) {
-  before = open_draft() else return
-  var changed = copy before.field.layout
+  field = fields.open else return
+  var changed = copy field.layout
   make_change(edit changed)
-  if changed == before.field.layout { return }
-  var after = copy before
-  new_win = after.lay_out(changed)
-  @changes.record(before, after)
-  save(before, after, new_win: new_win)
+  revise(:lay_out(changed))
 }
 
 pub fn take_back() {
-  before = open_draft() else return
   dragging.cancel()
-  if not @can_undo { return }
-  var after = copy before
-  new_win = @changes.undo(edit after)
-  news.forget_gain()
-  save(before, after, new_win: new_win)
+  revise(:undo)
 }
 
 pub fn note_win(win: Win) {
-  @changes.note_win(win)
+  @history.note_win(win)
   news.clear()
 }
 

@@ -1,5 +1,6 @@
 // What a game is played on: one of the day's levels, or a field from a workshop.
 import ./day { levels }
+import ./layout { Layout }
 import ./round { Round }
 import ./soundness { SoundLayout }
 
@@ -21,6 +22,11 @@ pub fn FieldId.parse(text: Str) -> FieldId? {
 }
 
 pub type Course = level(LevelIndex) | field(FieldId, SoundLayout)
+
+// It's none if the layout is unsound.
+pub fn Course.of_field(id: FieldId, layout: Layout) -> Course? {
+  :field(id, try SoundLayout.of(layout))
+}
 
 pub fn Course.start(self) -> Round {
   match self {

@@ -6,7 +6,6 @@ import ./layout { Layout }
 import ./mirror { Notch }
 import ./progress { Shots }
 import ./replay { first_win, replay, wins_on_the_same_shot }
-import ./soundness { SoundLayout }
 
 pub const longest_par = 20
 
@@ -119,7 +118,7 @@ pub fn Field.with_round_and_best(
 }
 
 // It's none if the field is unsound.
-pub fn Field.course(self) -> Course? { :field(@id, try SoundLayout.of(@layout)) }
+pub fn Field.course(self) -> Course? { Course.of_field(@id, @layout) }
 
 pub fn Field.is_own(self) -> Bool { @id is :own(_) }
 

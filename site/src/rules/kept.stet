@@ -5,7 +5,7 @@ import ./compass { pace }
 import ./course { Course }
 import ./game { Game }
 import ./mirror { Notch }
-import ./replay { replay }
+import ./replay { first_win, replay }
 
 // The round is made again by playing its `aims` from the tee. The other fields say what that has to
 // lead to, so that damage is noticed even if it leaves shots that could be played. `ball` is in
@@ -61,6 +61,17 @@ pub fn KeptRound.resume(self, course: Course) -> Game? {
 
   game = try replay(course, @aims)
   if KeptRound.of(game) == self { game } else { none }
+}
+
+// Its shots end there as they did. No round stands on an unsound field, which has no course.
+pub fn KeptRound.stands_on(self, course: Course?) -> Bool {
+  course is some(sound) and @resume(sound) is not none
+}
+
+// Its shots neither end there as they did, nor win.
+pub fn KeptRound.is_spoiled_on(self, course: Course?) -> Bool {
+  sound = course else return true
+  @resume(sound) is none and first_win(sound, @aims) is none
 }
 
 pub proof fn reads_back(kept: KeptRound) {

@@ -1,33 +1,32 @@
 import ./aim { Aim }
 import ./course { short_win }
-import ./field { after_taps, off_the_shed, there_and_back, won }
-import ./game { settle }
+import ./field { Field, after_taps, off_the_shed, there_and_back, won }
+import ./game { Game, settle }
 import ./layout { Paces, first_light, place }
 import ./link { code_of, field_in }
 
 // Does to a copy of First Light what the workshop does.
-data Bench { draft: Draft, changes: Changes }
+data Bench { draft: Draft, history: History }
 
 fn Bench.new() -> Bench {
-  Bench { draft: Draft { field: Field(:own("1"), "Copy", first_light()) }, changes: Changes() }
+  Bench { draft: Draft { field: Field(:own("1"), "Copy", first_light()) }, history: History() }
+}
+
+fn Bench.revise(edit self, revision: Revision) {
+  if @history.is_change(@draft, revision) { _ = @history.revise(edit @draft, revision) }
 }
 
 fn Bench.change(edit self, make_change: fn(edit Layout)) {
   var layout = copy @draft.field.layout
   make_change(edit layout)
-  if layout == @draft.field.layout { return }
-  before = copy @draft
-  _ = @draft.lay_out(layout)
-  @changes.record(before, @draft)
+  @revise(:lay_out(layout))
 }
 
 fn Bench.rename(edit self) {
-  before = copy @draft
-  @draft.field.rename(if @draft.field.name == "Copy" { "Elbow" } else { "Copy" })
-  @changes.record(before, @draft)
+  @revise(:rename(if @draft.field.name == "Copy" { "Elbow" } else { "Copy" }))
 }
 
-fn Bench.undo(edit self) { _ = @changes.undo(edit @draft) }
+fn Bench.undo(edit self) { @revise(:undo) }
 
 type ShedPlace = at_home | nudged | in_a_beam | by_the_tower | by_the_tee | on_the_fence
 
@@ -72,7 +71,7 @@ fn Bench.play(edit self, attempt: Attempt) {
   @draft.round = KeptRound.of(game)
   if game.round.is_won() {
     @draft.field.record_win(game)
-    @changes.note_win(Win.of(game))
+    @history.note_win(Win.of(game))
   }
 }
 
@@ -88,7 +87,7 @@ test "undoing several changes of scenery keeps just what undoing them as one wou
   direct.move_shed(ends.0)
   direct.play(first[1])
   layout = copy direct.draft.field.layout
-  direct.changes = Changes()
+  direct.history = History()
 
   var roundabout = copy direct
   for at in between { roundabout.move_shed(at) }
@@ -98,7 +97,7 @@ test "undoing several changes of scenery keeps just what undoing them as one wou
     var undone = copy bench
     undone.move_shed(ends.1)
     for attempt in since { undone.play(attempt) }
-    while undone.changes.can_undo() { undone.undo() }
+    while undone.history.can_undo() { undone.undo() }
     ends_as.push(undone.draft)
   }
 
@@ -138,7 +137,7 @@ type Move = shed(ShedPlace) | nudge_tower | rename | play(Attempt) | undo
 test "however a field is tidied, won and undone, it reloads as it was, and its link can be won" (
   moves: [Move; 16],
 ) {
-  var bench = Bench(), history = List<Field>()
+  var bench = Bench(), earlier_fields = List<Field>()
   for move in moves {
     before = copy bench.draft.field
     match move {
@@ -151,10 +150,10 @@ test "however a field is tidied, won and undone, it reloads as it was, and its l
 
     field = copy bench.draft.field
     if move is :undo {
-      earlier = history.pop() else before
+      earlier = earlier_fields.pop() else before
       expect field.layout == earlier.layout and field.par_lost_since(earlier) is none
     } else if (field.name, field.layout) != (before.name, before.layout) {
-      history.push(before)
+      earlier_fields.push(before)
     }
 
     expect Field.with_round_and_best(field.id, field.name, field.layout, field.aims, field.best)
@@ -213,7 +212,7 @@ test "Undo gives back a round that scenery finished, in place of one begun since
 
 test "an Undo that takes the shed out of the beam's way lets the round win too" {
   var bench = blocked(:roundabout)
-  expect bench.changes.undo(edit bench.draft) == SceneryWin { shots: 3, is_new_par: true }
+  expect bench.history.revise(edit bench.draft, :undo) == SceneryWin { shots: 3, is_new_par: true }
   expect bench.draft.field.makers_round() == there_and_back and bench.draft.round is none
 }
 
