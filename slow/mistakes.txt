@@ -675,10 +675,10 @@ src/rules/history.stet, caught by rules/history.tests
 
 Wins: a lost par is forgotten at the next change
 src/news.stet, caught by news.tests
-- now.pars_still_lost(before, @lost_pars)
+- now.pars_still_lost(before, @shown.lost_pars)
 + now.pars_still_lost(before, [])
 
 Wins: a lost par that's been seen is told of again on leaving
 src/news.stet, caught by news.tests
-- for par in @just_lost {
-+ for par in @lost_pars {
+- for par in @unseen.lost_pars {
++ for par in @shown.lost_pars {

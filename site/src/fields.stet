@@ -17,7 +17,7 @@ pub const most_fields = 20
 data OwnField { name: Name, layout: Layout, round: List<Aim>, best: Shots? }
 OwnField is Json { is_saved = true }
 
-pub type Refusal = too_many | not_stored
+pub type AddError = too_many | not_stored
 
 // It's none while a level is open.
 pub var open: Field? = first_open()
@@ -85,10 +85,10 @@ fn store(field: Field) -> Bool {
 pub fn add(name: Name, layout: Layout) -> Field {
   claim before store(_) { last all_own returned own and own.size < 20 }
 
-  if all_own().size >= most_fields { fail Refusal.too_many }
+  if all_own().size >= most_fields { fail AddError.too_many }
   newest = serials().filter_map(serial => uuid.parse(serial)).last()
   field = Field(:own("{uuid.v7_after(newest, Clock.now(), Random.bytes(16))}"), name, layout)
-  if not store(field) { fail Refusal.not_stored }
+  if not store(field) { fail AddError.not_stored }
   field
 }
 

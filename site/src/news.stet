@@ -1,78 +1,83 @@
-// What the page has to tell the player about their fields.
+// What the page has to tell the player about their fields. The rest of the page only says what has
+// happened, and `note` decides what news that begins or ends.
 import widgets/toasts
 import ./fields
 import ./rules/draft { SceneryWin }
 import ./rules/field { Field }
 
-pub var lost_pars: List<Int> = []
+// Which kind of entry was refused.
+pub type Refusal = place | length | name
 
-// Those that were lost by the latest press, which may go on to leave the field.
-var just_lost: List<Int> = []
-var field_name = ""
+// The refusal is for the latest entry.
+pub data News { refusal: Refusal? = none, lost_pars: List<Int> = [], win: SceneryWin? = none }
 
-pub var gain: SceneryWin? = none
+pub var shown = News {}
 
-pub table Refusal | words: Str {
-  place           | "A place is a whole number of paces, from 0 to 720."
-  length          | "A hedge's length is a whole number of paces, from 60 to 420."
-  title           | "A name has 1 to 24 characters."
+// One press can take in a half-typed entry and then do something else. The player hasn't yet seen
+// the news that it made, so what else it does mustn't end that.
+data Unseen { refusal: Refusal? = none, lost_pars: List<Int> = [], field_name: Text = "" }
+
+var unseen = Unseen {}
+
+pub type Event =
+  | pressed
+  | entry_ended
+  | entry_refused(Refusal)
+  | revised(before: Field, now: Field, win: SceneryWin?, is_undo: Bool)
+  | changed_in_another_tab(before: Field, now: Field)
+  | began_playing
+  | won
+
+pub fn note(event: Event) {
+  match event {
+    :pressed => @unseen = Unseen {}
+    :entry_ended => set_refusal(none)
+    :entry_refused(refusal) => set_refusal(refusal)
+    :began_playing => @shown.refusal = @unseen.refusal
+    :changed_in_another_tab(before, now) => follow_par(before, now)
+    :revised(before, now, win, is_undo) => {
+      @shown.refusal = @unseen.refusal
+      follow_par(before, now)
+      if is_undo { @shown.win = none }
+
+      // Like any win, it ends the news of the lost pars that the player has seen.
+      if win is not none {
+        @shown.win = win
+        @shown.lost_pars = @unseen.lost_pars
+      }
+    }
+    :won => {
+      @shown = News { refusal: @shown.refusal }
+      @unseen.lost_pars = []
+    }
+  }
 }
 
-// It's for the latest entry.
-pub var refusal: Refusal? = none
-var is_just_refused = false
-
-pub fn refuse(why: Refusal) {
-  @refusal = why
-  @is_just_refused = true
+fn set_refusal(refusal: Refusal?) {
+  @shown.refusal = refusal
+  @unseen.refusal = refusal
 }
 
-pub fn forget_refusal() { @refusal = none }
-
-// The press that goes on to something else may be the one that took the entry in.
-pub fn move_on() {
-  if not @is_just_refused { @refusal = none }
-}
-
-pub fn note_change(before: Field, now: Field) {
+fn follow_par(before: Field, now: Field) {
   if now.par() != before.par() or before.layout.change_to(now.layout) == :more_than_scenery {
-    forget_gain()
+    @shown.win = none
   }
 
-  @lost_pars = now.pars_still_lost(before, @lost_pars)
-  @just_lost = now.pars_still_lost(before, @just_lost)
-  @field_name = now.name
+  @shown.lost_pars = now.pars_still_lost(before, @shown.lost_pars)
+  @unseen.lost_pars = now.pars_still_lost(before, @unseen.lost_pars)
+  @unseen.field_name = now.name
 }
 
-// Like any win, it ends the news of a lost par, but not before that's been shown.
-pub fn note_gain(win: SceneryWin) {
-  @gain = win
-  @lost_pars = @just_lost
-}
-
-pub fn forget_gain() { @gain = none }
-
-pub fn clear() {
-  forget_gain()
-  @lost_pars = []
-  @just_lost = []
-}
-
-// By the time of a new press, the player has been shown what the last one did.
-pub fn note_press() {
-  @just_lost = []
-  @is_just_refused = false
-}
-
+// Leaving a field ends its news, but a par that the same press cost is told of on arrival.
 task leave_field {
   restart on fields.open?.id
 
-  for par in @just_lost {
-    toasts.show("{@field_name}'s par of {par} is lost.", kind: :warning, duration: 20s)
+  for par in @unseen.lost_pars {
+    toasts.show("{@unseen.field_name}'s par of {par} is lost.", kind: :warning, duration: 20s)
   }
 
-  clear()
-  forget_refusal()
+  @shown = News {}
+  @unseen = Unseen {}
 }
 
 // Each takes the place of the one before, so that they never pile up over the controls.

@@ -1,10 +1,12 @@
 // The words in which the page says what's happening.
+import ./news { Refusal }
 import ./rules/ball { Bump }
+import ./rules/field { longest_name }
 import ./rules/forecast { Forecast }
-import ./rules/layout { Layout, Piece }
+import ./rules/layout { Layout, Piece, longest_hedge, shortest_hedge }
 import ./rules/light { Beam }
 import ./rules/mirror { Blow }
-import ./rules/plant { Surface }
+import ./rules/plant { Surface, field_size }
 import ./rules/soundness { Flaw, least_gap }
 
 pub fn letter(mirror: Int) -> Text { "{Char(u8(65 + mirror))}" }
@@ -98,4 +100,13 @@ pub fn complaint(flaw: Flaw, layout: Layout) -> Text {
       "the sunbeams to {letter(first)} and {letter(second)} are too near each other. {gap}"
     :starts_won => "it starts won, with every beam on the tower."
   })
+}
+
+pub fn what_is_allowed(refusal: Refusal) -> Text {
+  match refusal {
+    :place => "A place is a whole number of paces, from 0 to {field_size}."
+    :length =>
+      "A hedge's length is a whole number of paces, from {shortest_hedge} to {longest_hedge}."
+    :name => "A name has 1 to {longest_name} characters."
+  }
 }

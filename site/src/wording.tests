@@ -53,3 +53,11 @@ test "a route tells a mirror's glass from its edge" {
   legs = surfaces.map(lands_on => Leg { from: at(0, 0), toward: 0, paces: 1, lands_on })
   expect route(Beam { legs }) == "C → A → edge of B"
 }
+
+test "a refusal says what's allowed" {
+  expect Refusal.all.map(what_is_allowed) == [
+    "A place is a whole number of paces, from 0 to 720.",
+    "A hedge's length is a whole number of paces, from 60 to 420.",
+    "A name has 1 to 24 characters.",
+  ]
+}

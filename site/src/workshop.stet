@@ -43,8 +43,8 @@ pub fn set_list(is_shown: Bool) { @shows_list = is_shown }
 
 pub fn copy_open() {
   name = fields.open?.name else play.level?.name else return
-  made = fields.add(name, @layout) catch refusal {
-    return news.tell(match refusal {
+  made = fields.add(name, @layout) catch error {
+    return news.tell(match error {
       :too_many => "You have {most_fields} fields already. Delete one to make room for another."
       :not_stored => "This browser wouldn't save a new field."
     })
@@ -92,7 +92,7 @@ fn catch_up() {
     return commands.open_day()
   }
 
-  news.note_change(before, now)
+  news.note(:changed_in_another_tab(before, now))
   if now.layout != before.layout or now.name != before.name { @history = History() }
   if now.layout == before.layout {
     if now.best is some(shots) and shots < (before.best else shots + 1) {
@@ -118,17 +118,14 @@ fn revise(revision: Revision) {
   before = open_draft() else return
   if not @history.is_change(before, revision) { return }
   var after = copy before
-  new_win = @history.revise(edit after, revision)
+  win = @history.revise(edit after, revision)
   if after.round != before.round { rounds.set_on_field(before.field.id, after.round) }
   fields.save_open(after.field)
-  if revision == :undo { news.forget_gain() }
-  news.move_on()
-  news.note_change(before.field, after.field)
-  if new_win is some(win) { news.note_gain(win) }
+  news.note(:revised(before.field, after.field, win, revision == :undo))
 }
 
 pub fn rename(typed: Str) {
-  revise(:rename(Name.of(unicode.trim(typed)) else return news.refuse(:title)))
+  revise(:rename(Name.of(unicode.trim(typed)) else return news.note(:entry_refused(:name))))
 }
 
 pub fn change(make_change: fn(edit Layout)) {
@@ -145,12 +142,12 @@ pub fn take_back() {
 
 pub fn note_win(win: Win) {
   @history.note_win(win)
-  news.clear()
+  news.note(:won)
 }
 
 // The list covers the news, so a press in it doesn't count.
 pub fn note_press() {
-  if not @shows_list { news.note_press() }
+  if not @shows_list { news.note(:pressed) }
 }
 
 pub fn move(place: Place) { change(it => it.move(@piece, place)) }

@@ -8,8 +8,9 @@ import ./progress { Shots }
 import ./replay { first_win, replay, wins_on_the_same_shot }
 
 pub const longest_par = 20
+pub const longest_name = 24
 
-pub type Name = Text where 1 <= it.char_count() <= 24, "A name has 1 to 24 characters."
+pub type Name = Text where 1 <= it.char_count() <= longest_name
 
 // A win, as Undo keeps it. One of over 20 shots counts only as a score, and needs no `aims`.
 pub data Win { shots: Shots, aims: List<Aim> }

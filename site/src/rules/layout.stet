@@ -8,9 +8,11 @@ import ./vector { Vector }
 
 pub const most_mirrors = 6
 pub const most_props = 8
+pub const shortest_hedge = 60
+pub const longest_hedge = 420
 const hedge_thickness = 26
 
-pub type Paces = Int where 0 <= it <= field_size, "Give a whole number of paces, from 0 to 720."
+pub type Paces = Int where 0 <= it <= field_size
 
 // From the top left corner to the middle of a thing.
 pub data Place { x: Paces, y: Paces }
@@ -31,7 +33,7 @@ pub type Sun = Int where 6 <= it <= 18
 pub data Stand { place: Place, start: Notch, sunlit: Bool }
 
 pub type Lie = across | down
-pub type Length = Int where 60 <= it <= 420, "A hedge is 60 to 420 paces long."
+pub type Length = Int where shortest_hedge <= it <= longest_hedge
 pub type Shape = tank | shed | hedge(lie: Lie, length: Length)
 
 // A prop other than the tower.

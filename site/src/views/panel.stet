@@ -6,7 +6,7 @@ import ../play
 import ../rules/field { longest_par }
 import ../rules/light { Light }
 import ../rules/progress { stars }
-import ../wording { outcome, prospect, route }
+import ../wording { outcome, prospect, route, what_is_allowed }
 import ./timetable { Stars }
 
 pub view Briefing() {
@@ -22,8 +22,8 @@ pub view Briefing() {
         }
       </h2>
       <p>
-        <Refusal/>
-        <News/>
+        <RefusalNote/>
+        <ParNews/>
         if field.is_own() { "This is your own field." } else { "This field was sent to you." }
         if field.par() is none { " Win it in {longest_par} shots or fewer to set its par." }
         if field.best is some(best) { " Your best is {best}." }
@@ -32,21 +32,21 @@ pub view Briefing() {
   </section>
 }
 
-pub view Refusal() {
-  why = news.refusal else return
+pub view RefusalNote() {
+  refusal = news.shown.refusal else return
 
-  <strong class="refusal">"{why.words} "</strong>
+  <strong class="refusal">"{what_is_allowed(refusal)} "</strong>
 }
 
-pub view News() {
-  for par in news.lost_pars { <strong class="loss">"The par of {par} is lost. "</strong> }
-  if news.gain is some(gain) {
+pub view ParNews() {
+  for par in news.shown.lost_pars { <strong class="loss">"The par of {par} is lost. "</strong> }
+  if news.shown.win is some(win) {
     <strong class="gain">
       "This scenery lets your round win, "
-      if gain.is_new_par {
-        "so the par is now {gain.shots}. "
+      if win.is_new_par {
+        "so the par is now {win.shots}. "
       } else {
-        "in {gain.shots.with_noun("shot", "shots")}. "
+        "in {win.shots.with_noun("shot", "shots")}. "
       }
     </strong>
   }

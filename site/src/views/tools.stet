@@ -8,7 +8,7 @@ import ../play
 import ../rules/layout { Length, Lie, Paces, Place, Shape, Stand, Sun }
 import ../wording { capitalized, complaint, piece_name }
 import ../workshop
-import ./panel { News, Refusal, Routes }
+import ./panel { ParNews, RefusalNote, Routes }
 
 // A box goes back to what it showed when an entry is refused. The browser reports no change if
 // that's then typed again, though it's a good entry.
@@ -16,7 +16,7 @@ view EntryBox(title: Str = "", shown: Str, on.enter: Text, ...input) {
   var is_typed_in = false
 
   fn end_entry() {
-    if @is_typed_in { news.forget_refusal() }
+    if @is_typed_in { news.note(:entry_ended) }
     @is_typed_in = false
   }
 
@@ -49,7 +49,7 @@ pub view Nameplate() {
       on.enter={workshop.rename(value)}
     />
     <div role="status">
-      if news.refusal == :title { <Refusal/> }
+      if news.shown.refusal == :name { <RefusalNote/> }
     </div>
   </section>
 }
@@ -66,7 +66,7 @@ pub view Tools() {
       on.click={
         field = fields.open else return
         if field.course() is none { return }
-        news.move_on()
+        news.note(:began_playing)
         open_field(field)
       }
     >
@@ -83,14 +83,14 @@ pub view Tools() {
 // It keeps its height, so that a change doesn't move the controls from under the pointer.
 view Findings() {
   task show_news {
-    restart on news.refusal, news.lost_pars, news.gain
+    restart on news.shown
 
     Window.scroll("findings", 0, 0)
   }
 
   <div id="findings" class="findings" role="status" tabindex="0">
-    if news.refusal != :title { <Refusal/> }
-    <News/>
+    if news.shown.refusal != :name { <RefusalNote/> }
+    <ParNews/>
     if workshop.flaws.is_empty() {
       <p>"This field is sound."</p>
       <p class="advice">
@@ -116,13 +116,13 @@ view Findings() {
 // allowed.
 fn typed_paces(text: Str) -> Paces? {
   if whole_number(text) is some(number) and Paces.of(number) is some(paces) { return paces }
-  news.refuse(:place)
+  news.note(:entry_refused(:place))
   none
 }
 
 fn typed_length(text: Str) -> Length? {
   if whole_number(text) is some(number) and Length.of(number) is some(length) { return length }
-  news.refuse(:length)
+  news.note(:entry_refused(:length))
   none
 }
 
