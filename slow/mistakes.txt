@@ -227,10 +227,10 @@ src/commands.stet, caught by app.tests
 +   Window.focus("shoot")
 
 A new level opens at the foot of the page
-src/commands.stet, caught by app.tests
--   play.open_level(index)
+src/opening.stet, caught by app.tests
+-   open()
 -   Window.scroll("html", 0, 0)
-+   play.open_level(index)
++   open()
 
 Any pointer that's canceled drops the pull
 src/views/field.stet, caught by aiming.tests

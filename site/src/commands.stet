@@ -1,13 +1,11 @@
-// What the keys do. The buttons for the same things run the same commands.
+// The commands for playing a round or building a field, which the keys and the buttons both run.
 import widgets/shortcuts { Command }
 import ./aiming
 import ./dragging
 import ./hints
 import ./play
 import ./rules/aim { Aim }
-import ./rules/field { Field }
 import ./rules/game { Shooter }
-import ./saved
 import ./sound
 import ./workshop
 
@@ -17,7 +15,6 @@ pub type Action =
   | shoot
   | cancel_pull
   | take_back
-  | open_level(Int)
   | restart
   | watch_keeper
   | toggle_chart
@@ -67,7 +64,6 @@ pub fn run(action: Action) {
     :shoot => aiming.shoot()
     :cancel_pull => let_go()
     :take_back => if play.is_building { workshop.take_back() } else { play.take_back() }
-    :open_level(index) => open_level(index)
     :restart => start_again(:player)
     :watch_keeper => start_again(:keeper)
     :toggle_chart => hints.toggle_chart()
@@ -79,30 +75,10 @@ pub fn run(action: Action) {
   }
 }
 
-fn let_go() {
+// Drops a pull or a drag that the pointer has begun.
+pub fn let_go() {
   aiming.cancel_pull()
   dragging.cancel()
-}
-
-// A level is shown from the top of the page, where its story is.
-fn open_level(index: Int) {
-  let_go()
-  play.open_level(index)
-  Window.scroll("html", 0, 0)
-}
-
-pub fn open_day() { open_level(saved.first_unfinished else 0) }
-
-pub fn open_field(field: Field) {
-  let_go()
-  play.open_field(field)
-  Window.scroll("html", 0, 0)
-}
-
-pub fn build(field: Field) {
-  let_go()
-  play.build(field)
-  Window.scroll("html", 0, 0)
 }
 
 fn start_again(shooter: Shooter) {

@@ -1,9 +1,9 @@
 // Links to fields. One that's open stays in the page's address, so that a reload comes back to it.
 import browser
 import router
-import ./commands
 import ./fields
 import ./news
+import ./opening
 import ./rules/field { Field }
 import ./rules/link
 
@@ -57,10 +57,10 @@ fn follow_address() {
   claim never uses Storage.set
 
   // Back has left the link.
-  if router.fragment() == "" { return commands.open_day() }
+  if router.fragment() == "" { return opening.open_day() }
 
   if linked_field() is some(field) {
-    commands.open_field(field)
+    opening.play_field(field)
   } else {
     news.tell(
       "That link was refused. It's damaged, or its field can't be played and won as it says."

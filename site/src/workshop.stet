@@ -2,10 +2,10 @@
 import storage
 import unicode
 import widgets/dialog
-import ./commands
 import ./dragging
 import ./fields { most_fields }
 import ./news
+import ./opening
 import ./play
 import ./rounds
 import ./rules/course { FieldId }
@@ -64,7 +64,7 @@ pub fn open(id: FieldId) {
   @shows_list = false
   @history = History()
   @chosen = :mirror(0)
-  commands.build(field)
+  opening.build_field(field)
 }
 
 // Returns once the player has answered.
@@ -77,7 +77,7 @@ pub fn ask_to_delete(field: Field) {
     is_destructive: true,
   ) {
     fields.delete(field.id)
-    if fields.open?.id == field.id { commands.open_day() }
+    if fields.open?.id == field.id { opening.open_day() }
   }
 }
 
@@ -89,7 +89,7 @@ fn catch_up() {
   if fields.is_unsaved { return }
   now = fields.find(before.id) else {
     news.tell("{before.name} was deleted in another tab.")
-    return commands.open_day()
+    return opening.open_day()
   }
 
   news.note(:changed_in_another_tab(before, now))
@@ -103,7 +103,7 @@ fn catch_up() {
   }
 
   if not play.is_building { news.tell("{now.name} was changed in another tab.") }
-  commands.build(now)
+  opening.build_field(now)
 }
 
 pub fn choose(piece: Piece) { @chosen = piece }

@@ -2,8 +2,8 @@
 import icons { Icon }
 import storage
 import widgets/dialog
-import ../commands
 import ../fields { most_fields }
+import ../opening
 import ../play
 import ../rules/field { Field }
 import ../sending
@@ -17,7 +17,7 @@ pub view FieldActions(field: Field) {
   }
   <div class="actions" class.building={play.is_building}>
     if field.is_own() and not play.is_building {
-      <button on.click={commands.build(field)}>
+      <button on.click={opening.build_field(field)}>
         <Icon name={icons.pencil}/>"Back to building"
       </button>
     }

@@ -1,5 +1,5 @@
 // The row of levels, with the stars that have been won at each.
-import ../commands { run }
+import ../opening { open_level }
 import ../play
 import ../rules/day { levels }
 import ../saved
@@ -12,7 +12,7 @@ pub view Timetable() {
         aria-label="{index + 1}. {level.name}"
         aria-describedby="stars-{index}"
         aria-current={index == play.level_index}
-        on.click={run(:open_level(index))}
+        on.click={open_level(index)}
       >
         <span>"{index + 1}"</span>
         <Stars id="stars-{index}" count={saved.stars_at(level)}/>

@@ -1,9 +1,10 @@
 // The workshop's panel.
 import icons { Icon }
 import unicode
-import ../commands { open_field, run }
+import ../commands { run }
 import ../fields
 import ../news
+import ../opening
 import ../play
 import ../rules/layout { Length, Lie, Paces, Place, Shape, Stand, Sun }
 import ../wording { capitalized, complaint, piece_name }
@@ -67,7 +68,7 @@ pub view Tools() {
         field = fields.open else return
         if field.course() is none { return }
         news.note(:began_playing)
-        open_field(field)
+        opening.play_field(field)
       }
     >
       <Icon name={icons.play}/>"Play"

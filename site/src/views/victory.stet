@@ -1,6 +1,7 @@
 // What takes the place of the controls once a round is won, and while the keeper plays.
 import icons { Icon }
 import ../commands { run }
+import ../opening { open_level }
 import ../play
 import ../rules/day { levels }
 import ../rules/field { longest_par }
@@ -81,7 +82,7 @@ view NextLevel() {
     class="primary"
     autofocus
     aria-describedby="verdict"
-    on.click={run(:open_level(index))}
+    on.click={open_level(index)}
   >
     "Next: {levels[index].name}"<Icon name={icons.arrow_right}/>
   </button>
