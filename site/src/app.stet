@@ -3,7 +3,9 @@ import widgets/dialog
 import widgets/toasts
 import ./commands
 import ./fields
+import ./following
 import ./hints
+import ./news
 import ./play
 import ./rounds
 import ./rules/field as field_rules
@@ -11,6 +13,7 @@ import ./rules/game { Game }
 import ./rules/kept { KeptRound }
 import ./rules/replay
 import ./saved
+import ./shelving
 import ./sound
 import ./views/bench { Bench }
 import ./views/controls { Controls }
@@ -43,7 +46,7 @@ claim never uses Storage.set except [
 claim never uses rounds.keep except [play.start_again, play.take_back, play.advance]
 
 // A field is only added by copying, and only deleted after a yes.
-claim never uses fields.add except [workshop.copy_open]
+claim never uses fields.add except [shelving.copy_open]
 claim before fields.delete(_) { dialog.confirm returned true }
 
 // Only `advance` moves a game on, and it hands over each win. `resume` never gives a won game,
@@ -55,12 +58,19 @@ claim never uses Game.tick except [
   replay.first_win,
 ]
 
+live other_tabs = fields.watch(on.outside_change: following.catch_up())
+
+// The list of fields covers the news, so a press in it doesn't count.
+fn note_press() {
+  if not shelving.shows_list { news.note(:pressed) }
+}
+
 view Page() {
   <main
     class="dark game sun-{workshop.layout.sun}"
-    on.pointerdown={workshop.note_press()}
+    on.pointerdown={note_press()}
     on.keydown={
-      workshop.note_press()
+      note_press()
       commands.press(event)
     }
   >
@@ -95,7 +105,7 @@ view Page() {
       <WorkshopDoor/>
     </div>
     if hints.shows_help { <Help on.close={hints.set_help(false)}/> }
-    if workshop.shows_list { <Shelf/> }
+    if shelving.shows_list { <Shelf/> }
     <dialog.ConfirmDialog/>
     <toasts.ToastList/>
   </main>

@@ -1,6 +1,7 @@
 // The fields that the browser keeps, and the one that's open. Each has a key of its own, so that
 // neither damage nor another tab can reach from one to the rest.
 import json { Json }
+import storage
 import uuid
 import ./rounds
 import ./rules/aim { Aim }
@@ -33,7 +34,14 @@ fn first_open() -> Field? {
   if rounds.was_building() or rounds.resume(try field.course()) is not none { field } else { none }
 }
 
-fn key_of(id: FieldId) -> Text { "field/{id.text()}" }
+const key_prefix = "field/"
+
+fn key_of(id: FieldId) -> Text { key_prefix + id.text() }
+
+// Hears when another tab may have stored or deleted any field.
+pub helper watch(on.outside_change) {
+  live stored = storage.watch(key_prefix, on.outside_change: on.outside_change())
+}
 
 pub fn find(id: FieldId) -> Field? {
   if id is :sent(code) { find_sent(code) } else { find_own(id) }

@@ -1,14 +1,11 @@
-// The field that's being built.
-import storage
+// The field that's being built, and the changes that the player makes to it.
 import unicode
-import widgets/dialog
 import ./dragging
-import ./fields { most_fields }
+import ./fields
 import ./news
 import ./opening
 import ./play
 import ./rounds
-import ./rules/course { FieldId }
 import ./rules/draft { Draft }
 import ./rules/field { Field, Name, Win }
 import ./rules/history { History, Revision }
@@ -37,74 +34,13 @@ pub live can_undo = @history.can_undo()
 // Undo can take the chosen piece away.
 pub live piece = if @layout.pieces().has(@chosen) { @chosen } else { Piece.mirror(0) }
 
-pub var shows_list = false
-
-pub fn set_list(is_shown: Bool) { @shows_list = is_shown }
-
-pub fn copy_open() {
-  name = fields.open?.name else play.level?.name else return
-  made = fields.add(name, @layout) catch error {
-    return news.tell(match error {
-      :too_many => "You have {most_fields} fields already. Delete one to make room for another."
-      :not_stored => "This browser wouldn't save a new field."
-    })
-  }
-
-  // A copy of the field that's being built looks just like it.
-  if play.is_building {
-    news.tell("You're now building a copy of {name}.", kind: :info)
-  }
-
-  open(made.id)
-}
-
-// It's read afresh, since the next change would save an older copy over any win made since.
-pub fn open(id: FieldId) {
-  field = fields.latest(id) else return news.tell("That field is no longer in this browser.")
-  @shows_list = false
-  @history = History()
+pub fn begin(field: Field) {
+  forget_history()
   @chosen = :mirror(0)
   opening.build_field(field)
 }
 
-// Returns once the player has answered.
-pub fn ask_to_delete(field: Field) {
-  detail = "Its par and its half-played round go with it. Links that you've sent will still open."
-  if await dialog.confirm(
-    "Delete {field.name}?",
-    detail: detail,
-    accept: "Delete",
-    is_destructive: true,
-  ) {
-    fields.delete(field.id)
-    if fields.open?.id == field.id { opening.open_day() }
-  }
-}
-
-live other_tabs = storage.watch("field/", on.outside_change: catch_up())
-
-// Follows what another tab has done to the open field. Undo would now take back that tab's work.
-fn catch_up() {
-  before = fields.open else return
-  if fields.is_unsaved { return }
-  now = fields.find(before.id) else {
-    news.tell("{before.name} was deleted in another tab.")
-    return opening.open_day()
-  }
-
-  news.note(:changed_in_another_tab(before, now))
-  if now.layout != before.layout or now.name != before.name { @history = History() }
-  if now.layout == before.layout {
-    if now.best is some(shots) and shots < (before.best else shots + 1) {
-      note_win(Win { shots, aims: now.makers_round() })
-    }
-
-    return fields.show(now)
-  }
-
-  if not play.is_building { news.tell("{now.name} was changed in another tab.") }
-  opening.build_field(now)
-}
+pub fn forget_history() { @history = History() }
 
 pub fn choose(piece: Piece) { @chosen = piece }
 
@@ -143,11 +79,6 @@ pub fn take_back() {
 pub fn note_win(win: Win) {
   @history.note_win(win)
   news.note(:won)
-}
-
-// The list covers the news, so a press in it doesn't count.
-pub fn note_press() {
-  if not @shows_list { news.note(:pressed) }
 }
 
 pub fn move(place: Place) { change(it => it.move(@piece, place)) }

@@ -1,13 +1,12 @@
 // The way into the workshop, and the list of the player's own fields.
 import icons { Icon }
-import storage
 import widgets/dialog
 import ../fields { most_fields }
 import ../opening
 import ../play
 import ../rules/field { Field }
 import ../sending
-import ../workshop
+import ../shelving
 
 pub view FieldActions(field: Field) {
   if fields.is_unsaved {
@@ -41,10 +40,10 @@ pub view FieldActions(field: Field) {
 
 pub view WorkshopDoor() {
   <div class="door">
-    <button class="ghost" on.click={workshop.copy_open()}>
+    <button class="ghost" on.click={shelving.copy_open()}>
       <Icon name={icons.hammer}/>"Copy to the workshop"
     </button>
-    <button class="ghost" on.click={workshop.set_list(true)}>
+    <button class="ghost" on.click={shelving.set_list(true)}>
       <Icon name={icons.list}/>"My fields"
     </button>
   </div>
@@ -57,7 +56,7 @@ fn standing(field: Field) -> Text {
 
 pub view Shelf() {
   var own = fields.all_own()
-  live other_tabs = storage.watch("field/", on.outside_change: @own = fields.all_own())
+  live other_tabs = fields.watch(on.outside_change: @own = fields.all_own())
 
   // A shot goes on rolling behind the list, and may win.
   task follow_open_field {
@@ -70,7 +69,7 @@ pub view Shelf() {
   <dialog.Dialog
     class="shelf dark"
     aria-labelledby="shelf-title"
-    on.close={workshop.set_list(false)}
+    on.close={shelving.set_list(false)}
   >
     <h2 id="shelf-title" tabindex="-1" autofocus>
       "My fields"<small>"{@own.size} of {most_fields}"</small>
@@ -84,7 +83,7 @@ pub view Shelf() {
           <button
             class="plain open"
             aria-label="Open {field.name}"
-            on.click={workshop.open(field.id)}
+            on.click={shelving.open(field.id)}
           >
             <span class="name">{field.name}</span><small class="standing">{standing(field)}</small>
           </button>
@@ -92,7 +91,7 @@ pub view Shelf() {
             class="ghost icon"
             aria-label="Delete {field.name}"
             on.click={
-              await workshop.ask_to_delete(field)
+              await shelving.ask_to_delete(field)
               @own = fields.all_own()
             }
           >
@@ -101,6 +100,6 @@ pub view Shelf() {
         </li>
       }
     </ul>
-    <button on.click={workshop.set_list(false)}>"Close"</button>
+    <button on.click={shelving.set_list(false)}>"Close"</button>
   </dialog.Dialog>
 }
