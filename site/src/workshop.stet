@@ -1,5 +1,4 @@
 // The field that's being built, and the changes that the player makes to it.
-import unicode
 import ./dragging
 import ./fields
 import ./news
@@ -60,9 +59,7 @@ fn revise(revision: Revision) {
   news.note(:revised(before.field, after.field, win, revision == :undo))
 }
 
-pub fn rename(typed: Str) {
-  revise(:rename(Name.of(unicode.trim(typed)) else return news.note(:entry_refused(:name))))
-}
+pub fn rename(name: Name) { revise(:rename(name)) }
 
 pub fn change(make_change: fn(edit Layout)) {
   field = fields.open else return
@@ -74,6 +71,14 @@ pub fn change(make_change: fn(edit Layout)) {
 pub fn take_back() {
   dragging.cancel()
   revise(:undo)
+}
+
+// An unsound field can't be played.
+pub fn start_playing() {
+  field = fields.open else return
+  if field.course() is none { return }
+  news.note(:began_playing)
+  opening.play_field(field)
 }
 
 pub fn note_win(win: Win) {

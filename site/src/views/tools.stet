@@ -1,12 +1,11 @@
 // The workshop's panel.
 import icons { Icon }
-import unicode
 import ../commands { run }
 import ../fields
 import ../news
-import ../opening
 import ../play
-import ../rules/layout { Length, Lie, Paces, Place, Shape, Stand, Sun }
+import ../rules/layout { Length, Lie, Place, Shape, Stand, Sun }
+import ../typing { length_in, name_in, paces_in }
 import ../wording { capitalized, complaint, piece_name }
 import ../workshop
 import ./panel { ParNews, RefusalNote, Routes }
@@ -47,7 +46,7 @@ pub view Nameplate() {
       aria-label="Name"
       autocomplete="off"
       shown="{field.name}"
-      on.enter={workshop.rename(value)}
+      on.enter={if name_in(value) is some(name) { workshop.rename(name) }}
     />
     <div role="status">
       if news.shown.refusal == :name { <RefusalNote/> }
@@ -64,12 +63,7 @@ pub view Tools() {
     <button
       class="primary"
       aria-disabled={not workshop.flaws.is_empty()}
-      on.click={
-        field = fields.open else return
-        if field.course() is none { return }
-        news.note(:began_playing)
-        opening.play_field(field)
-      }
+      on.click={workshop.start_playing()}
     >
       <Icon name={icons.play}/>"Play"
     </button>
@@ -113,34 +107,6 @@ view Findings() {
   </div>
 }
 
-// The boxes hold text, since one that holds a number refuses an entry without saying what's
-// allowed.
-fn typed_paces(text: Str) -> Paces? {
-  if whole_number(text) is some(number) and Paces.of(number) is some(paces) { return paces }
-  news.note(:entry_refused(:place))
-  none
-}
-
-fn typed_length(text: Str) -> Length? {
-  if whole_number(text) is some(number) and Length.of(number) is some(length) { return length }
-  news.note(:entry_refused(:length))
-  none
-}
-
-// A phone's number pad may have the digits of any script.
-fn whole_number(text: Str) -> Int? {
-  var plain = ""
-  for char in unicode.trim(text).chars {
-    if unicode.digit_value(char) is some(digit) {
-      plain.add("{digit}")
-    } else {
-      plain.push_char(char)
-    }
-  }
-
-  plain.to_int()
-}
-
 view PieceSettings() {
   live pieces = workshop.layout.pieces()
   live position = @pieces.find(workshop.piece) else panic("the chosen piece is gone")
@@ -159,13 +125,13 @@ view PieceSettings() {
       title="Across"
       inputmode="numeric"
       shown="{@place.x}"
-      on.enter={if typed_paces(value) is some(x) { workshop.move(Place { ..@place, x }) }}
+      on.enter={if paces_in(value) is some(x) { workshop.move(Place { ..@place, x }) }}
     />
     <EntryBox
       title="Down"
       inputmode="numeric"
       shown="{@place.y}"
-      on.enter={if typed_paces(value) is some(y) { workshop.move(Place { ..@place, y }) }}
+      on.enter={if paces_in(value) is some(y) { workshop.move(Place { ..@place, y }) }}
     />
     if workshop.piece is :mirror(index) {
       <MirrorSettings index={index} stand={workshop.layout.mirrors[index]}/>
@@ -214,7 +180,7 @@ view HedgeSettings(index: Size, lie: Lie, length: Length) {
     title="Length"
     inputmode="numeric"
     shown="{length}"
-    on.enter={if typed_length(value) is some(typed) { reshape(:hedge(lie, typed)) }}
+    on.enter={if length_in(value) is some(typed) { reshape(:hedge(lie, typed)) }}
   />
 }
 
