@@ -39,9 +39,9 @@ src/views/controls.stet, caught by aiming.tests
 + starts_with("Page")
 
 The last level leads back to the first, and not to one that was skipped
-src/views/victory.stet, caught by saved.tests
-- saved.level_after(index)
-+ saved.level_after(index).map(next => if index == 8 { 0 } else { next })
+src/views/victory.stet, caught by scores.tests
+- scores.level_after(index)
++ scores.level_after(index).map(next => if index == 8 { 0 } else { next })
 
 A route calls a mirror's edge its glass
 src/wording.stet, caught by wording.tests
@@ -51,127 +51,127 @@ src/wording.stet, caught by wording.tests
 # Drawings and controls.
 
 A turning mirror is drawn on the notch that it's bound for
-src/views/mirrors.stet, caught by views/field.tests
+src/views/mirrors.stet, caught by views/playfield.tests
 - <g class="arms" transform="rotate({15 * mirror.notch})">
 + <g class="arms" transform="rotate({15 * mirror.final_notch()})">
 
 The glass is drawn at half its length
-src/views/mirrors.stet, caught by views/field.tests
+src/views/mirrors.stet, caught by views/playfield.tests
 - height={2 * arm_length}
 + height={arm_length}
 
 A dial is drawn under the wrong mirror
-src/views/field.stet, caught by views/field.tests
+src/views/playfield.stet, caught by views/playfield.tests
 - for i, mirror in play.plant.mirrors key i { <Dial mirror={mirror}/> }
 + for i, _ in play.plant.mirrors key i { <Dial mirror={play.plant.mirrors[0]}/> }
 
 Every mirror is lettered A
-src/views/field.stet, caught by views/field.tests
+src/views/playfield.stet, caught by views/playfield.tests
 - <Glass mirror={mirror} index={i}
 + <Glass mirror={mirror} index={0}
 
 A hedge blocks beams but isn't drawn
-src/views/field.stet, caught by views/field.tests
+src/views/playfield.stet, caught by views/playfield.tests
 - { <Building prop={prop}/> }
 + { if prop.kind != :hedge { <Building prop={prop}/> } }
 
 The tower's tally is drawn on every tank too
-src/views/field.stet, caught by views/field.tests
+src/views/playfield.stet, caught by views/playfield.tests
 - if prop.kind == :tower {
 + if prop.kind is :tower | :tank {
 
 The beam that's drawn as credited is the next one
-src/views/field.stet, caught by views/field.tests
+src/views/playfield.stet, caught by views/playfield.tests
 - is_credited={play.light.credited.has(i)}
 + is_credited={play.light.credited.has(i + 1)}
 
 A beam is drawn only as far as its second mirror
-src/views/beams.stet, caught by views/field.tests
+src/views/beams.stet, caught by views/playfield.tests
 - beam.legs.map(leg => leg.end()))
 + beam.legs[..min(2, beam.legs.size)].map(leg => leg.end()))
 
 A beam's lens is drawn inside the field
-src/views/beams.stet, caught by views/field.tests
+src/views/beams.stet, caught by views/playfield.tests
 - entry - step * min(
 + entry + step * min(
 
 The tower glows with no beam on it
-src/views/beams.stet, caught by views/field.tests
+src/views/beams.stet, caught by views/playfield.tests
 - class.hot={@share > 0.0}
 + class.hot={@share >= 0.0}
 
 The tower celebrates a beam that only sweeps across it
-src/views/field.stet, caught by views/field.tests
+src/views/playfield.stet, caught by views/playfield.tests
 - is_won={play.is_won}
 + is_won={play.light.is_complete()}
 
 A style sheet makes the brass larger than the rules have it
-src/views/mirrors.css, caught by views/field.tests
+src/views/mirrors.css, caught by views/playfield.tests
 - .hub { fill: #e8b957;
 + .hub { scale: 1.4; fill: #e8b957;
 
 A style sheet turns the glass off its notch
-src/views/mirrors.css, caught by views/field.tests
+src/views/mirrors.css, caught by views/playfield.tests
 - .glass { fill: #a9dcf2;
 + .glass { rotate: 15deg; fill: #a9dcf2;
 
 The brass is drawn off the pivot
-src/views/mirrors.stet, caught by views/field.tests
+src/views/mirrors.stet, caught by views/playfield.tests
 - <circle class="hub" r=
 + <circle class="hub" cx="8" r=
 
 The grass is smaller than the field
-src/views/scenery.stet, caught by views/field.tests
+src/views/scenery.stet, caught by views/playfield.tests
 - <rect class="felt" width={field_size}
 + <rect class="felt" width={field_size - 20}
 
 Shadows fall toward the sun
-src/views/scenery.stet, caught by views/field.tests
+src/views/scenery.stet, caught by views/playfield.tests
 - Vector.from_point(stride(sun)) * (0.7
 + Vector.from_point(stride(sun)) * (-2.7
 
 The keeper runs after the ball
-src/views/field.stet, caught by views/field.tests
+src/views/playfield.stet, caught by views/playfield.tests
 - <Keeper ball={play.last_lie}
 + <Keeper ball={play.round.ball.position}
 
 The keeper faces away from the shot
-src/views/keeper.stet, caught by views/field.tests
+src/views/keeper.stet, caught by views/playfield.tests
 - rotate({aim.degrees()})
 + rotate({-aim.degrees()})
 
 A bump's ripple is drawn in the corner
-src/views/keeper.stet, caught by views/field.tests
+src/views/keeper.stet, caught by views/playfield.tests
 - moved_to(bump.place)
 + moved_to(bump.place * 0.0)
 
 The ball beckons while it rolls
-src/views/field.stet, caught by views/field.tests
+src/views/playfield.stet, caught by views/playfield.tests
 - is_ready={play.can_shoot}
 + is_ready={not play.is_won}
 
 A pull is drawn a frame's width from the pointer
-src/views/field.stet, caught by views/field.tests
+src/views/playfield.stet, caught by views/playfield.tests
 - paces_a_pixel(event) - corner
 + paces_a_pixel(event) - corner * 0.0
 
 A pull is labeled with its bearing in place of its power
-src/views/keeper.stet, caught by views/field.tests
+src/views/keeper.stet, caught by views/playfield.tests
 - "{shot.power}%"
 + "{shot.bearing}%"
 
 The foreseen mirror is drawn turned the other way
-src/views/mirrors.stet, caught by views/field.tests
+src/views/mirrors.stet, caught by views/playfield.tests
 -       transform="rotate({15 * mirror.notch})"
 +       transform="rotate({-15 * mirror.notch})"
 
 The forecast doesn't mark where the ball will come to rest
-src/views/foresight.stet, caught by views/field.tests
+src/views/foresight.stet, caught by views/playfield.tests
 - if forecast.comes_to_rest { 0 }
 + if forecast.comes_to_rest { 1 }
 
 The chart's marks have x and y swapped
-src/views/mirrors.stet, caught by views/field.tests
+src/views/mirrors.stet, caught by views/playfield.tests
 - Vector.from_point(pivot)
 + Vector.from_point(Point { x: pivot.y, y: pivot.x })
 
@@ -191,7 +191,7 @@ src/views/timetable.stet, caught by app.tests
 + index - 1 == play.level_index
 
 A screen reader is told of stars that weren't earned
-src/views/timetable.stet, caught by saved.tests
+src/views/timetable.stet, caught by scores.tests
 - "{count} of 3 stars"
 + "3 of 3 stars"
 
@@ -201,7 +201,7 @@ src/views/controls.stet, caught by aiming.tests
 + aria-disabled={play.is_won}
 
 A right click doesn't drop a pull
-src/views/field.stet, caught by aiming.tests
+src/views/playfield.stet, caught by aiming.tests
 - if not event.touch {
 + if event.touch {
 
@@ -233,7 +233,7 @@ src/opening.stet, caught by app.tests
 +   open()
 
 Any pointer that's canceled drops the pull
-src/views/field.stet, caught by aiming.tests
+src/views/playfield.stet, caught by aiming.tests
 - aiming.lose_pointer(event.id)
 + aiming.cancel_pull()
 
@@ -243,7 +243,7 @@ src/wording.stet, caught by wording.tests
 + < @speed * 2.0
 
 The forecast is of the last aim, and not of the pull
-src/aiming.stet, caught by views/field.tests
+src/aiming.stet, caught by views/playfield.tests
 - Forecast(play.round, @aim)
 + Forecast(play.round, @settled_aim)
 
@@ -401,17 +401,17 @@ src/aiming.stet, caught by proof
 # Outlines, and the page on a phone.
 
 A style sheet thickens the brass's outline
-src/views/mirrors.css, caught by views/field.tests
+src/views/mirrors.css, caught by views/playfield.tests
 - .hub { fill: #e8b957;
 + .hub { stroke-width: 12; fill: #e8b957;
 
 A style sheet thickens the ball's outline
-src/views/keeper.css, caught by views/field.tests
+src/views/keeper.css, caught by views/playfield.tests
 - .rubber { fill: #f0523c;
 + .rubber { stroke-width: 12; fill: #f0523c;
 
 A sun's rays are cut off by the picture's edge
-src/views/beams.stet, caught by views/field.tests
+src/views/beams.stet, caught by views/playfield.tests
 - / 2.0 - 1.0)
 + / 2.0 + 2.0)
 
@@ -490,7 +490,7 @@ src/rules/progress.stet, caught by proof
 + @best.size >= levels.size
 
 The day is only said to be saved at Last Light
-src/views/victory.stet, caught by saved.tests
+src/views/victory.stet, caught by scores.tests
 - if @saves_day { "The day
 + if @next_level is none { "The day
 
@@ -561,7 +561,7 @@ A win on a field is handed to the day
 src/play.stet, caught by proof
 -   fields.record_win(game)
 +   fields.record_win(game)
-+   saved.record_win(game)
++   scores.record_win(game)
 
 A restart in the workshop ends a level's round
 src/play.stet, caught by proof
@@ -591,8 +591,8 @@ src/sending.stet, caught by sending.tests
 
 A win on a field saves the day
 src/views/victory.stet, caught by fields.tests
-- play.level is not none and saved.is_day_saved
-+ saved.is_day_saved
+- play.level is not none and scores.is_day_saved
++ scores.is_day_saved
 
 # Tidying the scenery.
 

@@ -8,18 +8,18 @@ import ./hints
 import ./news
 import ./play
 import ./rounds
-import ./rules/field as field_rules
+import ./rules/field { Field }
 import ./rules/game { Game }
 import ./rules/kept { KeptRound }
 import ./rules/replay
-import ./saved
+import ./scores
 import ./shelving
 import ./sound
 import ./views/bench { Bench }
 import ./views/controls { Controls }
-import ./views/field { Field }
 import ./views/help { Coach, Help }
 import ./views/panel { Briefing, Commentary, Routes, Score, Unsaved }
+import ./views/playfield { Playfield }
 import ./views/shelf { FieldActions, Shelf, WorkshopDoor }
 import ./views/timetable { Timetable }
 import ./views/tools { Nameplate, Tools }
@@ -28,12 +28,12 @@ import ./views/village { Village }
 import ./workshop
 
 // These cover every handler and task. Only a round that the player has won is ever saved.
-claim before saved.record_win(game) {
+claim before scores.record_win(game) {
   game.course is :level(_) and game.shooter == :player and game.round.is_won()
 }
 
 claim never uses Storage.set except [
-  saved.record_win,
+  scores.record_win,
   rounds.keep,
   rounds.set_on_field,
   rounds.note_open,
@@ -54,7 +54,7 @@ claim before fields.delete(_) { dialog.confirm returned true }
 claim never uses Game.tick except [
   play.advance,
   KeptRound.resume,
-  field_rules.Field.with_round,
+  Field.with_round,
   replay.first_win,
 ]
 
@@ -95,7 +95,7 @@ view Page() {
       if play.is_building {
         <Bench/>
       } else {
-        <Field/>
+        <Playfield/>
         if hints.is_newcomer { <Coach/> }
       }
     </div>

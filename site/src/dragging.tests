@@ -2,12 +2,12 @@ import test_tabs { BrowserTab, css, wait }
 import ./fields { open_stored }
 import ./helpers { Device, move_piece, open_copy, open_on, place_of }
 import ./rules/course { short_win }
-import ./rules/field as field_rules
+import ./rules/field { Field }
 import ./rules/layout { dogleg }
 
 with test_tabs
 
-const field = css(".field")
+const picture = css(".field")
 
 // In this window a pace is a pixel.
 fn open_at_full_size() -> BrowserTab {
@@ -17,9 +17,9 @@ fn open_at_full_size() -> BrowserTab {
 }
 
 fn hold(tab: BrowserTab, from: (F64, F64), to: (F64, F64)) {
-  tab.point_at(field, from.0, from.1)
+  tab.point_at(picture, from.0, from.1)
   tab.pointer_down()
-  tab.point_at(field, to.0, to.1)
+  tab.point_at(picture, to.0, to.1)
 }
 
 fn chosen_place(tab: BrowserTab) -> Text { "{tab.value("Across")}, {tab.value("Down")}" }
@@ -46,7 +46,7 @@ test "beams and flaws follow a drag, which is one step for Undo" {
   tab = open_at_full_size()
   hold(tab, (320.0, 140.0), (560.0, 380.0))
   expect tab.texts(css(".route")) == ["tower"] and tab.count(css(".flaw")) == 1
-  tab.point_at(field, 560.0, 280.0)
+  tab.point_at(picture, 560.0, 280.0)
   expect tab.texts(css(".route")) == ["A → fence"] and tab.count(css(".flaw")) == 0
   tab.pointer_up()
   tab.click("Undo")
@@ -59,7 +59,7 @@ test "a click, a drag that's brought back or escaped from, and one on bare groun
   tab.pointer_up()
   expect chosen_place(tab) == "570, 140"
   hold(tab, (570.0, 140.0), (600.0, 200.0))
-  tab.point_at(field, 570.0, 140.0)
+  tab.point_at(picture, 570.0, 140.0)
   tab.pointer_up()
   hold(tab, (570.0, 140.0), (600.0, 200.0))
   tab.press("escape")
@@ -92,18 +92,18 @@ fn open_on_phone() -> BrowserTab {
 
 test "on a phone a finger drags, and an unsteady tap, a second finger or a lost touch doesn't" {
   tab = open_on_phone()
-  tab.finger_down(field, 570.0, 140.0)
-  tab.finger_move(field, 576.0, 146.0)
+  tab.finger_down(picture, 570.0, 140.0)
+  tab.finger_move(picture, 576.0, 146.0)
   tab.finger_up()
-  tab.finger_down(field, 570.0, 140.0)
-  tab.finger_move(field, 500.0, 250.0)
+  tab.finger_down(picture, 570.0, 140.0)
+  tab.finger_move(picture, 500.0, 250.0)
   tab.cancel_touch()
   expect chosen_place(tab) == "570, 140" and tab.is_disabled("Undo")
 
-  tab.finger_down(field, 570.0, 140.0)
-  tab.finger_move(field, 500.0, 250.0)
-  tab.finger_down(field, 110.0, 150.0, finger: 2)
-  tab.finger_move(field, 110.0, 300.0, finger: 2)
+  tab.finger_down(picture, 570.0, 140.0)
+  tab.finger_move(picture, 500.0, 250.0)
+  tab.finger_down(picture, 110.0, 150.0, finger: 2)
+  tab.finger_move(picture, 110.0, 300.0, finger: 2)
   tab.finger_up(finger: 2)
   tab.finger_up()
   expect chosen_place(tab) == "500, 250" and place_of(tab, "The water tank") == "110, 150"
@@ -112,7 +112,7 @@ test "on a phone a finger drags, and an unsteady tap, a second finger or a lost 
 test "a place that's half typed goes to its own piece, when a finger then takes another" {
   tab = open_on_phone()
   tab.type("Across", "300")
-  tab.finger_down(field, 570.0, 140.0)
+  tab.finger_down(picture, 570.0, 140.0)
   tab.finger_up()
   expect chosen_place(tab) == "570, 140" and place_of(tab, "Mirror A") == "300, 380"
 }
@@ -120,7 +120,7 @@ test "a place that's half typed goes to its own piece, when a finger then takes 
 // Dogleg with its par of 2, on a page that's scrolled until "Copy link" shows, and then by `more`.
 fn open_scrolled(device: Device, more: F64 = 0.0) -> BrowserTab {
   tab = open_on(device)
-  open_stored(tab, field_rules.Field.with_round(:own("1"), "Dogleg", dogleg(), short_win))
+  open_stored(tab, Field.with_round(:own("1"), "Dogleg", dogleg(), short_win))
   link = tab.bounding_box("Copy link")
   tab.scroll_by(css(".nameplate"), 0.0, link.y + link.height - F64(device.height) + more)
   wait(1s)
@@ -128,12 +128,12 @@ fn open_scrolled(device: Device, more: F64 = 0.0) -> BrowserTab {
 }
 
 // The picture is 788 paces wide, with its frame of 34.
-fn paces_per_pixel(tab: BrowserTab) -> F64 { 788.0 / tab.bounding_box(field).width }
+fn paces_per_pixel(tab: BrowserTab) -> F64 { 788.0 / tab.bounding_box(picture).width }
 
 // Presses a place, moves by some pixels across the window and lets go. Returns how far the page
 // moved under the pointer. It points at the page, since pointing at the field would scroll to that.
 fn slide(tab: BrowserTab, has_touch: Bool, from: (F64, F64), pixels: (F64, F64)) -> F64 {
-  (page, box, scale) = (css("html"), tab.bounding_box(field), paces_per_pixel(tab))
+  (page, box, scale) = (css("html"), tab.bounding_box(picture), paces_per_pixel(tab))
   (x, y) = (box.x + (from.0 + 34.0) / scale, box.y + (from.1 + 34.0) / scale)
   top = tab.bounding_box(page).y
   if has_touch {
@@ -152,14 +152,14 @@ fn slide(tab: BrowserTab, has_touch: Bool, from: (F64, F64), pixels: (F64, F64))
     tab.pointer_up()
   }
 
-  tab.bounding_box(field).y - box.y
+  tab.bounding_box(picture).y - box.y
 }
 
 test "on a scrolled page, a tap or a click that slips by a pixel only chooses the mirror" {
   device =
     each(Device { width: 390, height: 800 }, Device { width: 960, height: 1000, has_touch: false })
   tab = open_scrolled(device)
-  expect tab.bounding_box(field).y < 0.0
+  expect tab.bounding_box(picture).y < 0.0
   expect slide(tab, device.has_touch, (110.0, 504.0), (1.0, 0.0)) == 0.0
   expect chosen_place(tab) == "110, 504" and tab.has_text(css(".advice"), "Its par is 2.")
 }

@@ -2,7 +2,7 @@
 import ./play
 import ./rules/course { Course }
 import ./rules/day { levels }
-import ./saved
+import ./scores
 
 pub var shows_help = false
 
@@ -13,7 +13,7 @@ pub live chart = if @charted == play.course { play.chart } else { none }
 pub live shows_chart = @chart is not none
 
 pub live is_newcomer =
-  play.round.shots == 0 and play.best is none and levels.all(level => saved.best_at(level) is none)
+  play.round.shots == 0 and play.best is none and levels.all(level => scores.best_at(level) is none)
 
 pub fn toggle_chart() {
   @charted = if @shows_chart or play.chart is none { none } else { play.course }

@@ -3,11 +3,11 @@
 import ./commands { let_go }
 import ./play
 import ./rules/field { Field }
-import ./saved
+import ./scores
 
 pub fn open_level(index: Int) { go(() => play.open_level(index)) }
 
-pub fn open_day() { open_level(saved.first_unfinished else 0) }
+pub fn open_day() { open_level(scores.first_unfinished else 0) }
 
 pub fn play_field(field: Field) { go(() => play.open_field(field)) }
 

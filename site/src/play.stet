@@ -9,7 +9,7 @@ import ./rules/field { Field, Win }
 import ./rules/game { Game, Shooter }
 import ./rules/light { Light }
 import ./rules/mirror { Notch }
-import ./saved
+import ./scores
 import ./sound
 import ./workshop
 
@@ -32,7 +32,7 @@ pub live level_index: LevelIndex? = if @course is :level(index) and not @is_buil
 pub live level = @level_index.map(index => levels[index])
 live label = fields.open?.id.text() else @course.label()
 pub live par: Int? = if @level is some(level) { level.par } else { fields.open?.par() }
-pub live best = if @level is some(level) { saved.best_at(level) } else { fields.open?.best }
+pub live best = if @level is some(level) { scores.best_at(level) } else { fields.open?.best }
 pub live record = @level?.record else fields.open?.makers_round() else []
 
 pub live chart: List<Notch>? = if @level is some(level) {
@@ -64,7 +64,7 @@ fn game_at(course: Course) -> Game { rounds.resume(course) else Game(course) }
 fn first_game() -> Game {
   if @is_building { return Game(:level(0)) }
   if fields.open?.course() is some(course) { return game_at(course) }
-  rounds.resume_last_level() else game_at(:level(saved.first_unfinished else 0))
+  rounds.resume_last_level() else game_at(:level(scores.first_unfinished else 0))
 }
 
 // A round is kept as it changes, so leaving it writes nothing over another tab's.
@@ -173,9 +173,9 @@ fn advance(ticks: Int) {
 }
 
 fn record_win(game: Game) {
-  claim if game.course is :level(_) { saved.record_win called } else { fields.record_win called }
+  claim if game.course is :level(_) { scores.record_win called } else { fields.record_win called }
 
-  if game.course is :level(_) { return saved.record_win(game) }
+  if game.course is :level(_) { return scores.record_win(game) }
   fields.record_win(game)
   workshop.note_win(Win.of(game))
 }

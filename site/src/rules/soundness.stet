@@ -124,7 +124,7 @@ pub fn free_place(layout: Layout, piece: Piece, trail: [Place] = []) -> Place? {
 pub type SoundLayout { pub readonly layout: Layout }
   claim is_sound(@layout)
 
-// The ticket's three rules.
+// Its pieces have room, it has sunbeams that keep apart, and it doesn't start won.
 pub spec fn is_sound(layout: Layout) -> Bool {
   has_room(layout)
     and has_parted_sunbeams(layout)

@@ -8,9 +8,9 @@ import ../rules/vector { Vector }
 import ../workshop
 import ./beams { Receiver, Sunbeam, beam_points }
 import ./drawing { moved_to, points }
-import ./field { Picture, paces_a_pixel, place_of }
 import ./keeper { RubberBall }
 import ./mirrors { Dial, Glass }
+import ./playfield { Picture, paces_a_pixel, place_of }
 import ./scenery { Building, Shadows }
 import ./tags { place_tags }
 

@@ -2,7 +2,7 @@
 import ../opening { open_level }
 import ../play
 import ../rules/day { levels }
-import ../saved
+import ../scores
 
 pub view Timetable() {
   <nav aria-label="Levels">
@@ -15,7 +15,7 @@ pub view Timetable() {
         on.click={open_level(index)}
       >
         <span>"{index + 1}"</span>
-        <Stars id="stars-{index}" count={saved.stars_at(level)}/>
+        <Stars id="stars-{index}" count={scores.stars_at(level)}/>
       </button>
     }
   </nav>

@@ -6,12 +6,12 @@ import ../play
 import ../rules/day { levels }
 import ../rules/field { longest_par }
 import ../rules/progress { stars }
-import ../saved
+import ../scores
 import ../wording { against_par, outcome }
 import ./timetable { Stars }
 
-live next_level = if play.level_index is some(index) { saved.level_after(index) } else { none }
-live saves_day = play.level is not none and saved.is_day_saved
+live next_level = if play.level_index is some(index) { scores.level_after(index) } else { none }
+live saves_day = play.level is not none and scores.is_day_saved
 
 // Whose round there is to watch.
 live champion = if play.level is none { "maker" } else { "keeper" }
@@ -41,7 +41,7 @@ pub view Victory() {
       }
       if play.best is some(best) and best < play.round.shots { " Your best is {best}." }
       if @saves_day {
-        " You have {saved.total_stars} of the day's {3 * levels.size} stars."
+        " You have {scores.total_stars} of the day's {3 * levels.size} stars."
       }
     </p>
     <div class="choices">

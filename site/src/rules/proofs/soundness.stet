@@ -31,7 +31,7 @@ pub proof fn sunbeams_come_in_apart(layout: Layout, earlier: Int, later: Int) {
   prove not crowds(layout.mirrors[later], layout.mirrors[earlier], layout.sun)
 }
 
-// In the ticket's own numbers: two dials of 73 paces have 30 between them.
+// In plain numbers: two dials of 73 paces have 30 between them.
 pub proof fn dials_have_room(layout: Layout, earlier: Int, later: Int) {
   spec first = layout.mirrors[earlier].place
   spec second = layout.mirrors[later].place

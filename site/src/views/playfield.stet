@@ -1,4 +1,4 @@
-// The whole field, layer by layer.
+// The picture of the field that's being played, layer by layer.
 import ../aiming
 import ../hints
 import ../play
@@ -35,7 +35,7 @@ pub view Picture(children: view(), ...svg) {
   </svg>
 }
 
-pub view Field() {
+pub view Playfield() {
   live balls = aiming.forecast.map(forecast => stops(forecast)) else []
   live foreseen = aiming.forecast?.plant else play.plant
   live tags = List.filled_by(

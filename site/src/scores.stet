@@ -1,4 +1,4 @@
-// What the browser keeps between visits.
+// The best score on each of the day's levels, which the browser keeps, and the stars that it earns.
 import storage
 import ./rules/course { LevelIndex }
 import ./rules/day { levels }
