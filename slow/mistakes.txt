@@ -1,7 +1,7 @@
 # Mistakes for plant_mistakes.py. Each has a title, its file and the check that has to catch it,
 # and then the right lines and the wrong ones.
 
-# The checks that were added after the first build's planting.
+# Numbers, marks and words.
 
 The dial's numbers are one place out
 src/views/mirrors.stet, caught by app.tests
@@ -353,7 +353,7 @@ src/rules/forecast.stet, caught by proof
 - Mirror(mirror.pivot, mirror.final_notch())
 + Mirror(mirror.pivot, mirror.notch)
 
-# Slips that the claims once permitted.
+# Slips that a looser claim would permit.
 
 A mirror goes the long way round, toward the ball
 src/rules/mirror.stet, caught by proof

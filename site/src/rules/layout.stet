@@ -1,5 +1,5 @@
 // A field as its maker sets it out. The workshop's limits are in these types.
-import ./compass { Point, at, pace }
+import ./compass { Heading, Point, at, pace }
 import ./level { Level, entry_toward }
 import ./mirror { Mirror, Notch }
 import ./plant { Plant, Prop, field_size, hedge, shed, tank, tower }
@@ -60,11 +60,7 @@ pub fn Layout.of_level(level: Level) -> Layout {
     sun: level.sun,
     tee: place_at(level.tee),
     tower: place_at(top.center),
-    mirrors: level.posts.map(post => Stand {
-      place: Place { x: post.x, y: post.y },
-      start: post.start,
-      sunlit: post.sunlit,
-    }),
+    mirrors: level.stands(),
     props: level.props.filter_map(fixture_of),
   }
 }
@@ -102,13 +98,18 @@ pub spec fn Layout.is_same_but_for_scenery(self, other: Layout) -> Bool {
 pub fn Layout.tower_prop(self) -> Prop { tower(@tower.x, @tower.y) }
 
 pub fn Layout.plant(self) -> Plant {
+  starting_plant(@sun, @mirrors, [@tower_prop()] + @props.map(fixture => fixture.prop()))
+}
+
+// A level's or a field's plant, before the first shot.
+pub fn starting_plant(sun: Heading, stands: [Stand], take props: List<Prop>) -> Plant {
   Plant {
-    sun: @sun,
-    sunbeams: @mirrors
+    sun,
+    sunbeams: stands
       .filter(stand => stand.sunlit)
-      .map(stand => entry_toward(stand.place.point(), @sun)),
-    mirrors: @mirrors.map(stand => Mirror(stand.place.point(), stand.start)),
-    props: [@tower_prop()] + @props.map(fixture => fixture.prop()),
+      .map(stand => entry_toward(stand.place.point(), sun)),
+    mirrors: stands.map(stand => Mirror(stand.place.point(), stand.start)),
+    props,
   }
 }
 

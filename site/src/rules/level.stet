@@ -1,6 +1,7 @@
 // A level is a plant at one hour of the day, with a place for the ball and a par.
 import ./aim { Aim }
 import ./compass { Heading, Point, at, heading, pace, stride }
+import ./layout { Place, Stand, starting_plant }
 import ./mirror { Mirror, Notch }
 import ./plant { Plant, Prop, fence, fence_is_sealed, field_size }
 import ./ray { cast }
@@ -24,16 +25,16 @@ pub data Level {
   record: List<Aim>,  // The keeper's own best round.
 }
 
-pub fn Level.plant(self) -> Plant {
-  Plant {
-    sun: @sun,
-    sunbeams: @posts
-      .filter(post => post.sunlit)
-      .map(post => entry_toward(at(post.x, post.y), @sun)),
-    mirrors: @posts.map(post => Mirror(at(post.x, post.y), post.start)),
-    props: @props,
-  }
+// Its mirrors as they start.
+pub fn Level.stands(self) -> List<Stand> {
+  @posts.map(post => Stand {
+    place: Place { x: post.x, y: post.y },
+    start: post.start,
+    sunlit: post.sunlit,
+  })
 }
+
+pub fn Level.plant(self) -> Plant { starting_plant(@sun, @stands(), @props) }
 
 pub fn Level.start(self) -> Round { Round(@plant(), Vector.from_point(@tee)) }
 
