@@ -66,7 +66,12 @@ pub spec fn has_any_win_by(field: Field, aims: [Aim]) -> Bool {
 }
 
 // Nothing has been won on it.
-pub fn Field.new(id: FieldId, name: Name, layout: Layout) -> Field { Field { id, name, layout } }
+pub fn Field.new(id: FieldId, name: Name, layout: Layout) -> Field {
+  claim result.id == id and result.name == name and result.layout == layout
+  claim result.aims.is_empty() and result.makers_win is none and result.best is none
+
+  Field { id, name, layout }
+}
 
 // These shots are taken whole as the maker's round. It's set aside unless they win on their last
 // shot, and are few enough.
