@@ -87,7 +87,6 @@ pub fn first_win(course: Course, aims: [Aim]) -> Game? {
   } by {
     if is_won_along(left, course, aims) {
       same_shots_agree(left, game, min(left.aims.size, game.aims.size))
-      wins_on_the_same_shot(game, left)
     }
   }
 
